@@ -1,0 +1,75 @@
+// A file's text together with its masks, and the searches that use them.
+import masks { first_set_bit }
+import unicode
+import ./blocks { Block, block_size }
+
+pub data Span { start: Size, end: Size }
+
+pub fn Span.is_empty(self) -> Bool { @start >= @end }
+
+// Why a file can't be used. Lines are counted from 1.
+pub data Mistake { line: Int, message: Text }
+
+// Returns a file's text in one spelling, so that steps which look alike have the same bytes. Some
+// editors save ã as two characters, and spreadsheets put a no-break space after R$.
+pub fn decode(take bytes: List<u8>) -> Text {
+  if bytes.find_invalid_utf8() is some(at) {
+    fail Mistake { line: 1 + bytes[..at].count(byte => byte == '\n'), message: "this isn't UTF-8" }
+  }
+
+  var text = bytes.into_text() else panic("the bytes are valid UTF-8")
+  if text.starts_with("\u{feff}") { text = copy text.trim_prefix("\u{feff}") }
+  if text.contains("\u{a0}") { text = text.replace("\u{a0}", " ") }
+  if may_need_composing(text) { unicode.nfc(text) } else { text }
+}
+
+// Text below U+0300, whose first byte is 0xCC, is always in its composed form.
+simd fn may_need_composing(text: [u8]) -> Bool {
+  var highest: u8 = 0
+  for byte in text { highest = max(highest, byte) }
+  highest >= 0xCC
+}
+
+pub type Source { pub readonly text: Str, blocks: List<Block> }
+
+pub fn Source.new(text: Str) -> Source { Source { text, blocks: blocks.scan(text) } }
+
+pub fn Source.slice(self, span: Span) -> Str { @text[span.start..span.end] }
+
+// Returns the first position from `start` on that the mask marks, or `end` if there's none before
+// it.
+pub inline fn Source.find(self, start: Size, end: Size, mask: fn(Block) -> u64) -> Size {
+  var at = start
+  while at < end {
+    ahead = mask(@blocks[at / block_size]) >> (at % block_size)
+    if ahead != 0 { return min(at + first_set_bit(ahead), end) }
+    at += block_size - at % block_size
+  }
+
+  end
+}
+
+pub inline fn Source.trim(self, span: Span) -> Span {
+  start = @find(span.start, span.end, block => ~block.blanks)
+  var end = span.end
+  while end > start {
+    last = end - 1
+    behind = ~@blocks[last / block_size].blanks <<% (block_size - 1 - last % block_size)
+    if behind != 0 { return Span { start, end: end - behind.leading_zeros() } }
+    end = last - last % block_size
+  }
+
+  Span { start, end }
+}
+
+// Visits each line that isn't blank, with its number and without the blanks around it.
+pub fn Source.each_line<E>(self, visit: fn(Int, Span) fails E) {
+  var start: Size = 0, number = 1
+  while start < @text.size {
+    end = @find(start, @text.size, block => block.line_ends)
+    line = @trim(Span { start, end })
+    if not line.is_empty() { visit(number, line) }
+    start = end + 1
+    number += 1
+  }
+}
