@@ -200,10 +200,10 @@ fn Piece.add_to(self, edit text: Text, source: Source, row: [Cell]) {
   }
 }
 
-// Writes a wording as a phrase would, with each value's kind in its place, as in `pago {valor}`.
-pub fn shape_of(wording: [u8], values: Values) -> Text {
+// Writes the step as a phrase would, with each value's kind in its place, as in `pago {valor}`.
+pub fn Template.shape(self, values: Values) -> Text {
   var shape = "", index = 0
-  for words in wording.split(hole_mark) {
+  for words in @wording.split(hole_mark) {
     shape.add(words.utf8() else panic("a value never begins or ends inside a character"))
     if index < values.count() { shape.add("\{{values.at(index).kind.label}}") }
     index += 1

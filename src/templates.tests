@@ -1,3 +1,5 @@
+import random
+import ./plain { Token }
 import ./tables { Table }
 
 // Reduces a step whose table has the column a, and shows its shape and then its values.
@@ -8,7 +10,7 @@ fn reduced(step: Str, cell: Str) -> Text {
   var template = Template(), values = Values()
   template.reduce(source, Span { start: 6, end: text.size }, examples.columns)
   template.fill(source, [Cell { raw: cell }], edit values)
-  shape_of(template.wording, values) + values.list().map(value => " [{value.lifted()}]").join("")
+  template.shape(values) + values.list().map(value => " [{value.lifted()}]").join("")
 }
 
 fn plain_step(step: Str) -> Text { reduced(step, "") }
@@ -34,4 +36,61 @@ test reduced {
   "está <a>", ""                => `está {texto} []`
   "está <a>", "<a>"             => `está {texto} [<a>]`
   `vejo "<a>"`, `x" e "y`       => `vejo {texto} [x" e "y]`
+}
+
+// Reduces a step that comes after the line `before`, and is followed by a line that could extend
+// it.
+fn tokenize_by_masks(before: Str, step: Str, cells: [Text]) -> List<Token> {
+  header = "| a | nº b |"
+  start = header.size + before.size + 2
+  text = "{header}\n{before}\n{step}\n1\"'”>"
+  source = Source(text)
+  examples = Table.from_header(source, 1, Span { start: 0, end: header.size })
+  escaped = cells.map(cell => cell.replace(`\`, `\\`))
+  var template = Template(), values = Values()
+  template.reduce(source, Span { start, end: start + step.size }, examples.columns)
+  template.fill(source, [Cell { raw: escaped[0] }, Cell { raw: escaped[1] }], edit values)
+
+  var tokens = List<Token>()
+  parts = template.wording.split(hole_mark).list()
+  expect parts.size == values.count() + 1
+  for index, words in parts {
+    if index > 0 {
+      value = values.at(index - 1)
+      tokens.push(:value(value.kind.label, value.written))
+    }
+
+    for char in words.utf8_lossy().chars { tokens.push(:wording(char)) }
+  }
+
+  tokens
+}
+
+// Divided by ~. They include the bytes on either side of each range that the masks test for.
+const fragments: List<Text> = (
+  " ~ ~ ~\t~a~pagamento~ção~º~—~€~_~R~$~R$~R$ ~-~(~0~12~345~.000~,50~"
+    + `.~,~/~:~"~"~'~“~”~\~|~<~>~<a>~<a>~<nº b>~<c>~@~[~z~{~9~+~;`
+).split('~').map(part => copy part)
+
+fn random_text(edit rng: random.Rng, max_fragments: Int) -> Text {
+  var text = ""
+  for _ in 0..rng.below(max_fragments + 1) { text.add(fragments[rng.below(fragments.size)]) }
+  text.trim()
+}
+
+test "the masks give the plain tokenizer's tokens" (seed: u32) {
+  var rng = random.new(seed)
+  for _ in 0..30 {
+    before = random_text(edit rng, 40)
+    step = random_text(edit rng, 1 + rng.below(100))
+    cells = [random_text(edit rng, 3), random_text(edit rng, 6)]
+    row: List<(Text, Text)> = [("a", cells[0]), ("nº b", cells[1])]
+    expect (step, tokenize_by_masks(before, step, cells)) == (step, plain.tokenize(step, row))
+  }
+}
+
+test "a run may be longer than a block" {
+  run = each(`\`, " ", "1", "1.", "é", "'", "“").repeat(each(63, 64, 65, 129))
+  step = each(`a "`, "R$", "a") + run + `" 5"`
+  expect tokenize_by_masks("", step, ["", ""]) == plain.tokenize(step, [])
 }
