@@ -1,0 +1,105 @@
+// The team's phrases, as they're written in their file.
+import ./source { Mistake, Source, Span }
+import ./tables { Columns }
+import ./templates { Template, hole_mark }
+import ./values { Kind, Value, Values }
+
+// What a phrase takes at one of its holes. A value that it spells out, as in `o status 200`, is
+// exact.
+pub type Slot = of_kind(Kind) | exactly(kind: Kind, lifted: Text)
+
+const slot_kinds: [Kind] = [:text, :integer, :decimal, :amount, :code]
+
+pub fn Slot.accepts(self, value: Value) -> Bool {
+  match self {
+    :of_kind(kind) => value.kind == kind or (value.kind is :integer and kind is :decimal | :code)
+    :exactly(kind, lifted) => value.kind == kind and value.lifted() == lifted
+  }
+}
+
+pub data Phrase { line: Int, text: Text, wording: List<u8>, slots: List<Slot> }
+
+pub fn Phrase.accepts(self, values: Values) -> Bool {
+  claim result
+    == (@slots.size == values.count()
+      and every index, slot in @slots { slot.accepts(values.at(index)) })
+
+  if @slots.size != values.count() { return false }
+  for index, slot in @slots {
+    if not slot.accepts(values.at(index)) { return false }
+  }
+
+  true
+}
+
+// Reads a phrase from each line, apart from blank ones and comments.
+pub fn parse(text: Str) -> List<Phrase> {
+  source = Source(text)
+  var phrases = List<Phrase>()
+  source.each_line((number, line) => {
+    if text[line.start] != '#' { phrases.push(parse_phrase(source, number, line)) }
+  })
+
+  phrases
+}
+
+fn parse_phrase(source: Source, number: Int, line: Span) -> Phrase {
+  var phrase = Phrase { line: number, text: source.slice(line), wording: [], slots: [] }
+  var rest = line
+  while find_slot(source, rest) is some(slot) {
+    before = Span { start: rest.start, end: slot.start }
+    rest.start = slot.end
+    if misplacement(source.slice(before), source.slice(rest)) is some(message) {
+      fail Mistake { line: number, message }
+    }
+
+    phrase.add_fixed_text(source, before)
+    phrase.add_slot(source.slice(slot))
+  }
+
+  phrase.add_fixed_text(source, rest)
+  phrase
+}
+
+// Finds the first pair of braces that has no other brace between them.
+fn find_slot(source: Source, rest: Span) -> Span? {
+  var start: Size? = none
+  for at in rest.start..rest.end {
+    if source.text[at] == '{' { start = at }
+    if source.text[at] == '}' and start is some(open) { return Span { start: open, end: at + 1 } }
+  }
+
+  none
+}
+
+// Explains two likely ways to write a slot that would never be filled as its author meant.
+fn misplacement(before: Str, after: Str) -> Text? {
+  if before.trim_end().ends_with("R$") {
+    return `leave out R$, and write {valor}, which includes it`
+  }
+
+  if before.count("\"") % 2 == 1 and after.has('"') {
+    return `a slot can't be inside quotes; write {texto}, which includes them`
+  }
+
+  none
+}
+
+// The text between slots is reduced just as a step is.
+fn Phrase.add_fixed_text(edit self, source: Source, text: Span) {
+  var template = Template(), values = Values()
+  template.reduce(source, text, Columns.empty())
+  template.fill(source, [], edit values)
+  @wording.extend(template.wording)
+  for value in values.list() { @slots.push(:exactly(value.kind, value.lifted())) }
+}
+
+fn Phrase.add_slot(edit self, written: Str) {
+  kind = slot_kinds.first_where(kind => written == "\{{kind.label}}") else {
+    choices = slot_kinds.map(choice => "\{{choice.label}}").join(" ")
+    fail Mistake { line: @line, message: "{written} isn't one of the slots {choices}" }
+  }
+
+  @wording.push(hole_mark)
+  @slots.push(:of_kind(kind))
+}
