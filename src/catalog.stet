@@ -1,0 +1,84 @@
+// Finds the phrases that a step fits. A phrase's id is its position in the list.
+import ./phrases { Phrase }
+import ./values { Values }
+
+pub type Catalog { pub readonly phrases: List<Phrase>, by_wording: Map<List<u8>, List<Size>> }
+  // The index lists every phrase under its own wording, once, and under no other.
+  claim every id, phrase in @phrases {
+    @by_wording.get(phrase.wording) is some(ids) and ids.has(id)
+  }
+  claim every wording, ids in @by_wording {
+    every id in ids { id < @phrases.size and @phrases[id].wording == wording }
+  }
+  claim every _, ids in @by_wording { is_rising(ids) }
+
+spec fn is_rising(ids: [Size]) -> Bool {
+  every later in 0..ids.size {
+    every earlier in 0..later { ids[earlier] < ids[later] }
+  }
+}
+
+pub fn Catalog.new(phrases: [Phrase]) -> Catalog {
+  claim result.phrases == phrases
+
+  var catalog = Catalog { phrases: [], by_wording: Map() }
+  for at, phrase in phrases {
+    invariant catalog.phrases == phrases[..at]
+
+    catalog.add(phrase)
+  }
+
+  catalog
+}
+
+fn Catalog.add(edit self, phrase: Phrase) {
+  claim @phrases == old @phrases + [phrase]
+
+  @by_wording.get_or_insert(phrase.wording, []).push(@phrases.size)
+  @phrases.push(phrase)
+}
+
+pub type Verdict = unknown | matched | ambiguous
+
+// The definition of a fit, which doesn't use the index.
+spec fn Catalog.fits(self, id: Int, wording: [u8], values: Values) -> Bool {
+  0 <= id < @phrases.size and @phrases[id].wording == wording and @phrases[id].accepts(values)
+}
+
+// Replaces `fitting` with the ids of the phrases that the step fits.
+pub fn Catalog.judge(self, wording: [u8], values: Values, edit fitting: List<Size>) -> Verdict {
+  claim every id in fitting { @fits(id, wording, values) }
+  claim every id in 0..@phrases.size {
+    if @fits(id, wording, values) { fitting.has(id) }
+  }
+
+  claim (result is :unknown) == fitting.is_empty()
+
+  // A step that fits two phrases is ambiguous, and no other step is.
+  claim every second in 0..@phrases.size {
+    every first in 0..second {
+      if @fits(first, wording, values) and @fits(second, wording, values) { result is :ambiguous }
+    }
+  }
+
+  claim if result is :ambiguous { fitting.size >= 2 and fitting[0] != fitting[1] }
+
+  fitting.clear()
+  candidates = @by_wording.get(wording) else return :unknown
+  for at, id in candidates {
+    invariant every done in 0..at {
+      if @phrases[candidates[done]].accepts(values) { fitting.has(candidates[done]) }
+    }
+
+    invariant every found in fitting { at > 0 and found <= candidates[at - 1] }
+    invariant fitting.size < 2 or fitting[0] < fitting[1]
+
+    if @phrases[id].accepts(values) { fitting.push(id) }
+  }
+
+  match fitting.size {
+    0 => :unknown
+    1 => :matched
+    else => :ambiguous
+  }
+}
