@@ -60,6 +60,8 @@ pub type Table {
   cells: List<Cell>,  // One row after another.
 }
 
+pub fn Table.empty() -> Table { Table { columns: Columns.empty(), row_lines: [], cells: [] } }
+
 // A scenario without examples runs once, as if it had one row with no cells.
 pub fn Table.single_row(line: Int) -> Table {
   Table { columns: Columns.empty(), row_lines: [line], cells: [] }

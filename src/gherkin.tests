@@ -1,0 +1,86 @@
+// Shows each background's steps, and then each outline's name, rule, steps and rows' lines.
+fn structure(text: Str) -> List<Text> {
+  source = Source(text)
+  feature = parse(source)
+  var shown = feature.backgrounds.map(steps => joined(source, steps))
+  for outline in feature.outlines {
+    rows = outline.examples.map(examples => examples.row_lines)
+    shown.push(
+      "{source.slice(outline.name)} {outline.rule}: {joined(source, outline.steps)} {rows}"
+    )
+  }
+
+  shown
+}
+
+fn joined(source: Source, steps: [Step]) -> Text {
+  steps.map(step => source.slice(step.text)).join("; ")
+}
+
+const every_part = """
+  # language: pt
+  @pix
+  Funcionalidade: Pix
+    Quando alguém paga, isto é só uma descrição.
+    Contexto:
+      Dada uma conta
+    Cenário: simples
+      Outra descrição.
+      Quando envio:
+        ```json
+        Cenário: dentro do texto
+        ```
+      * confiro
+        | dados | do passo |
+    Regra: limites
+      Contexto:
+        Dado um limite
+      Esquema do Cenário: vários
+        Então pago <a>
+        Exemplos: baixos
+          | a |
+          | 1 |
+          # | 2 |
+          | 1 |
+        @lento
+        Exemplos:
+          | b | a |
+        Exemplos:
+  """
+
+expect structure(every_part) == [
+  "uma conta",
+  "um limite",
+  "simples 0: envio:; confiro [[7]]",
+  "vários 1: pago <a> [[22, 24], [], []]",
+]
+
+expect structure("# nada\n") == [""]
+expect structure("Feature: Pix") fails Mistake { line: 1, message: "expected Funcionalidade:" }
+expect structure("Cenário: a") fails Mistake { line: 1, message: "expected Funcionalidade:" }
+
+fn refusal(body: Str) -> Text {
+  _ = structure("Funcionalidade:\n{body}") catch mistake {
+    return "{mistake.line}: {mistake.message}"
+  }
+
+  "accepted"
+}
+
+test "a line that's out of place is refused" {
+  expect refusal("Funcionalidade:") == "2: a file has only one Funcionalidade:"
+  expect refusal("Exemplos:") == "2: Exemplos: has to follow a scenario"
+  expect refusal("Cenário:\nContexto:") == "3: Contexto: has to follow Funcionalidade: or Regra:"
+  expect refusal("Cenário:\nDado") == "3: this step has only its keyword"
+  expect refusal("Cenário:\nE a\n\"\"\"\n```") == "4: this doc string is never closed"
+  expect refusal("Cenário:\nExemplos:\n|a|\nE a")
+    == "5: expected a row, or a heading such as Cenário:"
+}
+
+test "a typo doesn't hide a step" {
+  expect refusal("Cenário:\nE a\nQuadno b") == "4: expected a step, or a heading such as Cenário:"
+  expect refusal("Cenário:\nENTÃO a")
+    == "3: a step's keyword is written as in Dado, Quando or Então"
+  expect refusal("{each("Cenário 1:", "cenário:", "Esquema do cenário:")}\nDado a")
+    == "3: this step is in no scenario; begin the line above with Cenário:"
+}
