@@ -211,3 +211,10 @@ pub fn Template.shape(self, values: Values) -> Text {
 
   shape
 }
+
+// Fills the placeholders of text that isn't a step, such as a scenario's name.
+pub fn fill_text(source: Source, text: Span, columns: Columns, row: [Cell]) -> Text {
+  var filled = ""
+  each_piece(source, text, columns, piece => piece.add_to(edit filled, source, row))
+  filled
+}

@@ -1,0 +1,30 @@
+import ./phrases
+
+fn listed(text: Str) -> List<ListedScenario> {
+  source = Source("Funcionalidade:\n{text}")
+  catalog = Catalog(phrases.parse("pago \{valor}\npago \{texto}\npago tudo"))
+  var scenarios = List<ListedScenario>()
+  each_line(catalog, "f", source, gherkin.parse(source), line => {
+    scenarios.push(json.decode<ListedScenario>(line))
+  })
+
+  scenarios
+}
+
+test "each row is a scenario, even if it repeats another or its table orders its columns differently" {
+  scenarios = listed("Cenário: <a>-<b>\nExemplos:\n|a|b|\n|1|2|\n|1|2|\nExemplos:\n|b|a|\n|3||")
+  expect scenarios.map(scenario => "{scenario.line} {scenario.name}") == ["5 1-2", "6 1-2", "9 -3"]
+}
+
+test "a cell that spells a phrase's wording is still a value" {
+  [scenario] =
+    listed("Cenário:\nE pago <a>\nE pago tudo\nExemplos:\n|a|\n|tudo|") else panic("one row")
+  expect scenario.steps.map(step => step.phrases) == [[2], [3]]
+  expect scenario.steps[0].values == [ListedValue { kind: "texto", written: "tudo", value: "tudo" }]
+}
+
+test "a scenario begins with its feature's background and its own rule's" {
+  scenarios = listed("Fundo:\nE a\nRegra:\nFundo:\nE b\nCenário:\nE c\nRegra:\nCenário:\nE d")
+  expect scenarios.map(scenario => scenario.steps.map(step => step.wording).join(""))
+    == ["abc", "ad"]
+}
