@@ -43,6 +43,8 @@ pub type Columns { names: Map<Str, ()> }
 
 pub fn Columns.empty() -> Columns { Columns { names: Map() } }
 
+pub fn Columns.is_empty(self) -> Bool { @names.is_empty() }
+
 pub data Placeholder { column: Size, end: Size }
 
 // Only a column's name makes a placeholder, so `saldo < 10` and `<b>` are left as they are.
