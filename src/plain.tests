@@ -145,3 +145,17 @@ pub fn tokenize(step: Str, row: Row) -> List<Token> {
 
   tokens
 }
+
+pub fn edit_distance<T: Equal>(first: [T], second: [T]) -> Int {
+  var above = List.filled_by(second.size + 1, column => Int(column))
+  for index, item in first {
+    var row: List<Int> = [index + 1]
+    for column, other in second {
+      row.push(min(above[column] + Int(item != other), min(above[column + 1], row[column]) + 1))
+    }
+
+    above = row
+  }
+
+  above[second.size]
+}

@@ -1,0 +1,68 @@
+// Finds the phrase whose wording is the fewest characters away from an unknown step's.
+import ./distance { Pattern, Symbol }
+import ./phrases { Phrase }
+import ./templates { hole_mark }
+import ./values { Values }
+
+// Any value is one symbol. So are all the characters that no phrase has, as they can't match.
+const hole: Symbol = 0
+const foreign: Symbol = 1
+const reserved_symbols = 2
+
+pub type Finder { phrases: [Phrase], alphabet: Map<Char, Symbol>, spellings: List<List<Symbol>> }
+
+pub fn Finder.new(phrases: [Phrase]) -> Finder {
+  var alphabet = Map<Char, Symbol>()
+  spellings = phrases.map(phrase => {
+    spell(
+      phrase.wording,
+      char => alphabet.get_or_insert(char, u32(reserved_symbols + alphabet.size)),
+    )
+  })
+
+  Finder { phrases, alphabet, spellings }
+}
+
+fn spell(wording: [u8], symbol_for: fn(Char) -> Symbol) -> List<Symbol> {
+  var symbols = List<Symbol>(), at = 0
+  while at < wording.size {
+    if wording[at] == hole_mark {
+      symbols.push(hole)
+      at += 1
+    } else {
+      (char, size) = wording.decode_char(at) else panic("a wording is UTF-8 between its holes")
+      symbols.push(symbol_for(char))
+      at += size
+    }
+  }
+
+  symbols
+}
+
+// Among phrases that are equally near, it prefers one that accepts more of the step's values, and
+// then the first. It's none only if there are no phrases.
+pub fn Finder.nearest(self, wording: [u8], values: Values) -> Size? {
+  step = spell(wording, char => @alphabet.get(char) else foreign)
+  var pattern = Pattern(step, reserved_symbols + @alphabet.size)
+  var best: Size? = none, best_rank = (Int.max_value(), 0)
+  for id, spelling in @spellings {
+    if (spelling.size - step.size).abs() > best_rank.0 { continue }
+
+    distance = pattern.distance_to(spelling)
+    if distance > best_rank.0 { continue }
+
+    rank = (distance, -values_accepted(@phrases[id], values))
+    if rank < best_rank { (best, best_rank) = (id, rank) }
+  }
+
+  best
+}
+
+fn values_accepted(phrase: Phrase, values: Values) -> Int {
+  var accepted = 0
+  for index, slot in phrase.slots {
+    if index < values.count() and slot.accepts(values.at(index)) { accepted += 1 }
+  }
+
+  accepted
+}

@@ -1,0 +1,30 @@
+import ./source { Source, Span }
+import ./tables { Columns }
+import ./templates { Template }
+
+const known = [
+  `pago {texto}`,
+  `pago {inteiro}`,
+  `o cartão é aceito`,
+  `o cartaz e acesso`,
+  "ab",
+  "ac",
+]
+
+fn suggestion(step: Str) -> Text {
+  listed = phrases.parse(known.join("\n"))
+  source = Source(step)
+  var template = Template(), values = Values()
+  template.reduce(source, Span { start: 0, end: step.size }, Columns.empty())
+  template.fill(source, [], edit values)
+  known[Finder(listed).nearest(template.wording, values) else panic("there are phrases")]
+}
+
+test suggestion {
+  "o cartao e aceito"          => "o cartão é aceito"  // An accent is one edit, though it's two bytes.
+  `paguei "o cartão é aceito"` => `pago {texto}`
+  "paguei 3"                   => `pago {inteiro}`
+  "aç"                         => "ab"
+}
+
+expect Finder([]).nearest("a", Values()) is none
