@@ -46,3 +46,63 @@ test "nothing is matched without good phrases and some features" with scenarios 
       == CommandResult { exit_code: 2, stderr: "stepmatch: frases:2: this isn't UTF-8\n" }
   })
 }
+
+const demo_phrases: [u8] = embed "../demo/frases.txt"
+const demo_feature: [u8] = embed "../demo/pagamentos.feature"
+
+const demo_report = """
+  Ambiguous step: ela parcela \{valor} em \{inteiro}x
+    fits frases:4: ela parcela \{valor} em \{inteiro}x
+    fits frases:5: ela parcela \{valor} em 1x
+    at demo:12, with the row on line 18
+
+  Unknown step: o saldo e \{valor}
+    nearest frases:7: o saldo é \{valor}
+    at demo:9
+
+  Unknown step: ela parcela \{valor inválido} em \{inteiro}x
+    nearest frases:4: ela parcela \{valor} em \{inteiro}x
+    at demo:12, with the row on line 20
+
+  Unused phrases:
+    frases:7: o saldo é \{valor}
+    frases:8: o boleto vence em \{código}
+
+  5 scenarios in 1 file. Steps: 8 matched, 2 unknown, 1 ambiguous.
+
+  """
+
+test "check reports on the demo" with scenarios {
+  with_tool(() => {
+    write_file("frases", demo_phrases)
+    write_file("demo", demo_feature)
+    expect run_command("check frases demo") == CommandResult { exit_code: 1, stdout: demo_report }
+  })
+}
+
+const one_match = "1 scenario in 1 file. Steps: 1 matched, 0 unknown, 0 ambiguous.\n"
+
+test "an unused phrase doesn't fail a check" with scenarios {
+  with_tool(() => {
+    expect run_command("check frases testes")
+      == CommandResult { stdout: "Unused phrases:\n  frases:2: saio\n\n{one_match}" }
+  })
+}
+
+test "no phrase is called unused while a file goes unchecked" with scenarios {
+  with_tool(() => {
+    write_file("testes/b.feature", "Funcionalidade:\nCenário:\nE saio\nops")
+    expect run_command("check frases testes") == CommandResult {
+      exit_code: 2,
+      stdout: "1 file couldn't be checked, so unused phrases aren't listed.\n{one_match}",
+      stderr: "stepmatch: testes/b.feature:4: expected a step, or a heading such as Cenário:\n",
+    }
+  })
+}
+
+test "a step can't control the terminal" with scenarios {
+  with_tool(() => {
+    write_file("b", "Funcionalidade:\nCenário:\nE limpo \u{1b}c")
+    expect run_command("check frases b").stdout.starts_with("Unknown step: limpo \u{fffd}c\n")
+  })
+}

@@ -7,9 +7,10 @@ import ./tables { Table }
 import ./templates { Template }
 import ./values { Values }
 
-// Steps with the same problem are reported together. They're unknown if `fitting` is empty, and
-// otherwise ambiguous.
+// An unknown or ambiguous step. Steps with the same problem are reported together.
 pub data Problem { wording: List<u8>, shape: Text, fitting: List<Size> }
+
+pub fn Problem.is_unknown(self) -> Bool { @fitting.is_empty() }
 
 // `rows` has the lines of the example rows in which the step has the problem.
 pub data Place { file: Text, line: Int, rows: List<Int> }
@@ -30,6 +31,8 @@ pub fn Survey.empty(catalog: Catalog) -> Survey {
 }
 
 pub fn Survey.steps(self, verdict: Verdict) -> Int { @steps_by_verdict[Int(verdict)] }
+
+pub fn Survey.passes(self) -> Bool { @findings.is_empty() }
 
 pub fn Survey.of(catalog: Catalog, file: Str, source: Source, feature: Feature) -> Survey {
   var surveyor = Surveyor { catalog, file, source, survey: Survey.empty(catalog) }
