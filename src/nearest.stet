@@ -2,7 +2,7 @@
 import ./distance { Pattern, Symbol }
 import ./phrases { Phrase }
 import ./templates { hole_mark }
-import ./values { Values }
+import ./values { Kind }
 
 // Any value is one symbol. So are all the characters that no phrase has, as they can't match.
 const hole: Symbol = 0
@@ -39,9 +39,9 @@ fn spell(wording: [u8], symbol_for: fn(Char) -> Symbol) -> List<Symbol> {
   symbols
 }
 
-// Among phrases that are equally near, it prefers one that accepts more of the step's values, and
+// Among phrases that are equally near, it prefers one that takes more of the step's kinds, and
 // then the first. It's none only if there are no phrases.
-pub fn Finder.nearest(self, wording: [u8], values: Values) -> Size? {
+pub fn Finder.nearest(self, wording: [u8], kinds: [Kind]) -> Size? {
   step = spell(wording, char => @alphabet.get(char) else foreign)
   var pattern = Pattern(step, reserved_symbols + @alphabet.size)
   var best: Size? = none, best_rank = (Int.max_value(), 0)
@@ -51,18 +51,18 @@ pub fn Finder.nearest(self, wording: [u8], values: Values) -> Size? {
     distance = pattern.distance_to(spelling)
     if distance > best_rank.0 { continue }
 
-    rank = (distance, -values_accepted(@phrases[id], values))
+    rank = (distance, -kinds_taken(@phrases[id], kinds))
     if rank < best_rank { (best, best_rank) = (id, rank) }
   }
 
   best
 }
 
-fn values_accepted(phrase: Phrase, values: Values) -> Int {
-  var accepted = 0
+fn kinds_taken(phrase: Phrase, kinds: [Kind]) -> Int {
+  var taken = 0
   for index, slot in phrase.slots {
-    if index < values.count() and slot.accepts(values.at(index)) { accepted += 1 }
+    if kinds.get(index) is some(kind) and slot.takes_kind(kind) { taken += 1 }
   }
 
-  accepted
+  taken
 }

@@ -1,6 +1,7 @@
 import ./source { Source, Span }
 import ./tables { Columns }
 import ./templates { Template }
+import ./values { Values }
 
 const known = [
   `pago {texto}`,
@@ -17,7 +18,7 @@ fn suggestion(step: Str) -> Text {
   var template = Template(), values = Values()
   template.reduce(source, Span { start: 0, end: step.size }, Columns.empty())
   template.fill(source, [], edit values)
-  known[Finder(listed).nearest(template.wording, values) else panic("there are phrases")]
+  known[Finder(listed).nearest(template.wording, values.kinds()) else panic("there are phrases")]
 }
 
 test suggestion {
@@ -27,4 +28,9 @@ test suggestion {
   "aç"                         => "ab"
 }
 
-expect Finder([]).nearest("a", Values()) is none
+expect Finder([]).nearest("a", []) is none
+
+test "a phrase's fixed value counts by its kind, since one suggestion serves many steps" {
+  listed = phrases.parse("em \{valor}\nem 2")
+  expect Finder(listed).nearest(listed[0].wording, [:integer]) == 1
+}

@@ -10,11 +10,16 @@ pub type Slot = of_kind(Kind) | exactly(kind: Kind, lifted: Text)
 
 const slot_kinds: [Kind] = [:text, :integer, :decimal, :amount, :code]
 
-pub fn Slot.accepts(self, value: Value) -> Bool {
+pub fn Slot.takes_kind(self, given: Kind) -> Bool {
   match self {
-    :of_kind(kind) => value.kind == kind or (value.kind is :integer and kind is :decimal | :code)
-    :exactly(kind, lifted) => value.kind == kind and value.lifted() == lifted
+    :of_kind(kind) => given == kind or (given is :integer and kind is :decimal | :code)
+    :exactly(kind, _) => given == kind
   }
+}
+
+pub fn Slot.accepts(self, value: Value) -> Bool {
+  if not @takes_kind(value.kind) { return false }
+  if self is :exactly(_, lifted) { value.lifted() == lifted } else { true }
 }
 
 pub data Phrase { line: Int, text: Text, wording: List<u8>, slots: List<Slot> }

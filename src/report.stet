@@ -42,23 +42,22 @@ fn Writer.phrase(self, id: Size) -> Text {
 }
 
 fn Writer.add_ambiguous_steps(edit self, survey: Survey) {
-  for problem, finding in survey.findings {
+  for problem, places in survey.findings {
     if problem.is_unknown() { continue }
 
     fits = problem.fitting.map(id => "fits {@phrase(id)}")
-    @add_section("Ambiguous step: {problem.shape}", fits + finding.places.map(describe))
+    @add_section("Ambiguous step: {problem.shape}", fits + places.map(describe))
   }
 }
 
 fn Writer.add_unknown_steps(edit self, survey: Survey) {
   unknown = survey.findings.filter((problem, _) => problem.is_unknown()).into_list()
   finder = Finder(@catalog.phrases)
-  suggestions = parallel.map(unknown, ((problem, finding)) => {
-    finder.nearest(problem.wording, finding.first_values)
-  })
+  suggestions =
+    parallel.map(unknown, ((problem, _)) => { finder.nearest(problem.wording, problem.kinds) })
 
-  for index, (problem, finding) in unknown {
-    var lines = finding.places.map(describe)
+  for index, (problem, places) in unknown {
+    var lines = places.map(describe)
     if suggestions[index] is some(id) { lines.insert(0, "nearest {@phrase(id)}") }
     @add_section("Unknown step: {problem.shape}", lines)
   }
@@ -76,8 +75,9 @@ fn Writer.add_unused_phrases(edit self, survey: Survey) {
 fn Writer.add_summary(edit self, survey: Survey) {
   files = survey.files.with_noun("file", "files")
   scenarios = survey.scenarios.with_noun("scenario", "scenarios")
-  steps =
-    [Verdict.matched, :unknown, :ambiguous].map(verdict => "{survey.steps(verdict)} {verdict.name}")
+  steps = [Verdict.matched, :unknown, :ambiguous].map(
+    verdict => "{survey.steps(verdict).with_commas()} {verdict.name}"
+  )
   @add_line("{scenarios} in {files}. Steps: {steps.join(", ")}.")
 }
 

@@ -5,24 +5,22 @@ import ./gherkin { Feature, Step }
 import ./source { Source }
 import ./tables { Table }
 import ./templates { Template }
-import ./values { Values }
+import ./values { Kind, Values }
 
 // An unknown or ambiguous step. Steps with the same problem are reported together.
-pub data Problem { wording: List<u8>, shape: Text, fitting: List<Size> }
+pub data Problem { wording: List<u8>, kinds: List<Kind>, shape: Text, fitting: List<Size> }
 
 pub fn Problem.is_unknown(self) -> Bool { @fitting.is_empty() }
 
 // `rows` has the lines of the example rows in which the step has the problem.
 pub data Place { file: Text, line: Int, rows: List<Int> }
 
-pub data Finding { first_values: Values, places: List<Place> }
-
 pub type Survey {
   pub readonly files: Int = 0,
   pub readonly scenarios: Int = 0,
   steps_by_verdict: [Int; 3] = [0; 3],
   pub readonly is_used: List<Bool>,  // For each phrase.
-  pub readonly findings: Map<Problem, Finding> = Map(),
+  pub readonly findings: Map<Problem, List<Place>> = Map(),
   pub readonly outlines_without_rows: List<Place> = [],
 }
 
@@ -64,12 +62,8 @@ pub fn Survey.merge(edit self, take later: Survey) {
   for verdict, count in later.steps_by_verdict { @steps_by_verdict[verdict] += count }
   for id, is_used in later.is_used { @is_used[id] |= is_used }
   @outlines_without_rows.append(take later.outlines_without_rows)
-  for (problem, finding) in (take later.findings).into_list() {
-    if edit @findings.get(problem) is some(known) {
-      known.places.append(finding.places)
-    } else {
-      @findings.put(problem, finding)
-    }
+  for (problem, places) in (take later.findings).into_list() {
+    @findings.get_or_insert(problem, []).append(places)
   }
 }
 
@@ -100,15 +94,12 @@ fn Surveyor.match_rows(edit self, step: Step, examples: Table) {
 fn Surveyor.record_problem(edit self, line: Int, row_line: Int?) {
   problem = Problem {
     wording: @template.wording,
+    kinds: @values.kinds(),
     shape: @template.shape(@values),
     fitting: @fitting,
   }
 
-  if not @survey.findings.has(problem) {
-    @survey.findings[problem] = Finding { first_values: @values, places: [] }
-  }
-
-  edit places = @survey.findings[problem].places
+  edit places = @survey.findings.get_or_insert(problem, [])
   if places.last()?.line != line { places.push(Place { file: @file, line, rows: [] }) }
   if row_line is some(row) { places[places.size - 1].rows.push(row) }
 }

@@ -7,9 +7,9 @@ fn surveyed(file: Str, body: Str) -> Survey {
 }
 
 fn Survey.shown(self) -> List<Text> {
-  @findings.map((problem, finding) => {
-    places = finding.places.map(place => "{place.file}:{place.line} {place.rows}")
-    "{problem.shape} {problem.fitting} {places.join(" ")}"
+  @findings.map((problem, places) => {
+    shown = places.map(place => "{place.file}:{place.line} {place.rows}")
+    "{problem.shape} {problem.fitting} {shown.join(" ")}"
   })
 }
 

@@ -108,6 +108,8 @@ pub fn Values.at(self, index: Int) -> Value {
 
 pub fn Values.list(self) -> List<Value> { List.filled_by(@count(), index => @at(index)) }
 
+pub fn Values.kinds(self) -> List<Kind> { @entries.map(entry => entry.kind) }
+
 pub fn Values.clear(edit self) {
   @spellings.clear()
   @entries.clear()
