@@ -42,7 +42,7 @@ inline fn advance(edit column: Deltas, equal: u64, above: Deltas) -> Deltas {
 }
 
 // Counts the fewest insertions, deletions and replacements that turn this text into `other`.
-pub simd fn Pattern.distance_to(edit self, other: [Symbol]) -> Int {
+pub fn Pattern.distance_to(edit self, other: [Symbol]) -> Int {
   @column.fill(first_column)
   for symbol in other {
     var above = first_row
@@ -59,4 +59,31 @@ pub simd fn Pattern.distance_to(edit self, other: [Symbol]) -> Int {
   }
 
   distance
+}
+
+// How often a text has each symbol, roughly: symbols share the lanes, and a count stops at 255.
+// Both only make two texts look more alike, so `lower_bound` stays one.
+pub type Census { counts: [u8; 32] }
+
+pub fn Census.of(text: [Symbol]) -> Census {
+  var counts = [u8(0); 32]
+  for symbol in text { counts[symbol % 32] = counts[symbol % 32].saturating_add(1) }
+  Census { counts }
+}
+
+// The distance is at least this, since an edit drops at most one symbol and adds at most one.
+inline fn Census.lower_bound(self, other: Census) -> Int {
+  var surplus: u16 = 0, shortfall: u16 = 0
+  for k in 0..32 {
+    surplus += u16(@counts[k].saturating_sub(other.counts[k]))
+    shortfall += u16(other.counts[k].saturating_sub(@counts[k]))
+  }
+
+  Int(max(surplus, shortfall))
+}
+
+pub simd fn Census.lower_bounds(self, others: [Census]) -> List<Int> {
+  var bounds = List.filled(others.size, 0)
+  for at, other in others { bounds[at] = @lower_bound(other) }
+  bounds
 }

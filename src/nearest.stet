@@ -1,5 +1,5 @@
 // Finds the phrase whose wording is the fewest characters away from an unknown step's.
-import ./distance { Pattern, Symbol }
+import ./distance { Census, Pattern, Symbol }
 import ./phrases { Phrase }
 import ./templates { hole_mark }
 import ./values { Kind }
@@ -9,7 +9,12 @@ const hole: Symbol = 0
 const foreign: Symbol = 1
 const reserved_symbols = 2
 
-pub type Finder { phrases: [Phrase], alphabet: Map<Char, Symbol>, spellings: List<List<Symbol>> }
+pub type Finder {
+  phrases: [Phrase],
+  alphabet: Map<Char, Symbol>,
+  spellings: List<List<Symbol>>,
+  censuses: List<Census>,
+}
 
 pub fn Finder.new(phrases: [Phrase]) -> Finder {
   var alphabet = Map<Char, Symbol>()
@@ -20,7 +25,8 @@ pub fn Finder.new(phrases: [Phrase]) -> Finder {
     )
   })
 
-  Finder { phrases, alphabet, spellings }
+  censuses = spellings.map(spelling => Census.of(spelling))
+  Finder { phrases, alphabet, spellings, censuses }
 }
 
 fn spell(wording: [u8], symbol_for: fn(Char) -> Symbol) -> List<Symbol> {
@@ -44,18 +50,31 @@ fn spell(wording: [u8], symbol_for: fn(Char) -> Symbol) -> List<Symbol> {
 pub fn Finder.nearest(self, wording: [u8], kinds: [Kind]) -> Size? {
   step = spell(wording, char => @alphabet.get(char) else foreign)
   var pattern = Pattern(step, reserved_symbols + @alphabet.size)
-  var best: Size? = none, best_rank = (Int.max_value(), 0)
-  for id, spelling in @spellings {
-    if (spelling.size - step.size).abs() > best_rank.0 { continue }
+  bounds = Census.of(step).lower_bounds(@censuses)
 
-    distance = pattern.distance_to(spelling)
-    if distance > best_rank.0 { continue }
+  // Starting from the likeliest phrase lets the bounds rule out most of the others.
+  var best = @rank(try bounds.find_min_by(bound => bound), edit pattern, kinds)
+  for id, bound in bounds {
+    if bound > best.distance { continue }
 
-    rank = (distance, -kinds_taken(@phrases[id], kinds))
-    if rank < best_rank { (best, best_rank) = (id, rank) }
+    rank = @rank(id, edit pattern, kinds)
+    if rank < best { best = rank }
   }
 
-  best
+  best.id
+}
+
+// Compared field by field, and the lowest wins.
+data Rank { distance: Int, kinds_refused: Int, id: Size }
+
+Rank is Ordered
+
+fn Finder.rank(self, id: Size, edit step: Pattern, kinds: [Kind]) -> Rank {
+  Rank {
+    distance: step.distance_to(@spellings[id]),
+    kinds_refused: kinds.size - kinds_taken(@phrases[id], kinds),
+    id,
+  }
 }
 
 fn kinds_taken(phrase: Phrase, kinds: [Kind]) -> Int {
