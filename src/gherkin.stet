@@ -181,8 +181,8 @@ fn Parser.add_description(edit self, source: Source, line: Span) {
   if @position is :description(above)
       and is_step_keyword(word)
       and word != "*"
-      and resembles_scenario_heading(source.slice(above)) {
-    fail @mistake("this step is in no scenario; begin the line above with Cenário:")
+      and resembles_heading(source.slice(above)) {
+    fail @mistake("the line above this step isn't a heading, such as Cenário:")
   }
 
   @position = :description(line)
@@ -192,7 +192,9 @@ fn is_miscased_keyword(word: Str) -> Bool {
   text_search.fold(word) is "dado" | "dada" | "dados" | "dadas" | "quando" | "entao"
 }
 
-fn resembles_scenario_heading(text: Str) -> Bool {
+fn resembles_heading(text: Str) -> Bool {
   folded = text_search.fold(text)
-  folded.starts_with("cenario") or folded.starts_with("esquema do cenario")
+  folded.starts_with("cenario")
+    or folded.starts_with("esquema do cenario")
+    or folded.trim_end_chars(ascii_set(" :")) is "contexto" | "fundo"
 }

@@ -81,6 +81,7 @@ test "a typo doesn't hide a step" {
   expect refusal("Cenário:\nE a\nQuadno b") == "4: expected a step, or a heading such as Cenário:"
   expect refusal("Cenário:\nENTÃO a")
     == "3: a step's keyword is written as in Dado, Quando or Então"
-  expect refusal("{each("Cenário 1:", "cenário:", "Esquema do cenário:")}\nDado a")
-    == "3: this step is in no scenario; begin the line above with Cenário:"
+  expect refusal(
+    "{each("Cenário 1:", "cenário:", "Esquema do cenário:", "Contexto", "fundo :")}\nDado a"
+  ) == "3: the line above this step isn't a heading, such as Cenário:"
 }
