@@ -16,3 +16,36 @@
 5. An amount is lifted exactly as it was written, and is never rounded or guessed at.
 6. A phrase that some step fits is never called unused.
 7. No phrase is nearer to an unknown step than the one that's suggested.
+
+## Other rules
+Wording and values:
+- Case, accents and punctuation count. A run of spaces and tabs counts as one space.
+- Files are UTF-8. They're read in NFC, with each no-break space as a space, even inside quotes.
+- A digit that follows a letter is wording, as in `P2P`. A `-` is a sign only after a blank or `(`.
+- A point only groups thousands, so `1.500` is an integer, and `1.5` and `0.500` are codes.
+- An amount keeps all its decimals, and is lifted with at least two. A number has no size limit.
+- An integer is lifted without leading zeros, even for `{código}`. Its `written` form keeps them.
+- A value that a phrase spells out fits equal values of its kind, from a step or from a cell.
+- A quote that isn't closed is wording. In quotes, `\` escapes the closing quote and itself.
+- `<name>` is a placeholder only if the table has that column. Otherwise it stays as it's written.
+- A cell's own double quotes are dropped, unless its placeholder is in quotes too. Cells have the
+  escapes `\|`, `\\` and `\n`.
+- A phrase is refused if it has an unknown slot, or a slot after `R$` or inside double quotes. One
+  that's listed twice makes its steps ambiguous.
+
+Features:
+- A scenario with no `Exemplos:` runs once. One whose examples have no rows yields nothing, so its
+  steps aren't matched, and `check` lists it.
+- `check` matches and counts a background's steps once. `expand` repeats them in each scenario.
+- Tags, and a step's own table or doc string, are passed over.
+- As in Gherkin, free text between a heading and its first step is a description. But a first step
+  such as `dado …`, or a step below a near-heading such as `Cenário 1:`, is refused.
+- A malformed file is reported at its first mistake and left out, and the others are still read.
+  Unused phrases aren't listed then.
+- A file that's reached twice is read once. A folder must have a .feature file somewhere below it,
+  and links to other folders aren't followed there.
+
+Reports:
+- The nearest phrase is the fewest character edits away, with any value as one character. Ties go to
+  the phrase whose slots take more of the step's kinds, and then to the first.
+- `expand` exits with 0 whatever the verdicts are.
