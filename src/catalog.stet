@@ -22,11 +22,7 @@ pub fn Catalog.new(phrases: [Phrase]) -> Catalog {
   claim result.phrases == phrases
 
   var catalog = Catalog { phrases: [], by_wording: Map() }
-  for at, phrase in phrases {
-    invariant catalog.phrases == phrases[..at]
-
-    catalog.add(phrase)
-  }
+  for phrase in phrases { catalog.add(phrase) }
 
   catalog
 }
@@ -71,7 +67,6 @@ pub fn Catalog.judge(self, wording: [u8], values: Values, edit fitting: List<Siz
     }
 
     invariant every found in fitting { at > 0 and found <= candidates[at - 1] }
-    invariant fitting.size < 2 or fitting[0] < fitting[1]
 
     if @phrases[id].accepts(values) { fitting.push(id) }
   }

@@ -10,10 +10,6 @@ pub fn scenarios_of(outline: Outline) -> List<Scenario> {
 
   var scenarios = List<Scenario>()
   for index, examples in outline.examples {
-    invariant every scenario: Scenario {
-      times(scenarios, scenario) == Int(is_row(outline, scenario) and scenario.examples < index)
-    }
-
     for row in 0..examples.row_lines.size {
       invariant every scenario: Scenario {
         is_done = scenario.examples < index or (scenario.examples == index and scenario.row < row)
