@@ -43,7 +43,7 @@ Features:
 - A malformed file is reported at its first mistake and left out, and the others are still read.
   Unused phrases aren't listed then.
 - A file that's reached twice is read once. A folder must have a .feature file somewhere below it,
-  and links to other folders aren't followed there.
+  and links to other folders aren't followed there. A .feature link that leads out of it is refused.
 
 Reports:
 - The nearest phrase is the fewest character edits away, with any value as one character. Ties go to
