@@ -11,6 +11,10 @@ pub type Pattern { size: Size, words: Size, positions: List<u64>, column: List<D
 // Marks the cells that are one more, and one less, than their neighbors.
 data Deltas { rises: u64, falls: u64 }
 
+inline fn Deltas.total(self, spare_bits: Int) -> Int {
+  (@rises <<% spare_bits).count_ones() - (@falls <<% spare_bits).count_ones()
+}
+
 const first_column = Deltas { rises: ~u64(0), falls: 0 }
 const first_row = Deltas { rises: u64(1) << 63, falls: 0 }
 
@@ -52,38 +56,64 @@ pub fn Pattern.distance_to(edit self, other: [Symbol]) -> Int {
   }
 
   var distance: Int = other.size
-  for word, cells in @column {
-    spare_bits = max(64 * (word + 1) - @size, 0)
-    distance += (cells.rises <<% spare_bits).count_ones()
-      - (cells.falls <<% spare_bits).count_ones()
-  }
+  for word, cells in @column { distance += cells.total(max(64 * (word + 1) - @size, 0)) }
 
   distance
 }
 
-// How often a text has each symbol, roughly: symbols share the lanes, and a count stops at 255.
-// Both only make two texts look more alike, so `lower_bound` stays one.
-pub type Census { counts: [u8; 32] }
+// The same distance, with no Pattern to set up. It only looks between the texts' first and last
+// differences, and is none if `text` has over 64 symbols there. `positions` has a zero for each
+// symbol, before the call and after it.
+pub inline fn short_distance(text: [Symbol], other: [Symbol], edit positions: [u64]) -> Int? {
+  start = text.common_prefix(other).size
+  tail = text[start..].common_suffix(other[start..]).size
+  (middle, other_middle) = (text[start..text.size - tail], other[start..other.size - tail])
+  if middle.is_empty() { return other_middle.size }
+  if middle.size > 64 { return none }
+
+  for at, symbol in middle { positions[symbol] |= u64(1) << at }
+  var column = first_column
+  for symbol in other_middle { _ = advance(edit column, positions[symbol], first_row) }
+  for symbol in middle { positions[symbol] = 0 }
+  other_middle.size + column.total(64 - middle.size)
+}
+
+// How often a text has each symbol, roughly: symbols share the counts, and each number stops at
+// 255. Both only make two texts look more alike, so `lower_bounds` stays true.
+pub type Census { counts: [u8; 32], size: u8 }
 
 pub fn Census.of(text: [Symbol]) -> Census {
   var counts = [u8(0); 32]
   for symbol in text { counts[symbol % 32] = counts[symbol % 32].saturating_add(1) }
-  Census { counts }
+  Census { counts, size: u8.of(text.size) else 255 }
 }
 
-// The distance is at least this, since an edit drops at most one symbol and adds at most one.
-inline fn Census.lower_bound(self, other: Census) -> Int {
-  var surplus: u16 = 0, shortfall: u16 = 0
-  for k in 0..32 {
-    surplus += u16(@counts[k].saturating_sub(other.counts[k]))
-    shortfall += u16(other.counts[k].saturating_sub(@counts[k]))
+pub const lanes = 64
+
+// The censuses of up to 64 texts, one in each lane.
+pub type Censuses { counts: [[u8; lanes]; 32], sizes: [u8; lanes] }
+
+pub fn Censuses.of(texts: [Census]) -> Censuses {
+  var all = Censuses { counts: [[0; lanes]; 32], sizes: [0; lanes] }
+  for lane, census in texts {
+    all.sizes[lane] = census.size
+    for symbol, count in census.counts { all.counts[symbol][lane] = count }
   }
 
-  Int(max(surplus, shortfall))
+  all
 }
 
-pub simd fn Census.lower_bounds(self, others: [Census]) -> List<Int> {
-  var bounds = List.filled(others.size, 0)
-  for at, other in others { bounds[at] = @lower_bound(other) }
+// Each symbol that `text` has too many of takes a deletion or a replacement, and each that it's
+// shorter by takes an insertion.
+pub inline fn Censuses.lower_bounds(self, text: Census) -> [u8; lanes] {
+  var bounds = [u8(0); lanes]
+  for k in 0..lanes { bounds[k] = @sizes[k].saturating_sub(text.size) }
+  for symbol in 0..32 {
+    count = text.counts[symbol]
+    for k in 0..lanes {
+      bounds[k] = bounds[k].saturating_add(count.saturating_sub(@counts[symbol][k]))
+    }
+  }
+
   bounds
 }

@@ -1,5 +1,6 @@
 // Finds the phrase whose wording is the fewest characters away from an unknown step's.
-import ./distance { Census, Pattern, Symbol }
+import masks { bitmask_x64, clear_first_set_bit, first_set_bit }
+import ./distance { Census, Censuses, Pattern, Symbol, lanes, short_distance }
 import ./phrases { Phrase }
 import ./templates { hole_mark }
 import ./values { Kind }
@@ -7,32 +8,36 @@ import ./values { Kind }
 // Any value is one symbol. So are all the characters that no phrase has, as they can't match.
 const hole: Symbol = 0
 const foreign: Symbol = 1
-const reserved_symbols = 2
 
-pub type Finder {
-  phrases: [Phrase],
-  alphabet: Map<Char, Symbol>,
-  spellings: List<List<Symbol>>,
-  censuses: List<Census>,
+// `latin` has the characters below U+0100, which are all that Portuguese needs.
+type Alphabet {
+  latin: [Symbol; 256] = [foreign; 256],
+  others: Map<Char, Symbol> = Map(),
+  size: Size = 2,
 }
 
-pub fn Finder.new(phrases: [Phrase]) -> Finder {
-  var alphabet = Map<Char, Symbol>()
-  spellings = phrases.map(phrase => {
-    spell(
-      phrase.wording,
-      char => alphabet.get_or_insert(char, u32(reserved_symbols + alphabet.size)),
-    )
-  })
-
-  censuses = spellings.map(spelling => Census.of(spelling))
-  Finder { phrases, alphabet, spellings, censuses }
+inline fn Alphabet.symbol(self, char: Char) -> Symbol {
+  if Int(char) < 256 { @latin[Int(char)] } else { @others.get(char) else foreign }
 }
 
-fn spell(wording: [u8], symbol_for: fn(Char) -> Symbol) -> List<Symbol> {
-  var symbols = List<Symbol>(), at = 0
+inline fn Alphabet.add(edit self, char: Char) -> Symbol {
+  known = @symbol(char)
+  if known != foreign { return known }
+
+  symbol = u32(@size)
+  @size += 1
+  if Int(char) < 256 { @latin[Int(char)] = symbol } else { @others[char] = symbol }
+  symbol
+}
+
+inline fn spell(wording: [u8], edit symbols: List<Symbol>, symbol_for: fn(Char) -> Symbol) {
+  var at: Size = 0
   while at < wording.size {
-    if wording[at] == hole_mark {
+    byte = wording[at]
+    if byte < 0x80 {
+      symbols.push(symbol_for(Char(byte)))
+      at += 1
+    } else if byte == hole_mark {
       symbols.push(hole)
       at += 1
     } else {
@@ -41,27 +46,89 @@ fn spell(wording: [u8], symbol_for: fn(Char) -> Symbol) -> List<Symbol> {
       at += size
     }
   }
+}
 
-  symbols
+// Phrases of about one length, one for each lane. `starts` divides `symbols` among them.
+type Shelf { ids: List<Size>, symbols: List<Symbol>, starts: List<Size>, censuses: Censuses }
+
+fn Shelf.new(phrases: [Phrase], ids: [Size], edit alphabet: Alphabet) -> Shelf {
+  var symbols = List<Symbol>(), starts: List<Size> = [0], censuses = List<Census>()
+  symbols.reserve_exact(ids.sum(id => phrases[id].wording.size))
+  for id in ids {
+    start = symbols.size
+    spell(phrases[id].wording, edit symbols, char => alphabet.add(char))
+    starts.push(symbols.size)
+    censuses.push(Census.of(symbols[start..]))
+  }
+
+  Shelf { ids, symbols, starts, censuses: Censuses.of(censuses) }
+}
+
+fn Shelf.spelling(self, lane: Int) -> [Symbol] { @symbols[@starts[lane]..@starts[lane + 1]] }
+
+// The shelves go from the shortest phrases to the longest, and so do `lengths`.
+pub type Finder { phrases: [Phrase], alphabet: Alphabet, lengths: List<Int>, shelves: List<Shelf> }
+
+pub fn Finder.new(phrases: [Phrase]) -> Finder {
+  lengths = phrases.map(phrase => phrase.wording.count(byte => byte is not 0x80..=0xBF))
+  var ids = List.filled_by(phrases.size, id => Size(id)), alphabet = Alphabet {}
+  ids.sort_by_int(id => lengths[id])
+  shelves = ids.chunks(lanes).map(chunk => Shelf(phrases, chunk, edit alphabet))
+  Finder { phrases, alphabet, lengths: ids.map(id => lengths[id]), shelves }
+}
+
+// It's reused from step to step, to keep its memory. `tried` has a bit for each shelf's lanes.
+pub type Search {
+  finder: read Finder,
+  step: List<Symbol> = [],
+  pattern: Pattern? = none,
+  positions: List<u64>,
+  tried: List<u64>,
+}
+
+pub fn Search.new(finder: Finder) -> Search {
+  Search {
+    finder,
+    positions: List.filled(finder.alphabet.size, u64(0)),
+    tried: List.filled(finder.shelves.size, u64(0)),
+  }
 }
 
 // Among phrases that are equally near, it prefers one that takes more of the step's kinds, and
 // then the first. It's none only if there are no phrases.
-pub fn Finder.nearest(self, wording: [u8], kinds: [Kind]) -> Size? {
-  step = spell(wording, char => @alphabet.get(char) else foreign)
-  var pattern = Pattern(step, reserved_symbols + @alphabet.size)
-  bounds = Census.of(step).lower_bounds(@censuses)
+pub simd fn Search.nearest(edit self, wording: [u8], kinds: [Kind]) -> Size? {
+  if @finder.phrases.is_empty() { return none }
 
-  // Starting from the likeliest phrase lets the bounds rule out most of the others.
-  var best = @rank(try bounds.find_min_by(bound => bound), edit pattern, kinds)
-  for id, bound in bounds {
-    if bound > best.distance { continue }
+  @step.clear()
+  @pattern = none
+  @tried.fill(0)
+  spell(wording, edit @step, char => @finder.alphabet.symbol(char))
+  census = Census.of(@step)
 
-    rank = @rank(id, edit pattern, kinds)
-    if rank < best { best = rank }
+  // A typo leaves a step close to its phrase, so the search begins there, and widens if it must.
+  var best = Rank { distance: Int.max_value(), kinds_refused: 0, id: 0 }, reach = 1
+  loop {
+    first = @finder.lengths.partition_point(length => length < @step.size - reach)
+    end = @finder.lengths.partition_point(length => length <= @step.size + reach)
+    for index in first / lanes..end.ceil_div(lanes) {
+      bounds = @finder.shelves[index].censuses.lower_bounds(census)
+      limit = u8.of(reach) else 255
+      var untried = bitmask_x64(k => bounds[k] <= limit) & ~@tried[index]
+      untried &= ~u64(0) >> (lanes - @finder.shelves[index].ids.size)
+      @tried[index] |= untried
+      while untried != 0 {
+        lane = first_set_bit(untried)
+        untried = clear_first_set_bit(untried)
+        if bounds[lane] > best.distance { continue }
+
+        rank = @rank(index, lane, kinds)
+        if rank < best { best = rank }
+      }
+    }
+
+    if best.distance <= reach { return best.id }
+    reach = min(2 * reach, best.distance)
   }
-
-  best.id
 }
 
 // Compared field by field, and the lowest wins.
@@ -69,12 +136,16 @@ data Rank { distance: Int, kinds_refused: Int, id: Size }
 
 Rank is Ordered
 
-fn Finder.rank(self, id: Size, edit step: Pattern, kinds: [Kind]) -> Rank {
-  Rank {
-    distance: step.distance_to(@spellings[id]),
-    kinds_refused: kinds.size - kinds_taken(@phrases[id], kinds),
-    id,
+inline fn Search.rank(edit self, shelf: Int, lane: Int, kinds: [Kind]) -> Rank {
+  id = @finder.shelves[shelf].ids[lane]
+  spelling = @finder.shelves[shelf].spelling(lane)
+  distance = short_distance(@step, spelling, edit @positions) else {
+    if @pattern is none { @pattern = Pattern(@step, @positions.size) }
+    edit pattern = @pattern else panic("it has just been made")
+    pattern.distance_to(spelling)
   }
+
+  Rank { distance, kinds_refused: kinds.size - kinds_taken(@finder.phrases[id], kinds), id }
 }
 
 fn kinds_taken(phrase: Phrase, kinds: [Kind]) -> Int {

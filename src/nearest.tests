@@ -1,3 +1,5 @@
+import random
+import ./plain
 import ./source { Source, Span }
 import ./tables { Columns }
 import ./templates { Template }
@@ -12,13 +14,19 @@ const known = [
   "ac",
 ]
 
+fn nearest_of(listed: [Phrase], wording: [u8], kinds: [Kind]) -> Size? {
+  finder = Finder(listed)
+  var search = Search(finder)
+  search.nearest(wording, kinds)
+}
+
 fn suggestion(step: Str) -> Text {
   listed = phrases.parse(known.join("\n"))
   source = Source(step)
   var template = Template(), values = Values()
   template.reduce(source, Span { start: 0, end: step.size }, Columns.empty())
   template.fill(source, [], edit values)
-  known[Finder(listed).nearest(template.wording, values.kinds()) else panic("there are phrases")]
+  known[nearest_of(listed, template.wording, values.kinds()) else panic("there are phrases")]
 }
 
 test suggestion {
@@ -28,9 +36,29 @@ test suggestion {
   "aç"                         => "ab"
 }
 
-expect Finder([]).nearest("a", []) is none
+expect nearest_of([], "a", []) is none
 
 test "a phrase's fixed value counts by its kind, since one suggestion serves many steps" {
   listed = phrases.parse("em \{valor}\nem 2")
-  expect Finder(listed).nearest(listed[0].wording, [:integer]) == 1
+  expect nearest_of(listed, listed[0].wording, [:integer]) == 1
+}
+
+fn random_chars(edit rng: random.Rng, max_size: Int) -> List<Char> {
+  letters = "abcãç€".char_list()
+  List.filled_by(1 + rng.below(max_size), _ => letters[rng.below(letters.size)])
+}
+
+test "no phrase is nearer, on any shelf and at any length" (seed: u32) {
+  var rng = random.new(seed)
+  for (count, max_size) in [(150, 12), (4, 300)] {
+    spellings = List.filled_by(count, _ => random_chars(edit rng, max_size))
+    listed = phrases.parse(spellings.map(chars => Text.from_chars(chars)).join("\n"))
+    finder = Finder(listed)
+    var search = Search(finder), typo = copy spellings[rng.below(count)]
+    typo[rng.below(typo.size)] = 'x'
+    for step in [typo, random_chars(edit rng, 2 * max_size), random_chars(edit rng, max_size)] {
+      expect search.nearest(Text.from_chars(step), []).map(id => Int(id))
+        == spellings.find_min_by(chars => plain.edit_distance(step, chars))
+    }
+  }
 }

@@ -2,7 +2,7 @@
 import parallel
 import printf
 import ./catalog { Catalog, Verdict }
-import ./nearest { Finder }
+import ./nearest { Finder, Search }
 import ./survey { Place, Survey }
 
 type Writer { catalog: read Catalog, phrase_file: Str, out: Text }
@@ -53,8 +53,12 @@ fn Writer.add_ambiguous_steps(edit self, survey: Survey) {
 fn Writer.add_unknown_steps(edit self, survey: Survey) {
   unknown = survey.findings.filter((problem, _) => problem.is_unknown()).into_list()
   finder = Finder(@catalog.phrases)
-  suggestions =
-    parallel.map(unknown, ((problem, _)) => { finder.nearest(problem.wording, problem.kinds) })
+  suggestions = parallel
+    .map(unknown.chunks(64).list(), batch => {
+      var search = Search(finder)
+      batch.map(((problem, _)) => search.nearest(problem.wording, problem.kinds))
+    })
+    .flatten()
 
   for index, (problem, places) in unknown {
     var lines = places.map(describe)
