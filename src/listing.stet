@@ -1,81 +1,72 @@
 // The `expand` command's output: a line of JSON for each scenario.
-import json { Json }
-import ./catalog { Catalog, Verdict }
+import ./catalog { Catalog }
 import ./expansion
 import ./gherkin { Feature, Step }
+import ./jsonl
 import ./source { Source }
 import ./tables { Cell, Columns }
 import ./templates { Template }
 import ./values { Values }
-
-data ListedScenario is Json { file: Text, line: Int, name: Text, steps: List<ListedStep> }
-
-data ListedStep {
-  line: Int,
-  keyword: Text,
-  wording: Text,
-  verdict: Verdict,
-  phrases: List<Int>,  // Their lines in the file of phrases.
-  values: List<ListedValue>,
-}
-
-// A number is in a string, so that its reader doesn't round it.
-data ListedValue { kind: Text, written: Text, value: Text }
 
 pub fn each_line<E>(
   catalog: Catalog,
   file: Str,
   source: Source,
   feature: Feature,
-  visit: fn(Str) fails E,
+  visit: fn([u8]) fails E,
 ) {
-  var lister = Lister { template: Template(), values: Values(), fitting: [] }
+  var lister = Lister { template: Template(), values: Values(), fitting: [], out: [] }
   backgrounds = feature.backgrounds.map(steps => {
-    steps.map(step => lister.list(catalog, source, step, Columns.empty(), []))
+    for step in steps { lister.add_step(catalog, source, step, Columns.empty(), []) }
+    lister.out.take()
   })
 
   for outline in feature.outlines {
     for scenario in expansion.scenarios_of(outline) {
       examples = outline.examples[scenario.examples]
       row = examples.row(scenario.row)
-      var steps = copy backgrounds[0]
-      if outline.rule > 0 { steps.extend(backgrounds[outline.rule]) }
+      lister.out.clear()
+      lister.out.extend(`{"file":"`)
+      jsonl.add_escaped(edit lister.out, file)
+      lister.out.extend(`","line":`)
+      lister.out.extend_number(examples.row_lines[scenario.row], 10)
+      lister.out.extend(`,"name":"`)
+      name = templates.fill_text(source, outline.name, examples.columns, row)
+      jsonl.add_escaped(edit lister.out, name)
+      lister.out.extend(`","steps":[`)
+      lister.out.extend(backgrounds[0])
+      if outline.rule > 0 { lister.out.extend(backgrounds[outline.rule]) }
       for step in outline.steps {
-        steps.push(lister.list(catalog, source, step, examples.columns, row))
+        lister.add_step(catalog, source, step, examples.columns, row)
       }
 
-      name = templates.fill_text(source, outline.name, examples.columns, row)
-      visit(json.encode(ListedScenario {
-        file,
-        line: examples.row_lines[scenario.row],
-        name,
-        steps,
-      }))
+      if lister.out.ends_with(",") { lister.out.pop() }
+      lister.out.extend(`]}`)
+      visit(lister.out)
     }
   }
 }
 
-type Lister { template: Template, values: Values, fitting: List<Size> }
+type Lister { template: Template, values: Values, fitting: List<Size>, out: List<u8> }
 
-fn Lister.list(
+fn Lister.add_step(
   edit self,
   catalog: Catalog,
   source: Source,
   step: Step,
   columns: Columns,
   row: [Cell],
-) -> ListedStep {
+) {
   @template.reduce(source, step.text, columns)
   @template.fill(source, row, edit @values)
   verdict = catalog.judge(@template.wording, @values, edit @fitting)
-  ListedStep {
-    line: step.line,
-    keyword: source.slice(step.keyword),
-    wording: @template.shape(@values),
-    verdict,
-    phrases: @fitting.map(id => catalog.phrases[id].line),
-    values: @values.list().map(value => {
-      ListedValue { kind: value.kind.label, written: value.written, value: value.lifted() }
-    }),
+  jsonl.begin_step(edit @out, step.line, source.slice(step.keyword))
+  jsonl.add_wording(edit @out, @template.wording, index => @values.at(index).kind)
+  jsonl.add_verdict(edit @out, catalog, verdict, @fitting)
+  for index in 0..@values.count() {
+    if index > 0 { @out.push(',') }
+    jsonl.add_value(edit @out, @values.at(index))
   }
+
+  @out.extend(`]},`)
 }

@@ -1,11 +1,28 @@
+import json { Json }
+import ./catalog { Verdict }
 import ./phrases
+
+data ListedScenario is Json { file: Text, line: Int, name: Text, steps: List<ListedStep> }
+
+data ListedStep {
+  line: Int,
+  keyword: Text,
+  wording: Text,
+  verdict: Verdict,
+  phrases: List<Int>,
+  values: List<ListedValue>,
+}
+
+data ListedValue { kind: Text, written: Text, value: Text }
 
 fn listed(text: Str) -> List<ListedScenario> {
   source = Source("Funcionalidade:\n{text}")
   catalog = Catalog(phrases.parse("pago \{valor}\npago \{texto}\npago tudo"))
   var scenarios = List<ListedScenario>()
   each_line(catalog, "f", source, gherkin.parse(source), line => {
-    scenarios.push(json.decode<ListedScenario>(line))
+    scenario = json.decode<ListedScenario>(line.utf8_lossy())
+    expect json.encode(scenario) == line.utf8_lossy()
+    scenarios.push(scenario)
   })
 
   scenarios

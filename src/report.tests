@@ -157,7 +157,7 @@ fn expect_plain_answers(seed: u32) {
   expect text(catalog, "p", Survey.of(catalog, "f", source, feature), 0) == suite.expected_report()
 
   var lines = List<Text>()
-  listing.each_line(catalog, "f", source, feature, line => lines.push(line))
+  listing.each_line(catalog, "f", source, feature, line => lines.push(line.utf8_lossy()))
   expect lines.size == suite.rows.size
   for row_index, row in suite.rows {
     scenario = json.parse(lines[row_index])

@@ -2,12 +2,12 @@
 import ./source { Mistake, Source, Span }
 
 // A cell as it's written in its row, with its escapes.
-pub data Cell { raw: Str }
+pub data Cell { raw: [u8] }
 
-pub fn Cell.add_to(self, edit out: Text) {
+pub fn Cell.add_to(self, edit out: List<u8>) {
   var rest = @raw
   while rest.cut('\\') is (plain, some(escaped)) {
-    out.add(plain)
+    out.extend(plain)
     (meaning, size) = match escaped.get(0) {
       some('|') => ("|", 1)
       some('n') => ("\n", 1)
@@ -15,11 +15,11 @@ pub fn Cell.add_to(self, edit out: Text) {
       else => ("\\", 0)
     }
 
-    out.add(meaning)
+    out.extend(meaning)
     rest = escaped[size..]
   }
 
-  out.add(rest)
+  out.extend(rest)
 }
 
 // Visits the cells of a line that begins with a bar.

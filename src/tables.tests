@@ -7,14 +7,14 @@ fn rows_of(text: Str) -> List<Text> {
   for (number, line) in lines[1..] { examples.add_row(source, number, line) }
 
   List.filled_by(examples.row_lines.size, index => {
-    var shown = ""
+    var shown = List<u8>()
     for cell in examples.row(index) {
-      shown.add("[")
+      shown.extend("[")
       cell.add_to(edit shown)
-      shown.add("]")
+      shown.extend("]")
     }
 
-    shown
+    shown.utf8_lossy()
   })
 }
 

@@ -193,9 +193,9 @@ pub fn Template.fill(self, source: Source, row: [Cell], edit values: Values) {
   }
 }
 
-fn Piece.add_to(self, edit text: Text, source: Source, row: [Cell]) {
+fn Piece.add_to(self, edit text: List<u8>, source: Source, row: [Cell]) {
   match self {
-    :literal(span) => text.add(source.slice(span))
+    :literal(span) => text.extend(source.slice(span))
     :cell(column) => row[column].add_to(edit text)
   }
 }
@@ -213,8 +213,8 @@ pub fn Template.shape(self, values: Values) -> Text {
 }
 
 // Fills the placeholders of text that isn't a step, such as a scenario's name.
-pub fn fill_text(source: Source, text: Span, columns: Columns, row: [Cell]) -> Text {
-  var filled = ""
+pub fn fill_text(source: Source, text: Span, columns: Columns, row: [Cell]) -> List<u8> {
+  var filled = List<u8>()
   each_piece(source, text, columns, piece => piece.add_to(edit filled, source, row))
   filled
 }

@@ -57,7 +57,7 @@ fn tokenize_by_masks(before: Str, step: Str, cells: [Text]) -> List<Token> {
   for index, words in parts {
     if index > 0 {
       value = values.at(index - 1)
-      tokens.push(:value(value.kind.label, value.written))
+      tokens.push(:value(value.kind.label, value.written.utf8_lossy()))
     }
 
     for char in words.utf8_lossy().chars { tokens.push(:wording(char)) }

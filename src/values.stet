@@ -11,16 +11,18 @@ pub table Kind | label: Str {
   bad_amount   | "valor inválido"  // Such as R$ 10.50, which is never guessed at.
 }
 
-pub data Value { kind: Kind, written: Str }
+pub fn Kind.is_number(self) -> Bool { self is :integer | :decimal | :amount }
+
+pub data Value { kind: Kind, written: [u8] }
 
 const digits = ascii_set("0123456789")
 
 // A value's spelling, without its sign and its currency.
-data Figure { is_negative: Bool, is_money: Bool, body: Str }
+data Figure { is_negative: Bool, is_money: Bool, body: [u8] }
 
-fn Figure.of(written: Str) -> Figure {
+fn Figure.of(written: [u8]) -> Figure {
   is_negative = written.starts_with("-")
-  unsigned = written.trim_prefix("-")
+  unsigned = written[Int(is_negative)..]
   money = unsigned.strip_prefix("R$")
     else return Figure { is_negative, is_money: false, body: unsigned }
 
@@ -68,36 +70,49 @@ table kind_for(pattern: Pattern, is_money: Bool) -> Kind {
 }
 
 // The kind of a value that isn't in quotes.
-pub fn kind_of(written: Str) -> Kind {
+pub fn kind_of(written: [u8]) -> Kind {
   figure = Figure.of(written)
   kind_for(pattern_of(figure.body), figure.is_money)
 }
 
-// Returns the one spelling that all equal values of a kind share, such as -1234.50 for an amount.
+// Appends the one spelling that all equal values of a kind share, such as -1234.50 for an amount.
 // It only moves digits, so a number of any size stays exact.
-pub fn Value.lifted(self) -> Text {
-  min_places = match @kind {
-    :text | :code | :bad_amount => return @written
-    :integer | :decimal => 0
-    :amount => 2
-  }
+pub fn Value.lift_into(self, edit out: List<u8>) {
+  if not @kind.is_number() { return out.extend(@written) }
 
   figure = Figure.of(@written)
-  (grouped, decimals) = figure.body.cut(',')
-  whole = grouped.replace(".", "").trim_start_chars("0").pad_start(1, '0')
-  significant = (decimals else "").trim_end_chars("0")
-  is_zero = whole == "0" and significant.is_empty()
-  sign = if figure.is_negative and not is_zero { "-" } else { "" }
-  places = significant.pad_end(min_places, '0')
-  if places.is_empty() { "{sign}{whole}" } else { "{sign}{whole}.{places}" }
+  if figure.is_negative and figure.body.any(byte => byte is '1'..='9') { out.push('-') }
+
+  var at: Size = 0
+  while figure.body[at] == '0' and figure.body.get(at + 1) is some('0'..='9') { at += 1 }
+  while at < figure.body.size and figure.body[at] != ',' {
+    if figure.body[at] != '.' { out.push(figure.body[at]) }
+    at += 1
+  }
+
+  min_places = if @kind is :amount { 2 } else { 0 }
+  var places = figure.body[min(at + 1, figure.body.size)..]
+  while places.size > min_places and places[places.size - 1] == '0' {
+    places = places[..places.size - 1]
+  }
+
+  if max(places.size, min_places) > 0 { out.push('.') }
+  out.extend(places)
+  for _ in places.size..min_places { out.push('0') }
+}
+
+pub fn Value.lifted(self) -> Text {
+  var out = List<u8>()
+  @lift_into(edit out)
+  out.into_text() else panic("a value never begins or ends inside a character")
 }
 
 // One step's values. They share a buffer, which is reused so that matching a step doesn't allocate.
-pub type Values { spellings: Text, entries: List<Entry> }
+pub type Values { spellings: List<u8>, entries: List<Entry> }
 
 data Entry { kind: Kind, start: Size, end: Size }
 
-pub fn Values.new() -> Values { Values { spellings: "", entries: [] } }
+pub fn Values.new() -> Values { Values { spellings: [], entries: [] } }
 
 pub fn Values.count(self) -> Size { @entries.size }
 
@@ -116,7 +131,7 @@ pub fn Values.clear(edit self) {
 }
 
 // Adds the value that `spell` appends to the text that it's given.
-pub inline fn Values.add(edit self, is_quoted: Bool, spell: fn(edit Text)) {
+pub inline fn Values.add(edit self, is_quoted: Bool, spell: fn(edit List<u8>)) {
   start = @spellings.size
   spell(edit @spellings)
   end = @spellings.size
@@ -133,6 +148,6 @@ pub inline fn Values.add(edit self, is_quoted: Bool, spell: fn(edit Text)) {
 }
 
 // Some tables have the quotes in their cells, and not around the placeholder.
-fn has_own_quotes(written: Str) -> Bool {
+fn has_own_quotes(written: [u8]) -> Bool {
   written.strip_prefix("\"") is some(rest) and rest.find('"') == rest.size - 1
 }

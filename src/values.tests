@@ -1,6 +1,6 @@
 fn lift(written: Str, is_quoted: Bool = false) -> Text {
   var values = Values()
-  values.add(is_quoted, (edit text) => text.add(written))
+  values.add(is_quoted, (edit text) => text.extend(written))
   "{values.at(0).kind.name} {values.at(0).lifted()}"
 }
 
