@@ -5,7 +5,6 @@ import masks { bitmask_x64 }
 pub const block_size = 64
 
 pub data Block {
-  line_ends: u64,
   blanks: u64,
   bars: u64,     // Table bars that aren't escaped.
   stops: u64,    // Where a value may begin, or blanks have to be reduced to one space.
@@ -118,7 +117,6 @@ inline fn combine(previous: Classes, here: Classes, next: Classes, escaped: u64)
   uneven_blanks = here.tabs | (here.spaces & before(here.blanks(), next.blanks()))
 
   Block {
-    line_ends: here.line_feeds | (here.returns & ~before(here.line_feeds, next.line_feeds)),
     blanks: here.blanks(),
     bars: here.bars & ~escaped,
     stops: openers | here.angles | number_starts | uneven_blanks,

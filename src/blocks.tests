@@ -14,10 +14,6 @@ fn expect_mask(mask: fn(Block) -> u64, lines: [Str; 2]) {
   for shift in 0..=64 { expect drawn(lines[0], shift, mask) == lines[1] }
 }
 
-test "a line ends at LF, at CR LF or at a lone CR" {
-  expect_mask(block => block.line_ends, ["a\nb\r\nc\rd", ".^..^.^."])
-}
-
 test "a bar after an odd run of backslashes is escaped" {
   expect_mask(block => block.bars, [`| a\| \\| \\\| |`, "^.......^......^"])
 }

@@ -1,5 +1,6 @@
 // Reads the structure of a feature file, by Gherkin's Portuguese keywords.
 import text_search
+import ./document { Document }
 import ./source { Mistake, Source, Span }
 import ./tables { Table }
 
@@ -47,7 +48,7 @@ pub fn parse(source: Source) -> Feature {
     line: 0,
   }
 
-  source.each_line((number, line) => {
+  Document.of(source.text).each_line((number, line) => {
     parser.line = number
     parser.add_line(source, line)
   })

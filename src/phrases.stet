@@ -1,4 +1,5 @@
 // The team's phrases, as they're written in their file.
+import ./document { Document }
 import ./source { Mistake, Source, Span }
 import ./tables { Columns }
 import ./templates { Template, hole_mark }
@@ -38,19 +39,20 @@ pub fn Phrase.accepts(self, values: Values) -> Bool {
 }
 
 // Reads a phrase from each line, apart from blank ones and comments.
-pub fn parse(text: Str) -> List<Phrase> {
-  source = Source(text)
+pub fn parse(file: [u8]) -> List<Phrase> {
+  document = Document.of(file)
   var phrases = List<Phrase>()
-  source.each_line((number, line) => {
-    if text[line.start] != '#' { phrases.push(parse_phrase(source, number, line)) }
+  document.each_line((number, line) => {
+    text = line.text_in(document.bytes)
+    if text[0] != '#' { phrases.push(parse_phrase(Source(text), number)) }
   })
 
   phrases
 }
 
-fn parse_phrase(source: Source, number: Int, line: Span) -> Phrase {
-  var phrase = Phrase { line: number, text: source.slice(line), wording: [], slots: [] }
-  var rest = line
+fn parse_phrase(source: Source, number: Int) -> Phrase {
+  var phrase = Phrase { line: number, text: source.text, wording: [], slots: [] }
+  var rest = source.whole()
   while find_slot(source, rest) is some(slot) {
     before = Span { start: rest.start, end: slot.start }
     rest.start = slot.end

@@ -5,7 +5,20 @@ import ./blocks { Block, block_size }
 
 pub data Span { start: Size, end: Size }
 
-pub fn Span.is_empty(self) -> Bool { @start >= @end }
+pub inline fn Span.is_empty(self) -> Bool { @start >= @end }
+pub inline fn Span.size(self) -> Int { @end - @start }
+
+pub inline fn Span.of<T: Any>(self, items: [T]) -> [T] {
+  from items
+
+  items[@start..@end]
+}
+
+pub fn Span.text_in(self, bytes: [u8]) -> Str {
+  from bytes
+
+  @of(bytes).utf8() else panic("text is only divided between its characters")
+}
 
 // Why a file can't be used. Lines are counted from 1.
 pub data Mistake { line: Int, message: Text }
@@ -34,6 +47,8 @@ pub type Source { pub readonly text: Str, blocks: List<Block> }
 
 pub fn Source.new(text: Str) -> Source { Source { text, blocks: blocks.scan(text) } }
 
+pub fn Source.whole(self) -> Span { Span { start: 0, end: @text.size } }
+
 pub fn Source.slice(self, span: Span) -> Str { @text[span.start..span.end] }
 
 // Returns the first position from `start` on that the mask marks, or `end` if there's none before
@@ -60,16 +75,4 @@ pub inline fn Source.trim(self, span: Span) -> Span {
   }
 
   Span { start, end }
-}
-
-// Visits each line that isn't blank, with its number and without the blanks around it.
-pub fn Source.each_line<E>(self, visit: fn(Int, Span) fails E) {
-  var start: Size = 0, number = 1
-  while start < @text.size {
-    end = @find(start, @text.size, block => block.line_ends)
-    line = @trim(Span { start, end })
-    if not line.is_empty() { visit(number, line) }
-    start = end + 1
-    number += 1
-  }
 }

@@ -1,8 +1,10 @@
+import ./document { Document }
+
 // Reads a header and rows, and shows each cell of each row in brackets.
 fn rows_of(text: Str) -> List<Text> {
   source = Source(text)
   var lines = List<(Int, Span)>()
-  source.each_line((number, line) => lines.push((number, line)))
+  Document.of(text).each_line((number, line) => lines.push((number, line)))
   var examples = Table.from_header(source, lines[0].0, lines[0].1)
   for (number, line) in lines[1..] { examples.add_row(source, number, line) }
 

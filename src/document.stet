@@ -1,0 +1,92 @@
+// A file's text, padded for vector code and divided into lines.
+import masks { bitmask_x64, clear_first_set_bit, first_set_bit }
+import ./source { Span, decode }
+import ./windows { is_blank, mask_at, padding, trim_slowly, window_size }
+
+// It's reused from file to file, and its lists never shrink.
+pub type Document {
+  pub readonly bytes: List<u8> = [],
+  pub readonly line_count: Size = 0,
+  line_ends: List<Size> = [],
+}
+
+pub fn Document.new() -> Document { Document {} }
+
+pub fn Document.of(bytes: [u8]) -> Document {
+  var document = Document()
+  document.load((edit buffer) => {
+    buffer.extend(bytes)
+    bytes.size
+  })
+
+  document
+}
+
+// `read` puts a file at the front of the list that it's given, and returns the file's size.
+pub fn Document.load<E>(edit self, read: fn(edit List<u8>) -> Size fails E) {
+  size = read(edit @bytes)
+  if @find_lines(size) is :decoded { return }
+
+  @bytes.truncate(size)
+  @bytes = decode(@bytes.take()).into_bytes()
+  _ = @find_lines(@bytes.size)
+}
+
+// Most files have nothing for `decode` to change or refuse: only ASCII, and two-byte characters
+// below U+0300 other than the no-break space.
+type Encoding = decoded | unchecked
+
+inline fn is_continuation(byte: u8) -> Bool { (byte & 0xC0) == 0x80 }
+
+inline fn needs_decoding(byte: u8, next: u8) -> Bool {
+  ((byte >= 0xC0) != is_continuation(next))
+    | (byte >= 0xCC)
+    | ((byte & 0xFE) == 0xC0)
+    | ((byte == 0xC2) & (next == 0xA0))
+}
+
+simd fn Document.find_lines(edit self, size: Size) -> Encoding {
+  @bytes.grow_to(size + padding, 0)
+  @bytes[size..size + padding].fill(' ')
+  @bytes[size] = '\n'
+
+  var count: Size = 0, doubts = u64(is_continuation(@bytes[0]))
+  for at in 0..=size by window_size {
+    window = @bytes[at..at + window_size + 1]
+    doubts |= bitmask_x64(k => needs_decoding(window[k], window[k + 1]))
+    var ends =
+      bitmask_x64(k => (window[k] == '\n') | ((window[k] == '\r') & (window[k + 1] != '\n')))
+    if count + window_size > @line_ends.size { @line_ends.grow_by(8 * window_size, 0) }
+
+    // Writing three at a time, whether or not they're there, saves a branch that's hard to predict.
+    edit found = @line_ends[count..count + window_size]
+    count += ends.count_ones()
+    for k in 0..3 {
+      found[k] = at + first_set_bit(ends)
+      ends = clear_first_set_bit(ends)
+    }
+
+    for k in 3..window_size {
+      if ends == 0 { break }
+      found[k] = at + first_set_bit(ends)
+      ends = clear_first_set_bit(ends)
+    }
+  }
+
+  @line_count = count
+  if doubts == 0 { :decoded } else { :unchecked }
+}
+
+// Visits each line that isn't blank, with its number and without the blanks around it.
+pub inline fn Document.each_line<E>(self, visit: fn(Int, Span) fails E) {
+  var start: Size = 0
+  for index, end in @line_ends[..@line_count] {
+    var line = Span { start: start + first_set_bit(~mask_at(@bytes, start, is_blank)), end }
+    if line.start == start + window_size { line = trim_slowly(@bytes, line) }
+    start = end + 1
+    if line.is_empty() { continue }
+
+    while is_blank(@bytes[line.end - 1]) { line.end -= 1 }
+    visit(index + 1, line)
+  }
+}
