@@ -1,4 +1,4 @@
-// The vector pass. It turns each 64 bytes of a file into masks, in which bit k describes byte k.
+// The vector pass. It turns each 64 bytes of a step into masks, in which bit k describes byte k.
 // Everything later jumps from one set bit to the next, and doesn't look at the bytes in between.
 import masks { bitmask_x64 }
 
@@ -6,7 +6,6 @@ pub const block_size = 64
 
 pub data Block {
   blanks: u64,
-  bars: u64,     // Table bars that aren't escaped.
   stops: u64,    // Where a value may begin, or blanks have to be reduced to one space.
   closers: u64,  // Where a quoted region may end.
   angles: u64,   // The brackets of placeholders.
@@ -20,7 +19,6 @@ data Classes {
   spaces: u64,
   tabs: u64,
   backslashes: u64,
-  bars: u64,
   quotes: u64,
   apostrophes: u64,
   angles: u64,
@@ -49,7 +47,6 @@ inline fn classify(bytes: [u8]) -> Classes {
     spaces: bitmask_x64(k => bytes[k] == ' '),
     tabs: bitmask_x64(k => bytes[k] == '\t'),
     backslashes: bitmask_x64(k => bytes[k] == '\\'),
-    bars: bitmask_x64(k => bytes[k] == '|'),
     quotes: bitmask_x64(k => (bytes[k] == '"') | (bytes[k] == curly_quote_lead)),
     apostrophes: bitmask_x64(k => bytes[k] == '\''),
     angles: bitmask_x64(k => (bytes[k] == '<') | (bytes[k] == '>')),
@@ -78,11 +75,11 @@ inline fn Classes.blanks(self) -> u64 { @spaces | @tabs | @returns | @line_feeds
 inline fn Classes.word_characters(self) -> u64 { @ascii_letters | @wide_letters | @digits }
 inline fn Classes.allows_sign(self) -> u64 { @blanks() | @parentheses }
 
-data Escapes { escaped: u64, escapes_next: Bool }
+pub data Escapes { escaped: u64, escapes_next: Bool }
 
 // Marks each byte that follows an odd run of backslashes. The subtraction carries through a whole
 // run at once, and leaves a pattern that depends on whether the run began at an odd position.
-inline fn find_escapes(backslashes: u64, is_first_escaped: Bool) -> Escapes {
+pub inline fn find_escapes(backslashes: u64, is_first_escaped: Bool) -> Escapes {
   claim has_bit(result.escaped, 0) == is_first_escaped
   claim every k in 0..63 {
     has_bit(result.escaped, k + 1) == (has_bit(backslashes, k) and not has_bit(result.escaped, k))
@@ -118,7 +115,6 @@ inline fn combine(previous: Classes, here: Classes, next: Classes, escaped: u64)
 
   Block {
     blanks: here.blanks(),
-    bars: here.bars & ~escaped,
     stops: openers | here.angles | number_starts | uneven_blanks,
     closers,
     angles: here.angles,

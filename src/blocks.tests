@@ -14,10 +14,6 @@ fn expect_mask(mask: fn(Block) -> u64, lines: [Str; 2]) {
   for shift in 0..=64 { expect drawn(lines[0], shift, mask) == lines[1] }
 }
 
-test "a bar after an odd run of backslashes is escaped" {
-  expect_mask(block => block.bars, [`| a\| \\| \\\| |`, "^.......^......^"])
-}
-
 test "a separator is part of a number only between digits" {
   expect_mask(block => block.numbers, ["1.234,56, 7/1 -2.", "^^^^^^^^..^^^..^."])
 }

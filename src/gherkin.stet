@@ -1,21 +1,37 @@
 // Reads the structure of a feature file, by Gherkin's Portuguese keywords.
+import masks { bitmask_x16, first_set_bit }
 import text_search
 import ./document { Document }
-import ./source { Mistake, Source, Span }
-import ./tables { Table }
+import ./source { Mistake, Span }
+import ./tables { Tables }
+import ./windows { is_blank, mask_at, trim }
 
 pub data Step { line: Int, keyword: Span, text: Span }
 
 // A scenario as it's written, before its examples are expanded. `rule` counts the Regra headings
 // above it.
-pub data Outline { line: Int, name: Span, rule: Size, steps: List<Step>, examples: List<Table> }
+pub data Outline { line: Int, name: Span, rule: Size, steps: Span, tables: Span }
 
-// The first background is the whole feature's, and then each rule has one. Any may be empty.
-pub data Feature { backgrounds: List<List<Step>>, outlines: List<Outline> }
+// Outlines and backgrounds are runs of `steps`. The first background is the whole feature's, and
+// then each rule has one. Any may be empty.
+pub type Feature {
+  pub readonly steps: List<Step> = [],
+  pub readonly backgrounds: List<Span> = [],
+  pub readonly outlines: List<Outline> = [],
+  pub readonly tables: Tables = Tables(),
+}
+
+pub fn Feature.new() -> Feature { Feature {} }
+
+pub fn Feature.of(document: Document) -> Feature {
+  var feature = Feature()
+  feature.parse(document)
+  feature
+}
 
 type Heading = feature | rule | background | outline | examples
 
-table heading_named(name: Str) -> Heading? {
+table heading_named(name: [u8]) -> Heading? {
   "Cenário" or "Cenario" or "Exemplo"          => :outline
   "Esquema do Cenário" or "Esquema do Cenario" => :outline
   "Delineação do Cenário" or "Delineacao do Cenario" => :outline
@@ -26,11 +42,23 @@ table heading_named(name: Str) -> Heading? {
   else                                         => none
 }
 
-fn is_step_keyword(word: Str) -> Bool {
-  word is "E" | "Dado" | "Quando" | "Então" | "Mas" | "Dada" | "Dados" | "Dadas" | "Entao" | "*"
-}
+// A short word as a number. No UTF-8 text has the bytes that fill it out.
+inline fn packed(first_bytes: u64, size: Int) -> u64 { first_bytes | (~u64(0) <<% (8 * size)) }
 
-fn first_word(text: Str) -> Str { text.cut_in(ascii_set(" \t")).0 }
+const keywords = ["E", "Dado", "Quando", "Então", "Mas", "Dada", "Dados", "Dadas", "Entao", "*"]
+
+// Some are repeated, to fill the lanes.
+const packed_keywords: List<u64> = List.filled_by(16, lane => {
+  keyword = keywords[lane % keywords.size]
+  packed(keyword.bytes.load_le64_padded(), keyword.size)
+})
+
+// Returns where the line's first word ends, if that's a step's keyword.
+inline fn step_keyword_end(text: [u8], line: Span) -> Size? {
+  size = min(first_set_bit(mask_at(text, line.start, byte => is_blank(byte) | (byte == '\n'))), 7)
+  word = packed(text.load_le64(line.start), size)
+  if bitmask_x16(k => packed_keywords[k] == word) != 0 { line.start + size } else { none }
+}
 
 // What the last heading was.
 type Section = none_yet | feature_or_rule | background | outline | examples
@@ -38,95 +66,96 @@ type Section = none_yet | feature_or_rule | background | outline | examples
 // What the last line of the section was.
 type Position = heading | description(Span) | body | doc_string(fence: Span, line: Int)
 
-type Parser { feature: Feature, section: Section, position: Position, line: Int }
+type Parser { section: Section = :none_yet, position: Position = :heading, line: Int = 0 }
 
-pub fn parse(source: Source) -> Feature {
-  var parser = Parser {
-    feature: Feature { backgrounds: [[]], outlines: [] },
-    section: :none_yet,
-    position: :heading,
-    line: 0,
-  }
+// Replaces this feature with the document's, and reuses its memory.
+pub simd fn Feature.parse(edit self, document: Document) {
+  @steps.clear()
+  @outlines.clear()
+  @tables.clear()
+  @backgrounds.clear()
+  @backgrounds.push(Span.empty_at(0))
 
-  Document.of(source.text).each_line((number, line) => {
+  var parser = Parser {}
+  document.each_line((number, line) => {
     parser.line = number
-    parser.add_line(source, line)
+    parser.add_line(edit self, document.bytes, line)
   })
 
   if parser.position is :doc_string(_, line) {
     fail Mistake { line, message: "this doc string is never closed" }
   }
 
-  for edit outline in parser.feature.outlines {
-    if outline.examples.is_empty() { outline.examples.push(Table.single_row(outline.line)) }
-  }
+  @end_section(parser.section, has_examples: false)
+}
 
-  parser.feature
+fn Feature.outline(self) -> edit Outline { @outlines[@outlines.size - 1] }
+
+fn Feature.end_section(edit self, section: Section, has_examples: Bool) {
+  if section is :background { @backgrounds[@backgrounds.size - 1].end = @steps.size }
+  if section is not :outline { return }
+
+  @outline().steps.end = @steps.size
+  if not has_examples {
+    @tables.add_single_row(@outline().line)
+    @outline().tables.end += 1
+  }
 }
 
 fn Parser.mistake(self, message: Str) -> Mistake { Mistake { line: @line, message } }
 
-fn Parser.outline(self) -> edit Outline { @feature.outlines[@feature.outlines.size - 1] }
-
-fn Parser.add_line(edit self, source: Source, line: Span) {
-  from source
-
-  text = source.slice(line)
+inline fn Parser.add_line(edit self, edit feature: Feature, text: [u8], line: Span) {
   if @position is :doc_string(fence, _) {
-    if text.starts_with(source.slice(fence)) { @position = :body }
+    if line.of(text).starts_with(fence.of(text)) { @position = :body }
     return
   }
 
-  if text[0] is '#' | '@' { return }
-  if text[0] == '|' and @section is :examples { return @add_example(source, line) }
+  first = text[line.start]
+  if first == '|' and @section is :examples {
+    if @position is :body { return feature.tables.add_row(text, @line, line) }
+    @position = :body
+    return feature.tables.add_header(text, @line, line)
+  }
 
   if @section is :background | :outline {
+    if step_keyword_end(text, line) is some(end) { return @add_step(edit feature, text, line, end) }
+
     // A step's own table or doc string plays no part in matching it.
-    if @position is :body and text[0] == '|' { return }
-    if @position is :body and (text.starts_with(`"""`) or text.starts_with("```")) {
+    if @position is :body and first == '|' { return }
+    if @position is :body and line.of(text).first_items(3) is `"""` | "```" {
       @position = :doc_string(Span { start: line.start, end: line.start + 3 }, @line)
       return
     }
-
-    keyword = first_word(text)
-    if is_step_keyword(keyword) { return @add_step(source, line, line.start + keyword.size) }
   }
 
-  if text.cut(':') is (keyword, some(_)) and heading_named(keyword) is some(heading) {
-    @add_heading(heading, source.trim(Span { start: line.start + keyword.size + 1, end: line.end }))
+  if first is '#' | '@' { return }
+
+  // Every heading's keyword is shorter than a window.
+  colon = line.start + first_set_bit(mask_at(text, line.start, byte => byte == ':'))
+  if colon < line.end and heading_named(text[line.start..colon]) is some(heading) {
+    @add_heading(edit feature, heading, trim(text, Span { start: colon + 1, end: line.end }))
   } else {
-    @add_description(source, line)
+    @add_description(text, line)
   }
 }
 
-fn Parser.add_example(edit self, source: Source, line: Span) {
-  from source
+inline fn Parser.add_step(
+  edit self,
+  edit feature: Feature,
+  text: [u8],
+  line: Span,
+  keyword_end: Size,
+) {
+  if keyword_end == line.end { fail @mistake("this step has only its keyword") }
 
-  number = @line
-  is_header = @position is not :body
+  var start = keyword_end + 1
+  while is_blank(text[start]) { start += 1 }
   @position = :body
-  edit examples = @outline().examples.last() else panic("each Exemplos heading adds a table")
-  if is_header {
-    examples = Table.from_header(source, number, line)
-  } else {
-    examples.add_row(source, number, line)
-  }
-}
-
-fn Parser.add_step(edit self, source: Source, line: Span, keyword_end: Size) {
-  step = Step {
+  feature.steps.push(Step {
     line: @line,
     keyword: Span { start: line.start, end: keyword_end },
-    text: source.trim(Span { start: keyword_end, end: line.end }),
-  }
-
-  if step.text.is_empty() { fail @mistake("this step has only its keyword") }
-  @position = :body
-  if @section is :background {
-    @feature.backgrounds[@feature.backgrounds.size - 1].push(step)
-  } else {
-    @outline().steps.push(step)
-  }
+    text: Span { start, end: line.end },
+  })
 }
 
 const feature_comes_first = "expected Funcionalidade:"
@@ -142,24 +171,34 @@ table misplacement(heading: Heading, section: Section) -> Str? {
   :examples         | _                     => "Exemplos: has to follow a scenario"
 }
 
-fn Parser.add_heading(edit self, heading: Heading, name: Span) {
+fn Parser.add_heading(edit self, edit feature: Feature, heading: Heading, name: Span) {
   if misplacement(heading, @section) is some(message) { fail @mistake(message) }
 
+  feature.end_section(@section, has_examples: heading is :examples)
+  steps = Span.empty_at(feature.steps.size)
   @position = :heading
   @section = match heading {
     :feature => :feature_or_rule
     :background => :background
     :rule => {
-      @feature.backgrounds.push([])
+      feature.backgrounds.push(steps)
       :feature_or_rule
     }
     :outline => {
-      rule = @feature.backgrounds.size - 1
-      @feature.outlines.push(Outline { line: @line, name, rule, steps: [], examples: [] })
+      rule = feature.backgrounds.size - 1
+      feature.outlines.push(Outline {
+        line: @line,
+        name,
+        rule,
+        steps,
+        tables: Span.empty_at(feature.tables.list.size),
+      })
+
       :outline
     }
     :examples => {
-      @outline().examples.push(Table.empty())
+      feature.tables.begin()
+      feature.outline().tables.end += 1
       :examples
     }
   }
@@ -167,22 +206,22 @@ fn Parser.add_heading(edit self, heading: Heading, name: Span) {
 
 // Free text may follow a heading. A typo could make steps pass for that and never be checked, so
 // the two usual ones are refused.
-fn Parser.add_description(edit self, source: Source, line: Span) {
+fn Parser.add_description(edit self, text: [u8], line: Span) {
   if @section is :none_yet { fail @mistake(feature_comes_first) }
   if @position is :body {
     expected = if @section is :examples { "a row" } else { "a step" }
     fail @mistake("expected {expected}, or a heading such as Cenário:")
   }
 
-  word = first_word(source.slice(line))
+  word = line.text_in(text).cut_in(ascii_set(" \t")).0
   if @position is :heading and @section is :background | :outline and is_miscased_keyword(word) {
     fail @mistake("a step's keyword is written as in Dado, Quando or Então")
   }
 
   if @position is :description(above)
-      and is_step_keyword(word)
+      and step_keyword_end(text, line) is not none
       and word != "*"
-      and resembles_heading(source.slice(above)) {
+      and resembles_heading(above.text_in(text)) {
     fail @mistake("the line above this step isn't a heading, such as Cenário:")
   }
 

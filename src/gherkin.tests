@@ -1,20 +1,21 @@
 // Shows each background's steps, and then each outline's name, rule, steps and rows' lines.
 fn structure(text: Str) -> List<Text> {
-  source = Source(text)
-  feature = parse(source)
-  var shown = feature.backgrounds.map(steps => joined(source, steps))
+  document = Document.of(text)
+  feature = Feature.of(document)
+  var shown = feature.backgrounds.map(steps => joined(document, steps.of(feature.steps)))
   for outline in feature.outlines {
-    rows = outline.examples.map(examples => examples.row_lines)
-    shown.push(
-      "{source.slice(outline.name)} {outline.rule}: {joined(source, outline.steps)} {rows}"
-    )
+    rows = outline.tables.of(feature.tables.list)
+      .map(table => { table.rows.of(feature.tables.rows).map(row => row.line) })
+
+    steps = joined(document, outline.steps.of(feature.steps))
+    shown.push("{outline.name.text_in(document.bytes)} {outline.rule}: {steps} {rows}")
   }
 
   shown
 }
 
-fn joined(source: Source, steps: [Step]) -> Text {
-  steps.map(step => source.slice(step.text)).join("; ")
+fn joined(document: Document, steps: [Step]) -> Text {
+  steps.map(step => step.text.text_in(document.bytes)).join("; ")
 }
 
 const every_part = """

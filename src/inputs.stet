@@ -2,18 +2,18 @@
 import cli
 import io
 import ./catalog { Catalog }
+import ./document { Document }
 import ./gherkin { Feature }
 import ./phrases
-import ./source { Mistake, Source, decode }
+import ./source { Mistake }
 
 // A file that can't be read or understood. The message names it.
 pub data Unusable { message: Text }
 
 pub data Input { name: Text, path: Path }
 
-fn Input.text(self) -> Text {
-  bytes = io.read(@path) catch e { fail Unusable { message: "{e.unquoted()}" } }
-  decode(bytes) catch mistake { fail @unusable(mistake) }
+fn Input.bytes(self) -> List<u8> {
+  io.read(@path) catch e { fail Unusable { message: "{e.unquoted()}" } }
 }
 
 fn Input.unusable(self, mistake: Mistake) -> Unusable {
@@ -22,15 +22,15 @@ fn Input.unusable(self, mistake: Mistake) -> Unusable {
 
 pub fn read_catalog(file: cli.File) -> Catalog {
   input = Input { name: file.text(), path: file.path() }
-  text = input.text()
-  Catalog(phrases.parse(text) catch mistake { fail input.unusable(mistake) })
+  bytes = input.bytes()
+  Catalog(phrases.parse(bytes) catch mistake { fail input.unusable(mistake) })
 }
 
-pub fn Input.with_feature<T: Owned, E>(self, use: fn(Source, Feature) -> T fails E) -> T {
-  text = @text()
-  source = Source(text)
-  feature = gherkin.parse(source) catch mistake { fail @unusable(mistake) }
-  use(source, feature)
+pub fn Input.with_feature<T: Owned, E>(self, use: fn([u8], Feature) -> T fails E) -> T {
+  bytes = @bytes()
+  document = Document.of(bytes) catch mistake { fail @unusable(mistake) }
+  feature = Feature.of(document) catch mistake { fail @unusable(mistake) }
+  use(document.bytes, feature)
 }
 
 // Lists the named files, and the .feature files below the named folders. A file that's reached

@@ -11,33 +11,40 @@ import ./values { Values }
 pub fn each_line<E>(
   catalog: Catalog,
   file: Str,
-  source: Source,
+  text: [u8],
   feature: Feature,
   visit: fn([u8]) fails E,
 ) {
   var lister = Lister { template: Template(), values: Values(), fitting: [], out: [] }
   backgrounds = feature.backgrounds.map(steps => {
-    for step in steps { lister.add_step(catalog, source, step, Columns.empty(), []) }
+    for step in steps.of(feature.steps) {
+      lister.add_step(catalog, text, step, Columns.empty(), [])
+    }
+
     lister.out.take()
   })
 
   for outline in feature.outlines {
-    for scenario in expansion.scenarios_of(outline) {
-      examples = outline.examples[scenario.examples]
+    own_tables = outline.tables.of(feature.tables.list)
+    gathered = own_tables.map(table => feature.tables.examples(text, table))
+    title = Source(outline.name.text_in(text))
+    for scenario in expansion.scenarios_of(own_tables) {
+      rows = own_tables[scenario.examples].rows.of(feature.tables.rows)
+      examples = gathered[scenario.examples]
       row = examples.row(scenario.row)
       lister.out.clear()
       lister.out.extend(`{"file":"`)
       jsonl.add_escaped(edit lister.out, file)
       lister.out.extend(`","line":`)
-      lister.out.extend_number(examples.row_lines[scenario.row], 10)
+      lister.out.extend_number(rows[scenario.row].line, 10)
       lister.out.extend(`,"name":"`)
-      name = templates.fill_text(source, outline.name, examples.columns, row)
+      name = templates.fill_text(title, title.whole(), examples.columns, row)
       jsonl.add_escaped(edit lister.out, name)
       lister.out.extend(`","steps":[`)
       lister.out.extend(backgrounds[0])
       if outline.rule > 0 { lister.out.extend(backgrounds[outline.rule]) }
-      for step in outline.steps {
-        lister.add_step(catalog, source, step, examples.columns, row)
+      for step in outline.steps.of(feature.steps) {
+        lister.add_step(catalog, text, step, examples.columns, row)
       }
 
       if lister.out.ends_with(",") { lister.out.pop() }
@@ -52,15 +59,16 @@ type Lister { template: Template, values: Values, fitting: List<Size>, out: List
 fn Lister.add_step(
   edit self,
   catalog: Catalog,
-  source: Source,
+  text: [u8],
   step: Step,
   columns: Columns,
   row: [Cell],
 ) {
-  @template.reduce(source, step.text, columns)
+  source = Source(step.text.text_in(text))
+  @template.reduce(source, source.whole(), columns)
   @template.fill(source, row, edit @values)
   verdict = catalog.judge(@template.wording, @values, edit @fitting)
-  jsonl.begin_step(edit @out, step.line, source.slice(step.keyword))
+  jsonl.begin_step(edit @out, step.line, step.keyword.of(text))
   jsonl.add_wording(edit @out, @template.wording, index => @values.at(index).kind)
   jsonl.add_verdict(edit @out, catalog, verdict, @fitting)
   for index in 0..@values.count() {

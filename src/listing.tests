@@ -1,5 +1,6 @@
 import json { Json }
 import ./catalog { Verdict }
+import ./document { Document }
 import ./phrases
 
 data ListedScenario is Json { file: Text, line: Int, name: Text, steps: List<ListedStep> }
@@ -16,10 +17,10 @@ data ListedStep {
 data ListedValue { kind: Text, written: Text, value: Text }
 
 fn listed(text: Str) -> List<ListedScenario> {
-  source = Source("Funcionalidade:\n{text}")
+  document = Document.of("Funcionalidade:\n{text}")
   catalog = Catalog(phrases.parse("pago \{valor}\npago \{texto}\npago tudo"))
   var scenarios = List<ListedScenario>()
-  each_line(catalog, "f", source, gherkin.parse(source), line => {
+  each_line(catalog, "f", document.bytes, Feature.of(document), line => {
     scenario = json.decode<ListedScenario>(line.utf8_lossy())
     expect json.encode(scenario) == line.utf8_lossy()
     scenarios.push(scenario)

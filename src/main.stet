@@ -31,7 +31,7 @@ type Outcome = surveyed(Survey) | unusable(Unusable)
 
 fn survey_file(catalog: Catalog, file: Input) -> Outcome {
   survey = file.with_feature(
-    (source, feature) => Survey.of(catalog, file.name, source, feature)
+    (text, feature) => Survey.of(catalog, file.name, text, feature)
   ) catch unusable {
     return :unusable(unusable)
   }
@@ -64,8 +64,8 @@ fn expand(phrases: cli.File, features: [cli.File]) -> u8 {
   var exit_code = exit_passed
   io.with_stdout(
     add => for file in files {
-      file.with_feature((source, feature) => {
-        listing.each_line(catalog, file.name, source, feature, line => {
+      file.with_feature((text, feature) => {
+        listing.each_line(catalog, file.name, text, feature, line => {
           add(line)
           add("\n")
         })

@@ -2,11 +2,11 @@
 // tokenizes each step again for each row, and tries it against every phrase.
 import json
 import random
-import ./gherkin
+import ./gherkin { Feature }
 import ./listing
+import ./document { Document }
 import ./phrases
 import ./plain { Token }
-import ./source { Source }
 
 // There are so few words that steps often fit phrases, and cells often spell their wording.
 const phrase_words = [`pago`, `é`, `{texto}`, `{inteiro}`, `{número}`, `{valor}`, `{código}`, `2`]
@@ -152,12 +152,13 @@ fn expect_plain_answers(seed: u32) {
   suite = Suite.random(edit rng)
   catalog = Catalog(phrases.parse(suite.known.map(phrase => phrase.text).join("\n")))
   feature_text = suite.feature_text()
-  source = Source(feature_text)
-  feature = gherkin.parse(source)
-  expect text(catalog, "p", Survey.of(catalog, "f", source, feature), 0) == suite.expected_report()
+  document = Document.of(feature_text)
+  feature = Feature.of(document)
+  expect text(catalog, "p", Survey.of(catalog, "f", document.bytes, feature), 0)
+    == suite.expected_report()
 
   var lines = List<Text>()
-  listing.each_line(catalog, "f", source, feature, line => lines.push(line.utf8_lossy()))
+  listing.each_line(catalog, "f", document.bytes, feature, line => lines.push(line.utf8_lossy()))
   expect lines.size == suite.rows.size
   for row_index, row in suite.rows {
     scenario = json.parse(lines[row_index])

@@ -1,10 +1,11 @@
-// A file's text together with its masks, and the searches that use them.
+// A step's text together with its masks, and the searches that use them.
 import masks { first_set_bit }
 import unicode
 import ./blocks { Block, block_size }
 
 pub data Span { start: Size, end: Size }
 
+pub inline fn Span.empty_at(at: Size) -> Span { Span { start: at, end: at } }
 pub inline fn Span.is_empty(self) -> Bool { @start >= @end }
 pub inline fn Span.size(self) -> Int { @end - @start }
 
@@ -62,17 +63,4 @@ pub inline fn Source.find(self, start: Size, end: Size, mask: fn(Block) -> u64) 
   }
 
   end
-}
-
-pub inline fn Source.trim(self, span: Span) -> Span {
-  start = @find(span.start, span.end, block => ~block.blanks)
-  var end = span.end
-  while end > start {
-    last = end - 1
-    behind = ~@blocks[last / block_size].blanks <<% (block_size - 1 - last % block_size)
-    if behind != 0 { return Span { start, end: end - behind.leading_zeros() } }
-    end = last - last % block_size
-  }
-
-  Span { start, end }
 }

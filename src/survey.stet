@@ -1,9 +1,8 @@
 // Matches every step of a feature, and gathers what needs attention.
 import ./catalog { Catalog, Verdict }
-import ./expansion
 import ./gherkin { Feature, Step }
 import ./source { Source }
-import ./tables { Table }
+import ./tables { Columns, Examples, Table }
 import ./templates { Template }
 import ./values { Kind, Values }
 
@@ -32,24 +31,26 @@ pub fn Survey.steps(self, verdict: Verdict) -> Int { @steps_by_verdict[Int(verdi
 
 pub fn Survey.passes(self) -> Bool { @findings.is_empty() }
 
-pub fn Survey.of(catalog: Catalog, file: Str, source: Source, feature: Feature) -> Survey {
-  var surveyor = Surveyor { catalog, file, source, survey: Survey.empty(catalog) }
+pub fn Survey.of(catalog: Catalog, file: Str, text: [u8], feature: Feature) -> Survey {
+  var surveyor = Surveyor { catalog, file, text, feature, survey: Survey.empty(catalog) }
   surveyor.survey.files = 1
 
   // A background is the same in every scenario, so it's matched only once.
   for background in feature.backgrounds {
-    for step in background { surveyor.match_rows(step, Table.single_row(step.line)) }
+    for step in background.of(feature.steps) { surveyor.match_once(step) }
   }
 
   for outline in feature.outlines {
-    scenarios = expansion.scenarios_of(outline).size
+    own_tables = outline.tables.of(feature.tables.list)
+    scenarios = own_tables.sum(table => table.rows.size())
     surveyor.survey.scenarios += scenarios
     if scenarios == 0 {
       surveyor.survey.outlines_without_rows.push(Place { file, line: outline.line, rows: [] })
     }
 
-    for step in outline.steps {
-      for examples in outline.examples { surveyor.match_rows(step, examples) }
+    examples = own_tables.map(table => feature.tables.examples(text, table))
+    for step in outline.steps.of(feature.steps) {
+      for index, table in own_tables { surveyor.match_rows(step, table, examples[index]) }
     }
   }
 
@@ -70,25 +71,37 @@ pub fn Survey.merge(edit self, take later: Survey) {
 type Surveyor {
   catalog: read Catalog,
   file: Str,
-  source: read Source,
+  text: [u8],
+  feature: read Feature,
   survey: Survey,
   template: Template = Template(),
   values: Values = Values(),
   fitting: List<Size> = [],
 }
 
+fn Surveyor.match_once(edit self, step: Step) {
+  source = Source(step.text.text_in(@text))
+  @template.reduce(source, source.whole(), Columns.empty())
+  @template.fill(source, [], edit @values)
+  @judge(step.line, none)
+}
+
 // The step is reduced once for the whole table, and each row only fills in its values.
-fn Surveyor.match_rows(edit self, step: Step, examples: Table) {
-  @template.reduce(@source, step.text, examples.columns)
-  for index, row_line in examples.row_lines {
-    @template.fill(@source, examples.row(index), edit @values)
-    verdict = @catalog.judge(@template.wording, @values, edit @fitting)
-    @survey.steps_by_verdict[Int(verdict)] += 1
-    for id in @fitting { @survey.is_used[id] = true }
-    if verdict is not :matched {
-      @record_problem(step.line, if examples.columns.is_empty() { none } else { row_line })
-    }
+fn Surveyor.match_rows(edit self, step: Step, table: Table, examples: Examples) {
+  source = Source(step.text.text_in(@text))
+  @template.reduce(source, source.whole(), examples.columns)
+  for index in 0..table.rows.size() {
+    @template.fill(source, examples.row(index), edit @values)
+    row = @feature.tables.rows[table.rows.start + index]
+    @judge(step.line, if table.columns.is_empty() { none } else { row.line })
   }
+}
+
+fn Surveyor.judge(edit self, line: Int, row_line: Int?) {
+  verdict = @catalog.judge(@template.wording, @values, edit @fitting)
+  @survey.steps_by_verdict[Int(verdict)] += 1
+  for id in @fitting { @survey.is_used[id] = true }
+  if verdict is not :matched { @record_problem(line, row_line) }
 }
 
 fn Surveyor.record_problem(edit self, line: Int, row_line: Int?) {

@@ -1,9 +1,10 @@
+import ./document { Document }
 import ./phrases
 
 fn surveyed(file: Str, body: Str) -> Survey {
   catalog = Catalog(phrases.parse("em \{inteiro}\nem \{número}\nentro\nsaio"))
-  source = Source("Funcionalidade:\n{body}")
-  Survey.of(catalog, file, source, gherkin.parse(source))
+  document = Document.of("Funcionalidade:\n{body}")
+  Survey.of(catalog, file, document.bytes, Feature.of(document))
 }
 
 fn Survey.shown(self) -> List<Text> {

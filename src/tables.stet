@@ -1,5 +1,8 @@
 // Example tables, and the placeholders that name their columns.
+import masks { clear_first_set_bit, first_set_bit }
+import ./blocks { find_escapes }
 import ./source { Mistake, Source, Span }
+import ./windows { low_bits, mask_at, trim, window_size }
 
 // A cell as it's written in its row, with its escapes.
 pub data Cell { raw: [u8] }
@@ -22,20 +25,26 @@ pub fn Cell.add_to(self, edit out: List<u8>) {
   out.extend(rest)
 }
 
-// Visits the cells of a line that begins with a bar.
-inline fn each_cell<E>(source: Source, number: Int, line: Span, visit: fn(Span) fails E) {
-  var start = line.start + 1
-  loop {
-    end = source.find(start, line.end, block => block.bars)
-    cell = source.trim(Span { start, end })
-    if end == line.end {
-      if cell.is_empty() or source.text[cell.start] == '#' { return }
-      fail Mistake { line: number, message: "a table's row has to end with |" }
+// Visits the cells of a line that begins with a bar. Returns false if the last one isn't closed.
+inline fn each_cell(text: [u8], line: Span, visit: fn(Span)) -> Bool {
+  var start = line.start + 1, is_first_escaped = false
+  for at in line.start + 1..line.end by window_size {
+    escapes = find_escapes(mask_at(text, at, byte => byte == '\\'), is_first_escaped)
+    is_first_escaped = escapes.escapes_next
+    var bars = mask_at(text, at, byte => byte == '|') & ~escapes.escaped
+    if line.end - at < window_size { bars &= low_bits(line.end - at) }
+    while bars != 0 {
+      end = at + first_set_bit(bars)
+      visit(trim(text, Span { start, end }))
+      (start, bars) = (end + 1, clear_first_set_bit(bars))
     }
-
-    visit(cell)
-    start = end + 1
   }
+
+  start == line.end or text[trim(text, Span { start, end: line.end }).start] == '#'
+}
+
+fn unclosed_row(number: Int) -> Mistake {
+  Mistake { line: number, message: "a table's row has to end with |" }
 }
 
 // A name's position in the map is its column.
@@ -43,7 +52,7 @@ pub type Columns { names: Map<Str, ()> }
 
 pub fn Columns.empty() -> Columns { Columns { names: Map() } }
 
-pub fn Columns.is_empty(self) -> Bool { @names.is_empty() }
+pub fn Columns.of(names: [Str]) -> Columns { Columns { names: Map.of(names, name => (name, ())) } }
 
 pub data Placeholder { column: Size, end: Size }
 
@@ -56,49 +65,91 @@ pub fn Columns.placeholder_at(self, source: Source, at: Size, end: Size) -> Plac
   Placeholder { column: try @names.position(source.text[at + 1..close]), end: close + 1 }
 }
 
-pub type Table {
-  pub readonly columns: Columns,
-  pub readonly row_lines: List<Int>,
-  cells: List<Cell>,  // One row after another.
+pub data Row { line: Int, text: Span }
+
+// A table is a run of its file's columns, and a run of its rows.
+pub data Table { columns: Span, rows: Span }
+
+// A table's names and cells, which are only gathered if they're needed.
+pub type Examples { pub readonly columns: Columns, cells: List<Cell> }
+
+pub fn Examples.row(self, index: Int) -> [Cell] {
+  width = @columns.names.size
+  @cells[index * width..(index + 1) * width]
 }
 
-pub fn Table.empty() -> Table { Table { columns: Columns.empty(), row_lines: [], cells: [] } }
+// All the tables in a file. A header or a row is added to the last of them.
+pub type Tables {
+  pub readonly list: List<Table> = [],
+  pub readonly rows: List<Row> = [],
+  names: List<Span> = [],
+}
+
+pub fn Tables.new() -> Tables { Tables {} }
+
+pub fn Tables.clear(edit self) {
+  @list.clear()
+  @rows.clear()
+  @names.clear()
+}
+
+inline fn Tables.last(self) -> edit Table { @list[@list.size - 1] }
+
+pub fn Tables.begin(edit self) {
+  @list.push(Table { columns: Span.empty_at(@names.size), rows: Span.empty_at(@rows.size) })
+}
 
 // A scenario without examples runs once, as if it had one row with no cells.
-pub fn Table.single_row(line: Int) -> Table {
-  Table { columns: Columns.empty(), row_lines: [line], cells: [] }
+pub fn Tables.add_single_row(edit self, number: Int) {
+  @begin()
+  @rows.push(Row { line: number, text: Span.empty_at(0) })
+  @last().rows.end += 1
 }
 
-pub fn Table.from_header(source: Source, number: Int, line: Span) -> Table {
-  var names = Map<Str, ()>()
-  each_cell(source, number, line, cell => {
-    name = source.slice(cell)
-    if names.has(name) {
-      fail Mistake { line: number, message: "two columns are named <{name}>" }
-    }
+pub simd fn Tables.add_header(edit self, text: [u8], number: Int, line: Span) {
+  is_closed = each_cell(text, line, name => @names.push(name))
+  @last().columns.end = @names.size
+  if repeated_name(text, @last().columns.of(@names)) is some(name) {
+    fail Mistake { line: number, message: "two columns are named <{name.text_in(text)}>" }
+  }
 
-    names.put(name, ())
-  })
-
-  Table { columns: Columns { names }, row_lines: [], cells: [] }
+  if not is_closed { fail unclosed_row(number) }
 }
 
-pub fn Table.add_row(edit self, source: Source, number: Int, line: Span) {
-  from source
+fn repeated_name(text: [u8], names: [Span]) -> Span? {
+  var seen = Set<[u8]>()
+  for name in names {
+    if not seen.add(name.of(text)) { return name }
+  }
 
-  first = @cells.size
-  each_cell(source, number, line, cell => @cells.push(Cell { raw: source.slice(cell) }))
-  count = @cells.size - first
-  if count != @columns.names.size {
-    message =
-      "this row has {count.with_noun("cell", "cells")}, and its header has {@columns.names.size}"
+  none
+}
+
+pub simd fn Tables.add_row(edit self, text: [u8], number: Int, line: Span) {
+  var count = 0
+  if not each_cell(text, line, _ => { count += 1 }) { fail unclosed_row(number) }
+
+  width = @last().columns.size()
+  if count != width {
+    message = "this row has {count.with_noun("cell", "cells")}, and its header has {width}"
     fail Mistake { line: number, message }
   }
 
-  @row_lines.push(number)
+  @rows.push(Row { line: number, text: line })
+  @last().rows.end += 1
 }
 
-pub fn Table.row(self, index: Int) -> [Cell] {
-  width = @columns.names.size
-  @cells[index * width..(index + 1) * width]
+pub simd fn Tables.examples(self, text: [u8], table: Table) -> Examples {
+  from text
+
+  var names = Map<Str, ()>(), cells = List<Cell>()
+  for name in table.columns.of(@names) { names.put(name.text_in(text), ()) }
+  if not names.is_empty() {
+    cells.reserve_exact(names.size * table.rows.size())
+    for row in table.rows.of(@rows) {
+      _ = each_cell(text, row.text, cell => cells.push(Cell { raw: cell.of(text) }))
+    }
+  }
+
+  Examples { columns: Columns { names }, cells }
 }

@@ -2,13 +2,17 @@ import ./document { Document }
 
 // Reads a header and rows, and shows each cell of each row in brackets.
 fn rows_of(text: Str) -> List<Text> {
-  source = Source(text)
-  var lines = List<(Int, Span)>()
-  Document.of(text).each_line((number, line) => lines.push((number, line)))
-  var examples = Table.from_header(source, lines[0].0, lines[0].1)
-  for (number, line) in lines[1..] { examples.add_row(source, number, line) }
+  document = Document.of(text)
+  var read = Tables()
+  read.begin()
+  document.each_line((number, line) => if number == 1 {
+    read.add_header(document.bytes, number, line)
+  } else {
+    read.add_row(document.bytes, number, line)
+  })
 
-  List.filled_by(examples.row_lines.size, index => {
+  examples = read.examples(document.bytes, read.list[0])
+  List.filled_by(read.rows.size, index => {
     var shown = List<u8>()
     for cell in examples.row(index) {
       shown.extend("[")
@@ -38,3 +42,7 @@ expect rows_of("| a |\n| 1 | 2") fails Mistake {
 }
 
 expect rows_of("| a | a |") fails Mistake { line: 1, message: "two columns are named <a>" }
+
+test "a bar after an odd run of backslashes is escaped, wherever a window ends" {
+  expect rows_of("|a|b|\n|" + " ".repeat(each(0..=64)) + ` a\| \\| \\\| |`) == [`[a| \][\|]`]
+}

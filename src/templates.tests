@@ -1,14 +1,11 @@
 import random
 import ./plain { Token }
-import ./tables { Table }
 
 // Reduces a step whose table has the column a, and shows its shape and then its values.
 fn reduced(step: Str, cell: Str) -> Text {
-  text = "| a |\n{step}"
-  source = Source(text)
-  examples = Table.from_header(source, 1, Span { start: 0, end: 5 })
+  source = Source(step)
   var template = Template(), values = Values()
-  template.reduce(source, Span { start: 6, end: text.size }, examples.columns)
+  template.reduce(source, source.whole(), Columns.of(["a"]))
   template.fill(source, [Cell { raw: cell }], edit values)
   template.shape(values) + values.list().map(value => " [{value.lifted()}]").join("")
 }
@@ -41,14 +38,12 @@ test reduced {
 // Reduces a step that comes after the line `before`, and is followed by a line that could extend
 // it.
 fn tokenize_by_masks(before: Str, step: Str, cells: [Text]) -> List<Token> {
-  header = "| a | nº b |"
-  start = header.size + before.size + 2
-  text = "{header}\n{before}\n{step}\n1\"'”>"
+  start = before.size + 1
+  text = "{before}\n{step}\n1\"'”>"
   source = Source(text)
-  examples = Table.from_header(source, 1, Span { start: 0, end: header.size })
   escaped = cells.map(cell => cell.replace(`\`, `\\`))
   var template = Template(), values = Values()
-  template.reduce(source, Span { start, end: start + step.size }, examples.columns)
+  template.reduce(source, Span { start, end: start + step.size }, Columns.of(["a", "nº b"]))
   template.fill(source, [Cell { raw: escaped[0] }, Cell { raw: escaped[1] }], edit values)
 
   var tokens = List<Token>()
