@@ -1,8 +1,10 @@
 // Example tables, and the placeholders that name their columns.
 import masks { clear_first_set_bit, first_set_bit }
 import ./blocks { find_escapes }
+import ./kind_sets { KindSet, each_kind, only }
 import ./source { Mistake, Source, Span }
-import ./windows { low_bits, mask_at, trim, window_size }
+import ./values { kind_of }
+import ./windows { low_bits, mask_at, padding, trim, window_size }
 
 // A cell as it's written in its row, with its escapes.
 pub data Cell { raw: [u8] }
@@ -68,7 +70,7 @@ pub fn Columns.placeholder_at(self, source: Source, at: Size, end: Size) -> Plac
 pub data Row { line: Int, text: Span }
 
 // A table is a run of its file's columns, and a run of its rows.
-pub data Table { columns: Span, rows: Span }
+pub data Table { columns: Span, rows: Span, first_cell: Size }
 
 // A table's names and cells, which are only gathered if they're needed.
 pub type Examples { pub readonly columns: Columns, cells: List<Cell> }
@@ -83,6 +85,8 @@ pub type Tables {
   pub readonly list: List<Table> = [],
   pub readonly rows: List<Row> = [],
   names: List<Span> = [],
+  kinds: List<KindSet> = [],  // Of each cell, row after row, and then some padding.
+  cell_count: Size = 0,
 }
 
 pub fn Tables.new() -> Tables { Tables {} }
@@ -91,12 +95,17 @@ pub fn Tables.clear(edit self) {
   @list.clear()
   @rows.clear()
   @names.clear()
+  @cell_count = 0
 }
 
 inline fn Tables.last(self) -> edit Table { @list[@list.size - 1] }
 
 pub fn Tables.begin(edit self) {
-  @list.push(Table { columns: Span.empty_at(@names.size), rows: Span.empty_at(@rows.size) })
+  @list.push(Table {
+    columns: Span.empty_at(@names.size),
+    rows: Span.empty_at(@rows.size),
+    first_cell: @cell_count,
+  })
 }
 
 // A scenario without examples runs once, as if it had one row with no cells.
@@ -125,18 +134,58 @@ fn repeated_name(text: [u8], names: [Span]) -> Span? {
   none
 }
 
-pub simd fn Tables.add_row(edit self, text: [u8], number: Int, line: Span) {
-  var count = 0
-  if not each_cell(text, line, _ => { count += 1 }) { fail unclosed_row(number) }
+pub inline fn Tables.add_row(edit self, text: [u8], number: Int, line: Span) {
+  width = @last().columns.size()
+  if @type_plain_cells(text, line) != width { @type_any_cells(text, number, line) }
+
+  @cell_count += width
+  @rows.push(Row { line: number, text: line })
+  @last().rows.end += 1
+}
+
+// Counts and types a row's cells, unless it has an escape, a tab, a comment or a very long cell.
+inline fn Tables.type_plain_cells(edit self, text: [u8], line: Span) -> Int? {
+  var at = line.start + 1, cell = @cell_count
+  while at < line.end {
+    inside = ~u64(0) >> max(window_size - (line.end - at), 0)
+    bars = mask_at(text, at, byte => byte == '|') & inside
+    unusual = mask_at(text, at, byte => (byte < ' ') | (byte == '\\')) & inside
+    if bars == 0 or unusual != 0 { return none }
+
+    if cell + padding > @kinds.size { @kinds.grow_to(cell + 4 * padding, 0) }
+    each_kind(text, at, bars, kind => {
+      @kinds[cell] = kind
+      cell += 1
+    })
+
+    at += bars.bit_width()
+  }
+
+  cell - @cell_count
+}
+
+simd fn Tables.type_any_cells(edit self, text: [u8], number: Int, line: Span) {
+  var count = 0, unescaped = List<u8>()
+  is_closed = each_cell(text, line, cell => {
+    unescaped.clear()
+    Cell { raw: cell.of(text) }.add_to(edit unescaped)
+    @kinds.grow_to(@cell_count + count + padding, 0)
+    @kinds[@cell_count + count] = only(kind_of(unescaped))
+    count += 1
+  })
+
+  if not is_closed { fail unclosed_row(number) }
 
   width = @last().columns.size()
   if count != width {
     message = "this row has {count.with_noun("cell", "cells")}, and its header has {width}"
     fail Mistake { line: number, message }
   }
+}
 
-  @rows.push(Row { line: number, text: line })
-  @last().rows.end += 1
+// The kind of a cell that's a whole value by itself.
+pub inline fn Tables.kind_at(self, table: Table, row: Int, column: Int) -> KindSet {
+  @kinds[table.first_cell + row * table.columns.size() + column]
 }
 
 pub simd fn Tables.examples(self, text: [u8], table: Table) -> Examples {
