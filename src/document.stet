@@ -1,7 +1,7 @@
 // A file's text, padded for vector code and divided into lines.
-import masks { bitmask_x64, clear_first_set_bit, first_set_bit }
+import masks { bitmask_x64, first_set_bit }
 import ./source { Span, decode }
-import ./windows { is_blank, mask_at, padding, trim_slowly, window_size }
+import ./windows { add_positions, is_blank, mask_at, padding, trim_slowly, window_size }
 
 // It's reused from file to file, and its lists never shrink.
 pub type Document {
@@ -54,23 +54,8 @@ simd fn Document.find_lines(edit self, size: Size) -> Encoding {
   for at in 0..=size by window_size {
     window = @bytes[at..at + window_size + 1]
     doubts |= bitmask_x64(k => needs_decoding(window[k], window[k + 1]))
-    var ends =
-      bitmask_x64(k => (window[k] == '\n') | ((window[k] == '\r') & (window[k + 1] != '\n')))
-    if count + window_size > @line_ends.size { @line_ends.grow_by(8 * window_size, 0) }
-
-    // Writing three at a time, whether or not they're there, saves a branch that's hard to predict.
-    edit found = @line_ends[count..count + window_size]
-    count += ends.count_ones()
-    for k in 0..3 {
-      found[k] = at + first_set_bit(ends)
-      ends = clear_first_set_bit(ends)
-    }
-
-    for k in 3..window_size {
-      if ends == 0 { break }
-      found[k] = at + first_set_bit(ends)
-      ends = clear_first_set_bit(ends)
-    }
+    ends = bitmask_x64(k => (window[k] == '\n') | ((window[k] == '\r') & (window[k + 1] != '\n')))
+    count = add_positions<3>(edit @line_ends, count, at, ends)
   }
 
   @line_count = count

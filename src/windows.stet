@@ -1,6 +1,6 @@
 // Vector operations on a window of 64 bytes. A window may reach past the part of a buffer that
 // matters, so each buffer has `padding` more bytes than it uses.
-import masks { bitmask_x64, first_set_bit }
+import masks { bitmask_x64, clear_first_set_bit, first_set_bit }
 import ./source { Span }
 
 pub const window_size = 64
@@ -16,6 +16,31 @@ pub inline fn low_bits(count: Int) -> u64 {
   require 0 <= count < window_size
 
   ~(~u64(0) <<% count)
+}
+
+// Writes where a window's marks are after the first `count` positions, and returns the new count.
+// Always writing the `usual` number, whether or not they're there, saves a hard-to-predict branch.
+pub inline fn add_positions<usual>(
+  edit positions: List<Size>,
+  count: Size,
+  at: Size,
+  marks: u64,
+) -> Size {
+  if count + window_size > positions.size { positions.grow_by(8 * window_size, 0) }
+
+  edit room = positions[count..count + window_size]
+  var left = marks
+  for k in 0..usual {
+    room[k] = at + first_set_bit(left)
+    left = clear_first_set_bit(left)
+  }
+
+  for k in usual..marks.count_ones() {
+    room[k] = at + first_set_bit(left)
+    left = clear_first_set_bit(left)
+  }
+
+  count + marks.count_ones()
 }
 
 pub inline fn is_blank(byte: u8) -> Bool { (byte == ' ') | (byte == '\t') | (byte == '\r') }
