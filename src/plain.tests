@@ -1,5 +1,6 @@
 // The plain tokenizer, which reads one character at a time. It's the model that the masks are
 // tested against, so it must not share code with them.
+import random
 
 pub type Token = wording(Char) | value(kind: Text, written: Text)
 
@@ -158,4 +159,16 @@ pub fn edit_distance<T: Equal>(first: [T], second: [T]) -> Int {
   }
 
   above[second.size]
+}
+
+// Divided by ~. They include the bytes on either side of each range that the masks test for.
+const fragments: List<Text> = (
+  " ~ ~ ~\t~a~pagamento~ção~º~—~€~_~R~$~R$~R$ ~-~(~0~12~345~.000~,50~"
+    + `.~,~/~:~"~"~'~“~”~\~|~<~>~<a>~<a>~<nº b>~<c>~@~[~z~{~9~+~;`
+).split('~').map(part => copy part)
+
+pub fn random_text(edit rng: random.Rng, max_fragments: Int) -> Text {
+  var text = ""
+  for _ in 0..rng.below(max_fragments + 1) { text.add(fragments[rng.below(fragments.size)]) }
+  text.trim()
 }

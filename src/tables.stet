@@ -1,10 +1,10 @@
 // Example tables, and the placeholders that name their columns.
-import masks { clear_first_set_bit, first_set_bit }
+import masks { bitmask_x16, clear_first_set_bit, first_set_bit }
 import ./blocks { find_escapes }
 import ./kind_sets { KindSet, each_kind, only }
 import ./source { Mistake, Source, Span }
 import ./values { kind_of }
-import ./windows { low_bits, mask_at, padding, trim, window_size }
+import ./windows { differences, low_bits, mask_at, padding, trim, window_size }
 
 // A cell as it's written in its row, with its escapes.
 pub data Cell { raw: [u8] }
@@ -85,6 +85,7 @@ pub type Tables {
   pub readonly list: List<Table> = [],
   pub readonly rows: List<Row> = [],
   names: List<Span> = [],
+  tags: List<u32> = [],       // Of each name, and then some padding.
   kinds: List<KindSet> = [],  // Of each cell, row after row, and then some padding.
   cell_count: Size = 0,
 }
@@ -116,13 +117,35 @@ pub fn Tables.add_single_row(edit self, number: Int) {
 }
 
 pub simd fn Tables.add_header(edit self, text: [u8], number: Int, line: Span) {
-  is_closed = each_cell(text, line, name => @names.push(name))
+  is_closed = each_cell(text, line, name => {
+    @tags.grow_to(@names.size + quick_columns, 0)
+    @tags[@names.size] = tag_of(text, name)
+    @names.push(name)
+  })
+
   @last().columns.end = @names.size
-  if repeated_name(text, @last().columns.of(@names)) is some(name) {
+  columns = @last().columns
+  if may_repeat(columns.of(@tags)) and repeated_name(text, columns.of(@names)) is some(name) {
     fail Mistake { line: number, message: "two columns are named <{name.text_in(text)}>" }
   }
 
   if not is_closed { fail unclosed_row(number) }
+}
+
+// Equal names have equal tags, and different names seldom do.
+inline fn tag_of(text: [u8], name: Span) -> u32 {
+  head = text.load_le64(name.start) & low_bits(8 * min(name.size(), 7))
+  last = if name.is_empty() { 0 } else { u64(text[name.end - 1]) }
+  u32(((head ^ (last << 56) ^ u64(name.size())) *% 0x9E37_79B9_7F4A_7C15) >> 32)
+}
+
+inline fn may_repeat(tags: [u32]) -> Bool {
+  if tags.size > quick_columns { return true }
+  for index, tag in tags {
+    if tags[..index].has(tag) { return true }
+  }
+
+  false
 }
 
 fn repeated_name(text: [u8], names: [Span]) -> Span? {
@@ -183,11 +206,6 @@ simd fn Tables.type_any_cells(edit self, text: [u8], number: Int, line: Span) {
   }
 }
 
-// The kind of a cell that's a whole value by itself.
-pub inline fn Tables.kind_at(self, table: Table, row: Int, column: Int) -> KindSet {
-  @kinds[table.first_cell + row * table.columns.size() + column]
-}
-
 pub simd fn Tables.examples(self, text: [u8], table: Table) -> Examples {
   from text
 
@@ -201,4 +219,40 @@ pub simd fn Tables.examples(self, text: [u8], table: Table) -> Examples {
   }
 
   Examples { columns: Columns { names }, cells }
+}
+
+const quick_columns = 16
+
+// A table's first columns, as vectors. `kinds` has those of each column's cells.
+pub type Header {
+  text: [u8],
+  names: [Span],
+  tags: [u32; quick_columns] = [0; quick_columns],
+  pub readonly kinds: [KindSet; quick_columns] = [0; quick_columns],
+}
+
+pub inline fn Tables.header(self, text: [u8], table: Table) -> Header {
+  var header = Header { text, names: table.columns.of(@names) }
+  if table.columns.is_empty() { return header }
+
+  header.tags.copy_from(@tags[table.columns.start..table.columns.start + quick_columns])
+  for row in 0..table.rows.size() {
+    first = table.first_cell + row * table.columns.size()
+    cells = @kinds[first..first + quick_columns]
+    for k in 0..quick_columns { header.kinds[k] |= cells[k] }
+  }
+
+  header
+}
+
+// Finds the column that a placeholder names. It may miss one, but never returns the wrong one.
+pub inline fn Header.column_named(self, bytes: [u8], name: Span) -> Size? {
+  tag = tag_of(bytes, name)
+  column = bitmask_x16(k => @tags[k] == tag).trailing_zeros()
+  if column >= min(@names.size, quick_columns) { return none }
+  if name.size() != @names[column].size() or name.size() >= window_size { return none }
+
+  wrong = differences(bytes, name.start, @text, @names[column].start)
+    | mask_at(bytes, name.start, byte => (byte == '<') | (byte == '>'))
+  if (wrong & low_bits(name.size())) == 0 { column } else { none }
 }

@@ -76,7 +76,7 @@ test "a row's cells have the kinds that the plain tokenizer gives them" (seed: u
     header = List.filled_by(cells.size, column => "{column}").join("|")
     read = table_in(Document.of("|{header}|\n|{cells.join("{space}|{space}")}|"))
     for column, cell in cells {
-      kind = first_kind(read.kind_at(read.list[0], 0, column))
+      kind = first_kind(read.kinds[column])
       expect plain.tokenize("<a>", [("a", cell.trim())]) == [:value(kind.label, cell.trim())]
     }
   }

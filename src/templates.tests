@@ -61,24 +61,12 @@ fn tokenize_by_masks(before: Str, step: Str, cells: [Text]) -> List<Token> {
   tokens
 }
 
-// Divided by ~. They include the bytes on either side of each range that the masks test for.
-const fragments: List<Text> = (
-  " ~ ~ ~\t~a~pagamento~ção~º~—~€~_~R~$~R$~R$ ~-~(~0~12~345~.000~,50~"
-    + `.~,~/~:~"~"~'~“~”~\~|~<~>~<a>~<a>~<nº b>~<c>~@~[~z~{~9~+~;`
-).split('~').map(part => copy part)
-
-fn random_text(edit rng: random.Rng, max_fragments: Int) -> Text {
-  var text = ""
-  for _ in 0..rng.below(max_fragments + 1) { text.add(fragments[rng.below(fragments.size)]) }
-  text.trim()
-}
-
 test "the masks give the plain tokenizer's tokens" (seed: u32) {
   var rng = random.new(seed)
   for _ in 0..30 {
-    before = random_text(edit rng, 40)
-    step = random_text(edit rng, 1 + rng.below(100))
-    cells = [random_text(edit rng, 3), random_text(edit rng, 6)]
+    before = plain.random_text(edit rng, 40)
+    step = plain.random_text(edit rng, 1 + rng.below(100))
+    cells = [plain.random_text(edit rng, 3), plain.random_text(edit rng, 6)]
     row: List<(Text, Text)> = [("a", cells[0]), ("nº b", cells[1])]
     expect (step, tokenize_by_masks(before, step, cells)) == (step, plain.tokenize(step, row))
   }

@@ -43,6 +43,20 @@ pub inline fn add_positions<usual>(
   count + marks.count_ones()
 }
 
+// Copies a span to `at`, and returns where it ends there. It overwrites some of what follows.
+pub inline fn copy_span(bytes: [u8], span: Span, edit to: [u8], at: Size) -> Size {
+  short = 2 * window_size
+  to[at..at + short].copy_from(bytes[span.start..span.start + short])
+  if span.size() > short { to[at..at + span.size()].copy_from(span.of(bytes)) }
+  at + span.size()
+}
+
+// Marks where two windows differ.
+pub inline fn differences(bytes: [u8], at: Size, others: [u8], other_at: Size) -> u64 {
+  (window, other) = (bytes[at..at + window_size], others[other_at..other_at + window_size])
+  bitmask_x64(k => window[k] != other[k])
+}
+
 pub inline fn is_blank(byte: u8) -> Bool { (byte == ' ') | (byte == '\t') | (byte == '\r') }
 
 // Drops the blanks around part of a line.

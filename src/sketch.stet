@@ -1,0 +1,189 @@
+// The tokenizer for ordinary steps. It reduces a few hundred at once, in passes that hardly branch.
+//
+// It takes a value that's quoted, written out, or one placeholder with or without `R$`. Of any
+// other step it's unsure, and leaves that to a Template. Like one, it never sees a row's text.
+import ./gherkin { Step }
+import ./kind_sets { KindSet, each_kind, only }
+import ./regions { Regions, curly_first, lead }
+import ./source { Span }
+import ./tables { Header }
+import ./templates { hole_mark }
+import ./values { Kind }
+import ./windows { copy_span, padding, window_size }
+
+// In place of a hole's kinds. No phrase takes it.
+pub const unsure: KindSet = 0x80
+
+// Where a step's parts end, and so where the next step's begin.
+data Ends { wording: Size, holes: Size, placeholders: Size }
+
+const no_ends = Ends { wording: 0, holes: 0, placeholders: 0 }
+
+// Holes are numbered as their regions are, so each step has one more for its line feed. That one's
+// kind is text, unless the step is odd. The lists are reused, and never shrink.
+pub type Sketch {
+  drawn: Span = Span.empty_at(0),  // Which of the feature's steps it has.
+  stream: List<u8> = [],
+  regions: Regions = Regions(),
+  pub readonly wordings: List<u8> = [],
+  pub readonly kinds: List<KindSet> = [],
+  columns: List<u8> = [],
+  ends: List<Ends> = [],
+  figures: List<Size> = [],
+  placeholders: List<Size> = [],
+}
+
+pub fn Sketch.new() -> Sketch { Sketch {} }
+
+// Call this between features.
+pub fn Sketch.forget(edit self) { @drawn = Span.empty_at(0) }
+
+const steps_at_once = 256
+
+// Makes sure that it has the `wanted` steps of a feature.
+pub inline fn Sketch.cover(edit self, text: [u8], steps: [Step], wanted: Span) {
+  if @drawn.start <= wanted.start and wanted.end <= @drawn.end and not @drawn.is_empty() { return }
+
+  end = min(max(wanted.end, wanted.start + steps_at_once), steps.size)
+  @drawn = Span { start: wanted.start, end }
+  @draw(text, @drawn.of(steps))
+}
+
+simd fn Sketch.draw(edit self, text: [u8], steps: [Step]) {
+  size = lead + steps.sum(step => step.text.size() + 1)
+  @stream.grow_to(size + padding, ' ')
+  join_steps(text, steps, edit @stream)
+  @regions.find(@stream, size)
+
+  holes = @regions.count
+  @wordings.grow_to(size + padding, 0)
+  @ends.grow_to(steps.size + 1, no_ends)
+  @figures.grow_to(holes, 0)
+  @placeholders.grow_to(holes, 0)
+  @columns.grow_to(holes, 0)
+  figure_count = @cut_out_values()
+
+  @kinds.grow_to(holes + padding, 0)
+  @kinds[..holes].fill(only(:text))
+  for hole in @figures[..figure_count] { @kinds[hole] = figure_kind(@stream, @region(hole)) }
+  for step in @regions.odd_steps { @kinds[@ends[step + 1].holes - 1] = unsure }
+}
+
+inline fn join_steps(text: [u8], steps: [Step], edit stream: [u8]) {
+  var at: Size = lead
+  for step in steps {
+    at = copy_span(text, step.text, edit stream, at)
+    stream[at] = '\n'
+    at += 1
+  }
+
+  stream[at..at + padding].fill('x')
+}
+
+inline fn is_quote(byte: u8) -> Bool { (byte == '"') | (byte == '\'') | (byte == curly_first) }
+
+inline fn Sketch.region(self, hole: Int) -> Span {
+  Span { start: @regions.starts[hole], end: @regions.ends[hole] }
+}
+
+// Writes the wordings, lists the figures and the placeholders, and counts the figures. Each hole is
+// written to every list, and only stays in one whose count then goes up.
+simd fn Sketch.cut_out_values(edit self) -> Size {
+  var from: Size = lead, at: Size = 0, step: Size = 1, figures: Size = 0, placeholders: Size = 0
+  for hole in 0..@regions.count {
+    region = @region(hole)
+    at = copy_span(@stream, Span { start: from, end: region.start }, edit @wordings, at)
+    @wordings[at] = hole_mark
+    (at, from) = (at + 1, region.end)
+
+    (first, last) = (@stream[region.start], @stream[region.end - 1])
+    @figures[figures] = hole
+    figures += Int((first != '\n') & (not is_quote(first)) & (last != '>'))
+    @placeholders[placeholders] = hole
+    placeholders += Int(last == '>')
+    @ends[step] = Ends { wording: at, holes: hole + 1, placeholders }
+    step += Int(first == '\n')
+  }
+
+  figures
+}
+
+inline fn figure_kind(stream: [u8], region: Span) -> KindSet {
+  if region.size() >= window_size { return unsure }
+
+  var found = unsure
+  each_kind(stream, region.start, u64(1) << region.size(), kind => { found = kind })
+  if found == only(:text) { unsure } else { found }
+}
+
+// Gives the placeholders of some steps the kinds that they have in one table.
+pub inline fn Sketch.bind(edit self, steps: Span, header: Header) {
+  first = @ends[steps.start - @drawn.start].placeholders
+  end = @ends[steps.end - @drawn.start].placeholders
+  for hole in @placeholders[first..end] {
+    region = @region(hole)
+    angle = region.start + currency_size(@stream, region.start)
+    name = Span { start: min(angle + 1, region.end - 1), end: region.end - 1 }
+    if @stream[angle] == '<' and header.column_named(@stream, name) is some(column) {
+      kinds = header.kinds[column]
+      @columns[hole] = u8(column)
+      @kinds[hole] = if angle == region.start { kinds } else { as_money[kinds] }
+    } else {
+      @kinds[hole] = unsure
+    }
+  }
+}
+
+inline fn currency_size(stream: [u8], at: Size) -> Int {
+  Int((stream[at] == 'R') & (stream[at + 1] == '$')) * (2 + Int(stream[at + 2] == ' '))
+}
+
+// What cells of these kinds become after `R$`.
+const as_money: List<KindSet> = List.filled_by(256, cells => {
+  var kinds: KindSet = 0
+  for kind in Kind.all {
+    if (u8(cells) & only(kind)) == 0 { continue }
+    kinds |= match kind {
+      :integer | :decimal => only(:amount)
+      :code => only(:bad_amount)
+      :text | :amount | :bad_amount => unsure
+    }
+  }
+
+  kinds
+})
+
+// Where a step's wording is in `wordings`.
+pub inline fn Sketch.wording(self, step: Size) -> Span {
+  Span {
+    start: @ends[step - @drawn.start].wording,
+    end: @ends[step - @drawn.start + 1].wording - 1,
+  }
+}
+
+// Where a step's holes are in `kinds`, without the one for its line feed.
+pub inline fn Sketch.holes(self, step: Size) -> Span {
+  Span { start: @ends[step - @drawn.start].holes, end: @ends[step - @drawn.start + 1].holes - 1 }
+}
+
+// Whether it's sure of the step, and each hole has the same kind in every row.
+pub fn Sketch.is_uniform(self, step: Size) -> Bool {
+  holes = @holes(step)
+  @kinds[holes.start..holes.end + 1].all(kinds => kinds.is_power_of_two() and kinds != unsure)
+}
+
+// What's written in a hole. Quoted text may still have placeholders in it.
+pub type Filling = quoted([u8]) | figure([u8]) | cell(currency: [u8], column: Size)
+
+// The step has to be one that it's sure of.
+pub inline fn Sketch.filling(self, hole: Size) -> Filling {
+  region = @region(hole)
+  written = region.of(@stream)
+  if is_quote(written[0]) {
+    quote_size = if written[0] == curly_first { "“".size } else { 1 }
+    return :quoted(written[quote_size..written.size - quote_size])
+  }
+
+  if written[written.size - 1] != '>' { return :figure(written) }
+  :cell(written[..currency_size(@stream, region.start)], @columns[hole])
+}
