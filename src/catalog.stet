@@ -34,6 +34,8 @@ fn Catalog.add(edit self, phrase: Phrase) {
   @phrases.push(phrase)
 }
 
+pub fn Catalog.has_one(self, wording: [u8]) -> Bool { @by_wording.get(wording)?.size == 1 }
+
 pub type Verdict = unknown | matched | ambiguous
 
 // The definition of a fit, which doesn't use the index.

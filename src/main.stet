@@ -3,10 +3,10 @@ import cli
 import cores
 import io
 import system
-import ./catalog { Catalog }
 import ./inputs { Input, Unusable }
 import ./listing
 import ./report
+import ./shortcuts { Shortcuts }
 import ./survey { Survey }
 
 // Matches the steps of Portuguese test scenarios to a team's known phrases.
@@ -29,9 +29,9 @@ fn complain(unusable: Unusable) -> u8 {
 
 type Outcome = surveyed(Survey) | unusable(Unusable)
 
-fn survey_file(catalog: Catalog, file: Input) -> Outcome {
+fn survey_file(shortcuts: Shortcuts, file: Input) -> Outcome {
   survey = file.with_feature(
-    (text, feature) => Survey.of(catalog, file.name, text, feature)
+    (text, feature) => Survey.of(shortcuts, file.name, text, feature)
   ) catch unusable {
     return :unusable(unusable)
   }
@@ -41,11 +41,12 @@ fn survey_file(catalog: Catalog, file: Input) -> Outcome {
 
 fn check(phrases: cli.File, features: [cli.File]) -> u8 {
   catalog = inputs.read_catalog(phrases)
+  shortcuts = Shortcuts(catalog)
   (survey, unusable_files) = cores.fold(
     inputs.find_features(features),
     :in_order,
     (Survey.empty(catalog), List<Unusable>()),
-    file => survey_file(catalog, file),
+    file => survey_file(shortcuts, file),
     (edit total, take outcome) => match take outcome {
       :surveyed(part) => total.0.merge(part)
       :unusable(unusable) => total.1.push(unusable)

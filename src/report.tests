@@ -7,6 +7,7 @@ import ./listing
 import ./document { Document }
 import ./phrases
 import ./plain { Token }
+import ./shortcuts { Shortcuts }
 
 // There are so few words that steps often fit phrases, and cells often spell their wording.
 const phrase_words = [`pago`, `é`, `{texto}`, `{inteiro}`, `{número}`, `{valor}`, `{código}`, `2`]
@@ -154,7 +155,7 @@ fn expect_plain_answers(seed: u32) {
   feature_text = suite.feature_text()
   document = Document.of(feature_text)
   feature = Feature.of(document)
-  expect text(catalog, "p", Survey.of(catalog, "f", document.bytes, feature), 0)
+  expect text(catalog, "p", Survey.of(Shortcuts(catalog), "f", document.bytes, feature), 0)
     == suite.expected_report()
 
   var lines = List<Text>()

@@ -1,8 +1,10 @@
 // Matches every step of a feature, and gathers what needs attention.
 import ./catalog { Catalog, Verdict }
 import ./gherkin { Feature, Step }
-import ./source { Source }
-import ./tables { Columns, Examples, Table }
+import ./shortcuts { Shortcuts }
+import ./sketch { Sketch }
+import ./source { Source, Span }
+import ./tables { Examples, Header, Table }
 import ./templates { Template }
 import ./values { Kind, Values }
 
@@ -31,29 +33,9 @@ pub fn Survey.steps(self, verdict: Verdict) -> Int { @steps_by_verdict[Int(verdi
 
 pub fn Survey.passes(self) -> Bool { @findings.is_empty() }
 
-pub fn Survey.of(catalog: Catalog, file: Str, text: [u8], feature: Feature) -> Survey {
-  var surveyor = Surveyor { catalog, file, text, feature, survey: Survey.empty(catalog) }
-  surveyor.survey.files = 1
-
-  // A background is the same in every scenario, so it's matched only once.
-  for background in feature.backgrounds {
-    for step in background.of(feature.steps) { surveyor.match_once(step) }
-  }
-
-  for outline in feature.outlines {
-    own_tables = outline.tables.of(feature.tables.list)
-    scenarios = own_tables.sum(table => table.rows.size())
-    surveyor.survey.scenarios += scenarios
-    if scenarios == 0 {
-      surveyor.survey.outlines_without_rows.push(Place { file, line: outline.line, rows: [] })
-    }
-
-    examples = own_tables.map(table => feature.tables.examples(text, table))
-    for step in outline.steps.of(feature.steps) {
-      for index, table in own_tables { surveyor.match_rows(step, table, examples[index]) }
-    }
-  }
-
+pub fn Survey.of(shortcuts: Shortcuts, file: Str, text: [u8], feature: Feature) -> Survey {
+  var surveyor = Surveyor { shortcuts, survey: Survey.empty(shortcuts.catalog) }
+  surveyor.add(file, text, feature)
   surveyor.survey
 }
 
@@ -68,51 +50,139 @@ pub fn Survey.merge(edit self, take later: Survey) {
   }
 }
 
+// It's reused from file to file, to keep its memory.
 type Surveyor {
-  catalog: read Catalog,
-  file: Str,
-  text: [u8],
-  feature: read Feature,
+  shortcuts: read Shortcuts,
   survey: Survey,
+  sketch: Sketch = Sketch(),
   template: Template = Template(),
   values: Values = Values(),
   fitting: List<Size> = [],
 }
 
-fn Surveyor.match_once(edit self, step: Step) {
-  source = Source(step.text.text_in(@text))
-  @template.reduce(source, source.whole(), Columns.empty())
-  @template.fill(source, [], edit @values)
-  @judge(step.line, none)
+// The file that's being surveyed. `examples` has the tables whose cells have been gathered, by
+// their columns.
+type File { name: Str, text: [u8], feature: read Feature, examples: Map<Span, Examples> = Map() }
+
+// A background is the same in every scenario, so it's matched only once.
+const once = Table { columns: Span.empty_at(0), rows: Span { start: 0, end: 1 }, first_cell: 0 }
+
+simd fn Surveyor.add(edit self, name: Str, text: [u8], feature: Feature) {
+  var file = File { name, text, feature }
+  @survey.files += 1
+  @survey.scenarios += feature.tables.rows.size
+  @sketch.forget()
+  for steps in feature.backgrounds {
+    @match_steps(edit file, steps, once, feature.tables.header(text, once))
+  }
+
+  for outline in feature.outlines {
+    own_tables = outline.tables.of(feature.tables.list)
+    if own_tables.all(table => table.rows.is_empty()) {
+      @survey.outlines_without_rows.push(Place { file: name, line: outline.line, rows: [] })
+    } else if own_tables is [table] {
+      @match_steps(edit file, outline.steps, table, feature.tables.header(text, table))
+    } else {
+      // Findings are in the order of their steps, and then of their tables.
+      headers = own_tables.map(table => feature.tables.header(text, table))
+      for step in outline.steps.start..outline.steps.end {
+        for index, table in own_tables {
+          @match_steps(edit file, Span { start: step, end: step + 1 }, table, headers[index])
+        }
+      }
+    }
+  }
+}
+
+inline fn Surveyor.match_steps(
+  edit self,
+  edit file: File,
+  steps: Span,
+  table: Table,
+  header: Header,
+) {
+  from constants
+
+  if steps.is_empty() or table.rows.is_empty() { return }
+
+  @sketch.cover(file.text, file.feature.steps, steps)
+  @sketch.bind(steps, header)
+  for step in steps.start..steps.end {
+    if @shortcuts.sole_fit(@sketch, step) is some(id) {
+      @survey.is_used[id] = true
+      @survey.steps_by_verdict[Int(Verdict.matched)] += table.rows.size()
+    } else {
+      @match_by_catalog(edit file, step, table)
+    }
+  }
+}
+
+fn Surveyor.match_by_catalog(edit self, edit file: File, index: Size, table: Table) {
+  from constants
+
+  step = file.feature.steps[index]
+  verdict = @shortcuts.judge_by_kinds(@sketch, index, edit @values, edit @fitting)
+    else return @match_each_row(edit file, step, table)
+
+  @count(verdict, table.rows.size())
+  if verdict is :matched { return }
+
+  edit lines = @survey.place(
+    @sketch.wording(index).of(@sketch.wordings),
+    @values,
+    @fitting,
+    file.name,
+    step.line,
+  )
+  if not table.columns.is_empty() {
+    for row in table.rows.of(file.feature.tables.rows) { lines.push(row.line) }
+  }
 }
 
 // The step is reduced once for the whole table, and each row only fills in its values.
-fn Surveyor.match_rows(edit self, step: Step, table: Table, examples: Examples) {
-  source = Source(step.text.text_in(@text))
+fn Surveyor.match_each_row(edit self, edit file: File, step: Step, table: Table) {
+  from constants
+
+  source = Source(step.text.text_in(file.text))
+  all = file.feature.tables
+  if not file.examples.has(table.columns) {
+    file.examples[table.columns] = all.examples(file.text, table)
+  }
+
+  examples = file.examples[table.columns]
   @template.reduce(source, source.whole(), examples.columns)
-  for index in 0..table.rows.size() {
-    @template.fill(source, examples.row(index), edit @values)
-    row = @feature.tables.rows[table.rows.start + index]
-    @judge(step.line, if table.columns.is_empty() { none } else { row.line })
+  for row in 0..table.rows.size() {
+    @template.fill(source, examples.row(row), edit @values)
+    verdict = @shortcuts.catalog.judge(@template.wording, @values, edit @fitting)
+    @count(verdict, 1)
+    if verdict is :matched { continue }
+
+    edit lines = @survey.place(@template.wording, @values, @fitting, file.name, step.line)
+    if not table.columns.is_empty() { lines.push(all.rows[table.rows.start + row].line) }
   }
 }
 
-fn Surveyor.judge(edit self, line: Int, row_line: Int?) {
-  verdict = @catalog.judge(@template.wording, @values, edit @fitting)
-  @survey.steps_by_verdict[Int(verdict)] += 1
+fn Surveyor.count(edit self, verdict: Verdict, rows: Int) {
+  @survey.steps_by_verdict[Int(verdict)] += rows
   for id in @fitting { @survey.is_used[id] = true }
-  if verdict is not :matched { @record_problem(line, row_line) }
 }
 
-fn Surveyor.record_problem(edit self, line: Int, row_line: Int?) {
+fn Survey.place(
+  edit self,
+  wording: [u8],
+  values: Values,
+  fitting: [Size],
+  file: Str,
+  line: Int,
+) -> edit List<Int> {
   problem = Problem {
-    wording: @template.wording,
-    kinds: @values.kinds(),
-    shape: @template.shape(@values),
-    fitting: @fitting,
+    wording,
+    kinds: values.kinds(),
+    shape: templates.shape(wording, values),
+    fitting,
   }
 
-  edit places = @survey.findings.get_or_insert(problem, [])
-  if places.last()?.line != line { places.push(Place { file: @file, line, rows: [] }) }
-  if row_line is some(row) { places[places.size - 1].rows.push(row) }
+  edit places = @findings.get_or_insert(problem, [])
+  if places.last()?.line != line { places.push(Place { file, line, rows: [] }) }
+  places[places.size - 1].rows
 }

@@ -4,7 +4,7 @@ import ./phrases
 fn surveyed(file: Str, body: Str) -> Survey {
   catalog = Catalog(phrases.parse("em \{inteiro}\nem \{número}\nentro\nsaio"))
   document = Document.of("Funcionalidade:\n{body}")
-  Survey.of(catalog, file, document.bytes, Feature.of(document))
+  Survey.of(Shortcuts(catalog), file, document.bytes, Feature.of(document))
 }
 
 fn Survey.shown(self) -> List<Text> {

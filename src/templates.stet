@@ -201,15 +201,15 @@ fn Piece.add_to(self, edit text: List<u8>, source: Source, row: [Cell]) {
 }
 
 // Writes the step as a phrase would, with each value's kind in its place, as in `pago {valor}`.
-pub fn Template.shape(self, values: Values) -> Text {
-  var shape = "", index = 0
-  for words in @wording.split(hole_mark) {
-    shape.add(words.utf8() else panic("a value never begins or ends inside a character"))
-    if index < values.count() { shape.add("\{{values.at(index).kind.label}}") }
+pub fn shape(wording: [u8], values: Values) -> Text {
+  var shown = "", index = 0
+  for words in wording.split(hole_mark) {
+    shown.add(words.utf8() else panic("a value never begins or ends inside a character"))
+    if index < values.count() { shown.add("\{{values.at(index).kind.label}}") }
     index += 1
   }
 
-  shape
+  shown
 }
 
 // Fills the placeholders of text that isn't a step, such as a scenario's name.

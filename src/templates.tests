@@ -7,7 +7,7 @@ fn reduced(step: Str, cell: Str) -> Text {
   var template = Template(), values = Values()
   template.reduce(source, source.whole(), Columns.of(["a"]))
   template.fill(source, [Cell { raw: cell }], edit values)
-  template.shape(values) + values.list().map(value => " [{value.lifted()}]").join("")
+  shape(template.wording, values) + values.list().map(value => " [{value.lifted()}]").join("")
 }
 
 fn plain_step(step: Str) -> Text { reduced(step, "") }

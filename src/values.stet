@@ -130,6 +130,10 @@ pub fn Values.clear(edit self) {
   @entries.clear()
 }
 
+pub fn Values.add_unspelled(edit self, kind: Kind) {
+  @entries.push(Entry { kind, start: 0, end: 0 })
+}
+
 // Adds the value that `spell` appends to the text that it's given.
 pub inline fn Values.add(edit self, is_quoted: Bool, spell: fn(edit List<u8>)) {
   start = @spellings.size
