@@ -1,8 +1,7 @@
 // Writes the parts of `expand`'s lines of JSON straight into a buffer.
 import json
 import ./catalog { Catalog, Verdict }
-import ./templates { hole_mark }
-import ./values { Kind, Value }
+import ./values { Value }
 
 const needs_escape = ascii_set_where(char => char < ' ' or char is '"' | '\\')
 
@@ -21,21 +20,6 @@ pub fn begin_step(edit out: List<u8>, line: Int, keyword: [u8]) {
   out.extend(`,"keyword":"`)
   out.extend(keyword)
   out.extend(`","wording":"`)
-}
-
-pub inline fn add_wording(edit out: List<u8>, wording: [u8], kind_at: fn(Int) -> Kind) {
-  var index = -1
-  for words in wording.split(hole_mark) {
-    if index >= 0 { add_slot(edit out, kind_at(index)) }
-    add_escaped(edit out, words)
-    index += 1
-  }
-}
-
-fn add_slot(edit out: List<u8>, kind: Kind) {
-  out.push('{')
-  out.extend(kind.label)
-  out.push('}')
 }
 
 // Appends what comes between a step's wording and its values. Phrases are given by their lines.

@@ -69,7 +69,12 @@ fn Lister.add_step(
   @template.fill(source, row, edit @values)
   verdict = catalog.judge(@template.wording, @values, edit @fitting)
   jsonl.begin_step(edit @out, step.line, step.keyword.of(text))
-  jsonl.add_wording(edit @out, @template.wording, index => @values.at(index).kind)
+  templates.add_shape(
+    edit @out,
+    @template.wording,
+    index => @values.at(index).kind,
+    jsonl.add_escaped,
+  )
   jsonl.add_verdict(edit @out, catalog, verdict, @fitting)
   for index in 0..@values.count() {
     if index > 0 { @out.push(',') }

@@ -5,9 +5,11 @@ import io
 import system
 import ./inputs { Input, Unusable }
 import ./listing
-import ./report
+import ./findings { Findings, Tally }
+import ./nearest { Finder }
+import ./report { Report }
 import ./shortcuts { Shortcuts }
-import ./survey { Survey }
+import ./survey { Surveyor }
 
 // Matches the steps of Portuguese test scenarios to a team's known phrases.
 type Command =
@@ -27,35 +29,59 @@ fn complain(unusable: Unusable) -> u8 {
   io.report(exit_unusable, "stepmatch: {system.unquoted_line(unusable.message)}")
 }
 
-type Outcome = surveyed(Survey) | unusable(Unusable)
+type Outcome = surveyed(Tally, is_used: List<Bool>) | unusable(Unusable)
 
 fn survey_file(shortcuts: Shortcuts, file: Input) -> Outcome {
-  survey = file.with_feature(
-    (text, feature) => Survey.of(shortcuts, file.name, text, feature)
-  ) catch unusable {
+  var surveyor = Surveyor(shortcuts)
+  tally = file.with_feature((text, feature) => surveyor.survey(text, feature)) catch unusable {
     return :unusable(unusable)
   }
 
-  :surveyed(survey)
+  :surveyed(tally, surveyor.is_used)
+}
+
+const problems_per_part = 128
+
+fn print(bytes: [u8]) { io.with_stdout(add => add(bytes)) }
+
+fn print_report(report: Report, unusable_files: Int) {
+  order = report.order()
+  cores.fold(
+    order.chunks(problems_per_part).list(),
+    :in_order,
+    (),
+    problems => report.part(problems),
+    (edit _nothing, take part) => print(part),
+  )
+
+  print(report.ending(unusable_files))
 }
 
 fn check(phrases: cli.File, features: [cli.File]) -> u8 {
-  catalog = inputs.read_catalog(phrases)
-  shortcuts = Shortcuts(catalog)
-  (survey, unusable_files) = cores.fold(
-    inputs.find_features(features),
+  shortcuts = Shortcuts(inputs.read_catalog(phrases))
+  known = shortcuts.catalog.phrases
+  files = inputs.find_features(features)
+  (found, unusable_files) = cores.fold(
+    files,
     :in_order,
-    (Survey.empty(catalog), List<Unusable>()),
+    (Findings(known.size), List<Unusable>()),
     file => survey_file(shortcuts, file),
     (edit total, take outcome) => match take outcome {
-      :surveyed(part) => total.0.merge(part)
+      :surveyed(tally, is_used) => {
+        total.0.add(total.0.files + total.1.size, tally)
+        total.0.mark_used(is_used)
+      }
       :unusable(unusable) => total.1.push(unusable)
     },
   )
 
-  var exit_code = if survey.passes() { exit_passed } else { exit_unmatched }
+  var exit_code = if found.problem_count() == 0 { exit_passed } else { exit_unmatched }
   for unusable in unusable_files { exit_code = complain(unusable) }
-  io.with_stdout(add => add(report.text(catalog, phrases.text(), survey, unusable_files.size)))
+  (phrase_file, names, finder) = (phrases.text(), files.map(file => file.name), Finder(known))
+  print_report(
+    Report { phrases: known, phrase_file, files: names, findings: found, finder },
+    unusable_files.size,
+  )
   exit_code
 }
 

@@ -1,109 +1,132 @@
 // The `check` command's output, for people to read.
-import parallel
 import printf
-import ./catalog { Catalog, Verdict }
+import ./catalog { Verdict }
+import ./findings { Findings, Place }
 import ./nearest { Finder, Search }
-import ./survey { Place, Survey }
+import ./phrases { Phrase }
+import ./source { Span }
+import ./templates { add_shape }
+import ./values { Kind }
 
-type Writer { catalog: read Catalog, phrase_file: Str, out: Text }
+// It's written in parts, which different cores can work on, and then its ending.
+pub data Report {
+  phrases: [Phrase],
+  phrase_file: Str,
+  files: [Text],
+  findings: read Findings,
+  finder: read Finder,
+}
 
-pub fn text(catalog: Catalog, phrase_file: Str, survey: Survey, unusable_files: Int) -> Text {
-  var writer = Writer { catalog, phrase_file, out: "" }
-  writer.add_ambiguous_steps(survey)
-  writer.add_unknown_steps(survey)
-  writer.add_section("Outlines with no example rows:", survey.outlines_without_rows.map(describe))
-
-  // A phrase may be used only in a file that couldn't be read, and then it mustn't be deleted.
-  if unusable_files == 0 {
-    writer.add_unused_phrases(survey)
-  } else {
-    files = unusable_files.with_noun("file", "files")
-    writer.add_line("{files} couldn't be checked, so unused phrases aren't listed.")
+// The problems in the order that they're shown: ambiguous steps, and then unknown ones.
+pub fn Report.order(self) -> List<Size> {
+  var ambiguous = List<Size>(), unknown = List<Size>()
+  for index in 0..@findings.problem_count() {
+    if @findings.problem(index).is_unknown() { unknown.push(index) } else { ambiguous.push(index) }
   }
 
-  writer.add_summary(survey)
-  writer.out
+  ambiguous + unknown
+}
+
+pub simd fn Report.part(self, problems: [Size]) -> List<u8> {
+  var out = List<u8>(), search = Search(@finder)
+  var kinds = List<Kind>(), fitting = List<Size>(), runs = List<Span>()
+  out.reserve(256 * problems.size)
+  for index in problems {
+    wording = @findings.problem(index).unpack(edit kinds, edit fitting)
+    out.extend(if fitting.is_empty() { "Unknown step: " } else { "Ambiguous step: " })
+    add_shape(edit out, wording, hole => kinds[hole], add_safely)
+    out.push('\n')
+    for id in fitting { @add_phrase(edit out, "  fits ", id) }
+    if fitting.is_empty() and search.nearest(wording, kinds) is some(id) {
+      @add_phrase(edit out, "  nearest ", id)
+    }
+
+    @findings.each_place(index, edit runs, (place, rows) => @add_place(edit out, place, rows))
+    out.push('\n')
+  }
+
+  out
+}
+
+pub fn Report.ending(self, unusable_files: Int) -> List<u8> {
+  var out = List<u8>()
+  if not @findings.outlines_without_rows.is_empty() {
+    out.extend("Outlines with no example rows:\n")
+    for place in @findings.outlines_without_rows { @add_place(edit out, place, []) }
+    out.push('\n')
+  }
+
+  // A phrase may be used only in a file that couldn't be read, and then it mustn't be deleted.
+  if unusable_files > 0 {
+    files = unusable_files.with_noun("file", "files")
+    out.extend("{files} couldn't be checked, so unused phrases aren't listed.\n")
+  } else if @findings.is_used.has(false) {
+    out.extend("Unused phrases:\n")
+    for id, is_used in @findings.is_used {
+      if not is_used { @add_phrase(edit out, "  ", id) }
+    }
+
+    out.push('\n')
+  }
+
+  out.extend(summary(@findings))
+  out
+}
+
+fn summary(findings: Findings) -> Text {
+  files = findings.files.with_noun("file", "files")
+  scenarios = findings.scenarios.with_noun("scenario", "scenarios")
+  steps = [Verdict.matched, :unknown, :ambiguous].map(
+    verdict => "{findings.steps(verdict).with_commas()} {verdict.name}"
+  )
+  "{scenarios} in {files}. Steps: {steps.join(", ")}.\n"
 }
 
 // Steps and file names come from other people, and mustn't be able to control the terminal.
-fn Writer.add_line(edit self, line: Str) { @out.add("{printf.replace_control_chars(line)}\n") }
+// Printable ASCII can't, and nor can the accented letters that begin with 0xC3.
+simd fn add_safely(edit out: List<u8>, text: [u8]) {
+  var doubts: u8 = 0
+  for byte in text {
+    doubts |= u8((byte < ' ') | (byte == 0x7F) | ((byte >= 0xC0) & (byte != 0xC3)))
+  }
 
-fn Writer.add_section(edit self, title: Str, lines: [Text]) {
-  if lines.is_empty() { return }
-
-  @add_line(title)
-  for line in lines { @add_line("  {line}") }
-  @add_line("")
-}
-
-fn Writer.phrase(self, id: Size) -> Text {
-  phrase = @catalog.phrases[id]
-  "{@phrase_file}:{phrase.line}: {phrase.text}"
-}
-
-fn Writer.add_ambiguous_steps(edit self, survey: Survey) {
-  for problem, places in survey.findings {
-    if problem.is_unknown() { continue }
-
-    fits = problem.fitting.map(id => "fits {@phrase(id)}")
-    @add_section("Ambiguous step: {problem.shape}", fits + places.map(describe))
+  if doubts == 0 {
+    out.extend(text)
+  } else {
+    out.extend(printf.replace_control_chars(text.utf8_lossy()))
   }
 }
 
-fn Writer.add_unknown_steps(edit self, survey: Survey) {
-  unknown = survey.findings.filter((problem, _) => problem.is_unknown()).into_list()
-  finder = Finder(@catalog.phrases)
-  suggestions = parallel
-    .map(unknown.chunks(64).list(), batch => {
-      var search = Search(finder)
-      batch.map(((problem, _)) => search.nearest(problem.wording, problem.kinds))
-    })
-    .flatten()
+fn Report.add_phrase(self, edit out: List<u8>, label: Str, id: Size) {
+  out.extend(label)
+  add_safely(edit out, @phrase_file)
+  out.push(':')
+  out.extend_number(@phrases[id].line, 10)
+  out.extend(": ")
+  add_safely(edit out, @phrases[id].text)
+  out.push('\n')
+}
 
-  for index, (problem, places) in unknown {
-    var lines = places.map(describe)
-    if suggestions[index] is some(id) { lines.insert(0, "nearest {@phrase(id)}") }
-    @add_section("Unknown step: {problem.shape}", lines)
+fn Report.add_place(self, edit out: List<u8>, place: Place, rows: [Span]) {
+  out.extend("  at ")
+  add_safely(edit out, @files[place.file])
+  out.push(':')
+  out.extend_number(place.line, 10)
+  add_rows(edit out, rows)
+  out.push('\n')
+}
+
+fn add_rows(edit out: List<u8>, runs: [Span]) {
+  if runs.is_empty() { return }
+
+  is_one = runs.size == 1 and runs[0].size() == 1
+  out.extend(if is_one { ", with the row on line " } else { ", with the rows on lines " })
+  for index, run in runs {
+    if index > 0 { out.extend(", ") }
+    out.extend_number(run.start, 10)
+    if run.size() > 1 {
+      out.push('-')
+      out.extend_number(run.end - 1, 10)
+    }
   }
 }
-
-fn Writer.add_unused_phrases(edit self, survey: Survey) {
-  var unused = List<Text>()
-  for id, is_used in survey.is_used {
-    if not is_used { unused.push(@phrase(id)) }
-  }
-
-  @add_section("Unused phrases:", unused)
-}
-
-fn Writer.add_summary(edit self, survey: Survey) {
-  files = survey.files.with_noun("file", "files")
-  scenarios = survey.scenarios.with_noun("scenario", "scenarios")
-  steps = [Verdict.matched, :unknown, :ambiguous].map(
-    verdict => "{survey.steps(verdict).with_commas()} {verdict.name}"
-  )
-  @add_line("{scenarios} in {files}. Steps: {steps.join(", ")}.")
-}
-
-fn describe(place: Place) -> Text {
-  at = "at {place.file}:{place.line}"
-  match place.rows {
-    [] => at
-    [line] => "{at}, with the row on line {line}"
-    else => "{at}, with the rows on lines {as_ranges(place.rows)}"
-  }
-}
-
-fn as_ranges(lines: [Int]) -> Text {
-  var ranges = List<Text>(), first = 0
-  for index, line in lines {
-    if lines.get(index + 1) == line + 1 { continue }
-
-    ranges.push(if index == first { "{line}" } else { "{lines[first]}-{line}" })
-    first = index + 1
-  }
-
-  ranges.join(", ")
-}
-
-expect as_ranges([3, 4, 5, 7, 9, 10]) == "3-5, 7, 9-10"

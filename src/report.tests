@@ -2,10 +2,11 @@
 // tokenizes each step again for each row, and tries it against every phrase.
 import json
 import random
+import ./catalog { Catalog }
+import ./survey { Surveyor }
 import ./gherkin { Feature }
 import ./listing
 import ./document { Document }
-import ./phrases
 import ./plain { Token }
 import ./shortcuts { Shortcuts }
 
@@ -148,6 +149,24 @@ fn Suite.expected_report(self) -> Text {
     + "Steps: {counts[1]} matched, {counts[0]} unknown, {counts[2]} ambiguous.\n"
 }
 
+fn reported(catalog: Catalog, document: Document) -> Text {
+  (shortcuts, finder) = (Shortcuts(catalog), Finder(catalog.phrases))
+  var surveyor = Surveyor(shortcuts), found = Findings(catalog.phrases.size)
+  found.add(0, surveyor.survey(document.bytes, Feature.of(document)))
+  found.mark_used(surveyor.is_used)
+
+  files: List<Text> = ["f"]
+  report = Report { phrases: catalog.phrases, phrase_file: "p", files, findings: found, finder }
+  (report.part(report.order()) + report.ending(0)).utf8_lossy()
+}
+
+test "rows on neighboring lines are shown as a range" {
+  document = Document.of(
+    "Funcionalidade:\nCenário:\nE <a>\nExemplos:\n|a|\n|1|\n|1|\n|1|\n|a|\n|1|\n\n|1|\n|1|"
+  )
+  expect reported(Catalog([]), document).contains("with the rows on lines 6-8, 10, 12-13\n")
+}
+
 fn expect_plain_answers(seed: u32) {
   var rng = random.new(seed)
   suite = Suite.random(edit rng)
@@ -155,8 +174,7 @@ fn expect_plain_answers(seed: u32) {
   feature_text = suite.feature_text()
   document = Document.of(feature_text)
   feature = Feature.of(document)
-  expect text(catalog, "p", Survey.of(Shortcuts(catalog), "f", document.bytes, feature), 0)
-    == suite.expected_report()
+  expect reported(catalog, document) == suite.expected_report()
 
   var lines = List<Text>()
   listing.each_line(catalog, "f", document.bytes, feature, line => lines.push(line.utf8_lossy()))

@@ -5,7 +5,7 @@
 import ./blocks { is_separator }
 import ./source { Source, Span }
 import ./tables { Cell, Columns }
-import ./values { Values }
+import ./values { Kind, Values }
 
 // Stands for a value in a wording. No UTF-8 text has this byte.
 pub const hole_mark: u8 = 0xFF
@@ -201,15 +201,23 @@ fn Piece.add_to(self, edit text: List<u8>, source: Source, row: [Cell]) {
 }
 
 // Writes the step as a phrase would, with each value's kind in its place, as in `pago {valor}`.
-pub fn shape(wording: [u8], values: Values) -> Text {
-  var shown = "", index = 0
+pub inline fn add_shape(
+  edit out: List<u8>,
+  wording: [u8],
+  kind_at: fn(Int) -> Kind,
+  add_words: fn(edit List<u8>, [u8]),
+) {
+  var hole = -1
   for words in wording.split(hole_mark) {
-    shown.add(words.utf8() else panic("a value never begins or ends inside a character"))
-    if index < values.count() { shown.add("\{{values.at(index).kind.label}}") }
-    index += 1
-  }
+    if hole >= 0 {
+      out.push('{')
+      out.extend(kind_at(hole).label)
+      out.push('}')
+    }
 
-  shown
+    add_words(edit out, words)
+    hole += 1
+  }
 }
 
 // Fills the placeholders of text that isn't a step, such as a scenario's name.

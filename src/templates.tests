@@ -7,7 +7,14 @@ fn reduced(step: Str, cell: Str) -> Text {
   var template = Template(), values = Values()
   template.reduce(source, source.whole(), Columns.of(["a"]))
   template.fill(source, [Cell { raw: cell }], edit values)
-  shape(template.wording, values) + values.list().map(value => " [{value.lifted()}]").join("")
+  var shape = List<u8>()
+  add_shape(
+    edit shape,
+    template.wording,
+    hole => values.at(hole).kind,
+    (edit out, words) => out.extend(words),
+  )
+  shape.utf8_lossy() + values.list().map(value => " [{value.lifted()}]").join("")
 }
 
 fn plain_step(step: Str) -> Text { reduced(step, "") }

@@ -1,0 +1,157 @@
+// What `check` has found in all the files, with the steps that share a problem grouped together.
+import ./catalog { Verdict }
+import ./source { Span }
+import ./values { Kind, Values }
+
+// An unknown or ambiguous step, packed into bytes: its wording, its kinds and the ids of the
+// phrases that it fits, with a divider between them.
+pub type Problem { packed: [u8] }
+
+const divider: u8 = 0xFE  // No wording has this byte.
+
+fn pack(edit out: List<u8>, wording: [u8], values: Values, fitting: [Size]) {
+  out.extend(wording)
+  out.push(divider)
+  for index in 0..values.count() { out.push(u8(Int(values.at(index).kind))) }
+  out.push(divider)
+  for id in fitting { out.put_le64(u64(id)) }
+}
+
+// An id's last byte is never the divider.
+pub fn Problem.is_unknown(self) -> Bool { @packed.last() == divider }
+
+// Returns the wording, and replaces `kinds` and `fitting`.
+pub fn Problem.unpack(self, edit kinds: List<Kind>, edit fitting: List<Size>) -> [u8] {
+  wording = @packed[..@packed.find_or_end(divider)]
+  kinds.clear()
+  for byte in @packed[wording.size + 1..] {
+    if byte == divider { break }
+    kinds.push(Kind.all[byte])
+  }
+
+  fitting.clear()
+  for at in wording.size + kinds.size + 2..@packed.size by 8 {
+    fitting.push(Int(@packed.load_le64(at)))
+  }
+
+  wording
+}
+
+// `rows` is a run of the lines of example rows that have the problem. It's empty if the step has no
+// table.
+data Sighting { problem: Span, line: Int, rows: Span }
+
+// One file's findings. Each sighting's problem is a part of `problems`.
+pub type Tally {
+  scenarios: Int,
+  steps_by_verdict: [Int; 3] = [0; 3],
+  problems: List<u8> = [],
+  sightings: List<Sighting> = [],
+  pub outlines_without_rows: List<Int> = [],
+}
+
+pub fn Tally.new(scenarios: Int) -> Tally { Tally { scenarios } }
+
+pub inline fn Tally.count(edit self, verdict: Verdict, steps: Int) {
+  @steps_by_verdict[Int(verdict)] += steps
+}
+
+// Follow this with `add_row` for each row that has the problem.
+pub fn Tally.add_problem(edit self, line: Int, wording: [u8], values: Values, fitting: [Size]) {
+  start = @problems.size
+  @problems.reserve(256)
+  pack(edit @problems, wording, values, fitting)
+  if @sightings.last() is some(last)
+      and last.line == line
+      and last.problem.of(@problems) == @problems[start..] {
+    @problems.truncate(start)
+  } else {
+    @sightings.push(Sighting {
+      problem: Span { start, end: @problems.size },
+      line,
+      rows: Span.empty_at(0),
+    })
+  }
+}
+
+pub fn Tally.add_row(edit self, line: Size) {
+  edit last = @sightings[@sightings.size - 1]
+  if last.rows.is_empty() { last.rows = Span.empty_at(line) }
+  if last.rows.end == line {
+    last.rows.end += 1
+  } else {
+    @sightings.push(Sighting { ..last, rows: Span { start: line, end: line + 1 } })
+  }
+}
+
+// `file` is a position in the list of files.
+pub data Place { file: Size, line: Int }
+
+// A problem's sightings form a chain. The last one's `next` is 0.
+data Link { place: Place, rows: Span, next: Size = 0 }
+data Chain { first: Size, last: Size }
+
+pub type Findings {
+  pub readonly files: Int = 0,
+  pub readonly scenarios: Int = 0,
+  steps_by_verdict: [Int; 3] = [0; 3],
+  pub readonly is_used: List<Bool>,  // For each phrase.
+  problems: Map<List<u8>, Chain> = Map(),
+  links: List<Link> = [],
+  pub readonly outlines_without_rows: List<Place> = [],
+}
+
+pub fn Findings.new(phrase_count: Size) -> Findings {
+  Findings { is_used: List.filled(phrase_count, false) }
+}
+
+pub fn Findings.steps(self, verdict: Verdict) -> Int { @steps_by_verdict[Int(verdict)] }
+
+pub fn Findings.problem_count(self) -> Size { @problems.size }
+
+pub fn Findings.problem(self, index: Int) -> Problem { Problem { packed: @problems.key_at(index) } }
+
+pub fn Findings.mark_used(edit self, is_used: [Bool]) {
+  for id, edit flag in @is_used { flag |= is_used[id] }
+}
+
+pub fn Findings.add(edit self, file: Size, tally: Tally) {
+  @files += 1
+  @scenarios += tally.scenarios
+  for verdict, count in tally.steps_by_verdict { @steps_by_verdict[verdict] += count }
+  for line in tally.outlines_without_rows { @outlines_without_rows.push(Place { file, line }) }
+  for sighting in tally.sightings {
+    link = @links.size
+    edit chain = @problems.get_or_insert(sighting.problem.of(tally.problems), Chain {
+      first: link,
+      last: link,
+    })
+
+    if chain.last != link { @links[chain.last].next = link }
+    chain.last = link
+    @links.push(Link { place: Place { file, line: sighting.line }, rows: sighting.rows })
+  }
+}
+
+// Visits each step that has the problem, with its runs of rows. `runs` is scratch space.
+pub inline fn Findings.each_place(
+  self,
+  problem: Int,
+  edit runs: List<Span>,
+  visit: fn(Place, [Span]),
+) {
+  var link = @links[@problems.value_at(problem).first]
+  runs.clear()
+  loop {
+    if not link.rows.is_empty() { runs.push(link.rows) }
+    if link.next == 0 { return visit(link.place, runs) }
+
+    next = @links[link.next]
+    if next.place != link.place {
+      visit(link.place, runs)
+      runs.clear()
+    }
+
+    link = next
+  }
+}
