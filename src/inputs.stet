@@ -1,69 +1,188 @@
 // Finds and reads the files that the command line names.
 import cli
 import io
+import system { Disk }
+import unix { FileInfo }
 import ./catalog { Catalog }
 import ./document { Document }
 import ./gherkin { Feature }
 import ./phrases
-import ./source { Mistake }
+import ./source { Mistake, Span }
+import ./windows
 
 // A file that can't be read or understood. The message names it.
 pub data Unusable { message: Text }
 
-pub data Input { name: Text, path: Path }
+fn unreadable(e: io.Error) -> Unusable { Unusable { message: e.unquoted() } }
 
-fn Input.bytes(self) -> List<u8> {
-  io.read(@path) catch e { fail Unusable { message: "{e.unquoted()}" } }
-}
-
-fn Input.unusable(self, mistake: Mistake) -> Unusable {
-  Unusable { message: "{@name}:{mistake.line}: {mistake.message}" }
+fn malformed(name: Str, mistake: Mistake) -> Unusable {
+  Unusable { message: "{name}:{mistake.line}: {mistake.message}" }
 }
 
 pub fn read_catalog(file: cli.File) -> Catalog {
-  input = Input { name: file.text(), path: file.path() }
-  bytes = input.bytes()
-  Catalog(phrases.parse(bytes) catch mistake { fail input.unusable(mistake) })
+  bytes = io.read(file.path()) catch e { fail unreadable(e) }
+  Catalog(phrases.parse(bytes) catch mistake { fail malformed(file.text(), mistake) })
 }
 
-pub fn Input.with_feature<T: Owned, E>(self, use: fn([u8], Feature) -> T fails E) -> T {
-  bytes = @bytes()
-  document = Document.of(bytes) catch mistake { fail @unusable(mistake) }
-  feature = Feature.of(document) catch mistake { fail @unusable(mistake) }
-  use(document.bytes, feature)
+// A file's device and inode, which are the same by whatever name it's reached.
+pub type Identity = (Int, Int)
+
+fn identity_at(path: Path) -> Identity? {
+  // If the file can't be looked at, reading it will say why.
+  stat = try (io.stat(path) catch _ { none })
+  (stat.device, stat.inode)
 }
 
-// Lists the named files, and the .feature files below the named folders. A file that's reached
-// twice is listed once, or its rows would each yield two scenarios.
-pub fn find_features(named: [cli.File]) -> List<Input> {
-  var inputs = List<Input>(), seen = Set<(Int, Int)>()
-  for file in named {
-    found = features_in(file) catch e { fail Unusable { message: "{e.unquoted()}" } }
+// `operand` is a position on the command line. If that's a folder, the file's path below it begins
+// at `below` in its name.
+data Origin { operand: Size, below: Size?, is_regular: Bool }
+
+pub type Files {
+  operands: [cli.File],
+  pub readonly names: List<Text> = [],
+  origins: List<Origin> = [],
+}
+
+fn Files.path(self, index: Int) -> Path {
+  origin = @origins[index]
+  named = @operands[origin.operand].path()
+  below = origin.below else return named
+  named.inside(@names[index][below..]) else panic("the name came from a listing")
+}
+
+// Divides the files into runs of at most `most`, and shorter ones if there are few to go around.
+pub fn Files.batches(self, most: Size) -> List<Span> {
+  size = min(@names.size.ceil_div(64), most)
+  List.filled_by(@names.size.ceil_div(size), batch => {
+    Span { start: batch * size, end: min((batch + 1) * size, @names.size) }
+  })
+}
+
+// Lists the named files, and the .feature files below the named folders.
+pub fn find_features(operands: [cli.File]) -> Files {
+  var files = Files { operands }, irregular = Seen()
+  for operand, file in operands {
+    (found, below) = features_in(file) catch e { fail unreadable(e) }
     if found.is_empty() {
       fail Unusable { message: "{file.text()}: it has no .feature files" }
     }
 
-    for input in take found {
-      // If the file can't be looked at, reading it will say why.
-      stat = io.stat(input.path) catch _ { none }
-      if stat is some(known) and not seen.add((known.device, known.inode)) { continue }
-      inputs.push(input)
+    files.names.reserve(found.size)
+    files.origins.reserve(found.size)
+    for Found { name, is_regular } in take found {
+      files.names.push(name)
+      files.origins.push(Origin { operand, below, is_regular })
+
+      // A pipe can't be read twice, so its repeats have to go now.
+      if not is_regular and not irregular.is_new(identity_at(files.path(files.names.size - 1))) {
+        files.names.pop()
+        files.origins.pop()
+      }
     }
   }
 
-  inputs
+  files
 }
 
-fn features_in(file: cli.File) -> List<Input> {
-  if io.stat(file.path())?.kind != :folder {
-    return [Input { name: file.text(), path: file.path() }]
+data Found { name: Text, is_regular: Bool }
+
+fn features_in(file: cli.File) -> (List<Found>, Size?) {
+  kind = io.stat(file.path())?.kind
+  if kind != :folder {
+    return ([Found { name: file.text(), is_regular: kind == :file }], none)
   }
 
+  prefix = "{file.text().trim_end_chars("/")}/"
+  (list_quickly(file.path(), prefix) else walk(file.path(), prefix), prefix.size)
+}
+
+fn walk(top: Path, prefix: Str) -> List<Found> {
   io
-    .walk(file.path(), _ => true)
+    .walk(top, _ => true)
     .filter(entry => entry.name.ends_with(".feature") and entry.stat.kind is not :folder)
-    .map(entry => Input {
-      name: "{file.text().trim_end_chars("/")}/{entry.name}",
-      path: entry.path,
+    .map(entry => Found { name: prefix + entry.name, is_regular: entry.stat.kind is :file })
+}
+
+// Gives `walk`'s answer without looking up each file. It's none if a folder can't be listed, or
+// doesn't say what its entries are.
+fn list_quickly(top: Path, prefix: Str) -> List<Found>? {
+  var found = List<Found>(), folders: List<Text> = [prefix]
+  while folders.pop() is some(above) {
+    path = if above == prefix { top } else { try top.inside(above[prefix.size..above.size - 1]) }
+    folder = io.Folder.open_to_read(path) catch _ { return none }
+    var is_start = true
+    loop {
+      :ok(entries) = FileInfo.read_names(folder.handle, is_start) else return none
+      if entries.is_empty() { break }
+
+      is_start = false
+      for entry in entries {
+        match entry.kind {
+          :unknown => return none
+          :folder => folders.push("{above}{entry.text()}/")
+          else => if entry.name.ends_with(".feature") {
+            found.push(Found { name: above + entry.text(), is_regular: entry.kind is :file })
+          }
+        }
+      }
+    }
+  }
+
+  found.sort_by(file => file.name[..])
+  found
+}
+
+// A file that's reached twice counts only once, or its rows would each yield two scenarios.
+pub type Seen { identities: Set<Identity> }
+
+pub fn Seen.new() -> Seen { Seen { identities: Set() } }
+
+pub fn Seen.is_new(edit self, file: Identity?) -> Bool {
+  if file is some(identity) { @identities.add(identity) } else { true }
+}
+
+pub data Reading { identity: Identity?, unusable: Unusable? }
+
+// It's reused from file to file, to keep its memory.
+pub type Reader { pub readonly document: Document, pub readonly feature: Feature }
+
+pub fn Reader.new() -> Reader { Reader { document: Document(), feature: Feature() } }
+
+// Unless the file is unusable, this reader then has its document and its feature.
+pub fn Reader.read(edit self, files: Files, index: Int) -> Reading {
+  path = files.path(index)
+  var reading = Reading { identity: none, unusable: none }
+  {
+    @document.load((edit buffer) => {
+      if files.origins[index].is_regular
+          and (read_in_place(path, edit buffer) catch _ { none }) is some(stat) {
+        reading.identity = (stat.device, stat.inode)
+        return stat.size
+      }
+
+      reading.identity = identity_at(path)
+      buffer = io.read(path)
+      buffer.size
     })
+
+    @feature.parse(@document)
+  } catch e {
+    reading.unusable = match e {
+      io.Error(reason) => unreadable(reason)
+      Mistake(mistake) => malformed(files.names[index], mistake)
+    }
+  }
+
+  reading
+}
+
+// It's none if the file changed meanwhile. `io.read` deals with that, and explains any failure.
+fn read_in_place(path: Path, edit buffer: List<u8>) -> io.Stat? {
+  file = io.open(path)
+  stat = file.stat()
+  if stat.kind is not :file or stat.size == 0 { return none }  // Some files don't know their size.
+
+  buffer.grow_to(stat.size + windows.padding, 0)
+  :ok(size) = Disk.read_at(file.handle, 0, edit buffer[..stat.size]) else return none
+  if size == stat.size and file.stat() == stat { stat } else { none }
 }

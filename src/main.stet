@@ -3,12 +3,13 @@ import cli
 import cores
 import io
 import system
-import ./inputs { Input, Unusable }
+import ./inputs { Files, Reader, Reading, Seen, Unusable }
 import ./listing
 import ./findings { Findings, Tally }
 import ./nearest { Finder }
 import ./report { Report }
 import ./shortcuts { Shortcuts }
+import ./source { Span }
 import ./survey { Surveyor }
 
 // Matches the steps of Portuguese test scenarios to a team's known phrases.
@@ -29,15 +30,38 @@ fn complain(unusable: Unusable) -> u8 {
   io.report(exit_unusable, "stepmatch: {system.unquoted_line(unusable.message)}")
 }
 
-type Outcome = surveyed(Tally, is_used: List<Bool>) | unusable(Unusable)
+const files_per_survey = 32
 
-fn survey_file(shortcuts: Shortcuts, file: Input) -> Outcome {
-  var surveyor = Surveyor(shortcuts)
-  tally = file.with_feature((text, feature) => surveyor.survey(text, feature)) catch unusable {
-    return :unusable(unusable)
+data Surveyed { files: List<(Size, Reading, Tally)>, is_used: List<Bool> }
+
+fn survey_files(shortcuts: Shortcuts, files: Files, batch: Span) -> Surveyed {
+  var reader = Reader(), surveyor = Surveyor(shortcuts), surveyed = List<(Size, Reading, Tally)>()
+  for index in batch.start..batch.end {
+    reading = reader.read(files, index)
+    tally = if reading.unusable is none {
+      surveyor.survey(reader.document.bytes, reader.feature)
+    } else {
+      Tally(0)
+    }
+
+    surveyed.push((index, reading, tally))
   }
 
-  :surveyed(tally, surveyor.is_used)
+  Surveyed { files: surveyed, is_used: surveyor.is_used }
+}
+
+data Total { found: Findings, unusable_files: List<Unusable> = [], seen: Seen = Seen() }
+
+fn Total.add(edit self, take batch: Surveyed) {
+  @found.mark_used(batch.is_used)
+  for (index, reading, tally) in batch.files {
+    if not @seen.is_new(reading.identity) { continue }
+    if reading.unusable is some(unusable) {
+      @unusable_files.push(unusable)
+    } else {
+      @found.add(index, tally)
+    }
+  }
 }
 
 const problems_per_part = 128
@@ -61,25 +85,19 @@ fn check(phrases: cli.File, features: [cli.File]) -> u8 {
   shortcuts = Shortcuts(inputs.read_catalog(phrases))
   known = shortcuts.catalog.phrases
   files = inputs.find_features(features)
-  (found, unusable_files) = cores.fold(
-    files,
+  Total { found, unusable_files, .. } = cores.fold(
+    files.batches(files_per_survey),
     :in_order,
-    (Findings(known.size), List<Unusable>()),
-    file => survey_file(shortcuts, file),
-    (edit total, take outcome) => match take outcome {
-      :surveyed(tally, is_used) => {
-        total.0.add(total.0.files + total.1.size, tally)
-        total.0.mark_used(is_used)
-      }
-      :unusable(unusable) => total.1.push(unusable)
-    },
+    Total { found: Findings(known.size) },
+    batch => survey_files(shortcuts, files, batch),
+    Total.add,
   )
 
   var exit_code = if found.problem_count() == 0 { exit_passed } else { exit_unmatched }
   for unusable in unusable_files { exit_code = complain(unusable) }
-  (phrase_file, names, finder) = (phrases.text(), files.map(file => file.name), Finder(known))
+  (phrase_file, finder) = (phrases.text(), Finder(known))
   print_report(
-    Report { phrases: known, phrase_file, files: names, findings: found, finder },
+    Report { phrases: known, phrase_file, files: files.names, findings: found, finder },
     unusable_files.size,
   )
   exit_code
@@ -88,17 +106,20 @@ fn check(phrases: cli.File, features: [cli.File]) -> u8 {
 fn expand(phrases: cli.File, features: [cli.File]) -> u8 {
   catalog = inputs.read_catalog(phrases)
   files = inputs.find_features(features)
-  var exit_code = exit_passed
+  var exit_code = exit_passed, reader = Reader(), seen = Seen()
   io.with_stdout(
-    add => for file in files {
-      file.with_feature((text, feature) => {
-        listing.each_line(catalog, file.name, text, feature, line => {
-          add(line)
-          add("\n")
-        })
-      }) catch Unusable(unusable) {
+    add => for index, name in files.names {
+      reading = reader.read(files, index)
+      if not seen.is_new(reading.identity) { continue }
+      if reading.unusable is some(unusable) {
         exit_code = complain(unusable)
+        continue
       }
+
+      listing.each_line(catalog, name, reader.document.bytes, reader.feature, line => {
+        add(line)
+        add("\n")
+      })
     }
   )
 
