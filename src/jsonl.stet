@@ -1,7 +1,7 @@
 // Writes the parts of `expand`'s lines of JSON straight into a buffer.
 import json
 import ./catalog { Catalog, Verdict }
-import ./values { Value }
+import ./values { Kind, Value }
 
 const needs_escape = ascii_set_where(char => char < ' ' or char is '"' | '\\')
 
@@ -11,6 +11,13 @@ pub fn add_escaped(edit out: List<u8>, text: [u8]) {
 
   quoted = json.quote(text.utf8() else panic("text is only divided between its characters"))
   out.extend(quoted.bytes[1..quoted.size - 1])
+}
+
+// Appends a scenario as far as its line.
+pub fn begin_scenario(edit out: List<u8>, file: Str) {
+  out.extend(`{"file":"`)
+  add_escaped(edit out, file)
+  out.extend(`","line":`)
 }
 
 // Appends a step as far as its wording.
@@ -35,18 +42,26 @@ pub fn add_verdict(edit out: List<u8>, catalog: Catalog, verdict: Verdict, fitti
   out.extend(`],"values":[`)
 }
 
+// Appends a value as far as its written form.
+pub inline fn begin_value(edit out: List<u8>, kind: Kind) {
+  out.extend(`{"kind":"`)
+  out.extend(kind.label)
+  out.extend(`","written":"`)
+}
+
+pub const before_lifted = `","value":"`
+pub const after_lifted = `"}`
+
 // A number is in a string, so that its reader doesn't round it.
 pub fn add_value(edit out: List<u8>, value: Value) {
-  out.extend(`{"kind":"`)
-  out.extend(value.kind.label)
-  out.extend(`","written":"`)
+  begin_value(edit out, value.kind)
   add_escaped(edit out, value.written)
-  out.extend(`","value":"`)
+  out.extend(before_lifted)
   if value.kind.is_number() {
     value.lift_into(edit out)
   } else {
     add_escaped(edit out, value.written)
   }
 
-  out.extend(`"}`)
+  out.extend(after_lifted)
 }

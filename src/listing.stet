@@ -1,85 +1,256 @@
 // The `expand` command's output: a line of JSON for each scenario.
-import ./catalog { Catalog }
+//
+// The scenarios of one table are nearly the same, so their line is planned once, as fixed text with
+// gaps. What fills the gaps is written once for each cell, and a row then only copies.
 import ./expansion
-import ./gherkin { Feature, Step }
+import ./gherkin { Feature, Outline, Step }
 import ./jsonl
-import ./source { Source }
-import ./tables { Cell, Columns }
+import ./kind_sets { first_kind }
+import ./shortcuts { Shortcuts }
+import ./sketch { Sketch }
+import ./source { Source, Span }
+import ./tables { Examples, Table, once }
 import ./templates { Template }
-import ./values { Values }
+import ./values { Kind, Value, Values, without_own_quotes }
 
-pub fn each_line<E>(
-  catalog: Catalog,
+// A gap takes one of a series of fragments, which has one for each row, or else a step that has to
+// be judged in each row.
+type Filler = fragments(first: Size) | step(Size)
+
+data Gap { at: Size, filler: Filler }
+
+data VaryingStep { step: Step, source: Source, template: Template }
+
+// A cell may be shown as a value after "", "R$" or "R$ ", or as part of a text. Its forms are
+// numbered by the size of that prefix, which leaves 1 for text.
+const as_text = 1
+const forms = 4
+
+type Lister {
+  shortcuts: read Shortcuts,
+  text: [u8],
+  feature: read Feature,
+  table: Table = once,
+  examples: Examples,
+  fixed: List<u8> = [],
+  gaps: List<Gap> = [],
+  varying: List<VaryingStep> = [],
+  fragments: List<u8> = [],
+  bounds: List<Size> = [],            // Of the fragments.
+  series: List<[Size?; forms]> = [],  // For each column, those that have been written.
+  written: List<u8> = [],
+  values: Values = Values(),
+  fitting: List<Size> = [],
+}
+
+// Appends the lines to `out`, and calls `after_line` after each. `sketch` is scratch space.
+pub simd fn add_lines<E>(
+  shortcuts: Shortcuts,
   file: Str,
   text: [u8],
   feature: Feature,
-  visit: fn([u8]) fails E,
+  edit sketch: Sketch,
+  edit out: List<u8>,
+  after_line: fn(edit List<u8>) fails E,
 ) {
-  var lister = Lister { template: Template(), values: Values(), fitting: [], out: [] }
-  backgrounds = feature.backgrounds.map(steps => {
-    for step in steps.of(feature.steps) {
-      lister.add_step(catalog, text, step, Columns.empty(), [])
-    }
-
-    lister.out.take()
-  })
+  var lister = Lister { shortcuts, text, feature, examples: feature.tables.examples(text, once) }
+  var backgrounds = List<List<u8>>(), opening = List<u8>()
+  jsonl.begin_scenario(edit opening, file)
+  sketch.forget()
+  for steps in feature.backgrounds {
+    var listed = List<u8>()
+    lister.begin_plan(once)
+    lister.plan_steps(edit sketch, steps)
+    lister.add_row(0, edit listed)
+    backgrounds.push(listed)
+  }
 
   for outline in feature.outlines {
     own_tables = outline.tables.of(feature.tables.list)
-    gathered = own_tables.map(table => feature.tables.examples(text, table))
-    title = Source(outline.name.text_in(text))
     for scenario in expansion.scenarios_of(own_tables) {
-      rows = own_tables[scenario.examples].rows.of(feature.tables.rows)
-      examples = gathered[scenario.examples]
-      row = examples.row(scenario.row)
-      lister.out.clear()
-      lister.out.extend(`{"file":"`)
-      jsonl.add_escaped(edit lister.out, file)
-      lister.out.extend(`","line":`)
-      lister.out.extend_number(rows[scenario.row].line, 10)
-      lister.out.extend(`,"name":"`)
-      name = templates.fill_text(title, title.whole(), examples.columns, row)
-      jsonl.add_escaped(edit lister.out, name)
-      lister.out.extend(`","steps":[`)
-      lister.out.extend(backgrounds[0])
-      if outline.rule > 0 { lister.out.extend(backgrounds[outline.rule]) }
-      for step in outline.steps.of(feature.steps) {
-        lister.add_step(catalog, text, step, examples.columns, row)
+      if scenario.row == 0 {
+        lister.begin_plan(own_tables[scenario.examples])
+        lister.plan_scenario(edit sketch, outline, opening, backgrounds)
       }
 
-      if lister.out.ends_with(",") { lister.out.pop() }
-      lister.out.extend(`]}`)
-      visit(lister.out)
+      lister.add_row(scenario.row, edit out)
+      after_line(edit out)
     }
   }
 }
 
-type Lister { template: Template, values: Values, fitting: List<Size>, out: List<u8> }
-
-fn Lister.add_step(
-  edit self,
-  catalog: Catalog,
-  text: [u8],
-  step: Step,
-  columns: Columns,
-  row: [Cell],
-) {
-  source = Source(step.text.text_in(text))
-  @template.reduce(source, source.whole(), columns)
-  @template.fill(source, row, edit @values)
-  verdict = catalog.judge(@template.wording, @values, edit @fitting)
-  jsonl.begin_step(edit @out, step.line, step.keyword.of(text))
-  templates.add_shape(
-    edit @out,
-    @template.wording,
-    index => @values.at(index).kind,
-    jsonl.add_escaped,
-  )
-  jsonl.add_verdict(edit @out, catalog, verdict, @fitting)
-  for index in 0..@values.count() {
-    if index > 0 { @out.push(',') }
-    jsonl.add_value(edit @out, @values.at(index))
+inline fn Lister.add_row(edit self, row: Size, edit out: List<u8>) {
+  var from: Size = 0
+  for gap in @gaps {
+    out.extend(@fixed[from..gap.at])
+    from = gap.at
+    match gap.filler {
+      :fragments(first) => out.extend(@fragments[@bounds[first + row]..@bounds[first + row + 1]])
+      :step(index) => {
+        varying = @varying[index]
+        varying.template.fill(varying.source, @examples.row(row), edit @values)
+        varying.add_to(edit out, @shortcuts, @text, @values, edit @fitting)
+      }
+    }
   }
 
-  @out.extend(`]},`)
+  out.extend(@fixed[from..])
+}
+
+fn VaryingStep.add_to(
+  self,
+  edit out: List<u8>,
+  shortcuts: Shortcuts,
+  text: [u8],
+  values: Values,
+  edit fitting: List<Size>,
+) {
+  verdict = shortcuts.catalog.judge(@template.wording, values, edit fitting)
+  jsonl.begin_step(edit out, @step.line, @step.keyword.of(text))
+  templates.add_shape(edit out, @template.wording, hole => values.at(hole).kind, jsonl.add_escaped)
+  jsonl.add_verdict(edit out, shortcuts.catalog, verdict, fitting)
+  for hole in 0..values.count() {
+    if hole > 0 { out.push(',') }
+    jsonl.add_value(edit out, values.at(hole))
+  }
+}
+
+fn Lister.begin_plan(edit self, table: Table) {
+  @table = table
+  @examples = @feature.tables.examples(@text, table)
+  @fixed.clear()
+  @gaps.clear()
+  @varying.clear()
+  @fragments.clear()
+  @bounds.clear()
+  @bounds.push(0)
+  @series.clear()
+  @series.grow_to(table.columns.size(), [none; forms])
+}
+
+inline fn Lister.add_gap(edit self, filler: Filler) { @gaps.push(Gap { at: @fixed.size, filler }) }
+
+fn Lister.plan_scenario(
+  edit self,
+  edit sketch: Sketch,
+  outline: Outline,
+  opening: [u8],
+  backgrounds: [List<u8>],
+) {
+  from constants
+
+  @fixed.extend(opening)
+  @add_gap(:fragments(@bounds.size - 1))
+  for row in @table.rows.of(@feature.tables.rows) {
+    @fragments.extend_number(row.line, 10)
+    @bounds.push(@fragments.size)
+  }
+
+  @fixed.extend(`,"name":"`)
+  @plan_text(outline.name.of(@text))
+  @fixed.extend(`","steps":[`)
+  @fixed.extend(backgrounds[0])
+  if outline.rule > 0 { @fixed.extend(backgrounds[outline.rule]) }
+  @plan_steps(edit sketch, outline.steps)
+  if @fixed.ends_with(",") { @fixed.pop() }
+  @fixed.extend("]}\n")
+}
+
+// Each step is followed by a comma.
+simd fn Lister.plan_steps(edit self, edit sketch: Sketch, steps: Span) {
+  from constants
+
+  if steps.is_empty() { return }
+
+  sketch.cover(@text, @feature.steps, steps)
+  sketch.bind(steps, @feature.tables.header(@text, @table))
+  for index in steps.start..steps.end {
+    if not @plan_uniform_step(sketch, index) { @plan_varying_step(@feature.steps[index]) }
+    @fixed.extend("]},")
+  }
+}
+
+fn Lister.plan_varying_step(edit self, step: Step) {
+  var varying = VaryingStep { step, source: Source(step.text.text_in(@text)), template: Template() }
+  varying.template.reduce(varying.source, varying.source.whole(), @examples.columns)
+  @add_gap(:step(@varying.size))
+  @varying.push(varying)
+}
+
+// Returns false, and plans nothing, if the step's kinds or verdict could differ between rows.
+inline fn Lister.plan_uniform_step(edit self, sketch: Sketch, index: Size) -> Bool {
+  from constants
+
+  verdict = @shortcuts.judge_by_kinds(sketch, index, edit @values, edit @fitting) else return false
+  step = @feature.steps[index]
+  holes = sketch.holes(index)
+  jsonl.begin_step(edit @fixed, step.line, step.keyword.of(@text))
+  templates.add_shape(
+    edit @fixed,
+    sketch.wording(index).of(sketch.wordings),
+    hole => first_kind(sketch.kinds[holes.start + hole]),
+    jsonl.add_escaped,
+  )
+
+  jsonl.add_verdict(edit @fixed, @shortcuts.catalog, verdict, @fitting)
+  for hole in holes.start..holes.end {
+    if hole > holes.start { @fixed.push(',') }
+    kind = first_kind(sketch.kinds[hole])
+    match sketch.filling(hole) {
+      :figure(written) => jsonl.add_value(edit @fixed, Value { kind, written })
+      :quoted(written) => @plan_quoted_value(written)
+      :cell(currency, column) => @plan_cells(column, currency, kind)
+    }
+  }
+
+  true
+}
+
+inline fn Lister.plan_quoted_value(edit self, written: [u8]) {
+  from constants
+
+  jsonl.begin_value(edit @fixed, :text)
+  @plan_text(written)
+  @fixed.extend(jsonl.before_lifted)
+  @plan_text(written)
+  @fixed.extend(jsonl.after_lifted)
+}
+
+// Plans the inside of a string, with its placeholders filled.
+simd fn Lister.plan_text(edit self, text: [u8]) {
+  from constants
+
+  var rest = text
+  while @examples.columns.first_placeholder(rest) is some((start, placeholder)) {
+    jsonl.add_escaped(edit @fixed, rest[..start])
+    @plan_cells(placeholder.column, "", none)
+    rest = rest[placeholder.end..]
+  }
+
+  jsonl.add_escaped(edit @fixed, rest)
+}
+
+// Leaves a gap for a column's cells, as whole values if they have a kind, and otherwise as text.
+simd fn Lister.plan_cells(edit self, column: Size, currency: [u8], kind: Kind?) {
+  from constants
+
+  form = if kind is none { as_text } else { currency.size }
+  if @series[column][form] is some(first) { return @add_gap(:fragments(first)) }
+
+  @series[column][form] = @bounds.size - 1
+  @add_gap(:fragments(@bounds.size - 1))
+  for row in 0..@table.rows.size() {
+    @written.clear()
+    @written.extend(currency)
+    @examples.row(row)[column].add_to(edit @written)
+    match kind {
+      some(known) => jsonl.add_value(edit @fragments, Value {
+        kind: known,
+        written: without_own_quotes(@written),
+      })
+      none => jsonl.add_escaped(edit @fragments, @written)
+    }
+
+    @bounds.push(@fragments.size)
+  }
 }

@@ -1,5 +1,5 @@
 import json { Json }
-import ./catalog { Verdict }
+import ./catalog { Catalog, Verdict }
 import ./document { Document }
 import ./phrases
 
@@ -19,14 +19,21 @@ data ListedValue { kind: Text, written: Text, value: Text }
 fn listed(text: Str) -> List<ListedScenario> {
   document = Document.of("Funcionalidade:\n{text}")
   catalog = Catalog(phrases.parse("pago \{valor}\npago \{texto}\npago tudo"))
-  var scenarios = List<ListedScenario>()
-  each_line(catalog, "f", document.bytes, Feature.of(document), line => {
-    scenario = json.decode<ListedScenario>(line.utf8_lossy())
-    expect json.encode(scenario) == line.utf8_lossy()
-    scenarios.push(scenario)
+  var sketch = Sketch(), out = List<u8>()
+  add_lines(
+    Shortcuts(catalog),
+    "f",
+    document.bytes,
+    Feature.of(document),
+    edit sketch,
+    edit out,
+    (edit _out) => {},
+  )
+  out.utf8_lossy().lines().map(line => {
+    scenario = json.decode<ListedScenario>(line)
+    expect json.encode(scenario) == line
+    scenario
   })
-
-  scenarios
 }
 
 test "each row is a scenario, even if it repeats another or its table orders its columns differently" {

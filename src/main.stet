@@ -9,6 +9,7 @@ import ./findings { Findings, Tally }
 import ./nearest { Finder }
 import ./report { Report }
 import ./shortcuts { Shortcuts }
+import ./sketch { Sketch }
 import ./source { Span }
 import ./survey { Surveyor }
 
@@ -104,9 +105,9 @@ fn check(phrases: cli.File, features: [cli.File]) -> u8 {
 }
 
 fn expand(phrases: cli.File, features: [cli.File]) -> u8 {
-  catalog = inputs.read_catalog(phrases)
+  shortcuts = Shortcuts(inputs.read_catalog(phrases))
   files = inputs.find_features(features)
-  var exit_code = exit_passed, reader = Reader(), seen = Seen()
+  var exit_code = exit_passed, reader = Reader(), seen = Seen(), sketch = Sketch(), out = List<u8>()
   io.with_stdout(
     add => for index, name in files.names {
       reading = reader.read(files, index)
@@ -116,10 +117,18 @@ fn expand(phrases: cli.File, features: [cli.File]) -> u8 {
         continue
       }
 
-      listing.each_line(catalog, name, reader.document.bytes, reader.feature, line => {
-        add(line)
-        add("\n")
-      })
+      listing.add_lines(
+        shortcuts,
+        name,
+        reader.document.bytes,
+        reader.feature,
+        edit sketch,
+        edit out,
+        (edit line) => {
+          add(line)
+          line.clear()
+        },
+      )
     }
   )
 

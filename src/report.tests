@@ -3,6 +3,7 @@
 import json
 import random
 import ./catalog { Catalog }
+import ./sketch { Sketch }
 import ./survey { Surveyor }
 import ./gherkin { Feature }
 import ./listing
@@ -167,17 +168,30 @@ test "rows on neighboring lines are shown as a range" {
   expect reported(Catalog([]), document).contains("with the rows on lines 6-8, 10, 12-13\n")
 }
 
-fn expect_plain_answers(seed: u32) {
+fn Suite.seeded(seed: u32) -> Suite {
   var rng = random.new(seed)
-  suite = Suite.random(edit rng)
+  Suite.random(edit rng)
+}
+
+fn expect_plain_answers(suite: Suite) {
   catalog = Catalog(phrases.parse(suite.known.map(phrase => phrase.text).join("\n")))
   feature_text = suite.feature_text()
   document = Document.of(feature_text)
   feature = Feature.of(document)
   expect reported(catalog, document) == suite.expected_report()
 
-  var lines = List<Text>()
-  listing.each_line(catalog, "f", document.bytes, feature, line => lines.push(line.utf8_lossy()))
+  var sketch = Sketch(), out = List<u8>()
+  listing.add_lines(
+    Shortcuts(catalog),
+    "f",
+    document.bytes,
+    feature,
+    edit sketch,
+    edit out,
+    (edit _out) => {},
+  )
+  listed = out.utf8_lossy()
+  lines = listed.lines()
   expect lines.size == suite.rows.size
   for row_index, row in suite.rows {
     scenario = json.parse(lines[row_index])
@@ -186,11 +200,30 @@ fn expect_plain_answers(seed: u32) {
       == suite.steps.map(
         step => suite.fitting(plain.tokenize(step, row)).map(phrase => phrase.line)
       )
+
+    for index, step in scenario.at("steps").items() {
+      listed_values = step.at("values").decode<List<Map<Text, Text>>>()
+      expect listed_values.map(value => Token.value(value["kind"], value["written"]))
+        == plain.tokenize(suite.steps[index], row).filter(token => token is :value(_, _))
+    }
   }
 }
 
-test "both commands give the plain matcher's answers" (seed: u32) { expect_plain_answers(seed) }
+test "both commands give the plain matcher's answers" (seed: u32) {
+  expect_plain_answers(Suite.seeded(seed))
+}
 
 test "a suggestion doesn't depend on which of a group's steps comes first" {
-  expect_plain_answers(18)
+  expect_plain_answers(Suite.seeded(18))
+}
+
+test "they do when each column has one kind, so that rows are judged together" (seed: u32) {
+  var suite = Suite.seeded(seed), rng = random.new(seed)
+  alike = [["2", "3"], ["2,5", "-0,5"], ["R$ 2", "R$ 3"], ["1.5", "1/2"], ["pago", `" é "`]]
+  for column in 0..2 {
+    choices = alike[rng.below(alike.size)]
+    for edit row in suite.rows { row[column].1 = choices[rng.below(2)] }
+  }
+
+  expect_plain_answers(suite)
 }

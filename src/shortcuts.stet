@@ -119,17 +119,24 @@ pub inline fn Shortcuts.sole_fit(self, sketch: Sketch, step: Size) -> Size? {
   none
 }
 
-// Has the catalog judge the step, unless its rows could differ. Replaces `fitting` as the catalog
-// does, and `values` with ones that have the step's kinds and no spellings.
-pub fn Shortcuts.judge_by_kinds(
+// Judges the step as the catalog does, unless its rows could differ. `values` is scratch space, and
+// has the step's kinds afterward if it didn't match.
+pub inline fn Shortcuts.judge_by_kinds(
   self,
   sketch: Sketch,
   step: Size,
   edit values: Values,
   edit fitting: List<Size>,
 ) -> Verdict? {
+  if not sketch.is_uniform(step) { return none }
+  if @sole_fit(sketch, step) is some(id) {
+    fitting.clear()
+    fitting.push(id)
+    return :matched
+  }
+
   wording = sketch.wording(step).of(sketch.wordings)
-  if not sketch.is_uniform(step) or @spelled_out.has(wording) { return none }
+  if @spelled_out.has(wording) { return none }
 
   values.clear()
   for kinds in sketch.holes(step).of(sketch.kinds) { values.add_unspelled(first_kind(kinds)) }

@@ -5,7 +5,7 @@ import ./gherkin { Feature, Step }
 import ./shortcuts { Shortcuts }
 import ./sketch { Sketch }
 import ./source { Source, Span }
-import ./tables { Examples, Header, Table }
+import ./tables { Examples, Header, Table, once }
 import ./templates { Template }
 import ./values { Values }
 
@@ -27,9 +27,6 @@ pub fn Surveyor.new(shortcuts: Shortcuts) -> Surveyor {
 // The file that's being surveyed. `examples` has the tables whose cells have been gathered, by
 // their columns.
 type File { text: [u8], feature: read Feature, examples: Map<Span, Examples> = Map() }
-
-// A background is the same in every scenario, so it's matched only once.
-const once = Table { columns: Span.empty_at(0), rows: Span { start: 0, end: 1 }, first_cell: 0 }
 
 pub simd fn Surveyor.survey(edit self, text: [u8], feature: Feature) -> Tally {
   var file = File { text, feature }
@@ -82,7 +79,7 @@ inline fn Surveyor.match_steps(
   }
 }
 
-fn Surveyor.match_by_catalog(edit self, edit file: File, index: Size, table: Table) {
+simd fn Surveyor.match_by_catalog(edit self, edit file: File, index: Size, table: Table) {
   from constants
 
   step = file.feature.steps[index]

@@ -50,11 +50,13 @@ fn unclosed_row(number: Int) -> Mistake {
 }
 
 // A name's position in the map is its column.
-pub type Columns { names: Map<Str, ()> }
+pub type Columns { names: Map<[u8], ()> }
 
 pub fn Columns.empty() -> Columns { Columns { names: Map() } }
 
-pub fn Columns.of(names: [Str]) -> Columns { Columns { names: Map.of(names, name => (name, ())) } }
+pub fn Columns.of(names: [Str]) -> Columns {
+  Columns { names: Map.of(names, name => (name.bytes, ())) }
+}
 
 pub data Placeholder { column: Size, end: Size }
 
@@ -67,10 +69,32 @@ pub fn Columns.placeholder_at(self, source: Source, at: Size, end: Size) -> Plac
   Placeholder { column: try @names.position(source.text[at + 1..close]), end: close + 1 }
 }
 
+// Finds the first placeholder in text that has no masks, and where it starts.
+pub inline fn Columns.first_placeholder(self, text: [u8]) -> (Size, Placeholder)? {
+  if @names.is_empty() { return none }
+
+  var start = try text.find('<')
+  while text[start + 1..].find_in(ascii_set("<>")) is some(size) {
+    close = start + 1 + size
+    if text[start] == '<'
+        and text[close] == '>'
+        and @names.position(text[start + 1..close]) is some(column) {
+      return (start, Placeholder { column, end: close + 1 })
+    }
+
+    start = close
+  }
+
+  none
+}
+
 pub data Row { line: Int, text: Span }
 
 // A table is a run of its file's columns, and a run of its rows.
 pub data Table { columns: Span, rows: Span, first_cell: Size }
+
+// Stands for a background's table, since its steps are the same in every scenario.
+pub const once = Table { columns: Span.empty_at(0), rows: Span { start: 0, end: 1 }, first_cell: 0 }
 
 // A table's names and cells, which are only gathered if they're needed.
 pub type Examples { pub readonly columns: Columns, cells: List<Cell> }
@@ -209,8 +233,8 @@ simd fn Tables.type_any_cells(edit self, text: [u8], number: Int, line: Span) {
 pub simd fn Tables.examples(self, text: [u8], table: Table) -> Examples {
   from text
 
-  var names = Map<Str, ()>(), cells = List<Cell>()
-  for name in table.columns.of(@names) { names.put(name.text_in(text), ()) }
+  var names = Map<[u8], ()>(), cells = List<Cell>()
+  for name in table.columns.of(@names) { names.put(name.of(text), ()) }
   if not names.is_empty() {
     cells.reserve_exact(names.size * table.rows.size())
     for row in table.rows.of(@rows) {

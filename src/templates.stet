@@ -219,10 +219,3 @@ pub inline fn add_shape(
     hole += 1
   }
 }
-
-// Fills the placeholders of text that isn't a step, such as a scenario's name.
-pub fn fill_text(source: Source, text: Span, columns: Columns, row: [Cell]) -> List<u8> {
-  var filled = List<u8>()
-  each_piece(source, text, columns, piece => piece.add_to(edit filled, source, row))
-  filled
-}

@@ -155,3 +155,7 @@ pub inline fn Values.add(edit self, is_quoted: Bool, spell: fn(edit List<u8>)) {
 fn has_own_quotes(written: [u8]) -> Bool {
   written.strip_prefix("\"") is some(rest) and rest.find('"') == rest.size - 1
 }
+
+pub inline fn without_own_quotes(written: [u8]) -> [u8] {
+  if has_own_quotes(written) { written[1..written.size - 1] } else { written }
+}
