@@ -8,7 +8,7 @@ import subprocess
 import sys
 import time
 
-RUNS = {"check": 30, "expand": 3}
+RUNS = {"check": 30, "expand": 9}
 
 
 def run(program, command):

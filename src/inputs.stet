@@ -13,6 +13,8 @@ import ./windows
 // A file that can't be read or understood. The message names it.
 pub data Unusable { message: Text }
 
+pub fn Unusable.complain(self) { Log.line("stepmatch: {system.unquoted_line(@message)}") }
+
 fn unreadable(e: io.Error) -> Unusable { Unusable { message: e.unquoted() } }
 
 fn malformed(name: Str, mistake: Mistake) -> Unusable {

@@ -2,14 +2,12 @@
 import cli
 import cores
 import io
-import system
 import ./inputs { Files, Reader, Reading, Seen, Unusable }
-import ./listing
+import ./expanding
 import ./findings { Findings, Tally }
 import ./nearest { Finder }
 import ./report { Report }
 import ./shortcuts { Shortcuts }
-import ./sketch { Sketch }
 import ./source { Span }
 import ./survey { Surveyor }
 
@@ -28,7 +26,8 @@ const exit_unusable: u8 = 2
 const exit_output_lost: u8 = 3
 
 fn complain(unusable: Unusable) -> u8 {
-  io.report(exit_unusable, "stepmatch: {system.unquoted_line(unusable.message)}")
+  unusable.complain()
+  exit_unusable
 }
 
 const files_per_survey = 32
@@ -107,32 +106,7 @@ fn check(phrases: cli.File, features: [cli.File]) -> u8 {
 fn expand(phrases: cli.File, features: [cli.File]) -> u8 {
   shortcuts = Shortcuts(inputs.read_catalog(phrases))
   files = inputs.find_features(features)
-  var exit_code = exit_passed, reader = Reader(), seen = Seen(), sketch = Sketch(), out = List<u8>()
-  io.with_stdout(
-    add => for index, name in files.names {
-      reading = reader.read(files, index)
-      if not seen.is_new(reading.identity) { continue }
-      if reading.unusable is some(unusable) {
-        exit_code = complain(unusable)
-        continue
-      }
-
-      listing.add_lines(
-        shortcuts,
-        name,
-        reader.document.bytes,
-        reader.feature,
-        edit sketch,
-        edit out,
-        (edit line) => {
-          add(line)
-          line.clear()
-        },
-      )
-    }
-  )
-
-  exit_code
+  if expanding.print_scenarios(shortcuts, files) { exit_passed } else { exit_unusable }
 }
 
 fn main() -> u8 {
