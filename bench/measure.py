@@ -17,9 +17,10 @@ def run(program, command):
         os.remove("out")
     with open("out", "wb") as out:
         start = time.perf_counter()
-        child = subprocess.Popen([program, command, "frases.txt", "suite"], stdout=out)
-        _, _, usage = os.wait4(child.pid, 0)
-        return time.perf_counter() - start, usage.ru_maxrss / 1024
+        # A direct child's peak would include this script's own memory.
+        done = subprocess.run(["time", "-f", "%M", program, command, "frases.txt", "suite"],
+                              stdout=out, stderr=subprocess.PIPE)
+        return time.perf_counter() - start, int(done.stderr.split()[-1]) / 1024
 
 
 programs = [os.path.abspath(program) for program in sys.argv[2:]]
