@@ -1,5 +1,5 @@
 // Reads the structure of a feature file, by Gherkin's Portuguese keywords.
-import masks { bitmask_x16, first_set_bit }
+import masks { first_set_bit }
 import text_search
 import ./document { Document }
 import ./source { Mistake, Span }
@@ -47,17 +47,20 @@ inline fn packed(first_bytes: u64, size: Int) -> u64 { first_bytes | (~u64(0) <<
 
 const keywords = ["E", "Dado", "Quando", "Então", "Mas", "Dada", "Dados", "Dadas", "Entao", "*"]
 
-// Some are repeated, to fill the lanes.
-const packed_keywords: List<u64> = List.filled_by(16, lane => {
-  keyword = keywords[lane % keywords.size]
-  packed(keyword.bytes.load_le64_padded(), keyword.size)
+// The multiplier was chosen to give each keyword a bucket of its own.
+inline fn bucket_of(word: u64) -> Int { Int((word *% 0x612E_7696_A6CE_CC1B) >> 60) }
+
+// A spare bucket has a keyword that belongs in another, so no word matches it.
+const packed_keywords: List<u64> = List.filled_by(16, bucket => {
+  words = keywords.map(keyword => packed(keyword.bytes.load_le64_padded(), keyword.size))
+  words.first_where(word => bucket_of(word) == bucket) else words[0]
 })
 
 // Returns where the line's first word ends, if that's a step's keyword.
 inline fn step_keyword_end(text: [u8], line: Span) -> Size? {
   size = min(first_set_bit(mask_at(text, line.start, byte => is_blank(byte) | (byte == '\n'))), 7)
   word = packed(text.load_le64(line.start), size)
-  if bitmask_x16(k => packed_keywords[k] == word) != 0 { line.start + size } else { none }
+  if packed_keywords[bucket_of(word)] == word { line.start + size } else { none }
 }
 
 // What the last heading was.
@@ -87,6 +90,7 @@ pub simd fn Feature.parse(edit self, document: Document) {
   }
 
   @end_section(parser.section, has_examples: false)
+  @tables.finish(document.bytes)
 }
 
 fn Feature.outline(self) -> edit Outline { @outlines[@outlines.size - 1] }

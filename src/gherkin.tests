@@ -86,3 +86,10 @@ test "a typo doesn't hide a step" {
     "{each("Cenário 1:", "cenário:", "Esquema do cenário:", "Contexto", "fundo :")}\nDado a"
   ) == "3: the line above this step isn't a heading, such as Cenário:"
 }
+
+test "each keyword begins a step, and nothing like one does" {
+  keyword = each("Dado", "Dada", "Dados", "Dadas", "Quando", "Então", "Entao", "E", "Mas", "*")
+  expect refusal("Cenário:\nE a\n{keyword}\tb") == "accepted"
+  expect refusal("Cenário:\nE a\n{keyword}{each("x", "\u{0}", ":")} b")
+    .starts_with("4: expected a step")
+}

@@ -1,8 +1,8 @@
-// Types all the cells in a window at once, with no branches, as `values.kind_of` does one.
-import masks { first_set_bit }
+// Types many cells at once, as `values.kind_of` does one. Carries through a window's masks type
+// all of its cells, and each lane of a vector takes a window.
 import ./blocks { is_separator }
 import ./values { Kind }
-import ./windows { mask_at }
+import ./windows { mask_at, window_size }
 
 // It has a bit for each Kind. A step's hole may hold a different kind in each row.
 pub type KindSet = u8
@@ -14,66 +14,124 @@ pub inline fn first_kind(kinds: KindSet) -> Kind { Kind.all[kinds.trailing_zeros
 // Moves each cursor to the first byte from there on that isn't in `run`.
 inline fn skip(cursors: u64, run: u64) -> u64 { (run +% cursors) & ~run }
 
-// A cell's code is four bits, which end at the bar that closes it. A cell is always long enough to
-// hold those that are set.
-const is_figure = 8
-const is_irregular = 4
-const has_comma = 2
-const is_money = 1
+pub const max_cells = 8
 
-const by_code: List<KindSet> = List.filled_by(16, code => only(kind_for(code)))
+// Cells that begin at `at`, and end at the marked bytes of the window there. They have no
+// backslashes or control characters, and there are at most `max_cells`.
+pub data Cells { at: Size, ends: u64 }
 
-fn kind_for(code: Int) -> Kind {
-  if (code & is_figure) == 0 { return :text }
-  if (code & is_money) != 0 {
-    return if (code & is_irregular) != 0 { :bad_amount } else { :amount }
-  }
+const lanes = 16
 
-  if (code & is_irregular) != 0 { return :code }
-  if (code & has_comma) != 0 { :decimal } else { :integer }
+type Lanes = [u64; lanes]
+
+data Masks {
+  ends: Lanes = [0; lanes],
+  spaces: Lanes = [0; lanes],
+  minuses: Lanes = [0; lanes],
+  capital_rs: Lanes = [0; lanes],
+  dollars: Lanes = [0; lanes],
+  digits: Lanes = [0; lanes],
+  zeros: Lanes = [0; lanes],
+  separators: Lanes = [0; lanes],
+  points: Lanes = [0; lanes],
+  commas: Lanes = [0; lanes],
+}
+
+inline fn Masks.set(edit self, k: Int, text: [u8], cells: Cells) {
+  window = text[cells.at..cells.at + window_size]
+  @ends[k] = cells.ends
+  @spaces[k] = mask_at(window, 0, byte => byte == ' ')
+  @minuses[k] = mask_at(window, 0, byte => byte == '-')
+  @capital_rs[k] = mask_at(window, 0, byte => byte == 'R')
+  @dollars[k] = mask_at(window, 0, byte => byte == '$')
+  @digits[k] = mask_at(window, 0, byte => byte is '0'..='9')
+  @zeros[k] = mask_at(window, 0, byte => byte == '0')
+  @separators[k] = mask_at(window, 0, is_separator)
+  @points[k] = mask_at(window, 0, byte => byte == '.')
+  @commas[k] = mask_at(window, 0, byte => byte == ',')
 }
 
 // Marks the separators that make a code of what would be a number.
-inline fn irregular_separators(text: [u8], at: Size, digits: u64, joints: u64, bodies: u64) -> u64 {
-  points = joints & mask_at(text, at, byte => byte == '.')
-  commas = joints & mask_at(text, at, byte => byte == ',')
+inline fn Masks.irregular(self, k: Int, joints: u64, bodies: u64) -> u64 {
+  (digits, commas) = (@digits[k], joints & @commas[k])
   threes = digits & (digits >> 1) & (digits >> 2)
   fours = threes & (digits >> 3)
-  after_zero = skip(bodies & mask_at(text, at, byte => byte == '0'), digits)
-  thousands = points & ((threes & ~fours) >> 1) & ~((fours <<% 4) | after_zero)
+  after_zero = skip(bodies & @zeros[k], digits)
+  thousands = @points[k] & ((threes & ~fours) >> 1) & ~((fours <<% 4) | after_zero)
   joints & (~(thousands | commas) | skip(commas <<% 1, digits))
 }
 
-inline fn codes(text: [u8], at: Size, bars: u64) -> u64 {
-  spaces = mask_at(text, at, byte => byte == ' ') & ~bars
-  minuses = mask_at(text, at, byte => byte == '-')
-  currencies =
-    mask_at(text, at, byte => byte == 'R') & (mask_at(text, at, byte => byte == '$') >> 1)
+// Each of these marks the ends of the cells that it's true of.
+data Traits { is_figure: u64, is_irregular: u64, has_comma: u64, is_money: u64 }
+
+inline fn Masks.traits(self, k: Int) -> Traits {
+  (ends, digits, minuses) = (@ends[k], @digits[k], @minuses[k])
+  spaces = @spaces[k] & ~ends
+  currencies = @capital_rs[k] & (@dollars[k] >> 1) & ~ends
 
   // Each cell has a cursor, which passes over `R$`, `-`, `R$ -` or `-R$`.
-  firsts = skip((bars <<% 1) | 1, spaces)
+  firsts = skip((ends <<% 1) | 1, spaces)
   signed_money = ((firsts & minuses) <<% 1) & currencies
   signs = (firsts & ~currencies) | skip((firsts & currencies) <<% 2, spaces)
-  digits = mask_at(text, at, byte => byte is '0'..='9')
   bodies = ((signs +% (signs & minuses)) | skip(signed_money <<% 2, spaces)) & digits
 
-  joints = mask_at(text, at, is_separator) & (digits <<% 1) & (digits >> 1)
-  figures = skip(skip(bodies, digits | joints), spaces) & bars
-  irregular = irregular_separators(text, at, digits, joints, bodies)
-  commas = joints & mask_at(text, at, byte => byte == ',')
-  figures
-    | ((skip(irregular, ~bars) & figures) >> 1)
-    | ((skip(commas, ~bars) & figures) >> 2)
-    | ((skip(currencies, ~bars) & figures) >> 3)
+  joints = @separators[k] & (digits <<% 1) & (digits >> 1)
+  Traits {
+    is_figure: skip(skip(bodies, digits | joints), spaces),
+    is_irregular: skip(@irregular(k, joints, bodies), ~ends),
+    has_comma: skip(joints & @commas[k], ~ends),
+    is_money: skip(currencies, ~ends),
+  }
 }
 
-// Visits the kinds of the cells that begin at `at`, and that end at `bars` in its window. They
-// mustn't have backslashes or control characters.
-pub inline fn each_kind(text: [u8], at: Size, bars: u64, visit: fn(KindSet)) {
-  var unread = codes(text, at, bars), ends = bars
-  while ends != 0 {
-    visit(by_code[Int((unread <<% (63 - first_set_bit(ends))) >> 60)])
-    unread &= ~(ends ^ (ends - 1))
-    ends &= ends - 1
+inline fn Traits.kind_at(self, end: u64) -> u64 {
+  is_irregular = (@is_irregular & end) != 0
+  number = if (@has_comma & end) != 0 { u64(only(:decimal)) } else { u64(only(:integer)) }
+  bare = if is_irregular { u64(only(:code)) } else { number }
+  money = if is_irregular { u64(only(:bad_amount)) } else { u64(only(:amount)) }
+  figure = if (@is_money & end) != 0 { money } else { bare }
+  if (@is_figure & end) != 0 { figure } else { u64(only(:text)) }
+}
+
+// Visits each of `count` windows with the kinds of its first `width` cells, one in each byte.
+pub inline fn type_cells(
+  text: [u8],
+  count: Size,
+  width: Int,
+  cells_at: fn(Int) -> Cells,
+  visit: fn(Int, u64),
+) {
+  require 0 <= width <= max_cells
+
+  var masks = Masks {}
+  for first in 0..count by lanes {
+    used = min(count - first, lanes)
+    for k in 0..used { masks.set(k, text, cells_at(first + k)) }
+
+    var figures = [u64(0); lanes], irregular = [u64(0); lanes]
+    var commas = [u64(0); lanes], money = [u64(0); lanes]
+    for k in 0..lanes {
+      traits = masks.traits(k)
+      (figures[k], irregular[k]) = (traits.is_figure, traits.is_irregular)
+      (commas[k], money[k]) = (traits.has_comma, traits.is_money)
+    }
+
+    var ends = copy masks.ends, kinds = [u64(0); lanes]
+    for cell in 0..width {
+      for k in 0..lanes {
+        traits = Traits {
+          is_figure: figures[k],
+          is_irregular: irregular[k],
+          has_comma: commas[k],
+          is_money: money[k],
+        }
+
+        later = ends[k] & (ends[k] -% 1)
+        kinds[k] |= traits.kind_at(ends[k] ^ later) <<% (8 * cell)
+        ends[k] = later
+      }
+    }
+
+    for k in 0..used { visit(first + k, kinds[k]) }
   }
 }

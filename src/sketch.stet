@@ -2,8 +2,9 @@
 //
 // It takes a value that's quoted, written out, or one placeholder with or without `R$`. Of any
 // other step it's unsure, and leaves that to a Template. Like one, it never sees a row's text.
+import hint
 import ./gherkin { Step }
-import ./kind_sets { KindSet, each_kind, only }
+import ./kind_sets { Cells, KindSet, only, type_cells }
 import ./regions { Regions, curly_first, lead }
 import ./source { Span }
 import ./tables { Header }
@@ -65,7 +66,7 @@ simd fn Sketch.draw(edit self, text: [u8], steps: [Step]) {
 
   @kinds.grow_to(holes + padding, 0)
   @kinds[..holes].fill(only(:text))
-  for hole in @figures[..figure_count] { @kinds[hole] = figure_kind(@stream, @region(hole)) }
+  @type_figures(figure_count)
   for step in @regions.odd_steps { @kinds[@ends[step + 1].holes - 1] = unsure }
 }
 
@@ -89,6 +90,7 @@ inline fn Sketch.region(self, hole: Int) -> Span {
 // Writes the wordings, lists the figures and the placeholders, and counts the figures. Each hole is
 // written to every list, and only stays in one whose count then goes up.
 simd fn Sketch.cut_out_values(edit self) -> Size {
+  hint.no_inline()
   var from: Size = lead, at: Size = 0, step: Size = 1, figures: Size = 0, placeholders: Size = 0
   for hole in 0..@regions.count {
     region = @region(hole)
@@ -108,12 +110,23 @@ simd fn Sketch.cut_out_values(edit self) -> Size {
   figures
 }
 
-inline fn figure_kind(stream: [u8], region: Span) -> KindSet {
-  if region.size() >= window_size { return unsure }
-
-  var found = unsure
-  each_kind(stream, region.start, u64(1) << region.size(), kind => { found = kind })
-  if found == only(:text) { unsure } else { found }
+simd fn Sketch.type_figures(edit self, count: Size) {
+  hint.no_inline()
+  edit kinds = @kinds[..]
+  (figures, starts, ends) = (@figures[..count], @regions.starts[..], @regions.ends[..])
+  type_cells(
+    @stream,
+    count,
+    width: 1,
+    index => {
+      at = starts[figures[index]]
+      size = ends[figures[index]] - at
+      Cells { at, ends: if size < window_size { u64(1) <<% size } else { 0 } }
+    },
+    (index, kind) => {
+      kinds[figures[index]] = if kind == only(:text) { unsure } else { u8(kind) }
+    },
+  )
 }
 
 // Gives the placeholders of some steps the kinds that they have in one table.

@@ -1,7 +1,8 @@
 // Example tables, and the placeholders that name their columns.
+import hint
 import masks { bitmask_x16, clear_first_set_bit, first_set_bit }
 import ./blocks { find_escapes }
-import ./kind_sets { KindSet, each_kind, only }
+import ./kind_sets { Cells, KindSet, max_cells, only, type_cells }
 import ./source { Mistake, Source, Span }
 import ./values { kind_of }
 import ./windows { differences, low_bits, mask_at, padding, trim, window_size }
@@ -112,6 +113,10 @@ pub type Tables {
   tags: List<u32> = [],       // Of each name, and then some padding.
   kinds: List<KindSet> = [],  // Of each cell, row after row, and then some padding.
   cell_count: Size = 0,
+
+  // These wait for `finish`, each with its position in `kinds`.
+  plain_cells: List<(Size, Cells)> = [],
+  other_cells: List<(Size, KindSet)> = [],
 }
 
 pub fn Tables.new() -> Tables { Tables {} }
@@ -121,6 +126,8 @@ pub fn Tables.clear(edit self) {
   @rows.clear()
   @names.clear()
   @cell_count = 0
+  @plain_cells.clear()
+  @other_cells.clear()
 }
 
 inline fn Tables.last(self) -> edit Table { @list[@list.size - 1] }
@@ -183,41 +190,37 @@ fn repeated_name(text: [u8], names: [Span]) -> Span? {
 
 pub inline fn Tables.add_row(edit self, text: [u8], number: Int, line: Span) {
   width = @last().columns.size()
-  if @type_plain_cells(text, line) != width { @type_any_cells(text, number, line) }
+  if @add_plain_cells(text, line) != width { @add_any_cells(text, number, line) }
 
   @cell_count += width
   @rows.push(Row { line: number, text: line })
   @last().rows.end += 1
 }
 
-// Counts and types a row's cells, unless it has an escape, a tab, a comment or a very long cell.
-inline fn Tables.type_plain_cells(edit self, text: [u8], line: Span) -> Int? {
+// Adds and counts a row's cells, unless it has an escape, a tab, a comment or a very long cell.
+inline fn Tables.add_plain_cells(edit self, text: [u8], line: Span) -> Int? {
   var at = line.start + 1, cell = @cell_count
   while at < line.end {
     inside = ~u64(0) >> max(window_size - (line.end - at), 0)
-    bars = mask_at(text, at, byte => byte == '|') & inside
+    var bars = mask_at(text, at, byte => byte == '|') & inside
     unusual = mask_at(text, at, byte => (byte < ' ') | (byte == '\\')) & inside
     if bars == 0 or unusual != 0 { return none }
 
-    if cell + padding > @kinds.size { @kinds.grow_to(cell + 4 * padding, 0) }
-    each_kind(text, at, bars, kind => {
-      @kinds[cell] = kind
-      cell += 1
-    })
-
+    while bars.count_ones() > max_cells { bars &= low_bits(bars.bit_width() - 1) }
+    @plain_cells.push((cell, Cells { at, ends: bars }))
+    cell += bars.count_ones()
     at += bars.bit_width()
   }
 
   cell - @cell_count
 }
 
-simd fn Tables.type_any_cells(edit self, text: [u8], number: Int, line: Span) {
+simd fn Tables.add_any_cells(edit self, text: [u8], number: Int, line: Span) {
   var count = 0, unescaped = List<u8>()
   is_closed = each_cell(text, line, cell => {
     unescaped.clear()
     Cell { raw: cell.of(text) }.add_to(edit unescaped)
-    @kinds.grow_to(@cell_count + count + padding, 0)
-    @kinds[@cell_count + count] = only(kind_of(unescaped))
+    @other_cells.push((@cell_count + count, only(kind_of(unescaped))))
     count += 1
   })
 
@@ -228,6 +231,25 @@ simd fn Tables.type_any_cells(edit self, text: [u8], number: Int, line: Span) {
     message = "this row has {count.with_noun("cell", "cells")}, and its header has {width}"
     fail Mistake { line: number, message }
   }
+}
+
+// Types the cells, once the last row has been added.
+pub simd fn Tables.finish(edit self, text: [u8]) {
+  hint.no_inline()
+  var widest = 0
+  for table in @list { widest = max(widest, table.columns.size()) }
+
+  @kinds.grow_to(@cell_count + padding, 0)
+  edit kinds = @kinds[..]
+  plain = @plain_cells[..]
+  type_cells(
+    text,
+    plain.size,
+    min(widest, max_cells),
+    index => plain[index].1,
+    (index, found) => kinds.store_le64(plain[index].0, found),
+  )
+  for (cell, kind) in @other_cells { kinds[cell] = kind }
 }
 
 pub simd fn Tables.examples(self, text: [u8], table: Table) -> Examples {

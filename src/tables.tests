@@ -12,6 +12,7 @@ fn table_in(document: Document) -> Tables {
     read.add_row(document.bytes, number, line)
   })
 
+  read.finish(document.bytes)
   read
 }
 
