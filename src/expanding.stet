@@ -6,8 +6,7 @@ import io
 import tasks
 import ./inputs { Files, Identity, Reader, Reading, Seen }
 import ./listing
-import ./shortcuts { Shortcuts }
-import ./sketch { Sketch }
+import ./shortcuts { Matcher, Shortcuts }
 import ./source { Span }
 
 const buffer_size = 1 << 20
@@ -83,7 +82,10 @@ fn Printer.flush(edit self, run: Span, edit out: List<u8>) {
 fn print(bytes: [u8]) { io.with_stdout(add => add(bytes)) }
 
 fn list_runs(shortcuts: Shortcuts, files: Files, advanced: tasks.Notify) {
-  var reader = Reader(), sketch = Sketch(), printer = Printer { advanced }, out = List<u8>()
+  var reader = Reader()
+  var matcher = Matcher(shortcuts)
+  var printer = Printer { advanced }
+  var out = List<u8>()
   var run_size: Size = 1
   out.reserve_exact(buffer_size + buffer_size / 16)
   loop {
@@ -97,11 +99,10 @@ fn list_runs(shortcuts: Shortcuts, files: Files, advanced: tasks.Notify) {
       if reading.unusable is not none { continue }
 
       listing.add_lines(
-        shortcuts,
+        edit matcher,
         files.names[index],
         reader.document.bytes,
         reader.feature,
-        edit sketch,
         edit out,
         (edit lines) => {
           if lines.size >= buffer_size {

@@ -2,12 +2,12 @@
 //
 // The scenarios of one table are nearly the same, so their line is planned once, as fixed text with
 // gaps. What fills the gaps is written once for each cell, and a row then only copies.
+import ./catalog { Catalog }
 import ./expansion
 import ./gherkin { Feature, Outline, Step }
 import ./jsonl
 import ./kind_sets { first_kind }
-import ./shortcuts { Shortcuts }
-import ./sketch { Sketch }
+import ./shortcuts { Matcher }
 import ./source { Source, Span }
 import ./tables { Examples, Table, once }
 import ./templates { Template }
@@ -27,7 +27,7 @@ const as_text = 1
 const forms = 4
 
 type Lister {
-  shortcuts: read Shortcuts,
+  catalog: read Catalog,
   text: [u8],
   feature: read Feature,
   table: Table = once,
@@ -43,24 +43,26 @@ type Lister {
   fitting: List<Size> = [],
 }
 
-// Appends the lines to `out`, and calls `after_line` after each. `sketch` is scratch space.
+// Appends the lines to `out`, and calls `after_line` after each.
 pub simd fn add_lines<E>(
-  shortcuts: Shortcuts,
+  edit matcher: Matcher,
   file: Str,
   text: [u8],
   feature: Feature,
-  edit sketch: Sketch,
   edit out: List<u8>,
   after_line: fn(edit List<u8>) fails E,
 ) {
-  var lister = Lister { shortcuts, text, feature, examples: feature.tables.examples(text, once) }
+  from constants
+
+  catalog = matcher.shortcuts.catalog
+  var lister = Lister { catalog, text, feature, examples: feature.tables.examples(text, once) }
   var backgrounds = List<List<u8>>(), opening = List<u8>()
   jsonl.begin_scenario(edit opening, file)
-  sketch.forget()
+  matcher.begin_file()
   for steps in feature.backgrounds {
     var listed = List<u8>()
     lister.begin_plan(once)
-    lister.plan_steps(edit sketch, steps)
+    lister.plan_steps(edit matcher, steps)
     lister.add_row(0, edit listed)
     backgrounds.push(listed)
   }
@@ -70,7 +72,7 @@ pub simd fn add_lines<E>(
     for scenario in expansion.scenarios_of(own_tables) {
       if scenario.row == 0 {
         lister.begin_plan(own_tables[scenario.examples])
-        lister.plan_scenario(edit sketch, outline, opening, backgrounds)
+        lister.plan_scenario(edit matcher, outline, opening, backgrounds)
       }
 
       lister.add_row(scenario.row, edit out)
@@ -89,7 +91,7 @@ inline fn Lister.add_row(edit self, row: Size, edit out: List<u8>) {
       :step(index) => {
         varying = @varying[index]
         varying.template.fill(varying.source, @examples.row(row), edit @values)
-        varying.add_to(edit out, @shortcuts, @text, @values, edit @fitting)
+        varying.add_to(edit out, @catalog, @text, @values, edit @fitting)
       }
     }
   }
@@ -100,15 +102,15 @@ inline fn Lister.add_row(edit self, row: Size, edit out: List<u8>) {
 fn VaryingStep.add_to(
   self,
   edit out: List<u8>,
-  shortcuts: Shortcuts,
+  catalog: Catalog,
   text: [u8],
   values: Values,
   edit fitting: List<Size>,
 ) {
-  verdict = shortcuts.catalog.judge(@template.wording, values, edit fitting)
+  verdict = catalog.judge(@template.wording, values, edit fitting)
   jsonl.begin_step(edit out, @step.line, @step.keyword.of(text))
   templates.add_shape(edit out, @template.wording, hole => values.at(hole).kind, jsonl.add_escaped)
-  jsonl.add_verdict(edit out, shortcuts.catalog, verdict, fitting)
+  jsonl.add_verdict(edit out, catalog, verdict, fitting)
   for hole in 0..values.count() {
     if hole > 0 { out.push(',') }
     jsonl.add_value(edit out, values.at(hole))
@@ -132,7 +134,7 @@ inline fn Lister.add_gap(edit self, filler: Filler) { @gaps.push(Gap { at: @fixe
 
 fn Lister.plan_scenario(
   edit self,
-  edit sketch: Sketch,
+  edit matcher: Matcher,
   outline: Outline,
   opening: [u8],
   backgrounds: [List<u8>],
@@ -151,21 +153,20 @@ fn Lister.plan_scenario(
   @fixed.extend(`","steps":[`)
   @fixed.extend(backgrounds[0])
   if outline.rule > 0 { @fixed.extend(backgrounds[outline.rule]) }
-  @plan_steps(edit sketch, outline.steps)
+  @plan_steps(edit matcher, outline.steps)
   if @fixed.ends_with(",") { @fixed.pop() }
   @fixed.extend("]}\n")
 }
 
 // Each step is followed by a comma.
-simd fn Lister.plan_steps(edit self, edit sketch: Sketch, steps: Span) {
+simd fn Lister.plan_steps(edit self, edit matcher: Matcher, steps: Span) {
   from constants
 
   if steps.is_empty() { return }
 
-  sketch.cover(@text, @feature.steps, steps)
-  sketch.bind(steps, @feature.tables.header(@text, @table))
+  matcher.prepare(@text, @feature.steps, steps, @feature.tables.header(@text, @table))
   for index in steps.start..steps.end {
-    if not @plan_uniform_step(sketch, index) { @plan_varying_step(@feature.steps[index]) }
+    if not @plan_uniform_step(matcher, index) { @plan_varying_step(@feature.steps[index]) }
     @fixed.extend("]},")
   }
 }
@@ -178,11 +179,12 @@ fn Lister.plan_varying_step(edit self, step: Step) {
 }
 
 // Returns false, and plans nothing, if the step's kinds or verdict could differ between rows.
-inline fn Lister.plan_uniform_step(edit self, sketch: Sketch, index: Size) -> Bool {
+inline fn Lister.plan_uniform_step(edit self, matcher: Matcher, index: Size) -> Bool {
   from constants
 
-  verdict = @shortcuts.judge_by_kinds(sketch, index, edit @values, edit @fitting) else return false
+  verdict = matcher.judge_by_kinds(index, edit @values, edit @fitting) else return false
   step = @feature.steps[index]
+  sketch = matcher.sketch
   holes = sketch.holes(index)
   jsonl.begin_step(edit @fixed, step.line, step.keyword.of(@text))
   templates.add_shape(
@@ -192,7 +194,7 @@ inline fn Lister.plan_uniform_step(edit self, sketch: Sketch, index: Size) -> Bo
     jsonl.add_escaped,
   )
 
-  jsonl.add_verdict(edit @fixed, @shortcuts.catalog, verdict, @fitting)
+  jsonl.add_verdict(edit @fixed, @catalog, verdict, @fitting)
   for hole in holes.start..holes.end {
     if hole > holes.start { @fixed.push(',') }
     kind = first_kind(sketch.kinds[hole])

@@ -1,7 +1,8 @@
 import json { Json }
-import ./catalog { Catalog, Verdict }
+import ./catalog { Verdict }
 import ./document { Document }
 import ./phrases
+import ./shortcuts { Shortcuts }
 
 data ListedScenario is Json { file: Text, line: Int, name: Text, steps: List<ListedStep> }
 
@@ -19,16 +20,9 @@ data ListedValue { kind: Text, written: Text, value: Text }
 fn listed(text: Str) -> List<ListedScenario> {
   document = Document.of("Funcionalidade:\n{text}")
   catalog = Catalog(phrases.parse("pago \{valor}\npago \{texto}\npago tudo"))
-  var sketch = Sketch(), out = List<u8>()
-  add_lines(
-    Shortcuts(catalog),
-    "f",
-    document.bytes,
-    Feature.of(document),
-    edit sketch,
-    edit out,
-    (edit _out) => {},
-  )
+  shortcuts = Shortcuts(catalog)
+  var matcher = Matcher(shortcuts), out = List<u8>()
+  add_lines(edit matcher, "f", document.bytes, Feature.of(document), edit out, (edit _out) => {})
   out.utf8_lossy().lines().map(line => {
     scenario = json.decode<ListedScenario>(line)
     expect json.encode(scenario) == line

@@ -3,13 +3,12 @@
 import json
 import random
 import ./catalog { Catalog }
-import ./sketch { Sketch }
 import ./survey { Surveyor }
 import ./gherkin { Feature }
 import ./listing
 import ./document { Document }
 import ./plain { Token }
-import ./shortcuts { Shortcuts }
+import ./shortcuts { Matcher, Shortcuts }
 
 // There are so few words that steps often fit phrases, and cells often spell their wording.
 const phrase_words = [`pago`, `é`, `{texto}`, `{inteiro}`, `{número}`, `{valor}`, `{código}`, `2`]
@@ -180,16 +179,9 @@ fn expect_plain_answers(suite: Suite) {
   feature = Feature.of(document)
   expect reported(catalog, document) == suite.expected_report()
 
-  var sketch = Sketch(), out = List<u8>()
-  listing.add_lines(
-    Shortcuts(catalog),
-    "f",
-    document.bytes,
-    feature,
-    edit sketch,
-    edit out,
-    (edit _out) => {},
-  )
+  shortcuts = Shortcuts(catalog)
+  var matcher = Matcher(shortcuts), out = List<u8>()
+  listing.add_lines(edit matcher, "f", document.bytes, feature, edit out, (edit _out) => {})
   listed = out.utf8_lossy()
   lines = listed.lines()
   expect lines.size == suite.rows.size

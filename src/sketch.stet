@@ -23,7 +23,7 @@ const no_ends = Ends { wording: 0, holes: 0, placeholders: 0 }
 // Holes are numbered as their regions are, so each step has one more for its line feed. That one's
 // kind is text, unless the step is odd. The lists are reused, and never shrink.
 pub type Sketch {
-  drawn: Span = Span.empty_at(0),  // Which of the feature's steps it has.
+  pub readonly drawn: Span = Span.empty_at(0),  // Which of the feature's steps it has.
   stream: List<u8> = [],
   regions: Regions = Regions(),
   pub readonly wordings: List<u8> = [],
@@ -41,10 +41,8 @@ pub fn Sketch.forget(edit self) { @drawn = Span.empty_at(0) }
 
 const steps_at_once = 256
 
-// Makes sure that it has the `wanted` steps of a feature.
-pub inline fn Sketch.cover(edit self, text: [u8], steps: [Step], wanted: Span) {
-  if @drawn.start <= wanted.start and wanted.end <= @drawn.end and not @drawn.is_empty() { return }
-
+// Draws the `wanted` steps of a feature, and some that follow them.
+pub fn Sketch.cover(edit self, text: [u8], steps: [Step], wanted: Span) {
   end = min(max(wanted.end, wanted.start + steps_at_once), steps.size)
   @drawn = Span { start: wanted.start, end }
   @draw(text, @drawn.of(steps))

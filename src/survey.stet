@@ -2,8 +2,7 @@
 import ./catalog { Verdict }
 import ./findings { Tally }
 import ./gherkin { Feature, Step }
-import ./shortcuts { Shortcuts }
-import ./sketch { Sketch }
+import ./shortcuts { Matcher, Shortcuts }
 import ./source { Source, Span }
 import ./tables { Examples, Header, Table, once }
 import ./templates { Template }
@@ -11,17 +10,19 @@ import ./values { Values }
 
 // It's reused from file to file, to keep its memory.
 pub type Surveyor {
-  shortcuts: read Shortcuts,
+  matcher: Matcher,
   pub readonly is_used: List<Bool>,  // For each phrase, in all the files so far.
   tally: Tally = Tally(0),
-  sketch: Sketch = Sketch(),
   template: Template = Template(),
   values: Values = Values(),
   fitting: List<Size> = [],
 }
 
 pub fn Surveyor.new(shortcuts: Shortcuts) -> Surveyor {
-  Surveyor { shortcuts, is_used: List.filled(shortcuts.catalog.phrases.size, false) }
+  Surveyor {
+    matcher: Matcher(shortcuts),
+    is_used: List.filled(shortcuts.catalog.phrases.size, false),
+  }
 }
 
 // The file that's being surveyed. `examples` has the tables whose cells have been gathered, by
@@ -31,7 +32,7 @@ type File { text: [u8], feature: read Feature, examples: Map<Span, Examples> = M
 pub simd fn Surveyor.survey(edit self, text: [u8], feature: Feature) -> Tally {
   var file = File { text, feature }
   @tally = Tally(scenarios: feature.tables.rows.size)
-  @sketch.forget()
+  @matcher.begin_file()
   for steps in feature.backgrounds {
     @match_steps(edit file, steps, once, feature.tables.header(text, once))
   }
@@ -67,10 +68,9 @@ inline fn Surveyor.match_steps(
 
   if steps.is_empty() or table.rows.is_empty() { return }
 
-  @sketch.cover(file.text, file.feature.steps, steps)
-  @sketch.bind(steps, header)
+  @matcher.prepare(file.text, file.feature.steps, steps, header)
   for step in steps.start..steps.end {
-    if @shortcuts.sole_fit(@sketch, step) is some(id) {
+    if @matcher.sole_fit(step) is some(id) {
       @is_used[id] = true
       @tally.count(:matched, table.rows.size())
     } else {
@@ -83,13 +83,14 @@ simd fn Surveyor.match_by_catalog(edit self, edit file: File, index: Size, table
   from constants
 
   step = file.feature.steps[index]
-  verdict = @shortcuts.judge_by_kinds(@sketch, index, edit @values, edit @fitting)
+  verdict = @matcher.judge_by_kinds(index, edit @values, edit @fitting)
     else return @match_each_row(edit file, step, table)
 
   @count(verdict, table.rows.size())
   if verdict is :matched { return }
 
-  @tally.add_problem(step.line, @sketch.wording(index).of(@sketch.wordings), @values, @fitting)
+  sketch = @matcher.sketch
+  @tally.add_problem(step.line, sketch.wording(index).of(sketch.wordings), @values, @fitting)
   if not table.columns.is_empty() {
     for row in table.rows.of(file.feature.tables.rows) { @tally.add_row(row.line) }
   }
@@ -109,7 +110,7 @@ fn Surveyor.match_each_row(edit self, edit file: File, step: Step, table: Table)
   @template.reduce(source, source.whole(), examples.columns)
   for row in 0..table.rows.size() {
     @template.fill(source, examples.row(row), edit @values)
-    verdict = @shortcuts.catalog.judge(@template.wording, @values, edit @fitting)
+    verdict = @matcher.shortcuts.catalog.judge(@template.wording, @values, edit @fitting)
     @count(verdict, 1)
     if verdict is :matched { continue }
 
