@@ -1,7 +1,7 @@
 // A file's text, padded for vector code and divided into lines.
 import masks { bitmask_x64, first_set_bit }
 import ./source { Span, decode }
-import ./windows { add_positions, is_blank, mask_at, padding, trim_slowly, window_size }
+import ./windows { add_positions, is_blank, padding, skip_blanks, window_size }
 
 // It's reused from file to file, and its lists never shrink.
 pub type Document {
@@ -66,10 +66,9 @@ simd fn Document.find_lines(edit self, size: Size) -> Encoding {
 pub inline fn Document.each_line<E>(self, visit: fn(Int, Span) fails E) {
   var start: Size = 0
   for index, end in @line_ends[..@line_count] {
-    var line = Span { start: start + first_set_bit(~mask_at(@bytes, start, is_blank)), end }
-    if line.start == start + window_size { line = trim_slowly(@bytes, line) }
+    var line = Span { start: skip_blanks(@bytes, start), end }
     start = end + 1
-    if line.is_empty() { continue }
+    if line.is_empty() or @bytes[line.start] == '\r' { continue }
 
     while is_blank(@bytes[line.end - 1]) { line.end -= 1 }
     visit(index + 1, line)

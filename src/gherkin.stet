@@ -58,9 +58,15 @@ const packed_keywords: List<u64> = List.filled_by(16, bucket => {
 
 // Returns where the line's first word ends, if that's a step's keyword.
 inline fn step_keyword_end(text: [u8], line: Span) -> Size? {
-  size = min(first_set_bit(mask_at(text, line.start, byte => is_blank(byte) | (byte == '\n'))), 7)
-  word = packed(text.load_le64(line.start), size)
-  if packed_keywords[bucket_of(word)] == word { line.start + size } else { none }
+  head = text.load_le64(line.start)
+
+  // The subtraction first borrows at a byte that's a space or below.
+  size = min(first_set_bit((head -% 0x2121_2121_2121_2121) & ~head & 0x8080_8080_8080_8080) / 8, 7)
+  word = packed(head, size)
+  if packed_keywords[bucket_of(word)] != word { return none }
+
+  end = line.start + size
+  if end == line.end or is_blank(text[end]) { end } else { none }
 }
 
 // What the last heading was.

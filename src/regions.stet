@@ -30,30 +30,31 @@ inline fn between(toggles: u64, previous: u64) -> u64 {
 
 inline fn is_letter(byte: u8) -> Bool { ((byte | 0x20) is 'a'..='z') | (byte == '_') }
 
-inline fn is_in_figure(before: u8, byte: u8, next: u8) -> Bool {
-  leads_to_figure = (next is '0'..='9') | (next == '<')
-  (byte is '0'..='9')
-    | (is_separator(byte) & leads_to_figure & ((before is '0'..='9') | (before == '>')))
-    | ((byte == '-')
-      & (leads_to_figure | (next == 'R'))
-      & ((before <= ' ') | (before == '(') | (before == '$')))
-    | ((byte == 'R') & (next == '$'))
-    | ((byte == ' ') & (before == '$'))
-    | (byte == '$')
-    | (byte == '>')
+// Marks the signs, currencies and separators of figures. `near` begins a byte before the window,
+// and `ends` marks the bytes that follow a digit or a placeholder.
+inline fn joiners(near: [u8], ends: u64) -> u64 {
+  before_figure =
+    mask_at(near, 2, byte => byte is '0'..='9') | mask_at(near, 2, byte => byte == '<')
+  after_dollar = mask_at(near, 0, byte => byte == '$')
+  may_sign = mask_at(near, 0, byte => (byte <= ' ') | (byte == '(')) | after_dollar
+  signs = bitmask_x64(k => (near[k + 1] == '-') & (near[k + 2] > ' ')) & may_sign
+  currencies = bitmask_x64(k => (near[k + 1] == 'R') & (near[k + 2] == '$'))
+    | mask_at(near, 1, byte => byte == '$')
+    | (mask_at(near, 1, byte => byte == ' ') & after_dollar)
+  signs | currencies | (mask_at(near, 1, is_separator) & ends & before_figure)
 }
 
 pub simd fn Regions.find(edit self, stream: [u8], size: Size) {
   @odd_steps.clear()
   var start_count: Size = 0, end_count: Size = 0, step: Size = 0, closer: u8 = '"'
-  var inside: u64 = 0, quoted: u64 = 0, unclosed: u64 = 0, values: u64 = 0, line_feeds: u64 = 0
+  var inside: u64 = 0, quoted: u64 = 0, unclosed: u64 = 0
+  var parts: u64 = 0, values: u64 = 0, line_feeds: u64 = 0
   for at in lead..=size by window_size {
     (were_quoted, were_values, were_line_feeds) = (quoted, values, line_feeds)
     near = stream[at - 1..at + window_size + 1]
     line_feeds = mask_at(near, 1, byte => byte == '\n')
-    var odd = ~line_feeds & bitmask_x64(k => {
-      (near[k + 1] < ' ') | (near[k + 1] == '\\') | ((near[k + 1] == ' ') & (near[k + 2] == ' '))
-    })
+    var odd = (mask_at(near, 1, byte => (byte < ' ') | (byte == '\\')) & ~line_feeds)
+      | bitmask_x64(k => (near[k + 1] == ' ') & (near[k + 2] == ' '))
 
     var toggles = mask_at(near, 1, byte => byte == '"'), opened = between(toggles, inside)
     other_quotes = mask_at(near, 1, byte => (byte == '\'') | (byte == curly_first))
@@ -67,12 +68,15 @@ pub simd fn Regions.find(edit self, stream: [u8], size: Size) {
     quoted = inside | toggles
 
     // The addition carries from each `<` to the next `>`, or to the end of the step.
-    names = ~(mask_at(near, 1, byte => byte == '>') | line_feeds)
+    closers = mask_at(near, 1, byte => byte == '>')
+    names = ~(closers | line_feeds)
     angles = (mask_at(near, 1, byte => byte == '<') & ~quoted) | (unclosed >> 63)
     placeholders = ((names +% angles) ^ names) | angles
     unclosed = placeholders & names
 
-    figures = bitmask_x64(k => is_in_figure(near[k], near[k + 1], near[k + 2]))
+    were_parts = parts
+    parts = mask_at(near, 1, byte => byte is '0'..='9') | closers
+    figures = parts | joiners(near, after(parts, were_parts))
     values = (quoted | placeholders | figures) & ~line_feeds
     after_value = after(values, were_values)
     starts = values & ~after_value

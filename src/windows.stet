@@ -59,6 +59,14 @@ pub inline fn differences(bytes: [u8], at: Size, others: [u8], other_at: Size) -
 
 pub inline fn is_blank(byte: u8) -> Bool { (byte == ' ') | (byte == '\t') | (byte == '\r') }
 
+// Returns where a run of spaces and tabs ends. Indents are short, so a word is quicker here than a
+// vector.
+pub inline fn skip_blanks(bytes: [u8], start: Size) -> Size {
+  var at = start + first_set_bit(bytes.load_le64(start) ^ 0x2020_2020_2020_2020) / 8
+  while bytes[at] is ' ' | '\t' { at += 1 }
+  at
+}
+
 // Drops the blanks around part of a line.
 pub inline fn trim(bytes: [u8], span: Span) -> Span {
   marks = ~mask_at(bytes, span.start, is_blank)
