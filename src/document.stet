@@ -3,7 +3,7 @@ import masks { bitmask_x64, first_set_bit }
 import ./source { Span, decode }
 import ./windows { add_positions, is_blank, padding, skip_blanks, window_size }
 
-// It's reused from file to file, and its lists never shrink.
+// It's reused from file to file, so `line_ends` may have more than `line_count`.
 pub type Document {
   pub readonly bytes: List<u8> = [],
   pub readonly line_count: Size = 0,
@@ -14,17 +14,13 @@ pub fn Document.new() -> Document { Document {} }
 
 pub fn Document.of(bytes: [u8]) -> Document {
   var document = Document()
-  document.load((edit buffer) => {
-    buffer.extend(bytes)
-    bytes.size
-  })
-
+  document.load(bytes)
   document
 }
 
-// `read` puts a file at the front of the list that it's given, and returns the file's size.
-pub fn Document.load<E>(edit self, read: fn(edit List<u8>) -> Size fails E) {
-  size = read(edit @bytes)
+pub fn Document.load(edit self, take file: List<u8>) {
+  size = file.size
+  @bytes = file
   if @find_lines(size) is :decoded { return }
 
   @bytes.truncate(size)
@@ -46,8 +42,8 @@ inline fn needs_decoding(byte: u8, next: u8) -> Bool {
 }
 
 simd fn Document.find_lines(edit self, size: Size) -> Encoding {
-  @bytes.grow_to(size + padding, 0)
-  @bytes[size..size + padding].fill(' ')
+  @bytes.reserve_exact(padding)
+  @bytes.grow_by(padding, ' ')
   @bytes[size] = '\n'
 
   var count: Size = 0, doubts = u64(is_continuation(@bytes[0]))

@@ -35,10 +35,6 @@ test "skipping the decoder changes nothing, wherever a character falls" {
 
 test "a file leaves nothing behind for the next" {
   var document = Document.of("é\n".repeat(200))
-  document.load((edit buffer) => {
-    buffer[0] = 'a'
-    1
-  })
-
+  document.load("a".bytes)
   expect document.line_count == 1 and document.bytes.starts_with("a\n ")
 }

@@ -1,14 +1,13 @@
 // Finds and reads the files that the command line names.
 import cli
 import io
-import system { Disk }
+import system
 import unix { FileInfo }
 import ./catalog { Catalog }
 import ./document { Document }
 import ./gherkin { Feature }
 import ./phrases
 import ./source { Mistake, Span }
-import ./windows
 
 // A file that can't be read or understood. The message names it.
 pub data Unusable { message: Text }
@@ -145,46 +144,47 @@ pub fn Seen.is_new(edit self, file: Identity?) -> Bool {
 
 pub data Reading { identity: Identity?, unusable: Unusable? }
 
-// It's reused from file to file, to keep its memory.
-pub type Reader { pub readonly document: Document, pub readonly feature: Feature }
+// It's reused from file to file, to keep its memory. `folder` holds the last file that was found in
+// one, and has the part of its name before the slash.
+pub type Reader {
+  pub readonly document: Document = Document(),
+  pub readonly feature: Feature = Feature(),
+  folder: (Text, io.Folder)? = none,
+}
 
-pub fn Reader.new() -> Reader { Reader { document: Document(), feature: Feature() } }
+pub fn Reader.new() -> Reader { Reader {} }
 
 // Unless the file is unusable, this reader then has its document and its feature.
 pub fn Reader.read(edit self, files: Files, index: Int) -> Reading {
   path = files.path(index)
-  var reading = Reading { identity: none, unusable: none }
+  identity = (@identity_in_folder(files, index) catch _ { none }) else identity_at(path)
   {
-    @document.load((edit buffer) => {
-      if files.origins[index].is_regular
-          and (read_in_place(path, edit buffer) catch _ { none }) is some(stat) {
-        reading.identity = (stat.device, stat.inode)
-        return stat.size
-      }
-
-      reading.identity = identity_at(path)
-      buffer = io.read(path)
-      buffer.size
-    })
-
+    @document.load(io.read(path))
     @feature.parse(@document)
   } catch e {
-    reading.unusable = match e {
+    unusable = match e {
       io.Error(reason) => unreadable(reason)
       Mistake(mistake) => malformed(files.names[index], mistake)
     }
+
+    return Reading { identity, unusable }
   }
 
-  reading
+  Reading { identity, unusable: none }
 }
 
-// It's none if the file changed meanwhile. `io.read` deals with that, and explains any failure.
-fn read_in_place(path: Path, edit buffer: List<u8>) -> io.Stat? {
-  file = io.open(path)
-  stat = file.stat()
-  if stat.kind is not :file or stat.size == 0 { return none }  // Some files don't know their size.
+// Asking an open folder takes one system call, where asking by a path takes three.
+fn Reader.identity_in_folder(edit self, files: Files, index: Int) -> Identity? {
+  origin = files.origins[index]
+  below = try origin.below
+  if not origin.is_regular { return none }
 
-  buffer.grow_to(stat.size + windows.padding, 0)
-  :ok(size) = Disk.read_at(file.handle, 0, edit buffer[..stat.size]) else return none
-  if size == stat.size and file.stat() == stat { stat } else { none }
+  (above, some(name)) = files.names[index].cut_last('/') else return none
+  if not (@folder is some((known, _)) and known == above) {
+    top = io.Folder.open_to_read(files.operands[origin.operand].path())
+    @folder = (above, if above.size < below { top } else { top.subfolder(above[below..]) })
+  }
+
+  stat = try (try @folder).1.stat(name)
+  (stat.device, stat.inode)
 }
