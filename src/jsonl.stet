@@ -1,9 +1,20 @@
 // Writes the parts of `expand`'s lines of JSON straight into a buffer.
 import json
 import ./catalog { Catalog, Verdict }
+import ./source { Span }
+import ./templates { hole_mark }
 import ./values { Kind, Value }
+import ./windows
 
-const needs_escape = ascii_set_where(char => char < ' ' or char is '"' | '\\')
+inline fn is_escaped(byte: u8) -> Bool { (byte < ' ') | (byte == '"') | (byte == '\\') }
+
+const needs_escape = ascii_set_where(char => is_escaped(char))
+
+// Whether some lines of a padded buffer have nothing to escape, apart from their ends.
+pub inline fn is_plain(bytes: [u8], lines: Span) -> Bool {
+  windows.find_in(bytes, lines, byte => is_escaped(byte) & (byte != '\n') & (byte != '\r'))
+    == lines.end
+}
 
 // Appends the inside of a string.
 pub fn add_escaped(edit out: List<u8>, text: [u8]) {
@@ -21,12 +32,33 @@ pub fn begin_scenario(edit out: List<u8>, file: Str) {
 }
 
 // Appends a step as far as its wording.
-pub fn begin_step(edit out: List<u8>, line: Int, keyword: [u8]) {
+pub inline fn begin_step(edit out: List<u8>, line: Int, keyword: [u8]) {
   out.extend(`{"line":`)
   out.extend_number(line, 10)
   out.extend(`,"keyword":"`)
   out.extend(keyword)
   out.extend(`","wording":"`)
+}
+
+const slots: List<Text> = Kind.all.map(kind => "\{{kind.label}}")
+
+// Like `templates.add_shape`, but quicker, for a wording in a padded buffer.
+pub inline fn add_shape(edit out: List<u8>, bytes: [u8], wording: Span, kind_at: fn(Int) -> Kind) {
+  var rest = wording, hole = 0
+  loop {
+    stop = windows.find_in(bytes, rest, byte => is_escaped(byte) | (byte == hole_mark))
+    out.extend(bytes[rest.start..stop])
+    if stop == rest.end { return }
+
+    if bytes[stop] == hole_mark {
+      out.extend(slots[Int(kind_at(hole))])
+      hole += 1
+    } else {
+      add_escaped(edit out, bytes[stop..stop + 1])
+    }
+
+    rest.start = stop + 1
+  }
 }
 
 // Appends what comes between a step's wording and its values. Phrases are given by their lines.
@@ -43,11 +75,9 @@ pub fn add_verdict(edit out: List<u8>, catalog: Catalog, verdict: Verdict, fitti
 }
 
 // Appends a value as far as its written form.
-pub inline fn begin_value(edit out: List<u8>, kind: Kind) {
-  out.extend(`{"kind":"`)
-  out.extend(kind.label)
-  out.extend(`","written":"`)
-}
+pub inline fn begin_value(edit out: List<u8>, kind: Kind) { out.extend(value_openings[Int(kind)]) }
+
+const value_openings: List<Text> = Kind.all.map(kind => `{"kind":"` + kind.label + `","written":"`)
 
 pub const before_lifted = `","value":"`
 pub const after_lifted = `"}`
@@ -63,5 +93,16 @@ pub fn add_value(edit out: List<u8>, value: Value) {
     add_escaped(edit out, value.written)
   }
 
+  out.extend(after_lifted)
+}
+
+// The same, for a value that has nothing to escape, and whose `R$` may be apart from the rest.
+pub inline fn add_plain_value(edit out: List<u8>, kind: Kind, currency: [u8], rest: [u8]) {
+  begin_value(edit out, kind)
+  out.extend(currency)
+  out.extend(rest)
+  out.extend(before_lifted)
+  if not kind.is_number() { out.extend(currency) }
+  Value { kind, written: rest }.lift_into(edit out)
   out.extend(after_lifted)
 }

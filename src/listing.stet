@@ -9,7 +9,7 @@ import ./jsonl
 import ./kind_sets { first_kind }
 import ./shortcuts { Matcher }
 import ./source { Source, Span }
-import ./tables { Examples, Table, once }
+import ./tables { Cell, Examples, Table, once }
 import ./templates { Template }
 import ./values { Kind, Value, Values, without_own_quotes }
 
@@ -32,6 +32,7 @@ type Lister {
   feature: read Feature,
   table: Table = once,
   examples: Examples,
+  are_cells_plain: Bool = true,
   fixed: List<u8> = [],
   gaps: List<Gap> = [],
   varying: List<VaryingStep> = [],
@@ -117,9 +118,15 @@ fn VaryingStep.add_to(
   }
 }
 
-fn Lister.begin_plan(edit self, table: Table) {
+simd fn Lister.begin_plan(edit self, table: Table) {
   @table = table
   @examples = @feature.tables.examples(@text, table)
+  if not table.columns.is_empty() {
+    rows = table.rows.of(@feature.tables.rows)
+    @are_cells_plain =
+      jsonl.is_plain(@text, Span { start: rows[0].text.start, end: rows[rows.size - 1].text.end })
+  }
+
   @fixed.clear()
   @gaps.clear()
   @varying.clear()
@@ -187,19 +194,18 @@ inline fn Lister.plan_uniform_step(edit self, matcher: Matcher, index: Size) -> 
   sketch = matcher.sketch
   holes = sketch.holes(index)
   jsonl.begin_step(edit @fixed, step.line, step.keyword.of(@text))
-  templates.add_shape(
+  jsonl.add_shape(
     edit @fixed,
-    sketch.wording(index).of(sketch.wordings),
+    sketch.wordings,
+    sketch.wording(index),
     hole => first_kind(sketch.kinds[holes.start + hole]),
-    jsonl.add_escaped,
   )
-
   jsonl.add_verdict(edit @fixed, @catalog, verdict, @fitting)
   for hole in holes.start..holes.end {
     if hole > holes.start { @fixed.push(',') }
     kind = first_kind(sketch.kinds[hole])
     match sketch.filling(hole) {
-      :figure(written) => jsonl.add_value(edit @fixed, Value { kind, written })
+      :figure(written) => jsonl.add_plain_value(edit @fixed, kind, "", written)
       :quoted(written) => @plan_quoted_value(written)
       :cell(currency, column) => @plan_cells(column, currency, kind)
     }
@@ -242,17 +248,25 @@ simd fn Lister.plan_cells(edit self, column: Size, currency: [u8], kind: Kind?) 
   @series[column][form] = @bounds.size - 1
   @add_gap(:fragments(@bounds.size - 1))
   for row in 0..@table.rows.size() {
-    @written.clear()
-    @written.extend(currency)
-    @examples.row(row)[column].add_to(edit @written)
-    match kind {
-      some(known) => jsonl.add_value(edit @fragments, Value {
-        kind: known,
-        written: without_own_quotes(@written),
-      })
-      none => jsonl.add_escaped(edit @fragments, @written)
+    cell = @examples.row(row)[column]
+    if not @are_cells_plain {
+      @add_any_cell(cell, currency, kind)
+    } else if kind is some(known) {
+      jsonl.add_plain_value(edit @fragments, known, currency, cell.raw)
+    } else {
+      @fragments.extend(cell.raw)
     }
 
     @bounds.push(@fragments.size)
   }
+}
+
+fn Lister.add_any_cell(edit self, cell: Cell, currency: [u8], kind: Kind?) {
+  from constants
+
+  @written.clear()
+  @written.extend(currency)
+  cell.add_to(edit @written)
+  known = kind else return jsonl.add_escaped(edit @fragments, @written)
+  jsonl.add_value(edit @fragments, Value { kind: known, written: without_own_quotes(@written) })
 }

@@ -178,9 +178,9 @@ pub inline fn Sketch.holes(self, step: Size) -> Span {
 }
 
 // Whether it's sure of the step, and each hole has the same kind in every row.
-pub fn Sketch.is_uniform(self, step: Size) -> Bool {
-  holes = @holes(step)
-  @kinds[holes.start..holes.end + 1].all(kinds => kinds.is_power_of_two() and kinds != unsure)
+pub inline fn Sketch.is_uniform(self, step: Size) -> Bool {
+  holes = Span { start: @holes(step).start, end: @holes(step).end + 1 }
+  windows.find_in(@kinds, holes, kinds => (kinds & ((kinds -% 1) | unsure)) != 0) == holes.end
 }
 
 // What's written in a hole. Quoted text may still have placeholders in it.

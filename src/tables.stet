@@ -256,6 +256,7 @@ pub simd fn Tables.examples(self, text: [u8], table: Table) -> Examples {
   from text
 
   var names = Map<[u8], ()>(), cells = List<Cell>()
+  names.reserve(table.columns.size())
   for name in table.columns.of(@names) { names.put(name.of(text), ()) }
   if not names.is_empty() {
     cells.reserve_exact(names.size * table.rows.size())

@@ -11,7 +11,7 @@ pub table Kind | label: Str {
   bad_amount   | "valor inválido"  // Such as R$ 10.50, which is never guessed at.
 }
 
-pub fn Kind.is_number(self) -> Bool { self is :integer | :decimal | :amount }
+pub inline fn Kind.is_number(self) -> Bool { self is :integer | :decimal | :amount }
 
 pub data Value { kind: Kind, written: [u8] }
 

@@ -18,6 +18,16 @@ pub inline fn low_bits(count: Int) -> u64 {
   ~(~u64(0) <<% count)
 }
 
+// Returns the first position in the span whose byte passes the test, or else the span's end.
+pub inline fn find_in(bytes: [u8], span: Span, test: fn(u8) -> Bool) -> Size {
+  var at = span.start
+  loop {
+    marks = mask_at(bytes, at, test)
+    at += first_set_bit(marks)
+    if (marks != 0) | (at >= span.end) { return min(at, span.end) }
+  }
+}
+
 // Writes where a window's marks are after the first `count` positions, and returns the new count.
 // Always writing the `usual` number, whether or not they're there, saves a hard-to-predict branch.
 pub inline fn add_positions<usual>(
