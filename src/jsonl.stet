@@ -6,6 +6,19 @@ import ./templates { hole_mark }
 import ./values { Kind, Value }
 import ./windows
 
+// A short constant text, padded so that it can be copied as a window.
+data Snippet { bytes: [u8; windows.window_size], size: Size }
+
+fn Snippet.of(text: Str) -> Snippet {
+  var snippet = Snippet { bytes: [0; windows.window_size], size: text.size }
+  snippet.bytes[..text.size].copy_from(text.bytes)
+  snippet
+}
+
+inline fn Snippet.add_to(self, edit out: List<u8>) {
+  windows.append_span(edit out, @bytes, Span { start: 0, end: @size })
+}
+
 inline fn is_escaped(byte: u8) -> Bool { (byte < ' ') | (byte == '"') | (byte == '\\') }
 
 const needs_escape = ascii_set_where(char => is_escaped(char))
@@ -40,18 +53,18 @@ pub inline fn begin_step(edit out: List<u8>, line: Int, keyword: [u8]) {
   out.extend(`","wording":"`)
 }
 
-const slots: List<Text> = Kind.all.map(kind => "\{{kind.label}}")
+const slots = Kind.all.map(kind => Snippet.of("\{{kind.label}}"))
 
 // Like `templates.add_shape`, but quicker, for a wording in a padded buffer.
 pub inline fn add_shape(edit out: List<u8>, bytes: [u8], wording: Span, kind_at: fn(Int) -> Kind) {
   var rest = wording, hole = 0
   loop {
     stop = windows.find_in(bytes, rest, byte => is_escaped(byte) | (byte == hole_mark))
-    out.extend(bytes[rest.start..stop])
+    windows.append_span(edit out, bytes, Span { start: rest.start, end: stop })
     if stop == rest.end { return }
 
     if bytes[stop] == hole_mark {
-      out.extend(slots[Int(kind_at(hole))])
+      slots[Int(kind_at(hole))].add_to(edit out)
       hole += 1
     } else {
       add_escaped(edit out, bytes[stop..stop + 1])
@@ -61,11 +74,12 @@ pub inline fn add_shape(edit out: List<u8>, bytes: [u8], wording: Span, kind_at:
   }
 }
 
+const verdicts =
+  Verdict.all.map(verdict => Snippet.of(`","verdict":"` + verdict.name + `","phrases":[`))
+
 // Appends what comes between a step's wording and its values. Phrases are given by their lines.
-pub fn add_verdict(edit out: List<u8>, catalog: Catalog, verdict: Verdict, fitting: [Size]) {
-  out.extend(`","verdict":"`)
-  out.extend(verdict.name)
-  out.extend(`","phrases":[`)
+pub inline fn add_verdict(edit out: List<u8>, catalog: Catalog, verdict: Verdict, fitting: [Size]) {
+  verdicts[Int(verdict)].add_to(edit out)
   for index, id in fitting {
     if index > 0 { out.push(',') }
     out.extend_number(catalog.phrases[id].line, 10)
@@ -75,9 +89,11 @@ pub fn add_verdict(edit out: List<u8>, catalog: Catalog, verdict: Verdict, fitti
 }
 
 // Appends a value as far as its written form.
-pub inline fn begin_value(edit out: List<u8>, kind: Kind) { out.extend(value_openings[Int(kind)]) }
+pub inline fn begin_value(edit out: List<u8>, kind: Kind) {
+  value_openings[Int(kind)].add_to(edit out)
+}
 
-const value_openings: List<Text> = Kind.all.map(kind => `{"kind":"` + kind.label + `","written":"`)
+const value_openings = Kind.all.map(kind => Snippet.of(`{"kind":"` + kind.label + `","written":"`))
 
 pub const before_lifted = `","value":"`
 pub const after_lifted = `"}`

@@ -12,6 +12,7 @@ import ./source { Source, Span }
 import ./tables { Cell, Examples, Table, once }
 import ./templates { Template }
 import ./values { Kind, Value, Values, without_own_quotes }
+import ./windows { append_span, window_size }
 
 // A gap takes one of a series of fragments, which has one for each row, or else a step that has to
 // be judged in each row.
@@ -88,7 +89,10 @@ inline fn Lister.add_row(edit self, row: Size, edit out: List<u8>) {
     out.extend(@fixed[from..gap.at])
     from = gap.at
     match gap.filler {
-      :fragments(first) => out.extend(@fragments[@bounds[first + row]..@bounds[first + row + 1]])
+      :fragments(first) => append_span(edit out, @fragments, Span {
+        start: @bounds[first + row],
+        end: @bounds[first + row + 1],
+      })
       :step(index) => {
         varying = @varying[index]
         varying.template.fill(varying.source, @examples.row(row), edit @values)
@@ -163,6 +167,7 @@ fn Lister.plan_scenario(
   @plan_steps(edit matcher, outline.steps)
   if @fixed.ends_with(",") { @fixed.pop() }
   @fixed.extend("]}\n")
+  @fragments.grow_by(window_size, 0)
 }
 
 // Each step is followed by a comma.
@@ -190,6 +195,7 @@ inline fn Lister.plan_uniform_step(edit self, matcher: Matcher, index: Size) -> 
   from constants
 
   verdict = matcher.judge_by_kinds(index, edit @values, edit @fitting) else return false
+  for id in @fitting { @catalog.phrases.prefetch(id) }
   step = @feature.steps[index]
   sketch = matcher.sketch
   holes = sketch.holes(index)

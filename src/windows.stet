@@ -61,6 +61,15 @@ pub inline fn copy_span(bytes: [u8], span: Span, edit to: [u8], at: Size) -> Siz
   at + span.size()
 }
 
+// Appends a span. If it's short, copying a whole window saves the branches on its size.
+pub inline fn append_span(edit out: List<u8>, bytes: [u8], span: Span) {
+  if span.size() > window_size { return out.extend(span.of(bytes)) }
+
+  end = out.size + span.size()
+  out.extend(bytes[span.start..span.start + window_size])
+  out.truncate(end)
+}
+
 // Marks where two windows differ.
 pub inline fn differences(bytes: [u8], at: Size, others: [u8], other_at: Size) -> u64 {
   (window, other) = (bytes[at..at + window_size], others[other_at..other_at + window_size])
