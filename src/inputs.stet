@@ -39,7 +39,7 @@ fn identity_at(path: Path) -> Identity? {
 data Origin { operand: Size, below: Size?, is_regular: Bool }
 
 pub type Files {
-  operands: [cli.File],
+  operands: List<cli.File>,
   pub readonly names: List<Text> = [],
   origins: List<Origin> = [],
 }

@@ -81,10 +81,33 @@ fn print_report(report: Report, unusable_files: Int) {
   print(report.ending(unusable_files))
 }
 
+// Reading the phrases takes about as long as listing the features, so they're done side by side.
+type Prepared = known(Shortcuts, Finder) | listed(Files) | unusable(Unusable)
+
+fn prepare(phrases: cli.File, features: [cli.File]) -> (Shortcuts, Finder, Files) {
+  var both = cores.map([false, true], is_listing => {
+    {
+      if is_listing { return Prepared.listed(inputs.find_features(features)) }
+
+      catalog = inputs.read_catalog(phrases)
+      finder = Finder(catalog.phrases)
+      Prepared.known(Shortcuts(catalog), finder)
+    } catch unusable {
+      Prepared.unusable(unusable)
+    }
+  })
+
+  match take (both.remove(0), both.remove(0)) {
+    (:known(shortcuts, finder), :listed(files)) => (shortcuts, finder, files)
+    (:unusable(unusable), _) => fail unusable
+    (_, :unusable(unusable)) => fail unusable
+    else => panic("each job returns its own case")
+  }
+}
+
 fn check(phrases: cli.File, features: [cli.File]) -> u8 {
-  shortcuts = Shortcuts(inputs.read_catalog(phrases))
+  (shortcuts, finder, files) = prepare(phrases, features)
   known = shortcuts.catalog.phrases
-  files = inputs.find_features(features)
   Total { found, unusable_files, .. } = cores.fold(
     files.batches(files_per_survey),
     :in_order,
@@ -95,7 +118,7 @@ fn check(phrases: cli.File, features: [cli.File]) -> u8 {
 
   var exit_code = if found.problem_count() == 0 { exit_passed } else { exit_unmatched }
   for unusable in unusable_files { exit_code = complain(unusable) }
-  (phrase_file, finder) = (phrases.text(), Finder(known))
+  phrase_file = phrases.text()
   print_report(
     Report { phrases: known, phrase_file, files: files.names, findings: found, finder },
     unusable_files.size,

@@ -31,21 +31,22 @@ inline fn Alphabet.add(edit self, char: Char) -> Symbol {
 }
 
 inline fn spell(wording: [u8], edit symbols: List<Symbol>, symbol_for: fn(Char) -> Symbol) {
-  var at: Size = 0
+  var at: Size = 0, count = symbols.size
+  symbols.grow_by(wording.size, hole)
   while at < wording.size {
     byte = wording[at]
     if byte < 0x80 {
-      symbols.push(symbol_for(Char(byte)))
-      at += 1
-    } else if byte == hole_mark {
-      symbols.push(hole)
-      at += 1
-    } else {
+      symbols[count] = symbol_for(Char(byte))
+    } else if byte != hole_mark {
       (char, size) = wording.decode_char(at) else panic("a wording is UTF-8 between its holes")
-      symbols.push(symbol_for(char))
-      at += size
+      symbols[count] = symbol_for(char)
+      at += size - 1
     }
+
+    (at, count) = (at + 1, count + 1)
   }
+
+  symbols.truncate(count)
 }
 
 // Phrases of about one length, one for each lane. `starts` divides `symbols` among them.
@@ -66,29 +67,33 @@ fn Shelf.new(phrases: [Phrase], ids: [Size], edit alphabet: Alphabet) -> Shelf {
 
 fn Shelf.spelling(self, lane: Int) -> [Symbol] { @symbols[@starts[lane]..@starts[lane + 1]] }
 
-// The shelves go from the shortest phrases to the longest, and so do `lengths`.
-pub type Finder { phrases: [Phrase], alphabet: Alphabet, lengths: List<Int>, shelves: List<Shelf> }
+// The shelves go from the shortest phrases to the longest, and `lengths` has each one's range.
+pub type Finder { alphabet: Alphabet, lengths: List<(Int, Int)>, shelves: List<Shelf> }
 
 pub fn Finder.new(phrases: [Phrase]) -> Finder {
   lengths = phrases.map(phrase => phrase.wording.count(byte => byte is not 0x80..=0xBF))
   var ids = List.filled_by(phrases.size, id => Size(id)), alphabet = Alphabet {}
   ids.sort_by_int(id => lengths[id])
   shelves = ids.chunks(lanes).map(chunk => Shelf(phrases, chunk, edit alphabet))
-  Finder { phrases, alphabet, lengths: ids.map(id => lengths[id]), shelves }
+  ranges = ids.chunks(lanes).map(chunk => (lengths[chunk[0]], lengths[chunk[chunk.size - 1]]))
+  Finder { alphabet, lengths: ranges, shelves }
 }
 
 // It's reused from step to step, to keep its memory. `tried` has a bit for each shelf's lanes.
 pub type Search {
   finder: read Finder,
+  phrases: [Phrase],
   step: List<Symbol> = [],
   pattern: Pattern? = none,
   positions: List<u64>,
   tried: List<u64>,
 }
 
-pub fn Search.new(finder: Finder) -> Search {
+// `phrases` are those that the finder was made from.
+pub fn Search.new(finder: Finder, phrases: [Phrase]) -> Search {
   Search {
     finder,
+    phrases,
     positions: List.filled(finder.alphabet.size, u64(0)),
     tried: List.filled(finder.shelves.size, u64(0)),
   }
@@ -97,7 +102,7 @@ pub fn Search.new(finder: Finder) -> Search {
 // Among phrases that are equally near, it prefers one that takes more of the step's kinds, and
 // then the first. It's none only if there are no phrases.
 pub simd fn Search.nearest(edit self, wording: [u8], kinds: [Kind]) -> Size? {
-  if @finder.phrases.is_empty() { return none }
+  if @phrases.is_empty() { return none }
 
   @step.clear()
   @pattern = none
@@ -108,9 +113,9 @@ pub simd fn Search.nearest(edit self, wording: [u8], kinds: [Kind]) -> Size? {
   // A typo leaves a step close to its phrase, so the search begins there, and widens if it must.
   var best = Rank { distance: Int.max_value(), kinds_refused: 0, id: 0 }, reach = 1
   loop {
-    first = @finder.lengths.partition_point(length => length < @step.size - reach)
-    end = @finder.lengths.partition_point(length => length <= @step.size + reach)
-    for index in first / lanes..end.ceil_div(lanes) {
+    first = @finder.lengths.partition_point(range => range.1 < @step.size - reach)
+    end = @finder.lengths.partition_point(range => range.0 <= @step.size + reach)
+    for index in first..end {
       bounds = @finder.shelves[index].censuses.lower_bounds(census)
       limit = u8.of(reach) else 255
       var untried = bitmask_x64(k => bounds[k] <= limit) & ~@tried[index]
@@ -145,7 +150,7 @@ inline fn Search.rank(edit self, shelf: Int, lane: Int, kinds: [Kind]) -> Rank {
     pattern.distance_to(spelling)
   }
 
-  Rank { distance, kinds_refused: kinds.size - kinds_taken(@finder.phrases[id], kinds), id }
+  Rank { distance, kinds_refused: kinds.size - kinds_taken(@phrases[id], kinds), id }
 }
 
 fn kinds_taken(phrase: Phrase, kinds: [Kind]) -> Int {

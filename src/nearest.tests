@@ -16,7 +16,7 @@ const known = [
 
 fn nearest_of(listed: [Phrase], wording: [u8], kinds: [Kind]) -> Size? {
   finder = Finder(listed)
-  var search = Search(finder)
+  var search = Search(finder, listed)
   search.nearest(wording, kinds)
 }
 
@@ -54,7 +54,7 @@ test "no phrase is nearer, on any shelf and at any length" (seed: u32) {
     spellings = List.filled_by(count, _ => random_chars(edit rng, max_size))
     listed = phrases.parse(spellings.map(chars => Text.from_chars(chars)).join("\n"))
     finder = Finder(listed)
-    var search = Search(finder), typo = copy spellings[rng.below(count)]
+    var search = Search(finder, listed), typo = copy spellings[rng.below(count)]
     typo[rng.below(typo.size)] = 'x'
     for step in [typo, random_chars(edit rng, 2 * max_size), random_chars(edit rng, max_size)] {
       expect search.nearest(Text.from_chars(step), []).map(id => Int(id))

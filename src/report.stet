@@ -1,4 +1,5 @@
 // The `check` command's output, for people to read.
+import masks { bitmask_x16 }
 import printf
 import ./catalog { Verdict }
 import ./findings { Findings, Place }
@@ -28,7 +29,7 @@ pub fn Report.order(self) -> List<Size> {
 }
 
 pub simd fn Report.part(self, problems: [Size]) -> List<u8> {
-  var out = List<u8>(), search = Search(@finder)
+  var out = List<u8>(), search = Search(@finder, @phrases)
   var kinds = List<Kind>(), fitting = List<Size>(), runs = List<Span>()
   out.reserve(256 * problems.size)
   for index in problems {
@@ -84,17 +85,25 @@ fn summary(findings: Findings) -> Text {
 
 // Steps and file names come from other people, and mustn't be able to control the terminal.
 // Printable ASCII can't, and nor can the accented letters that begin with 0xC3.
-simd fn add_safely(edit out: List<u8>, text: [u8]) {
-  var doubts: u8 = 0
-  for byte in text {
-    doubts |= u8((byte < ' ') | (byte == 0x7F) | ((byte >= 0xC0) & (byte != 0xC3)))
+inline fn may_be_unsafe(byte: u8) -> Bool {
+  (byte < ' ') | (byte == 0x7F) | ((byte >= 0xC0) & (byte != 0xC3))
+}
+
+inline fn is_plainly_safe(text: [u8]) -> Bool {
+  if text.size < 16 { return not text.any(may_be_unsafe) }
+
+  // The last vector overlaps the one before it.
+  for start in 0..text.size by 16 {
+    at = min(start, text.size - 16)
+    if bitmask_x16(k => may_be_unsafe(text[at + k])) != 0 { return false }
   }
 
-  if doubts == 0 {
-    out.extend(text)
-  } else {
-    out.extend(printf.replace_control_chars(text.utf8_lossy()))
-  }
+  true
+}
+
+fn add_safely(edit out: List<u8>, text: [u8]) {
+  if is_plainly_safe(text) { return out.extend(text) }
+  out.extend(printf.replace_control_chars(text.utf8_lossy()))
 }
 
 fn Report.add_phrase(self, edit out: List<u8>, label: Str, id: Size) {
