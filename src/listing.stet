@@ -27,6 +27,9 @@ data VaryingStep { step: Step, source: Source, template: Template }
 const as_text = 1
 const forms = 4
 
+// A longer table is planned again, so that its fragments stay few.
+const rows_per_plan = 128
+
 type Lister {
   catalog: read Catalog,
   text: [u8],
@@ -72,12 +75,12 @@ pub simd fn add_lines<E>(
   for outline in feature.outlines {
     own_tables = outline.tables.of(feature.tables.list)
     for scenario in expansion.scenarios_of(own_tables) {
-      if scenario.row == 0 {
-        lister.begin_plan(own_tables[scenario.examples])
+      if scenario.row % rows_per_plan == 0 {
+        lister.begin_plan(own_tables[scenario.examples].page(scenario.row, rows_per_plan))
         lister.plan_scenario(edit matcher, outline, opening, backgrounds)
       }
 
-      lister.add_row(scenario.row, edit out)
+      lister.add_row(scenario.row % rows_per_plan, edit out)
       after_line(edit out)
     }
   }

@@ -47,3 +47,37 @@ test "a scenario begins with its feature's background and its own rule's" {
   expect scenarios.map(scenario => scenario.steps.map(step => step.wording).join(""))
     == ["abc", "ad"]
 }
+
+test "a table may be longer than one plan, and change its kinds between them" {
+  cells = List.filled_by(2 * rows_per_plan + 2, row => if row <= rows_per_plan {
+    "{row}"
+  } else {
+    "{row},5"
+  })
+
+  scenarios = listed("Cenário:\nE pago <a>\nExemplos:\n|b|a|\n||{cells.join("|\n||")}|")
+  expect scenarios.size == cells.size
+  for row, cell in cells {
+    value = scenarios[row].steps[0].values[0]
+    expect scenarios[row].line == row + 6 and value.written == cell
+    expect value.kind == if cell.has(',') { "número" } else { "inteiro" }
+  }
+}
+
+test "quotes, tabs and backslashes are escaped wherever they are" {
+  [scenario] = listed("Cenário: \"<a>\nE 1\" a\nE '\"<a>' <a>\nExemplos:\n|a|\n|x\t\\\\|")
+    else panic("one row")
+  expect scenario.name == "\"x\t\\" and scenario.steps[0].wording == `{inteiro}" a`
+  expect scenario.steps[1].values.map(value => value.value) == ["\"x\t\\", "x\t\\"]
+}
+
+test "a file may have more steps than are sketched at once" {
+  scenarios = listed(
+    List.filled_by(200, n => "Regra:\nFundo:\nE pago R$ {n}\nCenário:\nE pago tudo\n").join("")
+  )
+  expect scenarios.size == 200
+  for n, scenario in scenarios {
+    expect scenario.steps.map(step => step.phrases) == [[1], [3]]
+    expect scenario.steps[0].values[0].value == "{n}.00"
+  }
+}

@@ -71,7 +71,7 @@ fn print(bytes: [u8]) { io.with_stdout(add => add(bytes)) }
 fn print_report(report: Report, unusable_files: Int) {
   order = report.order()
   cores.fold(
-    order.chunks(problems_per_part).list(),
+    order.chunks(min(1 + order.size / 16, problems_per_part)).list(),
     :in_order,
     (),
     problems => report.part(problems),

@@ -94,6 +94,13 @@ pub data Row { line: Int, text: Span }
 // A table is a run of its file's columns, and a run of its rows.
 pub data Table { columns: Span, rows: Span, first_cell: Size }
 
+// At most `count` of the rows, from `first` on, as a table of their own.
+pub fn Table.page(self, first: Size, count: Size) -> Table {
+  start = @rows.start + first
+  rows = Span { start, end: min(start + count, @rows.end) }
+  Table { columns: @columns, rows, first_cell: @first_cell + first * @columns.size() }
+}
+
 // Stands for a background's table, since its steps are the same in every scenario.
 pub const once = Table { columns: Span.empty_at(0), rows: Span { start: 0, end: 1 }, first_cell: 0 }
 
