@@ -17,7 +17,7 @@ type Progress {
   advanced: tasks.Notify,
   dealt: Size = 0,
   printed: Size = 0,
-  seen: Seen = Seen(),
+  seen: Seen,
   are_all_usable: Bool = true,
 }
 
@@ -123,7 +123,7 @@ fn list_runs(shortcuts: Shortcuts, files: Files, advanced: tasks.Notify) {
 // Prints every file's scenarios, in order. Returns false if a file couldn't be used.
 pub fn print_scenarios(shortcuts: Shortcuts, files: Files) -> Bool {
   advanced = tasks.Notify.new()
-  with Turns = Progress { advanced } {
+  with Turns = Progress { advanced, seen: Seen(files.names.size) } {
     cores.each(min(cores.count(), files.names.size), _ => list_runs(shortcuts, files, advanced))
     Turns.succeeded()
   }

@@ -101,8 +101,13 @@ pub type Findings {
   pub readonly outlines_without_rows: List<Place> = [],
 }
 
-pub fn Findings.new(phrase_count: Size) -> Findings {
-  Findings { is_used: List.filled(phrase_count, false) }
+// It starts with room for a few problems in each file. Room that isn't used costs little, whereas
+// the blocks that a list outgrows stay in memory.
+pub fn Findings.new(phrase_count: Size, file_count: Size = 0) -> Findings {
+  var found = Findings { is_used: List.filled(phrase_count, false) }
+  found.problems.reserve(2 * file_count)
+  found.links.reserve(4 * file_count)
+  found
 }
 
 pub fn Findings.steps(self, verdict: Verdict) -> Int { @steps_by_verdict[Int(verdict)] }

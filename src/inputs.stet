@@ -34,12 +34,12 @@ fn identity_at(path: Path) -> Identity? {
   (stat.device, stat.inode)
 }
 
-// `operand` is a position on the command line. If that's a folder, the file's path below it begins
-// at `below` in its name.
-data Origin { operand: Size, below: Size?, is_regular: Bool }
+// `operand` is a position on the command line.
+data Origin { operand: Size, is_regular: Bool }
 
 pub type Files {
   operands: List<cli.File>,
+  prefix_sizes: List<Size?> = [],  // For a folder, where the path below it begins in a file's name.
   pub readonly names: List<Text> = [],
   origins: List<Origin> = [],
 }
@@ -47,7 +47,7 @@ pub type Files {
 fn Files.path(self, index: Int) -> Path {
   origin = @origins[index]
   named = @operands[origin.operand].path()
-  below = origin.below else return named
+  below = @prefix_sizes[origin.operand] else return named
   named.inside(@names[index][below..]) else panic("the name came from a listing")
 }
 
@@ -68,11 +68,12 @@ pub fn find_features(operands: [cli.File]) -> Files {
       fail Unusable { message: "{file.text()}: it has no .feature files" }
     }
 
+    files.prefix_sizes.push(below)
     files.names.reserve(found.size)
     files.origins.reserve(found.size)
     for Found { name, is_regular } in take found {
       files.names.push(name)
-      files.origins.push(Origin { operand, below, is_regular })
+      files.origins.push(Origin { operand, is_regular })
 
       // A pipe can't be read twice, so its repeats have to go now.
       if not is_regular and not irregular.is_new(identity_at(files.path(files.names.size - 1))) {
@@ -136,7 +137,11 @@ fn list_quickly(top: Path, prefix: Str) -> List<Found>? {
 // A file that's reached twice counts only once, or its rows would each yield two scenarios.
 pub type Seen { identities: Set<Identity> }
 
-pub fn Seen.new() -> Seen { Seen { identities: Set() } }
+pub fn Seen.new(expected: Size = 0) -> Seen {
+  var identities = Set<Identity>()
+  identities.reserve(expected)
+  Seen { identities }
+}
 
 pub fn Seen.is_new(edit self, file: Identity?) -> Bool {
   if file is some(identity) { @identities.add(identity) } else { true }
@@ -176,7 +181,7 @@ pub fn Reader.read(edit self, files: Files, index: Int) -> Reading {
 // Asking an open folder takes one system call, where asking by a path takes three.
 fn Reader.identity_in_folder(edit self, files: Files, index: Int) -> Identity? {
   origin = files.origins[index]
-  below = try origin.below
+  below = try files.prefix_sizes[origin.operand]
   if not origin.is_regular { return none }
 
   (above, some(name)) = files.names[index].cut_last('/') else return none

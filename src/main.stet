@@ -30,7 +30,7 @@ fn complain(unusable: Unusable) -> u8 {
   exit_unusable
 }
 
-const files_per_survey = 32
+const files_per_survey = 64
 
 data Surveyed { files: List<(Size, Reading, Tally)>, is_used: List<Bool> }
 
@@ -50,7 +50,7 @@ fn survey_files(shortcuts: Shortcuts, files: Files, batch: Span) -> Surveyed {
   Surveyed { files: surveyed, is_used: surveyor.is_used }
 }
 
-data Total { found: Findings, unusable_files: List<Unusable> = [], seen: Seen = Seen() }
+data Total { found: Findings, unusable_files: List<Unusable> = [], seen: Seen }
 
 fn Total.add(edit self, take batch: Surveyed) {
   @found.mark_used(batch.is_used)
@@ -111,7 +111,7 @@ fn check(phrases: cli.File, features: [cli.File]) -> u8 {
   Total { found, unusable_files, .. } = cores.fold(
     files.batches(files_per_survey),
     :in_order,
-    Total { found: Findings(known.size) },
+    Total { found: Findings(known.size, files.names.size), seen: Seen(files.names.size) },
     batch => survey_files(shortcuts, files, batch),
     Total.add,
   )
