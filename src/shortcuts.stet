@@ -1,5 +1,4 @@
 // Judges a sketched step once for all of its rows, where the kinds of its values are enough to.
-import hint
 import masks { first_set_bit }
 import ./catalog { Catalog, Verdict }
 import ./gherkin { Step }
@@ -97,7 +96,6 @@ fn refused_by(phrase: Phrase) -> u64 {
 // Finds the entry for each of a sketch's steps. It takes two passes, so that the entries have
 // arrived from memory by the time that they're compared.
 simd fn Shortcuts.look_up(self, sketch: Sketch, edit found: [u32]) {
-  hint.no_inline()
   for index, edit guess in found {
     hash = hash_of(sketch.wordings, sketch.wording(sketch.drawn.start + index))
     guess = 0

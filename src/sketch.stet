@@ -2,7 +2,6 @@
 //
 // It takes a value that's quoted, written out, or one placeholder with or without `R$`. Of any
 // other step it's unsure, and leaves that to a Template. Like one, it never sees a row's text.
-import hint
 import ./gherkin { Step }
 import ./kind_sets { Cells, KindSet, only, type_cells }
 import ./regions { Regions, curly_first, lead }
@@ -88,7 +87,6 @@ inline fn Sketch.region(self, hole: Int) -> Span {
 // Writes the wordings, lists the figures and the placeholders, and counts the figures. Each hole is
 // written to every list, and only stays in one whose count then goes up.
 simd fn Sketch.cut_out_values(edit self) -> Size {
-  hint.no_inline()
   var from: Size = lead, at: Size = 0, step: Size = 1, figures: Size = 0, placeholders: Size = 0
   for hole in 0..@regions.count {
     region = @region(hole)
@@ -109,7 +107,6 @@ simd fn Sketch.cut_out_values(edit self) -> Size {
 }
 
 simd fn Sketch.type_figures(edit self, count: Size) {
-  hint.no_inline()
   edit kinds = @kinds[..]
   (figures, starts, ends) = (@figures[..count], @regions.starts[..], @regions.ends[..])
   type_cells(

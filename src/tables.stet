@@ -1,5 +1,4 @@
 // Example tables, and the placeholders that name their columns.
-import hint
 import masks { bitmask_x16, clear_first_set_bit, first_set_bit }
 import ./blocks { find_escapes }
 import ./kind_sets { Cells, KindSet, max_cells, only, type_cells }
@@ -242,7 +241,6 @@ simd fn Tables.add_any_cells(edit self, text: [u8], number: Int, line: Span) {
 
 // Types the cells, once the last row has been added.
 pub simd fn Tables.finish(edit self, text: [u8]) {
-  hint.no_inline()
   var widest = 0
   for table in @list { widest = max(widest, table.columns.size()) }
 
