@@ -117,6 +117,11 @@ fn list_quickly(top: Path, prefix: Str) -> List<Found>? {
       :ok(entries) = FileInfo.read_names(folder.handle, is_start) else return none
       if entries.is_empty() { break }
 
+      // A folder may let its names be read, and not its files be looked up.
+      if is_start {
+        _ = folder.stat(entries[0].text()) catch _ { return none }
+      }
+
       is_start = false
       for entry in entries {
         match entry.kind {
