@@ -106,3 +106,18 @@ test "a step can't control the terminal" with scenarios {
     expect run_command("check frases b").stdout.starts_with("Unknown step: limpo \u{fffd}c\n")
   })
 }
+
+test "files that cores handle at once come out in order, and each only once" with scenarios {
+  with_tool(() => {
+    var places = "", listed = ""
+    for number in 100..170 {
+      name = "muitos/{number}.feature"
+      write_file(name, "Funcionalidade:\nFundo:\nRegra:\nFundo:\nE voo\nRegra:\nCenário:")
+      places.add("  at {name}:5\n")
+      listed.add(`{"file":"` + name + `","line":7,"name":"","steps":[]}` + "\n")
+    }
+
+    expect run_command("expand frases muitos muitos") == CommandResult { stdout: listed }
+    expect run_command("check frases muitos muitos").stdout.contains("saio\n{places}\n")
+  })
+}
