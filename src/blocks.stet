@@ -1,5 +1,6 @@
-// The vector pass. It turns each 64 bytes of a step into masks, in which bit k describes byte k.
-// Everything later jumps from one set bit to the next, and doesn't look at the bytes in between.
+// The general tokenizer's vector pass. It turns each 64 bytes of a step into masks, in which bit k
+// describes byte k. Everything later jumps from one set bit to the next, and doesn't look at the
+// bytes in between.
 import masks { bitmask_x64 }
 
 pub const block_size = 64
