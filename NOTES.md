@@ -42,7 +42,7 @@ Features:
   such as `dado …`, or a step below a near-heading such as `Cenário 1:`, is refused.
 - A malformed file is reported at its first mistake and left out, and the others are still read.
   Unused phrases aren't listed then.
-- A file that's reached twice is read once. A folder must have a .feature file somewhere below it,
+- A file that's reached twice counts once. A folder must have a .feature file somewhere below it,
   and links to other folders aren't followed there. A .feature link that leads out of it is refused.
 
 Reports:
