@@ -1,5 +1,6 @@
 // These tests run the real main on a simulated machine.
-import server/scenarios { CommandResult, run_command, write_file }
+import file_details
+import server/scenarios { CommandResult, main_host, run_command, write_file }
 
 fn with_tool(scene: fn()) {
   files: [(Str, [u8])] = [
@@ -119,5 +120,37 @@ test "files that cores handle at once come out in order, and each only once" wit
 
     expect run_command("expand frases muitos muitos") == CommandResult { stdout: listed }
     expect run_command("check frases muitos muitos").stdout.contains("saio\n{places}\n")
+  })
+}
+
+fn restrict(path: Path, mode: Int) {
+  main_host().edit_disk(disk => with Fs, Disk, FileInfo, FileControl = edit disk {
+    file_details.chmod(path, mode) catch _ { panic("the test has made this path") }
+  })
+}
+
+test "a folder that can't be searched stops either command, and isn't passed over" with scenarios {
+  with_tool(() => {
+    write_file("testes/b.feature", "Funcionalidade:\nCenário:\nE saio")
+    restrict("testes/pix", each(0o000, 0o300, 0o600))
+    done = run_command("{each("check", "expand")} frases testes")
+    expect done
+      == CommandResult { exit_code: 2, stderr: "stepmatch: testes/pix: access is denied\n" }
+  })
+}
+
+test "a file that may not be read is reported, and the others are still checked" with scenarios {
+  with_tool(() => {
+    write_file("testes/b.feature", "Funcionalidade:\nCenário:\nE saio")
+    restrict("testes/b.feature", 0o200)
+    expect run_command("check frases testes testes") == CommandResult {
+      exit_code: 2,
+      stdout: "1 file couldn't be checked, so unused phrases aren't listed.\n{one_match}",
+      stderr: "stepmatch: testes/b.feature: access is denied\n",
+    }
+
+    restrict("frases", 0o200)
+    expect run_command("check frases testes")
+      == CommandResult { exit_code: 2, stderr: "stepmatch: frases: access is denied\n" }
   })
 }
