@@ -7,6 +7,7 @@ import ./survey { Surveyor }
 import ./gherkin { Feature }
 import ./listing
 import ./document { Document }
+import ./drafts { Block, Draft }
 import ./plain { Token }
 import ./shortcuts { Matcher, Shortcuts }
 
@@ -67,14 +68,17 @@ data Known { line: Int, text: Text, tokens: List<Token> }
 
 fn Known.shown(self) -> Text { "p:{@line}: {@text}\n" }
 
-fn problem_heading(step: [Token], known: [Known], fitting: [Known]) -> Text {
-  shape = step
+fn shape_of(step: [Token]) -> Text {
+  step
     .map(token => match token {
       :wording(char) => "{char}"
       :value(kind, _) => "\{{kind}}"
     })
     .join("")
+}
 
+fn problem_heading(step: [Token], known: [Known], fitting: [Known]) -> Text {
+  shape = shape_of(step)
   if fitting.is_empty() {
     nearest =
       known.min_by(phrase => remoteness(step, phrase.tokens)) else panic("there are phrases")
@@ -101,30 +105,54 @@ fn Suite.random(edit rng: random.Rng) -> Suite {
   }
 }
 
-fn Suite.feature_text(self) -> Text {
-  steps = @steps.map(step => "Dado {step}\n").join("")
-  rows = @rows.map(row => "| {row[0].1} | {row[1].1} |\n\n").join("")
-  "Funcionalidade:\nEsquema do Cenário:\n{steps}Exemplos:\n| a | b |\n{rows}"
+fn Suite.draft(self) -> Draft {
+  var draft = Draft {}, outline = Block {}
+  _ = draft.add("Funcionalidade:")
+  _ = draft.add("Esquema do Cenário:")
+  for step in @steps { outline.steps.push((draft.add("Dado {step}"), step)) }
+  _ = draft.add("Exemplos:")
+  _ = draft.add("| a | b |")
+  for row in @rows {
+    outline.rows.push((draft.add("| {row[0].1} | {row[1].1} |"), row))
+    _ = draft.add("")
+  }
+
+  draft.outlines.push(outline)
+  draft
 }
 
-fn Suite.row_line(self, index: Int) -> Int { @steps.size + 5 + 2 * index }
-
-fn Suite.fitting(self, step: [Token]) -> List<Known> {
-  @known.filter(phrase => fits(step, phrase.tokens))
+fn fitting_phrases(known: [Known], step: [Token]) -> List<Known> {
+  known.filter(phrase => fits(step, phrase.tokens))
 }
 
-fn Suite.expected_report(self) -> Text {
-  var problems = Map<Text, Map<Int, List<Text>>>(), unused = copy @known, counts = [0; 3]
-  for step_index, step in @steps {
-    for row_index, row in @rows {
-      tokens = plain.tokenize(step, row)
-      fitting = @fitting(tokens)
-      counts[min(fitting.size, 2)] += 1
-      unused.retain(phrase => not fitting.has(phrase))
-      if fitting.size == 1 { continue }
+fn shown_rows(lines: [Int]) -> Text {
+  var shown = ""
+  for line in lines {
+    if not lines.has(line - 1) {
+      shown.add(if shown.is_empty() { " {line}" } else { ", {line}" })
+    } else if not lines.has(line + 1) {
+      shown.add("-{line}")
+    }
+  }
 
-      edit places = problems.get_or_insert(problem_heading(tokens, @known, fitting), Map())
-      places.get_or_insert(step_index + 3, []).push("{@row_line(row_index)}")
+  ["", ", with the row on line", ", with the rows on lines"][min(lines.size, 2)] + shown
+}
+
+fn expected_report(known: [Known], draft: Draft) -> Text {
+  var problems = Map<Text, Map<Int, List<Int>>>(), unused = copy known, counts = [0; 3]
+  for block in draft.backgrounds + draft.outlines {
+    for (line, step) in block.steps {
+      for (row_line, row) in block.rows {
+        tokens = plain.tokenize(step, row)
+        fitting = fitting_phrases(known, tokens)
+        counts[min(fitting.size, 2)] += 1
+        unused.retain(phrase => not fitting.has(phrase))
+        if fitting.size == 1 { continue }
+
+        edit places = problems.get_or_insert(problem_heading(tokens, known, fitting), Map())
+        edit rows = places.get_or_insert(line, [])
+        if not row.is_empty() { rows.push(row_line) }
+      }
     }
   }
 
@@ -132,11 +160,14 @@ fn Suite.expected_report(self) -> Text {
   for (heading, places) in problems.into_list()
       .sorted_by(problem => problem.0.starts_with("Unknown")) {
     report.add(heading)
-    for line, rows in places {
-      noun = if rows.size == 1 { "row on line" } else { "rows on lines" }
-      report.add("  at f:{line}, with the {noun} {rows.join(", ")}\n")
-    }
+    for line, rows in places { report.add("  at f:{line}{shown_rows(rows)}\n") }
+    report.add("\n")
+  }
 
+  empty = draft.outlines.filter(outline => outline.rows.is_empty())
+  if not empty.is_empty() {
+    report.add("Outlines with no example rows:\n")
+    for outline in empty { report.add("  at f:{outline.line}\n") }
     report.add("\n")
   }
 
@@ -144,8 +175,9 @@ fn Suite.expected_report(self) -> Text {
     report.add("Unused phrases:\n{unused.map(phrase => "  {phrase.shown()}").join("")}\n")
   }
 
+  scenarios = draft.outlines.sum(outline => outline.rows.size).with_noun("scenario", "scenarios")
   report
-    + "{@rows.size} scenarios in 1 file. "
+    + "{scenarios} in 1 file. "
     + "Steps: {counts[1]} matched, {counts[0]} unknown, {counts[2]} ambiguous.\n"
 }
 
@@ -172,34 +204,46 @@ fn Suite.seeded(seed: u32) -> Suite {
   Suite.random(edit rng)
 }
 
-fn expect_plain_answers(suite: Suite) {
-  catalog = Catalog(phrases.parse(suite.known.map(phrase => phrase.text).join("\n")))
-  feature_text = suite.feature_text()
-  document = Document.of(feature_text)
+fn expect_plain_step(listed: json.Node, known: [Known], tokens: [Token]) {
+  fitting = fitting_phrases(known, tokens).map(phrase => phrase.line)
+  expect listed.at("wording").decode<Text>() == shape_of(tokens)
+  expect listed.at("phrases").decode<List<Int>>() == fitting
+  expect listed.at("verdict").decode<Text>()
+    == ["unknown", "matched", "ambiguous"][min(fitting.size, 2)]
+
+  listed_values = listed.at("values").decode<List<Map<Text, Text>>>()
+  expect listed_values.map(value => Token.value(value["kind"], value["written"]))
+    == tokens.filter(token => token is :value(_, _))
+}
+
+fn expect_plain_answers_for(known: [Known], draft: Draft) {
+  catalog = Catalog(phrases.parse(known.map(phrase => phrase.text).join("\n")))
+  document = Document.of(draft.text)
   feature = Feature.of(document)
-  expect reported(catalog, document) == suite.expected_report()
+  expect reported(catalog, document) == expected_report(known, draft)
 
   shortcuts = Shortcuts(catalog)
   var matcher = Matcher(shortcuts), out = List<u8>()
   listing.add_lines(edit matcher, "f", document.bytes, feature, edit out, (edit _out) => {})
   listed = out.utf8_lossy()
-  lines = listed.lines()
-  expect lines.size == suite.rows.size
-  for row_index, row in suite.rows {
-    scenario = json.parse(lines[row_index])
-    expect scenario.at("line").int() == suite.row_line(row_index)
-    expect scenario.at("steps").items().map(step => step.at("phrases").decode<List<Int>>())
-      == suite.steps.map(
-        step => suite.fitting(plain.tokenize(step, row)).map(phrase => phrase.line)
-      )
-
-    for index, step in scenario.at("steps").items() {
-      listed_values = step.at("values").decode<List<Map<Text, Text>>>()
-      expect listed_values.map(value => Token.value(value["kind"], value["written"]))
-        == plain.tokenize(suite.steps[index], row).filter(token => token is :value(_, _))
+  var lines = listed.lines().reversed()
+  expect lines.size == draft.outlines.sum(outline => outline.rows.size)
+  for outline in draft.outlines {
+    steps = outline.inherited + outline.steps
+    for (row_line, row) in outline.rows {
+      scenario = json.parse(lines.pop() else panic("the lines were counted"))
+      expect scenario.at("line").int() == row_line
+      expect scenario.at("steps").items().count() == steps.size
+      for index, step in scenario.at("steps").items() {
+        expect step.at("line").int() == steps[index].0
+        own_row = if index < outline.inherited.size { row[..0] } else { row[..] }
+        expect_plain_step(step, known, plain.tokenize(steps[index].1, own_row))
+      }
     }
   }
 }
+
+fn expect_plain_answers(suite: Suite) { expect_plain_answers_for(suite.known, suite.draft()) }
 
 test "both commands give the plain matcher's answers" (seed: u32) {
   expect_plain_answers(Suite.seeded(seed))
@@ -218,4 +262,9 @@ test "they do when each column has one kind, so that rows are judged together" (
   }
 
   expect_plain_answers(suite)
+}
+
+test "they do on a whole feature, with backgrounds, rules and several tables" (seed: u32) {
+  var rng = random.new(seed)
+  expect_plain_answers_for(Suite.seeded(seed).known, Draft.random(edit rng))
 }

@@ -1,0 +1,139 @@
+// Writes feature files for tests, and keeps track of what's on each line without parsing them.
+import random
+
+// A background or an outline. Each step and each row comes with its line.
+pub data Block {
+  line: Int = 0,
+  inherited: List<(Int, Text)> = [],  // The steps of its backgrounds.
+  steps: List<(Int, Text)> = [],
+  rows: List<(Int, List<(Text, Text)>)> = [],
+}
+
+pub data Draft {
+  text: Text = "",
+  line_count: Int = 0,
+  line_end: Text = "\n",
+  backgrounds: List<Block> = [],
+  outlines: List<Block> = [],
+}
+
+// Returns the new line's number.
+pub fn Draft.add(edit self, line: Str) -> Int {
+  @text.add(line + @line_end)
+  @line_count += 1
+  @line_count
+}
+
+fn one_of(edit rng: random.Rng, choices: [Str]) -> Text { choices[rng.below(choices.size)] }
+
+// The last two names have the same tag, and a table may leave any of them out.
+const names = ["a", "b", "parcela 1 de 2", "parcela 2 de 2"]
+
+const words = [
+  `pago`,
+  `é`,
+  `"pago"`,
+  `2`,
+  `2,5`,
+  `R$ 2`,
+  `<a>`,
+  `<a>`,
+  `<b>`,
+  `"<a>"`,
+  `R$ <b>`,
+  `R$<a>`,
+  `<a>,5`,
+  `'<x> <<b>'`,
+  `<parcela 1 de 2>`,
+  `<parcela 2 de 2>`,
+]
+
+// Each of these has cells of one kind.
+const families: [[Str; 3]] = [
+  ["2", "3", "-1.000"],
+  ["2,5", "-0,5", "1.000,00"],
+  ["R$ 2", "-R$ 3,10", "R$\t1"],
+  ["1.5", "1/2", "10:30"],
+  ["pago", "", "<b>"],
+  [`" é "`, `a|b\`, "um nome tão comprido que não cabe em uma janela de sessenta e quatro bytes"],
+]
+
+fn Draft.add_filler(edit self, edit rng: random.Rng) {
+  if rng.below(5) == 0 {
+    _ = @add(one_of(edit rng, ["", " \t", "  # | 1 | 2 |", "@lento"]))
+  }
+}
+
+fn Draft.add_block(edit self, edit rng: random.Rng, heading: Str) -> Block {
+  var block = Block { line: @add(heading) }
+  for _ in 0..rng.below(4) {
+    step = List.filled_by(1 + rng.below(2), _ => one_of(edit rng, words)).join(" ")
+    block.steps.push((@add(one_of(edit rng, ["  Dado ", "E  ", "\tEntão\t"]) + step), step))
+    if rng.below(8) == 0 { _ = @add("  | do | passo |") }
+    if rng.below(8) == 0 {
+      for line in ["```", "Exemplos:", "| 1 |", "```"] { _ = @add(line) }
+    }
+
+    @add_filler(edit rng)
+  }
+
+  block
+}
+
+fn Draft.add_cells(edit self, edit rng: random.Rng, cells: [Text]) -> Int {
+  @add_filler(edit rng)
+  bar = one_of(edit rng, ["|", " | ", "     |"])
+  escaped = cells.map(cell => cell.replace(`\`, `\\`).replace("|", `\|`))
+  @add(bar + escaped.join(bar) + bar + one_of(edit rng, ["", "", "", " ", " # nota"]))
+}
+
+fn Draft.add_table(edit self, edit rng: random.Rng, edit outline: Block) {
+  var columns = List.filled_by([1, 1, 7, 20][rng.below(4)], spare => "c{spare}")
+  for name in names {
+    if rng.below(8) > 0 { columns.insert(rng.below(columns.size + 1), name) }
+  }
+
+  _ = @add("Exemplos:")
+  _ = @add_cells(edit rng, columns)
+  usual = columns.map(_ => rng.below(families.size))
+  for _ in 0..rng.below(4) {
+    cells = usual.map(family => {
+      chosen = if rng.below(6) == 0 { rng.below(families.size) } else { family }
+      one_of(edit rng, families[chosen])
+    })
+
+    row = List.filled_by(cells.size, at => (copy columns[at], copy cells[at]))
+    outline.rows.push((@add_cells(edit rng, cells), row))
+  }
+}
+
+// Returns the background's steps.
+fn Draft.add_background(edit self, edit rng: random.Rng) -> List<(Int, Text)> {
+  if rng.below(2) == 0 { return [] }
+
+  background = Block { ..@add_block(edit rng, "Contexto:"), rows: [(0, [])] }
+  @backgrounds.push(background)
+  background.steps
+}
+
+pub fn Draft.random(edit rng: random.Rng) -> Draft {
+  var draft = Draft { line_end: one_of(edit rng, ["\n", "\r\n", "\r"]) }
+  _ = draft.add("Funcionalidade:")
+  common = draft.add_background(edit rng)
+  var inherited = copy common
+  for _ in 0..rng.below(6) {
+    if rng.below(4) == 0 {
+      _ = draft.add("Regra:")
+      inherited = common + draft.add_background(edit rng)
+    }
+
+    heading = one_of(edit rng, ["Cenário:", "Esquema do Cenário:", "Delineação do Cenário:"])
+    var outline = Block { ..draft.add_block(edit rng, heading), inherited }
+    table_count = rng.below(4)
+    for _ in 0..table_count { draft.add_table(edit rng, edit outline) }
+    if table_count == 0 { outline.rows.push((outline.line, [])) }
+    draft.outlines.push(outline)
+  }
+
+  draft
+}
