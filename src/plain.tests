@@ -172,3 +172,18 @@ pub fn random_text(edit rng: random.Rng, max_fragments: Int) -> Text {
   for _ in 0..rng.below(max_fragments + 1) { text.add(fragments[rng.below(fragments.size)]) }
   text.trim()
 }
+
+// One of each thing that a tokenizer tells apart. Ý ends with the same byte as ”.
+const atoms: List<Text> =
+  `a~ ~1~-~,~(~R$~$~"~'~“~”~\~<~>~<a>~Ý~💳`.split('~').map(part => copy part)
+
+// Every step of up to four atoms that begins with one that `each` chooses.
+pub fn short_steps() -> List<Text> {
+  var steps: List<Text> = [atoms[each(0..atoms.size)]], longest = copy steps
+  for _ in 0..3 {
+    longest = longest.flat_map(start => atoms.map(atom => start + atom))
+    steps.extend(longest)
+  }
+
+  steps.filter(step => step == step.trim())
+}

@@ -63,3 +63,11 @@ test "when it's sure of a step, it gives the plain tokenizer's tokens" (seed: u3
     }
   }
 }
+
+test "it does on every short step, across the edge of a window" {
+  for index, step in plain.short_steps() {
+    if sketched("x".repeat(55 + index % 7), step, ["-2", ""]) is some(tokens) {
+      expect (step, tokens) == (step, plain.tokenize(step, [("a", "-2")]))
+    }
+  }
+}

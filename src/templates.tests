@@ -84,3 +84,10 @@ test "a run may be longer than a block" {
   step = each(`a "`, "R$", "a") + run + `" 5"`
   expect tokenize_by_masks("", step, ["", ""]) == plain.tokenize(step, [])
 }
+
+test "every short step has the plain tokenizer's tokens, across the edge of a block" {
+  for index, step in plain.short_steps() {
+    expect (step, tokenize_by_masks("x".repeat(56 + index % 7), step, ["2", ""]))
+      == (step, plain.tokenize(step, [("a", "2")]))
+  }
+}
