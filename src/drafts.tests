@@ -80,11 +80,17 @@ fn Draft.add_block(edit self, edit rng: random.Rng, heading: Str) -> Block {
   block
 }
 
+pub fn escaped(cell: Str) -> Text { cell.replace(`\`, `\\`).replace("|", `\|`) }
+
 fn Draft.add_cells(edit self, edit rng: random.Rng, cells: [Text]) -> Int {
   @add_filler(edit rng)
   bar = one_of(edit rng, ["|", " | ", "     |"])
-  escaped = cells.map(cell => cell.replace(`\`, `\\`).replace("|", `\|`))
-  @add(bar + escaped.join(bar) + bar + one_of(edit rng, ["", "", "", " ", " # nota"]))
+  @add(
+    bar
+      + cells.map(cell => escaped(cell)).join(bar)
+      + bar
+      + one_of(edit rng, ["", "", "", " ", " # nota"])
+  )
 }
 
 fn Draft.add_table(edit self, edit rng: random.Rng, edit outline: Block) {

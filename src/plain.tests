@@ -29,7 +29,8 @@ fn Reader.is_escaped(self, at: Int) -> Bool { @has(at - 1, "\\") and not @is_esc
 
 // Each method below returns what it read at `at`, and where that ends.
 fn Reader.placeholder(self, at: Int) -> (Text, Int)? {
-  (name, cell) = try @row.first_where(((name, _)) => @has(at, "<{name}>"))
+  fitting = @row.filter(((name, _)) => @has(at, "<{name}>"))
+  (name, cell) = try fitting.min_by(((name, _)) => name.size)
   (cell, at + name.char_count() + 2)
 }
 
@@ -71,11 +72,15 @@ fn Reader.quoted_value(self, start: Int) -> (Text, Int)? {
     else => return none
   }
 
-  var text = "", at = start + 1
-  while at < @chars.size {
-    if @has(at, closer) and not (closer == "'" and @is_in_word(at + 1)) { return (text, at + 1) }
+  var last = start + 1
+  while not @has(last, closer) or @is_escaped(last) or (closer == "'" and @is_in_word(last + 1)) {
+    if last == @chars.size { return none }
+    last += 1
+  }
 
-    if @placeholder(at) is some((cell, end)) {
+  var text = "", at = start + 1
+  while at < last {
+    if @placeholder(at) is some((cell, end)) and end <= last {
       text.add(cell)
       at = end
     } else {
@@ -85,7 +90,7 @@ fn Reader.quoted_value(self, start: Int) -> (Text, Int)? {
     }
   }
 
-  none
+  (text, last + 1)
 }
 
 fn is_digits(text: Str) -> Bool { text.size > 0 and text.bytes.all(byte => byte.is_digit()) }

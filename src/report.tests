@@ -268,3 +268,28 @@ test "they do on a whole feature, with backgrounds, rules and several tables" (s
   var rng = random.new(seed)
   expect_plain_answers_for(Suite.seeded(seed).known, Draft.random(edit rng))
 }
+
+fn expect_plain_answers_with_column(name: Str, step: Str) {
+  var draft = Draft {}, outline = Block {}
+  for line in ["Funcionalidade:", "Cenário:"] { _ = draft.add(line) }
+  outline.steps.push((draft.add("E {step}"), step))
+  for line in ["Exemplos:", "| {drafts.escaped(name)} |"] { _ = draft.add(line) }
+  outline.rows.push((draft.add("| 2 |"), [(name, "2")]))
+  draft.outlines.push(outline)
+  expect_plain_answers_for(Suite.seeded(0).known, draft)
+}
+
+test "they do whatever a column is named" (seed: u32) {
+  var rng = random.new(seed)
+  for _ in 0..20 {
+    name = plain.random_text(edit rng, 3)
+    (left, right) = [("", ""), ("\"", "\""), ("'", "'"), ("“", "”")][rng.below(4)]
+    around = List.filled_by(2, _ => plain.random_text(edit rng, 2))
+    expect_plain_answers_with_column(name, "{left}{around[0]}<{name}>{around[1]}{right}")
+  }
+}
+
+test "a name may have an angle bracket, an escape or a quote" {
+  name = each("saldo > 0", ">a", "<a>", "a|b", `a\b`, `tela 15"`)
+  expect_plain_answers_with_column(name, each("pago <{name}>", "pago \"<{name}>\""))
+}

@@ -49,40 +49,63 @@ fn unclosed_row(number: Int) -> Mistake {
   Mistake { line: number, message: "a table's row has to end with |" }
 }
 
-// A name's position in the map is its column.
-pub type Columns { names: Map<[u8], ()> }
+// A name's position in the map is its column. `unusual` has the whole placeholder of each column
+// whose name has an angle bracket or an escape.
+pub type Columns { names: Map<[u8], ()> = Map(), unusual: List<(Size, List<u8>)> = [] }
 
-pub fn Columns.empty() -> Columns { Columns { names: Map() } }
+pub fn Columns.empty() -> Columns { Columns {} }
 
 pub fn Columns.of(names: [Str]) -> Columns {
-  Columns { names: Map.of(names, name => (name.bytes, ())) }
+  var columns = Columns {}
+  for name in names { columns.add(Cell { raw: name }) }
+  columns
+}
+
+inline fn Columns.add(edit self, name: Cell) {
+  from name
+
+  if name.raw.any(byte => byte is '<' | '>' | '\\') {
+    var written: List<u8> = ['<']
+    name.add_to(edit written)
+    written.push('>')
+    @unusual.push((@names.size, written))
+  }
+
+  @names.put(name.raw, ())
 }
 
 pub data Placeholder { column: Size, end: Size }
 
-// Only a column's name makes a placeholder, so `saldo < 10` and `<b>` are left as they are.
+// Only a column's name makes a placeholder, so `saldo < 10` and `<b>` are left as they are. The
+// text has a `<` at `start`, and its next angle bracket or its end at `angle`.
+inline fn Columns.placeholder_in(self, text: [u8], start: Size, angle: Size) -> Placeholder? {
+  name = text[start + 1..angle]
+  if text.get(angle) == '>' and not name.has('\\') and @names.position(name) is some(column) {
+    return Placeholder { column, end: angle + 1 }
+  }
+
+  fitting = @unusual.filter(((_, whole)) => text[start..].starts_with(whole))
+  (column, written) = try fitting.min_by(((_, whole)) => whole.size)
+  Placeholder { column, end: start + written.size }
+}
+
 pub fn Columns.placeholder_at(self, source: Source, at: Size, end: Size) -> Placeholder? {
   if at >= end or source.text[at] != '<' { return none }
-
-  close = source.find(at + 1, end, block => block.angles)
-  if close == end or source.text[close] != '>' { return none }
-  Placeholder { column: try @names.position(source.text[at + 1..close]), end: close + 1 }
+  @placeholder_in(source.text.bytes[..end], at, source.find(at + 1, end, block => block.angles))
 }
 
 // Finds the first placeholder in text that has no masks, and where it starts.
 pub inline fn Columns.first_placeholder(self, text: [u8]) -> (Size, Placeholder)? {
   if @names.is_empty() { return none }
 
-  var start = try text.find('<')
-  while text[start + 1..].find_in(ascii_set("<>")) is some(size) {
-    close = start + 1 + size
-    if text[start] == '<'
-        and text[close] == '>'
-        and @names.position(text[start + 1..close]) is some(column) {
-      return (start, Placeholder { column, end: close + 1 })
+  var start = text.find_or_end('<')
+  while start < text.size {
+    angle = start + 1 + text[start + 1..].find_in_or_end(ascii_set("<>"))
+    if text[start] == '<' and @placeholder_in(text, start, angle) is some(placeholder) {
+      return (start, placeholder)
     }
 
-    start = close
+    start = angle
   }
 
   none
@@ -260,17 +283,17 @@ pub simd fn Tables.finish(edit self, text: [u8]) {
 pub simd fn Tables.examples(self, text: [u8], table: Table) -> Examples {
   from text
 
-  var names = Map<[u8], ()>(), cells = List<Cell>()
-  names.reserve(table.columns.size())
-  for name in table.columns.of(@names) { names.put(name.of(text), ()) }
-  if not names.is_empty() {
-    cells.reserve_exact(names.size * table.rows.size())
+  var columns = Columns {}, cells = List<Cell>()
+  columns.names.reserve(table.columns.size())
+  for name in table.columns.of(@names) { columns.add(Cell { raw: name.of(text) }) }
+  if not table.columns.is_empty() {
+    cells.reserve_exact(table.columns.size() * table.rows.size())
     for row in table.rows.of(@rows) {
       _ = each_cell(text, row.text, cell => cells.push(Cell { raw: cell.of(text) }))
     }
   }
 
-  Examples { columns: Columns { names }, cells }
+  Examples { columns, cells }
 }
 
 const quick_columns = 16
