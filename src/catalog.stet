@@ -34,17 +34,44 @@ fn Catalog.add(edit self, phrase: Phrase) {
   @phrases.push(phrase)
 }
 
-pub fn Catalog.has_one(self, wording: [u8]) -> Bool { @by_wording.get(wording)?.size == 1 }
+// No other phrase has this one's wording.
+pub spec fn Catalog.is_alone(self, id: Int) -> Bool {
+  0 <= id < @phrases.size
+    and every other, phrase in @phrases { other == id or phrase.wording != @phrases[id].wording }
+}
+
+pub fn Catalog.has_own_wording(self, id: Size) -> Bool {
+  claim if result { @is_alone(id) }
+
+  @by_wording.get(@phrases[id].wording)?.size == 1
+}
 
 pub type Verdict = unknown | matched | ambiguous
 
 // The definition of a fit, which doesn't use the index.
-spec fn Catalog.fits(self, id: Int, wording: [u8], values: Values) -> Bool {
-  0 <= id < @phrases.size and @phrases[id].wording == wording and @phrases[id].accepts(values)
+pub spec fn Catalog.fits(self, id: Int, wording: [u8], values: Values) -> Bool {
+  0 <= id < @phrases.size and @phrases[id].wording == wording and @phrases[id].takes(values)
+}
+
+// `fitting` has every phrase that the step fits, once and in order, and the verdict follows from
+// their number.
+pub spec fn Catalog.is_judgment(
+  self,
+  verdict: Verdict,
+  fitting: [Size],
+  wording: [u8],
+  values: Values,
+) -> Bool {
+  is_rising(fitting)
+    and (every id in fitting { @fits(id, wording, values) })
+    and (every id in 0..@phrases.size { fitting.has(id) or not @fits(id, wording, values) })
+    and (verdict is :unknown) == (fitting.size == 0)
+    and (verdict is :ambiguous) == (fitting.size >= 2)
 }
 
 // Replaces `fitting` with the ids of the phrases that the step fits.
 pub fn Catalog.judge(self, wording: [u8], values: Values, edit fitting: List<Size>) -> Verdict {
+  claim @is_judgment(result, fitting, wording, values)
   claim every id in fitting { @fits(id, wording, values) }
   claim every id in 0..@phrases.size {
     if @fits(id, wording, values) { fitting.has(id) }
@@ -65,7 +92,7 @@ pub fn Catalog.judge(self, wording: [u8], values: Values, edit fitting: List<Siz
   candidates = @by_wording.get(wording) else return :unknown
   for at, id in candidates {
     invariant every done in 0..at {
-      if @phrases[candidates[done]].accepts(values) { fitting.has(candidates[done]) }
+      if @phrases[candidates[done]].takes(values) { fitting.has(candidates[done]) }
     }
 
     invariant every found in fitting { at > 0 and found <= candidates[at - 1] }

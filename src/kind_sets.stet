@@ -9,7 +9,13 @@ pub type KindSet = u8
 
 pub inline fn only(kind: Kind) -> KindSet { u8(1) << Int(kind) }
 
-pub inline fn first_kind(kinds: KindSet) -> Kind { Kind.all[kinds.trailing_zeros()] }
+pub spec fn includes(kinds: KindSet, kind: Kind) -> Bool { (kinds & only(kind)) != 0 }
+
+pub inline fn first_kind(kinds: KindSet) -> Kind {
+  claim if (kinds & (kinds -% 1)) == 0 { kinds == only(result) }
+
+  Kind.all[kinds.trailing_zeros()]
+}
 
 // Moves each cursor to the first byte from there on that isn't in `run`.
 inline fn skip(cursors: u64, run: u64) -> u64 { (run +% cursors) & ~run }

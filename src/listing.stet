@@ -196,6 +196,7 @@ fn Lister.plan_varying_step(edit self, step: Step) {
 // Returns false, and plans nothing, if the step's kinds or verdict could differ between rows.
 inline fn Lister.plan_uniform_step(edit self, matcher: Matcher, index: Size) -> Bool {
   from constants
+  proved require matcher.sketch.has(index)
 
   verdict = matcher.judge_by_kinds(index, edit @values, edit @fitting) else return false
   for id in @fitting { @catalog.phrases.prefetch(id) }

@@ -18,17 +18,31 @@ pub fn Slot.takes_kind(self, given: Kind) -> Bool {
   }
 }
 
+spec fn Slot.takes(self, value: Value) -> Bool {
+  @takes_kind(value.kind)
+    and if self is :exactly(_, lifted) { value.lifted() returns _ and value.lifted() == lifted }
+}
+
 pub fn Slot.accepts(self, value: Value) -> Bool {
+  claim result == @takes(value)
+
   if not @takes_kind(value.kind) { return false }
   if self is :exactly(_, lifted) { value.lifted() == lifted } else { true }
 }
 
 pub data Phrase { line: Int, text: Text, wording: List<u8>, slots: List<Slot> }
 
+// It spells out no value, so only the kinds of a step's values matter to it.
+pub spec fn Phrase.goes_by_kinds(self) -> Bool {
+  every slot in @slots { slot is :of_kind(_) }
+}
+
+pub spec fn Phrase.takes(self, values: Values) -> Bool {
+  @slots.size == values.count() and every index, slot in @slots { slot.takes(values.at(index)) }
+}
+
 pub fn Phrase.accepts(self, values: Values) -> Bool {
-  claim result
-    == (@slots.size == values.count()
-      and every index, slot in @slots { slot.accepts(values.at(index)) })
+  claim result == @takes(values)
 
   if @slots.size != values.count() { return false }
   for index, slot in @slots {

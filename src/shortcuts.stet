@@ -2,31 +2,105 @@
 import masks { first_set_bit }
 import ./catalog { Catalog, Verdict }
 import ./gherkin { Step }
-import ./kind_sets { KindSet, first_kind, only }
-import ./phrases { Phrase }
-import ./sketch { Sketch }
+import ./kind_sets { KindSet, first_kind, includes, only }
+import ./phrases { Phrase, Slot }
+import ./sketch { Sketch, unsure }
 import ./source { Span }
 import ./tables { Header }
 import ./values { Kind, Values }
 import ./windows { differences, window_size }
 
 // A phrase that doesn't fit in an entry, or finds no bucket, is left to the catalog.
-const max_wording = 119  // This makes an entry two cache lines.
+const max_wording = 118  // This makes an entry two cache lines.
 const max_slots = 7
 const probes = 3
 
 // A phrase that has its wording to itself. `refused` has a KindSet for each of its holes.
-data Entry { wording: [u8; max_wording] = [0; max_wording], size: u8 = 0, refused: u64 = ~u64(0) }
+data Entry { wording: [u8; max_wording], size: u8, holes: u8, refused: u64 }
 
-// An empty bucket leads to entry 0, which refuses everything. Entry n + 1 is for phrase n.
+// It has no step's wording, and refuses everything.
+const no_entry = Entry { wording: [0; max_wording], size: 255, holes: 0, refused: ~u64(0) }
+
+spec fn byte_of(word: u64, index: Int) -> u8 {
+  require 0 <= index < 8
+
+  u8.wrap(word >> (8 * index))
+}
+
+// The slots take every kind that isn't refused, whatever its spelling, and no step that's unsure.
+spec fn refuses_enough(refused: u64, slots: [Slot]) -> Bool {
+  slots.size <= max_slots
+    and (every hole in 0..=slots.size { (byte_of(refused, hole) & unsure) != 0 })
+    and every hole, slot in slots {
+      slot is :of_kind(_) and every kind: Kind {
+        slot.takes_kind(kind) or includes(byte_of(refused, hole), kind)
+      }
+    }
+}
+
+spec fn Entry.stands_for(self, phrase: Phrase) -> Bool {
+  @size <= max_wording
+    and @wording[..@size] == phrase.wording
+    and @holes == phrase.slots.size
+    and refuses_enough(@refused, phrase.slots)
+}
+
+fn Entry.of(phrase: Phrase) -> Entry? {
+  proved require phrase.goes_by_kinds()
+  claim if result is some(entry) { entry.stands_for(phrase) }
+
+  size = phrase.wording.size
+  if size > max_wording or phrase.slots.size > max_slots { return none }
+
+  var wording = [u8(0); max_wording], refused = [u8(0); 8]
+  wording[..size].copy_from(phrase.wording)
+  for hole, slot in phrase.slots { refused[hole] = refused_by(slot) }
+  refused[phrase.slots.size] = ~only(:text)  // For the hole at the step's end.
+  proof loads_bytes(refused, 0)
+  Entry { wording, size: u8(size), holes: u8(phrase.slots.size), refused: refused.load_le64(0) }
+}
+
+fn refused_by(slot: Slot) -> KindSet {
+  claim every kind: Kind { includes(result, kind) == not slot.takes_kind(kind) }
+  claim (result & unsure) != 0
+
+  var taken: KindSet = 0
+  for kind in Kind.all {
+    if slot.takes_kind(kind) { taken |= only(kind) }
+  }
+
+  ~taken
+}
+
+proof fn loads_bytes(bytes: [u8], at: Int) {
+  require 0 <= at, at + 8 <= bytes.size
+  claim every k in 0..8 { byte_of(bytes.load_le64(at), k) == bytes[at + k] }
+}
+
+proof fn none_is_refused(kinds: [KindSet], at: Int, refused: u64) {
+  require 0 <= at, at + 8 <= kinds.size, (kinds.load_le64(at) & refused) == 0
+  claim every k in 0..8 { (kinds[at + k] & byte_of(refused, k)) == 0 }
+
+  loads_bytes(kinds, at)
+}
+
+// An empty bucket leads to entry 0, which is `no_entry`. Entry n + 1 is for phrase n.
 data Bucket { tag: u32 = 0, entry: u32 = 0 }
 
+// Nothing is claimed of the buckets, since they only suggest an entry to compare a step with.
 pub type Shortcuts {
   pub readonly catalog: Catalog,
   buckets: List<Bucket>,
   entries: List<Entry>,
   spelled_out: Set<List<u8>>,  // The wordings of phrases that ask for an exact value.
 }
+  claim every index, entry in @entries {
+    entry.size > max_wording
+      or (@catalog.is_alone(index - 1) and entry.stands_for(@catalog.phrases[index - 1]))
+  }
+  claim every phrase in @catalog.phrases {
+    phrase.goes_by_kinds() or @spelled_out.has(phrase.wording)
+  }
 
 const hashed = 2 * window_size
 const odd_multiplier: u64 = 0x9E37_79B9_7F4A_7C15
@@ -55,20 +129,25 @@ inline fn buckets_for(buckets: [Bucket], hash: u64) -> edit [Bucket] {
 
 pub simd fn Shortcuts.new(take catalog: Catalog) -> Shortcuts {
   var buckets = List.filled(4 * catalog.phrases.size + probes, Bucket {})
-  var entries = List.filled(catalog.phrases.size + 1, Entry {}), spelled_out = Set<List<u8>>()
+  var entries = List.filled(catalog.phrases.size + 1, no_entry), spelled_out = Set<List<u8>>()
   for id, phrase in catalog.phrases {
-    size = phrase.wording.size
+    invariant every index, entry in entries {
+      entry.size > max_wording
+        or (catalog.is_alone(index - 1) and entry.stands_for(catalog.phrases[index - 1]))
+    }
+
+    invariant every done in catalog.phrases[..id] {
+      done.goes_by_kinds() or spelled_out.has(done.wording)
+    }
+
     if phrase.slots.any(slot => slot is :exactly(_, _)) {
       _ = spelled_out.add(phrase.wording)
-    } else if size <= max_wording
-        and phrase.slots.size <= max_slots
-        and catalog.has_one(phrase.wording) {
-      var padded = [u8(0); hashed], entry = Entry { size: u8(size), refused: refused_by(phrase) }
-      padded[..size].copy_from(phrase.wording)
-      entry.wording.copy_from(padded[..max_wording])
+    } else if catalog.has_own_wording(id) and Entry.of(phrase) is some(entry) {
       entries[id + 1] = entry
 
-      hash = hash_of(padded, Span { start: 0, end: size })
+      var padded = [u8(0); hashed]
+      padded[..max_wording].copy_from(entry.wording)
+      hash = hash_of(padded, Span { start: 0, end: entry.size })
       if edit buckets_for(edit buckets, hash).first_where(bucket => bucket.entry == 0)
           is some(free) {
         free = Bucket { tag: u32.wrap(hash), entry: u32.of(id + 1) else 0 }
@@ -79,23 +158,20 @@ pub simd fn Shortcuts.new(take catalog: Catalog) -> Shortcuts {
   Shortcuts { catalog, buckets, entries, spelled_out }
 }
 
-fn refused_by(phrase: Phrase) -> u64 {
-  var refused = u64(~only(:text))  // For the hole at the step's end.
-  for slot in reverse phrase.slots {
-    var taken: KindSet = 0
-    for kind in Kind.all {
-      if slot.takes_kind(kind) { taken |= only(kind) }
-    }
-
-    refused = (refused << 8) | u64(~taken)
-  }
-
-  refused
+// It's entry 0, or else one that has the step's wording and as many holes.
+spec fn Shortcuts.is_entry_for(self, index: Int, sketch: Sketch, step: Int) -> Bool {
+  index == 0
+    or (@entries.get(index) is some(entry)
+      and entry.size <= max_wording
+      and entry.wording[..entry.size] == sketch.wording_of(step)
+      and entry.holes == sketch.hole_count(step))
 }
 
 // Finds the entry for each of a sketch's steps. It takes two passes, so that the entries have
 // arrived from memory by the time that they're compared.
 simd fn Shortcuts.look_up(self, sketch: Sketch, edit found: [u32]) {
+  claim every index, entry in found { @is_entry_for(entry, sketch, sketch.drawn.start + index) }
+
   for index, edit guess in found {
     hash = hash_of(sketch.wordings, sketch.wording(sketch.drawn.start + index))
     guess = 0
@@ -110,12 +186,21 @@ simd fn Shortcuts.look_up(self, sketch: Sketch, edit found: [u32]) {
   }
 
   for index, edit guess in found {
-    wording = sketch.wording(sketch.drawn.start + index)
-    guess *= u32(@entries[guess].has(sketch.wordings, wording))
+    invariant every done in 0..index {
+      @is_entry_for(found[done], sketch, sketch.drawn.start + done)
+    }
+
+    (step, entry) = (sketch.drawn.start + index, @entries[guess])
+    is_right =
+      entry.has(sketch.wordings, sketch.wording(step)) & (entry.holes == sketch.holes(step).size())
+    guess *= u32(is_right)
   }
 }
 
 inline fn Entry.has(self, bytes: [u8], wording: Span) -> Bool {
+  claim result
+    == (@size <= max_wording and bytes.slice(wording.start, wording.end) == @wording[..@size])
+
   window = bytes[wording.start..wording.start + max_wording]
   rest = max_wording - window_size
   head = first_set_bit(differences(window, 0, @wording, 0))
@@ -129,6 +214,10 @@ pub type Matcher {
   pub readonly sketch: Sketch = Sketch(),
   found: List<u32> = [],
 }
+  claim every step in @sketch.drawn.start..@sketch.drawn.end {
+    @found.get(step - @sketch.drawn.start) is some(entry)
+      and @shortcuts.is_entry_for(entry, @sketch, step)
+  }
 
 pub fn Matcher.new(shortcuts: Shortcuts) -> Matcher { Matcher { shortcuts } }
 
@@ -137,6 +226,7 @@ pub fn Matcher.begin_file(edit self) { @sketch.forget() }
 // Gets ready to judge the `wanted` steps of a file, in the rows of one table.
 pub inline fn Matcher.prepare(edit self, text: [u8], steps: [Step], wanted: Span, header: Header) {
   from constants
+  claim every step in wanted.start..wanted.end { @sketch.has(step) }
 
   if wanted.start < @sketch.drawn.start or wanted.end > @sketch.drawn.end {
     @sketch.cover(text, steps, wanted)
@@ -149,9 +239,33 @@ pub inline fn Matcher.prepare(edit self, text: [u8], steps: [Step], wanted: Span
 
 // If this returns a phrase, the step fits it in every row, and fits no other.
 pub inline fn Matcher.sole_fit(self, step: Size) -> Size? {
+  proved require @sketch.has(step)
+  claim if result is some(id) {
+    every values: Values {
+      if @sketch.may_hold(step, values) {
+        @shortcuts.catalog.is_judgment(:matched, [id], @sketch.wording_of(step), values)
+      }
+    }
+  }
+
+  claim if result is not none { @sketch.is_sure(step) }
+
   entry = @found[step - @sketch.drawn.start]
   kinds = @sketch.kinds.load_le64(@sketch.holes(step).start)
-  if (kinds & @shortcuts.entries[entry].refused) == 0 { entry - 1 } else { none }
+  if (kinds & @shortcuts.entries[entry].refused) != 0 { return none }
+
+  id: Size = entry - 1
+  spec refused = @shortcuts.entries[entry].refused
+  spec phrase = @shortcuts.catalog.phrases[id]
+  prove @shortcuts.entries[entry].stands_for(phrase) and @shortcuts.catalog.is_alone(id)
+  prove phrase.wording == @sketch.wording_of(step) and phrase.slots.size == @sketch.hole_count(step)
+  proof none_is_refused(@sketch.kinds, @sketch.holes(step).start, refused)
+  prove every hole in 0..8 { (@sketch.kinds_at(step, hole) & byte_of(refused, hole)) == 0 }
+  prove every values: Values {
+    if @sketch.may_hold(step, values) { phrase.takes(values) }
+  }
+
+  id
 }
 
 // Judges the step as the catalog does, unless its rows could differ. `values` is scratch space, and
@@ -162,6 +276,17 @@ pub inline fn Matcher.judge_by_kinds(
   edit values: Values,
   edit fitting: List<Size>,
 ) -> Verdict? {
+  proved require @sketch.has(step)
+  claim if result is some(verdict) {
+    every row: Values {
+      if @sketch.may_hold(step, row) {
+        @shortcuts.catalog.is_judgment(verdict, fitting, @sketch.wording_of(step), row)
+      }
+    }
+  }
+
+  claim if result is not none { @sketch.is_sure(step) }
+
   if not @sketch.is_uniform(step) { return none }
   if @sole_fit(step) is some(id) {
     fitting.clear()
@@ -173,6 +298,24 @@ pub inline fn Matcher.judge_by_kinds(
   if @shortcuts.spelled_out.has(wording) { return none }
 
   values.clear()
-  for kinds in @sketch.holes(step).of(@sketch.kinds) { values.add_unspelled(first_kind(kinds)) }
+  for hole, kinds in @sketch.holes(step).of(@sketch.kinds) {
+    invariant values.count() == hole
+    invariant every done in 0..hole { @sketch.kinds_at(step, done) == only(values.at(done).kind) }
+
+    values.add_unspelled(first_kind(kinds))
+  }
+
+  prove every row: Values {
+    if @sketch.may_hold(step, row) { row.has_kinds_of(values) }
+  }
+
+  prove every row: Values {
+    if row.has_kinds_of(values) {
+      every id in 0..@shortcuts.catalog.phrases.size {
+        @shortcuts.catalog.fits(id, wording, row) == @shortcuts.catalog.fits(id, wording, values)
+      }
+    }
+  }
+
   @shortcuts.catalog.judge(wording, values, edit fitting)
 }

@@ -22,7 +22,7 @@ test sole_fit {
 
 test "every byte of a wording counts, whatever its hash is" {
   size = each(0, 1, 55, 63, 64, 65, max_wording)
-  entry = Entry { size: u8(size) }
+  entry = Entry { ..no_entry, size: u8(size) }
   var bytes = [u8(0); hashed]
   expect not entry.has(bytes, Span { start: 0, end: size + 1 })
   for at in 0..hashed {

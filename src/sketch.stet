@@ -3,12 +3,12 @@
 // It takes a value that's quoted, written out, or one placeholder with or without `R$`. Of any
 // other step it's unsure, and leaves that to a Template. Like one, it never sees a row's text.
 import ./gherkin { Step }
-import ./kind_sets { Cells, KindSet, only, type_cells }
+import ./kind_sets { Cells, KindSet, includes, only, type_cells }
 import ./regions { Regions, curly_first, lead }
 import ./source { Span }
 import ./tables { Header }
 import ./templates { hole_mark }
-import ./values { Kind }
+import ./values { Kind, Values }
 import ./windows { copy_span, padding, window_size }
 
 // In place of a hole's kinds. No phrase takes it.
@@ -42,6 +42,9 @@ const steps_at_once = 256
 
 // Draws the `wanted` steps of a feature, and some that follow them.
 pub fn Sketch.cover(edit self, text: [u8], steps: [Step], wanted: Span) {
+  require wanted.end <= steps.size
+  claim @drawn.start == wanted.start and @drawn.end >= wanted.end
+
   end = min(max(wanted.end, wanted.start + steps_at_once), steps.size)
   @drawn = Span { start: wanted.start, end }
   @draw(text, @drawn.of(steps))
@@ -161,6 +164,33 @@ const as_money: List<KindSet> = List.filled_by(256, cells => {
   kinds
 })
 
+pub spec fn Sketch.has(self, step: Int) -> Bool { @drawn.start <= step < @drawn.end }
+
+spec fn Sketch.ends_before(self, step: Int) -> Ends { @ends.get(step - @drawn.start) else no_ends }
+
+pub spec fn Sketch.wording_of(self, step: Int) -> [u8] {
+  (start, end) = (@ends_before(step).wording, @ends_before(step + 1).wording - 1)
+  if start <= end <= @wordings.size { @wordings[start..end] } else { [] }
+}
+
+pub spec fn Sketch.hole_count(self, step: Int) -> Int {
+  @ends_before(step + 1).holes - 1 - @ends_before(step).holes
+}
+
+pub spec fn Sketch.kinds_at(self, step: Int, hole: Int) -> KindSet {
+  @kinds.get(@ends_before(step).holes + hole) else unsure
+}
+
+pub spec fn Sketch.is_sure(self, step: Int) -> Bool {
+  every hole in 0..=@hole_count(step) { (@kinds_at(step, hole) & unsure) == 0 }
+}
+
+// These could be the step's values in some row: there's one for each hole, of one of its kinds.
+pub spec fn Sketch.may_hold(self, step: Int, values: Values) -> Bool {
+  values.count() == @hole_count(step)
+    and every hole in 0..values.count() { includes(@kinds_at(step, hole), values.at(hole).kind) }
+}
+
 // Where a step's wording is in `wordings`.
 pub inline fn Sketch.wording(self, step: Size) -> Span {
   Span {
@@ -176,6 +206,13 @@ pub inline fn Sketch.holes(self, step: Size) -> Span {
 
 // Whether it's sure of the step, and each hole has the same kind in every row.
 pub inline fn Sketch.is_uniform(self, step: Size) -> Bool {
+  claim if result { @is_sure(step) }
+  claim if result {
+    every hole in 0..@hole_count(step) {
+      (@kinds_at(step, hole) & (@kinds_at(step, hole) -% 1)) == 0
+    }
+  }
+
   holes = Span { start: @holes(step).start, end: @holes(step).end + 1 }
   windows.find_in(@kinds, holes, kinds => (kinds & ((kinds -% 1) | unsure)) != 0) == holes.end
 }

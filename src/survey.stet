@@ -81,6 +81,7 @@ inline fn Surveyor.match_steps(
 
 simd fn Surveyor.match_by_catalog(edit self, edit file: File, index: Size, table: Table) {
   from constants
+  proved require @matcher.sketch.has(index)
 
   step = file.feature.steps[index]
   verdict = @matcher.judge_by_kinds(index, edit @values, edit @fitting)

@@ -109,6 +109,7 @@ pub fn Value.lifted(self) -> Text {
 
 // One step's values. They share a buffer, which is reused so that matching a step doesn't allocate.
 pub type Values { spellings: List<u8>, entries: List<Entry> }
+  claim every entry in @entries { entry.start <= entry.end <= @spellings.size }
 
 data Entry { kind: Kind, start: Size, end: Size }
 
@@ -119,6 +120,11 @@ pub fn Values.count(self) -> Size { @entries.size }
 pub fn Values.at(self, index: Int) -> Value {
   entry = @entries[index]
   Value { kind: entry.kind, written: @spellings[entry.start..entry.end] }
+}
+
+pub spec fn Values.has_kinds_of(self, other: Values) -> Bool {
+  @count() == other.count()
+    and every index in 0..@count() { @at(index).kind == other.at(index).kind }
 }
 
 pub fn Values.list(self) -> List<Value> { List.filled_by(@count(), index => @at(index)) }

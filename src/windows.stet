@@ -8,6 +8,9 @@ pub const padding = 192
 
 // Marks the bytes that pass a test, in the window that begins at `at`.
 pub inline fn mask_at(bytes: [u8], at: Size, test: fn(u8) -> Bool) -> u64 {
+  claim at + window_size <= bytes.size
+  claim every k in 0..64 { has_bit(result, k) == test(bytes[at + k]) }
+
   window = bytes[at..at + window_size]
   bitmask_x64(k => test(window[k]))
 }
@@ -20,8 +23,15 @@ pub inline fn low_bits(count: Int) -> u64 {
 
 // Returns the first position in the span whose byte passes the test, or else the span's end.
 pub inline fn find_in(bytes: [u8], span: Span, test: fn(u8) -> Bool) -> Size {
+  claim every at in span.start..result { at < bytes.size and not test(bytes[at]) }
+  claim result == span.end
+    or (span.start <= result < min(span.end, bytes.size) and test(bytes[result]))
+
   var at = span.start
   loop {
+    invariant span.start <= at
+      and every done in span.start..at { done < bytes.size and not test(bytes[done]) }
+
     marks = mask_at(bytes, at, test)
     at += first_set_bit(marks)
     if (marks != 0) | (at >= span.end) { return min(at, span.end) }
@@ -72,6 +82,11 @@ pub inline fn append_span(edit out: List<u8>, bytes: [u8], span: Span) {
 
 // Marks where two windows differ.
 pub inline fn differences(bytes: [u8], at: Size, others: [u8], other_at: Size) -> u64 {
+  claim at + window_size <= bytes.size and other_at + window_size <= others.size
+  claim every k in 0..64 {
+    has_bit(result, k) == (bytes[at + k] != others[other_at + k])
+  }
+
   (window, other) = (bytes[at..at + window_size], others[other_at..other_at + window_size])
   bitmask_x64(k => window[k] != other[k])
 }
