@@ -1,6 +1,7 @@
 // Typed values, as Brazilians write them: a point groups thousands, and a comma begins the
 // decimals.
 import ./blocks { is_separator }
+import ./figures { Stage, plain_kind, stage_after }
 
 pub table Kind | label: Str {
   text         | "texto"
@@ -20,13 +21,51 @@ const digits = ascii_set("0123456789")
 // A value's spelling, without its sign and its currency.
 data Figure { is_negative: Bool, is_money: Bool, body: [u8] }
 
+// Its body is all that follows the longest sign and currency that `written` begins with.
+spec fn Figure.is_part_of(self, written: [u8]) -> Bool {
+  start = written.size - @body.size
+  if start < 0 { return false }
+
+  (prefix, stage) = (written[..start], stage_after(written[..start]))
+  @body == written[start..]
+    and @is_money == prefix.has('$')
+    and @is_negative == prefix.has('-')
+    and (every byte in prefix { byte is '-' | 'R' | '$' or byte.is_space() })
+    and stage.on_digit is :one_digit
+    and (@body.first() is some('0'..='9') or stage_after(written).kind is :text)
+}
+
 fn Figure.of(written: [u8]) -> Figure {
+  claim result.is_part_of(written)
+
+  prove every size in 0..min(written.size, 3) + 1 {
+    if stage_after(written[..size]) is :text { stage_after(written) is :text }
+  } by {
+    figures.text_stays_text(written, size)
+  }
+
   is_negative = written.starts_with("-")
   unsigned = written[Int(is_negative)..]
   money = unsigned.strip_prefix("R$")
     else return Figure { is_negative, is_money: false, body: unsigned }
 
   body = money.trim_start()
+  spec after_currency = written.size - money.size
+  prove stage_after(written[..after_currency])
+      == if is_negative { Stage.minus_currency } else { Stage.currency } by {
+    unfold stage_after(written[..after_currency]) 4
+  }
+
+  prove every end in after_currency..written.size - body.size + 1 {
+    stage_after(written[..end]) == stage_after(written[..after_currency])
+  }
+
+  proof {
+    start = written.size - body.size
+    figures.text_stays_text(written, min(start + 1, written.size))
+    figures.text_stays_text(written, min(start + 2, written.size))
+  }
+
   if not is_negative and body.strip_prefix("-") is some(magnitude) {
     return Figure { is_negative: true, is_money: true, body: magnitude }
   }
@@ -37,15 +76,38 @@ fn Figure.of(written: [u8]) -> Figure {
 type Pattern = whole | fractional | digit_groups | other
 
 fn pattern_of(body: [u8]) -> Pattern {
+  claim if body.first() is some('0'..='9') {
+    kind_for(result, is_money: false) == stage_after(body).kind
+  } else {
+    result is :other
+  }
+
+  claim result is :other or not body.has('$')
+
   var at = body.skip(0, digits)
   if at == 0 { return :other }
 
   may_group_thousands = at <= 3 and body[0] != '0'
   var pattern: Pattern = :whole
+  proof figures.reads_digits(body, 1, at)
   while at < body.size {
+    spec stage = stage_after(body[..at])
+
+    invariant 0 < at <= body.size and body.get(at) is not some('0'..='9')
+    invariant pattern is not :other and kind_for(pattern, is_money: false) == stage.kind
+    invariant (stage.on_point is :point) == (pattern is :whole and may_group_thousands)
+    invariant every done in 0..at { body[done] != '$' }
+
     separator = body[at]
     end = body.skip(at + 1, digits)
     group_size = end - at - 1
+    proof {
+      prove stage_after(body[..at + 1]) == stage.next(separator)
+      figures.text_stays_text(body, at + 1)
+      figures.text_stays_text(body, min(at + 2, body.size))
+      figures.reads_digits(body, at + 1, end)
+    }
+
     if group_size == 0 or not is_separator(separator) { return :other }
 
     pattern = match (pattern, separator) {
@@ -71,7 +133,14 @@ table kind_for(pattern: Pattern, is_money: Bool) -> Kind {
 
 // The kind of a value that isn't in quotes.
 pub fn kind_of(written: [u8]) -> Kind {
+  claim result == plain_kind(written)
+
   figure = Figure.of(written)
+  proof {
+    start = written.size - figure.body.size
+    if figure.body.first() is some('0'..='9') { figures.prefix_is_forgotten(written, start) }
+  }
+
   kind_for(pattern_of(figure.body), figure.is_money)
 }
 
