@@ -104,3 +104,48 @@ pub proof fn reads_digits(written: [u8], start: Int, end: Int) {
 
   if end > start { reads_digits(written, start, end - 1) }
 }
+
+// A number's digits are divided by points and then by at most one comma.
+pub proof fn number_has_one_comma(written: [u8], start: Int) {
+  require 0 <= start < written.size, written[start].is_digit()
+  require stage_after(written) is not :joint | :code | :text
+  decreases written.size
+  claim Int(stage_after(written)) >= Int(Stage.one_digit)
+  claim every at in start..written.size { written[at] is '0'..='9' | '.' | ',' }
+  claim every comma in start..written.size {
+    if written[comma] == ',' {
+      stage_after(written) is :comma | :places
+        and every at in comma + 1..written.size { written[at].is_digit() }
+    }
+  }
+
+  if written.size > start + 1 { number_has_one_comma(written[..written.size - 1], start) }
+}
+
+proof fn counts_digits_after_point(written: [u8], point: Int) {
+  spec stage = stage_after(written)
+
+  require 0 <= point < written.size, written[point] == '.', stage is not :joint | :code | :text
+  decreases written.size
+
+  claim every at in point + 1..min(point + 4, written.size) { written[at].is_digit() }
+  claim if written.size <= point + 4 {
+    stage == Stage.point.after_digits(written.size - point - 1)
+  } else {
+    not written[point + 4].is_digit()
+  }
+
+  if written.size > point + 1 {
+    counts_digits_after_point(written[..written.size - 1], point)
+  }
+}
+
+// Nothing is guessed at: unless three digits follow each point, as they don't in R$ 10.50, the
+// value is neither a number nor an amount.
+pub proof fn point_only_groups_thousands(written: [u8], point: Size) {
+  require written.get(point) == '.', plain_kind(written) is :integer | :decimal | :amount
+  claim every at in point + 1..point + 4 { written.get(at) is some('0'..='9') }
+  claim written.get(point + 4) is not some('0'..='9')
+
+  counts_digits_after_point(written, point)
+}

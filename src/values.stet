@@ -2,6 +2,7 @@
 // decimals.
 import ./blocks { is_separator }
 import ./figures { Stage, plain_kind, stage_after }
+import ./numbers { number_in }
 
 pub table Kind | label: Str {
   text         | "texto"
@@ -144,30 +145,84 @@ pub fn kind_of(written: [u8]) -> Kind {
   kind_for(pattern_of(figure.body), figure.is_money)
 }
 
+// A number keeps its exact worth, and an amount has at least two decimals. Anything else stays as
+// it was written.
+pub spec fn Value.is_lifted_as(self, lifted: [u8]) -> Bool {
+  if not @kind.is_number() { return lifted == @written }
+
+  number = number_in(lifted, '.')
+  if plain_kind(@written).is_number() {
+    number_in(@written, ',').equals(number) and (@kind is not :amount or number.decimals >= 2)
+  }
+}
+
 // Appends the one spelling that all equal values of a kind share, such as -1234.50 for an amount.
 // It only moves digits, so a number of any size stays exact.
 pub fn Value.lift_into(self, edit out: List<u8>) {
+  spec start = old out.size
+  spec is_figure = plain_kind(@written).is_number()
+  claim (old out).is_prefix_of(out) and @is_lifted_as(out[start..])
+
   if not @kind.is_number() { return out.extend(@written) }
 
   figure = Figure.of(@written)
+  spec skipped = @written.size - figure.body.size
+  proof if is_figure { figures.number_has_one_comma(@written, skipped) }
   if figure.is_negative and figure.body.any(byte => byte is '1'..='9') { out.push('-') }
+  spec is_negative = out.size > start
+  prove if is_figure and number_in(@written, ',').units > 0 { is_negative == @written.has('-') }
 
   var at: Size = 0
-  while figure.body[at] == '0' and figure.body.get(at + 1) is some('0'..='9') { at += 1 }
+  while figure.body[at] == '0' and figure.body.get(at + 1) is some('0'..='9') {
+    invariant at <= figure.body.size and every done in 0..at { figure.body[done] == '0' }
+
+    at += 1
+  }
+
   while at < figure.body.size and figure.body[at] != ',' {
+    invariant (old out).is_prefix_of(out) and at <= figure.body.size
+    invariant if is_figure {
+      number_in(@written[..skipped + at], ',').agrees_with(number_in(out[start..], '.'))
+        and not number_in(out[start..], '.').is_past_mark
+        and number_in(out[start..], '.').is_negative == is_negative
+    }
+
     if figure.body[at] != '.' { out.push(figure.body[at]) }
     at += 1
   }
 
+  spec whole = out[start..]
   min_places = if @kind is :amount { 2 } else { 0 }
-  var places = figure.body[min(at + 1, figure.body.size)..]
+  places = figure.body[min(at + 1, figure.body.size)..]
+  add_places(edit out, places, min_places)
+  proof if is_figure {
+    numbers.decimals_are_kept(@written, skipped + at, out[start..], whole.size)
+  }
+}
+
+// Appends the decimals, with only as many zeros at their end as it takes to have `min_places`.
+inline fn add_places(edit out: List<u8>, written: [u8], min_places: Int) {
+  spec start = old out.size
+  claim (old out).is_prefix_of(out) and numbers.has_decimals(out[start..], written)
+  claim min_places <= 0 or out.size > start + min_places
+
+  var places = written
   while places.size > min_places and places[places.size - 1] == '0' {
+    invariant places.is_prefix_of(written)
+    invariant every at in places.size..written.size { written[at] == '0' }
+
     places = places[..places.size - 1]
   }
 
   if max(places.size, min_places) > 0 { out.push('.') }
   out.extend(places)
-  for _ in places.size..min_places { out.push('0') }
+  spec unpadded = out
+  for place in places.size..min_places {
+    invariant unpadded.is_prefix_of(out) and out.size == unpadded.size + place - places.size
+    invariant every at in unpadded.size..out.size { out[at] == '0' }
+
+    out.push('0')
+  }
 }
 
 pub fn Value.lifted(self) -> Text {
