@@ -1,5 +1,5 @@
 // Expands outlines into scenarios, one for each row of their examples.
-import ./tables { Table }
+import ./tables { Table, Tables, rows_before }
 
 // Which of an outline's tables a scenario comes from, and which row of it.
 pub data Scenario { examples: Size, row: Size }
@@ -7,10 +7,17 @@ pub data Scenario { examples: Size, row: Size }
 pub fn scenarios_of(outline: [Table]) -> List<Scenario> {
   // Each row yields exactly one scenario, and nothing else yields any.
   claim every scenario: Scenario { times(result, scenario) == Int(is_row(outline, scenario)) }
+  claim are_in_order(result, outline) and result.size == row_count(outline)
 
   var scenarios = List<Scenario>()
   for index, examples in outline {
+    invariant scenarios.size == row_count(outline[..index])
+    invariant are_in_order(scenarios, outline)
+
     for row in 0..examples.rows.size() {
+      invariant scenarios.size == row_count(outline[..index]) + row
+      invariant row == 0 or scenarios.last() == Scenario { examples: index, row: row - 1 }
+      invariant are_in_order(scenarios, outline)
       invariant every scenario: Scenario {
         is_done = scenario.examples < index or (scenario.examples == index and scenario.row < row)
         times(scenarios, scenario) == Int(is_row(outline, scenario) and is_done)
@@ -29,4 +36,24 @@ spec fn times(scenarios: [Scenario], wanted: Scenario) -> Int {
 
 spec fn is_row(outline: [Table], scenario: Scenario) -> Bool {
   outline.get(scenario.examples) is some(examples) and scenario.row < examples.rows.size()
+}
+
+pub spec fn row_count(tables: [Table]) -> Int { tables.sum(table => max(table.rows.size(), 0)) }
+
+// The nth scenario has the outline's nth row.
+pub spec fn are_in_order(scenarios: [Scenario], outline: [Table]) -> Bool {
+  every position, scenario in scenarios {
+    is_row(outline, scenario)
+      and row_count(outline[..scenario.examples]) + scenario.row == position
+      and (scenario.row == 0
+        or scenarios.get(position - 1) == Scenario { ..scenario, row: scenario.row - 1 })
+  }
+}
+
+pub proof fn rows_add_up(all: Tables, start: Int, end: Int) {
+  require 0 <= start <= end <= all.list.size
+  decreases end
+  claim row_count(all.list[start..end]) == rows_before(all.list, end) - rows_before(all.list, start)
+
+  if end > start { rows_add_up(all, start, end - 1) }
 }

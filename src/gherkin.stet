@@ -3,7 +3,7 @@ import masks { first_set_bit }
 import text_search
 import ./document { Document }
 import ./source { Mistake, Span }
-import ./tables { Tables }
+import ./tables { Row, Tables }
 import ./windows { is_blank, mask_at, trim }
 
 pub data Step { line: Int, keyword: Span, text: Span }
@@ -19,6 +19,25 @@ pub type Feature {
   pub readonly backgrounds: List<Span> = [],
   pub readonly outlines: List<Outline> = [],
   pub readonly tables: Tables = Tables(),
+}
+  // Each table is in exactly one outline.
+  claim every index, outline in @outlines {
+    tables_before(@outlines, index)
+      == outline.tables.start
+      <= outline.tables.end
+      <= @tables.list.size
+  }
+  claim tables_before(@outlines, @outlines.size) == @tables.list.size
+
+pub spec fn tables_before(outlines: [Outline], index: Int) -> Int {
+  outlines.get(index - 1)?.tables.end else 0
+}
+
+// The rows are in the order of their lines, so no line is a row twice. All are above `line`.
+spec fn Feature.has_rows_above(self, line: Int) -> Bool {
+  every index, row in @tables.rows {
+    row.line < line and every earlier in 0..index { @tables.rows[earlier].line < row.line }
+  }
 }
 
 pub fn Feature.new() -> Feature { Feature {} }
@@ -77,8 +96,16 @@ type Position = heading | description(Span) | body | doc_string(fence: Span, lin
 
 type Parser { section: Section = :none_yet, position: Position = :heading, line: Int = 0 }
 
+// No row is below `line`, or below the heading of a scenario that's still open.
+spec fn Parser.has_read(self, feature: Feature, line: Int) -> Bool {
+  if @section is not :outline { return feature.has_rows_above(line + 1) }
+  feature.outlines.last() is some(open) and open.line <= line and feature.has_rows_above(open.line)
+}
+
 // Replaces this feature with the document's, and reuses its memory.
 pub simd fn Feature.parse(edit self, document: Document) {
+  claim if succeeds { @has_rows_above(document.line_count + 1) }
+
   @steps.clear()
   @outlines.clear()
   @tables.clear()
@@ -87,6 +114,9 @@ pub simd fn Feature.parse(edit self, document: Document) {
 
   var parser = Parser {}
   document.each_line((number, line) => {
+    invariant parser.line < number and parser.line <= document.line_count
+    invariant parser.has_read(self, parser.line)
+
     parser.line = number
     parser.add_line(edit self, document.bytes, line)
   })
@@ -108,13 +138,30 @@ fn Feature.end_section(edit self, section: Section, has_examples: Bool) {
   @outline().steps.end = @steps.size
   if not has_examples {
     @tables.add_single_row(@outline().line)
-    @outline().tables.end += 1
+    @outlines[@outlines.size - 1].tables.end += 1
   }
 }
 
 fn Parser.mistake(self, message: Str) -> Mistake { Mistake { line: @line, message } }
 
 inline fn Parser.add_line(edit self, edit feature: Feature, text: [u8], line: Span) {
+  spec is_row = old @section is :examples and old @position is :body and text.get(line.start) == '|'
+  spec before = old feature.tables.rows
+  proved require @has_read(feature, @line - 1)
+  claim @line == old @line and if succeeds { @has_read(feature, @line) }
+
+  // Below a header, a line that begins with a bar becomes one row, and the table goes on.
+  claim if succeeds and is_row {
+    feature.tables.rows == before + [Row { line: @line, text: line }] and self == old self
+  }
+
+  // Any other row stands for a scenario that has ended with no examples.
+  claim if succeeds and not is_row and feature.tables.rows != before {
+    old @section is :outline
+      and @section is not :examples
+      and feature.tables.rows.size == before.size + 1
+  }
+
   if @position is :doc_string(fence, _) {
     if line.of(text).starts_with(fence.of(text)) { @position = :body }
     return
@@ -182,6 +229,16 @@ table misplacement(heading: Heading, section: Section) -> Str? {
 }
 
 fn Parser.add_heading(edit self, edit feature: Feature, heading: Heading, name: Span) {
+  proved require @has_read(feature, @line - 1)
+  claim @line == old @line and if succeeds { @has_read(feature, @line) }
+
+  // A scenario with no examples runs once.
+  claim if succeeds {
+    feature.tables.rows.size
+        == old feature.tables.rows.size + Int(old @section is :outline and heading is not :examples)
+      and (old feature.tables.rows).is_prefix_of(feature.tables.rows)
+  }
+
   if misplacement(heading, @section) is some(message) { fail @mistake(message) }
 
   feature.end_section(@section, has_examples: heading is :examples)
@@ -208,7 +265,7 @@ fn Parser.add_heading(edit self, edit feature: Feature, heading: Heading, name: 
     }
     :examples => {
       feature.tables.begin()
-      feature.outline().tables.end += 1
+      feature.outlines[feature.outlines.size - 1].tables.end += 1
       :examples
     }
   }

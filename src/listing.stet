@@ -4,12 +4,12 @@
 // gaps. What fills the gaps is written once for each cell, and a row then only copies.
 import ./catalog { Catalog }
 import ./expansion
-import ./gherkin { Feature, Outline, Step }
+import ./gherkin { Feature, Outline, Step, tables_before }
 import ./jsonl
 import ./kind_sets { first_kind }
 import ./shortcuts { Matcher }
 import ./source { Source, Span }
-import ./tables { Cell, Examples, Table, once }
+import ./tables { Cell, Examples, Table, once, rows_before }
 import ./templates { Template }
 import ./values { Kind, Value, Values, without_own_quotes }
 import ./windows { append_span, window_size }
@@ -59,6 +59,14 @@ pub simd fn add_lines<E>(
 ) {
   from constants
 
+  // The nth scenario that's written is that of the file's nth row, and every row has one.
+  claim before Lister.add_scenario(lister, row, _) {
+    row < lister.table.rows.size()
+      and lister.table.rows.start + row == Lister.add_scenario.calls.size
+  }
+
+  claim if succeeds { Lister.add_scenario.calls.size == feature.tables.rows.size }
+
   catalog = matcher.shortcuts.catalog
   var lister = Lister { catalog, text, feature, examples: feature.tables.examples(text, once) }
   var backgrounds = List<List<u8>>(), opening = List<u8>()
@@ -72,19 +80,43 @@ pub simd fn add_lines<E>(
     backgrounds.push(listed)
   }
 
-  for outline in feature.outlines {
+  for index, outline in feature.outlines {
+    spec done = rows_before(feature.tables.list, tables_before(feature.outlines, index))
+
+    invariant Lister.add_scenario.calls.size == done
+
     own_tables = outline.tables.of(feature.tables.list)
-    for scenario in expansion.scenarios_of(own_tables) {
+    scenarios = expansion.scenarios_of(own_tables)
+    proof expansion.rows_add_up(feature.tables, outline.tables.start, outline.tables.end)
+    for position, scenario in scenarios {
+      invariant Lister.add_scenario.calls.size == done + position
+      invariant if scenarios.get(position - 1) is some(last) {
+        is_page_with(lister.table, own_tables[last.examples], last.row)
+      }
+
+      proof expansion.rows_add_up(
+        feature.tables,
+        outline.tables.start,
+        outline.tables.start + scenario.examples,
+      )
       if scenario.row % rows_per_plan == 0 {
         lister.begin_plan(own_tables[scenario.examples].page(scenario.row, rows_per_plan))
         lister.plan_scenario(edit matcher, outline, opening, backgrounds)
       }
 
-      lister.add_row(scenario.row % rows_per_plan, edit out)
+      lister.add_scenario(scenario.row % rows_per_plan, edit out)
       after_line(edit out)
     }
   }
 }
+
+spec fn is_page_with(page: Table, table: Table, row: Int) -> Bool {
+  page.rows.start + row % rows_per_plan == table.rows.start + row
+    and page.rows.end == min(page.rows.start + rows_per_plan, table.rows.end)
+}
+
+// A background's plan is written by `add_row` too, so the claims on `add_lines` name this.
+inline fn Lister.add_scenario(edit self, row: Size, edit out: List<u8>) { @add_row(row, edit out) }
 
 inline fn Lister.add_row(edit self, row: Size, edit out: List<u8>) {
   var from: Size = 0

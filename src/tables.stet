@@ -147,6 +147,15 @@ pub type Tables {
   plain_cells: List<(Size, Cells)> = [],
   other_cells: List<(Size, KindSet)> = [],
 }
+  // Each row is in exactly one table.
+  claim every index, table in @list {
+    rows_before(@list, index) == table.rows.start <= table.rows.end
+  }
+  claim rows_before(@list, @list.size) == @rows.size
+
+pub spec fn rows_before(tables: [Table], index: Int) -> Int {
+  tables.get(index - 1)?.rows.end else 0
+}
 
 pub fn Tables.new() -> Tables { Tables {} }
 
@@ -177,6 +186,8 @@ pub fn Tables.add_single_row(edit self, number: Int) {
 }
 
 pub simd fn Tables.add_header(edit self, text: [u8], number: Int, line: Span) {
+  claim @list.size == old @list.size and @rows == old @rows
+
   is_closed = each_cell(text, line, name => {
     @tags.grow_to(@names.size + quick_columns, 0)
     @tags[@names.size] = tag_of(text, name)
@@ -218,6 +229,9 @@ fn repeated_name(text: [u8], names: [Span]) -> Span? {
 }
 
 pub inline fn Tables.add_row(edit self, text: [u8], number: Int, line: Span) {
+  claim @list.size == old @list.size
+  claim if succeeds { @rows == old @rows + [Row { line: number, text: line }] }
+
   width = @last().columns.size()
   if @add_plain_cells(text, line) != width { @add_any_cells(text, number, line) }
 
