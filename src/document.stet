@@ -9,6 +9,9 @@ pub type Document {
   pub readonly line_count: Size = 0,
   line_ends: List<Size> = [],
 }
+  // Once it's loaded, it has every line that a plain reading finds, and no other.
+  claim @line_count <= @line_ends.size
+  claim @line_count == 0 or lists_line_ends(@line_ends[..@line_count], @bytes, @bytes.size)
 
 pub fn Document.new() -> Document { Document {} }
 
@@ -20,9 +23,10 @@ pub fn Document.of(bytes: [u8]) -> Document {
 
 pub fn Document.load(edit self, take file: List<u8>) {
   size = file.size
-  @bytes = file
+  (@bytes, @line_count) = (file, 0)
   if @find_lines(size) is :decoded { return }
 
+  @line_count = 0
   @bytes.truncate(size)
   @bytes = decode(@bytes.take()).into_bytes()
   _ = @find_lines(@bytes.size)
@@ -41,32 +45,99 @@ inline fn needs_decoding(byte: u8, next: u8) -> Bool {
     | ((byte == 0xC2) & (next == 0xA0))
 }
 
+spec fn ends_line(bytes: [u8], at: Int) -> Bool {
+  bytes.get(at) == '\n' or (bytes.get(at) == '\r' and bytes.get(at + 1) != '\n')
+}
+
+// Where the lines end in the first `count` bytes, read one at a time.
+spec fn plain_line_ends(bytes: [u8], count: Int) -> [Int] {
+  claim every end in result { 0 <= end < count and ends_line(bytes, end) }
+  claim every index in 0..=result.size {
+    every at in (result.get(index - 1) else -1) + 1..(result.get(index) else count) {
+      not ends_line(bytes, at)
+    }
+  }
+
+  if count <= 0 { return [] }
+  plain_line_ends(bytes, count - 1) + if ends_line(bytes, count - 1) { [count - 1] } else { [] }
+}
+
+spec fn lists_line_ends(listed: [Size], bytes: [u8], count: Int) -> Bool {
+  ends = plain_line_ends(bytes, count)
+  listed.size == ends.size and every index, end in ends { listed[index] == end }
+}
+
 simd fn Document.find_lines(edit self, size: Size) -> Encoding {
+  proved require size == @bytes.size
+  claim (old @bytes + ['\n']).is_prefix_of(@bytes)
+  claim @line_count > 0
+
   @bytes.reserve_exact(padding)
   @bytes.grow_by(padding, ' ')
   @bytes[size] = '\n'
 
   var count: Size = 0, doubts = u64(is_continuation(@bytes[0]))
   for at in 0..=size by window_size {
+    invariant count <= @line_ends.size and lists_line_ends(@line_ends[..count], @bytes, at)
+
     window = @bytes[at..at + window_size + 1]
     doubts |= bitmask_x64(k => needs_decoding(window[k], window[k + 1]))
     ends = bitmask_x64(k => (window[k] == '\n') | ((window[k] == '\r') & (window[k + 1] != '\n')))
+    prove every k in 0..window_size + 1 {
+      plain_line_ends(@bytes, at + k) == plain_line_ends(@bytes, at) + windows.marked(at, ends, k)
+    }
+
     count = add_positions<3>(edit @line_ends, count, at, ends)
+  }
+
+  prove every end in size + 1..@bytes.size + 1 {
+    plain_line_ends(@bytes, end) == plain_line_ends(@bytes, size + 1)
   }
 
   @line_count = count
   if doubts == 0 { :decoded } else { :unchecked }
 }
 
-// Visits each line that isn't blank, with its number and without the blanks around it.
-pub inline fn Document.each_line<E>(self, visit: fn(Int, Span) fails E) {
-  var start: Size = 0
-  for index, end in @line_ends[..@line_count] {
-    var line = Span { start: skip_blanks(@bytes, start), end }
-    start = end + 1
-    if line.is_empty() or @bytes[line.start] == '\r' { continue }
+pub spec fn Document.line_start(self, number: Int) -> Int {
+  if @line_ends.get(number - 2) is some(end) { end + 1 } else { 0 }
+}
 
-    while is_blank(@bytes[line.end - 1]) { line.end -= 1 }
-    visit(index + 1, line)
+pub spec fn Document.is_blank_between(self, start: Int, end: Int) -> Bool {
+  every at in start..end { @bytes.get(at) is some(' ' | '\t' | '\r') }
+}
+
+pub spec fn Document.is_blank_line(self, number: Int) -> Bool {
+  @is_blank_between(@line_start(number), @line_start(number + 1) - 1)
+}
+
+// The span is all of that line but for some blanks around it.
+pub spec fn Document.is_line(self, number: Int, line: Span) -> Bool {
+  @line_start(number) <= line.start <= line.end < @line_start(number + 1)
+    and @is_blank_between(@line_start(number), line.start)
+    and @is_blank_between(line.end, @line_start(number + 1) - 1)
+}
+
+// Returns a line without the blanks around it, or none if it's blank. The first has the number 1.
+pub inline fn Document.line(self, number: Int) -> Span? {
+  proved require 1 <= number <= @line_count
+  claim if result is some(line) { @is_line(number, line) } else { @is_blank_line(number) }
+
+  start = if number == 1 { 0 } else { @line_ends[number - 2] + 1 }
+  var line = Span { start: skip_blanks(@bytes, start), end: @line_ends[number - 1] }
+  if line.is_empty() or @bytes[line.start] == '\r' { return none }
+
+  while is_blank(@bytes[line.end - 1]) {
+    invariant not line.is_empty() and @is_line(number, line)
+
+    line.end -= 1
+  }
+
+  line
+}
+
+// Visits each line that isn't blank, with its number.
+pub inline fn Document.each_line<E>(self, visit: fn(Int, Span) fails E) {
+  for number in 1..@line_count + 1 {
+    if @line(number) is some(line) { visit(number, line) }
   }
 }

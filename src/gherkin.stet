@@ -102,9 +102,23 @@ spec fn Parser.has_read(self, feature: Feature, line: Int) -> Bool {
   feature.outlines.last() is some(open) and open.line <= line and feature.has_rows_above(open.line)
 }
 
+spec fn has_parsed(document: Document, lines: Int) -> Bool {
+  every number in 1..lines + 1 {
+    document.is_blank_line(number)
+      or any Parser.add_line(parser, _, _, _) returned _ { parser.line == number }
+  }
+}
+
 // Replaces this feature with the document's, and reuses its memory.
 pub simd fn Feature.parse(edit self, document: Document) {
   claim if succeeds { @has_rows_above(document.line_count + 1) }
+
+  // Each line that isn't blank is parsed, whole and under its own number.
+  claim before Parser.add_line(parser, _, text, line) {
+    text == document.bytes and document.is_line(parser.line, line)
+  }
+
+  claim if succeeds { has_parsed(document, document.line_count) }
 
   @steps.clear()
   @outlines.clear()
@@ -113,13 +127,13 @@ pub simd fn Feature.parse(edit self, document: Document) {
   @backgrounds.push(Span.empty_at(0))
 
   var parser = Parser {}
-  document.each_line((number, line) => {
-    invariant parser.line < number and parser.line <= document.line_count
-    invariant parser.has_read(self, parser.line)
+  for number in 1..document.line_count + 1 {
+    invariant parser.has_read(self, number - 1) and has_parsed(document, number - 1)
 
+    line = document.line(number) else continue
     parser.line = number
     parser.add_line(edit self, document.bytes, line)
-  })
+  }
 
   if parser.position is :doc_string(_, line) {
     fail Mistake { line, message: "this doc string is never closed" }

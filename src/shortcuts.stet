@@ -8,7 +8,7 @@ import ./sketch { Sketch, unsure }
 import ./source { Span }
 import ./tables { Header }
 import ./values { Kind, Values }
-import ./windows { differences, window_size }
+import ./windows { byte_of, differences, loads_bytes, window_size }
 
 // A phrase that doesn't fit in an entry, or finds no bucket, is left to the catalog.
 const max_wording = 118  // This makes an entry two cache lines.
@@ -20,12 +20,6 @@ data Entry { wording: [u8; max_wording], size: u8, holes: u8, refused: u64 }
 
 // It has no step's wording, and refuses everything.
 const no_entry = Entry { wording: [0; max_wording], size: 255, holes: 0, refused: ~u64(0) }
-
-spec fn byte_of(word: u64, index: Int) -> u8 {
-  require 0 <= index < 8
-
-  u8.wrap(word >> (8 * index))
-}
 
 // The slots take every kind that isn't refused, whatever its spelling, and no step that's unsure.
 spec fn refuses_enough(refused: u64, slots: [Slot]) -> Bool {
@@ -70,11 +64,6 @@ fn refused_by(slot: Slot) -> KindSet {
   }
 
   ~taken
-}
-
-proof fn loads_bytes(bytes: [u8], at: Int) {
-  require 0 <= at, at + 8 <= bytes.size
-  claim every k in 0..8 { byte_of(bytes.load_le64(at), k) == bytes[at + k] }
 }
 
 proof fn none_is_refused(kinds: [KindSet], at: Int, refused: u64) {

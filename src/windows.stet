@@ -21,6 +21,17 @@ pub inline fn low_bits(count: Int) -> u64 {
   ~(~u64(0) <<% count)
 }
 
+pub spec fn byte_of(word: u64, index: Int) -> u8 {
+  require 0 <= index < 8
+
+  u8.wrap(word >> (8 * index))
+}
+
+pub proof fn loads_bytes(bytes: [u8], at: Int) {
+  require 0 <= at, at + 8 <= bytes.size
+  claim every k in 0..8 { byte_of(bytes.load_le64(at), k) == bytes[at + k] }
+}
+
 // Returns the first position in the span whose byte passes the test, or else the span's end.
 pub inline fn find_in(bytes: [u8], span: Span, test: fn(u8) -> Bool) -> Size {
   claim every at in span.start..result { at < bytes.size and not test(bytes[at]) }
@@ -38,6 +49,36 @@ pub inline fn find_in(bytes: [u8], span: Span, test: fn(u8) -> Bool) -> Size {
   }
 }
 
+// The positions of the marks among a window's first `count` bytes.
+pub spec fn marked(at: Int, marks: u64, count: Int) -> [Int] {
+  if count <= 0 { return [] }
+  marked(at, marks, count - 1) + if has_bit(marks, count - 1) { [at + count - 1] } else { [] }
+}
+
+// `room` begins with the first `done` marks, which are those before `from`, and `left` has the
+// rest.
+spec fn has_listed(room: [Size], done: Int, at: Int, marks: u64, from: Int, left: u64) -> Bool {
+  listed = marked(at, marks, from)
+  0 <= from <= window_size
+    and listed.size == min(done, marks.count_ones()) <= room.size
+    and listed.size + left.count_ones() == marks.count_ones()
+    and (every index, position in listed { room[index] == position })
+    and every k in 0..64 { has_bit(left, k) == (k >= from and has_bit(marks, k)) }
+}
+
+proof fn skips_unmarked(at: Int, marks: u64, from: Int, end: Int) {
+  require 0 <= from <= end, every k in from..end { not has_bit(marks, k) }
+  decreases end
+  claim marked(at, marks, end) == marked(at, marks, from)
+
+  if end > from { skips_unmarked(at, marks, from, end - 1) }
+}
+
+proof fn clearing_counts_down(left: u64) {
+  claim clear_first_set_bit(left).count_ones() == max(left.count_ones() - 1, 0)
+  claim (left.count_ones() == 0) == (left == 0)
+}
+
 // Writes where a window's marks are after the first `count` positions, and returns the new count.
 // Always writing the `usual` number, whether or not they're there, saves a hard-to-predict branch.
 pub inline fn add_positions<usual>(
@@ -46,18 +87,48 @@ pub inline fn add_positions<usual>(
   at: Size,
   marks: u64,
 ) -> Size {
+  spec added = marked(at, marks, window_size)
+  claim result == count + added.size <= positions.size
+  claim every index in 0..min(count, old positions.size) {
+    positions[index] == (old positions)[index]
+  }
+
+  claim every index, position in added { positions[count + index] == position }
+
   if count + window_size > positions.size { positions.grow_by(8 * window_size, 0) }
 
   edit room = positions[count..count + window_size]
   var left = marks
+  spec var from = 0
   for k in 0..usual {
+    invariant has_listed(room, k, at, marks, from, left)
+
+    proof {
+      skips_unmarked(at, marks, from, first_set_bit(left))
+      clearing_counts_down(left)
+    }
+
+    spec from = min(first_set_bit(left) + 1, window_size)
     room[k] = at + first_set_bit(left)
     left = clear_first_set_bit(left)
   }
 
   for k in usual..marks.count_ones() {
+    invariant has_listed(room, k, at, marks, from, left)
+
+    proof {
+      skips_unmarked(at, marks, from, first_set_bit(left))
+      clearing_counts_down(left)
+    }
+
+    spec from = min(first_set_bit(left) + 1, window_size)
     room[k] = at + first_set_bit(left)
     left = clear_first_set_bit(left)
+  }
+
+  proof {
+    clearing_counts_down(left)
+    skips_unmarked(at, marks, from, window_size)
   }
 
   count + marks.count_ones()
@@ -93,10 +164,25 @@ pub inline fn differences(bytes: [u8], at: Size, others: [u8], other_at: Size) -
 
 pub inline fn is_blank(byte: u8) -> Bool { (byte == ' ') | (byte == '\t') | (byte == '\r') }
 
+inline fn leading_spaces(word: u64) -> Int {
+  claim 0 <= result <= 8
+  claim every k in 0..8 { k >= result or byte_of(word, k) == ' ' }
+
+  first_set_bit(word ^ 0x2020_2020_2020_2020) / 8
+}
+
 // Returns where a run of spaces and tabs ends. Indents are short, so a word is quicker here than a
 // vector.
 pub inline fn skip_blanks(bytes: [u8], start: Size) -> Size {
-  var at = start + first_set_bit(bytes.load_le64(start) ^ 0x2020_2020_2020_2020) / 8
+  claim start <= result < bytes.size and bytes[result] is not ' ' | '\t'
+  claim every at in start..result { bytes[at] is ' ' | '\t' }
+
+  var at = start + leading_spaces(bytes.load_le64(start))
+  proof loads_bytes(bytes, start)
+  prove every space in start..at { bytes[space] == ' ' } by {
+    prove byte_of(bytes.load_le64(start), space - start) == ' '
+  }
+
   while bytes[at] is ' ' | '\t' { at += 1 }
   at
 }
