@@ -2,6 +2,7 @@
 // describes byte k. Everything later jumps from one set bit to the next, and doesn't look at the
 // bytes in between.
 import masks { bitmask_x64 }
+import ./tokens { byte_at, follows_word, is_blank, is_escaped, is_in_word, is_sign }
 
 pub const block_size = 64
 
@@ -11,6 +12,46 @@ pub data Block {
   closers: u64,  // Where a quoted region may end.
   angles: u64,   // The brackets of placeholders.
   numbers: u64,  // Digits, and the separators that stand between two of them.
+}
+
+pub spec fn is_stop(text: [u8], at: Int) -> Bool {
+  match byte_at(text, at) {
+    '"' | blocks.curly_quote_lead => not is_escaped(text, at)
+    '\'' => not is_escaped(text, at) and not follows_word(text, at)
+    '0'..='9' => not follows_word(text, at)
+    'R' => byte_at(text, at + 1) == '$' and not follows_word(text, at)
+    '-' => is_sign(text, at)
+    ' ' => is_blank(byte_at(text, at + 1))
+    '<' | '>' | '\t' => true
+    else => false
+  }
+}
+
+pub spec fn is_closer(text: [u8], at: Int) -> Bool {
+  match byte_at(text, at) {
+    '"' | blocks.curly_quote_lead => not is_escaped(text, at)
+    '\'' => not is_escaped(text, at) and not is_in_word(byte_at(text, at + 1))
+    else => false
+  }
+}
+
+pub spec fn is_in_number(text: [u8], at: Int) -> Bool {
+  is_between_digits = byte_at(text, at - 1).is_digit() and byte_at(text, at + 1).is_digit()
+  byte_at(text, at).is_digit() or (tokens.is_separator(byte_at(text, at)) and is_between_digits)
+}
+
+// Bit k of each mask says what a plain reading does of the byte at `at`.
+spec fn Block.describes(self, k: Int, text: [u8], at: Int) -> Bool {
+  has_bit(@blanks, k) == is_blank(byte_at(text, at))
+    and has_bit(@stops, k) == is_stop(text, at)
+    and has_bit(@closers, k) == is_closer(text, at)
+    and has_bit(@angles, k) == (byte_at(text, at) is '<' | '>')
+    and has_bit(@numbers, k) == is_in_number(text, at)
+}
+
+pub spec fn describe(all: [Block], text: [u8], count: Int) -> Bool {
+  count <= all.size * block_size
+    and every at in 0..count { all[at / block_size].describes(at % block_size, text, at) }
 }
 
 // What each byte is by itself, before its neighbors are considered.
@@ -33,6 +74,28 @@ data Classes {
   wide_letters: u64,  // The first of the two bytes of a letter such as ç.
 }
 
+spec fn Classes.are_of(self, text: [u8], start: Int) -> Bool {
+  every k in 0..64 {
+    byte = byte_at(text, start + k)
+    has_bit(@line_feeds, k) == (byte == '\n')
+      and has_bit(@returns, k) == (byte == '\r')
+      and has_bit(@spaces, k) == (byte == ' ')
+      and has_bit(@tabs, k) == (byte == '\t')
+      and has_bit(@backslashes, k) == (byte == '\\')
+      and has_bit(@quotes, k) == (byte == '"' or byte == curly_quote_lead)
+      and has_bit(@apostrophes, k) == (byte == '\'')
+      and has_bit(@angles, k) == (byte is '<' | '>')
+      and has_bit(@digits, k) == byte.is_digit()
+      and has_bit(@separators, k) == tokens.is_separator(byte)
+      and has_bit(@minuses, k) == (byte == '-')
+      and has_bit(@parentheses, k) == (byte == '(')
+      and has_bit(@capital_rs, k) == (byte == 'R')
+      and has_bit(@dollars, k) == (byte == '$')
+      and has_bit(@ascii_letters, k) == (byte is 'a'..='z' | 'A'..='Z' | '_')
+      and has_bit(@wide_letters, k) == tokens.is_wide_letter(byte)
+  }
+}
+
 // Both “ and ” begin with this byte. So do other characters, which the tokenizer passes over.
 const curly_quote_lead: u8 = 0xE2
 
@@ -41,6 +104,7 @@ pub inline fn is_separator(byte: u8) -> Bool { (byte is ','..='/') | (byte == ':
 
 inline fn classify(bytes: [u8]) -> Classes {
   require bytes.size == block_size
+  claim result.are_of(bytes, 0)
 
   Classes {
     line_feeds: bitmask_x64(k => bytes[k] == '\n'),
@@ -123,8 +187,27 @@ inline fn combine(previous: Classes, here: Classes, next: Classes, escaped: u64)
   }
 }
 
+proof fn combines_plainly(
+  previous: Classes,
+  here: Classes,
+  next: Classes,
+  escaped: u64,
+  text: [u8],
+  at: Int,
+) {
+  require previous.are_of(text, at - block_size),
+    here.are_of(text, at),
+    next.are_of(text, at + block_size)
+  require every k in 0..64 { has_bit(escaped, k) == is_escaped(text, at + k) }
+  claim every k in 0..64 {
+    combine(previous, here, next, escaped).describes(k, text, at + k)
+  }
+}
+
 // Classifies the block that begins at `at`, as if the text were followed by spaces.
 inline fn classify_at(text: [u8], at: Size) -> Classes {
+  claim result.are_of(text, at)
+
   if at + block_size <= text.size { return classify(text[at..at + block_size]) }
 
   var padded = [u8(' '); block_size]
@@ -133,14 +216,22 @@ inline fn classify_at(text: [u8], at: Size) -> Classes {
 }
 
 pub simd fn scan(text: [u8]) -> List<Block> {
+  claim describe(result, text, text.size)
+
   var blocks = List<Block>()
   blocks.reserve(text.size.ceil_div(block_size))
 
   var previous = classify([u8(' '); block_size]), here = classify_at(text, 0)
   var is_first_escaped = false
   for at in 0..text.size by block_size {
+    invariant blocks.size * block_size == at and describe(blocks, text, at)
+    invariant previous.are_of(text, at - block_size) and here.are_of(text, at)
+    invariant is_first_escaped == is_escaped(text, at)
+
     next = classify_at(text, at + block_size)
     escapes = find_escapes(here.backslashes, is_first_escaped)
+    prove every k in 0..64 { has_bit(escapes.escaped, k) == is_escaped(text, at + k) }
+    proof combines_plainly(previous, here, next, escapes.escaped, text, at)
     blocks.push(combine(previous, here, next, escapes.escaped))
     (previous, here, is_first_escaped) = (here, next, escapes.escapes_next)
   }

@@ -45,6 +45,7 @@ simd fn may_need_composing(text: [u8]) -> Bool {
 }
 
 pub type Source { pub readonly text: Str, blocks: List<Block> }
+  claim blocks.describe(@blocks, @text, @text.size)
 
 pub fn Source.new(text: Str) -> Source { Source { text, blocks: blocks.scan(text) } }
 
@@ -52,11 +53,20 @@ pub fn Source.whole(self) -> Span { Span { start: 0, end: @text.size } }
 
 pub fn Source.slice(self, span: Span) -> Str { @text[span.start..span.end] }
 
+spec fn Source.marks(self, at: Int, mask: fn(Block) -> u64) -> Bool {
+  @blocks.get(at / block_size) is some(block) and has_bit(mask(block), at % block_size)
+}
+
 // Returns the first position from `start` on that the mask marks, or `end` if there's none before
 // it.
 pub inline fn Source.find(self, start: Size, end: Size, mask: fn(Block) -> u64) -> Size {
+  claim every at in start..result { not @marks(at, mask) }
+  claim result == end or (start <= result < end and @marks(result, mask))
+
   var at = start
   while at < end {
+    invariant start <= at and every done in start..at { not @marks(done, mask) }
+
     ahead = mask(@blocks[at / block_size]) >> (at % block_size)
     if ahead != 0 { return min(at + first_set_bit(ahead), end) }
     at += block_size - at % block_size
