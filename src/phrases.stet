@@ -84,8 +84,12 @@ fn parse_phrase(source: Source, number: Int) -> Phrase {
 
 // Finds the first pair of braces that has no other brace between them.
 fn find_slot(source: Source, rest: Span) -> Span? {
+  claim if result is some(slot) { source.text.get(slot.start) == '{' }
+
   var start: Size? = none
   for at in rest.start..rest.end {
+    invariant if start is some(open) { source.text.get(open) == '{' }
+
     if source.text[at] == '{' { start = at }
     if source.text[at] == '}' and start is some(open) { return Span { start: open, end: at + 1 } }
   }
@@ -108,6 +112,8 @@ fn misplacement(before: Str, after: Str) -> Text? {
 
 // The text between slots is reduced just as a step is.
 fn Phrase.add_fixed_text(edit self, source: Source, text: Span) {
+  proved require templates.can_end_at(source, text.end)
+
   var template = Template(), values = Values()
   template.reduce(source, text, Columns.empty())
   template.fill(source, [], edit values)

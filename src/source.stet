@@ -2,6 +2,7 @@
 import masks { first_set_bit }
 import unicode
 import ./blocks { Block, block_size }
+import ./tokens { byte_at }
 
 pub data Span { start: Size, end: Size }
 
@@ -73,4 +74,19 @@ pub inline fn Source.find(self, start: Size, end: Size, mask: fn(Block) -> u64) 
   }
 
   end
+}
+
+pub inline fn Source.skip_blanks(self, start: Size, end: Size) -> Size {
+  proved require start <= end <= @text.size
+  claim start <= result <= end and (result == end or not tokens.is_blank(@text[result]))
+  claim every at in start..result { tokens.is_blank(byte_at(@text, at)) }
+
+  @find(start, end, block => ~block.blanks)
+}
+
+pub inline fn Source.skip_number(self, start: Size, end: Size) -> Size {
+  proved require start <= end <= @text.size
+  claim start <= result <= end and every at in start..result { blocks.is_in_number(@text, at) }
+
+  @find(start, end, block => ~block.numbers)
 }

@@ -3,6 +3,7 @@ import masks { bitmask_x16, clear_first_set_bit, first_set_bit }
 import ./blocks { find_escapes }
 import ./kind_sets { Cells, KindSet, max_cells, only, type_cells }
 import ./source { Mistake, Source, Span }
+import ./tokens { Plain }
 import ./values { kind_of }
 import ./windows { differences, low_bits, mask_at, padding, trim, window_size }
 
@@ -50,8 +51,9 @@ fn unclosed_row(number: Int) -> Mistake {
 }
 
 // A name's position in the map is its column. `unusual` has the whole placeholder of each column
-// whose name has an angle bracket or an escape.
+// whose name has an angle bracket or an escape, shortest first.
 pub type Columns { names: Map<[u8], ()> = Map(), unusual: List<(Size, List<u8>)> = [] }
+  claim every entry in @unusual { entry.1.size > 0 }
 
 pub fn Columns.empty() -> Columns { Columns {} }
 
@@ -68,7 +70,8 @@ inline fn Columns.add(edit self, name: Cell) {
     var written: List<u8> = ['<']
     name.add_to(edit written)
     written.push('>')
-    @unusual.push((@names.size, written))
+    place = @unusual.partition_point(((_, other)) => other.size <= written.size)
+    @unusual.insert(place, (@names.size, written))
   }
 
   @names.put(name.raw, ())
@@ -76,20 +79,44 @@ inline fn Columns.add(edit self, name: Cell) {
 
 pub data Placeholder { column: Size, end: Size }
 
-// Only a column's name makes a placeholder, so `saldo < 10` and `<b>` are left as they are. The
-// text has a `<` at `start`, and its next angle bracket or its end at `angle`.
+// Its column, and how far it ends from `start`.
+spec fn extent(placeholder: Placeholder?, start: Int) -> (Int, Int)? {
+  found = try placeholder
+  (found.column, found.end - start)
+}
+
+// Only a column's name makes a placeholder, so `saldo < 10` and `<b>` are left as they are. `text`
+// begins with `<`, and has its next angle bracket or its end at `angle`. Returns the column, and
+// the placeholder's size.
+pub spec fn Columns.named(self, text: [u8], angle: Int) -> (Int, Int)? {
+  require 1 <= angle <= text.size
+  claim if result is some((_, size)) { 0 < size <= text.size }
+
+  name = text[1..angle]
+  if text.get(angle) == '>' and not name.has('\\') and @names.position(name) is some(column) {
+    return (column, angle + 1)
+  }
+
+  (column, written) = @unusual[try @unusual.find_where(((_, whole)) => text.starts_with(whole))]
+  (column, written.size)
+}
+
 inline fn Columns.placeholder_in(self, text: [u8], start: Size, angle: Size) -> Placeholder? {
+  claim start < angle <= text.size and extent(result, start) == @named(text[start..], angle - start)
+
   name = text[start + 1..angle]
   if text.get(angle) == '>' and not name.has('\\') and @names.position(name) is some(column) {
     return Placeholder { column, end: angle + 1 }
   }
 
-  fitting = @unusual.filter(((_, whole)) => text[start..].starts_with(whole))
-  (column, written) = try fitting.min_by(((_, whole)) => whole.size)
+  (column, written) = try @unusual.first_where(((_, whole)) => text[start..].starts_with(whole))
   Placeholder { column, end: start + written.size }
 }
 
 pub fn Columns.placeholder_at(self, source: Source, at: Size, end: Size) -> Placeholder? {
+  proved require end <= source.text.size
+  claim extent(result, 0) == Plain { text: source.text, end, columns: self }.placeholder(at)
+
   if at >= end or source.text[at] != '<' { return none }
   @placeholder_in(source.text.bytes[..end], at, source.find(at + 1, end, block => block.angles))
 }

@@ -2,9 +2,12 @@
 //
 // Reducing sees a table's column names, and never a row. A row only fills the holes afterward, so
 // nothing in a cell can become wording, close a quote or be read as another placeholder.
+part proofs/templates
+
 import ./blocks { is_separator }
 import ./source { Source, Span }
 import ./tables { Cell, Columns }
+import ./tokens { Blank, Part, Plain, Tokens, byte_at, closes }
 import ./values { Kind, Values }
 
 // Stands for a value in a wording. No UTF-8 text has this byte.
@@ -18,24 +21,34 @@ data Hole { is_quoted: Bool, first_piece: Size, end_piece: Size }
 // It's reused from step to step, to keep its memory.
 pub type Template { pub readonly wording: List<u8>, holes: List<Hole>, pieces: List<Piece> }
 
-table Quote | opener: Str | closer: Str {
-  double    | "\""        | "\""
-  single    | "'"         | "'"
-  curly     | "“"         | "”"
+pub table Quote | opener: Str | closer: Str {
+  double        | "\""        | "\""
+  single        | "'"         | "'"
+  curly         | "“"         | "”"
 }
 
 pub fn Template.new() -> Template { Template { wording: [], holes: [], pieces: [] } }
 
 pub fn Template.reduce(edit self, source: Source, step: Span, columns: Columns) {
+  spec plain = plain_of(source, step, columns)
+  proved require can_end_at(source, step.end)
+  claim @holds(source.text, plain.tokens(step.start))
+
   @wording.clear()
   @holes.clear()
   @pieces.clear()
 
   // A closer that's missing isn't searched for again, which would be quadratic.
   var may_close = [true; 3], at = step.start
+  spec var done = Tokens {}
   loop {
+    invariant @holds(source.text, done) and done.then(plain.tokens(at)) == plain.tokens(step.start)
+    invariant are_missing(plain, at, may_close)
+
     stop = source.find(at, step.end, block => block.stops)
     @wording.extend(source.text.bytes[at..stop])
+    proof passes_over_wording(plain, at, stop)
+    spec done = done.then(Tokens { wording: source.text.bytes[at..stop] })
     if stop == step.end { return }
 
     rest = Span { start: stop, end: step.end }
@@ -47,29 +60,55 @@ pub fn Template.reduce(edit self, source: Source, step: Span, columns: Columns) 
     }
 
     if token_end is none { @wording.push(byte) }
+    prove (token_end else (stop + 1)) == plain.token(stop).1
+    spec done = done.then(plain.token(stop).0)
     at = token_end else (stop + 1)
   }
 }
 
 // This and the next two take a token from the front of `rest`, if it's there, and return its end.
-fn Template.add_space(edit self, source: Source, rest: Span) -> Size {
+inline fn Template.add_space(edit self, source: Source, rest: Span) -> Size {
   @wording.push(' ')
-  source.find(rest.start, rest.end, block => ~block.blanks)
+  source.skip_blanks(rest.start + 1, rest.end)
 }
 
 fn Template.add_bare_value(edit self, source: Source, rest: Span, columns: Columns) -> Size? {
+  spec plain = plain_of(source, rest, columns)
+  spec figure = plain.skip_prefix(rest.start)
+  proved require can_end_at(source, rest.end)
+  claim (result is not none) == plain.begins_figure(figure)
+  claim if result is some(end) {
+    end == plain.figure_end(figure) and @adds(old self, source, Blank {
+      is_quoted: false,
+      parts: plain.parts(rest.start, end, none),
+    })
+  } else {
+    self == old self
+  }
+
   var at = skip_sign_and_currency(source, rest)
   if not begins_figure(source, at, rest.end, columns) { return none }
 
   first_piece = @pieces.size
   var literal_start = rest.start
+  spec end = plain.figure_end(figure)
   while at < rest.end {
+    invariant literal_start <= at
+      and plain.figure_end(at) == end
+      and is_literal(source.text, literal_start, at)
+    invariant @extends(old self)
+    invariant @parts_from(source, first_piece) + plain.parts(literal_start, end, none)
+      == plain.parts(rest.start, end, none)
+
+    proof copies_literal(plain, literal_start, at, end, none)
     byte = source.text.bytes[at]
     if byte.is_digit() {
-      at = source.find(at, rest.end, block => ~block.numbers)
+      spec digit = at
+      at = source.skip_number(at, rest.end)
+      proof passes_over_number(plain, digit, at)
     } else if columns.placeholder_at(source, at, rest.end) is some(placeholder) {
       @add_literal(literal_start, at)
-      @pieces.push(:cell(placeholder.column))
+      @add_cell(placeholder.column)
       (literal_start, at) = (placeholder.end, placeholder.end)
     } else if is_separator(byte) and begins_figure(source, at + 1, rest.end, columns) {
       at += 1
@@ -78,6 +117,7 @@ fn Template.add_bare_value(edit self, source: Source, rest: Span, columns: Colum
     }
   }
 
+  proof copies_literal(plain, literal_start, at, end, none)
   @add_literal(literal_start, at)
   @add_hole(first_piece, is_quoted: false)
   at
@@ -90,6 +130,17 @@ fn Template.add_quoted_value(
   columns: Columns,
   edit may_close: [Bool; 3],
 ) -> Size? {
+  spec plain = plain_of(source, rest, columns)
+  proved require rest.start < rest.end <= source.text.size
+    and blocks.is_stop(source.text, rest.start)
+  proved require are_missing(plain, rest.start, may_close)
+  claim are_missing(plain, rest.start, may_close)
+  claim if plain.quoted_value(rest.start) is some((blank, end)) {
+    result is some(found) and found == end and @adds(old self, source, blank)
+  } else {
+    result is none and self == old self
+  }
+
   quote = try Quote.all.first_where(quote => source.slice(rest).starts_with(quote.opener))
   if not may_close[Int(quote)] { return none }
 
@@ -100,55 +151,101 @@ fn Template.add_quoted_value(
   }
 
   first_piece = @pieces.size
-  each_piece(source, Span { start, end }, columns, piece => match piece {
-    :literal(span) => @add_unescaped(source, span, quote)
-    :cell(_) => @pieces.push(piece)
-  })
-
+  @add_quoted_text(source, Span { start, end }, columns, quote)
   @add_hole(first_piece, is_quoted: true)
   end + quote.closer.size
 }
 
 // Passes over `-`, `R$`, `-R$` or `R$ -`.
 fn skip_sign_and_currency(source: Source, rest: Span) -> Size {
+  claim every columns: Columns {
+    result == plain_of(source, rest, columns).skip_prefix(rest.start)
+  }
+
+  claim is_literal(source.text, rest.start, result)
+
   text = source.text.bytes[..rest.end]
   is_signed = text[rest.start] == '-'
   currency = rest.start + Int(is_signed)
   if not text[currency..].starts_with("R$") { return currency }
 
-  figure = source.find(currency + 2, rest.end, block => ~block.blanks)
+  figure = source.skip_blanks(currency + 2, rest.end)
   if not is_signed and text.get(figure) == '-' { figure + 1 } else { figure }
 }
 
 fn begins_figure(source: Source, at: Size, end: Size, columns: Columns) -> Bool {
+  proved require end <= source.text.size
+  claim result == Plain { text: source.text, end, columns }.begins_figure(at)
+
   at < end
     and (source.text.bytes[at].is_digit() or columns.placeholder_at(source, at, end) is not none)
 }
 
 fn find_closer(source: Source, rest: Span, quote: Quote) -> Size? {
+  proved require rest.start <= rest.end <= source.text.size
+  claim if result is some(at) {
+    rest.start <= at and closes(source.text, rest.end, at, quote)
+  }
+
+  claim every at in rest.start..(result else rest.end) {
+    not closes(source.text, rest.end, at, quote)
+  }
+
   var at = rest.start
   loop {
+    invariant rest.start <= at <= rest.end
+    invariant every done in rest.start..at { not closes(source.text, rest.end, done, quote) }
+
     at = source.find(at, rest.end, block => block.closers)
     if at == rest.end { return none }
-    if source.text.bytes[at..].starts_with(quote.closer) { return at }
+    if source.text.bytes[at..rest.end].starts_with(quote.closer) { return at }
     at += 1
   }
 }
 
-// Divides free text at its placeholders.
-inline fn each_piece(source: Source, text: Span, columns: Columns, visit: fn(Piece)) {
-  var literal_start = text.start, at = text.start
-  while at < text.end {
-    angle = source.find(at, text.end, block => block.angles)
-    at = angle + 1
-    if columns.placeholder_at(source, angle, text.end) is some(placeholder) {
-      visit(:literal(Span { start: literal_start, end: angle }))
-      visit(:cell(placeholder.column))
+// Divides the text between two quotes at its placeholders, and leaves out each backslash that
+// escapes the closing quote or another backslash.
+fn Template.add_quoted_text(
+  edit self,
+  source: Source,
+  inside: Span,
+  columns: Columns,
+  quote: Quote,
+) {
+  spec plain = plain_of(source, inside, columns)
+  spec first_piece = old @pieces.size
+  proved require inside.start <= inside.end <= source.text.size
+  claim @extends(old self)
+  claim @parts_from(source, first_piece) == plain.parts(inside.start, inside.end, quote)
+
+  text = source.text.bytes[..inside.end]
+  var literal_start = inside.start, at = inside.start
+  loop {
+    invariant literal_start <= at <= inside.end and @extends(old self)
+    invariant @parts_from(source, first_piece)
+        + literal(source.text, literal_start, at)
+        + plain.parts(at, inside.end, quote)
+      == plain.parts(inside.start, inside.end, quote)
+
+    spec from = at
+    at += text[at..].find_in_or_end(ascii_set("<\\"))
+    proof copies_literal(plain, from, at, inside.end, quote)
+    prove literal(source.text, literal_start, at)
+      == literal(source.text, literal_start, from) + literal(source.text, from, at)
+    if at == inside.end { return @add_literal(literal_start, at) }
+
+    if columns.placeholder_at(source, at, inside.end) is some(placeholder) {
+      @add_literal(literal_start, at)
+      @add_cell(placeholder.column)
       (literal_start, at) = (placeholder.end, placeholder.end)
+    } else if text[at] == '\\'
+        and (text[at + 1..].starts_with(quote.closer) or text.get(at + 1) == '\\') {
+      @add_literal(literal_start, at)
+      (literal_start, at) = (at + 1, at + 2)
+    } else {
+      at += 1
     }
   }
-
-  visit(:literal(Span { start: literal_start, end: text.end }))
 }
 
 fn Template.add_hole(edit self, first_piece: Size, is_quoted: Bool) {
@@ -157,24 +254,17 @@ fn Template.add_hole(edit self, first_piece: Size, is_quoted: Bool) {
 }
 
 fn Template.add_literal(edit self, start: Size, end: Size) {
+  claim @extends(old self)
+  claim every source: Source { @appends(old self, source, literal(source.text, start, end)) }
+
   if start < end { @pieces.push(:literal(Span { start, end })) }
 }
 
-// Leaves out each backslash that escapes the closing quote or another backslash.
-fn Template.add_unescaped(edit self, source: Source, span: Span, quote: Quote) {
-  text = source.text.bytes[..span.end]
-  var literal_start = span.start, at = span.start
-  while at < span.end and text[at..].find('\\') is some(offset) {
-    escaped = at + offset + 1
-    if text[escaped..].starts_with(quote.closer) or text.get(escaped) == '\\' {
-      @add_literal(literal_start, escaped - 1)
-      literal_start = escaped
-    }
+fn Template.add_cell(edit self, column: Size) {
+  claim @extends(old self)
+  claim every source: Source { @appends(old self, source, [Part.cell(column)]) }
 
-    at = escaped + 1
-  }
-
-  @add_literal(literal_start, span.end)
+  @pieces.push(:cell(column))
 }
 
 // Replaces `values` with this step's values in one row. `source` is the one that it was reduced
