@@ -10,9 +10,31 @@ import ./windows { differences, low_bits, mask_at, padding, trim, window_size }
 // A cell as it's written in its row, with its escapes.
 pub data Cell { raw: [u8] }
 
+pub spec fn unescaped(raw: [u8]) -> [u8] {
+  match raw {
+    [] => []
+    ['\\', 'n', ..] => ['\n'] + unescaped(raw[2..])
+    ['\\', '|' | '\\', ..] => [raw[1]] + unescaped(raw[2..])
+    else => [raw[0]] + unescaped(raw[1..])
+  }
+}
+
+pub proof fn only_backslashes_escape(raw: [u8], count: Int) {
+  require 0 <= count <= raw.size, not raw[..count].has('\\')
+  decreases count
+  claim unescaped(raw) == raw[..count] + unescaped(raw[count..])
+
+  if count > 0 { only_backslashes_escape(raw[1..], count - 1) }
+}
+
 pub fn Cell.add_to(self, edit out: List<u8>) {
+  claim out == old out + unescaped(@raw)
+
   var rest = @raw
   while rest.cut('\\') is (plain, some(escaped)) {
+    invariant out + unescaped(rest) == old out + unescaped(@raw)
+
+    proof only_backslashes_escape(rest, plain.size)
     out.extend(plain)
     (meaning, size) = match escaped.get(0) {
       some('|') => ("|", 1)
@@ -25,6 +47,7 @@ pub fn Cell.add_to(self, edit out: List<u8>) {
     rest = escaped[size..]
   }
 
+  proof only_backslashes_escape(rest, rest.size)
   out.extend(rest)
 }
 

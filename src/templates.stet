@@ -7,7 +7,7 @@ part proofs/templates
 import ./blocks { is_separator }
 import ./source { Source, Span }
 import ./tables { Cell, Columns }
-import ./tokens { Blank, Part, Plain, Tokens, byte_at, closes }
+import ./tokens { Blank, Part, Plain, Tokens, byte_at, closes, filled }
 import ./values { Kind, Values }
 
 // Stands for a value in a wording. No UTF-8 text has this byte.
@@ -272,20 +272,40 @@ fn Template.add_cell(edit self, column: Size) {
 pub fn Template.fill(self, source: Source, row: [Cell], edit values: Values) {
   // Whatever the cells hold, they neither add a value to the step nor take one away.
   claim values.count() == @holes.size
+  claim every tokens: Tokens {
+    if @holds(source.text, tokens) { tokens.has_values(row, values) }
+  }
 
   values.clear()
-  for hole in @holes {
-    values.add(hole.is_quoted, (edit text) => {
-      for piece in @pieces[hole.first_piece..hole.end_piece] {
-        piece.add_to(edit text, source, row)
-      }
-    })
+  for index, hole in @holes {
+    invariant values.count() == index
+    invariant every done in 0..index {
+      values.at(done).is_spelled(@holes[done].is_quoted, @spelling(@holes[done], source, row))
+    }
+
+    values.add(hole.is_quoted, (edit text) => @spell(hole, source, row, edit text))
+  }
+}
+
+fn Template.spell(self, hole: Hole, source: Source, row: [Cell], edit text: List<u8>) {
+  claim text == old text + @spelling(hole, source, row)
+
+  pieces = @pieces[hole.first_piece..hole.end_piece]
+  for index, piece in pieces {
+    invariant text == old text + filled(parts_of(pieces[..index], source.text), row)
+
+    piece.add_to(edit text, source, row)
   }
 }
 
 fn Piece.add_to(self, edit text: List<u8>, source: Source, row: [Cell]) {
+  claim text == old text + filled(@parts(source.text), row)
+
   match self {
-    :literal(span) => text.extend(source.slice(span))
+    :literal(span) => {
+      text.extend(source.slice(span))
+      proof literal_fills_as_itself(source.text, span.start, span.end, row)
+    }
     :cell(column) => row[column].add_to(edit text)
   }
 }

@@ -1,7 +1,9 @@
 // The plain tokenizer that claims compare the two fast ones with. It reads one byte at a time, and
 // is never built.
-import ./tables { Columns }
+import ./figures { plain_kind }
+import ./tables { Cell, Columns, unescaped }
 import ./templates { Quote, hole_mark }
+import ./values { Kind, Value, Values }
 
 // A text is read as if it had spaces on both sides.
 pub spec fn byte_at(text: [u8], at: Int) -> u8 { text.get(at) else ' ' }
@@ -195,4 +197,22 @@ pub spec fn Plain.tokens(self, at: Int) -> Tokens {
 
   (first, end) = @token(at)
   first.then(@tokens(end))
+}
+
+pub spec fn filled(parts: [Part], row: [Cell]) -> [u8] {
+  parts.flat_map(part => match part {
+    :byte(byte) => [byte]
+    :cell(column) => if row.get(column) is some(cell) { unescaped(cell.raw) } else { [] }
+  })
+}
+
+pub spec fn Blank.kind_in(self, row: [Cell]) -> Kind {
+  if @is_quoted { :text } else { plain_kind(filled(@parts, row)) }
+}
+
+// These are the step's values in this row: one for each blank, with the row's cells filled in.
+pub spec fn Tokens.has_values(self, row: [Cell], values: Values) -> Bool {
+  values.count() == @blanks.size and every index, blank in @blanks {
+    values.at(index).is_spelled(blank.is_quoted, filled(blank.parts, row))
+  }
 }

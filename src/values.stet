@@ -264,12 +264,20 @@ pub fn Values.add_unspelled(edit self, kind: Kind) {
   @entries.push(Entry { kind, start: 0, end: 0 })
 }
 
+pub spec fn Value.is_spelled(self, is_quoted: Bool, text: [u8]) -> Bool {
+  if is_quoted { return @kind is :text and @written == text }
+
+  has_quotes = text.first() == '"' and text[1..].find('"') == text.size - 2
+  @kind == plain_kind(text) and @written == if has_quotes { text[1..text.size - 1] } else { text }
+}
+
 // Adds the value that `spell` appends to the text that it's given.
 pub inline fn Values.add(edit self, is_quoted: Bool, spell: fn(edit List<u8>)) {
   start = @spellings.size
   spell(edit @spellings)
   end = @spellings.size
   written = @spellings[start..]
+  proof figures.text_stays_text(written, min(written.size, 1))
   entry = if is_quoted {
     Entry { kind: :text, start, end }
   } else if has_own_quotes(written) {

@@ -24,7 +24,7 @@ spec fn Template.parts_from(self, source: Source, first_piece: Int) -> [Part] {
   parts_of(@pieces[first_piece.clamp(0, @pieces.size)..], source.text)
 }
 
-spec fn Template.holds(self, text: [u8], tokens: Tokens) -> Bool {
+pub spec fn Template.holds(self, text: [u8], tokens: Tokens) -> Bool {
   @wording == tokens.wording and @holes.size == tokens.blanks.size and every index, hole in @holes {
     hole.first_piece <= hole.end_piece <= @pieces.size
       and hole.is_quoted == tokens.blanks[index].is_quoted
@@ -104,4 +104,20 @@ proof fn copies_literal(plain: Plain, start: Int, stop: Int, end: Int, quote: Qu
     == literal(plain.text, start, stop) + plain.parts(stop, end, quote)
 
   if start < stop { copies_literal(plain, start + 1, stop, end, quote) }
+}
+
+spec fn Template.spelling(self, hole: Hole, source: Source, row: [Cell]) -> [u8] {
+  if not (hole.first_piece <= hole.end_piece <= @pieces.size) { return [] }
+  filled(parts_of(@pieces[hole.first_piece..hole.end_piece], source.text), row)
+}
+
+proof fn literal_fills_as_itself(text: [u8], start: Int, end: Int, row: [Cell]) {
+  require 0 <= start <= end <= text.size
+  decreases end
+  claim filled(literal(text, start, end), row) == text[start..end]
+
+  if start < end {
+    literal_fills_as_itself(text, start, end - 1, row)
+    prove literal(text, start, end) == literal(text, start, end - 1) + [Part.byte(text[end - 1])]
+  }
 }
