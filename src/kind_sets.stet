@@ -1,8 +1,14 @@
 // Types many cells at once, as `values.kind_of` does one. Carries through a window's masks type
 // all of its cells, and each lane of a vector takes a window.
+part proofs/kind_sets
+
+import masks { clear_first_set_bit, first_set_bit }
 import ./blocks { is_separator }
+import ./figures { Stage, plain_kind, stage_after, with_currency }
+import ./source { Span }
+import ./tokens { byte_at }
 import ./values { Kind }
-import ./windows { mask_at, window_size }
+import ./windows { byte_of, mask_at, trimmed, window_size }
 
 // It has a bit for each Kind. A step's hole may hold a different kind in each row.
 pub type KindSet = u8
@@ -26,11 +32,34 @@ pub const max_cells = 8
 // backslashes or control characters, and there are at most `max_cells`.
 pub data Cells { at: Size, ends: u64 }
 
-const lanes = 16
+pub spec fn Cells.window(self, text: [u8]) -> [u8] {
+  if @at + window_size <= text.size { text[@at..@at + window_size] } else { [] }
+}
 
-type Lanes = [u64; lanes]
+// One cell's text, without the spaces around it. It's none if the masks can't be used that far.
+pub spec fn Cells.written(self, text: [u8], cell: Int) -> [u8]? {
+  (window, start, end) =
+    (@window(text), cell_start(@ends, cell), first_set_bit(ends_from(@ends, cell)))
+  if not (start <= end < window.size and can_end(window, end)) { return none }
+  if any k in 0..end { not can_pass(window, @ends, k) } { return none }
 
-data Masks {
+  value = trimmed(window, Span { start, end })
+  window[value.start..value.end]
+}
+
+// Each of the first `width` cells has its plain kind in a byte of `kinds`.
+pub spec fn Cells.have_kinds(self, text: [u8], width: Int, kinds: u64) -> Bool {
+  every cell in 0..min(width, max_cells) {
+    if @written(text, cell) is some(written) { byte_of(kinds, cell) == only(plain_kind(written)) }
+  }
+}
+
+pub const lanes = 16
+
+pub type Lanes = [u64; lanes]
+
+// Give each lane a window by `set`, and then type them all by `kinds`.
+pub type Masks {
   ends: Lanes = [0; lanes],
   spaces: Lanes = [0; lanes],
   minuses: Lanes = [0; lanes],
@@ -43,7 +72,12 @@ data Masks {
   commas: Lanes = [0; lanes],
 }
 
-inline fn Masks.set(edit self, k: Int, text: [u8], cells: Cells) {
+pub inline fn Masks.new() -> Masks { Masks {} }
+
+pub inline fn Masks.set(edit self, k: Int, text: [u8], cells: Cells) {
+  claim @are_of(k, cells.window(text), cells.ends)
+  claim every lane in 0..lanes { lane == k or @lane(lane) == (old self).lane(lane) }
+
   window = text[cells.at..cells.at + window_size]
   @ends[k] = cells.ends
   @spaces[k] = mask_at(window, 0, byte => byte == ' ')
@@ -99,45 +133,54 @@ inline fn Traits.kind_at(self, end: u64) -> u64 {
   if (@is_figure & end) != 0 { figure } else { u64(only(:text)) }
 }
 
-// Visits each of `count` windows with the kinds of its first `width` cells, one in each byte.
-pub inline fn type_cells(
-  text: [u8],
-  count: Size,
-  width: Int,
-  cells_at: fn(Int) -> Cells,
-  visit: fn(Int, u64),
-) {
+// Returns the kinds of each lane's first `width` cells, one in each byte. `lane_has_its_kinds` says
+// what the claim comes to.
+pub inline fn Masks.kinds(self, width: Int) -> Lanes {
   require 0 <= width <= max_cells
+  claim every k in 0..lanes { @has_typed(k, width, result[k]) }
 
-  var masks = Masks {}
-  for first in 0..count by lanes {
-    used = min(count - first, lanes)
-    for k in 0..used { masks.set(k, text, cells_at(first + k)) }
-
-    var figures = [u64(0); lanes], irregular = [u64(0); lanes]
-    var commas = [u64(0); lanes], money = [u64(0); lanes]
-    for k in 0..lanes {
-      traits = masks.traits(k)
-      (figures[k], irregular[k]) = (traits.is_figure, traits.is_irregular)
-      (commas[k], money[k]) = (traits.has_comma, traits.is_money)
-    }
-
-    var ends = copy masks.ends, kinds = [u64(0); lanes]
-    for cell in 0..width {
-      for k in 0..lanes {
-        traits = Traits {
-          is_figure: figures[k],
-          is_irregular: irregular[k],
-          has_comma: commas[k],
-          is_money: money[k],
-        }
-
-        later = ends[k] & (ends[k] -% 1)
-        kinds[k] |= traits.kind_at(ends[k] ^ later) <<% (8 * cell)
-        ends[k] = later
+  var figures = [u64(0); lanes], irregular = [u64(0); lanes]
+  var commas = [u64(0); lanes], money = [u64(0); lanes]
+  for k in 0..lanes {
+    invariant every done in 0..k {
+      @traits(done) == Traits {
+        is_figure: figures[done],
+        is_irregular: irregular[done],
+        has_comma: commas[done],
+        is_money: money[done],
       }
     }
 
-    for k in 0..used { visit(first + k, kinds[k]) }
+    traits = @traits(k)
+    (figures[k], irregular[k]) = (traits.is_figure, traits.is_irregular)
+    (commas[k], money[k]) = (traits.has_comma, traits.is_money)
   }
+
+  var ends = copy @ends, kinds = [u64(0); lanes]
+  for cell in 0..width {
+    invariant every k in 0..lanes {
+      ends[k] == ends_from(@ends[k], cell) and @has_typed(k, cell, kinds[k])
+    }
+
+    for k in 0..lanes {
+      invariant every lane in 0..lanes {
+        done = cell + Int(lane < k)
+        ends[lane] == ends_from(@ends[lane], done) and @has_typed(lane, done, kinds[lane])
+      }
+
+      traits = Traits {
+        is_figure: figures[k],
+        is_irregular: irregular[k],
+        has_comma: commas[k],
+        is_money: money[k],
+      }
+
+      later = ends[k] & (ends[k] -% 1)
+      proof sets_next_byte(kinds[k], cell, traits.kind_at(ends[k] ^ later))
+      kinds[k] |= traits.kind_at(ends[k] ^ later) <<% (8 * cell)
+      ends[k] = later
+    }
+  }
+
+  kinds
 }

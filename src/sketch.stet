@@ -3,7 +3,7 @@
 // It takes a value that's quoted, written out, or one placeholder with or without `R$`. Of any
 // other step it's unsure, and leaves that to a Template. Like one, it never sees a row's text.
 import ./gherkin { Step }
-import ./kind_sets { Cells, KindSet, includes, only, type_cells }
+import ./kind_sets { Cells, KindSet, Masks, includes, lanes, only }
 import ./regions { Regions, curly_first, lead }
 import ./source { Span }
 import ./tables { Header }
@@ -112,19 +112,26 @@ simd fn Sketch.cut_out_values(edit self) -> Size {
 simd fn Sketch.type_figures(edit self, count: Size) {
   edit kinds = @kinds[..]
   (figures, starts, ends) = (@figures[..count], @regions.starts[..], @regions.ends[..])
-  type_cells(
-    @stream,
-    count,
-    width: 1,
-    index => {
-      at = starts[figures[index]]
-      size = ends[figures[index]] - at
-      Cells { at, ends: if size < window_size { u64(1) <<% size } else { 0 } }
-    },
-    (index, kind) => {
-      kinds[figures[index]] = if kind == only(:text) { unsure } else { u8(kind) }
-    },
-  )
+  var masks = Masks()
+  for first in 0..count by lanes {
+    batch = figures[first..min(first + lanes, count)]
+    for k, hole in batch {
+      masks.set(k, @stream, as_cell(Span { start: starts[hole], end: ends[hole] }))
+    }
+
+    found = masks.kinds(width: 1)
+    for k, hole in batch {
+      kinds[hole] = if found[k] == only(:text) { unsure } else { u8(found[k]) }
+    }
+  }
+}
+
+// A region that's too long for a window gets no end, and so passes for text.
+inline fn as_cell(region: Span) -> Cells {
+  Cells {
+    at: region.start,
+    ends: if region.size() < window_size { u64(1) <<% region.size() } else { 0 },
+  }
 }
 
 // Gives the placeholders of some steps the kinds that they have in one table.

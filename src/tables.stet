@@ -1,7 +1,7 @@
 // Example tables, and the placeholders that name their columns.
 import masks { bitmask_x16, clear_first_set_bit, first_set_bit }
 import ./blocks { find_escapes }
-import ./kind_sets { Cells, KindSet, max_cells, only, type_cells }
+import ./kind_sets { Cells, KindSet, Masks, lanes, max_cells, only }
 import ./source { Mistake, Source, Span }
 import ./tokens { Plain }
 import ./values { kind_of }
@@ -334,13 +334,14 @@ pub simd fn Tables.finish(edit self, text: [u8]) {
   @kinds.grow_to(@cell_count + padding, 0)
   edit kinds = @kinds[..]
   plain = @plain_cells[..]
-  type_cells(
-    text,
-    plain.size,
-    min(widest, max_cells),
-    index => plain[index].1,
-    (index, found) => kinds.store_le64(plain[index].0, found),
-  )
+  var masks = Masks()
+  for first in 0..plain.size by lanes {
+    used = min(plain.size - first, lanes)
+    for k in 0..used { masks.set(k, text, plain[first + k].1) }
+    found = masks.kinds(min(widest, max_cells))
+    for k in 0..used { kinds.store_le64(plain[first + k].0, found[k]) }
+  }
+
   for (cell, kind) in @other_cells { kinds[cell] = kind }
 }
 

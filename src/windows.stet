@@ -2,6 +2,7 @@
 // matters, so each buffer has `padding` more bytes than it uses.
 import masks { bitmask_x64, clear_first_set_bit, first_set_bit }
 import ./source { Span }
+import ./tokens { byte_at }
 
 pub const window_size = 64
 pub const padding = 192
@@ -185,6 +186,31 @@ pub inline fn skip_blanks(bytes: [u8], start: Size) -> Size {
 
   while bytes[at] is ' ' | '\t' { at += 1 }
   at
+}
+
+pub spec fn trimmed(bytes: [u8], span: Span) -> Span {
+  decreases max(span.size(), 0)
+  claim span.start > span.end or is_trim(bytes, span, result)
+
+  if span.is_empty() { return span }
+  if is_blank(byte_at(bytes, span.end - 1)) {
+    return trimmed(bytes, Span { ..span, end: span.end - 1 })
+  }
+
+  if is_blank(byte_at(bytes, span.start)) {
+    trimmed(bytes, Span { ..span, start: span.start + 1 })
+  } else {
+    span
+  }
+}
+
+pub spec fn is_trim(bytes: [u8], span: Span, kept: Span) -> Bool {
+  span.start <= kept.start <= kept.end <= span.end
+    and (every at in span.start..span.end {
+      kept.start <= at < kept.end or is_blank(byte_at(bytes, at))
+    })
+    and (kept.is_empty()
+      or not (is_blank(byte_at(bytes, kept.start)) or is_blank(byte_at(bytes, kept.end - 1))))
 }
 
 // Drops the blanks around part of a line.
