@@ -40,6 +40,10 @@ spec fn Feature.has_rows_above(self, line: Int) -> Bool {
   }
 }
 
+pub spec fn Feature.is_typed(self, text: [u8]) -> Bool {
+  every table in @tables.list { @tables.has_kinds(text, table) }
+}
+
 pub fn Feature.new() -> Feature { Feature {} }
 
 pub fn Feature.of(document: Document) -> Feature {
@@ -97,7 +101,13 @@ type Position = heading | description(Span) | body | doc_string(fence: Span, lin
 type Parser { section: Section = :none_yet, position: Position = :heading, line: Int = 0 }
 
 // No row is below `line`, or below the heading of a scenario that's still open.
-spec fn Parser.has_read(self, feature: Feature, line: Int) -> Bool {
+spec fn Parser.has_read(self, feature: Feature, text: [u8], line: Int) -> Bool {
+  if not feature.tables.await_kinds(text) { return false }
+  if @section is :examples and @position is not :body and not feature.tables.awaits_header() {
+    return false
+  }
+
+  if @section is :examples and @position is :doc_string(_, _) { return false }
   if @section is not :outline { return feature.has_rows_above(line + 1) }
   feature.outlines.last() is some(open) and open.line <= line and feature.has_rows_above(open.line)
 }
@@ -112,6 +122,7 @@ spec fn has_parsed(document: Document, lines: Int) -> Bool {
 // Replaces this feature with the document's, and reuses its memory.
 pub simd fn Feature.parse(edit self, document: Document) {
   claim if succeeds { @has_rows_above(document.line_count + 1) }
+  claim if succeeds { @is_typed(document.bytes) }
 
   // Each line that isn't blank is parsed, whole and under its own number.
   claim before Parser.add_line(parser, _, text, line) {
@@ -128,7 +139,7 @@ pub simd fn Feature.parse(edit self, document: Document) {
 
   var parser = Parser {}
   for number in 1..document.line_count + 1 {
-    invariant parser.has_read(self, number - 1) and has_parsed(document, number - 1)
+    invariant parser.has_read(self, document.bytes, number - 1) and has_parsed(document, number - 1)
 
     line = document.line(number) else continue
     parser.line = number
@@ -161,8 +172,8 @@ fn Parser.mistake(self, message: Str) -> Mistake { Mistake { line: @line, messag
 inline fn Parser.add_line(edit self, edit feature: Feature, text: [u8], line: Span) {
   spec is_row = old @section is :examples and old @position is :body and text.get(line.start) == '|'
   spec before = old feature.tables.rows
-  proved require @has_read(feature, @line - 1)
-  claim @line == old @line and if succeeds { @has_read(feature, @line) }
+  proved require @has_read(feature, text, @line - 1)
+  claim @line == old @line and if succeeds { @has_read(feature, text, @line) }
 
   // Below a header, a line that begins with a bar becomes one row, and the table goes on.
   claim if succeeds and is_row {
@@ -204,7 +215,7 @@ inline fn Parser.add_line(edit self, edit feature: Feature, text: [u8], line: Sp
   // Every heading's keyword is shorter than a window.
   colon = line.start + first_set_bit(mask_at(text, line.start, byte => byte == ':'))
   if colon < line.end and heading_named(text[line.start..colon]) is some(heading) {
-    @add_heading(edit feature, heading, trim(text, Span { start: colon + 1, end: line.end }))
+    @add_heading(edit feature, text, heading, Span { start: colon + 1, end: line.end })
   } else {
     @add_description(text, line)
   }
@@ -242,9 +253,9 @@ table misplacement(heading: Heading, section: Section) -> Str? {
   :examples         | _                     => "Exemplos: has to follow a scenario"
 }
 
-fn Parser.add_heading(edit self, edit feature: Feature, heading: Heading, name: Span) {
-  proved require @has_read(feature, @line - 1)
-  claim @line == old @line and if succeeds { @has_read(feature, @line) }
+fn Parser.add_heading(edit self, edit feature: Feature, text: [u8], heading: Heading, rest: Span) {
+  proved require @has_read(feature, text, @line - 1)
+  claim @line == old @line and if succeeds { @has_read(feature, text, @line) }
 
   // A scenario with no examples runs once.
   claim if succeeds {
@@ -269,7 +280,7 @@ fn Parser.add_heading(edit self, edit feature: Feature, heading: Heading, name: 
       rule = feature.backgrounds.size - 1
       feature.outlines.push(Outline {
         line: @line,
-        name,
+        name: trim(text, rest),
         rule,
         steps,
         tables: Span.empty_at(feature.tables.list.size),

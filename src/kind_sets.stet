@@ -8,7 +8,7 @@ import ./figures { Stage, plain_kind, stage_after, with_currency }
 import ./source { Span }
 import ./tokens { byte_at }
 import ./values { Kind }
-import ./windows { byte_of, mask_at, trimmed, window_size }
+import ./windows { byte_of, mask_at, trimmed, window_size, without_blanks }
 
 // It has a bit for each Kind. A step's hole may hold a different kind in each row.
 pub type KindSet = u8
@@ -43,8 +43,7 @@ pub spec fn Cells.written(self, text: [u8], cell: Int) -> [u8]? {
   if not (start <= end < window.size and can_end(window, end)) { return none }
   if any k in 0..end { not can_pass(window, @ends, k) } { return none }
 
-  value = trimmed(window, Span { start, end })
-  window[value.start..value.end]
+  without_blanks(window, start, end)
 }
 
 // Each of the first `width` cells has its plain kind in a byte of `kinds`.

@@ -1,11 +1,16 @@
 // Example tables, and the placeholders that name their columns.
+part proofs/tables
+
 import masks { bitmask_x16, clear_first_set_bit, first_set_bit }
 import ./blocks { find_escapes }
-import ./kind_sets { Cells, KindSet, Masks, lanes, max_cells, only }
+import ./figures { plain_kind }
+import ./kind_sets {
+  Cells, KindSet, Masks, cell_start, ends_from, includes, lanes, max_cells, only,
+}
 import ./source { Mistake, Source, Span }
-import ./tokens { Plain }
+import ./tokens { Plain, byte_at, is_escaped }
 import ./values { kind_of }
-import ./windows { differences, low_bits, mask_at, padding, trim, window_size }
+import ./windows { differences, low_bits, mask_at, padding, trim, window_size, without_blanks }
 
 // A cell as it's written in its row, with its escapes.
 pub data Cell { raw: [u8] }
@@ -51,17 +56,36 @@ pub fn Cell.add_to(self, edit out: List<u8>) {
   out.extend(rest)
 }
 
-// Visits the cells of a line that begins with a bar. Returns false if the last one isn't closed.
-inline fn each_cell(text: [u8], line: Span, visit: fn(Span)) -> Bool {
+// Appends the cells of a line that begins with a bar. Returns false if the last one isn't closed.
+inline fn add_cells(text: [u8], line: Span, edit cells: List<Span>) -> Bool {
+  spec first = old cells.size
+  require text[line.start] == '|'
+  claim (old cells).is_prefix_of(cells) and lists_cells(cells, first, text, line)
+  claim has_width(text, line, cells.size - first)
+
   var start = line.start + 1, is_first_escaped = false
   for at in line.start + 1..line.end by window_size {
+    invariant (old cells).is_prefix_of(cells) and lists_cells(cells, first, text, line)
+    invariant start <= at and is_in_cell(text, line, cells.size - first, start, min(at, line.end))
+    invariant is_first_escaped == is_escaped(text, at)
+
     escapes = find_escapes(mask_at(text, at, byte => byte == '\\'), is_first_escaped)
+    prove every k in 0..64 { has_bit(escapes.escaped, k) == is_escaped(text, at + k) }
     is_first_escaped = escapes.escapes_next
     var bars = mask_at(text, at, byte => byte == '|') & ~escapes.escaped
     if line.end - at < window_size { bars &= low_bits(line.end - at) }
     while bars != 0 {
+      invariant (old cells).is_prefix_of(cells) and lists_cells(cells, first, text, line)
+      invariant start <= at + window_size and is_in_cell(text, line, cells.size - first, start, at)
+      invariant every bar in at..at + window_size {
+        has_bit(bars, bar - at) == (start <= bar < line.end and is_bar(text, bar))
+      }
+
       end = at + first_set_bit(bars)
-      visit(trim(text, Span { start, end }))
+      prove end == next_bar(text, line.end, start)
+      cell = trim(text, Span { start, end })
+      proof windows.has_one_trim(text, Span { start, end }, cell)
+      cells.push(cell)
       (start, bars) = (end + 1, clear_first_set_bit(bars))
     }
   }
@@ -236,13 +260,14 @@ pub fn Tables.add_single_row(edit self, number: Int) {
 }
 
 pub simd fn Tables.add_header(edit self, text: [u8], number: Int, line: Span) {
+  proved require byte_at(text, line.start) == '|' and @await_kinds(text) and @awaits_header()
+  claim @await_kinds(text)
   claim @list.size == old @list.size and @rows == old @rows
 
-  is_closed = each_cell(text, line, name => {
-    @tags.grow_to(@names.size + quick_columns, 0)
-    @tags[@names.size] = tag_of(text, name)
-    @names.push(name)
-  })
+  first = @names.size
+  is_closed = add_cells(text, line, edit @names)
+  @tags.grow_to(@names.size + quick_columns, 0)
+  for name in first..@names.size { @tags[name] = tag_of(text, @names[name]) }
 
   @last().columns.end = @names.size
   columns = @last().columns
@@ -279,11 +304,14 @@ fn repeated_name(text: [u8], names: [Span]) -> Span? {
 }
 
 pub inline fn Tables.add_row(edit self, text: [u8], number: Int, line: Span) {
+  proved require byte_at(text, line.start) == '|' and @await_kinds(text)
+  claim if succeeds { @await_kinds(text) }
   claim @list.size == old @list.size
   claim if succeeds { @rows == old @rows + [Row { line: number, text: line }] }
 
   width = @last().columns.size()
   if @add_plain_cells(text, line) != width { @add_any_cells(text, number, line) }
+  prove @keeps(old self, text) and @awaits_row(text, line, @cell_count, width)
 
   @cell_count += width
   @rows.push(Row { line: number, text: line })
@@ -292,14 +320,38 @@ pub inline fn Tables.add_row(edit self, text: [u8], number: Int, line: Span) {
 
 // Adds and counts a row's cells, unless it has an escape, a tab, a comment or a very long cell.
 inline fn Tables.add_plain_cells(edit self, text: [u8], line: Span) -> Int? {
+  proved require byte_at(text, line.start) == '|'
+  claim @keeps(old self, text) and @other_cells == old @other_cells
+  claim if result is some(width) {
+    has_width(text, line, width) and @has_plain_kinds(text, line, width)
+  }
+
   var at = line.start + 1, cell = @cell_count
   while at < line.end {
+    spec column = cell - @cell_count
+
+    invariant @keeps(old self, text) and @has_plain_kinds(text, line, column)
+    invariant column >= 0
+      and is_in_cell(text, line, column, at, at)
+      and is_ordinary(text, at - 1, at)
+
     inside = ~u64(0) >> max(window_size - (line.end - at), 0)
     var bars = mask_at(text, at, byte => byte == '|') & inside
     unusual = mask_at(text, at, byte => (byte < ' ') | (byte == '\\')) & inside
     if bars == 0 or unusual != 0 { return none }
 
-    while bars.count_ones() > max_cells { bars &= low_bits(bars.bit_width() - 1) }
+    proof windows.width_ends_at_last_bit(bars)
+    prove every k in 0..64 { has_bit(inside, k) == (at + k < line.end) }
+    prove every byte in at..min(at + window_size, line.end) { not has_bit(unusual, byte - at) }
+    while bars.count_ones() > max_cells {
+      invariant bars != 0 and divides(Cells { at, ends: bars }, text, line)
+
+      proof windows.width_ends_at_last_bit(bars)
+      bars &= low_bits(bars.bit_width() - 1)
+      proof windows.width_ends_at_last_bit(bars)
+    }
+
+    proof window_has_cells(Cells { at, ends: bars }, text, line, column)
     @plain_cells.push((cell, Cells { at, ends: bars }))
     cell += bars.count_ones()
     at += bars.bit_width()
@@ -309,17 +361,32 @@ inline fn Tables.add_plain_cells(edit self, text: [u8], line: Span) -> Int? {
 }
 
 simd fn Tables.add_any_cells(edit self, text: [u8], number: Int, line: Span) {
-  var count = 0, unescaped = List<u8>()
-  is_closed = each_cell(text, line, cell => {
-    unescaped.clear()
-    Cell { raw: cell.of(text) }.add_to(edit unescaped)
-    @other_cells.push((@cell_count + count, only(kind_of(unescaped))))
-    count += 1
-  })
+  spec wanted = ((old @list).last() else once).columns.size()
+  proved require byte_at(text, line.start) == '|'
+    and every cell in @other_cells { cell.0 < @cell_count }
+  claim @keeps(old self, text)
+  claim if succeeds {
+    @awaits_row(text, line, @cell_count, wanted)
+      and every cell in @other_cells { cell.0 < @cell_count + wanted }
+  }
+
+  var cells = List<Span>(), written = List<u8>()
+  is_closed = add_cells(text, line, edit cells)
+  for column, cell in cells {
+    invariant @keeps(old self, text)
+      and every other in @other_cells { other.0 < @cell_count + column }
+    invariant every done in 0..column {
+      other_kind_at(@other_cells, @cell_count + done) == kind_in(text, line, done)
+    }
+
+    written.clear()
+    Cell { raw: cell.of(text) }.add_to(edit written)
+    @other_cells.push((@cell_count + column, only(kind_of(written))))
+  }
 
   if not is_closed { fail unclosed_row(number) }
 
-  width = @last().columns.size()
+  (count, width) = (cells.size, @last().columns.size())
   if count != width {
     message = "this row has {count.with_noun("cell", "cells")}, and its header has {width}"
     fail Mistake { line: number, message }
@@ -328,37 +395,120 @@ simd fn Tables.add_any_cells(edit self, text: [u8], number: Int, line: Span) {
 
 // Types the cells, once the last row has been added.
 pub simd fn Tables.finish(edit self, text: [u8]) {
+  proved require @await_kinds(text)
+  claim @list == old @list
+    and @rows == old @rows
+    and every table in @list { @has_kinds(text, table) }
+
   var widest = 0
-  for table in @list { widest = max(widest, table.columns.size()) }
+  for index, table in @list {
+    invariant widest >= 0 and every done in @list[..index] { done.columns.size() <= widest }
+
+    widest = max(widest, table.columns.size())
+  }
 
   @kinds.grow_to(@cell_count + padding, 0)
   edit kinds = @kinds[..]
   plain = @plain_cells[..]
   var masks = Masks()
   for first in 0..plain.size by lanes {
+    invariant has_plain_kinds_of(kinds, plain[..min(first, plain.size)], text, widest)
+
     used = min(plain.size - first, lanes)
-    for k in 0..used { masks.set(k, text, plain[first + k].1) }
+    for k in 0..used {
+      invariant every lane in 0..k {
+        masks.are_of(lane, plain[first + lane].1.window(text), plain[first + lane].1.ends)
+      }
+
+      masks.set(k, text, plain[first + k].1)
+    }
+
     found = masks.kinds(min(widest, max_cells))
-    for k in 0..used { kinds.store_le64(plain[first + k].0, found[k]) }
+    for k in 0..used {
+      invariant has_plain_kinds_of(kinds, plain[..first + k], text, widest)
+
+      proof kind_sets.lane_has_its_kinds(
+        masks,
+        k,
+        text,
+        plain[first + k].1,
+        min(widest, max_cells),
+        found[k],
+      )
+      windows.store_word(edit kinds, plain[first + k].0, found[k])
+    }
   }
 
-  for (cell, kind) in @other_cells { kinds[cell] = kind }
+  spec typed = kinds
+  for index, (cell, kind) in @other_cells {
+    invariant kinds.size == typed.size
+    invariant every done in @other_cells[..index] { done.0 < kinds.size }
+    invariant every at, now in kinds {
+      now == (other_kind_at(@other_cells[..index], at) else typed[at])
+    }
+
+    kinds[cell] = kind
+  }
+}
+
+// Each of the table's cells has its plain kind.
+pub spec fn Tables.has_kinds(self, text: [u8], table: Table) -> Bool {
+  every row in table.rows.start..table.rows.end {
+    (table.columns.is_empty() or has_width(text, @line_of(row), table.columns.size()))
+      and every column in 0..table.columns.size() {
+        @kinds.get(table.cells_before(row) + column) == kind_in(text, @line_of(row), column)
+      }
+  }
+}
+
+// The cells that a plain reading finds in one of the file's rows.
+pub spec fn Tables.cells(self, text: [u8], table: Table, row: Int) -> [Cell] {
+  range_list(0, table.columns.size())
+    .map(column => Cell { raw: raw_cell(text, @line_of(row), column) })
+}
+
+// It's none if a name is repeated, which `add_header` refuses.
+pub inline fn Tables.columns(self, text: [u8], table: Table) -> Columns? {
+  from text
+  claim if result is some(columns) { @has_columns(text, table, columns) }
+
+  var columns = Columns {}
+  names = table.columns.of(@names)
+  columns.names.reserve(names.size)
+  for index, name in names {
+    invariant columns.are_named(text, names[..index])
+
+    columns.add(Cell { raw: name.of(text) })
+    if columns.names.size == index { return none }
+  }
+
+  columns
+}
+
+pub spec fn Tables.has_examples(self, text: [u8], table: Table, examples: Examples) -> Bool {
+  @columns(text, table) returns _
+    and identical(@columns(text, table), some(examples.columns))
+    and every row in 0..table.rows.size() {
+      examples.has_row(row, @cells(text, table, table.rows.start + row))
+    }
 }
 
 pub simd fn Tables.examples(self, text: [u8], table: Table) -> Examples {
   from text
+  claim if @has_kinds(text, table) { @has_examples(text, table, result) }
 
-  var columns = Columns {}, cells = List<Cell>()
-  columns.names.reserve(table.columns.size())
-  for name in table.columns.of(@names) { columns.add(Cell { raw: name.of(text) }) }
+  columns = @columns(text, table) else panic("a repeated name was refused")
+  var cells = List<Span>()
   if not table.columns.is_empty() {
     cells.reserve_exact(table.columns.size() * table.rows.size())
-    for row in table.rows.of(@rows) {
-      _ = each_cell(text, row.text, cell => cells.push(Cell { raw: cell.of(text) }))
+    for index, row in table.rows.of(@rows) {
+      invariant if @has_kinds(text, table) { @lists_rows(cells, text, table, index) }
+
+      _ = add_cells(text, row.text, edit cells)
     }
   }
 
-  Examples { columns, cells }
+  Examples { columns, cells: cells.map(cell => Cell { raw: cell.of(text) }) }
 }
 
 const quick_columns = 16
@@ -371,22 +521,76 @@ pub type Header {
   pub readonly kinds: [KindSet; quick_columns] = [0; quick_columns],
 }
 
+// It has these columns' names, and each of the row's cells is of one of its column's kinds.
+pub spec fn Header.covers(self, columns: Columns, row: [Cell]) -> Bool {
+  columns.are_named(@text, @names)
+    and row.size == @names.size
+    and every column in 0..min(row.size, quick_columns) {
+      includes(@kinds[column], plain_kind(unescaped(row[column].raw)))
+    }
+}
+
+pub spec fn Tables.has_header(self, text: [u8], table: Table, header: Header) -> Bool {
+  if @columns(text, table) returns some(columns) {
+    every row in table.rows.start..table.rows.end {
+      header.covers(columns, @cells(text, table, row))
+    }
+  }
+}
+
 pub inline fn Tables.header(self, text: [u8], table: Table) -> Header {
+  claim if @has_kinds(text, table) { @has_header(text, table, result) }
+
   var header = Header { text, names: table.columns.of(@names) }
   if table.columns.is_empty() { return header }
 
   header.tags.copy_from(@tags[table.columns.start..table.columns.start + quick_columns])
   for row in 0..table.rows.size() {
+    invariant every done in 0..row {
+      @has_kinds_among(table, table.rows.start + done, header.kinds)
+    }
+
     first = table.first_cell + row * table.columns.size()
     cells = @kinds[first..first + quick_columns]
-    for k in 0..quick_columns { header.kinds[k] |= cells[k] }
+    spec before = header.kinds
+    for k in 0..quick_columns {
+      invariant every at in 0..quick_columns {
+        header.kinds[at] == if at < k { before[at] | cells[at] } else { before[at] }
+      }
+
+      header.kinds[k] |= cells[k]
+    }
   }
 
   header
 }
 
+pub spec fn Header.is_named(self, column: Int, bytes: [u8], name: Span) -> Bool {
+  0 <= column < min(@names.size, quick_columns)
+    and name.start <= name.end <= bytes.size
+    and @text.slice(@names[column].start, @names[column].end) == bytes[name.start..name.end]
+    and every at in name.start..name.end { bytes[at] is not '<' | '>' }
+}
+
+pub proof fn name_is_a_placeholder(
+  header: Header,
+  columns: Columns,
+  row: [Cell],
+  column: Int,
+  bytes: [u8],
+  name: Span,
+  text: [u8],
+) {
+  require header.covers(columns, row), header.is_named(column, bytes, name)
+  require text.get(name.size() + 1) == '>', text[1..name.size() + 1] == bytes[name.start..name.end]
+  require not bytes[name.start..name.end].has('\\')
+  claim columns.named(text, name.size() + 1) == (column, name.size() + 2)
+}
+
 // Finds the column that a placeholder names. It may miss one, but never returns the wrong one.
 pub inline fn Header.column_named(self, bytes: [u8], name: Span) -> Size? {
+  claim if result is some(column) { @is_named(column, bytes, name) }
+
   tag = tag_of(bytes, name)
   column = bitmask_x16(k => @tags[k] == tag).trailing_zeros()
   if column >= min(@names.size, quick_columns) { return none }

@@ -18,6 +18,7 @@ pub inline fn mask_at(bytes: [u8], at: Size, test: fn(u8) -> Bool) -> u64 {
 
 pub inline fn low_bits(count: Int) -> u64 {
   require 0 <= count < window_size
+  claim every k in 0..64 { has_bit(result, k) == (k < count) }
 
   ~(~u64(0) <<% count)
 }
@@ -31,6 +32,15 @@ pub spec fn byte_of(word: u64, index: Int) -> u8 {
 pub proof fn loads_bytes(bytes: [u8], at: Int) {
   require 0 <= at, at + 8 <= bytes.size
   claim every k in 0..8 { byte_of(bytes.load_le64(at), k) == bytes[at + k] }
+}
+
+pub inline fn store_word(edit bytes: [u8], at: Size, word: u64) {
+  claim at + 8 <= bytes.size
+  claim every index, byte in bytes {
+    byte == if at <= index < at + 8 { byte_of(word, index - at) } else { (old bytes)[index] }
+  }
+
+  bytes.store_le64(at, word)
 }
 
 // Returns the first position in the span whose byte passes the test, or else the span's end.
@@ -75,7 +85,7 @@ proof fn skips_unmarked(at: Int, marks: u64, from: Int, end: Int) {
   if end > from { skips_unmarked(at, marks, from, end - 1) }
 }
 
-proof fn clearing_counts_down(left: u64) {
+pub proof fn clearing_counts_down(left: u64) {
   claim clear_first_set_bit(left).count_ones() == max(left.count_ones() - 1, 0)
   claim (left.count_ones() == 0) == (left == 0)
 }
@@ -188,20 +198,32 @@ pub inline fn skip_blanks(bytes: [u8], start: Size) -> Size {
   at
 }
 
+const blanks = ascii_set(" \t\r")
+
+pub spec fn without_blanks(bytes: [u8], start: Int, end: Int) -> [u8] {
+  if 0 <= start <= end <= bytes.size { bytes[start..end].trim_chars(blanks) } else { [] }
+}
+
+// Where `without_blanks` is in the bytes.
 pub spec fn trimmed(bytes: [u8], span: Span) -> Span {
-  decreases max(span.size(), 0)
-  claim span.start > span.end or is_trim(bytes, span, result)
+  require span.start <= span.end <= bytes.size
+  claim is_trim(bytes, span, result)
+  claim bytes[result.start..result.end] == without_blanks(bytes, span.start, span.end)
 
-  if span.is_empty() { return span }
-  if is_blank(byte_at(bytes, span.end - 1)) {
-    return trimmed(bytes, Span { ..span, end: span.end - 1 })
-  }
+  kept = bytes[span.start..span.end].trim_end_chars(blanks)
+  Span { start: span.start + kept.skip(0, blanks), end: span.start + kept.size }
+}
 
-  if is_blank(byte_at(bytes, span.start)) {
-    trimmed(bytes, Span { ..span, start: span.start + 1 })
-  } else {
-    span
-  }
+pub proof fn has_one_trim(bytes: [u8], span: Span, kept: Span) {
+  require is_trim(bytes, span, kept), span.end <= bytes.size
+  claim bytes[kept.start..kept.end] == without_blanks(bytes, span.start, span.end)
+
+  prove kept == trimmed(bytes, span) or (kept.is_empty() and trimmed(bytes, span).is_empty())
+}
+
+pub proof fn width_ends_at_last_bit(mask: u64) {
+  claim mask == 0 or has_bit(mask, mask.bit_width() - 1)
+  claim every k in 0..64 { k < mask.bit_width() or not has_bit(mask, k) }
 }
 
 pub spec fn is_trim(bytes: [u8], span: Span, kept: Span) -> Bool {
@@ -215,15 +237,25 @@ pub spec fn is_trim(bytes: [u8], span: Span, kept: Span) -> Bool {
 
 // Drops the blanks around part of a line.
 pub inline fn trim(bytes: [u8], span: Span) -> Span {
+  claim span.end <= bytes.size and is_trim(bytes, span, result)
+
   marks = ~mask_at(bytes, span.start, is_blank)
   if span.size() >= window_size { return trim_slowly(bytes, span) }
 
   inside = marks & low_bits(span.size())
+  proof width_ends_at_last_bit(inside)
+  prove every at in span.start..span.end {
+    has_bit(inside, at - span.start) != is_blank(byte_at(bytes, at))
+  }
+
   end = span.start + inside.bit_width()
   Span { start: min(span.start + first_set_bit(inside), end), end }
 }
 
 pub fn trim_slowly(bytes: [u8], span: Span) -> Span {
+  require span.start <= span.end <= bytes.size
+  claim is_trim(bytes, span, result)
+
   var start = span.start, end = span.end
   while start < end and is_blank(bytes[start]) { start += 1 }
   while start < end and is_blank(bytes[end - 1]) { end -= 1 }
