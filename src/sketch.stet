@@ -51,9 +51,8 @@ pub fn Sketch.cover(edit self, text: [u8], steps: [Step], wanted: Span) {
 }
 
 simd fn Sketch.draw(edit self, text: [u8], steps: [Step]) {
-  size = lead + steps.sum(step => step.text.size() + 1)
-  @stream.grow_to(size + padding, ' ')
-  join_steps(text, steps, edit @stream)
+  @stream.grow_to(lead + steps.sum(step => step.text.size() + 1) + padding, ' ')
+  size = join_steps(text, steps, edit @stream)
   @regions.find(@stream, size)
 
   holes = @regions.count
@@ -70,15 +69,24 @@ simd fn Sketch.draw(edit self, text: [u8], steps: [Step]) {
   for step in @regions.odd_steps { @kinds[@ends[step + 1].holes - 1] = unsure }
 }
 
-inline fn join_steps(text: [u8], steps: [Step], edit stream: [u8]) {
+inline fn join_steps(text: [u8], steps: [Step], edit stream: [u8]) -> Size {
+  claim regions.is_stream(stream, result)
+
+  stream[..lead].fill(' ')
   var at: Size = lead
   for step in steps {
+    invariant lead <= at
+      and stream[0] == ' '
+      and stream[1] == ' '
+      and (at == lead or regions.is_feed(stream, at - 1))
+
     at = copy_span(text, step.text, edit stream, at)
     stream[at] = '\n'
     at += 1
   }
 
   stream[at..at + padding].fill('x')
+  at
 }
 
 inline fn is_quote(byte: u8) -> Bool { (byte == '"') | (byte == '\'') | (byte == curly_first) }

@@ -147,6 +147,10 @@ pub inline fn add_positions<usual>(
 
 // Copies a span to `at`, and returns where it ends there. It overwrites some of what follows.
 pub inline fn copy_span(bytes: [u8], span: Span, edit to: [u8], at: Size) -> Size {
+  require span.start <= span.end
+  claim result == at + span.size() <= to.size and span.end <= bytes.size
+  claim to[..result] == (old to)[..at] + bytes[span.start..span.end]
+
   short = 2 * window_size
   to[at..at + short].copy_from(bytes[span.start..span.start + short])
   if span.size() > short { to[at..at + span.size()].copy_from(span.of(bytes)) }
