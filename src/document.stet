@@ -1,6 +1,7 @@
 // A file's text, padded for vector code and divided into lines.
 import masks { bitmask_x64, first_set_bit }
 import ./source { Span, decode }
+import ./tokens { is_well_encoded, is_within_line }
 import ./windows { add_positions, is_blank, padding, skip_blanks, window_size }
 
 // It's reused from file to file, so `line_ends` may have more than `line_count`.
@@ -13,6 +14,10 @@ pub type Document {
   claim @line_count <= @line_ends.size
   claim @line_count == 0 or lists_line_ends(@line_ends[..@line_count], @bytes, @bytes.size)
 
+pub spec fn Document.is_decoded(self) -> Bool {
+  every at in 0..@bytes.size { is_well_encoded(@bytes, at) }
+}
+
 pub fn Document.new() -> Document { Document {} }
 
 pub fn Document.of(bytes: [u8]) -> Document {
@@ -22,6 +27,8 @@ pub fn Document.of(bytes: [u8]) -> Document {
 }
 
 pub fn Document.load(edit self, take file: List<u8>) {
+  claim if succeeds { @is_decoded() }
+
   size = file.size
   (@bytes, @line_count) = (file, 0)
   if @find_lines(size) is :decoded { return }
@@ -71,6 +78,7 @@ simd fn Document.find_lines(edit self, size: Size) -> Encoding {
   proved require size == @bytes.size
   claim (old @bytes + ['\n']).is_prefix_of(@bytes)
   claim @line_count > 0
+  claim if result is :decoded or is_utf8(old @bytes) { @is_decoded() }
 
   @bytes.reserve_exact(padding)
   @bytes.grow_by(padding, ' ')
@@ -79,9 +87,15 @@ simd fn Document.find_lines(edit self, size: Size) -> Encoding {
   var count: Size = 0, doubts = u64(is_continuation(@bytes[0]))
   for at in 0..=size by window_size {
     invariant count <= @line_ends.size and lists_line_ends(@line_ends[..count], @bytes, at)
+    invariant doubts != 0 or every done in 0..at { is_well_encoded(@bytes, done) }
 
     window = @bytes[at..at + window_size + 1]
-    doubts |= bitmask_x64(k => needs_decoding(window[k], window[k + 1]))
+    undecoded = bitmask_x64(k => needs_decoding(window[k], window[k + 1]))
+    prove every byte in at..at + window_size {
+      has_bit(undecoded, byte - at) or is_well_encoded(@bytes, byte)
+    }
+
+    doubts |= undecoded
     ends = bitmask_x64(k => (window[k] == '\n') | ((window[k] == '\r') & (window[k + 1] != '\n')))
     prove every k in 0..window_size + 1 {
       plain_line_ends(@bytes, at + k) == plain_line_ends(@bytes, at) + windows.marked(at, ends, k)
@@ -121,6 +135,7 @@ pub spec fn Document.is_line(self, number: Int, line: Span) -> Bool {
 pub inline fn Document.line(self, number: Int) -> Span? {
   proved require 1 <= number <= @line_count
   claim if result is some(line) { @is_line(number, line) } else { @is_blank_line(number) }
+  claim if @is_decoded() and result is some(line) { is_within_line(@bytes, line.start, line.end) }
 
   start = if number == 1 { 0 } else { @line_ends[number - 2] + 1 }
   var line = Span { start: skip_blanks(@bytes, start), end: @line_ends[number - 1] }

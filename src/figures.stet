@@ -149,3 +149,33 @@ pub proof fn point_only_groups_thousands(written: [u8], point: Size) {
 
   counts_digits_after_point(written, point)
 }
+
+pub proof fn currency_makes_money(currency: [u8], written: [u8]) {
+  require currency == "R$" or currency == "R$ "
+
+  spec kind = plain_kind(written)
+  claim if kind is :integer | :decimal | :code {
+    plain_kind(currency + written) == with_currency(kind)
+  }
+
+  prove stage_after(currency) is :currency by { unfold stage_after(currency) 4 }
+  prove (currency + written)[1] == '$'
+  if not written.has('$') { currency_only_moves_start(currency, written) }
+}
+
+proof fn currency_only_moves_start(currency: [u8], written: [u8]) {
+  require stage_after(currency) is :currency, not written.has('$')
+  decreases written.size
+
+  spec whole = stage_after(currency + written)
+  claim match stage_after(written) {
+    :start => whole is :currency
+    :minus => whole is :currency_minus
+    :capital_r | :minus_r | :text => true
+    else => whole == stage_after(written)
+  }
+
+  if written.size > 0 {
+    currency_only_moves_start(currency, written[..written.size - 1])
+  }
+}

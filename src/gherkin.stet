@@ -3,10 +3,22 @@ import masks { first_set_bit }
 import text_search
 import ./document { Document }
 import ./source { Mistake, Span }
-import ./tables { Row, Tables }
+import ./tables { Columns, Row, Tables }
+import ./tokens { Plain, Tokens, is_within_line }
 import ./windows { is_blank, mask_at, trim }
 
 pub data Step { line: Int, keyword: Span, text: Span }
+
+pub spec fn Step.written_in(self, text: [u8]) -> [u8] { text.slice(@text.start, @text.end) else [] }
+
+pub spec fn Step.is_line_of(self, text: [u8]) -> Bool {
+  is_within_line(text, @text.start, @text.end)
+}
+
+// What the plain tokenizer makes of it, in a table with these columns.
+pub spec fn Step.tokens(self, text: [u8], columns: Columns) -> Tokens {
+  Plain { text: @written_in(text), end: @written_in(text).size, columns }.tokens(0)
+}
 
 // A scenario as it's written, before its examples are expanded. `rule` counts the Regra headings
 // above it.
@@ -40,13 +52,16 @@ spec fn Feature.has_rows_above(self, line: Int) -> Bool {
   }
 }
 
-pub spec fn Feature.is_typed(self, text: [u8]) -> Bool {
-  every table in @tables.list { @tables.has_kinds(text, table) }
+pub spec fn Feature.is_parsed_from(self, text: [u8]) -> Bool {
+  (every step in @steps { step.is_line_of(text) })
+    and every table in @tables.list { @tables.has_kinds(text, table) }
 }
 
 pub fn Feature.new() -> Feature { Feature {} }
 
 pub fn Feature.of(document: Document) -> Feature {
+  proved require document.is_decoded()
+
   var feature = Feature()
   feature.parse(document)
   feature
@@ -103,6 +118,7 @@ type Parser { section: Section = :none_yet, position: Position = :heading, line:
 // No row is below `line`, or below the heading of a scenario that's still open.
 spec fn Parser.has_read(self, feature: Feature, text: [u8], line: Int) -> Bool {
   if not feature.tables.await_kinds(text) { return false }
+  if not feature.steps.all(step => step.is_line_of(text)) { return false }
   if @section is :examples and @position is not :body and not feature.tables.awaits_header() {
     return false
   }
@@ -121,8 +137,9 @@ spec fn has_parsed(document: Document, lines: Int) -> Bool {
 
 // Replaces this feature with the document's, and reuses its memory.
 pub simd fn Feature.parse(edit self, document: Document) {
+  proved require document.is_decoded()
   claim if succeeds { @has_rows_above(document.line_count + 1) }
-  claim if succeeds { @is_typed(document.bytes) }
+  claim if succeeds { @is_parsed_from(document.bytes) }
 
   // Each line that isn't blank is parsed, whole and under its own number.
   claim before Parser.add_line(parser, _, text, line) {
@@ -172,6 +189,7 @@ fn Parser.mistake(self, message: Str) -> Mistake { Mistake { line: @line, messag
 inline fn Parser.add_line(edit self, edit feature: Feature, text: [u8], line: Span) {
   spec is_row = old @section is :examples and old @position is :body and text.get(line.start) == '|'
   spec before = old feature.tables.rows
+  proved require is_within_line(text, line.start, line.end)
   proved require @has_read(feature, text, @line - 1)
   claim @line == old @line and if succeeds { @has_read(feature, text, @line) }
 
@@ -228,10 +246,10 @@ inline fn Parser.add_step(
   line: Span,
   keyword_end: Size,
 ) {
-  if keyword_end == line.end { fail @mistake("this step has only its keyword") }
+  if keyword_end >= line.end { fail @mistake("this step has only its keyword") }
 
   var start = keyword_end + 1
-  while is_blank(text[start]) { start += 1 }
+  while start < line.end and is_blank(text[start]) { start += 1 }
   @position = :body
   feature.steps.push(Step {
     line: @line,

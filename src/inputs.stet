@@ -166,6 +166,8 @@ pub fn Reader.new() -> Reader { Reader {} }
 
 // Unless the file is unusable, this reader then has its document and its feature.
 pub fn Reader.read(edit self, files: Files, index: Int) -> Reading {
+  claim if result.unusable is none { @feature.is_parsed_from(@document.bytes) }
+
   path = files.path(index)
   identity = (@identity_in_folder(files, index) catch _ { none }) else identity_at(path)
   {

@@ -58,6 +58,7 @@ pub simd fn add_lines<E>(
   after_line: fn(edit List<u8>) fails E,
 ) {
   from constants
+  proved require feature.is_parsed_from(text)
 
   // The nth scenario that's written is that of the file's nth row, and every row has one.
   claim before Lister.add_scenario(lister, row, _) {
@@ -73,6 +74,8 @@ pub simd fn add_lines<E>(
   jsonl.begin_scenario(edit opening, file)
   matcher.begin_file()
   for steps in feature.backgrounds {
+    invariant matcher.sketch.is_of(text, feature.steps)
+
     var listed = List<u8>()
     lister.begin_plan(once)
     lister.plan_steps(edit matcher, steps)
@@ -83,12 +86,14 @@ pub simd fn add_lines<E>(
   for index, outline in feature.outlines {
     spec done = rows_before(feature.tables.list, tables_before(feature.outlines, index))
 
+    invariant matcher.sketch.is_of(text, feature.steps)
     invariant Lister.add_scenario.calls.size == done
 
     own_tables = outline.tables.of(feature.tables.list)
     scenarios = expansion.scenarios_of(own_tables)
     proof expansion.rows_add_up(feature.tables, outline.tables.start, outline.tables.end)
     for position, scenario in scenarios {
+      invariant matcher.sketch.is_of(text, feature.steps)
       invariant Lister.add_scenario.calls.size == done + position
       invariant if scenarios.get(position - 1) is some(last) {
         is_page_with(lister.table, own_tables[last.examples], last.row)
@@ -186,6 +191,8 @@ fn Lister.plan_scenario(
   backgrounds: [List<u8>],
 ) {
   from constants
+  proved require matcher.sketch.is_of(@text, @feature.steps)
+  claim matcher.sketch.is_of(@text, @feature.steps)
 
   @fixed.extend(opening)
   @add_gap(:fragments(@bounds.size - 1))
@@ -208,6 +215,8 @@ fn Lister.plan_scenario(
 // Each step is followed by a comma.
 simd fn Lister.plan_steps(edit self, edit matcher: Matcher, steps: Span) {
   from constants
+  proved require matcher.sketch.is_of(@text, @feature.steps)
+  claim matcher.sketch.is_of(@text, @feature.steps)
 
   if steps.is_empty() { return }
 

@@ -215,7 +215,8 @@ pub fn Matcher.begin_file(edit self) { @sketch.forget() }
 // Gets ready to judge the `wanted` steps of a file, in the rows of one table.
 pub inline fn Matcher.prepare(edit self, text: [u8], steps: [Step], wanted: Span, header: Header) {
   from constants
-  claim every step in wanted.start..wanted.end { @sketch.has(step) }
+  proved require @sketch.is_of(text, steps) and not wanted.is_empty()
+  claim @sketch.is_of(text, steps) and @sketch.is_bound_to(wanted, header)
 
   if wanted.start < @sketch.drawn.start or wanted.end > @sketch.drawn.end {
     @sketch.cover(text, steps, wanted)
@@ -223,7 +224,9 @@ pub inline fn Matcher.prepare(edit self, text: [u8], steps: [Step], wanted: Span
     @shortcuts.look_up(@sketch, edit @found[..@sketch.drawn.size()])
   }
 
+  spec drawn = @sketch
   @sketch.bind(wanted, header)
+  proof sketch.binding_keeps_drawing(drawn, @sketch, text, steps)
 }
 
 // If this returns a phrase, the step fits it in every row, and fits no other.

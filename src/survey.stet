@@ -30,14 +30,20 @@ pub fn Surveyor.new(shortcuts: Shortcuts) -> Surveyor {
 type File { text: [u8], feature: read Feature, examples: Map<Span, Examples> = Map() }
 
 pub simd fn Surveyor.survey(edit self, text: [u8], feature: Feature) -> Tally {
+  proved require feature.is_parsed_from(text)
+
   var file = File { text, feature }
   @tally = Tally(scenarios: feature.tables.rows.size)
   @matcher.begin_file()
   for steps in feature.backgrounds {
+    invariant @matcher.sketch.is_of(text, feature.steps)
+
     @match_steps(edit file, steps, once, feature.tables.header(text, once))
   }
 
   for outline in feature.outlines {
+    invariant @matcher.sketch.is_of(text, feature.steps)
+
     own_tables = outline.tables.of(feature.tables.list)
     if own_tables.all(table => table.rows.is_empty()) {
       @tally.outlines_without_rows.push(outline.line)
@@ -47,7 +53,11 @@ pub simd fn Surveyor.survey(edit self, text: [u8], feature: Feature) -> Tally {
       // Findings are in the order of their steps, and then of their tables.
       headers = own_tables.map(table => feature.tables.header(text, table))
       for step in outline.steps.start..outline.steps.end {
+        invariant @matcher.sketch.is_of(text, feature.steps)
+
         for index, table in own_tables {
+          invariant @matcher.sketch.is_of(text, feature.steps)
+
           @match_steps(edit file, Span { start: step, end: step + 1 }, table, headers[index])
         }
       }
@@ -65,6 +75,8 @@ inline fn Surveyor.match_steps(
   header: Header,
 ) {
   from constants
+  proved require @matcher.sketch.is_of(file.text, file.feature.steps)
+  claim @matcher.sketch.is_of(file.text, file.feature.steps)
 
   if steps.is_empty() or table.rows.is_empty() { return }
 

@@ -19,6 +19,18 @@ pub spec fn is_in_word(byte: u8) -> Bool {
   byte is 'a'..='z' | 'A'..='Z' | '0'..='9' | '_' or is_wide_letter(byte)
 }
 
+// This is all that the proofs need to know of UTF-8.
+pub spec fn is_well_encoded(text: [u8], at: Int) -> Bool {
+  byte_at(text, at) < 0xFE
+    and (byte_at(text, at + 1) >= 0x80 or not is_wide_letter(byte_at(text, at)))
+}
+
+pub spec fn is_within_line(text: [u8], start: Int, end: Int) -> Bool {
+  0 <= start <= end <= text.size
+    and (start == end or not is_wide_letter(byte_at(text, end - 1)))
+    and every at in start..end { byte_at(text, at) != '\n' and is_well_encoded(text, at) }
+}
+
 pub spec fn follows_word(text: [u8], at: Int) -> Bool {
   is_in_word(byte_at(text, at - 1)) or is_wide_letter(byte_at(text, at - 2))
 }

@@ -558,3 +558,11 @@ pub proof fn lane_has_its_kinds(
     cell_has_its_kind(masks, lane, text, cells, cell)
   }
 }
+
+pub proof fn one_cell_has_one_byte(masks: Masks, lane: Int, window: [u8], ends: u64, kinds: u64) {
+  require masks.are_of(lane, window, ends), masks.has_typed(lane, 1, kinds)
+  claim kinds == byte_of(kinds, 0) and (ends != 0 or kinds == only(:text))
+
+  prove every cell in 1..8 { byte_of(kinds, cell) == 0 }
+  prove kinds == byte_of(kinds, 0)
+}

@@ -97,7 +97,7 @@ spec fn is_literal(text: [u8], start: Int, stop: Int) -> Bool {
   every at in start..stop { byte_at(text, at) is not '<' | '\\' }
 }
 
-proof fn copies_literal(plain: Plain, start: Int, stop: Int, end: Int, quote: Quote?) {
+pub proof fn copies_literal(plain: Plain, start: Int, stop: Int, end: Int, quote: Quote?) {
   require start <= stop <= end, is_literal(plain.text, start, stop)
   decreases stop - start
   claim plain.parts(start, end, quote)
@@ -111,7 +111,7 @@ spec fn Template.spelling(self, hole: Hole, source: Source, row: [Cell]) -> [u8]
   filled(parts_of(@pieces[hole.first_piece..hole.end_piece], source.text), row)
 }
 
-proof fn literal_fills_as_itself(text: [u8], start: Int, end: Int, row: [Cell]) {
+pub proof fn literal_fills_as_itself(text: [u8], start: Int, end: Int, row: [Cell]) {
   require 0 <= start <= end <= text.size
   decreases end
   claim filled(literal(text, start, end), row) == text[start..end]
