@@ -28,8 +28,8 @@ Wording and values:
 - A value that a phrase spells out fits equal values of its kind, from a step or from a cell.
 - A quote that isn't closed is wording. In quotes, `\` escapes the closing quote and itself.
 - `<name>` is a placeholder only if the table has that column. Otherwise it stays as it's written.
-  A name may have any character, and the shortest that fits is taken. Quotes are paired first, so
-  one inside a name can close the text around it.
+  A name may have any character. If two fit, one with no `<`, `>` or escape wins, and then the first.
+  Quotes are paired before that, so one inside a name can close the text around it.
 - A cell's own double quotes are dropped, unless its placeholder is in quotes too. Cells have the
   escapes `\|`, `\\` and `\n`.
 - A phrase is refused if it has an unknown slot, or a slot after `R$` or inside double quotes. One

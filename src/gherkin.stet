@@ -3,7 +3,7 @@ import masks { first_set_bit }
 import text_search
 import ./document { Document }
 import ./source { Mistake, Span }
-import ./tables { Columns, Row, Tables }
+import ./tables { Names, Row, Tables }
 import ./tokens { Plain, Tokens, is_within_line }
 import ./windows { is_blank, mask_at, trim }
 
@@ -16,7 +16,7 @@ pub spec fn Step.is_line_of(self, text: [u8]) -> Bool {
 }
 
 // What the plain tokenizer makes of it, in a table with these columns.
-pub spec fn Step.tokens(self, text: [u8], columns: Columns) -> Tokens {
+pub spec fn Step.tokens(self, text: [u8], columns: Names) -> Tokens {
   Plain { text: @written_in(text), end: @written_in(text).size, columns }.tokens(0)
 }
 

@@ -30,7 +30,7 @@ fn Reader.is_escaped(self, at: Int) -> Bool { @has(at - 1, "\\") and not @is_esc
 // Each method below returns what it read at `at`, and where that ends.
 fn Reader.placeholder(self, at: Int) -> (Text, Int)? {
   fitting = @row.filter(((name, _)) => @has(at, "<{name}>"))
-  (name, cell) = try fitting.min_by(((name, _)) => name.size)
+  (name, cell) = try fitting.min_by(((name, _)) => name.find_in(ascii_set("<>|\\\n")) is not none)
   (cell, at + name.char_count() + 2)
 }
 

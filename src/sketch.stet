@@ -9,7 +9,7 @@ import ./gherkin { Step }
 import ./kind_sets { Cells, KindSet, Masks, includes, lanes, only }
 import ./regions { Regions, awaited, curly_first, is_feed, is_gap, is_in_value, lead }
 import ./source { Span }
-import ./tables { Cell, Columns, Header }
+import ./tables { Cell, Names, Header }
 import ./templates { Quote, hole_mark }
 import ./tokens { Plain, Tokens, byte_at, follows_word }
 import ./values { Kind, Values }
@@ -304,7 +304,7 @@ pub proof fn gives_plain_tokens(
   bound: Span,
   header: Header,
   step: Size,
-  columns: Columns,
+  columns: Names,
   row: [Cell],
 ) {
   require sketch.is_of(text, steps),

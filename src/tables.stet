@@ -97,31 +97,33 @@ fn unclosed_row(number: Int) -> Mistake {
   Mistake { line: number, message: "a table's row has to end with |" }
 }
 
-// A name's position in the map is its column. `unusual` has the whole placeholder of each column
-// whose name has an angle bracket or an escape, shortest first.
-pub type Columns { names: Map<[u8], ()> = Map(), unusual: List<(Size, List<u8>)> = [] }
-  claim every entry in @unusual { entry.1.size > 0 }
+// A name's position in the map is its column.
+pub type Columns { names: Map<[u8], ()> = Map(), has_unusual: Bool = false }
+  claim @has_unusual or every name in @list() { not is_unusual(name) }
+
+// The names as they're written in their header.
+pub type Names = [[u8]]
+
+pub spec fn Columns.list(self) -> Names { @names.entry_list().map(entry => entry.key) }
+
+inline fn is_unusual_byte(byte: u8) -> Bool { byte is '<' | '>' | '\\' }
+
+spec fn is_unusual(name: [u8]) -> Bool { name.any(is_unusual_byte) }
 
 pub fn Columns.empty() -> Columns { Columns {} }
 
 pub fn Columns.of(names: [Str]) -> Columns {
   var columns = Columns {}
-  for name in names { columns.add(Cell { raw: name }) }
+  for name in names { columns.add(name) }
   columns
 }
 
-inline fn Columns.add(edit self, name: Cell) {
+inline fn Columns.add(edit self, name: [u8]) {
   from name
+  claim (old self).list().has(name) or @list() == (old self).list() + [name]
 
-  if name.raw.any(byte => byte is '<' | '>' | '\\') {
-    var written: List<u8> = ['<']
-    name.add_to(edit written)
-    written.push('>')
-    place = @unusual.partition_point(((_, other)) => other.size <= written.size)
-    @unusual.insert(place, (@names.size, written))
-  }
-
-  @names.put(name.raw, ())
+  @has_unusual |= name.any(is_unusual_byte)
+  @names.put(name, ())
 }
 
 pub data Placeholder { column: Size, end: Size }
@@ -135,34 +137,65 @@ spec fn extent(placeholder: Placeholder?, start: Int) -> (Int, Int)? {
 // Only a column's name makes a placeholder, so `saldo < 10` and `<b>` are left as they are. `text`
 // begins with `<`, and has its next angle bracket or its end at `angle`. Returns the column, and
 // the placeholder's size.
-pub spec fn Columns.named(self, text: [u8], angle: Int) -> (Int, Int)? {
+pub spec fn named(names: Names, text: [u8], angle: Int) -> (Int, Int)? {
   require 1 <= angle <= text.size
   claim if result is some((_, size)) { 0 < size <= text.size }
 
   name = text[1..angle]
-  if text.get(angle) == '>' and not name.has('\\') and @names.position(name) is some(column) {
+  if text.get(angle) == '>' and not name.has('\\') and names.find(name) is some(column) {
     return (column, angle + 1)
   }
 
-  (column, written) = @unusual[try @unusual.find_where(((_, whole)) => text.starts_with(whole))]
-  (column, written.size)
+  column = try names.find_where(other => is_unusual(other) and text.starts_with(in_angles(other)))
+  (column, in_angles(names[column]).size)
 }
 
+spec fn in_angles(name: [u8]) -> [u8] { ['<'] + unescaped(name) + ['>'] }
+
 inline fn Columns.placeholder_in(self, text: [u8], start: Size, angle: Size) -> Placeholder? {
-  claim start < angle <= text.size and extent(result, start) == @named(text[start..], angle - start)
+  claim start < angle <= text.size
+    and extent(result, start) == named(@list(), text[start..], angle - start)
 
   name = text[start + 1..angle]
   if text.get(angle) == '>' and not name.has('\\') and @names.position(name) is some(column) {
     return Placeholder { column, end: angle + 1 }
   }
 
-  (column, written) = try @unusual.first_where(((_, whole)) => text[start..].starts_with(whole))
-  Placeholder { column, end: start + written.size }
+  if not @has_unusual { return none }
+
+  // A name that has an angle bracket or an escape can't be looked up.
+  for column in 0..@names.size {
+    invariant every done in @list()[..column] {
+      not (is_unusual(done) and text[start..].starts_with(in_angles(done)))
+    }
+
+    if unusual_placeholder(@names.key_at(column)) is some(whole)
+        and text[start..].starts_with(whole) {
+      return Placeholder { column, end: start + whole.size }
+    }
+  }
+
+  none
+}
+
+fn unusual_placeholder(name: [u8]) -> List<u8>? {
+  claim if result is some(whole) {
+    is_unusual(name) and whole == in_angles(name)
+  } else {
+    not is_unusual(name)
+  }
+
+  if not name.any(is_unusual_byte) { return none }
+
+  var whole: List<u8> = ['<']
+  Cell { raw: name }.add_to(edit whole)
+  whole.push('>')
+  whole
 }
 
 pub fn Columns.placeholder_at(self, source: Source, at: Size, end: Size) -> Placeholder? {
   proved require end <= source.text.size
-  claim extent(result, 0) == Plain { text: source.text, end, columns: self }.placeholder(at)
+  claim extent(result, 0) == Plain { text: source.text, end, columns: @list() }.placeholder(at)
 
   if at >= end or source.text[at] != '<' { return none }
   @placeholder_in(source.text.bytes[..end], at, source.find(at + 1, end, block => block.angles))
@@ -261,13 +294,19 @@ pub fn Tables.add_single_row(edit self, number: Int) {
 
 pub simd fn Tables.add_header(edit self, text: [u8], number: Int, line: Span) {
   proved require byte_at(text, line.start) == '|' and @await_kinds(text) and @awaits_header()
-  claim @await_kinds(text)
+  claim if succeeds { @await_kinds(text) }
   claim @list.size == old @list.size and @rows == old @rows
 
   first = @names.size
   is_closed = add_cells(text, line, edit @names)
   @tags.grow_to(@names.size + quick_columns, 0)
-  for name in first..@names.size { @tags[name] = tag_of(text, @names[name]) }
+  for name in first..@names.size {
+    invariant every done in first..name {
+      @tags.get(done) == plain_tag(spelling(@names[done], text))
+    }
+
+    @tags[name] = tag_of(text, @names[name])
+  }
 
   @last().columns.end = @names.size
   columns = @last().columns
@@ -280,12 +319,21 @@ pub simd fn Tables.add_header(edit self, text: [u8], number: Int, line: Span) {
 
 // Equal names have equal tags, and different names seldom do.
 inline fn tag_of(text: [u8], name: Span) -> u32 {
+  claim result == plain_tag(spelling(name, text))
+
   head = text.load_le64(name.start) & low_bits(8 * min(name.size(), 7))
   last = if name.is_empty() { 0 } else { u64(text[name.end - 1]) }
-  u32(((head ^ (last << 56) ^ u64(name.size())) *% 0x9E37_79B9_7F4A_7C15) >> 32)
+  proof head_is_the_names_own(text, name)
+  mixed(head, last, u64(name.size()))
+}
+
+inline fn mixed(head: u64, last: u64, size: u64) -> u32 {
+  u32(((head ^ (last <<% 56) ^ size) *% 0x9E37_79B9_7F4A_7C15) >> 32)
 }
 
 inline fn may_repeat(tags: [u32]) -> Bool {
+  claim result or every index, tag in tags { not tags[..index].has(tag) }
+
   if tags.size > quick_columns { return true }
   for index, tag in tags {
     if tags[..index].has(tag) { return true }
@@ -295,8 +343,13 @@ inline fn may_repeat(tags: [u32]) -> Bool {
 }
 
 fn repeated_name(text: [u8], names: [Span]) -> Span? {
+  claim result is not none or are_distinct(spelled(names, text))
+
   var seen = Set<[u8]>()
-  for name in names {
+  for index, name in names {
+    invariant are_distinct(spelled(names[..index], text))
+    invariant every done in names[..index] { seen.has(spelling(done, text)) }
+
     if not seen.add(name.of(text)) { return name }
   }
 
@@ -451,9 +504,9 @@ pub simd fn Tables.finish(edit self, text: [u8]) {
   }
 }
 
-// Each of the table's cells has its plain kind.
+// The table's names are all different, and each of its cells has its plain kind.
 pub spec fn Tables.has_kinds(self, text: [u8], table: Table) -> Bool {
-  every row in table.rows.start..table.rows.end {
+  @has_distinct_names(text, table) and every row in table.rows.start..table.rows.end {
     (table.columns.is_empty() or has_width(text, @line_of(row), table.columns.size()))
       and every column in 0..table.columns.size() {
         @kinds.get(table.cells_before(row) + column) == kind_in(text, @line_of(row), column)
@@ -467,38 +520,28 @@ pub spec fn Tables.cells(self, text: [u8], table: Table, row: Int) -> [Cell] {
     .map(column => Cell { raw: raw_cell(text, @line_of(row), column) })
 }
 
-// It's none if a name is repeated, which `add_header` refuses.
-pub inline fn Tables.columns(self, text: [u8], table: Table) -> Columns? {
-  from text
-  claim if result is some(columns) { @has_columns(text, table, columns) }
-
-  var columns = Columns {}
-  names = table.columns.of(@names)
-  columns.names.reserve(names.size)
-  for index, name in names {
-    invariant columns.are_named(text, names[..index])
-
-    columns.add(Cell { raw: name.of(text) })
-    if columns.names.size == index { return none }
-  }
-
-  columns
+pub spec fn Tables.names_of(self, text: [u8], table: Table) -> Names {
+  spelled(@names.slice(table.columns.start, table.columns.end) else [], text)
 }
 
 pub spec fn Tables.has_examples(self, text: [u8], table: Table, examples: Examples) -> Bool {
-  @columns(text, table) returns _
-    and identical(@columns(text, table), some(examples.columns))
-    and every row in 0..table.rows.size() {
-      examples.has_row(row, @cells(text, table, table.rows.start + row))
-    }
+  examples.columns.list() == @names_of(text, table) and every row in 0..table.rows.size() {
+    examples.has_row(row, @cells(text, table, table.rows.start + row))
+  }
 }
 
 pub simd fn Tables.examples(self, text: [u8], table: Table) -> Examples {
   from text
   claim if @has_kinds(text, table) { @has_examples(text, table, result) }
 
-  columns = @columns(text, table) else panic("a repeated name was refused")
-  var cells = List<Span>()
+  var columns = Columns {}, cells = List<Span>()
+  columns.names.reserve(table.columns.size())
+  for index, name in table.columns.of(@names) {
+    invariant if @has_kinds(text, table) { columns.list() == @names_of(text, table)[..index] }
+
+    columns.add(name.of(text))
+  }
+
   if not table.columns.is_empty() {
     cells.reserve_exact(table.columns.size() * table.rows.size())
     for index, row in table.rows.of(@rows) {
@@ -522,8 +565,9 @@ pub type Header {
 }
 
 // It has these columns' names, and each of the row's cells is of one of its column's kinds.
-pub spec fn Header.covers(self, columns: Columns, row: [Cell]) -> Bool {
-  columns.are_named(@text, @names)
+pub spec fn Header.covers(self, names: Names, row: [Cell]) -> Bool {
+  names == spelled(@names, @text)
+    and are_distinct(names)
     and row.size == @names.size
     and every column in 0..min(row.size, quick_columns) {
       includes(@kinds[column], plain_kind(unescaped(row[column].raw)))
@@ -531,10 +575,8 @@ pub spec fn Header.covers(self, columns: Columns, row: [Cell]) -> Bool {
 }
 
 pub spec fn Tables.has_header(self, text: [u8], table: Table, header: Header) -> Bool {
-  if @columns(text, table) returns some(columns) {
-    every row in table.rows.start..table.rows.end {
-      header.covers(columns, @cells(text, table, row))
-    }
+  every row in table.rows.start..table.rows.end {
+    header.covers(@names_of(text, table), @cells(text, table, row))
   }
 }
 
@@ -574,7 +616,7 @@ pub spec fn Header.is_named(self, column: Int, bytes: [u8], name: Span) -> Bool 
 
 pub proof fn name_is_a_placeholder(
   header: Header,
-  columns: Columns,
+  columns: Names,
   row: [Cell],
   column: Int,
   bytes: [u8],
@@ -584,7 +626,7 @@ pub proof fn name_is_a_placeholder(
   require header.covers(columns, row), header.is_named(column, bytes, name)
   require text.get(name.size() + 1) == '>', text[1..name.size() + 1] == bytes[name.start..name.end]
   require not bytes[name.start..name.end].has('\\')
-  claim columns.named(text, name.size() + 1) == (column, name.size() + 2)
+  claim named(columns, text, name.size() + 1) == (column, name.size() + 2)
 }
 
 // Finds the column that a placeholder names. It may miss one, but never returns the wrong one.

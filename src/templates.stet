@@ -175,7 +175,7 @@ fn skip_sign_and_currency(source: Source, rest: Span) -> Size {
 
 fn begins_figure(source: Source, at: Size, end: Size, columns: Columns) -> Bool {
   proved require end <= source.text.size
-  claim result == Plain { text: source.text, end, columns }.begins_figure(at)
+  claim result == Plain { text: source.text, end, columns: columns.list() }.begins_figure(at)
 
   at < end
     and (source.text.bytes[at].is_digit() or columns.placeholder_at(source, at, end) is not none)

@@ -1,7 +1,7 @@
 // The plain tokenizer that claims compare the two fast ones with. It reads one byte at a time, and
 // is never built.
 import ./figures { plain_kind }
-import ./tables { Cell, Columns, unescaped }
+import ./tables { Cell, Names, unescaped }
 import ./templates { Quote, hole_mark }
 import ./values { Kind, Value, Values }
 
@@ -46,7 +46,7 @@ pub spec fn is_sign(text: [u8], at: Int) -> Bool {
 
 // A step that ends at `end`, and its table's columns. It has no row, so no cell can have any effect
 // on its wording, or on where its values begin and end.
-pub spec data Plain { text: [u8], end: Int, columns: Columns } where 0 <= end <= text.size
+pub spec data Plain { text: [u8], end: Int, columns: Names } where 0 <= end <= text.size
 
 pub spec fn Plain.has(self, at: Int, part: [u8]) -> Bool {
   0 <= at <= @end and @text[at..@end].starts_with(part)
@@ -73,7 +73,7 @@ pub spec fn Plain.placeholder(self, at: Int) -> (Int, Int)? {
   claim if result is some((_, end)) { 0 <= at < end <= @end and @text[at] == '<' }
 
   if at >= @end or byte_at(@text, at) != '<' { return none }
-  (column, size) = try @columns.named(@text[at..@end], @next_angle(at + 1) - at)
+  (column, size) = try tables.named(@columns, @text[at..@end], @next_angle(at + 1) - at)
   (column, at + size)
 }
 

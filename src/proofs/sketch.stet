@@ -385,7 +385,7 @@ proof fn sure_step_is_plain(
   steps: [Step],
   index: Int,
   header: Header,
-  columns: Columns,
+  columns: Names,
   row: [Cell],
 ) {
   require sketch.has_drawn(text, steps),

@@ -114,6 +114,7 @@ spec fn Tables.has_plain_kinds(self, text: [u8], line: Span, count: Int) -> Bool
 pub spec fn Tables.await_kinds(self, text: [u8]) -> Bool {
   (every cell in @other_cells { cell.0 < @cell_count })
     and (if @list.last() is some(last) { last.cells_before(last.rows.end) == @cell_count })
+    and (every table in @list { @has_distinct_names(text, table) })
     and every table in @list {
       every row in table.rows.start..table.rows.end {
         table.cells_before(row) + table.columns.size() <= @cell_count
@@ -123,7 +124,7 @@ pub spec fn Tables.await_kinds(self, text: [u8]) -> Bool {
 }
 
 pub spec fn Tables.awaits_header(self) -> Bool {
-  @list.last() is some(last) and last.rows.is_empty()
+  @list.last() is some(last) and last.rows.is_empty() and last.columns.start == @names.size
 }
 
 spec fn Tables.line_of(self, row: Int) -> Span { @rows.get(row)?.text else Span.empty_at(0) }
@@ -131,6 +132,7 @@ spec fn Tables.line_of(self, row: Int) -> Span { @rows.get(row)?.text else Span.
 // Only the cells of the row that's being added have changed.
 spec fn Tables.keeps(self, before: Tables, text: [u8]) -> Bool {
   @list == before.list
+    and @names == before.names
     and @rows == before.rows
     and @cell_count == before.cell_count
     and (every position in 0..@cell_count {
@@ -224,15 +226,39 @@ proof fn window_has_cells(cells: Cells, text: [u8], line: Span, column: Int) {
   windows.width_ends_at_last_bit(cells.ends)
 }
 
-spec fn Columns.are_named(self, text: [u8], names: [Span]) -> Bool {
-  @names.size == names.size and every column, name in names {
-    text.slice(name.start, name.end) is some(written) and @names.position(written) == column
+spec fn spelled(names: [Span], text: [u8]) -> Names { names.map(name => spelling(name, text)) }
+
+spec fn spelling(name: Span, text: [u8]) -> [u8] { text.slice(name.start, name.end) else [] }
+
+spec fn are_distinct(names: Names) -> Bool {
+  every column, name in names {
+    every earlier in 0..column { names[earlier] != name }
   }
 }
 
-spec fn Tables.has_columns(self, text: [u8], table: Table, columns: Columns) -> Bool {
-  table.columns.start <= table.columns.end <= @names.size
-    and columns.are_named(text, @names[table.columns.start..table.columns.end])
+spec fn Tables.has_distinct_names(self, text: [u8], table: Table) -> Bool {
+  table.columns.end <= @names.size and are_distinct(@names_of(text, table))
+}
+
+spec fn plain_tag(name: [u8]) -> u32 {
+  opaque
+
+  first = (name.first_items(7) + repeated_byte(0, 8)).load_le64(0)
+  mixed(first, u64(name.last() else 0), u64.wrap(name.size))
+}
+
+proof fn head_is_the_names_own(text: [u8], name: Span) {
+  require name.start <= name.end <= text.size, name.start + 8 <= text.size
+
+  spec size = min(name.size(), 7)
+  spec padded = spelling(name, text).first_items(7) + repeated_byte(0, 8)
+  claim (text.load_le64(name.start) & low_bits(8 * size)) == padded.load_le64(0)
+
+  prove every k in 0..8 {
+    padded[k] == if k < size { text[name.start + k] } else { 0 }
+  }
+
+  cases size
 }
 
 spec fn Examples.has_row(self, index: Int, row: [Cell]) -> Bool {

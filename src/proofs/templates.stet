@@ -2,7 +2,7 @@
 part of templates
 
 spec fn plain_of(source: Source, step: Span, columns: Columns) -> Plain {
-  Plain { text: source.text, end: min(step.end, source.text.size), columns }
+  Plain { text: source.text, end: min(step.end, source.text.size), columns: columns.list() }
 }
 
 spec fn literal(text: [u8], start: Int, end: Int) -> [Part] {
