@@ -69,6 +69,34 @@ pub spec fn Catalog.is_judgment(
     and (verdict is :ambiguous) == (fitting.size >= 2)
 }
 
+// The phrases that the step fits, found by trying every one.
+pub spec fn Catalog.all_fitting(self, wording: [u8], values: Values) -> [Int] {
+  claim every id in 0..@phrases.size { result.has(id) == @fits(id, wording, values) }
+
+  range_list(0, @phrases.size).filter(id => @fits(id, wording, values))
+}
+
+pub proof fn has_one_judgment(
+  catalog: Catalog,
+  verdict: Verdict,
+  fitting: [Size],
+  wording: [u8],
+  values: Values,
+) {
+  about catalog.is_judgment(verdict, fitting, wording, values)
+  claim if catalog.is_judgment(verdict, fitting, wording, values) {
+    catalog.all_fitting(wording, values) == fitting.map(id => Int(id))
+  }
+
+  if catalog.is_judgment(verdict, fitting, wording, values) {
+    same_members_sorted(
+      catalog.all_fitting(wording, values),
+      fitting.map(id => Int(id)),
+      (a, b) => a < b,
+    )
+  }
+}
+
 // Replaces `fitting` with the ids of the phrases that the step fits.
 pub fn Catalog.judge(self, wording: [u8], values: Values, edit fitting: List<Size>) -> Verdict {
   claim @is_judgment(result, fitting, wording, values)

@@ -1,4 +1,5 @@
 // Expands outlines into scenarios, one for each row of their examples.
+import ./gherkin { Feature, tables_before }
 import ./tables { Table, Tables, rows_before }
 
 // Which of an outline's tables a scenario comes from, and which row of it.
@@ -56,4 +57,25 @@ pub proof fn rows_add_up(all: Tables, start: Int, end: Int) {
   claim row_count(all.list[start..end]) == rows_before(all.list, end) - rows_before(all.list, start)
 
   if end > start { rows_add_up(all, start, end - 1) }
+}
+
+// How many scenarios `scenarios_of` gives a feature's first outlines.
+pub spec fn scenario_count(feature: Feature, outlines: Int) -> Int {
+  decreases max(outlines, 0)
+
+  last = feature.outlines.get(outlines - 1) else return 0
+  scenario_count(feature, outlines - 1)
+    + row_count(feature.tables.list[last.tables.start..last.tables.end])
+}
+
+pub proof fn counts_each_row(feature: Feature, outlines: Int) {
+  require 0 <= outlines <= feature.outlines.size
+  decreases outlines
+  claim scenario_count(feature, outlines)
+    == rows_before(feature.tables.list, tables_before(feature.outlines, outlines))
+
+  if feature.outlines.get(outlines - 1) is some(last) {
+    counts_each_row(feature, outlines - 1)
+    rows_add_up(feature.tables, last.tables.start, last.tables.end)
+  }
 }

@@ -9,12 +9,36 @@ pub type Problem { packed: [u8] }
 
 const divider: u8 = 0xFE  // No wording has this byte.
 
+// What a problem says.
+pub spec data Finding { wording: [u8], kinds: [Kind], fitting: [Int] }
+
+pub spec fn finding_of(wording: [u8], values: Values, fitting: [Size]) -> Finding {
+  Finding { wording, kinds: values.kind_list(), fitting: fitting.map(id => Int(id)) }
+}
+
+pub spec fn packing_of(finding: Finding) -> [u8] {
+  ids = finding.fitting.flat_map(id => u64.wrap(id).le_bytes())
+  finding.wording + [divider] + finding.kinds.map(kind => u8(Int(kind))) + [divider] + ids
+}
+
 fn pack(edit out: List<u8>, wording: [u8], values: Values, fitting: [Size]) {
+  claim out == old out + packing_of(finding_of(wording, values, fitting))
+
   out.extend(wording)
   out.push(divider)
-  for index in 0..values.count() { out.push(u8(Int(values.at(index).kind))) }
+  for index in 0..values.count() {
+    invariant out
+      == old out + wording + [divider] + values.kind_list()[..index].map(kind => u8(Int(kind)))
+
+    out.push(u8(Int(values.at(index).kind)))
+  }
+
   out.push(divider)
-  for id in fitting { out.put_le64(u64(id)) }
+  for index, id in fitting {
+    invariant out == old out + packing_of(finding_of(wording, values, fitting[..index]))
+
+    out.put_le64(u64(id))
+  }
 }
 
 // An id's last byte is never the divider.
@@ -43,11 +67,57 @@ data Sighting { problem: Span, line: Int, rows: Span }
 
 // One file's findings. Each sighting's problem is a part of `problems`.
 pub type Tally {
-  scenarios: Int,
+  pub readonly scenarios: Int,
   steps_by_verdict: [Int; 3] = [0; 3],
   problems: List<u8> = [],
   sightings: List<Sighting> = [],
   pub outlines_without_rows: List<Int> = [],
+}
+  claim every sighting in @sightings {
+    sighting.problem.start <= sighting.problem.end <= @problems.size
+  }
+
+spec fn Tally.is_sighting_of(self, index: Int, packed: [u8], line: Int) -> Bool {
+  @sightings.get(index) is some(sighting)
+    and sighting.line == line
+    and @problems[sighting.problem.start..sighting.problem.end] == packed
+}
+
+spec fn Sighting.covers(self, row: Int?) -> Bool {
+  if row is some(line) { @rows.start <= line < @rows.end }
+}
+
+// It has this problem for the step on one line, and for the row on another if there's a table.
+pub spec fn Tally.lists(self, packed: [u8], line: Int, row: Int?) -> Bool {
+  any index, sighting in @sightings {
+    @is_sighting_of(index, packed, line) and sighting.covers(row)
+  }
+}
+
+// The problem and the step's line that `add_row` would add a row to.
+pub spec fn Tally.latest(self) -> ([u8], Int)? {
+  last = try @sightings.last()
+  (@problems[last.problem.start..last.problem.end], last.line)
+}
+
+// It has lost nothing that it had before.
+pub spec fn Tally.extends(self, before: Tally) -> Bool {
+  @scenarios == before.scenarios
+    and before.problems.is_prefix_of(@problems)
+    and every index, was in before.sightings {
+      @sightings.get(index) is some(now)
+        and now.problem == was.problem
+        and now.line == was.line
+        and (was.rows.is_empty()
+          or (now.rows.start == was.rows.start and now.rows.end >= was.rows.end))
+    }
+}
+
+pub proof fn stays_listed(before: Tally, tally: Tally, packed: [u8], line: Int, row: Int?) {
+  about before.lists(packed, line, row), tally.extends(before)
+  claim if before.lists(packed, line, row) and tally.extends(before) {
+    tally.lists(packed, line, row)
+  }
 }
 
 pub fn Tally.new(scenarios: Int) -> Tally { Tally { scenarios } }
@@ -58,6 +128,9 @@ pub inline fn Tally.count(edit self, verdict: Verdict, steps: Int) {
 
 // Follow this with `add_row` for each row that has the problem.
 pub fn Tally.add_problem(edit self, line: Int, wording: [u8], values: Values, fitting: [Size]) {
+  spec packed = packing_of(finding_of(wording, values, fitting))
+  claim @extends(old self) and @latest() == (packed, line) and @lists(packed, line, none)
+
   start = @problems.size
   @problems.reserve(256)
   pack(edit @problems, wording, values, fitting)
@@ -75,6 +148,9 @@ pub fn Tally.add_problem(edit self, line: Int, wording: [u8], values: Values, fi
 }
 
 pub fn Tally.add_row(edit self, line: Size) {
+  claim @extends(old self) and @latest() == (old self).latest()
+  claim @latest() is some((packed, step)) and @lists(packed, step, line)
+
   edit last = @sightings[@sightings.size - 1]
   if last.rows.is_empty() { last.rows = Span.empty_at(line) }
   if last.rows.end == line {
@@ -115,6 +191,11 @@ pub fn Findings.steps(self, verdict: Verdict) -> Int { @steps_by_verdict[Int(ver
 pub fn Findings.problem_count(self) -> Size { @problems.size }
 
 pub fn Findings.problem(self, index: Int) -> Problem { Problem { packed: @problems.key_at(index) } }
+
+// Every phrase that's marked in `earlier` still is.
+pub spec fn has_marks(is_used: [Bool], earlier: [Bool]) -> Bool {
+  is_used.size == earlier.size and every id, was_used in earlier { is_used[id] or not was_used }
+}
 
 pub fn Findings.mark_used(edit self, is_used: [Bool]) {
   for id, edit flag in @is_used { flag |= is_used[id] }

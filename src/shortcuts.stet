@@ -278,6 +278,11 @@ pub inline fn Matcher.judge_by_kinds(
   }
 
   claim if result is not none { @sketch.is_sure(step) }
+  claim if result is some(:unknown | :ambiguous) {
+    every row: Values {
+      if @sketch.may_hold(step, row) { row.kind_list() == values.kind_list() }
+    }
+  }
 
   if not @sketch.is_uniform(step) { return none }
   if @sole_fit(step) is some(id) {

@@ -253,6 +253,12 @@ pub spec fn Values.has_kinds_of(self, other: Values) -> Bool {
 
 pub fn Values.list(self) -> List<Value> { List.filled_by(@count(), index => @at(index)) }
 
+pub spec fn Values.kind_list(self) -> [Kind] {
+  claim result.size == @count() and every index, kind in result { kind == @at(index).kind }
+
+  @entries.map(entry => entry.kind)
+}
+
 pub fn Values.kinds(self) -> List<Kind> { @entries.map(entry => entry.kind) }
 
 pub fn Values.clear(edit self) {
