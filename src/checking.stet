@@ -2,7 +2,7 @@
 import cli
 import cores
 import io
-import ./inputs { Files, Reader, Reading, Seen, Unusable }
+import ./inputs { Files, Identity, Reader, Reading, Seen, Unusable }
 import ./findings { Findings, Tally }
 import ./nearest { Finder }
 import ./report { Report }
@@ -14,9 +14,21 @@ const files_per_survey = 64
 
 data Surveyed { files: List<(Size, Reading, Tally)>, is_used: List<Bool> }
 
+// Every survey's tally has been kept, and so has every phrase that it marked.
+spec fn keeps_surveys(files: [(Size, Reading, Tally)], is_used: [Bool]) -> Bool {
+  every Surveyor.survey(surveyor, _, _) returned tally {
+    findings.has_marks(is_used, surveyor.is_used)
+      and any file in files { file.1.unusable is none and file.2 == tally }
+  }
+}
+
 fn survey_files(shortcuts: Shortcuts, files: Files, batch: Span) -> Surveyed {
+  claim keeps_surveys(result.files, result.is_used)
+
   var reader = Reader(), surveyor = Surveyor(shortcuts), surveyed = List<(Size, Reading, Tally)>()
   for index in batch.start..batch.end {
+    invariant keeps_surveys(surveyed, surveyor.is_used)
+
     reading = reader.read(files, index)
     tally = if reading.unusable is none {
       surveyor.survey(reader.document.bytes, reader.feature)
@@ -32,9 +44,36 @@ fn survey_files(shortcuts: Shortcuts, files: Files, batch: Span) -> Surveyed {
 
 data Total { found: Findings, unusable_files: List<Unusable> = [], seen: Seen }
 
+spec fn was_seen(seen: Seen, batch: Surveyed, position: Int, file: Identity) -> Bool {
+  seen.has(file) or any earlier, (_, reading, _) in batch.files {
+    earlier < position and reading.identity == file
+  }
+}
+
+spec fn Total.has_file(self, seen: Seen, batch: Surveyed, position: Int) -> Bool {
+  (_, reading, tally) = batch.files.get(position) else return false
+  if reading.identity is some(file) and was_seen(seen, batch, position, file) { return true }
+  if reading.unusable is none {
+    @found.has_problems_of(tally)
+  } else {
+    not @unusable_files.is_empty()
+  }
+}
+
 fn Total.add(edit self, take batch: Surveyed) {
+  claim @found.extends(old @found) and @found.has_used(batch.is_used)
+
+  // A file's problems are kept, unless it's unusable or the same file has been counted.
+  claim every position in 0..batch.files.size { @has_file(old @seen, batch, position) }
+
   @found.mark_used(batch.is_used)
-  for (index, reading, tally) in batch.files {
+  for position, (index, reading, tally) in batch.files {
+    invariant @found.extends(old @found) and @found.has_used(batch.is_used)
+    invariant every done in 0..position { @has_file(old @seen, batch, done) }
+    invariant every file: Identity {
+      if @seen.has(file) { was_seen(old @seen, batch, position, file) }
+    }
+
     if not @seen.is_new(reading.identity) { continue }
     if reading.unusable is some(unusable) {
       @unusable_files.push(unusable)
@@ -88,6 +127,13 @@ fn prepare(phrases: cli.File, features: [cli.File]) -> (Shortcuts, Finder, Files
 pub type Outcome = passed | unmatched | unusable
 
 pub fn check(phrases: cli.File, features: [cli.File]) -> Outcome {
+  // It only passes if the report that it printed has no problem, and no file was left out.
+  claim if succeeds {
+    any print_report(report, unusable_files) returned _ {
+      (result is :passed) == (report.findings.problem_count() == 0 and unusable_files == 0)
+    }
+  }
+
   (shortcuts, finder, files) = prepare(phrases, features)
   known = shortcuts.catalog.phrases
   Total { found, unusable_files, .. } = cores.fold(

@@ -41,21 +41,68 @@ fn pack(edit out: List<u8>, wording: [u8], values: Values, fitting: [Size]) {
   }
 }
 
+pub spec fn Problem.says(self, finding: Finding) -> Bool {
+  @packed == packing_of(finding)
+    and not finding.wording.has(divider)
+    and every id in finding.fitting { 0 <= id <= 1 << 56 }
+}
+
+proof fn ids_are_packed(ids: [Int]) {
+  decreases ids.size
+
+  spec bytes = ids.flat_map(id => u64.wrap(id).le_bytes())
+  claim bytes.size == 8 * ids.size
+    and every index, id in ids { bytes.load_le64(8 * index) == u64.wrap(id) }
+
+  if ids.size > 0 { ids_are_packed(ids[..ids.size - 1]) }
+}
+
+spec fn is_laid_out(packed: [u8], finding: Finding) -> Bool {
+  (kinds, ids) = (finding.wording.size + 1, finding.wording.size + finding.kinds.size + 2)
+  packed.size == ids + 8 * finding.fitting.size
+    and packed[..kinds - 1] == finding.wording
+    and packed[kinds - 1] == divider
+    and packed[ids - 1] == divider
+    and (every at in kinds..ids - 1 { packed[at] == Int(finding.kinds[at - kinds]) })
+    and every index, id in finding.fitting { packed.load_le64(ids + 8 * index) == id }
+}
+
+proof fn problem_is_laid_out(problem: Problem, finding: Finding) {
+  about problem.says(finding)
+  claim if problem.says(finding) { is_laid_out(problem.packed, finding) }
+
+  ids_are_packed(finding.fitting)
+}
+
 // An id's last byte is never the divider.
 pub fn Problem.is_unknown(self) -> Bool { @packed.last() == divider }
 
 // Returns the wording, and replaces `kinds` and `fitting`.
 pub fn Problem.unpack(self, edit kinds: List<Kind>, edit fitting: List<Size>) -> [u8] {
-  wording = @packed[..@packed.find_or_end(divider)]
-  kinds.clear()
-  for byte in @packed[wording.size + 1..] {
-    if byte == divider { break }
-    kinds.push(Kind.all[byte])
+  claim every finding: Finding {
+    if @says(finding) {
+      finding == Finding { wording: result, kinds, fitting: fitting.map(id => Int(id)) }
+    }
   }
 
+  wording = @packed[..@packed.find_or_end(divider)]
+  rest = @packed[wording.size + 1..]
+  kinds.clear()
+  for byte in rest[..rest.find_or_end(divider)] { kinds.push(Kind.all[byte]) }
+  prove every finding: Finding {
+    if @says(finding) { wording == finding.wording }
+  }
+
+  prove every finding: Finding {
+    if @says(finding) {
+      rest[finding.kinds.size] == divider and kinds == finding.kinds
+    }
+  }
+
+  first = wording.size + kinds.size + 2
   fitting.clear()
-  for at in wording.size + kinds.size + 2..@packed.size by 8 {
-    fitting.push(Int(@packed.load_le64(at)))
+  for index in 0..(@packed.size - first) / 8 {
+    fitting.push(Int(@packed.load_le64(first + 8 * index)))
   }
 
   wording
@@ -197,16 +244,47 @@ pub spec fn has_marks(is_used: [Bool], earlier: [Bool]) -> Bool {
   is_used.size == earlier.size and every id, was_used in earlier { is_used[id] or not was_used }
 }
 
+pub spec fn Findings.has_used(self, is_used: [Bool]) -> Bool {
+  every id, flag in @is_used { flag or is_used.get(id) == false }
+}
+
+pub spec fn Findings.has_problems_of(self, tally: Tally) -> Bool {
+  every sighting in tally.sightings {
+    @problems.has(tally.problems[sighting.problem.start..sighting.problem.end])
+  }
+}
+
+pub spec fn Findings.extends(self, before: Findings) -> Bool {
+  has_marks(@is_used, before.is_used)
+    and every packed, _ in before.problems { @problems.has(packed) }
+}
+
+// Whatever a file's tally lists is one of the problems that the report goes through.
+pub proof fn listed_is_reported(found: Findings, tally: Tally, packed: [u8], line: Int, row: Int?) {
+  require found.has_problems_of(tally), tally.lists(packed, line, row)
+  claim any index in 0..found.problem_count() { found.problem(index).packed == packed }
+}
+
 pub fn Findings.mark_used(edit self, is_used: [Bool]) {
+  claim has_marks(@is_used, old @is_used) and @has_used(is_used)
+
   for id, edit flag in @is_used { flag |= is_used[id] }
 }
 
 pub fn Findings.add(edit self, file: Size, tally: Tally) {
+  claim @extends(old self) and @has_problems_of(tally)
+  claim @scenarios == old @scenarios + tally.scenarios
+
   @files += 1
   @scenarios += tally.scenarios
   for verdict, count in tally.steps_by_verdict { @steps_by_verdict[verdict] += count }
   for line in tally.outlines_without_rows { @outlines_without_rows.push(Place { file, line }) }
-  for sighting in tally.sightings {
+  for index, sighting in tally.sightings {
+    invariant @extends(old self)
+    invariant every done in tally.sightings[..index] {
+      @problems.has(tally.problems[done.problem.start..done.problem.end])
+    }
+
     link = @links.size
     edit chain = @problems.get_or_insert(sighting.problem.of(tally.problems), Chain {
       first: link,

@@ -148,6 +148,8 @@ pub fn Seen.new(expected: Size = 0) -> Seen {
   Seen { identities }
 }
 
+pub spec fn Seen.has(self, file: Identity) -> Bool { @identities.has(file) }
+
 pub fn Seen.is_new(edit self, file: Identity?) -> Bool {
   if file is some(identity) { @identities.add(identity) } else { true }
 }

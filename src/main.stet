@@ -40,6 +40,10 @@ fn expand(phrases: cli.File, features: [cli.File]) -> u8 {
 }
 
 fn main() -> u8 {
+  // Once a check has begun, the exit code is 0 only if it passed, and is 1 for an unmatched step.
+  claim if result == 0 { not checking.check called or checking.check returned :passed }
+  claim if checking.check returned :unmatched { result == 1 }
+
   command = cli.read<Command>("stepmatch") catch e { return cli.report(e) }
   run(command) catch e {
     match e {

@@ -154,3 +154,19 @@ test "a file that may not be read is reported, and the others are still checked"
       == CommandResult { exit_code: 2, stderr: "stepmatch: frases: access is denied\n" }
   })
 }
+
+test "every ambiguous step is reported, whichever core found it or wrote it" with scenarios {
+  with_tool(() => {
+    var phrases = "", report = ""
+    for n in 100..170 {
+      phrases.add("passo{n}\npasso{n}\n")
+      write_file("muitos/{n}.feature", "Funcionalidade:\nCenário:\nE passo{n}")
+      fits = [2 * n - 199, 2 * n - 198].map(line => "  fits frases:{line}: passo{n}\n")
+      report.add("Ambiguous step: passo{n}\n{fits.join("")}  at muitos/{n}.feature:3\n\n")
+    }
+
+    write_file("frases", phrases)
+    report.add("70 scenarios in 70 files. Steps: 0 matched, 0 unknown, 70 ambiguous.\n")
+    expect run_command("check frases muitos") == CommandResult { exit_code: 1, stdout: report }
+  })
+}

@@ -2,7 +2,7 @@
 import masks { bitmask_x16 }
 import printf
 import ./catalog { Verdict }
-import ./findings { Findings, Place }
+import ./findings { Finding, Findings, Place }
 import ./nearest { Finder, Search }
 import ./phrases { Phrase }
 import ./source { Span }
@@ -20,6 +20,9 @@ pub data Report {
 
 // The problems in the order that they're shown: ambiguous steps, and then unknown ones.
 pub fn Report.order(self) -> List<Size> {
+  claim result.size == @findings.problem_count()
+  claim every index in 0..@findings.problem_count() { result.has(index) }
+
   var ambiguous = List<Size>(), unknown = List<Size>()
   for index in 0..@findings.problem_count() {
     if @findings.problem(index).is_unknown() { unknown.push(index) } else { ambiguous.push(index) }
@@ -28,16 +31,28 @@ pub fn Report.order(self) -> List<Size> {
   ambiguous + unknown
 }
 
+// The problem's own wording, kinds and phrases have been written.
+spec fn Report.has_entry(self, index: Size) -> Bool {
+  every finding: Finding {
+    if index < @findings.problem_count() and @findings.problem(index).says(finding) {
+      any Report.add_verdict(_, _, wording, kinds, fitting) returned _ {
+        finding == Finding { wording, kinds, fitting: fitting.map(id => Int(id)) }
+      }
+    }
+  }
+}
+
 pub simd fn Report.part(self, problems: [Size]) -> List<u8> {
+  claim every index in problems { @has_entry(index) }
+
   var out = List<u8>(), search = Search(@finder, @phrases)
   var kinds = List<Kind>(), fitting = List<Size>(), runs = List<Span>()
   out.reserve(256 * problems.size)
-  for index in problems {
+  for position, index in problems {
+    invariant every done in problems[..position] { @has_entry(done) }
+
     wording = @findings.problem(index).unpack(edit kinds, edit fitting)
-    out.extend(if fitting.is_empty() { "Unknown step: " } else { "Ambiguous step: " })
-    add_shape(edit out, wording, hole => kinds[hole], add_safely)
-    out.push('\n')
-    for id in fitting { @add_phrase(edit out, "  fits ", id) }
+    @add_verdict(edit out, wording, kinds, fitting)
     if fitting.is_empty() and search.nearest(wording, kinds) is some(id) {
       @add_phrase(edit out, "  nearest ", id)
     }
@@ -49,7 +64,28 @@ pub simd fn Report.part(self, problems: [Size]) -> List<u8> {
   out
 }
 
+inline fn Report.add_verdict(
+  self,
+  edit out: List<u8>,
+  wording: [u8],
+  kinds: [Kind],
+  fitting: [Size],
+) {
+  claim if not fitting.is_empty() { (old out + "Ambiguous step: ").is_prefix_of(out) }
+  claim every id in fitting { Report.add_phrase(id: id) called }
+
+  out.extend(if fitting.is_empty() { "Unknown step: " } else { "Ambiguous step: " })
+  add_shape(edit out, wording, hole => kinds[hole], add_safely)
+  out.push('\n')
+  for id in fitting { @add_phrase(edit out, "  fits ", id) }
+}
+
 pub fn Report.ending(self, unusable_files: Int) -> List<u8> {
+  // A phrase is only called unused if it's unmarked, and every file was checked.
+  claim before Report.add_phrase(_, _, _, id) {
+    @findings.is_used.get(id) == false and unusable_files <= 0
+  }
+
   var out = List<u8>()
   if not @findings.outlines_without_rows.is_empty() {
     out.extend("Outlines with no example rows:\n")
