@@ -130,6 +130,18 @@ fn typed(written: Str) -> Token {
   :value(kind, written)
 }
 
+// The `value` that expand gives for a token.
+pub fn lifted(kind: Str, written: Str) -> Text {
+  if kind is not "inteiro" | "número" | "valor" { return written }
+
+  figure = Text.from_chars(written.char_list().filter(char => char is '0'..='9' | ','))
+  (before, after) = figure.cut(',')
+  (whole, places) = (before.trim_start_chars("0"), (after else "").trim_end_chars("0"))
+  sign = if written.has('-') and whole + places != "" { "-" } else { "" }
+  padded = places.pad_end(if kind == "valor" { 2 } else { 0 }, '0')
+  "{sign}{whole.pad_start(1, '0')}.{padded}".trim_suffix(".")
+}
+
 pub fn tokenize(step: Str, row: Row) -> List<Token> {
   reader = Reader { chars: step.char_list(), row }
   var tokens = List<Token>(), at = 0

@@ -214,6 +214,9 @@ fn expect_plain_step(listed: json.Node, known: [Known], tokens: [Token]) {
   listed_values = listed.at("values").decode<List<Map<Text, Text>>>()
   expect listed_values.map(value => Token.value(value["kind"], value["written"]))
     == tokens.filter(token => token is :value(_, _))
+  for value in listed_values {
+    expect value["value"] == plain.lifted(value["kind"], value["written"])
+  }
 }
 
 fn expect_plain_answers_for(known: [Known], draft: Draft) {
@@ -292,4 +295,12 @@ test "they do whatever a column is named" (seed: u32) {
 test "a name may have an angle bracket, an escape or a quote" {
   name = each("saldo > 0", ">a", "<a>", "a|b", `a\b`, `tela 15"`)
   expect_plain_answers_with_column(name, each("pago <{name}>", "pago \"<{name}>\""))
+}
+
+test "a control character is replaced wherever it is in a long text" {
+  (before, control) = ("a".repeat(each(0..40)), each("\u{1b}", "\u{7f}", "\u{9b}"))
+  after = "ç".repeat(each(0, 9))
+  var out = List<u8>()
+  add_safely(edit out, before + control + after)
+  expect out.utf8_lossy() == "{before}\u{fffd}{after}"
 }

@@ -51,6 +51,7 @@ expect rows_of("| a |\n| 1 | 2") fails Mistake {
 }
 
 expect rows_of("| a | a |") fails Mistake { line: 1, message: "two columns are named <a>" }
+expect rows_of("| a | b") fails Mistake { line: 1, message: "a table's row has to end with |" }
 
 test "a bar after an odd run of backslashes is escaped, wherever a window ends" {
   expect rows_of("|a|b|\n|" + " ".repeat(each(0..=64)) + ` a\| \\| \\\| |`) == [`[a| \][\|]`]
