@@ -1,6 +1,9 @@
 // What `check` has found in all the files, with the steps that share a problem grouped together.
 import ./catalog { Verdict }
+import ./gherkin { Step }
 import ./source { Span }
+import ./tables { Names }
+import ./tokens
 import ./values { Kind, Values }
 
 // An unknown or ambiguous step, packed into bytes: its wording, its kinds and the ids of the
@@ -45,6 +48,16 @@ pub spec fn Problem.says(self, finding: Finding) -> Bool {
   @packed == packing_of(finding)
     and not finding.wording.has(divider)
     and every id in finding.fitting { 0 <= id <= 1 << 56 }
+}
+
+// So any step's finding can be read back.
+pub proof fn no_wording_has_divider(step: Step, text: [u8], names: Names) {
+  require step.is_line_of(text)
+  claim not step.tokens(text, names).wording.has(divider)
+
+  prove every at, byte in step.written_in(text) {
+    byte == tokens.byte_at(text, step.text.start + at)
+  }
 }
 
 proof fn ids_are_packed(ids: [Int]) {

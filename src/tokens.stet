@@ -204,6 +204,7 @@ pub spec fn Plain.token(self, at: Int) -> (Tokens, Int) {
 
 pub spec fn Plain.tokens(self, at: Int) -> Tokens {
   decreases max(@end - at, 0)
+  claim every byte in result.wording { byte == hole_mark or byte == ' ' or @text.has(byte) }
 
   if at >= @end { return Tokens {} }
 
