@@ -225,12 +225,13 @@ pub simd fn scan(text: [u8]) -> List<Block> {
   var is_first_escaped = false
   for at in 0..text.size by block_size {
     invariant blocks.size * block_size == at and describe(blocks, text, at)
+
+    // All that one block hands on to the next.
     invariant previous.are_of(text, at - block_size) and here.are_of(text, at)
     invariant is_first_escaped == is_escaped(text, at)
 
     next = classify_at(text, at + block_size)
     escapes = find_escapes(here.backslashes, is_first_escaped)
-    prove every k in 0..64 { has_bit(escapes.escaped, k) == is_escaped(text, at + k) }
     proof combines_plainly(previous, here, next, escapes.escaped, text, at)
     blocks.push(combine(previous, here, next, escapes.escaped))
     (previous, here, is_first_escaped) = (here, next, escapes.escapes_next)

@@ -27,8 +27,6 @@ fn survey_files(shortcuts: Shortcuts, files: Files, batch: Span) -> Surveyed {
 
   var reader = Reader(), surveyor = Surveyor(shortcuts), surveyed = List<(Size, Reading, Tally)>()
   for index in batch.start..batch.end {
-    invariant keeps_surveys(surveyed, surveyor.is_used)
-
     reading = reader.read(files, index)
     tally = if reading.unusable is none {
       surveyor.survey(reader.document.bytes, reader.feature)
@@ -68,7 +66,6 @@ fn Total.add(edit self, take batch: Surveyed) {
 
   @found.mark_used(batch.is_used)
   for position, (index, reading, tally) in batch.files {
-    invariant @found.extends(old @found) and @found.has_used(batch.is_used)
     invariant every done in 0..position { @has_file(old @seen, batch, done) }
     invariant every file: Identity {
       if @seen.has(file) { was_seen(old @seen, batch, position, file) }

@@ -44,7 +44,6 @@ pub fn Pattern.new(text: [Symbol], symbol_count: Size) -> Pattern {
   for at, symbol in text {
     invariant has_positions(positions, symbol_count, words, text[..at])
 
-    proof slots_differ(symbol, at / 64, words)
     positions[Int(symbol) * words + at / 64] |= u64(1) << (at % 64)
   }
 
@@ -84,20 +83,13 @@ pub fn Pattern.distance_to(edit self, other: [Symbol]) -> Int {
   claim result == edit_distance(@text, other) and @text == old @text
 
   @column.fill(first_column)
-  prove every word in 0..@words { first_column.are_of(@text, other, 64 * word, 0) } by {
-    first_column_is_right(@text, other, 64 * word)
-  }
 
   for at, symbol in other {
-    invariant every word, cells in @column { cells.are_of(@text, other, 64 * word, at) }
-
     var above = first_row
     for word, edit cells in @column {
       invariant every each, deltas in @column {
         deltas.are_of(@text, other, 64 * each, at + Int(each < word))
       }
-
-      invariant above.end_at(@text, other, 64 * word, at)
 
       spec before = cells
       equal = @positions[Int(symbol) * @words + word]
@@ -141,16 +133,13 @@ pub inline fn short_distance(text: [Symbol], other: [Symbol], edit positions: [u
 
   for at, symbol in middle {
     invariant every own, mask in positions { marks_symbol(mask, middle[..at], 0, own) }
-    invariant every own, mask in positions {
-      mask == 0 or any used in middle { used == own }
-    }
 
     positions[symbol] |= u64(1) << at
   }
 
   var column = first_column
-  proof first_column_is_right(middle, other_middle, 0)
   for at, symbol in other_middle {
+    // The masks stand for one column of the plain table of distances.
     invariant column.are_of(middle, other_middle, 0, at)
 
     spec before = column
@@ -193,11 +182,7 @@ pub fn Census.of(text: [Symbol]) -> Census {
   claim result.is_of(text)
 
   var counts = [u8(0); 32]
-  for at, symbol in text {
-    invariant every bucket, count in counts { count == min(count_in(text, at, bucket), 255) }
-
-    counts[symbol % 32] = counts[symbol % 32].saturating_add(1)
-  }
+  for symbol in text { counts[symbol % 32] = counts[symbol % 32].saturating_add(1) }
 
   Census { counts, size: u8.of(text.size) else 255 }
 }
@@ -243,8 +228,6 @@ pub inline fn Censuses.lower_bounds(self, text: Census) -> [u8; lanes] {
 
     count = text.counts[symbol]
     for k in 0..lanes {
-      invariant every lane, bound in bounds { bound <= @bound(lane, text, symbol + Int(lane < k)) }
-
       bounds[k] = bounds[k].saturating_add(count.saturating_sub(@counts[symbol][k]))
     }
   }

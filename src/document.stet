@@ -141,11 +141,7 @@ pub inline fn Document.line(self, number: Int) -> Span? {
   var line = Span { start: skip_blanks(@bytes, start), end: @line_ends[number - 1] }
   if line.is_empty() or @bytes[line.start] == '\r' { return none }
 
-  while is_blank(@bytes[line.end - 1]) {
-    invariant not line.is_empty() and @is_line(number, line)
-
-    line.end -= 1
-  }
+  while is_blank(@bytes[line.end - 1]) { line.end -= 1 }
 
   line
 }

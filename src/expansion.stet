@@ -12,13 +12,10 @@ pub fn scenarios_of(outline: [Table]) -> List<Scenario> {
 
   var scenarios = List<Scenario>()
   for index, examples in outline {
-    invariant scenarios.size == row_count(outline[..index])
     invariant are_in_order(scenarios, outline)
 
     for row in 0..examples.rows.size() {
       invariant scenarios.size == row_count(outline[..index]) + row
-      invariant row == 0 or scenarios.last() == Scenario { examples: index, row: row - 1 }
-      invariant are_in_order(scenarios, outline)
       invariant every scenario: Scenario {
         is_done = scenario.examples < index or (scenario.examples == index and scenario.row < row)
         times(scenarios, scenario) == Int(is_row(outline, scenario) and is_done)

@@ -67,10 +67,6 @@ pub spec fn plain_kind(written: [u8]) -> Kind {
 pub proof fn text_stays_text(written: [u8], at: Int) {
   require 0 <= at <= written.size
   claim if stage_after(written[..at]) is :text { stage_after(written) is :text }
-
-  if stage_after(written[..at]) is :text {
-    prove every end in at..written.size + 1 { stage_after(written[..end]) is :text }
-  }
 }
 
 // From its first digit on, a figure is read in the same way whatever its sign and currency are.
@@ -158,8 +154,6 @@ pub proof fn currency_makes_money(currency: [u8], written: [u8]) {
     plain_kind(currency + written) == with_currency(kind)
   }
 
-  prove stage_after(currency) is :currency by { unfold stage_after(currency) 4 }
-  prove (currency + written)[1] == '$'
   if not written.has('$') { currency_only_moves_start(currency, written) }
 }
 

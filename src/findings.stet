@@ -54,10 +54,6 @@ pub spec fn Problem.says(self, finding: Finding) -> Bool {
 pub proof fn no_wording_has_divider(step: Step, text: [u8], names: Names) {
   require step.is_line_of(text)
   claim not step.tokens(text, names).wording.has(divider)
-
-  prove every at, byte in step.written_in(text) {
-    byte == tokens.byte_at(text, step.text.start + at)
-  }
 }
 
 proof fn ids_are_packed(ids: [Int]) {
@@ -102,15 +98,6 @@ pub fn Problem.unpack(self, edit kinds: List<Kind>, edit fitting: List<Size>) ->
   rest = @packed[wording.size + 1..]
   kinds.clear()
   for byte in rest[..rest.find_or_end(divider)] { kinds.push(Kind.all[byte]) }
-  prove every finding: Finding {
-    if @says(finding) { wording == finding.wording }
-  }
-
-  prove every finding: Finding {
-    if @says(finding) {
-      rest[finding.kinds.size] == divider and kinds == finding.kinds
-    }
-  }
 
   first = wording.size + kinds.size + 2
   fitting.clear()

@@ -158,7 +158,6 @@ pub fn Finder.new(phrases: [Phrase]) -> Finder {
 
   lengths = phrases.map(phrase => phrase.wording.count(byte => byte is not 0x80..=0xBF))
   var ids = List.filled_by(phrases.size, id => Size(id)), alphabet = Alphabet {}
-  prove every id in 0..phrases.size { ids[id] == id and ids.has(id) }
   ids.sort_by_int(id => lengths[id])
   var shelves = List<Shelf>()
   shelves.reserve_exact(ids.size.ceil_div(lanes))
@@ -223,7 +222,6 @@ pub simd fn Search.nearest(edit self, wording: [u8], kinds: [Kind]) -> Size? {
   @tried.fill(0)
   add_characters(wording, edit @step)
   for edit symbol in @step { symbol = @finder.alphabet.symbol(symbol) }
-  prove @finder.alphabet.reads(wording, @step)
   census = Census.of(@step)
 
   // A typo leaves a step close to its phrase, so the search begins there, and widens if it must.
@@ -237,7 +235,6 @@ pub simd fn Search.nearest(edit self, wording: [u8], kinds: [Kind]) -> Size? {
         @finder.has_none_under(done, wording, min(best.distance, reach + 1))
       }
 
-      proof sizes_are_bounds(@finder, index, wording, @step)
       if shelf.shortest - reach <= @step.size <= shelf.longest + reach {
         @try_shelf(index, wording, kinds, census, reach, edit best)
       }

@@ -103,8 +103,6 @@ pub proof fn decimals_are_kept(written: [u8], comma: Int, lifted: [u8], point: I
   prove every at in point + 1..lifted.size { lifted[at] == (decimals.get(at - point - 1) else '0') }
   prove every at in comma + 1..written.size {
     written[at] == (lifted.get(at - comma + point) else '0')
-  } by {
-    prove written[at] == decimals[at - comma - 1]
   }
 
   if point < lifted.size { counts_decimals(lifted, point, '.') }
@@ -113,11 +111,8 @@ pub proof fn decimals_are_kept(written: [u8], comma: Int, lifted: [u8], point: I
   lifted_end = min(point + 1 + kept, lifted.size)
   if kept > 0 {
     same_digits_agree(written[..comma + 1], lifted[..point + 1], decimals[..kept])
-    prove written[..comma + 1] + decimals[..kept] == written[..written_end]
-    prove lifted[..point + 1] + decimals[..kept] == lifted[..lifted_end]
   }
 
-  zeros_only_pad(written, written_end, ',')
   zeros_only_pad(lifted, lifted_end, '.')
   padding_is_exact(first, second, number_in(written[..written_end], ','))
 }

@@ -82,7 +82,6 @@ inline fn open_quotes(stream: [u8], at: Size, before: Marks) -> (u64, u8) {
   other_quotes = mask_at(stream, at, byte => (byte == '\'') | (byte == curly_first))
   doubts = other_quotes | (doubled & mask_at(stream, at, byte => byte == '\n'))
   if doubts == 0 and before.closer == '"' {
-    prove every k in 0..64 { not has_bit(doubts, k) }
     prove every k in 0..64 {
       awaited(stream, at + k + 1) == if has_bit(doubled, k) { some(u8('"')) } else { none }
     }
@@ -93,7 +92,6 @@ inline fn open_quotes(stream: [u8], at: Size, before: Marks) -> (u64, u8) {
   (toggles, closer) =
     pair_quotes(stream, at, if (before.inside >> 63) != 0 { before.closer } else { none })
   inside = between(toggles, before.inside)
-  prove every k in 0..64 { has_bit(inside, k) == is_open_after(stream, at + k) }
   (inside, closer)
 }
 
@@ -120,9 +118,7 @@ inline fn Marks.next(self, stream: [u8], at: Size) -> Marks {
   prove every k in 0..64 { has_bit(line_feeds, k) == is_feed(stream, at + k) }
   (inside, closer) = open_quotes(stream, at, self)
   were_inside = after(inside, @inside)
-  prove every k in 0..64 { has_bit(were_inside, k) == is_open_after(stream, at + k - 1) }
   quoted = inside | were_inside
-  prove every k in 0..64 { has_bit(quoted, k) == is_quoted(stream, at + k) }
 
   closers = mask_at(near, 1, byte => byte == '>')
   names = ~(closers | line_feeds)
@@ -142,7 +138,6 @@ inline fn Marks.next(self, stream: [u8], at: Size) -> Marks {
   values = (quoted | placeholders | figures) & ~line_feeds
   prove every k in 0..64 { has_bit(values, k) == is_in_value(stream, at + k) }
   after_value = after(values, @values)
-  prove every k in 0..64 { has_bit(after_value, k) == is_in_value(stream, at + k - 1) }
 
   Marks {
     line_feeds,
@@ -166,18 +161,12 @@ inline fn Marks.odd(self, before: Marks, stream: [u8], at: Size) -> u64 {
   near = stream[at - 1..at + window_size + 1]
   (were_inside, were_quoted) = (after(@inside, before.inside), after(@quoted, before.quoted))
   after_value = after(@values, before.values)
-  prove every k in 0..64 { has_bit(were_inside, k) == is_open_after(stream, at + k - 1) }
-  prove every k in 0..64 { has_bit(were_quoted, k) == is_quoted(stream, at + k - 1) }
-  prove every k in 0..64 { has_bit(after_value, k) == is_in_value(stream, at + k - 1) }
 
   controls = mask_at(near, 1, byte => (byte < ' ') | (byte == '\\'))
   odd_bytes = (controls & (were_inside | ~@line_feeds))
     | bitmask_x64(k => (near[k + 1] == ' ') & (near[k + 2] == ' '))
   beside_quote = (@inside & ~were_inside) | (were_quoted & @values & ~@quoted)
   in_word = @figures & mask_at(near, 0, byte => is_letter(byte) | (byte >= 0x80))
-  prove every k in 0..64 { has_bit(odd_bytes, k) == is_odd_byte(stream, at + k) }
-  prove every k in 0..64 { has_bit(beside_quote, k) == is_beside_quote(stream, at + k) }
-  prove every k in 0..64 { has_bit(in_word, k) == may_be_in_word(stream, at + k) }
   odd_bytes | (beside_quote & after_value) | (in_word & ~after_value)
 }
 
@@ -205,6 +194,7 @@ pub simd fn Regions.find(edit self, stream: [u8], size: Size) {
   @odd_steps.clear()
   var start_count: Size = 0, end_count: Size = 0, step: Size = 0, marks = Marks {}, at: Size = lead
   while at <= size {
+    // The last window's marks have all that this one needs to know about the bytes before it.
     invariant lead <= at <= size + window_size and marks.lead_to(stream, at)
     invariant lists(@starts, start_count, edges(stream, :start, at))
     invariant lists(@ends, end_count, edges(stream, :end, at))

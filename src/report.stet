@@ -48,9 +48,7 @@ pub simd fn Report.part(self, problems: [Size]) -> List<u8> {
   var out = List<u8>(), search = Search(@finder, @phrases)
   var kinds = List<Kind>(), fitting = List<Size>(), runs = List<Span>()
   out.reserve(256 * problems.size)
-  for position, index in problems {
-    invariant every done in problems[..position] { @has_entry(done) }
-
+  for index in problems {
     wording = @findings.problem(index).unpack(edit kinds, edit fitting)
     @add_verdict(edit out, wording, kinds, fitting)
     if fitting.is_empty() and search.nearest(wording, kinds) is some(id) {

@@ -66,13 +66,6 @@ fn refused_by(slot: Slot) -> KindSet {
   ~taken
 }
 
-proof fn none_is_refused(kinds: [KindSet], at: Int, refused: u64) {
-  require 0 <= at, at + 8 <= kinds.size, (kinds.load_le64(at) & refused) == 0
-  claim every k in 0..8 { (kinds[at + k] & byte_of(refused, k)) == 0 }
-
-  loads_bytes(kinds, at)
-}
-
 // An empty bucket leads to entry 0, which is `no_entry`. Entry n + 1 is for phrase n.
 data Bucket { tag: u32 = 0, entry: u32 = 0 }
 
@@ -120,11 +113,6 @@ pub simd fn Shortcuts.new(take catalog: Catalog) -> Shortcuts {
   var buckets = List.filled(4 * catalog.phrases.size + probes, Bucket {})
   var entries = List.filled(catalog.phrases.size + 1, no_entry), spelled_out = Set<List<u8>>()
   for id, phrase in catalog.phrases {
-    invariant every index, entry in entries {
-      entry.size > max_wording
-        or (catalog.is_alone(index - 1) and entry.stands_for(catalog.phrases[index - 1]))
-    }
-
     invariant every done in catalog.phrases[..id] {
       done.goes_by_kinds() or spelled_out.has(done.wording)
     }
@@ -251,7 +239,6 @@ pub inline fn Matcher.sole_fit(self, step: Size) -> Size? {
   spec phrase = @shortcuts.catalog.phrases[id]
   prove @shortcuts.entries[entry].stands_for(phrase) and @shortcuts.catalog.is_alone(id)
   prove phrase.wording == @sketch.wording_of(step) and phrase.slots.size == @sketch.hole_count(step)
-  proof none_is_refused(@sketch.kinds, @sketch.holes(step).start, refused)
   prove every hole in 0..8 { (@sketch.kinds_at(step, hole) & byte_of(refused, hole)) == 0 }
   prove every values: Values {
     if @sketch.may_hold(step, values) { phrase.takes(values) }

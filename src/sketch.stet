@@ -88,12 +88,7 @@ inline fn Sketch.doubt_odd_steps(edit self) {
   claim @kinds.size == old @kinds.size and @doubts(@regions.odd_steps, @ends.size)
   claim every hole, kinds in @kinds { kinds == unsure or kinds == (old @kinds)[hole] }
 
-  for index, step in @regions.odd_steps {
-    invariant @kinds.size == old @kinds.size and @doubts(@regions.odd_steps[..index], @ends.size)
-    invariant every hole, kinds in @kinds { kinds == unsure or kinds == (old @kinds)[hole] }
-
-    @kinds[@ends[step + 1].holes - 1] = unsure
-  }
+  for step in @regions.odd_steps { @kinds[@ends[step + 1].holes - 1] = unsure }
 }
 
 // Returns where they end.
@@ -103,13 +98,7 @@ inline fn join_steps(text: [u8], steps: [Step], edit stream: [u8]) -> Size {
 
   stream[..lead].fill(' ')
   var at: Size = lead
-  for index, step in steps {
-    invariant stream[0] == ' ' and stream[1] == ' ' and (at == lead or is_feed(stream, at - 1))
-    invariant at == place_of(steps, index)
-    invariant every done in 0..index {
-      place_of(steps, done + 1) <= at and has_step(stream, text, steps, done)
-    }
-
+  for step in steps {
     at = copy_span(text, step.text, edit stream, at)
     stream[at] = '\n'
     at += 1
@@ -139,8 +128,6 @@ simd fn Sketch.cut_out_values(edit self, steps: Size) -> Size {
       and at == total_before(@regions, @stream, :wording, hole)
     invariant figure_count == total_before(@regions, @stream, :figures, hole)
     invariant placeholders == total_before(@regions, @stream, :placeholders, hole)
-    invariant lists_holes(@figures, @regions, @stream, :figures, hole)
-    invariant lists_holes(@placeholders, @regions, @stream, :placeholders, hole)
     invariant has_ends(@ends, @regions, @stream, step - 1, hole) and @ends[step - 1].holes <= hole
     invariant every open in @ends[step - 1].holes..hole {
       not is_feed(@stream, @regions.start(open))
@@ -221,7 +208,6 @@ pub inline fn Sketch.bind(edit self, steps: Span, header: Header) {
   first = @ends[steps.start - @drawn.start].placeholders
   end = @ends[steps.end - @drawn.start].placeholders
   for index in first..end {
-    invariant @rebinds(old self)
     invariant every done in first..index {
       @placeholders.get(done) is some(hole)
         and is_bound(@kinds, @columns, @stream, span_of(@regions, hole), hole, header)

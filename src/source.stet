@@ -66,8 +66,6 @@ pub inline fn Source.find(self, start: Size, end: Size, mask: fn(Block) -> u64) 
 
   var at = start
   while at < end {
-    invariant start <= at and every done in start..at { not @marks(done, mask) }
-
     ahead = mask(@blocks[at / block_size]) >> (at % block_size)
     if ahead != 0 { return min(at + first_set_bit(ahead), end) }
     at += block_size - at % block_size

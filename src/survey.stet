@@ -117,9 +117,7 @@ pub simd fn Surveyor.survey(edit self, text: [u8], feature: Feature) -> Tally {
   var file = File { text, feature }
   @tally = Tally(scenarios: feature.tables.rows.size)
   @matcher.begin_file()
-  spec first = @notes(file)
   for index, steps in feature.backgrounds {
-    invariant @matcher.sketch.is_of(text, feature.steps) and @notes(file).extend(first)
     invariant every done in feature.backgrounds[..index] { @notes(file).has_steps(done, once) }
 
     @match_steps(edit file, steps, once, feature.tables.header(text, once))
@@ -284,9 +282,6 @@ inline fn add_rows(edit tally: Tally, feature: Feature, table: Table, rows: Span
 
   for row in rows.start..rows.end {
     invariant tally.extends(old tally) and tally.latest() == latest
-    invariant every done in rows.start..row {
-      tally.lists(latest.0, latest.1, shown_line(feature, table, done))
-    }
 
     tally.add_row(feature.tables.rows[row].line)
   }

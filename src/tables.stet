@@ -165,10 +165,6 @@ inline fn Columns.placeholder_in(self, text: [u8], start: Size, angle: Size) -> 
 
   // A name that has an angle bracket or an escape can't be looked up.
   for column in 0..@names.size {
-    invariant every done in @list()[..column] {
-      not (is_unusual(done) and text[start..].starts_with(in_angles(done)))
-    }
-
     if unusual_placeholder(@names.key_at(column)) is some(whole)
         and text[start..].starts_with(whole) {
       return Placeholder { column, end: start + whole.size }

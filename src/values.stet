@@ -41,8 +41,6 @@ fn Figure.of(written: [u8]) -> Figure {
 
   prove every size in 0..min(written.size, 3) + 1 {
     if stage_after(written[..size]) is :text { stage_after(written) is :text }
-  } by {
-    figures.text_stays_text(written, size)
   }
 
   is_negative = written.starts_with("-")
@@ -53,9 +51,7 @@ fn Figure.of(written: [u8]) -> Figure {
   body = money.trim_start()
   spec after_currency = written.size - money.size
   prove stage_after(written[..after_currency])
-      == if is_negative { Stage.minus_currency } else { Stage.currency } by {
-    unfold stage_after(written[..after_currency]) 4
-  }
+    == if is_negative { Stage.minus_currency } else { Stage.currency }
 
   prove every end in after_currency..written.size - body.size + 1 {
     stage_after(written[..end]) == stage_after(written[..after_currency])
@@ -173,14 +169,9 @@ pub fn Value.lift_into(self, edit out: List<u8>) {
   prove if is_figure and number_in(@written, ',').units > 0 { is_negative == @written.has('-') }
 
   var at: Size = 0
-  while figure.body[at] == '0' and figure.body.get(at + 1) is some('0'..='9') {
-    invariant at <= figure.body.size and every done in 0..at { figure.body[done] == '0' }
-
-    at += 1
-  }
+  while figure.body[at] == '0' and figure.body.get(at + 1) is some('0'..='9') { at += 1 }
 
   while at < figure.body.size and figure.body[at] != ',' {
-    invariant (old out).is_prefix_of(out) and at <= figure.body.size
     invariant if is_figure {
       number_in(@written[..skipped + at], ',').agrees_with(number_in(out[start..], '.'))
         and not number_in(out[start..], '.').is_past_mark
@@ -208,9 +199,6 @@ inline fn add_places(edit out: List<u8>, written: [u8], min_places: Int) {
 
   var places = written
   while places.size > min_places and places[places.size - 1] == '0' {
-    invariant places.is_prefix_of(written)
-    invariant every at in places.size..written.size { written[at] == '0' }
-
     places = places[..places.size - 1]
   }
 
@@ -219,7 +207,6 @@ inline fn add_places(edit out: List<u8>, written: [u8], min_places: Int) {
   spec unpadded = out
   for place in places.size..min_places {
     invariant unpadded.is_prefix_of(out) and out.size == unpadded.size + place - places.size
-    invariant every at in unpadded.size..out.size { out[at] == '0' }
 
     out.push('0')
   }
@@ -283,7 +270,6 @@ pub inline fn Values.add(edit self, is_quoted: Bool, spell: fn(edit List<u8>)) {
   spell(edit @spellings)
   end = @spellings.size
   written = @spellings[start..]
-  proof figures.text_stays_text(written, min(written.size, 1))
   entry = if is_quoted {
     Entry { kind: :text, start, end }
   } else if has_own_quotes(written) {

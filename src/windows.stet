@@ -51,9 +51,6 @@ pub inline fn find_in(bytes: [u8], span: Span, test: fn(u8) -> Bool) -> Size {
 
   var at = span.start
   loop {
-    invariant span.start <= at
-      and every done in span.start..at { done < bytes.size and not test(bytes[done]) }
-
     marks = mask_at(bytes, at, test)
     at += first_set_bit(marks)
     if (marks != 0) | (at >= span.end) { return min(at, span.end) }
@@ -193,10 +190,6 @@ pub inline fn skip_blanks(bytes: [u8], start: Size) -> Size {
   claim every at in start..result { bytes[at] is ' ' | '\t' }
 
   var at = start + leading_spaces(bytes.load_le64(start))
-  proof loads_bytes(bytes, start)
-  prove every space in start..at { bytes[space] == ' ' } by {
-    prove byte_of(bytes.load_le64(start), space - start) == ' '
-  }
 
   while bytes[at] is ' ' | '\t' { at += 1 }
   at

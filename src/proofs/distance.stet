@@ -111,11 +111,6 @@ spec fn Deltas.end_at(self, text: [Symbol], other: [Symbol], row: Int, column: I
   @are_apart() and @at(63) == cell(text, other, row, column + 1) - cell(text, other, row, column)
 }
 
-proof fn first_column_is_right(text: [Symbol], other: [Symbol], top: Int) {
-  require top >= 0
-  claim first_column.are_of(text, other, top, 0)
-}
-
 proof fn column_advances(
   text: [Symbol],
   other: [Symbol],
@@ -135,13 +130,8 @@ proof fn column_advances(
   require every k in 0..64 { follows_rule(before, column, moved, equal, above, k) }
   claim column.are_of(text, other, top, at + 1) and moved.end_at(text, other, top + 64, at)
 
-  unfold before.are_of(text, other, top, at)
   prove every k in 0..64 {
     moved.at(k) == cell(text, other, top + k + 1, at + 1) - cell(text, other, top + k + 1, at)
-  }
-
-  prove every k in 0..64 {
-    column.at(k) == cell(text, other, top + k + 1, at + 1) - cell(text, other, top + k, at + 1)
   }
 }
 
@@ -160,10 +150,10 @@ proof fn deltas_add_up(deltas: Deltas, text: [Symbol], other: [Symbol], top: Int
   claim deltas.total(spare)
     == cell(text, other, top + 64 - spare, other.size) - cell(text, other, top, other.size)
 
-  unfold deltas.are_of(text, other, top, other.size)
   prove deltas.at(63 - spare)
     == cell(text, other, top + 64 - spare, other.size)
       - cell(text, other, top + 63 - spare, other.size)
+
   shift_drops_one_bit(deltas.rises, spare)
   shift_drops_one_bit(deltas.falls, spare)
   if spare < 63 { deltas_add_up(deltas, text, other, top, spare + 1) }
@@ -247,11 +237,6 @@ pub proof fn bound_is_no_more_than_distance(
   require all.are_bounds(census, bounds), census.is_of(text), all.has(lane, other)
   claim bounds[lane] <= edit_distance(text, other)
 
-  prove every buckets in 0..33 {
-    all.bound(lane, census, buckets)
-      <= excess(text, other, text.size, other.size, buckets) + max(other.size - text.size, 0)
-  }
-
   excess_takes_edits(text, other, text.size, other.size)
 }
 
@@ -260,16 +245,6 @@ spec fn has_positions(positions: [u64], symbol_count: Int, words: Int, text: [Sy
     every word in 0..words {
       positions.get(slot_of(symbol, words, word)) is some(mask)
         and marks_symbol(mask, text, 64 * word, symbol)
-    }
-  }
-}
-
-proof fn slots_differ(symbol: Int, word: Int, words: Int) {
-  require 0 <= word < words
-  claim every other: Size {
-    every other_word in 0..words {
-      (slot_of(other, words, other_word) == slot_of(symbol, words, word))
-        == (other == symbol and other_word == word)
     }
   }
 }

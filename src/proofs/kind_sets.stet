@@ -360,8 +360,6 @@ proof fn figure_advances(sweeps: Sweeps, window: [u8], ends: u64, k: Int, readin
   require reading.stage.kind is not :text or not reading.is_past_value
   claim sweeps.track_figure(window, k + 1, reading.after(window, ends, k))
   claim sweeps.track_groups(window, k + 1, reading.after(window, ends, k))
-
-  cases reading.stage
 }
 
 // What follows a cell can't be taken for more of it.
@@ -535,8 +533,6 @@ proof fn sets_next_byte(kinds: u64, cell: Int, kind: u64) {
     byte_of(kinds | (kind <<% (8 * cell)), k)
       == if k == cell { kind } else { u64(byte_of(kinds, k)) }
   }
-
-  cases cell
 }
 
 pub proof fn lane_has_its_kinds(

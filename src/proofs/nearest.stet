@@ -76,17 +76,6 @@ proof fn symbols_keep_distance(
   distance.tables_agree(characters(wording, 0), codes, 0, step, spelling, step.size, spelling.size)
 }
 
-proof fn sizes_are_bounds(finder: Finder, index: Int, wording: [u8], step: [Symbol]) {
-  require 0 <= index < finder.shelves.size, finder.alphabet.reads(wording, step)
-
-  spec shelf = finder.shelves[index]
-  claim every lane, id in shelf.ids {
-    max(shelf.shortest - step.size, step.size - shelf.longest) <= finder.distance(wording, id)
-  } by {
-    symbols_keep_distance(finder, index, lane, wording, step)
-  }
-}
-
 proof fn censuses_are_bounds(
   finder: Finder,
   index: Int,

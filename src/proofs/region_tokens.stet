@@ -43,8 +43,6 @@ proof fn byte_is_regular(line: Line, at: Int) {
   claim not tokens.is_escaped(line.plain.text, own)
   claim follows_word(line.plain.text, own)
     == (follows_word(line.stream, at) and not is_feed(line.stream, at - 1))
-
-  prove at == line.start or not regions.is_odd(line.stream, at - 1)
 }
 
 proof fn gap_is_wording(line: Line, start: Int, end: Int) {
@@ -59,7 +57,6 @@ proof fn gap_is_wording(line: Line, start: Int, end: Int) {
     byte_is_regular(line, start + 1)
     prove line.plain.bare_end(own) is none
     prove line.plain.opener(own) is none
-    prove line.plain.token(own) == (Tokens { wording: [line.byte(start)] }, own + 1)
     gap_is_wording(line, start + 1, end)
   }
 }
@@ -85,19 +82,9 @@ proof fn quote_closes_region(line: Line, region: Span, quote: Quote, at: Int) {
     == region.end - quote.closer.size - line.start
 
   byte_is_regular(line, at)
-  prove at < region.end
   byte_is_regular(line, at + 1)
-  closer = at + 1 - quote.closer.size - line.start
-  prove tokens.closes(line.plain.text, line.plain.end, closer, quote)
-      == (awaited(line.stream, at + 1) is none) by {
-    cases quote
-  }
 
-  if awaited(line.stream, at + 1) is none {
-    prove region.end == at + 1
-  } else {
-    quote_closes_region(line, region, quote, at + 1)
-  }
+  if awaited(line.stream, at + 1) is not none { quote_closes_region(line, region, quote, at + 1) }
 }
 
 proof fn quoted_region_is_text(line: Line, region: Span, row: [Cell]) {
@@ -117,11 +104,8 @@ proof fn quoted_region_is_text(line: Line, region: Span, row: [Cell]) {
   prove awaited(line.stream, region.start + 1) == last_byte_of(quote)
   if quote is :curly {
     prove awaited(line.stream, region.start + 2) == last_byte_of(quote)
-    prove awaited(line.stream, region.start + 3) == last_byte_of(quote)
-    prove region.start + 3 <= region.end
   }
 
-  prove line.plain.opener(own) == quote and line.plain.bare_end(own) is none
   quote_closes_region(line, region, quote, region.start + quote.opener.size)
 }
 
@@ -135,9 +119,6 @@ proof fn region_bounds_figure(line: Line, region: Span) {
   byte_is_regular(line, region.start)
   byte_is_regular(line, max(region.start - 1, line.start))
   prove awaited(line.stream, region.start) is none
-  prove line.byte(region.start) == '<' or regions.is_in_figure(line.stream, region.start)
-  byte_is_regular(line, region.end)
-  byte_is_regular(line, min(region.end + 1, line.end()))
 }
 
 // As far as the bytes from `start` read as a figure, the tokenizer takes them for one.
@@ -152,19 +133,7 @@ proof fn stages_follow_tokenizer(plain: Plain, start: Int, end: Int) {
   claim is_at_stage(plain, start, end, stage)
   claim every at in start..end { byte_at(plain.text, at) is ' ' | '$' | ','..=':' | 'R' }
 
-  if end > start {
-    stages_follow_tokenizer(plain, start, end - 1)
-    stage_advances(plain, start, end - 1, stage_after(plain.text[start..end - 1]))
-  }
-}
-
-proof fn stage_advances(plain: Plain, start: Int, end: Int, stage: Stage) {
-  require 0 <= start <= end < plain.end,
-    plain.text[end] >= ' ',
-    is_at_stage(plain, start, end, stage)
-  claim is_at_stage(plain, start, end + 1, stage.next(plain.text[end]))
-
-  cases stage
+  if end > start { stages_follow_tokenizer(plain, start, end - 1) }
 }
 
 spec fn is_at_stage(plain: Plain, start: Int, end: Int, stage: Stage) -> Bool {
@@ -205,15 +174,11 @@ proof fn figure_is_one_value(line: Line, region: Span, row: [Cell]) {
 
   (plain, start, end) = (line.plain, region.start - line.start, region.end - line.start)
   prove plain.text[start..end] == line.stream[region.start..region.end]
-  prove every at in start..end { byte_at(plain.text, at) >= ' ' } by {
-    byte_is_regular(line, line.start + at)
-  }
 
   stages_follow_tokenizer(plain, start, end)
   region_bounds_figure(line, region)
   figure = plain.skip_prefix(start)
   prove every at in figure..end + 1 { plain.figure_end(at) == plain.figure_end(figure) }
-  prove plain.bare_end(start) == end
   templates.copies_literal(plain, start, end, end, none)
   templates.literal_fills_as_itself(plain.text, start, end, row)
 }
@@ -235,16 +200,11 @@ proof fn region_is_its_cell(line: Line, region: Span) {
   }
 
   kept = windows.trimmed(window, Span { start: 0, end: size })
-  prove cell.written(line.stream, 0) == window[kept.start..kept.end]
   if plain_kind(window[kept.start..kept.end]) is not :text {
     (own, end) = (region.start - line.start, region.start + kept.end)
     byte_is_regular(line, region.start)
     prove awaited(line.stream, region.start) is none
     prove kept.start == 0 by { prove not windows.is_blank(byte_at(window, 0)) }
-    prove window[..kept.end] == line.plain.text[own..own + kept.end]
-    prove every at in own..own + kept.end { byte_at(line.plain.text, at) >= ' ' } by {
-      byte_is_regular(line, line.start + at)
-    }
 
     stages_follow_tokenizer(line.plain, own, own + kept.end)
     prove every at in region.start..end {
@@ -255,7 +215,6 @@ proof fn region_is_its_cell(line: Line, region: Span) {
       awaited(line.stream, at + 1) is none and not regions.is_in_angles(line.stream, at)
     }
 
-    prove line.byte(end - 1).is_digit() and not regions.is_in_angles(line.stream, end - 1)
     prove kept.end == size by {
       prove not (windows.is_blank(byte_at(window, kept.end)) and is_in_value(line.stream, end))
     }

@@ -173,8 +173,6 @@ proof fn counts_one_more(mask: u64, k: Int) {
 
   spec wider = if k == 63 { mask } else { mask & low_bits(k + 1) }
   claim wider.count_ones() == (mask & low_bits(k)).count_ones() + Int(has_bit(mask, k))
-
-  cases k
 }
 
 proof fn counts_feeds(mask: u64, stream: [u8], at: Int, count: Int) {

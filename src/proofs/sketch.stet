@@ -128,7 +128,6 @@ proof fn figure_has_its_kind(masks: Masks, lane: Int, stream: [u8], region: Span
 
   kind_sets.lane_has_its_kinds(masks, lane, stream, cell, 1, found)
   kind_sets.one_cell_has_one_byte(masks, lane, cell.window(stream), cell.ends, found)
-  unfold is_figure_kind(if found == only(:text) { unsure } else { u8(found) }, stream, region)
 }
 
 // Placeholders get their kinds later, from each table.
@@ -188,12 +187,8 @@ proof fn placeholders_are_listed(sketch: Sketch, first: Int, end: Int) {
     measure_of(sketch.regions, sketch.stream, :placeholders, hole) == 0
       or from.placeholders <= index < to.placeholders
   } by {
-    totals_rise(sketch.regions, sketch.stream, :placeholders, from.holes, hole)
     totals_rise(sketch.regions, sketch.stream, :placeholders, hole + 1, to.holes)
   }
-
-  prove first == end
-    or ends_step(sketch.ends, sketch.regions, sketch.stream, end - 1, sketch.regions.count)
 }
 
 pub proof fn binding_keeps_drawing(before: Sketch, sketch: Sketch, text: [u8], steps: [Step]) {
@@ -202,9 +197,6 @@ pub proof fn binding_keeps_drawing(before: Sketch, sketch: Sketch, text: [u8], s
 
   prove every step in 0..sketch.drawn.size() {
     measure_of(sketch.regions, sketch.stream, :placeholders, sketch.ends[step + 1].holes - 1) == 0
-  } by {
-    prove ends_step(sketch.ends, sketch.regions, sketch.stream, step, sketch.regions.count)
-    prove is_feed(sketch.stream, sketch.regions.start(sketch.ends[step + 1].holes - 1))
   }
 }
 
@@ -237,16 +229,6 @@ proof fn step_stays_in_its_line(stream: [u8], text: [u8], steps: [Step], index: 
   claim every at in start..end + 1 {
     regions.step_at(stream, at) == regions.step_at(stream, start)
   }
-
-  shift = steps[index].text.start - start
-  prove end + shift == steps[index].text.end
-  prove every at in start..end { byte_at(stream, at) == byte_at(text, at + shift) } by {
-    prove stream[start..end][at - start] == steps[index].written_in(text)[at - start]
-  }
-
-  prove every at in start..end + 1 {
-    regions.step_at(stream, at) == regions.step_at(stream, start)
-  }
 }
 
 proof fn holes_reach_first_feed(found: Regions, stream: [u8], size: Int, first: Int, last: Int) {
@@ -276,13 +258,8 @@ proof fn holes_are_in_their_step(
 
   if index > 0 {
     holes_are_in_their_step(ends, found, stream, text, steps, index - 1)
-    prove ends_step(ends, found, stream, index - 1, found.count)
-      and has_step(stream, text, steps, index - 1)
   }
 
-  prove found.end(ends[index].holes - 1) == place_of(steps, index)
-  prove ends_step(ends, found, stream, index, found.count)
-  prove is_feed(stream, found.start(ends[index + 1].holes - 1))
   step_stays_in_its_line(stream, text, steps, index)
   holes_reach_first_feed(
     found,
@@ -312,7 +289,6 @@ proof fn hole_is_one_value(sketch: Sketch, line: Line, hole: Int, header: Header
     quoted_region_is_text(line, region, row)
   } else {
     prove is_in_value(line.stream, region.start)
-    unfold is_figure_kind(sketch.kinds[hole], sketch.stream, region)
     region_is_its_cell(line, region)
     figure_is_one_value(line, region, row)
   }
@@ -351,16 +327,8 @@ proof fn holes_are_tokens(sketch: Sketch, line: Line, hole: Int, last: Int, row:
 
   claim sketch.has_tokens_from(hole, last, line.plain.tokens(found.end(hole - 1) - line.start), row)
 
-  prove has_wording(sketch.wordings, found, line.stream, hole) and line.has_gap(found, hole)
   gap_is_wording(line, found.end(hole - 1), found.start(hole))
-  if hole < last {
-    holes_are_tokens(sketch, line, hole + 1, last, row)
-    prove line.has_value(span_of(found, hole), row, sketch.kinds.get(hole) else unsure)
-    prove line.has_gap(found, hole + 1)
-    value = line.plain.token(found.start(hole) - line.start).0
-    prove line.plain.tokens(found.start(hole) - line.start)
-      == value.then(line.plain.tokens(found.end(hole) - line.start))
-  }
+  if hole < last { holes_are_tokens(sketch, line, hole + 1, last, row) }
 }
 
 spec fn Line.has_gap(self, found: Regions, hole: Int) -> Bool {
@@ -410,15 +378,11 @@ proof fn sure_step_is_plain(
 
   prove ends_step(sketch.ends, found, stream, index, found.count)
     and has_step(stream, text, steps, index)
-  prove every hole in first..=last { ((sketch.kinds.get(hole) else unsure) & unsure) == 0 } by {
-    prove (sketch.kinds_at(sketch.drawn.start + index, hole - first) & unsure) == 0
-  }
+  prove every hole in first..=last { ((sketch.kinds.get(hole) else unsure) & unsure) == 0 }
 
   holes_are_in_their_step(sketch.ends, found, stream, text, steps, index)
   step_stays_in_its_line(stream, text, steps, index)
   prove every step in found.odd_steps { step != index }
-  prove line.end() == place_of(steps, index + 1) - 1
-  prove index == 0 or has_step(stream, text, steps, index - 1)
   prove line.is_regular()
   prove every hole in first..=last { line.has_gap(found, hole) } by {
     hole_is_in_line(line, found, size, first, hole, last)
@@ -427,7 +391,6 @@ proof fn sure_step_is_plain(
   prove every hole in first..last {
     line.has_value(span_of(found, hole), row, sketch.kinds.get(hole) else unsure)
   } by {
-    hole_is_in_line(line, found, size, first, hole, last)
     hole_is_one_value(sketch, line, hole, header, row)
   }
 

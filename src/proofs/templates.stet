@@ -116,8 +116,5 @@ pub proof fn literal_fills_as_itself(text: [u8], start: Int, end: Int, row: [Cel
   decreases end
   claim filled(literal(text, start, end), row) == text[start..end]
 
-  if start < end {
-    literal_fills_as_itself(text, start, end - 1, row)
-    prove literal(text, start, end) == literal(text, start, end - 1) + [Part.byte(text[end - 1])]
-  }
+  if start < end { literal_fills_as_itself(text, start, end - 1, row) }
 }
