@@ -365,6 +365,14 @@ pub inline fn Tables.add_row(edit self, text: [u8], number: Int, line: Span) {
   @cell_count += width
   @rows.push(Row { line: number, text: line })
   @last().rows.end += 1
+  prove every table in @list { @has_distinct_names(text, table) }
+  prove every index, table in @list {
+    every row in table.rows.start..table.rows.end {
+      table.cells_before(row) == (old @list)[index].cells_before(row)
+        and table.cells_before(row) + table.columns.size() <= @cell_count
+        and (row == old @rows.size or @line_of(row) == (old self).line_of(row))
+    }
+  }
 }
 
 // Adds and counts a row's cells, unless it has an escape, a tab, a comment or a very long cell.
@@ -372,7 +380,7 @@ inline fn Tables.add_plain_cells(edit self, text: [u8], line: Span) -> Int? {
   proved require byte_at(text, line.start) == '|'
   claim @keeps(old self, text) and @other_cells == old @other_cells
   claim if result is some(width) {
-    has_width(text, line, width) and @has_plain_kinds(text, line, width)
+    width >= 0 and has_width(text, line, width) and @has_plain_kinds(text, line, width)
   }
 
   var at = line.start + 1, cell = @cell_count
@@ -498,6 +506,8 @@ pub simd fn Tables.finish(edit self, text: [u8]) {
 
     kinds[cell] = kind
   }
+
+  prove every table in @list { @has_distinct_names(text, table) }
 }
 
 // The table's names are all different, and each of its cells has its plain kind.

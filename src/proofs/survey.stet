@@ -51,7 +51,7 @@ proof fn sketch_stands_for_rows(
   require drawn.is_of(text, feature.steps),
     drawn.is_bound_to(bound, header),
     bound.start <= index < bound.end
-  require feature.tables.has_header(text, table, header)
+  require text.size <= Size.max_items(), feature.tables.has_header(text, table, header)
   claim stands_for_rows(drawn, text, feature, index, table)
 
   names = feature.tables.names_of(text, table)

@@ -31,6 +31,8 @@ spec fn has_width(text: [u8], line: Span, width: Int) -> Bool {
 }
 
 spec fn raw_cell(text: [u8], line: Span, column: Int) -> [u8] {
+  claim result.size <= text.size
+
   without_blanks(text, bar_before(text, line, column) + 1, bar_before(text, line, column + 1))
 }
 
