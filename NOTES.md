@@ -7,6 +7,8 @@
   `o pagamento é aprovado`. That's how "never mistaken for step wording" was read. A runner that
   pastes cells into steps would choose the other phrase.
 - Should an unused phrase fail a check? Today it's reported, and the exit code stays 0.
+- Is a phrase unused if only a scenario with no example rows could use it? Today it is, since those
+  steps aren't matched. The report lists that scenario just above the unused phrases.
 
 ## Rules that always hold
 1. A step that fits two phrases is always reported as ambiguous, with every phrase that it fits.
