@@ -93,3 +93,25 @@ test "each keyword begins a step, and nothing like one does" {
   expect refusal("Cenário:\nE a\n{keyword}{each("x", "\u{0}", ":")} b")
     .starts_with("4: expected a step")
 }
+
+test "a mistyped heading doesn't hide the steps below it" {
+  expect refusal(
+    each(
+      "Cenário 1: Pix\nUma descrição.\nDado a",
+      "Cenário 1: Pix\n* a",
+      "Esquema de Cenário: Pix\nDado a",
+      "Exemplo 1: Pix\nDado a",
+      "Scenario: Pix\nDado a",
+      "cenário: Pix\ndado a",
+    )
+  ).starts_with("2: this has steps below it")
+
+  expect refusal("Contexto:\nCenário 1: Pix\nDado a").starts_with("3: this has steps below it")
+  expect refusal("Cenário:\nE <a>\nExemplos:\n|a|\n|1|\nCenários: Pix\nDado b")
+    == "8: a step can't follow Exemplos:"
+}
+
+test "a mistyped heading doesn't hide the rows below it" {
+  expect refusal("Cenário:\nE \"<a>\"\nExemplo:\n|a|\n|1|")
+    == "5: a table has to follow a step, or Exemplos:"
+}
