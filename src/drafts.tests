@@ -6,6 +6,7 @@ pub data Block {
   line: Int = 0,
   inherited: List<(Int, Text)> = [],  // The steps of its backgrounds.
   steps: List<(Int, Text)> = [],
+  examples: List<Int> = [],  // The lines of its tables' headings.
   rows: List<(Int, List<(Text, Text)>)> = [],
 }
 
@@ -24,7 +25,14 @@ pub fn Draft.add(edit self, line: Str) -> Int {
   @line_count
 }
 
-fn one_of(edit rng: random.Rng, choices: [Str]) -> Text { choices[rng.below(choices.size)] }
+// The text, with one line rewritten.
+pub fn Draft.with_line(self, number: Int, rewrite: fn(Str) -> Text) -> Text {
+  var lines = @text.split_text(@line_end).map(line => copy line)
+  lines[number - 1] = rewrite(lines[number - 1])
+  lines.join(@line_end)
+}
+
+pub fn one_of(edit rng: random.Rng, choices: [Str]) -> Text { choices[rng.below(choices.size)] }
 
 // The last two names have the same tag, and a table may leave any of them out.
 const names = ["a", "b", "parcela 1 de 2", "parcela 2 de 2"]
@@ -64,8 +72,26 @@ fn Draft.add_filler(edit self, edit rng: random.Rng) {
   }
 }
 
+// Each of these is a little like a heading or a step.
+const descriptions = [
+  "Cenário de sucesso, com saldo.",
+  "Exemplo de uso: um Pix.",
+  "Vale para o que o cliente aplica no\nfundo.",
+  "Vale para um Pix que é devolvido\nquando falta saldo.",
+]
+
+// Returns the heading's line.
+fn Draft.add_heading(edit self, edit rng: random.Rng, heading: Str) -> Int {
+  number = @add(heading)
+  if rng.below(3) == 0 {
+    for line in one_of(edit rng, descriptions).lines() { _ = @add(line) }
+  }
+
+  number
+}
+
 fn Draft.add_block(edit self, edit rng: random.Rng, heading: Str) -> Block {
-  var block = Block { line: @add(heading) }
+  var block = Block { line: @add_heading(edit rng, heading) }
   for _ in 0..rng.below(4) {
     step = List.filled_by(1 + rng.below(2), _ => one_of(edit rng, words)).join(" ")
     block.steps.push((@add(one_of(edit rng, ["  Dado ", "E  ", "\tEntão\t"]) + step), step))
@@ -99,7 +125,7 @@ fn Draft.add_table(edit self, edit rng: random.Rng, edit outline: Block) {
     if rng.below(8) > 0 { columns.insert(rng.below(columns.size + 1), name) }
   }
 
-  _ = @add("Exemplos:")
+  outline.examples.push(@add_heading(edit rng, "Exemplos:"))
   _ = @add_cells(edit rng, columns)
   usual = columns.map(_ => rng.below(families.size))
   for _ in 0..rng.below(4) {
@@ -124,12 +150,12 @@ fn Draft.add_background(edit self, edit rng: random.Rng) -> List<(Int, Text)> {
 
 pub fn Draft.random(edit rng: random.Rng) -> Draft {
   var draft = Draft { line_end: one_of(edit rng, ["\n", "\r\n", "\r"]) }
-  _ = draft.add("Funcionalidade:")
+  _ = draft.add_heading(edit rng, "Funcionalidade:")
   common = draft.add_background(edit rng)
   var inherited = copy common
   for _ in 0..rng.below(6) {
     if rng.below(4) == 0 {
-      _ = draft.add("Regra:")
+      _ = draft.add_heading(edit rng, "Regra:")
       inherited = common + draft.add_background(edit rng)
     }
 

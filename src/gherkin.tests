@@ -1,3 +1,7 @@
+import random
+import unicode
+import ./drafts { Draft, one_of }
+
 // Shows each background's steps, and then each outline's name, rule, steps and rows' lines.
 fn structure(text: Str) -> List<Text> {
   document = Document.of(text)
@@ -114,4 +118,40 @@ test "a mistyped heading doesn't hide the steps below it" {
 test "a mistyped heading doesn't hide the rows below it" {
   expect refusal("Cenário:\nE \"<a>\"\nExemplo:\n|a|\n|1|")
     == "5: a table has to follow a step, or Exemplos:"
+}
+
+// A file with a slip may be refused, or read as it was meant. It may never be read in another way.
+fn expect_no_misreading(draft: Draft, number: Int, slip: fn(Str) -> Text) {
+  meant = structure(draft.text)
+  found = structure(draft.with_line(number, slip)) catch _ { return }
+  expect found == meant
+}
+
+// The lines of the headings that have steps or a table below them.
+fn heading_lines(draft: Draft) -> List<Int> {
+  blocks = draft.backgrounds + draft.outlines
+  blocks.filter(block => not block.steps.is_empty()).map(block => block.line)
+    + blocks.flat_map(block => block.examples)
+}
+
+fn mistyped_heading(edit rng: random.Rng, heading: Str) -> Text {
+  right = heading.trim_suffix(":")
+  wrong = match right {
+    "Contexto" => one_of(edit rng, ["Background", "Cenário do Fundo"])
+    "Exemplos" => one_of(edit rng, ["Exemplo", "Cenário", "Examples"])
+    "Cenário" => one_of(edit rng, ["Cenários", "Exemplos", "Scenario", "Example"])
+    else => one_of(edit rng, [right.replace(" do ", " de "), "Scenario Outline"])
+  }
+
+  name = one_of(edit rng, [right, wrong])
+  one_of(edit rng, [name, name, unicode.lower(name), unicode.upper(name), name.replace("ç", "c")])
+    + one_of(edit rng, [":", ":", "", " :", "1:", " 01:", " #2:", " 3 - Pix", " - Pix"])
+}
+
+test "no slip in a heading loses or moves a step or a row" (seed: u32) {
+  var rng = random.new(seed)
+  draft = Draft.random(edit rng)
+  for number in heading_lines(draft) {
+    expect_no_misreading(draft, number, heading => mistyped_heading(edit rng, heading))
+  }
 }
