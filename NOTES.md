@@ -43,7 +43,10 @@ Features:
 - `check` matches and counts a background's steps once. `expand` repeats them in each scenario.
 - Tags, and a step's own table or doc string, are passed over.
 - As in Gherkin, free text between a heading and its first step is a description. But a first step
-  such as `dado …`, or a step below a near-heading such as `Cenário 1:`, is refused.
+  such as `dado …` is refused, and so is a step anywhere below a mistyped heading, such as
+  `Cenário 1:`, `Esquema de Cenário:` or `Scenario:`.
+- The description of a scenario or a background can't have a table, and that of `Exemplos:` can't
+  have a line that begins with a step's keyword.
 - A malformed file is reported at its first mistake and left out, and the others are still read.
   Unused phrases aren't listed then.
 - A file that's reached twice counts once. A folder must have a .feature file somewhere below it,

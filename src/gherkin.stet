@@ -110,8 +110,13 @@ inline fn step_keyword_end(text: [u8], line: Span) -> Size? {
 // What the last heading was.
 type Section = none_yet | feature_or_rule | background | outline | examples
 
-// What the last line of the section was.
-type Position = heading | description(Span) | body | doc_string(fence: Span, line: Int)
+// What the last line of the section was. A mistyped heading lasts through its own description.
+type Position =
+  | heading
+  | description(Span, line: Int)
+  | mistyped_heading(line: Int)
+  | body
+  | doc_string(fence: Span, line: Int)
 
 type Parser { section: Section = :none_yet, position: Position = :heading, line: Int = 0 }
 
@@ -246,6 +251,7 @@ inline fn Parser.add_step(
   line: Span,
   keyword_end: Size,
 ) {
+  if @position is :mistyped_heading(above) { fail hides_steps(above) }
   if keyword_end >= line.end { fail @mistake("this step has only its keyword") }
 
   var start = keyword_end + 1
@@ -314,8 +320,8 @@ fn Parser.add_heading(edit self, edit feature: Feature, text: [u8], heading: Hea
   }
 }
 
-// Free text may follow a heading. A typo could make steps pass for that and never be checked, so
-// the two usual ones are refused.
+// Free text may follow a heading. A typo could make steps or rows pass for that and never be
+// checked, so the usual ones are refused.
 fn Parser.add_description(edit self, text: [u8], line: Span) {
   if @section is :none_yet { fail @mistake(feature_comes_first) }
   if @position is :body {
@@ -323,28 +329,59 @@ fn Parser.add_description(edit self, text: [u8], line: Span) {
     fail @mistake("expected {expected}, or a heading such as Cenário:")
   }
 
-  word = line.text_in(text).cut_in(ascii_set(" \t")).0
-  if @position is :heading and @section is :background | :outline and is_miscased_keyword(word) {
-    fail @mistake("a step's keyword is written as in Dado, Quando or Então")
+  written = line.text_in(text)
+  word = written.cut_in(ascii_set(" \t")).0
+  is_step = step_keyword_end(text, line) is not none
+  if @section is :examples and is_step { fail @mistake("a step can't follow Exemplos:") }
+  if @section is :background | :outline {
+    if written.starts_with("|") { fail @mistake("a table has to follow a step, or Exemplos:") }
+    if @position is :heading and is_miscased_keyword(word) {
+      fail @mistake("a step's keyword is written as in Dado, Quando or Então")
+    }
   }
 
-  if @position is :description(above)
-      and step_keyword_end(text, line) is not none
+  if @position is :mistyped_heading(above) {
+    if is_step or is_miscased_keyword(word) { fail hides_steps(above) }
+    return
+  }
+
+  // A line such as `Cenário de teste:` may only be prose, unless a step comes right after it.
+  if @position is :description(last, above)
+      and is_step
       and word != "*"
-      and resembles_heading(above.text_in(text)) {
-    fail @mistake("the line above this step isn't a heading, such as Cenário:")
+      and begins_like_heading(last.text_in(text)) {
+    fail hides_steps(above)
   }
 
-  @position = :description(line)
+  @position = if is_mistyped_heading(written) {
+    :mistyped_heading(@line)
+  } else {
+    :description(line, @line)
+  }
+}
+
+fn hides_steps(line: Int) -> Mistake {
+  Mistake { line, message: "this has steps below it, but isn't a heading such as Cenário:" }
 }
 
 fn is_miscased_keyword(word: Str) -> Bool {
   text_search.fold(word) is "dado" | "dada" | "dados" | "dadas" | "quando" | "entao"
 }
 
-fn resembles_heading(text: Str) -> Bool {
-  folded = text_search.fold(text)
-  folded.starts_with("cenario")
-    or folded.starts_with("esquema do cenario")
-    or folded.trim_end_chars(ascii_set(" :")) is "contexto" | "fundo"
+fn begins_like_heading(line: Str) -> Bool {
+  folded = text_search.fold(line)
+  folded.starts_with("cenario") or folded.starts_with("esquema do cenario")
+}
+
+// Whether the line would be a heading above steps, but for its case, its accents, a number, its
+// colon, a plural, `de` and `do`, or being in English.
+fn is_mistyped_heading(line: Str) -> Bool {
+  folded = text_search.fold(line)
+  rest = folded.trim_start_chars(ascii_set("abcdefghijklmnopqrstuvwxyz \t"))
+  if rest.get(0) is some('.' | ',') { return false }  // It's part of a sentence.
+
+  label = folded.trim_suffix(rest).words().filter(word => word is not "de" | "do").join(" ")
+  label.trim_suffix("s") is "cenario" | "exemplo" | "esquema cenario" | "delineacao cenario"
+    | "contexto" | "fundo" | "cenario fundo" | "scenario" | "example" | "scenario outline"
+    | "background"
 }

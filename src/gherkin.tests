@@ -88,7 +88,7 @@ test "a typo doesn't hide a step" {
     == "3: a step's keyword is written as in Dado, Quando or Então"
   expect refusal(
     "{each("Cenário 1:", "cenário:", "Esquema do cenário:", "Contexto", "fundo :")}\nDado a"
-  ) == "3: the line above this step isn't a heading, such as Cenário:"
+  ) == "2: this has steps below it, but isn't a heading such as Cenário:"
 }
 
 test "each keyword begins a step, and nothing like one does" {
@@ -118,6 +118,12 @@ test "a mistyped heading doesn't hide the steps below it" {
 test "a mistyped heading doesn't hide the rows below it" {
   expect refusal("Cenário:\nE \"<a>\"\nExemplo:\n|a|\n|1|")
     == "5: a table has to follow a step, or Exemplos:"
+}
+
+test "prose that begins like a heading is only refused right above a step" {
+  expect refusal("Cenário de teste: Pix\nDado a").starts_with("2: this has steps below it")
+  expect refusal("Cenários cobertos:\n* Pix\nE boleto") == "accepted"
+  expect refusal("Cenário 1: Pix\nCenário 2: boleto\n| a |\nCenário:\nDado a") == "accepted"
 }
 
 // A file with a slip may be refused, or read as it was meant. It may never be read in another way.
