@@ -161,3 +161,9 @@ test "no slip in a heading loses or moves a step or a row" (seed: u32) {
     expect_no_misreading(draft, number, heading => mistyped_heading(edit rng, heading))
   }
 }
+
+test "a tag doesn't hide the rest of its line" {
+  expect refusal("@pix Cenário: Pix\nDado a") == "2: only tags and a comment can follow a tag"
+  expect refusal("Cenário:\nE \"<a>\"\n@lento Exemplos:\n|a|\n|1|").starts_with("4: only tags")
+  expect refusal("@pix @lento\t@a@b  # até março\nCenário:") == "accepted"
+}
