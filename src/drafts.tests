@@ -68,7 +68,7 @@ const families: [[Str; 3]] = [
 
 fn Draft.add_filler(edit self, edit rng: random.Rng) {
   if rng.below(5) == 0 {
-    _ = @add(one_of(edit rng, ["", " \t", "  # | 1 | 2 |", "@lento"]))
+    _ = @add(one_of(edit rng, ["", " \t", "  # | 1 | 2 |", "@lento", "@a\t@b # c d"]))
   }
 }
 

@@ -167,3 +167,12 @@ test "a tag doesn't hide the rest of its line" {
   expect refusal("Cenário:\nE \"<a>\"\n@lento Exemplos:\n|a|\n|1|").starts_with("4: only tags")
   expect refusal("@pix @lento\t@a@b  # até março\nCenário:") == "accepted"
 }
+
+test "no heading, step or row is lost to a tag before it" (seed: u32) {
+  var rng = random.new(seed)
+  draft = Draft.random(edit rng)
+  for number in 1..=draft.line_count {
+    tags = one_of(edit rng, ["@pix ", "@a @b\t", "@issue#12 ", "@ "])
+    expect_no_misreading(draft, number, line => tags + line)
+  }
+}
