@@ -41,7 +41,8 @@ Features:
 - A scenario with no `Exemplos:` runs once. One whose examples have no rows yields nothing, so its
   steps aren't matched, and `check` lists it.
 - `check` matches and counts a background's steps once. `expand` repeats them in each scenario.
-- Tags, and a step's own table or doc string, are passed over.
+- Tags, and a step's own table or doc string, are passed over. Only a comment can share a line with
+  tags.
 - As in Gherkin, free text between a heading and its first step is a description. But a first step
   such as `dado …` is refused, and so is a step anywhere below a mistyped heading, such as
   `Cenário 1:`, `Esquema de Cenário:` or `Scenario:`.

@@ -233,7 +233,8 @@ inline fn Parser.add_line(edit self, edit feature: Feature, text: [u8], line: Sp
     }
   }
 
-  if first is '#' | '@' { return }
+  if first == '#' { return }
+  if first == '@' { return @pass_tags(line.of(text)) }
 
   // Every heading's keyword is shorter than a window.
   colon = line.start + first_set_bit(mask_at(text, line.start, byte => byte == ':'))
@@ -262,6 +263,13 @@ inline fn Parser.add_step(
     keyword: Span { start: line.start, end: keyword_end },
     text: Span { start, end: line.end },
   })
+}
+
+fn Parser.pass_tags(self, line: [u8]) {
+  if line.words().first_where(word => not word.starts_with("@")) is some(other)
+      and not other.starts_with("#") {
+    fail @mistake("only tags and a comment can follow a tag")
+  }
 }
 
 const feature_comes_first = "expected Funcionalidade:"
