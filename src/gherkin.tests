@@ -176,3 +176,8 @@ test "no heading, step or row is lost to a tag before it" (seed: u32) {
     expect_no_misreading(draft, number, line => tags + line)
   }
 }
+
+test "a description doesn't hide a first step whose keyword is miscased" {
+  expect refusal(each("Cenário:\nUm Pix comum.\ndado a\nQuando b", "Contexto:\nUm Pix\nDADO a"))
+    == "4: a step's keyword is written as in Dado, Quando or Então"
+}
