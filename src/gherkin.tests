@@ -181,3 +181,16 @@ test "a description doesn't hide a first step whose keyword is miscased" {
   expect refusal(each("Cenário:\nUm Pix comum.\ndado a\nQuando b", "Contexto:\nUm Pix\nDADO a"))
     == "4: a step's keyword is written as in Dado, Quando or Então"
 }
+
+test "no step is lost to its keyword's case" (seed: u32) {
+  var rng = random.new(seed)
+  draft = Draft.random(edit rng)
+  for (number, _) in (draft.backgrounds + draft.outlines).flat_map(block => block.steps) {
+    keyword = one_of(edit rng, ["dado", "dadas", "DADO", "quando", "QUando", "então", "ENTAO"])
+    expect_no_misreading(
+      draft,
+      number,
+      step => "{keyword} {step.trim().cut_in(ascii_set(" \t")).1 else ""}",
+    )
+  }
+}
