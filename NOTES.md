@@ -44,8 +44,9 @@ Features:
 - Tags, and a step's own table or doc string, are passed over. Only a comment can share a line with
   tags.
 - As in Gherkin, free text between a heading and its first step is a description. But a first step
-  such as `dado …` is refused, and so is a step anywhere below a mistyped heading, such as
-  `Cenário 1:`, `Esquema de Cenário:` or `Scenario:`.
+  such as `dado …` is refused, unless the line right above it is an unfinished sentence.
+- A step anywhere below a mistyped heading, such as `Cenário 1:`, `Esquema de Cenário:` or
+  `Scenario:`, is refused.
 - The description of a scenario or a background can't have a table, and that of `Exemplos:` can't
   have a line that begins with a step's keyword.
 - A malformed file is reported at its first mistake and left out, and the others are still read.

@@ -343,7 +343,7 @@ fn Parser.add_description(edit self, text: [u8], line: Span) {
   if @section is :examples and is_step { fail @mistake("a step can't follow Exemplos:") }
   if @section is :background | :outline {
     if written.starts_with("|") { fail @mistake("a table has to follow a step, or Exemplos:") }
-    if @position is :heading and is_miscased_keyword(word) {
+    if is_miscased_keyword(word) and not @continues_sentence(text, word) {
       fail @mistake("a step's keyword is written as in Dado, Quando or Então")
     }
   }
@@ -366,6 +366,14 @@ fn Parser.add_description(edit self, text: [u8], line: Span) {
   } else {
     :description(line, @line)
   }
+}
+
+// Prose may be wrapped just before a word such as `quando`.
+fn Parser.continues_sentence(self, text: [u8], word: Str) -> Bool {
+  :description(last, above) = @position else return false
+  above == @line - 1
+    and last.of(text).last() is not some('.' | '!' | '?' | ':')
+    and word.get(0) is some('a'..='z')
 }
 
 fn hides_steps(line: Int) -> Mistake {

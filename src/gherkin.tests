@@ -182,6 +182,11 @@ test "a description doesn't hide a first step whose keyword is miscased" {
     == "4: a step's keyword is written as in Dado, Quando or Então"
 }
 
+test "a sentence may be wrapped before such a word, but not across a blank line" {
+  expect refusal("Cenário:\nO Pix volta\nquando falta saldo\nDado a") == "accepted"
+  expect refusal("Cenário:\nO Pix volta\n\nquando falta saldo").starts_with("5: a step's keyword")
+}
+
 test "no step is lost to its keyword's case" (seed: u32) {
   var rng = random.new(seed)
   draft = Draft.random(edit rng)
