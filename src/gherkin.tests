@@ -199,3 +199,9 @@ test "no step is lost to its keyword's case" (seed: u32) {
     )
   }
 }
+
+test "a doc string on one line doesn't hide the lines up to the next" {
+  fence = each(`"""`, "```")
+  expect refusal("Cenário:\nE a\n{fence}x{fence}\nCenário:\nE b\n{fence}y{fence}")
+    == "4: a doc string has to be closed on a line of its own"
+}
