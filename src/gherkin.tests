@@ -129,7 +129,11 @@ test "prose that begins like a heading is only refused right above a step" {
 // A file with a slip may be refused, or read as it was meant. It may never be read in another way.
 fn expect_no_misreading(draft: Draft, number: Int, slip: fn(Str) -> Text) {
   meant = structure(draft.text)
-  found = structure(draft.with_line(number, slip)) catch _ { return }
+  found = structure(draft.with_line(number, slip)) catch mistake {
+    expect mistake.line >= number or mistake.message == "this doc string is never closed"
+    return
+  }
+
   expect found == meant
 }
 
@@ -204,4 +208,20 @@ test "a doc string on one line doesn't hide the lines up to the next" {
   fence = each(`"""`, "```")
   expect refusal("Cenário:\nE a\n{fence}x{fence}\nCenário:\nE b\n{fence}y{fence}")
     == "4: a doc string has to be closed on a line of its own"
+}
+
+test "no scenario is lost between two doc strings, wherever their lines are broken" {
+  fence = each(`"""`, "```")
+  var text = "Funcionalidade:\n"
+  for name in ["a", "b"] {
+    text.add("Cenário: {name}\nE {name}\n")
+    text.add("{fence}{each("", " ", "\n")}texto{each("", " ", "\n")}{fence}\n")
+  }
+
+  found = structure(text) catch mistake {
+    expect mistake.line >= 4
+    return
+  }
+
+  expect found.size == 3 and found[1].starts_with("a 0: a ") and found[2].starts_with("b 0: b ")
 }
