@@ -42,7 +42,7 @@ Features:
   steps aren't matched, and `check` lists it.
 - `check` matches and counts a background's steps once. `expand` repeats them in each scenario.
 - Tags, and a step's own table or doc string, are passed over. Only a comment can share a line with
-  tags.
+  tags, and a doc string that's closed on its first line is refused.
 - As in Gherkin, free text between a heading and its first step is a description. But a first step
   such as `dado …` is refused, unless the line right above it is an unfinished sentence.
 - A step anywhere below a mistyped heading, such as `Cenário 1:`, `Esquema de Cenário:` or

@@ -211,7 +211,11 @@ inline fn Parser.add_line(edit self, edit feature: Feature, text: [u8], line: Sp
   }
 
   if @position is :doc_string(fence, _) {
-    if line.of(text).starts_with(fence.of(text)) { @position = :body }
+    if line.of(text).starts_with(fence.of(text)) {
+      @refuse_second_fence(line.of(text))
+      @position = :body
+    }
+
     return
   }
 
@@ -228,6 +232,7 @@ inline fn Parser.add_line(edit self, edit feature: Feature, text: [u8], line: Sp
     // A step's own table or doc string plays no part in matching it.
     if @position is :body and first == '|' { return }
     if @position is :body and line.of(text).first_items(3) is `"""` | "```" {
+      @refuse_second_fence(line.of(text))
       @position = :doc_string(Span { start: line.start, end: line.start + 3 }, @line)
       return
     }
@@ -263,6 +268,13 @@ inline fn Parser.add_step(
     keyword: Span { start: line.start, end: keyword_end },
     text: Span { start, end: line.end },
   })
+}
+
+// Only a fence that begins a line counts, so this one would be paired with another doc string's.
+fn Parser.refuse_second_fence(self, line: [u8]) {
+  if line[3..].contains(line[..3]) {
+    fail @mistake("a doc string has to be closed on a line of its own")
+  }
 }
 
 fn Parser.pass_tags(self, line: [u8]) {
