@@ -22,6 +22,12 @@ test refusal {
   `} a {`           => "accepted"
 }
 
+test "quotes and R$ are told in a phrase as they are in a step" {
+  expect refusal(each(`digo "a\"b" a {texto} e "c"`, `a '5"' {texto} "b"`, `pago AR$ {número}`))
+    == "accepted"
+  expect refusal(each(`é '{texto}'`, `é “{texto}”`)).starts_with("a slot can't be inside quotes")
+}
+
 fn kinds_taken_by(slot: Kind) -> List<Kind> {
   Kind.all.filter(kind => Slot.of_kind(slot).accepts(Value { kind, written: "1" }))
 }
