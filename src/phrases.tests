@@ -1,3 +1,6 @@
+import random
+import ./plain
+
 test "a phrase has the wording that its steps will have" {
   expect parse("# Pix\n\n  pago  \{valor} em 02x\n") == [
     Phrase {
@@ -26,6 +29,34 @@ test "quotes and R$ are told in a phrase as they are in a step" {
   expect refusal(each(`digo "a\"b" a {texto} e "c"`, `a '5"' {texto} "b"`, `pago AR$ {número}`))
     == "accepted"
   expect refusal(each(`é '{texto}'`, `é “{texto}”`)).starts_with("a slot can't be inside quotes")
+}
+
+// Each is a piece of a phrase, and the same piece of a step that it's meant for.
+const pieces = [
+  (`{texto}`, `"Ana"`),
+  (`{inteiro}`, `5`),
+  (`{inteiro}'`, `5'`),
+  (`'{inteiro}'`, `'5'`),
+  (`"{inteiro}"`, `"5"`),
+  (`“de {inteiro}”`, `“de 5”`),
+  (`R$ {inteiro}`, `R$ 5`),
+  (`-R${inteiro}`, `-R$5`),
+  (`AR$ {inteiro}`, `AR$ 5`),
+  (`"a\"b"`, `"a\"b"`),
+  (`'tela 15"'`, `'tela 15"'`),
+  (`“"”`, `“"”`),
+  (`d'água`, `d'água`),
+  (`"R$"`, `"R$"`),
+]
+
+test "a phrase is accepted just when each slot is one of its step's values" (seed: u32) {
+  var rng = random.new(seed)
+  chosen = List.filled_by(1 + rng.below(4), _ => pieces[rng.below(pieces.size)])
+  (phrase, step) = (chosen.map(piece => piece.0).join(" "), chosen.map(piece => piece.1).join(" "))
+  slot_count = phrase.count(`{`)
+  lifted = plain.tokenize(step, [])
+    .count(token => token is :value("texto", "Ana") | :value("inteiro", "5"))
+  expect (refusal(phrase) == "accepted") == (lifted == slot_count)
 }
 
 fn kinds_taken_by(slot: Kind) -> List<Kind> {
