@@ -34,8 +34,8 @@ Wording and values:
   Quotes are paired before that, so one inside a name can close the text around it.
 - A cell's own double quotes are dropped, unless its placeholder is in quotes too. Cells have the
   escapes `\|`, `\\` and `\n`.
-- A phrase is refused if it has an unknown slot, or a slot after `R$` or inside double quotes. One
-  that's listed twice makes its steps ambiguous.
+- A phrase is refused if it has an unknown slot, or a slot after `R$` or inside quotes. One that's
+  listed twice makes its steps ambiguous.
 
 Features:
 - A scenario with no `Exemplos:` runs once. One whose examples have no rows yields nothing, so its

@@ -65,13 +65,18 @@ pub fn parse(file: [u8]) -> List<Phrase> {
 }
 
 fn parse_phrase(source: Source, number: Int) -> Phrase {
+  if has_slot_in_quotes(source.text) {
+    message = `a slot can't be inside quotes; write {texto}, which includes them`
+    fail Mistake { line: number, message }
+  }
+
   var phrase = Phrase { line: number, text: source.text, wording: [], slots: [] }
   var rest = source.whole()
   while find_slot(source, rest) is some(slot) {
     before = Span { start: rest.start, end: slot.start }
     rest.start = slot.end
-    if misplacement(source.slice(before), source.slice(rest)) is some(message) {
-      fail Mistake { line: number, message }
+    if ends_with_currency(source.slice(before)) {
+      fail Mistake { line: number, message: `leave out R$, and write {valor}, which includes it` }
     }
 
     phrase.add_fixed_text(source, before)
@@ -97,17 +102,24 @@ fn find_slot(source: Source, rest: Span) -> Span? {
   none
 }
 
-// Explains two likely ways to write a slot that would never be filled as its author meant.
-fn misplacement(before: Str, after: Str) -> Text? {
-  if before.trim_end().ends_with("R$") {
-    return `leave out R$, and write {valor}, which includes it`
-  }
+fn values_in(step: Str) -> Values {
+  source = Source(step)
+  var template = Template(), values = Values()
+  template.reduce(source, source.whole(), Columns.empty())
+  template.fill(source, [], edit values)
+  values
+}
 
-  if before.count("\"") % 2 == 1 and after.has('"') {
-    return `a slot can't be inside quotes; write {texto}, which includes them`
-  }
+// This and the next find two likely ways to write a slot that would never be filled as its author
+// meant. They ask the tokenizer, so that they agree with it on what's a quote or a currency.
+fn has_slot_in_quotes(phrase: Str) -> Bool {
+  // In a step, the apostrophe of {inteiro}' follows a digit, and so opens no quote.
+  values = values_in(phrase.replace("}'", "}0'"))
+  values.list().any(value => value.written.cut('{').1 is some(rest) and rest.has('}'))
+}
 
-  none
+fn ends_with_currency(text: Str) -> Bool {
+  text.trim_end().ends_with("R$") and values_in("{text}1").kinds().last() == :amount
 }
 
 // The text between slots is reduced just as a step is.
