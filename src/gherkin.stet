@@ -52,6 +52,25 @@ spec fn Feature.has_rows_above(self, line: Int) -> Bool {
   }
 }
 
+// Each of the first `count` steps is in a background or an outline.
+spec fn Feature.has_placed(self, count: Int) -> Bool {
+  every index in 0..count {
+    (any steps in @backgrounds { steps.start <= index < steps.end })
+      or any outline in @outlines { outline.steps.start <= index < outline.steps.end }
+  }
+}
+
+// Every step has its place, or will when this section ends. An open run of steps is still empty.
+spec fn Feature.is_open_for(self, section: Section) -> Bool {
+  if section is :examples { return @has_placed(@steps.size) }
+
+  last = if section is :outline { @outlines.last()?.steps } else { @backgrounds.last() }
+  last is some(open)
+    and open.is_empty()
+    and @has_placed(if section is :outline | :background { open.start } else { @steps.size })
+    and (section is :outline | :background or open.start == @steps.size)
+}
+
 pub spec fn Feature.is_parsed_from(self, text: [u8]) -> Bool {
   (every step in @steps { step.is_line_of(text) })
     and every table in @tables.list { @tables.has_kinds(text, table) }
@@ -146,6 +165,9 @@ pub simd fn Feature.parse(edit self, document: Document) {
   claim if succeeds { @has_rows_above(document.line_count + 1) }
   claim if succeeds { @is_parsed_from(document.bytes) }
 
+  // No step is left out of the backgrounds and outlines, which are all that `check` goes through.
+  claim if succeeds { @has_placed(@steps.size) }
+
   // Each line that isn't blank is parsed, whole and under its own number.
   claim before Parser.add_line(parser, _, text, line) {
     text == document.bytes and document.is_line(parser.line, line)
@@ -162,6 +184,7 @@ pub simd fn Feature.parse(edit self, document: Document) {
   var parser = Parser {}
   for number in 1..document.line_count + 1 {
     invariant parser.has_read(self, document.bytes, number - 1) and has_parsed(document, number - 1)
+    invariant @is_open_for(parser.section)
 
     line = document.line(number) else continue
     parser.line = number
@@ -179,6 +202,8 @@ pub simd fn Feature.parse(edit self, document: Document) {
 fn Feature.outline(self) -> edit Outline { @outlines[@outlines.size - 1] }
 
 fn Feature.end_section(edit self, section: Section, has_examples: Bool) {
+  claim if (old self).is_open_for(section) { @has_placed(@steps.size) }
+
   if section is :background { @backgrounds[@backgrounds.size - 1].end = @steps.size }
   if section is not :outline { return }
 
@@ -197,6 +222,7 @@ inline fn Parser.add_line(edit self, edit feature: Feature, text: [u8], line: Sp
   proved require is_within_line(text, line.start, line.end)
   proved require @has_read(feature, text, @line - 1)
   claim @line == old @line and if succeeds { @has_read(feature, text, @line) }
+  claim if succeeds and (old feature).is_open_for(old @section) { feature.is_open_for(@section) }
 
   // Below a header, a line that begins with a bar becomes one row, and the table goes on.
   claim if succeeds and is_row {
@@ -300,6 +326,7 @@ table misplacement(heading: Heading, section: Section) -> Str? {
 fn Parser.add_heading(edit self, edit feature: Feature, text: [u8], heading: Heading, rest: Span) {
   proved require @has_read(feature, text, @line - 1)
   claim @line == old @line and if succeeds { @has_read(feature, text, @line) }
+  claim if succeeds and (old feature).is_open_for(old @section) { feature.is_open_for(@section) }
 
   // A scenario with no examples runs once.
   claim if succeeds {
