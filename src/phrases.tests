@@ -31,6 +31,11 @@ test "quotes and R$ are told in a phrase as they are in a step" {
   expect refusal(each(`é '{texto}'`, `é “{texto}”`)).starts_with("a slot can't be inside quotes")
 }
 
+test "an apostrophe after a number's slot opens no quote" {
+  expect parse(`dura {inteiro}' com 3' de pausa`)[0].wording
+    == concat(["dura ", [hole_mark], "' com ", [hole_mark], "' de pausa"])
+}
+
 // Each is a piece of a phrase, and the same piece of a step that it's meant for.
 const pieces = [
   (`{texto}`, `"Ana"`),
