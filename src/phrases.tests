@@ -41,6 +41,8 @@ const pieces = [
   (`{texto}`, `"Ana"`),
   (`{inteiro}`, `5`),
   (`{inteiro}'`, `5'`),
+  (`3'`, `3'`),
+  (`{texto}'a'`, `"Ana"'a'`),
   (`'{inteiro}'`, `'5'`),
   (`"{inteiro}"`, `"5"`),
   (`“de {inteiro}”`, `“de 5”`),
@@ -54,7 +56,9 @@ const pieces = [
   (`"R$"`, `"R$"`),
 ]
 
-test "a phrase is accepted just when each slot is one of its step's values" (seed: u32) {
+test "a phrase fits its step if each slot is one of the step's values, and is refused if not" (
+  seed: u32,
+) {
   var rng = random.new(seed)
   chosen = List.filled_by(1 + rng.below(4), _ => pieces[rng.below(pieces.size)])
   (phrase, step) = (chosen.map(piece => piece.0).join(" "), chosen.map(piece => piece.1).join(" "))
@@ -62,6 +66,12 @@ test "a phrase is accepted just when each slot is one of its step's values" (see
   lifted = plain.tokenize(step, [])
     .count(token => token is :value("texto", "Ana") | :value("inteiro", "5"))
   expect (refusal(phrase) == "accepted") == (lifted == slot_count)
+  if lifted != slot_count { return }
+
+  (source, parsed) = (Source(step), parse(phrase)[0])
+  var template = Template()
+  template.reduce(source, source.whole(), Columns.empty())
+  expect parsed.wording == template.wording and parsed.accepts(values_in(step))
 }
 
 fn kinds_taken_by(slot: Kind) -> List<Kind> {
