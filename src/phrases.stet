@@ -81,6 +81,12 @@ fn parse_phrase(source: Source, number: Int) -> Phrase {
 
     phrase.add_fixed_text(source, before)
     phrase.add_slot(source.slice(slot))
+
+    // In a step, the apostrophe of {inteiro}' follows a digit, and so opens no quote.
+    if source.slice(slot) != `{texto}` and source.slice(rest).starts_with("'") {
+      phrase.wording.push('\'')
+      rest.start += 1
+    }
   }
 
   phrase.add_fixed_text(source, rest)
@@ -113,8 +119,7 @@ fn values_in(step: Str) -> Values {
 // This and the next find two likely ways to write a slot that would never be filled as its author
 // meant. They ask the tokenizer, so that they agree with it on what's a quote or a currency.
 fn has_slot_in_quotes(phrase: Str) -> Bool {
-  // In a step, the apostrophe of {inteiro}' follows a digit, and so opens no quote.
-  values = values_in(phrase.replace("}'", "}0'"))
+  values = values_in(phrase.replace("}'", "}0'"))  // As above, that apostrophe opens no quote.
   values.list().any(value => value.written.cut('{').1 is some(rest) and rest.has('}'))
 }
 
