@@ -7,8 +7,22 @@
   `o pagamento é aprovado`. That's how "never mistaken for step wording" was read. A runner that
   pastes cells into steps would choose the other phrase.
 - Should an unused phrase fail a check? Today it's reported, and the exit code stays 0.
-- Is a phrase unused if only a scenario with no example rows could use it? Today it is, since those
-  steps aren't matched. The report lists that scenario just above the unused phrases.
+- Should a scenario with no example rows fail a check? Today it's listed and the exit code stays 0.
+  Its steps aren't matched, so an ambiguous one isn't reported, and a phrase that only they use is
+  called unused. That's an exception to rules 1 and 6.
+- Should `check` warn of descriptions that may be steps? As in Gherkin, a first step with a wrong
+  keyword (`Quadno`, `Given`, `Dado:`) is a description. So are steps right below `Funcionalidade:`,
+  or below a first heading such as `CT01:`. They aren't checked, and nothing says so.
+- Should an outline whose `Exemplos:` line is missing be refused? Today its table is the last step's
+  own, and it runs once with `"<nome>"` as plain text, which can pass.
+- Should `{código}` keep an integer's leading zeros? Today the CPF `01234567890` has the `value`
+  `1234567890`, and only `written` is whole. Likewise the phrase `banco 001` fits `banco 1`.
+- Should a link to a folder be followed, or refused? Today one that's below a named folder is passed
+  over without a word, as is `A.FEATURE`, and the phrases that only they use are called unused.
+- Should `{código}` take letters? Today no slot takes `10h30` or the CNPJ `12.ABC.345/01DE-35`,
+  unless it's in quotes.
+- Should a phrase that no step can fit be refused? Today `{inteiro}/{inteiro}` is only called unused,
+  since `12/2027` is one value. And no phrase can have braces as wording, as `/pix/{id}` does.
 
 ## Rules that always hold
 1. A step that fits two phrases is always reported as ambiguous, with every phrase that it fits.
@@ -45,8 +59,8 @@ Features:
   tags, and a doc string that's closed on its first line is refused.
 - As in Gherkin, free text between a heading and its first step is a description. But a first step
   such as `dado …` is refused, unless the line right above it is an unfinished sentence.
-- A step anywhere below a mistyped heading, such as `Cenário 1:`, `Esquema de Cenário:` or
-  `Scenario:`, is refused.
+- A mistyped heading, such as `Cenário 1:`, `Esquema de Cenário:` or `Scenario:`, is refused if a
+  step comes before the next heading.
 - The description of a scenario or a background can't have a table, and that of `Exemplos:` can't
   have a line that begins with a step's keyword.
 - A malformed file is reported at its first mistake and left out, and the others are still read.
