@@ -230,6 +230,7 @@ pub simd fn Search.nearest(edit self, wording: [u8], kinds: [Kind]) -> Size? {
     invariant @finder.has_tried(@tried, wording, best) and reach < no_rank.distance
 
     for index, shelf in @finder.shelves {
+      // No phrase that has been tried beats `best`, nor does one in reach on an earlier shelf.
       invariant @finder.has_tried(@tried, wording, best)
       invariant every done in @finder.shelves[..index] {
         @finder.has_none_under(done, wording, min(best.distance, reach + 1))

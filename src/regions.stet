@@ -127,7 +127,6 @@ inline fn Marks.next(self, stream: [u8], at: Size) -> Marks {
   }
 
   angles = (mask_at(near, 1, byte => byte == '<') & ~quoted & names) | (@unclosed >> 63)
-  prove (angles & ~names) <= 1
   placeholders = through_names(angles, names)
   prove every k in 0..64 { has_bit(placeholders, k) == is_in_angles(stream, at + k) }
 

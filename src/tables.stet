@@ -65,6 +65,7 @@ inline fn add_cells(text: [u8], line: Span, edit cells: List<Span>) -> Bool {
 
   var start = line.start + 1, is_first_escaped = false
   for at in line.start + 1..line.end by window_size {
+    // The cells so far are those of a plain reading, and `start` begins the next.
     invariant (old cells).is_prefix_of(cells) and lists_cells(cells, first, text, line)
     invariant start <= at and is_in_cell(text, line, cells.size - first, start, min(at, line.end))
     invariant is_first_escaped == is_escaped(text, at)
@@ -398,8 +399,6 @@ inline fn Tables.add_plain_cells(edit self, text: [u8], line: Span) -> Int? {
     if bars == 0 or unusual != 0 { return none }
 
     proof windows.width_ends_at_last_bit(bars)
-    prove every k in 0..64 { has_bit(inside, k) == (at + k < line.end) }
-    prove every byte in at..min(at + window_size, line.end) { not has_bit(unusual, byte - at) }
     while bars.count_ones() > max_cells {
       invariant bars != 0 and divides(Cells { at, ends: bars }, text, line)
 
