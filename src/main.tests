@@ -170,3 +170,85 @@ test "every ambiguous step is reported, whichever core found it or wrote it" wit
     expect run_command("check frases muitos") == CommandResult { exit_code: 1, stdout: report }
   })
 }
+
+// A step in `expand`'s output. Each value is its kind, how it's written and how it's lifted.
+fn step_json(
+  line: Int,
+  keyword: Str,
+  wording: Str,
+  phrases: [Int],
+  values: [(Str, Str, Str)],
+) -> Text {
+  verdict = ["unknown", "matched", "ambiguous"][min(phrases.size, 2)]
+  listed = values.map(((kind, written, value)) => {
+    `{"kind":"` + kind + `","written":"` + written + `","value":"` + value + `"}`
+  })
+
+  """
+    \{"line":{line},"keyword":"{keyword}","wording":"{wording}","verdict":"{verdict}",
+    "phrases":[{phrases.map(phrase => "{phrase}").join(",")}],"values":[{listed.join(",")}]}
+    """.replace("\n", "")
+}
+
+fn scenario_json(file: Str, line: Int, name: Str, steps: [Text]) -> Text {
+  "\{\"file\":\"{file}\",\"line\":{line},\"name\":\"{name}\",\"steps\":[{steps.join(",")}]}\n"
+}
+
+const code_phrases = """
+  o CPF é \{código}
+  a agência \{código} paga em \{inteiro} parcelas
+  a conta é \{código}
+  a conta é \{inteiro}
+  o banco é 001
+  """
+
+const code_feature = """
+  Funcionalidade: A
+    Contexto:
+      Dado o CPF é 01234567890
+    Esquema do Cenário: agência
+      Quando a agência <ag> paga em <n> parcelas
+      Exemplos:
+        | ag     | n  |
+        | 0001   | 03 |
+        | 1.234  | 2  |
+        | 0042-7 | 10 |
+    Cenário: como antes
+      Então a conta é 007
+      E o lote é 008
+      E o banco é 001
+  """
+
+test "a code keeps its zeros in a matched step, and no other integer does" with scenarios {
+  with_tool(() => {
+    write_file("f.txt", code_phrases)
+    write_file("a.feature", code_feature)
+
+    cpf = step_json(
+      3,
+      "Dado",
+      `o CPF é {inteiro}`,
+      [1],
+      [("inteiro", "01234567890", "01234567890")],
+    )
+    var listed = ""
+    for row, values in [
+      [("inteiro", "0001", "0001"), ("inteiro", "03", "3")],
+      [("inteiro", "1.234", "1.234"), ("inteiro", "2", "2")],
+      [("código", "0042-7", "0042-7"), ("inteiro", "10", "10")],
+    ] {
+      wording = "a agência \{{values[0].0}} paga em \{inteiro} parcelas"
+      payment = step_json(5, "Quando", wording, [2], values)
+      listed.add(scenario_json("a.feature", 8 + row, "agência", [cpf, payment]))
+    }
+
+    listed.add(scenario_json("a.feature", 11, "como antes", [
+      cpf,
+      step_json(12, "Então", `a conta é {inteiro}`, [3, 4], [("inteiro", "007", "7")]),
+      step_json(13, "E", `o lote é {inteiro}`, [], [("inteiro", "008", "8")]),
+      step_json(14, "E", `o banco é {inteiro}`, [5], [("inteiro", "001", "1")]),
+    ]))
+
+    expect run_command("expand f.txt a.feature") == CommandResult { stdout: listed }
+  })
+}
