@@ -36,6 +36,8 @@ fn token_fits(step: Token, phrase: Token) -> Bool {
   match (step, phrase) {
     (:value("inteiro", _), :value("slot", `{número}` | `{código}`)) => true
     (:value(kind, _), :value("slot", slot)) => slot == "\{{kind}}"
+    (:value(kind, written), :value(other, spelled)) =>
+      kind == other and plain.lifted(kind, written) == plain.lifted(kind, spelled)
     else => step == phrase
   }
 }
@@ -66,6 +68,10 @@ fn remoteness(step: [Token], phrase: [Token]) -> (Int, Int) {
 
 data Known { line: Int, text: Text, tokens: List<Token> }
 
+fn Known.of(line: Int, text: Str) -> Known { Known { line, text, tokens: phrase_tokens(text) } }
+
+fn Known.holes(self) -> List<Token> { @tokens.filter(token => token is :value(_, _)) }
+
 fn Known.shown(self) -> Text { "p:{@line}: {@text}\n" }
 
 fn shape_of(step: [Token]) -> Text {
@@ -94,10 +100,10 @@ data Suite { known: List<Known>, steps: List<Text>, rows: List<List<(Text, Text)
 
 fn Suite.random(edit rng: random.Rng) -> Suite {
   Suite {
-    known: List.filled_by(1 + rng.below(25), at => {
-      phrase = pick(edit rng, phrase_words, 2)
-      Known { line: at + 1, text: phrase, tokens: phrase_tokens(phrase) }
-    }),
+    known: List.filled_by(
+      1 + rng.below(25),
+      at => Known.of(at + 1, pick(edit rng, phrase_words, 2)),
+    ),
     steps: List.filled_by(rng.below(8), _ => pick(edit rng, step_words, 2)),
     rows: List.filled_by(2 + rng.below(4), _ => {
       ["a", "b"].map(name => (copy name, pick(edit rng, cells, 1)))
@@ -205,17 +211,21 @@ fn Suite.seeded(seed: u32) -> Suite {
 }
 
 fn expect_plain_step(listed: json.Node, known: [Known], tokens: [Token]) {
-  fitting = fitting_phrases(known, tokens).map(phrase => phrase.line)
+  fitting = fitting_phrases(known, tokens)
   expect listed.at("wording").decode<Text>() == shape_of(tokens)
-  expect listed.at("phrases").decode<List<Int>>() == fitting
+  expect listed.at("phrases").decode<List<Int>>() == fitting.map(phrase => phrase.line)
   expect listed.at("verdict").decode<Text>()
     == ["unknown", "matched", "ambiguous"][min(fitting.size, 2)]
 
   listed_values = listed.at("values").decode<List<Map<Text, Text>>>()
   expect listed_values.map(value => Token.value(value["kind"], value["written"]))
     == tokens.filter(token => token is :value(_, _))
-  for value in listed_values {
-    expect value["value"] == plain.lifted(value["kind"], value["written"])
+  for hole, value in listed_values {
+    if fitting is [phrase] and phrase.holes()[hole] == :value("slot", `{código}`) {
+      expect value["value"] == value["written"]
+    } else {
+      expect value["value"] == plain.lifted(value["kind"], value["written"])
+    }
   }
 }
 
@@ -270,6 +280,22 @@ test "they do when each column has one kind, so that rows are judged together" (
 test "they do on a whole feature, with backgrounds, rules and several tables" (seed: u32) {
   var rng = random.new(seed)
   expect_plain_answers_for(Suite.seeded(seed).known, Draft.random(edit rng))
+}
+
+test "they do whichever slots an integer fills, and however it's written" (seed: u32) {
+  var rng = random.new(seed)
+  slots = [`{código}`, `{código}`, `{inteiro}`, `{número}`, `{texto}`, `7`]
+  values = [`007`, `1.234`, `-0`, `<a>`, `<a>`, `0<a>`, `-<a>`, `"<a>"`]
+  for _ in 0..20 {
+    // A cell of another kind, or one with a quote, changes how the whole table is written out.
+    integers = ["007", "1.234", "-05", drafts.one_of(edit rng, ["0", "0042-7"])]
+    other = drafts.one_of(edit rng, ["é", `"é"`])
+    expect_plain_answers(Suite {
+      known: List.filled_by(6, at => Known.of(at + 1, pick(edit rng, slots, 2))),
+      steps: List.filled_by(6, _ => pick(edit rng, values, 2)),
+      rows: List.filled_by(3, _ => [("a", integers[rng.below(4)]), ("b", other)]),
+    })
+  }
 }
 
 fn expect_plain_answers_with_column(name: Str, step: Str) {
