@@ -15,8 +15,6 @@
   or below a first heading such as `CT01:`. They aren't checked, and nothing says so.
 - Should an outline whose `Exemplos:` line is missing be refused? Today its table is the last step's
   own, and it runs once with `"<nome>"` as plain text, which can pass.
-- Should `{código}` keep an integer's leading zeros? Today the CPF `01234567890` has the `value`
-  `1234567890`, and only `written` is whole. Likewise the phrase `banco 001` fits `banco 1`.
 - Should a link to a folder be followed, or refused? Today one that's below a named folder is passed
   over without a word, as is `A.FEATURE`, and the phrases that only they use are called unused.
 - Should `{código}` take letters? Today no slot takes `10h30` or the CNPJ `12.ABC.345/01DE-35`,
@@ -32,6 +30,7 @@
 5. An amount is lifted exactly as it was written, and is never rounded or guessed at.
 6. A phrase that some step fits is never called unused.
 7. No phrase is nearer to an unknown step than the one that's suggested.
+8. In a matched step, a code is lifted exactly as it was written.
 
 ## Other rules
 Wording and values:
@@ -40,8 +39,10 @@ Wording and values:
 - A digit that follows a letter is wording, as in `P2P`. A `-` is a sign only after a blank or `(`.
 - A point only groups thousands, so `1.500` is an integer, and `1.5` and `0.500` are codes.
 - An amount keeps all its decimals, and is lifted with at least two. A number has no size limit.
-- An integer is lifted without leading zeros, even for `{código}`. Its `written` form keeps them.
-- A value that a phrase spells out fits equal values of its kind, from a step or from a cell.
+- An integer is lifted without leading zeros or points, unless it fills `{código}` in a matched step.
+  Its kind is `inteiro` either way.
+- A value that a phrase spells out fits equal values of its kind, from a step or from a cell. So
+  `banco 001` fits `banco 1`.
 - A quote that isn't closed is wording. In quotes, `\` escapes the closing quote and itself.
 - `<name>` is a placeholder only if the table has that column. Otherwise it stays as it's written.
   A name may have any character. If two fit, one with no `<`, `>` or escape wins, and then the first.

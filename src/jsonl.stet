@@ -98,12 +98,13 @@ const value_openings = Kind.all.map(kind => Snippet.of(`{"kind":"` + kind.label 
 pub const before_lifted = `","value":"`
 pub const after_lifted = `"}`
 
-// A number is in a string, so that its reader doesn't round it.
-pub fn add_value(edit out: List<u8>, value: Value) {
+// A number is in a string, so that its reader doesn't round it. One that stands for a code stays as
+// it's written.
+pub fn add_value(edit out: List<u8>, value: Value, is_code: Bool) {
   begin_value(edit out, value.kind)
   add_escaped(edit out, value.written)
   out.extend(before_lifted)
-  if value.kind.is_number() {
+  if value.kind.is_number() and not is_code {
     value.lift_into(edit out)
   } else {
     add_escaped(edit out, value.written)
@@ -113,12 +114,18 @@ pub fn add_value(edit out: List<u8>, value: Value) {
 }
 
 // The same, for a value that has nothing to escape, and whose `R$` may be apart from the rest.
-pub inline fn add_plain_value(edit out: List<u8>, kind: Kind, currency: [u8], rest: [u8]) {
+pub inline fn add_plain_value(
+  edit out: List<u8>,
+  kind: Kind,
+  currency: [u8],
+  rest: [u8],
+  is_code: Bool,
+) {
   begin_value(edit out, kind)
   out.extend(currency)
   out.extend(rest)
   out.extend(before_lifted)
   if not kind.is_number() { out.extend(currency) }
-  Value { kind, written: rest }.lift_into(edit out)
+  if is_code { out.extend(rest) } else { Value { kind, written: rest }.lift_into(edit out) }
   out.extend(after_lifted)
 }

@@ -22,10 +22,11 @@ data Gap { at: Size, filler: Filler }
 
 data VaryingStep { step: Step, source: Source, template: Template }
 
-// A cell may be shown as a value after "", "R$" or "R$ ", or as part of a text. Its forms are
-// numbered by the size of that prefix, which leaves 1 for text.
+// A cell may be shown as a value after "", "R$" or "R$ ", as part of a text, or as a code. Its
+// forms are numbered by the size of that prefix, which leaves 1 and 4 for the others.
 const as_text = 1
-const forms = 4
+const as_code = 4
+const forms = 5
 
 // A longer table is planned again, so that its fragments stay few.
 const rows_per_plan = 128
@@ -158,8 +159,14 @@ fn VaryingStep.add_to(
   jsonl.add_verdict(edit out, catalog, verdict, fitting)
   for hole in 0..values.count() {
     if hole > 0 { out.push(',') }
-    jsonl.add_value(edit out, values.at(hole))
+    value = values.at(hole)
+    jsonl.add_value(edit out, value, stands_for_code(value.kind, catalog, fitting, hole))
   }
+}
+
+// Whether a value is an integer that fills a {código} slot, in the only phrase that its step fits.
+inline fn stands_for_code(kind: Kind, catalog: Catalog, fitting: [Size], hole: Int) -> Bool {
+  kind is :integer and fitting is [id] and catalog.phrases[id].slots[hole] is :of_kind(:code)
 }
 
 simd fn Lister.begin_plan(edit self, table: Table) {
@@ -255,10 +262,11 @@ inline fn Lister.plan_uniform_step(edit self, matcher: Matcher, index: Size) -> 
   for hole in holes.start..holes.end {
     if hole > holes.start { @fixed.push(',') }
     kind = first_kind(sketch.kinds[hole])
+    is_code = stands_for_code(kind, @catalog, @fitting, hole - holes.start)
     match sketch.filling(hole) {
-      :figure(written) => jsonl.add_plain_value(edit @fixed, kind, "", written)
+      :figure(written) => jsonl.add_plain_value(edit @fixed, kind, "", written, is_code)
       :quoted(written) => @plan_quoted_value(written)
-      :cell(currency, column) => @plan_cells(column, currency, kind)
+      :cell(currency, column) => @plan_cells(column, currency, kind, is_code)
     }
   }
 
@@ -282,7 +290,7 @@ simd fn Lister.plan_text(edit self, text: [u8]) {
   var rest = text
   while @examples.columns.first_placeholder(rest) is some((start, placeholder)) {
     jsonl.add_escaped(edit @fixed, rest[..start])
-    @plan_cells(placeholder.column, "", none)
+    @plan_cells(placeholder.column, "", none, is_code: false)
     rest = rest[placeholder.end..]
   }
 
@@ -290,10 +298,10 @@ simd fn Lister.plan_text(edit self, text: [u8]) {
 }
 
 // Leaves a gap for a column's cells, as whole values if they have a kind, and otherwise as text.
-simd fn Lister.plan_cells(edit self, column: Size, currency: [u8], kind: Kind?) {
+simd fn Lister.plan_cells(edit self, column: Size, currency: [u8], kind: Kind?, is_code: Bool) {
   from constants
 
-  form = if kind is none { as_text } else { currency.size }
+  form = if kind is none { as_text } else if is_code { as_code } else { currency.size }
   if @series[column][form] is some(first) { return @add_gap(:fragments(first)) }
 
   @series[column][form] = @bounds.size - 1
@@ -301,9 +309,9 @@ simd fn Lister.plan_cells(edit self, column: Size, currency: [u8], kind: Kind?) 
   for row in 0..@table.rows.size() {
     cell = @examples.row(row)[column]
     if not @are_cells_plain {
-      @add_any_cell(cell, currency, kind)
+      @add_any_cell(cell, currency, kind, is_code)
     } else if kind is some(known) {
-      jsonl.add_plain_value(edit @fragments, known, currency, cell.raw)
+      jsonl.add_plain_value(edit @fragments, known, currency, cell.raw, is_code)
     } else {
       @fragments.extend(cell.raw)
     }
@@ -312,12 +320,13 @@ simd fn Lister.plan_cells(edit self, column: Size, currency: [u8], kind: Kind?) 
   }
 }
 
-fn Lister.add_any_cell(edit self, cell: Cell, currency: [u8], kind: Kind?) {
+fn Lister.add_any_cell(edit self, cell: Cell, currency: [u8], kind: Kind?, is_code: Bool) {
   from constants
 
   @written.clear()
   @written.extend(currency)
   cell.add_to(edit @written)
   known = kind else return jsonl.add_escaped(edit @fragments, @written)
-  jsonl.add_value(edit @fragments, Value { kind: known, written: without_own_quotes(@written) })
+  value = Value { kind: known, written: without_own_quotes(@written) }
+  jsonl.add_value(edit @fragments, value, is_code)
 }
