@@ -252,3 +252,79 @@ test "a code keeps its zeros in a matched step, and no other integer does" with 
     expect run_command("expand f.txt a.feature") == CommandResult { stdout: listed }
   })
 }
+
+// Both commands refuse a.feature, and still read b.feature.
+fn expect_refusal(feature: Str, complaint: Str) {
+  write_file("f.txt", payment_phrases)
+  write_file("a.feature", feature)
+  write_file("b.feature", good_feature)
+
+  stderr = "stepmatch: a.feature:{complaint}\n"
+  report = "1 file couldn't be checked, so unused phrases aren't listed.\n{one_match}"
+  expect run_command("check f.txt a.feature b.feature")
+    == CommandResult { exit_code: 2, stdout: report, stderr }
+
+  step = step_json(3, "Então", `o cliente é {texto}`, [3], [("texto", "Ana", "Ana")])
+  expect run_command("expand f.txt a.feature b.feature")
+    == CommandResult { exit_code: 2, stdout: scenario_json("b.feature", 2, "bom", [step]), stderr }
+}
+
+const payment_phrases = "pago \{valor} em \{inteiro}x\npago \{valor} em 1x\no cliente é \{texto}\n"
+const good_feature = "Funcionalidade: B\n  Cenário: bom\n    Então o cliente é \"Ana\"\n"
+
+const like_a_step =
+  "this looks like a step, but is in a description; if it's prose, make it a comment with #"
+
+test "a step doesn't pass for a description" with scenarios {
+  with_tool(() => {
+    mistyped = """
+      Funcionalidade: A
+        Esquema do Cenário: compra
+          Quadno pago R$ <preço> em <n>x
+          Então o cliente é "Ana"
+          Exemplos:
+            | preço | n |
+            | 5,00  | 1 |
+      """
+
+    feature = each(
+      mistyped,
+      "Funcionalidade: A\nContexto:\nGiven o cliente é 12\nCenário: compra\nQuando pago R$ 5 em 2x",
+      "Funcionalidade: A\nCT01: compra à vista\nQuando pago R$ 5 em 1x",
+      "Funcionalidade: A\nCenário:\nDado: pago R$ 5 em 1x",
+      "Funcionalidade: A\n\n* pago R$ 5 em 1x",
+    )
+
+    expect_refusal(feature, "3: {like_a_step}")
+  })
+}
+
+test "other prose is accepted, and so is an empty table beside one with rows" with scenarios {
+  with_tool(() => {
+    write_file("f.txt", "um lojista\no cliente é \{texto}\n")
+    write_file(
+      "a.feature",
+      """
+        Funcionalidade: A
+          Como um lojista
+          Quando o cliente reclama, quero saber quem é.
+          - o cliente é "qualquer um"
+          Esquema do Cenário: nomes
+            Vale para um lojista
+            # Quadno o cliente é "Ana"
+            Dado um lojista
+            Então o cliente é "<nome>"
+            Exemplos: a fazer
+              | nome |
+            Exemplos: prontos
+              | nome |
+              | Ana  |
+              | Bia  |
+        """,
+    )
+
+    expect run_command("check f.txt a.feature") == CommandResult {
+      stdout: "2 scenarios in 1 file. Steps: 4 matched, 0 unknown, 0 ambiguous.\n",
+    }
+  })
+}
