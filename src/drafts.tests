@@ -6,7 +6,8 @@ pub data Block {
   line: Int = 0,
   inherited: List<(Int, Text)> = [],  // The steps of its backgrounds.
   steps: List<(Int, Text)> = [],
-  examples: List<Int> = [],  // The lines of its tables' headings.
+  examples: List<Int> = [],        // The lines of its tables' headings.
+  columns: List<List<Text>> = [],  // Of each table.
   rows: List<(Int, List<(Text, Text)>)> = [],
 }
 
@@ -14,6 +15,7 @@ pub data Draft {
   text: Text = "",
   line_count: Int = 0,
   line_end: Text = "\n",
+  titles: List<Int> = [],  // The lines of Funcionalidade: and each Regra:.
   backgrounds: List<Block> = [],
   outlines: List<Block> = [],
 }
@@ -56,6 +58,10 @@ const words = [
   `<parcela 2 de 2>`,
 ]
 
+pub fn random_step(edit rng: random.Rng) -> Text {
+  List.filled_by(1 + rng.below(2), _ => one_of(edit rng, words)).join(" ")
+}
+
 // Each of these has cells of one kind.
 const families: [[Str; 3]] = [
   ["2", "3", "-1.000"],
@@ -93,7 +99,7 @@ fn Draft.add_heading(edit self, edit rng: random.Rng, heading: Str) -> Int {
 fn Draft.add_block(edit self, edit rng: random.Rng, heading: Str) -> Block {
   var block = Block { line: @add_heading(edit rng, heading) }
   for _ in 0..rng.below(4) {
-    step = List.filled_by(1 + rng.below(2), _ => one_of(edit rng, words)).join(" ")
+    step = random_step(edit rng)
     block.steps.push((@add(one_of(edit rng, ["  Dado ", "E  ", "\tEntão\t"]) + step), step))
     if rng.below(8) == 0 { _ = @add("  | do | passo |") }
     if rng.below(8) == 0 {
@@ -126,6 +132,7 @@ fn Draft.add_table(edit self, edit rng: random.Rng, edit outline: Block) {
   }
 
   outline.examples.push(@add_heading(edit rng, "Exemplos:"))
+  outline.columns.push(columns)
   _ = @add_cells(edit rng, columns)
   usual = columns.map(_ => rng.below(families.size))
   for _ in 0..rng.below(4) {
@@ -150,12 +157,12 @@ fn Draft.add_background(edit self, edit rng: random.Rng) -> List<(Int, Text)> {
 
 pub fn Draft.random(edit rng: random.Rng) -> Draft {
   var draft = Draft { line_end: one_of(edit rng, ["\n", "\r\n", "\r"]) }
-  _ = draft.add_heading(edit rng, "Funcionalidade:")
+  draft.titles.push(draft.add_heading(edit rng, "Funcionalidade:"))
   common = draft.add_background(edit rng)
   var inherited = copy common
   for _ in 0..rng.below(6) {
     if rng.below(4) == 0 {
-      _ = draft.add_heading(edit rng, "Regra:")
+      draft.titles.push(draft.add_heading(edit rng, "Regra:"))
       inherited = common + draft.add_background(edit rng)
     }
 

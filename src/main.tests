@@ -1,6 +1,9 @@
 // These tests run the real main on a simulated machine.
 import file_details
+import random
 import server/scenarios { CommandResult, main_host, run_command, write_file }
+import ./drafts { Draft, one_of }
+import ./plain
 
 fn with_tool(scene: fn()) {
   files: [(Str, [u8])] = [
@@ -325,6 +328,72 @@ test "other prose is accepted, and so is an empty table beside one with rows" wi
 
     expect run_command("check f.txt a.feature") == CommandResult {
       stdout: "2 scenarios in 1 file. Steps: 4 matched, 0 unknown, 0 ambiguous.\n",
+    }
+  })
+}
+
+fn plain_wording(step: Str, columns: [Text]) -> Text {
+  row = columns.map(name => (copy name, copy "1"))
+  Text.from_chars(plain.tokenize(step, row)
+    .map(token => if token is :wording(c) { c } else { '•' }))
+}
+
+// Each heading's line, and the columns of each table that a step below it would be read with.
+fn headings_of(draft: Draft) -> List<(Int, List<List<Text>>)> {
+  no_table: List<List<Text>> = [[]]
+  var headings = draft.titles.map(line => (line, copy no_table))
+  for block in draft.backgrounds + draft.outlines {
+    tables = if block.columns.is_empty() { no_table } else { block.columns }
+    for line in block.examples + [block.line] { headings.push((line, tables)) }
+  }
+
+  headings
+}
+
+// Phrases, with their wordings. The last two have a placeholder's name as plain text.
+const worded_phrases: [(Str, Str)] = [
+  (`pago`, "pago"),
+  (`{valor}`, "•"),
+  (`pago {código}`, "pago •"),
+  (`{texto} é`, "• é"),
+  (`9 {inteiro}`, "• •"),
+  (`<a>`, "<a>"),
+  (`<b>`, "<b>"),
+]
+
+test "a description is refused just if it's worded like a phrase, wherever it is" (seed: u32)
+    with scenarios {
+  with_tool(() => {
+    var rng = random.new(seed)
+    draft = Draft.random(edit rng)
+    known = worded_phrases.filter(_ => rng.below(2) == 0)
+    write_file("frases", known.map(phrase => phrase.0).join("\n"))
+    command = one_of(edit rng, ["check frases a", "expand frases a"])
+    for (number, tables) in headings_of(draft) {
+      // Below any other heading, a keyword would make a real step.
+      is_title = draft.titles.has(number)
+      is_keyword = is_title and rng.below(3) > 0
+      word = if is_keyword {
+        one_of(edit rng, ["Dadas", "Quando", "Entao", "E", "*"])
+      } else {
+        one_of(edit rng, ["Quadno", "Given", "Dado:", "Como", "e", "-", "1.", "\""])
+      }
+
+      step = drafts.random_step(edit rng)
+      line = word + one_of(edit rng, [" ", "\t", " \t "]) + step
+      write_file("a", draft.with_line(number, heading => "{heading}{draft.line_end}# {line}"))
+      as_comment = run_command(command)
+      expect as_comment.stderr == ""
+
+      is_worded =
+        tables.any(columns => known.any(phrase => phrase.1 == plain_wording(step, columns)))
+      write_file("a", draft.with_line(number, heading => "{heading}{draft.line_end}  {line}"))
+      done = run_command(command)
+      if is_worded and (is_keyword or not is_title) {
+        expect done.exit_code == 2 and done.stderr == "stepmatch: a:{number + 1}: {like_a_step}\n"
+      } else {
+        expect done == as_comment
+      }
     }
   })
 }
