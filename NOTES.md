@@ -10,9 +10,6 @@
 - Should a scenario with no example rows fail a check? Today it's listed and the exit code stays 0.
   Its steps aren't matched, so an ambiguous one isn't reported, and a phrase that only they use is
   called unused. That's an exception to rules 1 and 6.
-- Should `check` warn of descriptions that may be steps? As in Gherkin, a first step with a wrong
-  keyword (`Quadno`, `Given`, `Dado:`) is a description. So are steps right below `Funcionalidade:`,
-  or below a first heading such as `CT01:`. They aren't checked, and nothing says so.
 - Should an outline whose `Exemplos:` line is missing be refused? Today its table is the last step's
   own, and it runs once with `"<nome>"` as plain text, which can pass.
 - Should a link to a folder be followed, or refused? Today one that's below a named folder is passed
@@ -31,6 +28,8 @@
 6. A phrase that some step fits is never called unused.
 7. No phrase is nearer to an unknown step than the one that's suggested.
 8. In a matched step, a code is lifted exactly as it was written.
+9. A description line that looks like a step, by README.md's rule, always gets its file refused.
+   Other prose is accepted, but for the slips that are listed below.
 
 ## Other rules
 Wording and values:
@@ -60,11 +59,13 @@ Features:
   tags, and a doc string that's closed on its first line is refused.
 - As in Gherkin, free text between a heading and its first step is a description. But a first step
   such as `dado …` is refused, unless the line right above it is an unfinished sentence.
+- To see if a description line looks like a step, it's read with each of its scenario's tables in
+  turn, even one with no rows. The descriptions of `Exemplos:` count as the scenario's.
 - A mistyped heading, such as `Cenário 1:`, `Esquema de Cenário:` or `Scenario:`, is refused if a
   step comes before the next heading.
 - The description of a scenario or a background can't have a table, and that of `Exemplos:` can't
   have a line that begins with a step's keyword.
-- A malformed file is reported at its first mistake and left out, and the others are still read.
+- A malformed file is reported at one of its mistakes and left out, and the others are still read.
   Unused phrases aren't listed then.
 - A file that's reached twice counts once. A folder must have a .feature file somewhere below it,
   and links to other folders aren't followed there. A .feature link that leads out of it is refused.

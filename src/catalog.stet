@@ -46,6 +46,8 @@ pub fn Catalog.has_own_wording(self, id: Size) -> Bool {
   @by_wording.get(@phrases[id].wording)?.size == 1
 }
 
+pub fn Catalog.has_wording(self, wording: [u8]) -> Bool { @by_wording.has(wording) }
+
 pub type Verdict = unknown | matched | ambiguous
 
 // The definition of a fit, which doesn't use the index.

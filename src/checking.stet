@@ -27,7 +27,7 @@ fn survey_files(shortcuts: Shortcuts, files: Files, batch: Span) -> Surveyed {
 
   var reader = Reader(), surveyor = Surveyor(shortcuts), surveyed = List<(Size, Reading, Tally)>()
   for index in batch.start..batch.end {
-    reading = reader.read(files, index)
+    reading = reader.read(shortcuts.catalog, files, index)
     tally = if reading.unusable is none {
       surveyor.survey(reader.document.bytes, reader.feature)
     } else {

@@ -94,7 +94,7 @@ fn list_runs(shortcuts: Shortcuts, files: Files, advanced: tasks.Notify) {
 
     var spilled = 0
     for index in run.start..run.end {
-      reading = reader.read(files, index)
+      reading = reader.read(shortcuts.catalog, files, index)
       printer.starts.push((out.size, reading))
       if reading.unusable is not none { continue }
 

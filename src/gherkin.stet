@@ -24,6 +24,10 @@ pub spec fn Step.tokens(self, text: [u8], columns: Names) -> Tokens {
 // above it.
 pub data Outline { line: Int, name: Span, rule: Size, steps: Span, tables: Span }
 
+// A line of a description that could have been meant as a step, with its first word for a keyword.
+// `outline` is the scenario that it's in, if any.
+pub data Description { step: Step, outline: Size? }
+
 // Outlines and backgrounds are runs of `steps`. The first background is the whole feature's, and
 // then each rule has one. Any may be empty.
 pub type Feature {
@@ -31,6 +35,7 @@ pub type Feature {
   pub readonly backgrounds: List<Span> = [],
   pub readonly outlines: List<Outline> = [],
   pub readonly tables: Tables = Tables(),
+  pub readonly descriptions: List<Description> = [],
 }
   // Each table is in exactly one outline.
   claim every index, outline in @outlines {
@@ -178,6 +183,7 @@ pub simd fn Feature.parse(edit self, document: Document) {
   @steps.clear()
   @outlines.clear()
   @tables.clear()
+  @descriptions.clear()
   @backgrounds.clear()
   @backgrounds.push(Span.empty_at(0))
 
@@ -273,6 +279,15 @@ inline fn Parser.add_line(edit self, edit feature: Feature, text: [u8], line: Sp
     @add_heading(edit feature, text, heading, Span { start: colon + 1, end: line.end })
   } else {
     @add_description(text, line)
+    if @possible_step(text, line) is some(step) {
+      outline = if @section is :outline | :examples {
+        some(feature.outlines.size - 1)
+      } else {
+        none
+      }
+
+      feature.descriptions.push(Description { step, outline })
+    }
   }
 }
 
@@ -286,14 +301,18 @@ inline fn Parser.add_step(
   if @position is :mistyped_heading(above) { fail hides_steps(above) }
   if keyword_end >= line.end { fail @mistake("this step has only its keyword") }
 
+  @position = :body
+  feature.steps.push(@step_after(text, line, keyword_end))
+}
+
+inline fn Parser.step_after(self, text: [u8], line: Span, keyword_end: Size) -> Step {
   var start = keyword_end + 1
   while start < line.end and is_blank(text[start]) { start += 1 }
-  @position = :body
-  feature.steps.push(Step {
+  Step {
     line: @line,
     keyword: Span { start: line.start, end: keyword_end },
     text: Span { start, end: line.end },
-  })
+  }
 }
 
 // Only a fence that begins a line counts, so this one would be paired with another doc string's.
@@ -405,6 +424,14 @@ fn Parser.add_description(edit self, text: [u8], line: Span) {
   } else {
     :description(line, @line)
   }
+}
+
+// A feature or a rule is often described as a story, and `Como um lojista` is never a step.
+fn Parser.possible_step(self, text: [u8], line: Span) -> Step? {
+  if @section is :feature_or_rule and step_keyword_end(text, line) is none { return none }
+
+  word_end = line.start + (try line.of(text).find_where(is_blank))
+  @step_after(text, line, word_end)
 }
 
 // Prose may be wrapped just before a word such as `quando`.

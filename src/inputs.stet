@@ -4,6 +4,7 @@ import io
 import system
 import unix { FileInfo }
 import ./catalog { Catalog }
+import ./descriptions
 import ./document { Document }
 import ./gherkin { Feature }
 import ./phrases
@@ -167,7 +168,7 @@ pub type Reader {
 pub fn Reader.new() -> Reader { Reader {} }
 
 // Unless the file is unusable, this reader then has its document and its feature.
-pub fn Reader.read(edit self, files: Files, index: Int) -> Reading {
+pub fn Reader.read(edit self, catalog: Catalog, files: Files, index: Int) -> Reading {
   claim if result.unusable is none { @feature.is_parsed_from(@document.bytes) }
 
   path = files.path(index)
@@ -175,6 +176,7 @@ pub fn Reader.read(edit self, files: Files, index: Int) -> Reading {
   {
     @document.load(io.read(path))
     @feature.parse(@document)
+    descriptions.refuse_stray_steps(catalog, @document.bytes, @feature)
   } catch e {
     unusable = match e {
       io.Error(reason) => unreadable(reason)

@@ -535,11 +535,11 @@ pub spec fn Tables.has_examples(self, text: [u8], table: Table, examples: Exampl
   }
 }
 
-pub simd fn Tables.examples(self, text: [u8], table: Table) -> Examples {
+pub inline fn Tables.columns(self, text: [u8], table: Table) -> Columns {
   from text
-  claim if @has_kinds(text, table) { @has_examples(text, table, result) }
+  claim if @has_kinds(text, table) { result.list() == @names_of(text, table) }
 
-  var columns = Columns {}, cells = List<Span>()
+  var columns = Columns {}
   columns.names.reserve(table.columns.size())
   for index, name in table.columns.of(@names) {
     invariant if @has_kinds(text, table) { columns.list() == @names_of(text, table)[..index] }
@@ -547,6 +547,15 @@ pub simd fn Tables.examples(self, text: [u8], table: Table) -> Examples {
     columns.add(name.of(text))
   }
 
+  columns
+}
+
+pub simd fn Tables.examples(self, text: [u8], table: Table) -> Examples {
+  from text
+  claim if @has_kinds(text, table) { @has_examples(text, table, result) }
+
+  columns = @columns(text, table)
+  var cells = List<Span>()
   if not table.columns.is_empty() {
     cells.reserve_exact(table.columns.size() * table.rows.size())
     for index, row in table.rows.of(@rows) {
