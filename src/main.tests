@@ -397,3 +397,32 @@ test "a description is refused just if it's worded like a phrase, wherever it is
     }
   })
 }
+
+test "an outline with no rows is refused" with scenarios {
+  with_tool(() => {
+    without_examples = """
+      Funcionalidade: A
+        Esquema do Cenário: nomes
+          Então o cliente é "<nome>"
+            | nome |
+            | Ana  |
+            | Bia  |
+      """
+
+    with_empty_table = """
+      Funcionalidade: A
+        Cenário: à vista
+          Quando pago R$ <preço> em 1x
+          Exemplos:
+            | preço |
+            # | 5,00 |
+        Cenário: outro
+          Então o cliente é "Bia"
+      """
+
+    expect_refusal(
+      each(without_examples, with_empty_table),
+      "2: this scenario needs Exemplos: with at least one row below the header",
+    )
+  })
+}
