@@ -155,7 +155,8 @@ fn Draft.add_background(edit self, edit rng: random.Rng) -> List<(Int, Text)> {
   background.steps
 }
 
-pub fn Draft.random(edit rng: random.Rng) -> Draft {
+// It's well formed, unless an outline may lack rows.
+pub fn Draft.random(edit rng: random.Rng, may_lack_rows: Bool = false) -> Draft {
   var draft = Draft { line_end: one_of(edit rng, ["\n", "\r\n", "\r"]) }
   draft.titles.push(draft.add_heading(edit rng, "Funcionalidade:"))
   common = draft.add_background(edit rng)
@@ -170,7 +171,8 @@ pub fn Draft.random(edit rng: random.Rng) -> Draft {
     var outline = Block { ..draft.add_block(edit rng, heading), inherited }
     table_count = rng.below(4)
     for _ in 0..table_count { draft.add_table(edit rng, edit outline) }
-    if table_count == 0 { outline.rows.push((outline.line, [])) }
+    if table_count == 0 and heading == "Cenário:" { outline.rows.push((outline.line, [])) }
+    while outline.rows.is_empty() and not may_lack_rows { draft.add_table(edit rng, edit outline) }
     draft.outlines.push(outline)
   }
 

@@ -65,6 +65,12 @@ spec fn Feature.has_placed(self, count: Int) -> Bool {
   }
 }
 
+spec fn Feature.has_row_for(self, outline: Outline) -> Bool {
+  any index in outline.tables.start..outline.tables.end {
+    @tables.list.get(index) is some(table) and not table.rows.is_empty()
+  }
+}
+
 // Every step has its place, or will when this section ends. An open run of steps is still empty.
 spec fn Feature.is_open_for(self, section: Section) -> Bool {
   if section is :examples { return @has_placed(@steps.size) }
@@ -172,6 +178,11 @@ pub simd fn Feature.parse(edit self, document: Document) {
 
   // No step is left out of the backgrounds and outlines, which are all that `check` goes through.
   claim if succeeds { @has_placed(@steps.size) }
+
+  // Nor is one left unmatched for want of a row.
+  claim if succeeds {
+    every outline in @outlines { @has_row_for(outline) }
+  }
 
   // Each line that isn't blank is parsed, whole and under its own number.
   claim before Parser.add_line(parser, _, text, line) {

@@ -225,3 +225,31 @@ test "no scenario is lost between two doc strings, wherever their lines are brok
 
   expect found.size == 3 and found[1].starts_with("a 0: a ") and found[2].starts_with("b 0: b ")
 }
+
+const needs_rows = "this scenario needs Exemplos: with at least one row below the header"
+
+test "a feature is refused just if an outline has no rows, and at its heading" (seed: u32) {
+  var rng = random.new(seed)
+  draft = Draft.random(edit rng, may_lack_rows: true)
+  if draft.outlines.first_where(outline => outline.rows.is_empty()) is some(empty) {
+    expect structure(draft.text) fails Mistake { line: empty.line, message: needs_rows }
+  } else {
+    expect Feature.of(Document.of(draft.text)).outlines.size == draft.outlines.size
+  }
+}
+
+test "only a plain scenario may do without examples, however the headings are spelled" {
+  heading = each(
+    "Cenário",
+    "Cenario",
+    "Exemplo",
+    "Esquema do Cenário",
+    "Esquema do Cenario",
+    "Delineação do Cenário",
+    "Delineacao do Cenario",
+  )
+  examples = each("", "Exemplos:\n", "Cenários:\n|a|\n", "Cenarios:\n|a|\nExemplos:\n|b|\n")
+  found = refusal("{heading}:\n{each("", "E a\n")}{examples}{each("", "Cenário:", "Regra:")}")
+  expect found
+    == if examples == "" and not heading.has(' ') { "accepted" } else { "2: {needs_rows}" }
+}
