@@ -7,11 +7,6 @@
   `o pagamento é aprovado`. That's how "never mistaken for step wording" was read. A runner that
   pastes cells into steps would choose the other phrase.
 - Should an unused phrase fail a check? Today it's reported, and the exit code stays 0.
-- Should a scenario with no example rows fail a check? Today it's listed and the exit code stays 0.
-  Its steps aren't matched, so an ambiguous one isn't reported, and a phrase that only they use is
-  called unused. That's an exception to rules 1 and 6.
-- Should an outline whose `Exemplos:` line is missing be refused? Today its table is the last step's
-  own, and it runs once with `"<nome>"` as plain text, which can pass.
 - Should a link to a folder be followed, or refused? Today one that's below a named folder is passed
   over without a word, as is `A.FEATURE`, and the phrases that only they use are called unused.
 - Should `{código}` take letters? Today no slot takes `10h30` or the CNPJ `12.ABC.345/01DE-35`,
@@ -30,6 +25,7 @@
 8. In a matched step, a code is lifted exactly as it was written.
 9. A description line that looks like a step, by README.md's rule, always gets its file refused.
    Other prose is accepted, but for the slips that are listed below.
+10. In a file that isn't refused, every step of every scenario is matched at least once.
 
 ## Other rules
 Wording and values:
@@ -52,8 +48,6 @@ Wording and values:
   listed twice makes its steps ambiguous.
 
 Features:
-- A scenario with no `Exemplos:` runs once. One whose examples have no rows yields nothing, so its
-  steps aren't matched, and `check` lists it.
 - `check` matches and counts a background's steps once. `expand` repeats them in each scenario.
 - Tags, and a step's own table or doc string, are passed over. Only a comment can share a line with
   tags, and a doc string that's closed on its first line is refused.

@@ -118,7 +118,6 @@ pub type Tally {
   steps_by_verdict: [Int; 3] = [0; 3],
   problems: List<u8> = [],
   sightings: List<Sighting> = [],
-  pub outlines_without_rows: List<Int> = [],
 }
   claim every sighting in @sightings {
     sighting.problem.start <= sighting.problem.end <= @problems.size
@@ -221,7 +220,6 @@ pub type Findings {
   pub readonly is_used: List<Bool>,  // For each phrase.
   problems: Map<List<u8>, Chain> = Map(),
   links: List<Link> = [],
-  pub readonly outlines_without_rows: List<Place> = [],
 }
 
 // It starts with room for a few problems in each file. Room that isn't used costs little, whereas
@@ -278,7 +276,6 @@ pub fn Findings.add(edit self, file: Size, tally: Tally) {
   @files += 1
   @scenarios += tally.scenarios
   for verdict, count in tally.steps_by_verdict { @steps_by_verdict[verdict] += count }
-  for line in tally.outlines_without_rows { @outlines_without_rows.push(Place { file, line }) }
   for index, sighting in tally.sightings {
     invariant @extends(old self)
     invariant every done in tally.sightings[..index] {

@@ -97,10 +97,10 @@ pub fn Feature.of(document: Document) -> Feature {
   feature
 }
 
-type Heading = feature | rule | background | outline | examples
+type Heading = feature | rule | background | scenario | outline | examples
 
 table heading_named(name: [u8]) -> Heading? {
-  "Cenário" or "Cenario" or "Exemplo"          => :outline
+  "Cenário" or "Cenario" or "Exemplo"          => :scenario
   "Esquema do Cenário" or "Esquema do Cenario" => :outline
   "Delineação do Cenário" or "Delineacao do Cenario" => :outline
   "Exemplos" or "Cenários" or "Cenarios"       => :examples
@@ -148,7 +148,12 @@ type Position =
   | body
   | doc_string(fence: Span, line: Int)
 
-type Parser { section: Section = :none_yet, position: Position = :heading, line: Int = 0 }
+type Parser {
+  section: Section = :none_yet,
+  position: Position = :heading,
+  line: Int = 0,
+  needs_examples: Bool = false,  // The last scenario's heading calls for them.
+}
 
 // No row is below `line`, or below the heading of a scenario that's still open.
 spec fn Parser.has_read(self, feature: Feature, text: [u8], line: Int) -> Bool {
@@ -212,20 +217,32 @@ pub simd fn Feature.parse(edit self, document: Document) {
     fail Mistake { line, message: "this doc string is never closed" }
   }
 
-  @end_section(parser.section, has_examples: false)
+  @end_section(parser.section, runs_once: not parser.needs_examples)
   @tables.finish(document.bytes)
+  @refuse_outlines_without_rows()
+}
+
+fn Feature.refuse_outlines_without_rows(self) {
+  claim succeeds == every outline in @outlines { @has_row_for(outline) }
+
+  for outline in @outlines {
+    if outline.tables.of(@tables.list).all(table => table.rows.is_empty()) {
+      message = "this scenario needs Exemplos: with at least one row below the header"
+      fail Mistake { line: outline.line, message }
+    }
+  }
 }
 
 fn Feature.outline(self) -> edit Outline { @outlines[@outlines.size - 1] }
 
-fn Feature.end_section(edit self, section: Section, has_examples: Bool) {
+fn Feature.end_section(edit self, section: Section, runs_once: Bool) {
   claim if (old self).is_open_for(section) { @has_placed(@steps.size) }
 
   if section is :background { @backgrounds[@backgrounds.size - 1].end = @steps.size }
   if section is not :outline { return }
 
   @outline().steps.end = @steps.size
-  if not has_examples {
+  if runs_once {
     @tables.add_single_row(@outline().line)
     @outlines[@outlines.size - 1].tables.end += 1
   }
@@ -343,14 +360,15 @@ fn Parser.pass_tags(self, line: [u8]) {
 const feature_comes_first = "expected Funcionalidade:"
 
 table misplacement(heading: Heading, section: Section) -> Str? {
-  :feature          | :none_yet             => none
-  :feature          | _                     => "a file has only one Funcionalidade:"
-  _                 | :none_yet             => feature_comes_first
-  :rule or :outline | _                     => none
-  :background       | :feature_or_rule      => none
-  :background       | _                     => "Contexto: has to follow Funcionalidade: or Regra:"
-  :examples         | :outline or :examples => none
-  :examples         | _                     => "Exemplos: has to follow a scenario"
+  :feature              | :none_yet             => none
+  :feature              | _                     => "a file has only one Funcionalidade:"
+  _                     | :none_yet             => feature_comes_first
+  :rule                 | _                     => none
+  :scenario or :outline | _                     => none
+  :background           | :feature_or_rule      => none
+  :background           | _                     => "Contexto: has to follow Funcionalidade: or Regra:"
+  :examples             | :outline or :examples => none
+  :examples             | _                     => "Exemplos: has to follow a scenario"
 }
 
 fn Parser.add_heading(edit self, edit feature: Feature, text: [u8], heading: Heading, rest: Span) {
@@ -358,16 +376,17 @@ fn Parser.add_heading(edit self, edit feature: Feature, text: [u8], heading: Hea
   claim @line == old @line and if succeeds { @has_read(feature, text, @line) }
   claim if succeeds and (old feature).is_open_for(old @section) { feature.is_open_for(@section) }
 
-  // A scenario with no examples runs once.
+  // A scenario with no examples runs once, unless its heading calls for them.
   claim if succeeds {
     feature.tables.rows.size
-        == old feature.tables.rows.size + Int(old @section is :outline and heading is not :examples)
+        == old feature.tables.rows.size
+          + Int(old @section is :outline and heading is not :examples and not old @needs_examples)
       and (old feature.tables.rows).is_prefix_of(feature.tables.rows)
   }
 
   if misplacement(heading, @section) is some(message) { fail @mistake(message) }
 
-  feature.end_section(@section, has_examples: heading is :examples)
+  feature.end_section(@section, runs_once: heading is not :examples and not @needs_examples)
   steps = Span.empty_at(feature.steps.size)
   @position = :heading
   @section = match heading {
@@ -377,7 +396,8 @@ fn Parser.add_heading(edit self, edit feature: Feature, text: [u8], heading: Hea
       feature.backgrounds.push(steps)
       :feature_or_rule
     }
-    :outline => {
+    :scenario | :outline => {
+      @needs_examples = heading is :outline
       rule = feature.backgrounds.size - 1
       feature.outlines.push(Outline {
         line: @line,

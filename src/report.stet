@@ -85,11 +85,6 @@ pub fn Report.ending(self, unusable_files: Int) -> List<u8> {
   }
 
   var out = List<u8>()
-  if not @findings.outlines_without_rows.is_empty() {
-    out.extend("Outlines with no example rows:\n")
-    for place in @findings.outlines_without_rows { @add_place(edit out, place, []) }
-    out.push('\n')
-  }
 
   // A phrase may be used only in a file that couldn't be read, and then it mustn't be deleted.
   if unusable_files > 0 {

@@ -170,13 +170,6 @@ fn expected_report(known: [Known], draft: Draft) -> Text {
     report.add("\n")
   }
 
-  empty = draft.outlines.filter(outline => outline.rows.is_empty())
-  if not empty.is_empty() {
-    report.add("Outlines with no example rows:\n")
-    for outline in empty { report.add("  at f:{outline.line}\n") }
-    report.add("\n")
-  }
-
   if not unused.is_empty() {
     report.add("Unused phrases:\n{unused.map(phrase => "  {phrase.shown()}").join("")}\n")
   }

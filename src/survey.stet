@@ -145,9 +145,7 @@ inline fn Surveyor.match_outline(edit self, edit file: File, outline: Outline) {
   text = file.text
   all = file.feature.tables
   own_tables = outline.tables.of(all.list)
-  if own_tables.all(table => table.rows.is_empty()) {
-    @tally.outlines_without_rows.push(outline.line)
-  } else if own_tables is [table] {
+  if own_tables is [table] {
     @match_steps(edit file, outline.steps, table, all.header(text, table))
   } else {
     // Findings are in the order of their steps, and then of their tables.

@@ -1,6 +1,6 @@
 import ./document { Document }
 import ./catalog { Catalog }
-import ./findings { Findings, Place }
+import ./findings { Findings }
 import ./phrases
 import ./values { Kind }
 
@@ -46,13 +46,9 @@ test "one step may have a different verdict in each row" {
 }
 
 test "surveys of several files add up" {
-  found = surveyed([
-    "Contexto:\nE entro\nE pulo 1",
-    "Cenário:\nE pulo 2\nE saio\nE caio\nCenário:\nE voo\nExemplos:",
-  ])
+  found = surveyed(["Contexto:\nE entro\nE pulo 1", "Cenário:\nE pulo 2\nE saio\nE caio"])
 
   expect shown(found) == [`pulo {inteiro} [] a:4 [] b:3 []`, "caio [] b:5 []"]
   expect found.files == 2 and found.scenarios == 1 and found.steps(:matched) == 2
   expect found.is_used == [false, false, true, true]
-  expect found.outlines_without_rows == [Place { file: 1, line: 6 }]
 }

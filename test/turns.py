@@ -17,7 +17,7 @@ for number in range(100, 300):
         feature.write("".join(f"|{row}|\n" for row in range(rows)) + "ops" * (number % 11 == 0))
     if number % 3 == 0:
         os.link(name, f"suite/{number}b.feature")
-    if number % 11 == 0:
+    if number % 11 == 0 or rows == 0:
         complaints.append(name)
     else:
         expected += [(name, str(row)) for row in range(rows)]
