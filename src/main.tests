@@ -426,3 +426,25 @@ test "an outline with no rows is refused" with scenarios {
     )
   })
 }
+
+test "a folder's A.FEATURE is checked" with scenarios {
+  with_tool(() => {
+    write_file("f.txt", payment_phrases)
+    write_file("s/A.FEATURE", "Funcionalidade: A\n  Cenário: à vista\n    Quando pago R$ 5 em 1x\n")
+    write_file("s/b.feature", good_feature)
+    write_file("s/pix/c.Feature", "Funcionalidade: C\nCenário: à vista\nQuando pago R$ 7 em 1x\n")
+    write_file("s/d.feature.bak", "rascunho\n")
+    report = """
+      Ambiguous step: pago \{valor} em \{inteiro}x
+        fits f.txt:1: pago \{valor} em \{inteiro}x
+        fits f.txt:2: pago \{valor} em 1x
+        at s/A.FEATURE:3
+        at s/pix/c.Feature:3
+
+      3 scenarios in 3 files. Steps: 1 matched, 0 unknown, 2 ambiguous.
+
+      """
+
+    expect run_command("check f.txt s") == CommandResult { exit_code: 1, stdout: report }
+  })
+}
