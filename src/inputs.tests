@@ -50,3 +50,18 @@ test "the quick listing gives up if names can't be read, or come without their k
   FileInfo.read_names.answer_next(each(:failed(:denied), :ok([untyped])))
   expect list_quickly("t", "t/") is none
 }
+
+test "both listings take the ending in any case, and no other ending" {
+  capitals = each(0..128)
+  var ending = ""
+  for at, letter in "feature".bytes {
+    ending.push_char(Char(if ((capitals >> at) & 1) == 1 { letter.upper_ascii() } else { letter }))
+  }
+
+  wanted = [".{ending}", "B.{ending}", "a.{ending}", "d.{ending}/é.{ending}"]
+  others = ["é{ending}", ending, "a.{ending}s", "a.{ending}.bak", "a.{ending[..6]}"]
+  for name in wanted[..] + others { Fs.files["u/{name}"] = [] }
+
+  found = wanted.map(name => Found { name: "u/{name}", is_regular: true })
+  expect walk("u", "u/") == found and list_quickly("u", "u/") == found
+}
