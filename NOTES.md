@@ -8,7 +8,7 @@
   pastes cells into steps would choose the other phrase.
 - Should an unused phrase fail a check? Today it's reported, and the exit code stays 0.
 - Should a link to a folder be followed, or refused? Today one that's below a named folder is passed
-  over without a word, as is `A.FEATURE`, and the phrases that only they use are called unused.
+  over without a word, and the phrases that only they use are called unused.
 - Should `{código}` take letters? Today no slot takes `10h30` or the CNPJ `12.ABC.345/01DE-35`,
   unless it's in quotes.
 - Should a phrase that no step can fit be refused? Today `{inteiro}/{inteiro}` is only called unused,

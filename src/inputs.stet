@@ -99,10 +99,14 @@ fn features_in(file: cli.File) -> (List<Found>, Size?) {
   (list_quickly(file.path(), prefix) else walk(file.path(), prefix), prefix.size)
 }
 
+fn is_feature_name(name: [u8]) -> Bool {
+  name.last_items(".feature".size).equals_no_case_ascii(".feature")
+}
+
 fn walk(top: Path, prefix: Str) -> List<Found> {
   io
     .walk(top, _ => true)
-    .filter(entry => entry.name.ends_with(".feature") and entry.stat.kind is not :folder)
+    .filter(entry => is_feature_name(entry.name) and entry.stat.kind is not :folder)
     .map(entry => Found { name: prefix + entry.name, is_regular: entry.stat.kind is :file })
 }
 
@@ -128,7 +132,7 @@ fn list_quickly(top: Path, prefix: Str) -> List<Found>? {
         match entry.kind {
           :unknown => return none
           :folder => folders.push("{above}{entry.text()}/")
-          else => if entry.name.ends_with(".feature") {
+          else => if is_feature_name(entry.name) {
             found.push(Found { name: above + entry.text(), is_regular: entry.kind is :file })
           }
         }
