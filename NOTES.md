@@ -1,18 +1,7 @@
 # Notes
 
 ## Open questions
-- SPEC.md names no formats. Scenarios are taken to be Gherkin with its Portuguese keywords, and the
-  phrases a file with one on each line, with slots such as `{valor}`. Is that what the team has?
-- A cell is always a value, so `Então o pagamento é <status>` fits `o pagamento é {texto}`, and never
-  `o pagamento é aprovado`. That's how "never mistaken for step wording" was read. A runner that
-  pastes cells into steps would choose the other phrase.
-- Should an unused phrase fail a check? Today it's reported, and the exit code stays 0.
-- Should a link to a folder be followed, or refused? Today one that's below a named folder is passed
-  over without a word, and the phrases that only they use are called unused.
-- Should `{código}` take letters? Today no slot takes `10h30` or the CNPJ `12.ABC.345/01DE-35`,
-  unless it's in quotes.
-- Should a phrase that no step can fit be refused? Today `{inteiro}/{inteiro}` is only called unused,
-  since `12/2027` is one value. And no phrase can have braces as wording, as `/pix/{id}` does.
+None.
 
 ## Rules that always hold
 1. A step that fits two phrases is always reported as ambiguous, with every phrase that it fits.
@@ -42,10 +31,14 @@ Wording and values:
 - `<name>` is a placeholder only if the table has that column. Otherwise it stays as it's written.
   A name may have any character. If two fit, one with no `<`, `>` or escape wins, and then the first.
   Quotes are paired before that, so one inside a name can close the text around it.
+- A cell is always a value, so `Então o pagamento é <status>` fits `o pagamento é {texto}`, and never
+  `o pagamento é aprovado`.
 - A cell's own double quotes are dropped, unless its placeholder is in quotes too. Cells have the
   escapes `\|`, `\\` and `\n`.
 - A phrase is refused if it has an unknown slot, or a slot after `R$` or inside quotes. One that's
   listed twice makes its steps ambiguous.
+- A phrase can't have a pair of braces as wording, as `/pix/{id}` does. One that no step can fit, such
+  as `{inteiro}/{inteiro}`, is only called unused.
 
 Features:
 - `check` matches and counts a background's steps once. `expand` repeats them in each scenario.
@@ -61,10 +54,11 @@ Features:
   have a line that begins with a step's keyword.
 - A malformed file is reported at one of its mistakes and left out, and the others are still read.
   Unused phrases aren't listed then.
-- A file that's reached twice counts once. A folder must have a .feature file somewhere below it,
-  and links to other folders aren't followed there. A .feature link that leads out of it is refused.
+- A file that's reached twice counts once. A folder must have a .feature file somewhere below it.
+  A .feature link that leads out of it is refused.
 
 Reports:
 - The nearest phrase is the fewest character edits away, with any value as one character. Ties go to
   the phrase whose slots take more of the step's kinds, and then to the first.
+- An unused phrase doesn't fail a check.
 - `expand` exits with 0 whatever the verdicts are.
