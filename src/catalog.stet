@@ -10,7 +10,7 @@ pub type Catalog { pub readonly phrases: List<Phrase>, by_wording: Map<List<u8>,
   claim every wording, ids in @by_wording {
     every id in ids { id < @phrases.size and @phrases[id].wording == wording }
   }
-  claim every _, ids in @by_wording { is_rising(ids) }
+  claim every _, ids in @by_wording { is_rising(ids) and not ids.is_empty() }
 
 spec fn is_rising(ids: [Size]) -> Bool {
   every later in 0..ids.size {
@@ -46,7 +46,15 @@ pub fn Catalog.has_own_wording(self, id: Size) -> Bool {
   @by_wording.get(@phrases[id].wording)?.size == 1
 }
 
-pub fn Catalog.has_wording(self, wording: [u8]) -> Bool { @by_wording.has(wording) }
+pub spec fn Catalog.is_wording(self, wording: [u8]) -> Bool {
+  any phrase in @phrases { phrase.wording == wording }
+}
+
+pub fn Catalog.has_wording(self, wording: [u8]) -> Bool {
+  claim result == @is_wording(wording)
+
+  @by_wording.has(wording)
+}
 
 pub type Verdict = unknown | matched | ambiguous
 

@@ -3,7 +3,7 @@ import masks { first_set_bit }
 import text_search
 import ./document { Document }
 import ./source { Mistake, Span }
-import ./tables { Names, Row, Tables }
+import ./tables { Names, Row, Table, Tables }
 import ./tokens { Plain, Tokens, is_within_line }
 import ./windows { is_blank, mask_at, trim }
 
@@ -45,6 +45,9 @@ pub type Feature {
       <= @tables.list.size
   }
   claim tables_before(@outlines, @outlines.size) == @tables.list.size
+  claim every description in @descriptions {
+    if description.outline is some(index) { index < @outlines.size }
+  }
 
 pub spec fn tables_before(outlines: [Outline], index: Int) -> Int {
   outlines.get(index - 1)?.tables.end else 0
@@ -65,9 +68,14 @@ spec fn Feature.has_placed(self, count: Int) -> Bool {
   }
 }
 
-spec fn Feature.has_row_for(self, outline: Outline) -> Bool {
-  any index in outline.tables.start..outline.tables.end {
-    @tables.list.get(index) is some(table) and not table.rows.is_empty()
+pub spec fn Feature.tables_of(self, index: Int) -> [Table] {
+  outline = @outlines.get(index) else return []
+  @tables.list[outline.tables.start..outline.tables.end]
+}
+
+pub spec fn Feature.has_row_in_each_outline(self) -> Bool {
+  every index in 0..@outlines.size {
+    any table in @tables_of(index) { not table.rows.is_empty() }
   }
 }
 
@@ -185,9 +193,7 @@ pub simd fn Feature.parse(edit self, document: Document) {
   claim if succeeds { @has_placed(@steps.size) }
 
   // Nor is one left unmatched for want of a row.
-  claim if succeeds {
-    every outline in @outlines { @has_row_for(outline) }
-  }
+  claim if succeeds { @has_row_in_each_outline() }
 
   // Each line that isn't blank is parsed, whole and under its own number.
   claim before Parser.add_line(parser, _, text, line) {
@@ -223,7 +229,7 @@ pub simd fn Feature.parse(edit self, document: Document) {
 }
 
 fn Feature.refuse_outlines_without_rows(self) {
-  claim succeeds == every outline in @outlines { @has_row_for(outline) }
+  claim succeeds == @has_row_in_each_outline()
 
   for outline in @outlines {
     if outline.tables.of(@tables.list).all(table => table.rows.is_empty()) {

@@ -174,6 +174,10 @@ pub fn Reader.new() -> Reader { Reader {} }
 // Unless the file is unusable, this reader then has its document and its feature.
 pub fn Reader.read(edit self, catalog: Catalog, files: Files, index: Int) -> Reading {
   claim if result.unusable is none { @feature.is_parsed_from(@document.bytes) }
+  claim if result.unusable is none {
+    @feature.has_row_in_each_outline()
+      and not descriptions.has_stray_step(catalog, @document.bytes, @feature)
+  }
 
   path = files.path(index)
   identity = (@identity_in_folder(files, index) catch _ { none }) else identity_at(path)
