@@ -76,6 +76,9 @@ expect("tall", 500_000, 500_000, 0)
 write("wide", OUTLINE + "".join(f"|c{n}" for n in range(200_000)) + "|\n" + "|1|a" * 100_000 + "|")
 expect("wide", 1, 1, 0)
 
+write("described", OUTLINE + "Exemplos:\n".join(["Um caso comum.\n|c0|c1|\n|1,50|Ana|\n"] * 100_000))
+expect("described", 100_000, 100_000, 0)
+
 runs = ["“", " 'a", "<", "\\", "1 ", "R$ "]
 write("long", START + "".join(f"E {text * 20_000}\n" for text in runs))
 expect("long", 1, 0, len(runs))
