@@ -217,17 +217,7 @@ pub proof fn wording_ignores_columns(plain: Plain, at: Int) {
   claim plain.text.has('<')
     or plain.tokens(at).wording == Plain { ..plain, columns: [] }.tokens(at).wording
 
-  if at < plain.end {
-    figure_ignores_columns(plain, plain.skip_prefix(at))
-    wording_ignores_columns(plain, plain.token(at).1)
-  }
-}
-
-proof fn figure_ignores_columns(plain: Plain, at: Int) {
-  decreases max(plain.end - at, 0)
-  claim plain.text.has('<') or plain.figure_end(at) == Plain { ..plain, columns: [] }.figure_end(at)
-
-  if at < plain.end { figure_ignores_columns(plain, at + 1) }
+  if at < plain.end { wording_ignores_columns(plain, plain.token(at).1) }
 }
 
 pub spec fn filled(parts: [Part], row: [Cell]) -> [u8] {
