@@ -1,20 +1,23 @@
 # Notes
 
 ## Open questions
-None.
+- Is a choice "inside brackets" if a `[` before it has no bar and is never closed, as in
+  `a faixa [0, 10) é [aceita|recusada]`? For now it isn't, and that `[` is wording.
 
 ## Rules that always hold
-1. A step that fits two phrases is always reported as ambiguous, with every phrase that it fits.
+1. A step that fits forms of two phrases is always reported as ambiguous, with every phrase that it
+   fits, each listed once. No phrase is ever ambiguous with itself.
 2. Each example row yields exactly one scenario.
 3. A row's values are never mistaken for step wording, whatever its cells hold.
 4. The matches equal those from a plain tokenizer.
 5. An amount is lifted exactly as it was written, and is never rounded or guessed at.
-6. A phrase that some step fits is never called unused.
-7. No phrase is nearer to an unknown step than the one that's suggested.
+6. A phrase is never called unused if some step fits any of its forms.
+7. No form of any phrase is nearer to an unknown step than the one that's suggested.
 8. In a matched step, a code is lifted exactly as it was written.
 9. A description line that looks like a step, by README.md's rule, always gets its file refused.
    Other prose is accepted, but for the slips that are listed below.
 10. In a file that isn't refused, every step of every scenario is matched at least once.
+11. A step fits a phrase just if it would fit one of its forms, written as a phrase of its own.
 
 ## Other rules
 Wording and values:
@@ -40,6 +43,12 @@ Wording and values:
 - A phrase can't have a pair of braces as wording, as `/pix/{id}` does. One that no step can fit, such
   as `{inteiro}/{inteiro}`, is only called unused.
 
+Choices:
+- To find a phrase's choices, its quotes are paired as it's written, so `[15"|17"]` is no choice. But
+  a quote right after a choice opens nothing if it couldn't in any form, as in `[5|10]'`.
+- A form is put in NFC once its options are joined. One that begins with `#` isn't a comment.
+- The limit of 1,000 counts forms that repeat. A refusal for one bad form shows that form.
+
 Features:
 - `check` matches and counts a background's steps once. `expand` repeats them in each scenario.
 - Tags, and a step's own table or doc string, are passed over. Only a comment can share a line with
@@ -58,7 +67,9 @@ Features:
   A .feature link that leads out of it is refused.
 
 Reports:
-- The nearest phrase is the fewest character edits away, with any value as one character. Ties go to
-  the phrase whose slots take more of the step's kinds, and then to the first.
+- The nearest form is the fewest character edits away, with any value as one character. Ties go to
+  the form whose slots take more of the step's kinds, then to the first phrase, then to its first form.
+- Ambiguous steps with the same wording, kinds and phrases share an entry, whichever forms they fit.
+- `check` and `forms` replace the characters that could control a terminal.
 - An unused phrase doesn't fail a check.
 - `expand` exits with 0 whatever the verdicts are.
