@@ -1,14 +1,16 @@
-// Finds the phrases that a step fits. A phrase's id is its position in the list.
-import ./phrases { Phrase }
+// Finds the phrases that a step fits.
+import ./phrases { Phrases }
 import ./values { Values }
 
-pub type Catalog { pub readonly phrases: List<Phrase>, by_wording: Map<List<u8>, List<Size>> }
-  // The index lists every phrase under its own wording, once, and under no other.
-  claim every id, phrase in @phrases {
-    @by_wording.get(phrase.wording) is some(ids) and ids.has(id)
+pub type Catalog { pub readonly phrases: Phrases, by_wording: Map<List<u8>, List<Size>> }
+  // The index lists every form under its own wording, once, and under no other.
+  claim every id, form in @phrases.forms {
+    @by_wording.get(form.wording) is some(ids) and ids.has(id)
   }
   claim every wording, ids in @by_wording {
-    every id in ids { id < @phrases.size and @phrases[id].wording == wording }
+    every id in ids {
+      id < @phrases.forms.size and @phrases.forms[id].wording == wording
+    }
   }
   claim every _, ids in @by_wording { is_rising(ids) and not ids.is_empty() }
 
@@ -18,36 +20,30 @@ spec fn is_rising(ids: [Size]) -> Bool {
   }
 }
 
-pub fn Catalog.new(phrases: [Phrase]) -> Catalog {
+pub fn Catalog.new(take phrases: Phrases) -> Catalog {
   claim result.phrases == phrases
 
-  var catalog = Catalog { phrases: [], by_wording: Map() }
-  for phrase in phrases { catalog.add(phrase) }
+  var by_wording = Map<List<u8>, List<Size>>()
+  for id, form in phrases.forms { by_wording.get_or_insert(form.wording, []).push(id) }
 
-  catalog
+  Catalog { phrases, by_wording }
 }
 
-fn Catalog.add(edit self, phrase: Phrase) {
-  claim @phrases == old @phrases + [phrase]
-
-  @by_wording.get_or_insert(phrase.wording, []).push(@phrases.size)
-  @phrases.push(phrase)
-}
-
-// No other phrase has this one's wording.
+// No other form has this one's wording.
 pub spec fn Catalog.is_alone(self, id: Int) -> Bool {
-  0 <= id < @phrases.size
-    and every other, phrase in @phrases { other == id or phrase.wording != @phrases[id].wording }
+  forms = @phrases.forms
+  0 <= id < forms.size
+    and every other, form in forms { other == id or form.wording != forms[id].wording }
 }
 
 pub fn Catalog.has_own_wording(self, id: Size) -> Bool {
   claim if result { @is_alone(id) }
 
-  @by_wording.get(@phrases[id].wording)?.size == 1
+  @by_wording.get(@phrases.forms[id].wording)?.size == 1
 }
 
 pub spec fn Catalog.is_wording(self, wording: [u8]) -> Bool {
-  any phrase in @phrases { phrase.wording == wording }
+  any form in @phrases.forms { form.wording == wording }
 }
 
 pub fn Catalog.has_wording(self, wording: [u8]) -> Bool {
@@ -58,9 +54,13 @@ pub fn Catalog.has_wording(self, wording: [u8]) -> Bool {
 
 pub type Verdict = unknown | matched | ambiguous
 
-// The definition of a fit, which doesn't use the index.
+// A matched step has a deciding form, which is the first that it fits.
+pub data Judgment { verdict: Verdict, form: Size? = none }
+
+// The definition of a fit, which doesn't use the index. A step fits a phrase if it fits any of its
+// forms.
 pub spec fn Catalog.fits(self, id: Int, wording: [u8], values: Values) -> Bool {
-  0 <= id < @phrases.size and @phrases[id].wording == wording and @phrases[id].takes(values)
+  any form in @phrases.forms { form.phrase == id and form.fits(wording, values) }
 }
 
 // `fitting` has every phrase that the step fits, once and in order, and the verdict follows from
@@ -74,16 +74,16 @@ pub spec fn Catalog.is_judgment(
 ) -> Bool {
   is_rising(fitting)
     and (every id in fitting { @fits(id, wording, values) })
-    and (every id in 0..@phrases.size { fitting.has(id) or not @fits(id, wording, values) })
+    and (every id in 0..@phrases.list.size { fitting.has(id) or not @fits(id, wording, values) })
     and (verdict is :unknown) == (fitting.size == 0)
     and (verdict is :ambiguous) == (fitting.size >= 2)
 }
 
 // The phrases that the step fits, found by trying every one.
 pub spec fn Catalog.all_fitting(self, wording: [u8], values: Values) -> [Int] {
-  claim every id in 0..@phrases.size { result.has(id) == @fits(id, wording, values) }
+  claim every id in 0..@phrases.list.size { result.has(id) == @fits(id, wording, values) }
 
-  range_list(0, @phrases.size).filter(id => @fits(id, wording, values))
+  range_list(0, @phrases.list.size).filter(id => @fits(id, wording, values))
 }
 
 pub proof fn has_one_judgment(
@@ -108,39 +108,49 @@ pub proof fn has_one_judgment(
 }
 
 // Replaces `fitting` with the ids of the phrases that the step fits.
-pub fn Catalog.judge(self, wording: [u8], values: Values, edit fitting: List<Size>) -> Verdict {
-  claim @is_judgment(result, fitting, wording, values)
+pub fn Catalog.judge(self, wording: [u8], values: Values, edit fitting: List<Size>) -> Judgment {
+  claim @is_judgment(result.verdict, fitting, wording, values)
   claim every id in fitting { @fits(id, wording, values) }
-  claim every id in 0..@phrases.size {
+  claim every id in 0..@phrases.list.size {
     if @fits(id, wording, values) { fitting.has(id) }
   }
 
-  claim (result is :unknown) == fitting.is_empty()
+  claim (result.verdict is :unknown) == fitting.is_empty()
 
   // A step that fits two phrases is ambiguous, and no other step is.
-  claim every second in 0..@phrases.size {
+  claim every second in 0..@phrases.list.size {
     every first in 0..second {
-      if @fits(first, wording, values) and @fits(second, wording, values) { result is :ambiguous }
+      if @fits(first, wording, values) and @fits(second, wording, values) {
+        result.verdict is :ambiguous
+      }
     }
   }
 
-  claim if result is :ambiguous { fitting.size >= 2 and fitting[0] != fitting[1] }
+  claim if result.verdict is :ambiguous { fitting.size >= 2 and fitting[0] != fitting[1] }
 
   fitting.clear()
-  candidates = @by_wording.get(wording) else return :unknown
+  candidates = @by_wording.get(wording) else return Judgment { verdict: :unknown }
+  var deciding: Size? = none
   for at, id in candidates {
     invariant every done in 0..at {
-      if @phrases[candidates[done]].takes(values) { fitting.has(candidates[done]) }
+      tried = @phrases.forms[candidates[done]]
+      if tried.takes(values) { fitting.has(tried.phrase) }
     }
 
-    invariant every found in fitting { at > 0 and found <= candidates[at - 1] }
+    invariant every found in fitting {
+      at > 0 and found <= @phrases.forms[candidates[at - 1]].phrase
+    }
 
-    if @phrases[id].accepts(values) { fitting.push(id) }
+    form = @phrases.forms[id]
+    if fitting.last() != form.phrase and form.accepts(values) {
+      fitting.push(form.phrase)
+      deciding = id
+    }
   }
 
   match fitting.size {
-    0 => :unknown
-    1 => :matched
-    else => :ambiguous
+    0 => Judgment { verdict: :unknown }
+    1 => Judgment { verdict: :matched, form: deciding }
+    else => Judgment { verdict: :ambiguous }
   }
 }

@@ -18,7 +18,7 @@ fn judged(step: Str) -> (Verdict, List<Size>) {
   var template = Template(), values = Values(), fitting: List<Size> = [9]
   template.reduce(source, Span { start: 0, end: step.size }, Columns.empty())
   template.fill(source, [], edit values)
-  verdict = catalog.judge(template.wording, values, edit fitting)
+  verdict = catalog.judge(template.wording, values, edit fitting).verdict
   (verdict, fitting)
 }
 

@@ -106,7 +106,7 @@ fn prepare(phrases: cli.File, features: [cli.File]) -> (Shortcuts, Finder, Files
       if is_listing { return Prepared.listed(inputs.find_features(features)) }
 
       catalog = inputs.read_catalog(phrases)
-      finder = Finder(catalog.phrases)
+      finder = Finder(catalog.phrases.forms)
       Prepared.known(Shortcuts(catalog), finder)
     } catch unusable {
       Prepared.unusable(unusable)
@@ -136,7 +136,7 @@ pub fn check(phrases: cli.File, features: [cli.File]) -> Outcome {
   Total { found, unusable_files, .. } = cores.fold(
     files.batches(files_per_survey),
     :in_order,
-    Total { found: Findings(known.size, files.names.size), seen: Seen(files.names.size) },
+    Total { found: Findings(known.list.size, files.names.size), seen: Seen(files.names.size) },
     batch => survey_files(shortcuts, files, batch),
     Total.add,
   )

@@ -82,7 +82,7 @@ pub inline fn add_verdict(edit out: List<u8>, catalog: Catalog, verdict: Verdict
   verdicts[Int(verdict)].add_to(edit out)
   for index, id in fitting {
     if index > 0 { out.push(',') }
-    out.extend_number(catalog.phrases[id].line, 10)
+    out.extend_number(catalog.phrases.list[id].line, 10)
   }
 
   out.extend(`],"values":[`)

@@ -153,20 +153,20 @@ fn VaryingStep.add_to(
   values: Values,
   edit fitting: List<Size>,
 ) {
-  verdict = catalog.judge(@template.wording, values, edit fitting)
+  judgment = catalog.judge(@template.wording, values, edit fitting)
   jsonl.begin_step(edit out, @step.line, @step.keyword.of(text))
   templates.add_shape(edit out, @template.wording, hole => values.at(hole).kind, jsonl.add_escaped)
-  jsonl.add_verdict(edit out, catalog, verdict, fitting)
+  jsonl.add_verdict(edit out, catalog, judgment.verdict, fitting)
   for hole in 0..values.count() {
     if hole > 0 { out.push(',') }
     value = values.at(hole)
-    jsonl.add_value(edit out, value, stands_for_code(value.kind, catalog, fitting, hole))
+    jsonl.add_value(edit out, value, stands_for_code(value.kind, catalog, judgment.form, hole))
   }
 }
 
-// Whether a value is an integer that fills a {código} slot, in the only phrase that its step fits.
-inline fn stands_for_code(kind: Kind, catalog: Catalog, fitting: [Size], hole: Int) -> Bool {
-  kind is :integer and fitting is [id] and catalog.phrases[id].slots[hole] is :of_kind(:code)
+// Whether a value is an integer that fills a {código} slot, in its step's deciding form.
+inline fn stands_for_code(kind: Kind, catalog: Catalog, form: Size?, hole: Int) -> Bool {
+  kind is :integer and form is some(id) and catalog.phrases.forms[id].slots[hole] is :of_kind(:code)
 }
 
 simd fn Lister.begin_plan(edit self, table: Table) {
@@ -246,8 +246,8 @@ inline fn Lister.plan_uniform_step(edit self, matcher: Matcher, index: Size) -> 
   from constants
   proved require matcher.sketch.has(index)
 
-  verdict = matcher.judge_by_kinds(index, edit @values, edit @fitting) else return false
-  for id in @fitting { @catalog.phrases.prefetch(id) }
+  judgment = matcher.judge_by_kinds(index, edit @values, edit @fitting) else return false
+  for id in @fitting { @catalog.phrases.list.prefetch(id) }
   step = @feature.steps[index]
   sketch = matcher.sketch
   holes = sketch.holes(index)
@@ -258,11 +258,11 @@ inline fn Lister.plan_uniform_step(edit self, matcher: Matcher, index: Size) -> 
     sketch.wording(index),
     hole => first_kind(sketch.kinds[holes.start + hole]),
   )
-  jsonl.add_verdict(edit @fixed, @catalog, verdict, @fitting)
+  jsonl.add_verdict(edit @fixed, @catalog, judgment.verdict, @fitting)
   for hole in holes.start..holes.end {
     if hole > holes.start { @fixed.push(',') }
     kind = first_kind(sketch.kinds[hole])
-    is_code = stands_for_code(kind, @catalog, @fitting, hole - holes.start)
+    is_code = stands_for_code(kind, @catalog, judgment.form, hole - holes.start)
     match sketch.filling(hole) {
       :figure(written) => jsonl.add_plain_value(edit @fixed, kind, "", written, is_code)
       :quoted(written) => @plan_quoted_value(written)

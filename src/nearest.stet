@@ -1,9 +1,9 @@
-// Finds the phrase whose wording is the fewest characters away from an unknown step's.
+// Finds the form of a phrase whose wording is the fewest characters away from an unknown step's.
 part proofs/nearest
 
 import masks { bitmask_x64, clear_first_set_bit, first_set_bit }
 import ./distance { Census, Censuses, Pattern, Symbol, edit_distance, lanes, short_distance }
-import ./phrases { Phrase }
+import ./phrases { Form }
 import ./templates { hole_mark }
 import ./values { Kind }
 
@@ -50,7 +50,7 @@ inline fn add_characters(wording: [u8], edit codes: List<Code>) {
   codes.truncate(count)
 }
 
-// All the characters that no phrase has are one symbol, as they can't match.
+// All the characters that no form has are one symbol, as they can't match.
 const foreign: Symbol = 0
 
 // `latin` has the characters below U+0100, which are all that Portuguese needs.
@@ -83,7 +83,7 @@ inline fn Alphabet.add(edit self, code: Code) -> Symbol {
   symbol
 }
 
-// Appends a phrase's symbols.
+// Appends a form's symbols.
 inline fn Alphabet.learn(edit self, wording: [u8], edit symbols: List<Symbol>) {
   spec codes = characters(wording, 0)
   claim @extends(old self)
@@ -102,7 +102,7 @@ inline fn Alphabet.learn(edit self, wording: [u8], edit symbols: List<Symbol>) {
   }
 }
 
-// Phrases of about one length, one for each lane. `starts` divides `symbols` among them.
+// Forms of about one length, one for each lane. `starts` divides `symbols` among them.
 type Shelf {
   ids: List<Size>,
   symbols: List<Symbol>,
@@ -112,12 +112,12 @@ type Shelf {
   censuses: Censuses,
 }
 
-fn Shelf.new(phrases: [Phrase], ids: [Size], edit alphabet: Alphabet) -> Shelf {
-  claim alphabet.extends(old alphabet) and result.ids == ids and result.holds(phrases, alphabet)
+fn Shelf.new(forms: [Form], ids: [Size], edit alphabet: Alphabet) -> Shelf {
+  claim alphabet.extends(old alphabet) and result.ids == ids and result.holds(forms, alphabet)
 
   var symbols = List<Symbol>(), starts: List<Size> = [0], censuses = List<Census>()
   var shortest = Int.max_value(), longest = 0
-  symbols.reserve_exact(ids.sum(id => phrases[id].wording.size))
+  symbols.reserve_exact(ids.sum(id => forms[id].wording.size))
   for lane, id in ids {
     invariant alphabet.extends(old alphabet)
       and censuses.size == lane
@@ -127,11 +127,11 @@ fn Shelf.new(phrases: [Phrase], ids: [Size], edit alphabet: Alphabet) -> Shelf {
       spelling_in(symbols, starts, done) is some(spelling)
         and shortest <= spelling.size <= longest
         and censuses[done].is_of(spelling)
-        and alphabet.spells_phrase(phrases, ids[done], spelling)
+        and alphabet.spells_form(forms, ids[done], spelling)
     }
 
     start = symbols.size
-    alphabet.learn(phrases[id].wording, edit symbols)
+    alphabet.learn(forms[id].wording, edit symbols)
     starts.push(symbols.size)
     censuses.push(Census.of(symbols[start..]))
     (shortest, longest) = (min(shortest, symbols.size - start), max(longest, symbols.size - start))
@@ -142,49 +142,49 @@ fn Shelf.new(phrases: [Phrase], ids: [Size], edit alphabet: Alphabet) -> Shelf {
 
 fn Shelf.spelling(self, lane: Int) -> [Symbol] { @symbols[@starts[lane]..@starts[lane + 1]] }
 
-// The shelves go from the shortest phrases to the longest.
+// The shelves go from the shortest forms to the longest.
 pub type Finder {
   alphabet: Alphabet,
   shelves: List<Shelf>,
-  pub readonly phrases: ProofOnly<List<Phrase>>,
+  pub readonly forms: ProofOnly<List<Form>>,
 }
-  claim every shelf in @shelves { shelf.holds(@phrases, @alphabet) }
-  claim every id in 0..@phrases.size {
+  claim every shelf in @shelves { shelf.holds(@forms, @alphabet) }
+  claim every id in 0..@forms.size {
     any shelf in @shelves { shelf.ids.any(own => own == id) }
   }
 
-pub fn Finder.new(phrases: [Phrase]) -> Finder {
-  claim result.phrases == phrases
+pub fn Finder.new(forms: [Form]) -> Finder {
+  claim result.forms == forms
 
-  lengths = phrases.map(phrase => phrase.wording.count(byte => byte is not 0x80..=0xBF))
-  var ids = List.filled_by(phrases.size, id => Size(id)), alphabet = Alphabet {}
+  lengths = forms.map(form => form.wording.count(byte => byte is not 0x80..=0xBF))
+  var ids = List.filled_by(forms.size, id => Size(id)), alphabet = Alphabet {}
   ids.sort_by_int(id => lengths[id])
   var shelves = List<Shelf>()
   shelves.reserve_exact(ids.size.ceil_div(lanes))
   for first in 0..ids.size by lanes {
-    invariant every shelf in shelves { shelf.holds(phrases, alphabet) }
+    invariant every shelf in shelves { shelf.holds(forms, alphabet) }
     invariant every at, id in ids {
       at >= first or any shelf in shelves { shelf.ids.has(id) }
     }
 
-    shelves.push(Shelf(phrases, ids[first..min(first + lanes, ids.size)], edit alphabet))
+    shelves.push(Shelf(forms, ids[first..min(first + lanes, ids.size)], edit alphabet))
   }
 
-  Finder { alphabet, shelves, phrases: proof_only(phrases) }
+  Finder { alphabet, shelves, forms: proof_only(forms) }
 }
 
-// How many edits a phrase is from a step's wording.
+// How many edits a form is from a step's wording.
 pub spec fn Finder.distance(self, wording: [u8], id: Int) -> Int {
   opaque
 
-  phrase = @phrases.get(id) else return 0
-  edit_distance(characters(wording, 0), characters(phrase.wording, 0))
+  form = @forms.get(id) else return 0
+  edit_distance(characters(wording, 0), characters(form.wording, 0))
 }
 
 // It's reused from step to step, to keep its memory. `tried` has a bit for each shelf's lanes.
 pub type Search {
   pub readonly finder: read Finder,
-  phrases: [Phrase],
+  forms: [Form],
   step: List<Symbol> = [],
   pattern: Pattern? = none,
   positions: List<u64>,
@@ -193,29 +193,29 @@ pub type Search {
   claim @positions.all(mask => mask == 0)
   claim if @pattern is some(pattern) { pattern.text == @step }
 
-// `phrases` are those that the finder was made from.
-pub fn Search.new(finder: Finder, phrases: [Phrase]) -> Search {
+// `forms` are those that the finder was made from.
+pub fn Search.new(finder: Finder, forms: [Form]) -> Search {
   Search {
     finder,
-    phrases,
+    forms,
     positions: List.filled(finder.alphabet.size, u64(0)),
     tried: List.filled(finder.shelves.size, u64(0)),
   }
 }
 
-// Among phrases that are equally near, it prefers one that takes more of the step's kinds, and
-// then the first. It's none only if there are no phrases.
+// Among forms that are equally near, it prefers one that takes more of the step's kinds, and
+// then the first. It's none only if there are no forms.
 pub simd fn Search.nearest(edit self, wording: [u8], kinds: [Kind]) -> Size? {
-  claim (result is none) == @phrases.is_empty()
+  claim (result is none) == @forms.is_empty()
 
-  // No phrase is nearer than this one, however many were passed over.
+  // No form is nearer than this one, however many were passed over.
   claim if result is some(id) {
-    id < @finder.phrases.size and every other in 0..@finder.phrases.size {
+    id < @finder.forms.size and every other in 0..@finder.forms.size {
       @finder.distance(wording, id) <= @finder.distance(wording, other)
     }
   }
 
-  if @phrases.is_empty() { return none }
+  if @forms.is_empty() { return none }
 
   @pattern = none
   @step.clear()
@@ -224,13 +224,13 @@ pub simd fn Search.nearest(edit self, wording: [u8], kinds: [Kind]) -> Size? {
   for edit symbol in @step { symbol = @finder.alphabet.symbol(symbol) }
   census = Census.of(@step)
 
-  // A typo leaves a step close to its phrase, so the search begins there, and widens if it must.
+  // A typo leaves a step close to its form, so the search begins there, and widens if it must.
   var best = no_rank, reach = 1
   loop {
     invariant @finder.has_tried(@tried, wording, best) and reach < no_rank.distance
 
     for index, shelf in @finder.shelves {
-      // No phrase that has been tried beats `best`, nor does one in reach on an earlier shelf.
+      // No form that has been tried beats `best`, nor does one in reach on an earlier shelf.
       invariant @finder.has_tried(@tried, wording, best)
       invariant every done in @finder.shelves[..index] {
         @finder.has_none_under(done, wording, min(best.distance, reach + 1))
@@ -246,7 +246,7 @@ pub simd fn Search.nearest(edit self, wording: [u8], kinds: [Kind]) -> Size? {
   }
 }
 
-// Ranks those of a shelf's phrases that may be within reach, and haven't been tried.
+// Ranks those of a shelf's forms that may be within reach, and haven't been tried.
 inline fn Search.try_shelf(
   edit self,
   index: Size,
@@ -310,12 +310,12 @@ inline fn Search.rank(edit self, shelf: Int, lane: Int, kinds: [Kind]) -> Rank {
     pattern.distance_to(spelling)
   }
 
-  Rank { distance, kinds_refused: kinds.size - kinds_taken(@phrases[id], kinds), id }
+  Rank { distance, kinds_refused: kinds.size - kinds_taken(@forms[id], kinds), id }
 }
 
-fn kinds_taken(phrase: Phrase, kinds: [Kind]) -> Int {
+fn kinds_taken(form: Form, kinds: [Kind]) -> Int {
   var taken = 0
-  for index, slot in phrase.slots {
+  for index, slot in form.slots {
     if kinds.get(index) is some(kind) and slot.takes_kind(kind) { taken += 1 }
   }
 

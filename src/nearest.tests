@@ -14,14 +14,14 @@ const known = [
   "ac",
 ]
 
-fn nearest_of(listed: [Phrase], wording: [u8], kinds: [Kind]) -> Size? {
+fn nearest_of(listed: [Form], wording: [u8], kinds: [Kind]) -> Size? {
   finder = Finder(listed)
   var search = Search(finder, listed)
   search.nearest(wording, kinds)
 }
 
 fn suggestion(step: Str) -> Text {
-  listed = phrases.parse(known.join("\n"))
+  listed = phrases.parse(known.join("\n")).forms
   source = Source(step)
   var template = Template(), values = Values()
   template.reduce(source, Span { start: 0, end: step.size }, Columns.empty())
@@ -39,7 +39,7 @@ test suggestion {
 expect nearest_of([], "a", []) is none
 
 test "a phrase's fixed value counts by its kind, since one suggestion serves many steps" {
-  listed = phrases.parse("em \{valor}\nem 2")
+  listed = phrases.parse("em \{valor}\nem 2").forms
   expect nearest_of(listed, listed[0].wording, [:integer]) == 1
 }
 
@@ -52,7 +52,7 @@ test "no phrase is nearer, on any shelf and at any length" (seed: u32) {
   var rng = random.new(seed)
   for (count, max_size) in [(150, 12), (4, 300)] {
     spellings = List.filled_by(count, _ => random_chars(edit rng, max_size))
-    listed = phrases.parse(spellings.map(chars => Text.from_chars(chars)).join("\n"))
+    listed = phrases.parse(spellings.map(chars => Text.from_chars(chars)).join("\n")).forms
     finder = Finder(listed)
     var search = Search(finder, listed), typo = copy spellings[rng.below(count)]
     typo[rng.below(typo.size)] = 'x'

@@ -5,7 +5,7 @@ import ./tables { Columns }
 import ./templates { Template, hole_mark }
 import ./values { Kind, Value, Values }
 
-// What a phrase takes at one of its holes. A value that it spells out, as in `o status 200`, is
+// What a form takes at one of its holes. A value that it spells out, as in `o status 200`, is
 // exact.
 pub type Slot = of_kind(Kind) | exactly(kind: Kind, lifted: Text)
 
@@ -30,18 +30,32 @@ pub fn Slot.accepts(self, value: Value) -> Bool {
   if self is :exactly(_, lifted) { value.lifted() == lifted } else { true }
 }
 
-pub data Phrase { line: Int, text: Text, wording: List<u8>, slots: List<Slot> }
+pub data Phrase { line: Int, text: Text }
+
+// One way to say a phrase, which is what a step is compared with.
+pub data Form { phrase: Size, wording: List<u8>, slots: List<Slot> }
+
+// The id of a phrase or a form is its position in its list.
+pub type Phrases { pub readonly list: List<Phrase>, pub readonly forms: List<Form> }
+  // The forms are in the order of their phrases.
+  claim every later, form in @forms {
+    form.phrase < @list.size and every earlier in 0..later { @forms[earlier].phrase <= form.phrase }
+  }
 
 // It spells out no value, so only the kinds of a step's values matter to it.
-pub spec fn Phrase.goes_by_kinds(self) -> Bool {
+pub spec fn Form.goes_by_kinds(self) -> Bool {
   every slot in @slots { slot is :of_kind(_) }
 }
 
-pub spec fn Phrase.takes(self, values: Values) -> Bool {
+pub spec fn Form.takes(self, values: Values) -> Bool {
   @slots.size == values.count() and every index, slot in @slots { slot.takes(values.at(index)) }
 }
 
-pub fn Phrase.accepts(self, values: Values) -> Bool {
+pub spec fn Form.fits(self, wording: [u8], values: Values) -> Bool {
+  @wording == wording and @takes(values)
+}
+
+pub fn Form.accepts(self, values: Values) -> Bool {
   claim result == @takes(values)
 
   if @slots.size != values.count() { return false }
@@ -53,24 +67,30 @@ pub fn Phrase.accepts(self, values: Values) -> Bool {
 }
 
 // Reads a phrase from each line, apart from blank ones and comments.
-pub fn parse(file: [u8]) -> List<Phrase> {
+pub fn parse(file: [u8]) -> Phrases {
   document = Document.of(file)
-  var phrases = List<Phrase>()
+  var phrases = Phrases { list: [], forms: [] }
   document.each_line((number, line) => {
     text = line.text_in(document.bytes)
-    if text[0] != '#' { phrases.push(parse_phrase(Source(text), number)) }
+    if text[0] != '#' { phrases.add(text, number) }
   })
 
   phrases
 }
 
-fn parse_phrase(source: Source, number: Int) -> Phrase {
+fn Phrases.add(edit self, text: Str, line: Int) {
+  phrase = @list.size
+  @list.push(Phrase { line, text })
+  @forms.push(parse_form(Source(text), phrase, line))
+}
+
+fn parse_form(source: Source, phrase: Size, number: Int) -> Form {
   if has_slot_in_quotes(source.text) {
     message = `a slot can't be inside quotes; write {texto}, which includes them`
     fail Mistake { line: number, message }
   }
 
-  var phrase = Phrase { line: number, text: source.text, wording: [], slots: [] }
+  var form = Form { phrase, wording: [], slots: [] }
   var rest = source.whole()
   while find_slot(source, rest) is some(slot) {
     before = Span { start: rest.start, end: slot.start }
@@ -79,18 +99,18 @@ fn parse_phrase(source: Source, number: Int) -> Phrase {
       fail Mistake { line: number, message: `leave out R$, and write {valor}, which includes it` }
     }
 
-    phrase.add_fixed_text(source, before)
-    phrase.add_slot(source.slice(slot))
+    form.add_fixed_text(source, before)
+    form.add_slot(source.slice(slot), number)
 
     // In a step, the apostrophe of {inteiro}' follows a digit, and so opens no quote.
     if source.slice(slot) != `{texto}` and source.slice(rest).starts_with("'") {
-      phrase.wording.push('\'')
+      form.wording.push('\'')
       rest.start += 1
     }
   }
 
-  phrase.add_fixed_text(source, rest)
-  phrase
+  form.add_fixed_text(source, rest)
+  form
 }
 
 // Finds the first pair of braces that has no other brace between them.
@@ -128,7 +148,7 @@ fn ends_with_currency(text: Str) -> Bool {
 }
 
 // The text between slots is reduced just as a step is.
-fn Phrase.add_fixed_text(edit self, source: Source, text: Span) {
+fn Form.add_fixed_text(edit self, source: Source, text: Span) {
   proved require templates.can_end_at(source, text.end)
 
   var template = Template(), values = Values()
@@ -138,10 +158,10 @@ fn Phrase.add_fixed_text(edit self, source: Source, text: Span) {
   for value in values.list() { @slots.push(:exactly(value.kind, value.lifted())) }
 }
 
-fn Phrase.add_slot(edit self, written: Str) {
+fn Form.add_slot(edit self, written: Str, line: Int) {
   kind = slot_kinds.first_where(kind => written == "\{{kind.label}}") else {
     choices = slot_kinds.map(choice => "\{{choice.label}}").join(" ")
-    fail Mistake { line: @line, message: "{written} isn't one of the slots {choices}" }
+    fail Mistake { line, message: "{written} isn't one of the slots {choices}" }
   }
 
   @wording.push(hole_mark)

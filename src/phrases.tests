@@ -2,10 +2,11 @@ import random
 import ./plain
 
 test "a phrase has the wording that its steps will have" {
-  expect parse("# Pix\n\n  pago  \{valor} em 02x\n") == [
-    Phrase {
-      line: 3,
-      text: `pago  {valor} em 02x`,
+  parsed = parse("# Pix\n\n  pago  \{valor} em 02x\n")
+  expect parsed.list == [Phrase { line: 3, text: `pago  {valor} em 02x` }]
+  expect parsed.forms == [
+    Form {
+      phrase: 0,
       wording: concat(["pago ", [hole_mark], " em ", [hole_mark], "x"]),
       slots: [:of_kind(:amount), :exactly(:integer, "2")],
     },
@@ -32,7 +33,7 @@ test "quotes and R$ are told in a phrase as they are in a step" {
 }
 
 test "an apostrophe after a number's slot opens no quote" {
-  expect parse(`dura {inteiro}' com 3' de pausa`)[0].wording
+  expect parse(`dura {inteiro}' com 3' de pausa`).forms[0].wording
     == concat(["dura ", [hole_mark], "' com ", [hole_mark], "' de pausa"])
 }
 
@@ -68,7 +69,7 @@ test "a phrase fits its step if each slot is one of the step's values, and is re
   expect (refusal(phrase) == "accepted") == (lifted == slot_count)
   if lifted != slot_count { return }
 
-  (source, parsed) = (Source(step), parse(phrase)[0])
+  (source, parsed) = (Source(step), parse(phrase).forms[0])
   var template = Template()
   template.reduce(source, source.whole(), Columns.empty())
   expect parsed.wording == template.wording and parsed.accepts(values_in(step))

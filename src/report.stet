@@ -4,14 +4,14 @@ import printf
 import ./catalog { Verdict }
 import ./findings { Finding, Findings, Place }
 import ./nearest { Finder, Search }
-import ./phrases { Phrase }
+import ./phrases { Phrases }
 import ./source { Span }
 import ./templates { add_shape }
 import ./values { Kind }
 
 // It's written in parts, which different cores can work on, and then its ending.
 pub data Report {
-  phrases: [Phrase],
+  phrases: read Phrases,
   phrase_file: Str,
   files: [Text],
   findings: read Findings,
@@ -45,14 +45,14 @@ spec fn Report.has_entry(self, index: Size) -> Bool {
 pub simd fn Report.part(self, problems: [Size]) -> List<u8> {
   claim every index in problems { @has_entry(index) }
 
-  var out = List<u8>(), search = Search(@finder, @phrases)
+  var out = List<u8>(), search = Search(@finder, @phrases.forms)
   var kinds = List<Kind>(), fitting = List<Size>(), runs = List<Span>()
   out.reserve(256 * problems.size)
   for index in problems {
     wording = @findings.problem(index).unpack(edit kinds, edit fitting)
     @add_verdict(edit out, wording, kinds, fitting)
     if fitting.is_empty() and search.nearest(wording, kinds) is some(id) {
-      @add_phrase(edit out, "  nearest ", id)
+      @add_phrase(edit out, "  nearest ", @phrases.forms[id].phrase)
     }
 
     @findings.each_place(index, edit runs, (place, rows) => @add_place(edit out, place, rows))
@@ -139,9 +139,9 @@ fn Report.add_phrase(self, edit out: List<u8>, label: Str, id: Size) {
   out.extend(label)
   add_safely(edit out, @phrase_file)
   out.push(':')
-  out.extend_number(@phrases[id].line, 10)
+  out.extend_number(@phrases.list[id].line, 10)
   out.extend(": ")
-  add_safely(edit out, @phrases[id].text)
+  add_safely(edit out, @phrases.list[id].text)
   out.push('\n')
 }
 

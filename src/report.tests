@@ -181,8 +181,8 @@ fn expected_report(known: [Known], draft: Draft) -> Text {
 }
 
 fn reported(catalog: Catalog, document: Document) -> Text {
-  (shortcuts, finder) = (Shortcuts(catalog), Finder(catalog.phrases))
-  var surveyor = Surveyor(shortcuts), found = Findings(catalog.phrases.size)
+  (shortcuts, finder) = (Shortcuts(catalog), Finder(catalog.phrases.forms))
+  var surveyor = Surveyor(shortcuts), found = Findings(catalog.phrases.list.size)
   found.add(0, surveyor.survey(document.bytes, Feature.of(document)))
   found.mark_used(surveyor.is_used)
 
@@ -195,7 +195,8 @@ test "rows on neighboring lines are shown as a range" {
   document = Document.of(
     "Funcionalidade:\nCenário:\nE <a>\nExemplos:\n|a|\n|1|\n|1|\n|1|\n|a|\n|1|\n\n|1|\n|1|"
   )
-  expect reported(Catalog([]), document).contains("with the rows on lines 6-8, 10, 12-13\n")
+  expect reported(Catalog(phrases.parse("")), document)
+    .contains("with the rows on lines 6-8, 10, 12-13\n")
 }
 
 fn Suite.seeded(seed: u32) -> Suite {

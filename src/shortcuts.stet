@@ -1,21 +1,21 @@
 // Judges a sketched step once for all of its rows, where the kinds of its values are enough to.
 import masks { first_set_bit }
-import ./catalog { Catalog, Verdict }
+import ./catalog { Catalog, Judgment }
 import ./gherkin { Step }
 import ./kind_sets { KindSet, first_kind, includes, only }
-import ./phrases { Phrase, Slot }
+import ./phrases { Form, Slot }
 import ./sketch { Sketch, unsure }
 import ./source { Span }
 import ./tables { Header }
 import ./values { Kind, Values }
 import ./windows { byte_of, differences, loads_bytes, window_size }
 
-// A phrase that doesn't fit in an entry, or finds no bucket, is left to the catalog.
+// A form that doesn't fit in an entry, or finds no bucket, is left to the catalog.
 const max_wording = 118  // This makes an entry two cache lines.
 const max_slots = 7
 const probes = 3
 
-// A phrase that has its wording to itself. `refused` has a KindSet for each of its holes.
+// A form that has its wording to itself. `refused` has a KindSet for each of its holes.
 data Entry { wording: [u8; max_wording], size: u8, holes: u8, refused: u64 }
 
 // It has no step's wording, and refuses everything.
@@ -32,26 +32,26 @@ spec fn refuses_enough(refused: u64, slots: [Slot]) -> Bool {
     }
 }
 
-spec fn Entry.stands_for(self, phrase: Phrase) -> Bool {
+spec fn Entry.stands_for(self, form: Form) -> Bool {
   @size <= max_wording
-    and @wording[..@size] == phrase.wording
-    and @holes == phrase.slots.size
-    and refuses_enough(@refused, phrase.slots)
+    and @wording[..@size] == form.wording
+    and @holes == form.slots.size
+    and refuses_enough(@refused, form.slots)
 }
 
-fn Entry.of(phrase: Phrase) -> Entry? {
-  proved require phrase.goes_by_kinds()
-  claim if result is some(entry) { entry.stands_for(phrase) }
+fn Entry.of(form: Form) -> Entry? {
+  proved require form.goes_by_kinds()
+  claim if result is some(entry) { entry.stands_for(form) }
 
-  size = phrase.wording.size
-  if size > max_wording or phrase.slots.size > max_slots { return none }
+  size = form.wording.size
+  if size > max_wording or form.slots.size > max_slots { return none }
 
   var wording = [u8(0); max_wording], refused = [u8(0); 8]
-  wording[..size].copy_from(phrase.wording)
-  for hole, slot in phrase.slots { refused[hole] = refused_by(slot) }
-  refused[phrase.slots.size] = ~only(:text)  // For the hole at the step's end.
+  wording[..size].copy_from(form.wording)
+  for hole, slot in form.slots { refused[hole] = refused_by(slot) }
+  refused[form.slots.size] = ~only(:text)  // For the hole at the step's end.
   proof loads_bytes(refused, 0)
-  Entry { wording, size: u8(size), holes: u8(phrase.slots.size), refused: refused.load_le64(0) }
+  Entry { wording, size: u8(size), holes: u8(form.slots.size), refused: refused.load_le64(0) }
 }
 
 fn refused_by(slot: Slot) -> KindSet {
@@ -66,7 +66,7 @@ fn refused_by(slot: Slot) -> KindSet {
   ~taken
 }
 
-// An empty bucket leads to entry 0, which is `no_entry`. Entry n + 1 is for phrase n.
+// An empty bucket leads to entry 0, which is `no_entry`. Entry n + 1 is for form n.
 data Bucket { tag: u32 = 0, entry: u32 = 0 }
 
 // Nothing is claimed of the buckets, since they only suggest an entry to compare a step with.
@@ -74,14 +74,14 @@ pub type Shortcuts {
   pub readonly catalog: Catalog,
   buckets: List<Bucket>,
   entries: List<Entry>,
-  spelled_out: Set<List<u8>>,  // The wordings of phrases that ask for an exact value.
+  spelled_out: Set<List<u8>>,  // The wordings of forms that ask for an exact value.
 }
   claim every index, entry in @entries {
     entry.size > max_wording
-      or (@catalog.is_alone(index - 1) and entry.stands_for(@catalog.phrases[index - 1]))
+      or (@catalog.is_alone(index - 1) and entry.stands_for(@catalog.phrases.forms[index - 1]))
   }
-  claim every phrase in @catalog.phrases {
-    phrase.goes_by_kinds() or @spelled_out.has(phrase.wording)
+  claim every form in @catalog.phrases.forms {
+    form.goes_by_kinds() or @spelled_out.has(form.wording)
   }
 
 const hashed = 2 * window_size
@@ -110,16 +110,16 @@ inline fn buckets_for(buckets: [Bucket], hash: u64) -> edit [Bucket] {
 }
 
 pub simd fn Shortcuts.new(take catalog: Catalog) -> Shortcuts {
-  var buckets = List.filled(4 * catalog.phrases.size + probes, Bucket {})
-  var entries = List.filled(catalog.phrases.size + 1, no_entry), spelled_out = Set<List<u8>>()
-  for id, phrase in catalog.phrases {
-    invariant every done in catalog.phrases[..id] {
+  var buckets = List.filled(4 * catalog.phrases.forms.size + probes, Bucket {})
+  var entries = List.filled(catalog.phrases.forms.size + 1, no_entry), spelled_out = Set<List<u8>>()
+  for id, form in catalog.phrases.forms {
+    invariant every done in catalog.phrases.forms[..id] {
       done.goes_by_kinds() or spelled_out.has(done.wording)
     }
 
-    if phrase.slots.any(slot => slot is :exactly(_, _)) {
-      _ = spelled_out.add(phrase.wording)
-    } else if catalog.has_own_wording(id) and Entry.of(phrase) is some(entry) {
+    if form.slots.any(slot => slot is :exactly(_, _)) {
+      _ = spelled_out.add(form.wording)
+    } else if catalog.has_own_wording(id) and Entry.of(form) is some(entry) {
       entries[id + 1] = entry
 
       var padded = [u8(0); hashed]
@@ -217,13 +217,17 @@ pub inline fn Matcher.prepare(edit self, text: [u8], steps: [Step], wanted: Span
   proof sketch.binding_keeps_drawing(drawn, @sketch, text, steps)
 }
 
-// If this returns a phrase, the step fits it in every row, and fits no other.
+pub inline fn Matcher.phrase_of(self, form: Size) -> Size {
+  @shortcuts.catalog.phrases.forms[form].phrase
+}
+
+// If this returns a form, the step fits it in every row, and fits no other.
 pub inline fn Matcher.sole_fit(self, step: Size) -> Size? {
   proved require @sketch.has(step)
   claim if result is some(id) {
     every values: Values {
       if @sketch.may_hold(step, values) {
-        @shortcuts.catalog.is_judgment(:matched, [id], @sketch.wording_of(step), values)
+        @shortcuts.catalog.is_judgment(:matched, [@phrase_of(id)], @sketch.wording_of(step), values)
       }
     }
   }
@@ -236,12 +240,12 @@ pub inline fn Matcher.sole_fit(self, step: Size) -> Size? {
 
   id: Size = entry - 1
   spec refused = @shortcuts.entries[entry].refused
-  spec phrase = @shortcuts.catalog.phrases[id]
-  prove @shortcuts.entries[entry].stands_for(phrase) and @shortcuts.catalog.is_alone(id)
-  prove phrase.wording == @sketch.wording_of(step) and phrase.slots.size == @sketch.hole_count(step)
+  spec form = @shortcuts.catalog.phrases.forms[id]
+  prove @shortcuts.entries[entry].stands_for(form) and @shortcuts.catalog.is_alone(id)
+  prove form.wording == @sketch.wording_of(step) and form.slots.size == @sketch.hole_count(step)
   prove every hole in 0..8 { (@sketch.kinds_at(step, hole) & byte_of(refused, hole)) == 0 }
   prove every values: Values {
-    if @sketch.may_hold(step, values) { phrase.takes(values) }
+    if @sketch.may_hold(step, values) { form.takes(values) }
   }
 
   id
@@ -254,18 +258,18 @@ pub inline fn Matcher.judge_by_kinds(
   step: Size,
   edit values: Values,
   edit fitting: List<Size>,
-) -> Verdict? {
+) -> Judgment? {
   proved require @sketch.has(step)
-  claim if result is some(verdict) {
+  claim if result is some(judgment) {
     every row: Values {
       if @sketch.may_hold(step, row) {
-        @shortcuts.catalog.is_judgment(verdict, fitting, @sketch.wording_of(step), row)
+        @shortcuts.catalog.is_judgment(judgment.verdict, fitting, @sketch.wording_of(step), row)
       }
     }
   }
 
   claim if result is not none { @sketch.is_sure(step) }
-  claim if result is some(:unknown | :ambiguous) {
+  claim if result?.verdict is some(:unknown | :ambiguous) {
     every row: Values {
       if @sketch.may_hold(step, row) { row.kind_list() == values.kind_list() }
     }
@@ -274,8 +278,8 @@ pub inline fn Matcher.judge_by_kinds(
   if not @sketch.is_uniform(step) { return none }
   if @sole_fit(step) is some(id) {
     fitting.clear()
-    fitting.push(id)
-    return :matched
+    fitting.push(@phrase_of(id))
+    return Judgment { verdict: :matched, form: id }
   }
 
   wording = @sketch.wording(step).of(@sketch.wordings)
@@ -295,7 +299,7 @@ pub inline fn Matcher.judge_by_kinds(
 
   prove every row: Values {
     if row.has_kinds_of(values) {
-      every id in 0..@shortcuts.catalog.phrases.size {
+      every id in 0..@shortcuts.catalog.phrases.list.size {
         @shortcuts.catalog.fits(id, wording, row) == @shortcuts.catalog.fits(id, wording, values)
       }
     }

@@ -25,7 +25,7 @@ pub type Surveyor {
 pub fn Surveyor.new(shortcuts: Shortcuts) -> Surveyor {
   Surveyor {
     matcher: Matcher(shortcuts),
-    is_used: List.filled(shortcuts.catalog.phrases.size, false),
+    is_used: List.filled(shortcuts.catalog.phrases.list.size, false),
   }
 }
 
@@ -192,8 +192,8 @@ inline fn Surveyor.match_steps(
     proof sketch_stands_for_rows(
       @matcher.sketch, file.text, file.feature, steps, header, step, table,
     )
-    if @matcher.sole_fit(step) is some(id) {
-      @is_used[id] = true
+    if @matcher.sole_fit(step) is some(form) {
+      @is_used[@matcher.phrase_of(form)] = true
       @tally.count(:matched, table.rows.size())
       prove @notes(file).extend(earlier)
       proof one_verdict_settles_rows(@notes(file), @matcher.sketch, step, table)
@@ -211,7 +211,7 @@ simd fn Surveyor.match_by_catalog(edit self, edit file: File, index: Size, table
   claim @notes(file).extend(first) and @notes(file).has_step(index, table)
 
   step = file.feature.steps[index]
-  verdict = @matcher.judge_by_kinds(index, edit @values, edit @fitting)
+  verdict = @matcher.judge_by_kinds(index, edit @values, edit @fitting)?.verdict
     else return @match_each_row(edit file, step, table)
 
   @count(verdict, table.rows.size())
@@ -247,7 +247,7 @@ fn Surveyor.match_each_row(edit self, edit file: File, step: Step, table: Table)
     cells = examples.row(row - table.rows.start)
     prove cells == file.feature.tables.cells(file.text, table, row)
     @template.fill(source, cells, edit @values)
-    verdict = @matcher.shortcuts.catalog.judge(@template.wording, @values, edit @fitting)
+    verdict = @matcher.shortcuts.catalog.judge(@template.wording, @values, edit @fitting).verdict
     @count(verdict, 1)
     if verdict is not :matched {
       @tally.add_problem(step.line, @template.wording, @values, @fitting)

@@ -1,4 +1,4 @@
-// Why the phrases that a search passes over can't be nearer than the one that it finds.
+// Why the forms that a search passes over can't be nearer than the one that it finds.
 part of nearest
 
 spec fn Alphabet.extends(self, before: Alphabet) -> Bool {
@@ -12,8 +12,8 @@ spec fn Alphabet.spells(self, codes: [Code], symbols: [Symbol]) -> Bool {
     and every at, symbol in symbols { symbol != foreign and symbol == @symbol(codes[at]) }
 }
 
-spec fn Alphabet.spells_phrase(self, phrases: [Phrase], id: Int, symbols: [Symbol]) -> Bool {
-  phrases.get(id) is some(phrase) and @spells(characters(phrase.wording, 0), symbols)
+spec fn Alphabet.spells_form(self, forms: [Form], id: Int, symbols: [Symbol]) -> Bool {
+  forms.get(id) is some(form) and @spells(characters(form.wording, 0), symbols)
 }
 
 // A step may have foreign characters too.
@@ -30,18 +30,18 @@ spec fn Shelf.spelling_of(self, lane: Int) -> [Symbol] {
   spelling_in(@symbols, @starts, lane) else []
 }
 
-spec fn Shelf.holds(self, phrases: [Phrase], alphabet: Alphabet) -> Bool {
+spec fn Shelf.holds(self, forms: [Form], alphabet: Alphabet) -> Bool {
   every lane, id in @ids {
     spelling_in(@symbols, @starts, lane) is some(spelling)
       and @shortest <= spelling.size <= @longest
       and @censuses.has(lane, spelling)
-      and alphabet.spells_phrase(phrases, id, spelling)
+      and alphabet.spells_form(forms, id, spelling)
   }
 }
 
 spec fn Finder.has_rank(self, wording: [u8], best: Rank) -> Bool {
   best.distance == no_rank.distance
-    or (best.id < @phrases.size and best.distance == @distance(wording, best.id))
+    or (best.id < @forms.size and best.distance == @distance(wording, best.id))
 }
 
 spec fn Finder.has_tried(self, tried: [u64], wording: [u8], best: Rank) -> Bool {
@@ -72,7 +72,7 @@ proof fn symbols_keep_distance(
   claim edit_distance(step, shelf.spelling_of(lane)) == finder.distance(wording, shelf.ids[lane])
 
   (spelling, codes) =
-    (shelf.spelling_of(lane), characters(finder.phrases[shelf.ids[lane]].wording, 0))
+    (shelf.spelling_of(lane), characters(finder.forms[shelf.ids[lane]].wording, 0))
   distance.tables_agree(characters(wording, 0), codes, 0, step, spelling, step.size, spelling.size)
 }
 

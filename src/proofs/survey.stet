@@ -122,7 +122,7 @@ proof fn equal_values_fit_alike(catalog: Catalog, wording: [u8], values: Values,
   claim catalog.all_fitting(wording, values) == catalog.all_fitting(wording, others)
 
   filter_same(
-    range_list(0, catalog.phrases.size),
+    range_list(0, catalog.phrases.list.size),
     id => catalog.fits(id, wording, values),
     id => catalog.fits(id, wording, others),
   )
