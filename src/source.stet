@@ -35,6 +35,10 @@ pub fn decode(take bytes: List<u8>) -> Text {
   var text = bytes.into_text() else panic("the bytes are valid UTF-8")
   if text.starts_with("\u{feff}") { text = copy text.trim_prefix("\u{feff}") }
   if text.contains("\u{a0}") { text = text.replace("\u{a0}", " ") }
+  composed(text)
+}
+
+pub fn composed(take text: Text) -> Text {
   if may_need_composing(text) { unicode.nfc(text) } else { text }
 }
 

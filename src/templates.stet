@@ -141,6 +141,28 @@ fn Template.add_quoted_value(
     result is none and self == old self
   }
 
+  (quote, inside) = try find_quoted(source, rest, edit may_close)
+  first_piece = @pieces.size
+  @add_quoted_text(source, inside, columns, quote)
+  @add_hole(first_piece, is_quoted: true)
+  inside.end + quote.closer.size
+}
+
+// It can't if it's escaped, or would continue a word, as the apostrophe of d'água does.
+pub fn may_begin_value(source: Source, at: Size) -> Bool {
+  source.find(at, at + 1, block => block.stops) == at
+}
+
+// Where the value that `add_quoted_value` would take at `at` ends.
+pub fn quoted_end(source: Source, at: Size, edit may_close: [Bool; 3]) -> Size? {
+  if not may_begin_value(source, at) { return none }
+
+  (quote, inside) = try find_quoted(source, Span { ..source.whole(), start: at }, edit may_close)
+  inside.end + quote.closer.size
+}
+
+// The pair of quotes at the front of `rest`, and what's between them.
+inline fn find_quoted(source: Source, rest: Span, edit may_close: [Bool; 3]) -> (Quote, Span)? {
   quote = try Quote.all.first_where(quote => source.slice(rest).starts_with(quote.opener))
   if not may_close[Int(quote)] { return none }
 
@@ -150,10 +172,7 @@ fn Template.add_quoted_value(
     return none
   }
 
-  first_piece = @pieces.size
-  @add_quoted_text(source, Span { start, end }, columns, quote)
-  @add_hole(first_piece, is_quoted: true)
-  end + quote.closer.size
+  (quote, Span { start, end })
 }
 
 // Passes over `-`, `R$`, `-R$` or `R$ -`.
