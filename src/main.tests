@@ -456,3 +456,185 @@ test "a folder's A.FEATURE is checked" with scenarios {
     expect run_command("check f.txt s") == CommandResult { exit_code: 1, stdout: report }
   })
 }
+
+fn run_on(command: Str, known: Str, feature: Str) -> CommandResult {
+  write_file("f.txt", known)
+  write_file("a.feature", feature)
+  run_command("{command} f.txt a.feature")
+}
+
+test "a step fits a phrase if it fits any of its forms" with scenarios {
+  with_tool(() => {
+    known = """
+      [que|] [o|a] cliente paga \{valor} [à vista|em \{inteiro}x]
+      recebo em \{inteiro} [dia útil|dias úteis]
+      há \{inteiro} parcela[|s]
+      a tarifa é R$ [10|20]
+      [o|a]  lojista sai
+      """
+
+    feature = """
+      Funcionalidade: F
+      Cenário: c
+      Dado que a cliente paga R$ 5 à vista
+      E o cliente paga R$ 9,90 em 3x
+      Então recebo em 1 dia útil
+      E recebo em 30 dias úteis
+      E há 3 parcelas
+      E a tarifa é R$20,00
+      """
+
+    report = """
+      Unused phrases:
+        f.txt:5: [o|a]  lojista sai
+
+      1 scenario in 1 file. Steps: 6 matched, 0 unknown, 0 ambiguous.
+
+      """
+
+    expect run_on("check", known, feature) == CommandResult { stdout: report }
+  })
+}
+
+test "a cell can fit an option in quotes, and never one that's wording" with scenarios {
+  with_tool(() => {
+    known = """
+      o pagamento [não|] é ["aprovado"|"recusado"]
+      pago com [Pix|boleto]
+      """
+
+    feature = """
+      Funcionalidade: F
+      Esquema do Cenário: c
+      Quando pago com <meio>
+      Então o pagamento é <status>
+      Exemplos:
+      | meio | status |
+      | Pix | aprovado |
+      | Pix | aprovdao |
+      | boleto | recusado |
+      """
+
+    report = """
+      Unknown step: pago com \{texto}
+        nearest f.txt:2: pago com [Pix|boleto]
+        as pago com Pix
+        at a.feature:3, with the rows on lines 7-9
+
+      Unknown step: o pagamento é \{texto}
+        nearest f.txt:1: o pagamento [não|] é ["aprovado"|"recusado"]
+        as o pagamento é "aprovado"
+        at a.feature:4, with the row on line 8
+
+      Unused phrases:
+        f.txt:2: pago com [Pix|boleto]
+
+      3 scenarios in 1 file. Steps: 2 matched, 4 unknown, 0 ambiguous.
+
+      """
+
+    expect run_on("check", known, feature) == CommandResult { exit_code: 1, stdout: report }
+  })
+}
+
+test "a phrase is never ambiguous with itself, and is listed once" with scenarios {
+  with_tool(() => {
+    known = """
+      [o|a] cliente paga em [\{inteiro}|1|\{número}]x
+      [que|] a cliente paga [à vista|em 1x]
+      """
+
+    feature = """
+      Funcionalidade: F
+      Cenário: c
+      E o cliente paga em 1x
+      E a cliente paga em <n>x
+      E que a cliente paga em 1x
+      Exemplos:
+      | n |
+      | 1 |
+      | 2 |
+      """
+
+    report = """
+      Ambiguous step: a cliente paga em \{inteiro}x
+        fits f.txt:1: [o|a] cliente paga em [\{inteiro}|1|\{número}]x
+        fits f.txt:2: [que|] a cliente paga [à vista|em 1x]
+        at a.feature:4, with the row on line 8
+
+      2 scenarios in 1 file. Steps: 5 matched, 0 unknown, 1 ambiguous.
+
+      """
+
+    expect run_on("check", known, feature) == CommandResult { exit_code: 1, stdout: report }
+  })
+}
+
+test "the nearest form is shown if its phrase has choices" with scenarios {
+  with_tool(() => {
+    known = """
+      a cliente sai já
+      [o|a] cliente sai [hoje|]
+      [o|a] taxa é \{texto}
+      [o|a] taxa é [\{inteiro}|\{valor}]
+      """
+
+    feature = """
+      Funcionalidade: F
+      Cenário: c
+      E a cliente sai hje
+      E a cliente sai ja
+      E e taxa é R$ 2
+      """
+
+    report = """
+      Unknown step: a cliente sai hje
+        nearest f.txt:2: [o|a] cliente sai [hoje|]
+        as a cliente sai hoje
+        at a.feature:3
+
+      Unknown step: a cliente sai ja
+        nearest f.txt:1: a cliente sai já
+        at a.feature:4
+
+      Unknown step: e taxa é \{valor}
+        nearest f.txt:4: [o|a] taxa é [\{inteiro}|\{valor}]
+        as o taxa é \{valor}
+        at a.feature:5
+
+      Unused phrases:
+        f.txt:1: a cliente sai já
+        f.txt:2: [o|a] cliente sai [hoje|]
+        f.txt:3: [o|a] taxa é \{texto}
+        f.txt:4: [o|a] taxa é [\{inteiro}|\{valor}]
+
+      1 scenario in 1 file. Steps: 0 matched, 3 unknown, 0 ambiguous.
+
+      """
+
+    expect run_on("check", known, feature) == CommandResult { exit_code: 1, stdout: report }
+  })
+}
+
+test "a choice that's never closed is refused at its line" with scenarios {
+  with_tool(() => {
+    known = "o dígito é {"[0|1|2|3|4|5|6|7|8|9]".repeat(3)}\n[o|a cliente paga [hoje|amanhã]\n"
+    feature = "Funcionalidade: F\nCenário: c\nE o dígito é 123\n"
+    expect run_on(each("check", "expand"), known, feature)
+      == CommandResult { exit_code: 2, stderr: "stepmatch: f.txt:2: a choice is never closed\n" }
+  })
+}
+
+test "a description is refused if it's worded like any form" with scenarios {
+  with_tool(() => {
+    write_file("f.txt", `[que|] [o|a] cliente paga {valor}`)
+    start = "Funcionalidade: F\nCenário: c\n"
+    write_file("a.feature", "{start}Quadno a cliente paga R$ 5\nE o cliente paga R$ 5\n")
+    write_file("b.feature", "{start}Aqui a cliente paga tudo.\nDado que a cliente paga R$ 5\n")
+    expect run_command("check f.txt a.feature b.feature") == CommandResult {
+      exit_code: 2,
+      stdout: "1 file couldn't be checked, so unused phrases aren't listed.\n{one_match}",
+      stderr: "stepmatch: a.feature:3: {like_a_step}\n",
+    }
+  })
+}

@@ -1,4 +1,5 @@
 // The team's phrases, as they're written in their file.
+import ./choices
 import ./document { Document }
 import ./source { Mistake, Source, Span }
 import ./tables { Columns }
@@ -33,7 +34,13 @@ pub fn Slot.accepts(self, value: Value) -> Bool {
 pub data Phrase { line: Int, text: Text }
 
 // One way to say a phrase, which is what a step is compared with.
-pub data Form { phrase: Size, wording: List<u8>, slots: List<Slot> }
+pub data Form {
+  phrase: Size,
+  options: List<Span>,  // The part of the phrase's text that it takes from each choice.
+  text: Text,
+  wording: List<u8> = [],
+  slots: List<Slot> = [],
+}
 
 // The id of a phrase or a form is its position in its list.
 pub type Phrases { pub readonly list: List<Phrase>, pub readonly forms: List<Form> }
@@ -79,18 +86,42 @@ pub fn parse(file: [u8]) -> Phrases {
 }
 
 fn Phrases.add(edit self, text: Str, line: Int) {
+  found = choices.find(text) catch flaw { fail Mistake { line, message: flaw.message } }
   phrase = @list.size
   @list.push(Phrase { line, text })
-  @forms.push(parse_form(Source(text), phrase, line))
+
+  // Without choices it's read as it's written, since the blanks in a malformed amount count.
+  if found.is_empty() {
+    var form = Form { phrase, options: [], text: choices.tidy(text) }
+    form.read(Source(text), line)
+    return @forms.push(form)
+  }
+
+  // A form that repeats an earlier one could never decide a match, or be suggested.
+  var seen = Set<Text>()
+  for options in choices.combinations(found) {
+    spelled = choices.spell(text, found, options)
+    if spelled.is_empty() {
+      fail Mistake { line, message: "the choices give an empty form" }
+    }
+
+    if not seen.add(spelled) { continue }
+
+    var form = Form { phrase, options, text: spelled }
+    form.read(Source(spelled), line) catch mistake {
+      fail Mistake { line, message: "{mistake.message} (in the form: {spelled})" }
+    }
+
+    @forms.push(form)
+  }
 }
 
-fn parse_form(source: Source, phrase: Size, number: Int) -> Form {
+fn Form.read(edit self, source: Source, number: Int) {
   if has_slot_in_quotes(source.text) {
     message = `a slot can't be inside quotes; write {texto}, which includes them`
     fail Mistake { line: number, message }
   }
 
-  var form = Form { phrase, wording: [], slots: [] }
   var rest = source.whole()
   while find_slot(source, rest) is some(slot) {
     before = Span { start: rest.start, end: slot.start }
@@ -99,18 +130,17 @@ fn parse_form(source: Source, phrase: Size, number: Int) -> Form {
       fail Mistake { line: number, message: `leave out R$, and write {valor}, which includes it` }
     }
 
-    form.add_fixed_text(source, before)
-    form.add_slot(source.slice(slot), number)
+    @add_fixed_text(source, before)
+    @add_slot(source.slice(slot), number)
 
     // In a step, the apostrophe of {inteiro}' follows a digit, and so opens no quote.
     if source.slice(slot) != `{texto}` and source.slice(rest).starts_with("'") {
-      form.wording.push('\'')
+      @wording.push('\'')
       rest.start += 1
     }
   }
 
-  form.add_fixed_text(source, rest)
-  form
+  @add_fixed_text(source, rest)
 }
 
 // Finds the first pair of braces that has no other brace between them.
@@ -160,8 +190,8 @@ fn Form.add_fixed_text(edit self, source: Source, text: Span) {
 
 fn Form.add_slot(edit self, written: Str, line: Int) {
   kind = slot_kinds.first_where(kind => written == "\{{kind.label}}") else {
-    choices = slot_kinds.map(choice => "\{{choice.label}}").join(" ")
-    fail Mistake { line, message: "{written} isn't one of the slots {choices}" }
+    known = slot_kinds.map(other => "\{{other.label}}").join(" ")
+    fail Mistake { line, message: "{written} isn't one of the slots {known}" }
   }
 
   @wording.push(hole_mark)

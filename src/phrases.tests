@@ -7,6 +7,8 @@ test "a phrase has the wording that its steps will have" {
   expect parsed.forms == [
     Form {
       phrase: 0,
+      options: [],
+      text: `pago {valor} em 02x`,
       wording: concat(["pago ", [hole_mark], " em ", [hole_mark], "x"]),
       slots: [:of_kind(:amount), :exactly(:integer, "2")],
     },
@@ -24,6 +26,26 @@ test refusal {
   `é "{texto}"`     => `a slot can't be inside quotes; write {texto}, which includes them`
   `"a" {texto} "b"` => "accepted"
   `} a {`           => "accepted"
+}
+
+test "a phrase is refused if any of its forms is empty, or would be refused" {
+  expect refusal("[a|] [b| ]") == "the choices give an empty form"
+
+  (phrase, form) = each(
+    (`há [{inteiro}|{int}]`, `há {int}`),
+    (`[são|R$] {número}`, `R$ {número}`),
+    (`é ["a"|"{texto}"] e "b"`, `é "{texto}" e "b"`),
+  )
+  expect refusal(phrase) == "{refusal(form)} (in the form: {form})"
+}
+
+test "a form is read once its options are joined" {
+  expect parse("R$ [10|20]").forms.map(form => copy form.slots)
+    == [[:exactly(:amount, "10.00")], [:exactly(:amount, "20.00")]]
+}
+
+test "a phrase without choices keeps the blanks of a malformed amount" {
+  expect parse("R$  10.50").forms[0].accepts(values_in("R$  10.50"))
 }
 
 test "quotes and R$ are told in a phrase as they are in a step" {

@@ -4,7 +4,7 @@ import printf
 import ./catalog { Verdict }
 import ./findings { Finding, Findings, Place }
 import ./nearest { Finder, Search }
-import ./phrases { Phrases }
+import ./phrases { Form, Phrases }
 import ./source { Span }
 import ./templates { add_shape }
 import ./values { Kind }
@@ -51,8 +51,8 @@ pub simd fn Report.part(self, problems: [Size]) -> List<u8> {
   for index in problems {
     wording = @findings.problem(index).unpack(edit kinds, edit fitting)
     @add_verdict(edit out, wording, kinds, fitting)
-    if fitting.is_empty() and search.nearest(wording, kinds) is some(id) {
-      @add_phrase(edit out, "  nearest ", @phrases.forms[id].phrase)
+    if fitting.is_empty() and search.nearest(wording, kinds) is some(form) {
+      @add_suggestion(edit out, @phrases.forms[form])
     }
 
     @findings.each_place(index, edit runs, (place, rows) => @add_place(edit out, place, rows))
@@ -142,6 +142,15 @@ fn Report.add_phrase(self, edit out: List<u8>, label: Str, id: Size) {
   out.extend_number(@phrases.list[id].line, 10)
   out.extend(": ")
   add_safely(edit out, @phrases.list[id].text)
+  out.push('\n')
+}
+
+fn Report.add_suggestion(self, edit out: List<u8>, form: Form) {
+  @add_phrase(edit out, "  nearest ", form.phrase)
+  if form.options.is_empty() { return }
+
+  out.extend("  as ")
+  add_safely(edit out, form.text)
   out.push('\n')
 }
 
