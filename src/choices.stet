@@ -101,7 +101,7 @@ fn joined(phrase: Str, choices: [Choice], options: [Span]) -> Text {
   text + phrase[from..]
 }
 
-const blanks = ascii_set(" \t")
+pub const blanks = ascii_set(" \t")
 
 // Trims a form, and makes each run of blanks outside quotes one space.
 pub fn tidy(form: Str) -> Text {

@@ -1,6 +1,8 @@
 // Writes the parts of `expand`'s lines of JSON straight into a buffer.
 import json
 import ./catalog { Catalog, Verdict }
+import ./choices
+import ./phrases { Phrases }
 import ./source { Span }
 import ./templates { hole_mark }
 import ./values { Kind, Value }
@@ -86,6 +88,17 @@ pub inline fn add_verdict(edit out: List<u8>, catalog: Catalog, verdict: Verdict
   }
 
   out.extend(`],"values":[`)
+}
+
+// If a step's deciding form has options, this closes its list of values, and lists the options.
+// Either way, one list is left open.
+pub inline fn add_choices(edit out: List<u8>, known: Phrases, deciding: Size?) {
+  form = known.forms[deciding else return]
+  for index, option in form.options {
+    out.extend(if index == 0 { `],"choices":["` } else { `,"` })
+    add_escaped(edit out, option.of(known.list[form.phrase].text.bytes).trim_chars(choices.blanks))
+    out.push('"')
+  }
 }
 
 // Appends a value as far as its written form.

@@ -162,6 +162,8 @@ fn VaryingStep.add_to(
     value = values.at(hole)
     jsonl.add_value(edit out, value, stands_for_code(value.kind, catalog, judgment.form, hole))
   }
+
+  jsonl.add_choices(edit out, catalog.phrases, judgment.form)
 }
 
 // Whether a value is an integer that fills a {código} slot, in its step's deciding form.
@@ -248,6 +250,7 @@ inline fn Lister.plan_uniform_step(edit self, matcher: Matcher, index: Size) -> 
 
   judgment = matcher.judge_by_kinds(index, edit @values, edit @fitting) else return false
   for id in @fitting { @catalog.phrases.list.prefetch(id) }
+  if judgment.form is some(id) { @catalog.phrases.forms.prefetch(id) }
   step = @feature.steps[index]
   sketch = matcher.sketch
   holes = sketch.holes(index)
@@ -270,6 +273,7 @@ inline fn Lister.plan_uniform_step(edit self, matcher: Matcher, index: Size) -> 
     }
   }
 
+  jsonl.add_choices(edit @fixed, @catalog.phrases, judgment.form)
   true
 }
 

@@ -638,3 +638,58 @@ test "a description is refused if it's worded like any form" with scenarios {
     }
   })
 }
+
+fn with_choices(step: Str, options: Str) -> Text {
+  step.trim_suffix("}") + `,"choices":` + options + "}"
+}
+
+test "expand gives the options of the first form that a matched step fits" with scenarios {
+  with_tool(() => {
+    known = """
+      [que|] [o|a] cliente [não |]paga [à vista|em \{inteiro}x]
+      a agência é [\{código}|\{inteiro}]
+      a conta é [\{inteiro}|\{código}]
+      saio
+      [entro|volto]
+      volto
+      """
+
+    feature = """
+      Funcionalidade: F
+      Cenário: c
+      E a cliente não paga em 03x
+      E a agência é 0001
+      E a conta é <c>
+      Exemplos:
+      | c |
+      | 007 |
+      | 007-1 |
+      Cenário: d
+      E saio
+      E entro
+      E volto
+      E fico
+      """
+
+    payment = step_json(3, "E", `a cliente não paga em {inteiro}x`, [1], [("inteiro", "03", "3")])
+    branch = step_json(4, "E", `a agência é {inteiro}`, [2], [("inteiro", "0001", "0001")])
+    var listed = ""
+    for row, value in [("inteiro", "007", "7"), ("código", "007-1", "007-1")] {
+      slot = "\{{value.0}}"
+      listed.add(scenario_json("a.feature", 8 + row, "c", [
+        with_choices(payment, `["","a","não","em {inteiro}x"]`),
+        with_choices(branch, `["{código}"]`),
+        with_choices(step_json(5, "E", "a conta é {slot}", [3], [value]), "[\"{slot}\"]"),
+      ]))
+    }
+
+    listed.add(scenario_json("a.feature", 10, "d", [
+      step_json(11, "E", "saio", [4], []),
+      with_choices(step_json(12, "E", "entro", [5], []), `["entro"]`),
+      step_json(13, "E", "volto", [5, 6], []),
+      step_json(14, "E", "fico", [], []),
+    ]))
+
+    expect run_on("expand", known, feature) == CommandResult { stdout: listed }
+  })
+}
