@@ -7,7 +7,7 @@ import ./catalog { Catalog }
 import ./descriptions
 import ./document { Document }
 import ./gherkin { Feature }
-import ./phrases
+import ./phrases { Phrases }
 import ./source { Mistake, Span }
 
 // A file that can't be read or understood. The message names it.
@@ -21,10 +21,12 @@ fn malformed(name: Str, mistake: Mistake) -> Unusable {
   Unusable { message: "{name}:{mistake.line}: {mistake.message}" }
 }
 
-pub fn read_catalog(file: cli.File) -> Catalog {
+pub fn read_phrases(file: cli.File) -> Phrases {
   bytes = io.read(file.path()) catch e { fail unreadable(e) }
-  Catalog(phrases.parse(bytes) catch mistake { fail malformed(file.text(), mistake) })
+  phrases.parse(bytes) catch mistake { fail malformed(file.text(), mistake) }
 }
+
+pub fn read_catalog(file: cli.File) -> Catalog { Catalog(read_phrases(file)) }
 
 // A file's device and inode, which are the same by whatever name it's reached.
 pub type Identity = (Int, Int)

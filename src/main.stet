@@ -1,15 +1,20 @@
-// stepmatch COMMAND PHRASES FEATURES...
+// stepmatch COMMAND PHRASES [FEATURES...]
 import cli
 import io
 import ./checking
 import ./expanding
 import ./inputs { Unusable }
+import ./report
 import ./shortcuts { Shortcuts }
 
 // Matches the steps of Portuguese test scenarios to a team's known phrases.
+//
+// A phrase may have choices, as in: [que|] [o|a] cliente paga {inteiro} parcela[|s]
+// Taking one option from each gives a form, and a step fits the phrase if it fits any form.
 type Command =
   | check(phrases: cli.File, features: Features)   // report unknown, ambiguous and unused wording
   | expand(phrases: cli.File, features: Features)  // print each scenario and its matches as JSON
+  | forms(phrases: cli.File)                       // print every form of each phrase
 
 type Features = List<cli.File> where it.size > 0
 
@@ -39,6 +44,12 @@ fn expand(phrases: cli.File, features: [cli.File]) -> u8 {
   if expanding.print_scenarios(shortcuts, files) { exit_passed } else { exit_unusable }
 }
 
+fn forms(phrases: cli.File) -> u8 {
+  listed = report.list_forms(inputs.read_phrases(phrases))
+  io.with_stdout(add => add(listed))
+  exit_passed
+}
+
 fn main() -> u8 {
   // Once a check has begun, the exit code is 0 only if it passed, and is 1 for an unmatched step.
   claim if result == 0 { not checking.check called or checking.check returned :passed }
@@ -58,5 +69,6 @@ fn run(command: Command) -> u8 {
   match command {
     :check(phrases, features) => check(phrases, features)
     :expand(phrases, features) => expand(phrases, features)
+    :forms(phrases) => forms(phrases)
   }
 }

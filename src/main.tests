@@ -693,3 +693,59 @@ test "expand gives the options of the first form that a matched step fits" with 
     expect run_on("expand", known, feature) == CommandResult { stdout: listed }
   })
 }
+
+test "forms prints each of a phrase's forms once" with scenarios {
+  with_tool(() => {
+    known = """
+      # frases
+      [que|] [o | a] cliente sai[ hoje|], sem pagar
+
+      espero [muito|] [muito|]
+      o campo  itens[0] mostra Pix | boleto
+      a nota é ["a|b]"|"c  d"] ou "[x|y]"
+      """
+
+    listed = """
+      2: que o cliente sai hoje, sem pagar
+      2: que o cliente sai, sem pagar
+      2: que a cliente sai hoje, sem pagar
+      2: que a cliente sai, sem pagar
+      2: o cliente sai hoje, sem pagar
+      2: o cliente sai, sem pagar
+      2: a cliente sai hoje, sem pagar
+      2: a cliente sai, sem pagar
+      4: espero muito muito
+      4: espero muito
+      4: espero
+      5: o campo itens[0] mostra Pix | boleto
+      6: a nota é "a|b]" ou "[x|y]"
+      6: a nota é "c  d" ou "[x|y]"
+
+      """
+
+    write_file("f.txt", known)
+    expect run_command("forms f.txt") == CommandResult { stdout: listed }
+
+    write_file("f.txt", "[a|b]\n[b|a]")
+    expect run_command("forms f.txt") == CommandResult { stdout: "1: a\n1: b\n2: b\n2: a\n" }
+  })
+}
+
+test "forms prints nothing if the phrases can't be used" with scenarios {
+  with_tool(() => {
+    expect run_command("forms f.txt")
+      == CommandResult { exit_code: 2, stderr: "stepmatch: f.txt: no such file or folder\n" }
+
+    write_file("f.txt", "saio\n[já|]")
+    stderr = "stepmatch: f.txt:2: the choices give an empty form\n"
+    expect run_command("forms f.txt") == CommandResult { exit_code: 2, stderr }
+  })
+}
+
+test "a form can't control the terminal" with scenarios {
+  with_tool(() => {
+    checked = run_on("check", "[\u{1b}c|outro]", "Funcionalidade:\nCenário:\nE c")
+    expect checked.stdout.contains("\n  as \u{fffd}c\n")
+    expect run_command("forms f.txt").stdout == "1: \u{fffd}c\n1: outro\n"
+  })
+}

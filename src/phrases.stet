@@ -97,7 +97,7 @@ fn Phrases.add(edit self, text: Str, line: Int) {
     return @forms.push(form)
   }
 
-  // A form that repeats an earlier one could never decide a match, or be suggested.
+  // A form that repeats an earlier one is never listed or suggested, and decides no match.
   var seen = Set<Text>()
   for options in choices.combinations(found) {
     spelled = choices.spell(text, found, options)

@@ -1,4 +1,4 @@
-// The `check` command's output, for people to read.
+// The output of `check` and `forms`, for people to read.
 import masks { bitmask_x16 }
 import printf
 import ./catalog { Verdict }
@@ -110,6 +110,18 @@ fn summary(findings: Findings) -> Text {
     verdict => "{findings.steps(verdict).with_commas()} {verdict.name}"
   )
   "{scenarios} in {files}. Steps: {steps.join(", ")}.\n"
+}
+
+pub simd fn list_forms(known: Phrases) -> List<u8> {
+  var out = List<u8>()
+  for form in known.forms {
+    out.extend_number(known.list[form.phrase].line, 10)
+    out.extend(": ")
+    add_safely(edit out, form.text)
+    out.push('\n')
+  }
+
+  out
 }
 
 // Steps and file names come from other people, and mustn't be able to control the terminal.

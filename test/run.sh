@@ -16,3 +16,11 @@ grep -qF '"value":"1234.50"' out
 cat testes/a.feature | "$PROGRAM" check frases /dev/stdin /dev/stdin | grep -q '^1 scenario in 1 file'
 
 "$PROGRAM" --help | grep -q usage
+"$PROGRAM" --help | grep -qF '[o|a]'
+
+test "$("$PROGRAM" forms frases)" = '1: pago {valor}'
+if test -e /dev/full; then
+  code=0
+  "$PROGRAM" forms frases > /dev/full 2> complaint || code=$?
+  test "$code" -eq 3
+fi
