@@ -1,5 +1,5 @@
 // Compares whole reports and listings with a plain matcher's. That has no masks and no index: it
-// tokenizes each step again for each row, and tries it against every phrase.
+// tokenizes each step again for each row, and tries it against every form of every phrase.
 import json
 import random
 import ./catalog { Catalog }
@@ -66,11 +66,28 @@ fn remoteness(step: [Token], phrase: [Token]) -> (Int, Int) {
   (plain.edit_distance(chars[0], chars[1]), -fitting_tokens(values[0], values[1]))
 }
 
-data Known { line: Int, text: Text, tokens: List<Token> }
+data Known { line: Int, text: Text, forms: List<KnownForm> }
+data KnownForm { text: Text, options: List<Text>, tokens: List<Token> }
 
-fn Known.of(line: Int, text: Str) -> Known { Known { line, text, tokens: phrase_tokens(text) } }
+fn Known.of(line: Int, text: Str) -> Known { Known { line, text, forms: forms_of(text, []) } }
 
-fn Known.holes(self) -> List<Token> { @tokens.filter(token => token is :value(_, _)) }
+// In these tests every bracket is a choice's, and no phrase has a blank in quotes.
+fn forms_of(phrase: Str, options: List<Text>) -> List<KnownForm> {
+  if phrase.cut('[') is (before, some(rest)) and rest.cut(']') is (choice, some(after)) {
+    return choice.split('|').list().flat_map(option => {
+      forms_of(before + option + after, options + [copy option.trim()])
+    })
+  }
+
+  text = phrase.words().list().join(" ")
+  [KnownForm { text, options, tokens: phrase_tokens(text) }]
+}
+
+fn Known.first_fit(self, step: [Token]) -> KnownForm? {
+  @forms.first_where(form => fits(step, form.tokens))
+}
+
+fn KnownForm.holes(self) -> List<Token> { @tokens.filter(token => token is :value(_, _)) }
 
 fn Known.shown(self) -> Text { "p:{@line}: {@text}\n" }
 
@@ -86,9 +103,12 @@ fn shape_of(step: [Token]) -> Text {
 fn problem_heading(step: [Token], known: [Known], fitting: [Known]) -> Text {
   shape = shape_of(step)
   if fitting.is_empty() {
-    nearest =
-      known.min_by(phrase => remoteness(step, phrase.tokens)) else panic("there are phrases")
-    "Unknown step: {shape}\n  nearest {nearest.shown()}"
+    (phrase, form) = known
+        .flat_map(owner => owner.forms.map(own => (copy owner, copy own)))
+        .min_by(pair => remoteness(step, pair.1.tokens))
+      else panic("there are phrases")
+    shown = if phrase.text.has('[') { "  as {form.text}\n" } else { "" }
+    "Unknown step: {shape}\n  nearest {phrase.shown()}{shown}"
   } else {
     "Ambiguous step: {shape}\n" + fitting.map(phrase => "  fits {phrase.shown()}").join("")
   }
@@ -128,7 +148,7 @@ fn Suite.draft(self) -> Draft {
 }
 
 fn fitting_phrases(known: [Known], step: [Token]) -> List<Known> {
-  known.filter(phrase => fits(step, phrase.tokens))
+  known.filter(phrase => phrase.first_fit(step) is not none)
 }
 
 fn shown_rows(lines: [Int]) -> Text {
@@ -211,11 +231,18 @@ fn expect_plain_step(listed: json.Node, known: [Known], tokens: [Token]) {
   expect listed.at("verdict").decode<Text>()
     == ["unknown", "matched", "ambiguous"][min(fitting.size, 2)]
 
+  deciding = if fitting is [phrase] { phrase.first_fit(tokens) } else { none }
+  if deciding is some(form) and fitting[0].text.has('[') {
+    expect listed.at("choices").decode<List<Text>>() == form.options
+  } else {
+    expect not listed.at("choices").has_value()
+  }
+
   listed_values = listed.at("values").decode<List<Map<Text, Text>>>()
   expect listed_values.map(value => Token.value(value["kind"], value["written"]))
     == tokens.filter(token => token is :value(_, _))
   for hole, value in listed_values {
-    if fitting is [phrase] and phrase.holes()[hole] == :value("slot", `{código}`) {
+    if deciding is some(form) and form.holes()[hole] == :value("slot", `{código}`) {
       expect value["value"] == value["written"]
     } else {
       expect value["value"] == plain.lifted(value["kind"], value["written"])
@@ -288,6 +315,51 @@ test "they do whichever slots an integer fills, and however it's written" (seed:
       known: List.filled_by(6, at => Known.of(at + 1, pick(edit rng, slots, 2))),
       steps: List.filled_by(6, _ => pick(edit rng, values, 2)),
       rows: List.filled_by(3, _ => [("a", integers[rng.below(4)]), ("b", other)]),
+    })
+  }
+}
+
+// Its forms often repeat, or share a wording and overlap. None is empty.
+fn phrase_with_choices(edit rng: random.Rng, words: [Str]) -> Text {
+  var parts = List.filled_by(1 + rng.below(2), part => {
+    options = List.filled_by(1 + rng.below(3), _ => {
+      option = if part > 0 and rng.below(2) == 0 {
+        ""
+      } else {
+        pick(edit rng, words, 1 + rng.below(2))
+      }
+
+      option.replace(" ", drafts.one_of(edit rng, [" ", "  "])) + " ".repeat(rng.below(2))
+    })
+
+    if options is [only] { copy only } else { "[{options.join("|")}]" }
+  })
+
+  rng.shuffle(edit parts)
+  parts.join(" ").trim()
+}
+
+fn known_with_choices(edit rng: random.Rng, words: [Str], most: Int) -> List<Known> {
+  List.filled_by(1 + rng.below(most), at => Known.of(at + 1, phrase_with_choices(edit rng, words)))
+}
+
+test "they do when phrases have choices" (seed: u32) {
+  var rng = random.new(seed)
+  known = known_with_choices(edit rng, phrase_words + [`"pago"`], 8)
+  expect_plain_answers(Suite { ..Suite.random(edit rng), known })
+  expect_plain_answers_for(known, Draft.random(edit rng))
+}
+
+test "they do when an integer fits several forms, and the first differs between rows" (seed: u32) {
+  var rng = random.new(seed)
+  for _ in 0..5 {
+    expect_plain_answers(Suite {
+      known: known_with_choices(edit rng, [`{código}`, `{inteiro}`, `{número}`, `7`, `8`], 2),
+      steps: List.filled_by(4, _ => pick(edit rng, [`007`, `<a>`, `<b>`], 2)),
+      rows: List.filled_by(3, _ => [
+        ("a", drafts.one_of(edit rng, ["007", "08", "1.234"])),
+        ("b", drafts.one_of(edit rng, ["07", "0042-7", "2,5"])),
+      ]),
     })
   }
 }
