@@ -75,7 +75,9 @@ pub type Shortcuts {
   buckets: List<Bucket>,
   entries: List<Entry>,
   spelled_out: Set<List<u8>>,  // The wordings of forms that ask for an exact value.
+  owners: List<Size>,          // Each form's phrase. Unlike the forms, this stays in the cache.
 }
+  claim @owners == @catalog.phrases.forms.map(form => form.phrase)
   claim every index, entry in @entries {
     entry.size > max_wording
       or (@catalog.is_alone(index - 1) and entry.stands_for(@catalog.phrases.forms[index - 1]))
@@ -132,7 +134,8 @@ pub simd fn Shortcuts.new(take catalog: Catalog) -> Shortcuts {
     }
   }
 
-  Shortcuts { catalog, buckets, entries, spelled_out }
+  owners = catalog.phrases.forms.map(form => form.phrase)
+  Shortcuts { catalog, buckets, entries, spelled_out, owners }
 }
 
 // It's entry 0, or else one that has the step's wording and as many holes.
@@ -217,9 +220,7 @@ pub inline fn Matcher.prepare(edit self, text: [u8], steps: [Step], wanted: Span
   proof sketch.binding_keeps_drawing(drawn, @sketch, text, steps)
 }
 
-pub inline fn Matcher.phrase_of(self, form: Size) -> Size {
-  @shortcuts.catalog.phrases.forms[form].phrase
-}
+pub inline fn Matcher.phrase_of(self, form: Size) -> Size { @shortcuts.owners[form] }
 
 // If this returns a form, the step fits it in every row, and fits no other.
 pub inline fn Matcher.sole_fit(self, step: Size) -> Size? {
