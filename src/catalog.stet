@@ -24,7 +24,13 @@ pub fn Catalog.new(take phrases: Phrases) -> Catalog {
   claim result.phrases == phrases
 
   var by_wording = Map<List<u8>, List<Size>>()
-  for id, form in phrases.forms { by_wording.get_or_insert(form.wording, []).push(id) }
+  for id, form in phrases.forms {
+    invariant every _, ids in by_wording {
+      is_rising(ids) and every done in ids { done < id }
+    }
+
+    by_wording.get_or_insert(form.wording, []).push(id)
+  }
 
   Catalog { phrases, by_wording }
 }
@@ -60,6 +66,8 @@ pub data Judgment { verdict: Verdict, form: Size? = none }
 // The definition of a fit, which doesn't use the index. A step fits a phrase if it fits any of its
 // forms.
 pub spec fn Catalog.fits(self, id: Int, wording: [u8], values: Values) -> Bool {
+  opaque
+
   any form in @phrases.forms { form.phrase == id and form.fits(wording, values) }
 }
 
@@ -77,6 +85,14 @@ pub spec fn Catalog.is_judgment(
     and (every id in 0..@phrases.list.size { fitting.has(id) or not @fits(id, wording, values) })
     and (verdict is :unknown) == (fitting.size == 0)
     and (verdict is :ambiguous) == (fitting.size >= 2)
+}
+
+// Just a matched step has a deciding form. It fits that one, and no earlier one.
+pub spec fn Catalog.is_decided(self, judgment: Judgment, wording: [u8], values: Values) -> Bool {
+  deciding = judgment.form else return judgment.verdict is not :matched
+  judgment.verdict is :matched
+    and deciding < @phrases.forms.size
+    and every id in 0..=deciding { @phrases.forms[id].fits(wording, values) == (id == deciding) }
 }
 
 // The phrases that the step fits, found by trying every one.
@@ -110,6 +126,7 @@ pub proof fn has_one_judgment(
 // Replaces `fitting` with the ids of the phrases that the step fits.
 pub fn Catalog.judge(self, wording: [u8], values: Values, edit fitting: List<Size>) -> Judgment {
   claim @is_judgment(result.verdict, fitting, wording, values)
+  claim @is_decided(result, wording, values)
   claim every id in fitting { @fits(id, wording, values) }
   claim every id in 0..@phrases.list.size {
     if @fits(id, wording, values) { fitting.has(id) }
@@ -126,6 +143,7 @@ pub fn Catalog.judge(self, wording: [u8], values: Values, edit fitting: List<Siz
     }
   }
 
+  // No phrase is ambiguous with itself, however many of its forms the step fits.
   claim if result.verdict is :ambiguous { fitting.size >= 2 and fitting[0] != fitting[1] }
 
   fitting.clear()
@@ -138,7 +156,13 @@ pub fn Catalog.judge(self, wording: [u8], values: Values, edit fitting: List<Siz
     }
 
     invariant every found in fitting {
-      at > 0 and found <= @phrases.forms[candidates[at - 1]].phrase
+      at > 0
+        and found <= @phrases.forms[candidates[at - 1]].phrase
+        and @fits(found, wording, values)
+    }
+
+    invariant if fitting.size == 1 {
+      @is_decided(Judgment { verdict: :matched, form: deciding }, wording, values)
     }
 
     form = @phrases.forms[id]

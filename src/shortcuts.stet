@@ -229,6 +229,11 @@ pub inline fn Matcher.sole_fit(self, step: Size) -> Size? {
     every values: Values {
       if @sketch.may_hold(step, values) {
         @shortcuts.catalog.is_judgment(:matched, [@phrase_of(id)], @sketch.wording_of(step), values)
+          and @shortcuts.catalog.is_decided(
+            Judgment { verdict: :matched, form: id },
+            @sketch.wording_of(step),
+            values,
+          )
       }
     }
   }
@@ -265,6 +270,7 @@ pub inline fn Matcher.judge_by_kinds(
     every row: Values {
       if @sketch.may_hold(step, row) {
         @shortcuts.catalog.is_judgment(judgment.verdict, fitting, @sketch.wording_of(step), row)
+          and @shortcuts.catalog.is_decided(judgment, @sketch.wording_of(step), row)
       }
     }
   }
