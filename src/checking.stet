@@ -66,6 +66,7 @@ fn Total.add(edit self, take batch: Surveyed) {
 
   @found.mark_used(batch.is_used)
   for position, (index, reading, tally) in batch.files {
+    // Adding a file loses nothing of the ones before it.
     invariant every done in 0..position { @has_file(old @seen, batch, done) }
     invariant every file: Identity {
       if @seen.has(file) { was_seen(old @seen, batch, position, file) }

@@ -121,11 +121,6 @@ proof fn equal_values_fit_alike(catalog: Catalog, wording: [u8], values: Values,
   claim values.kind_list() == others.kind_list()
   claim catalog.all_fitting(wording, values) == catalog.all_fitting(wording, others)
 
-  prove every form in catalog.phrases.forms { form.takes(values) == form.takes(others) }
-  prove every id: Int {
-    catalog.fits(id, wording, values) == catalog.fits(id, wording, others)
-  }
-
   filter_same(
     range_list(0, catalog.phrases.list.size),
     id => catalog.fits(id, wording, values),
