@@ -82,3 +82,14 @@ expect("described", 100_000, 100_000, 0)
 runs = ["“", " 'a", "<", "\\", "1 ", "R$ "]
 write("long", START + "".join(f"E {text * 20_000}\n" for text in runs))
 expect("long", 1, 0, len(runs))
+
+# Every phrase has choices, and a hundred of them have as many forms as a phrase may.
+WIDEST = " [a|b|c|d|e|f|g|h|i|]" * 3
+write("frases", "\n".join(f"[que|] {phrase} [hoje|]" if index % 20 else phrase + WIDEST
+                          for index, phrase in enumerate(PHRASES)))
+expect("suite", total, total * STEPS, FILES)
+
+# All of these forms have one wording.
+write("frases", "o dígito é " + "[0|1|2|3|4|5|6|7|8|9]" * 3)
+write("digits", START + "E o dígito é <n>\nExemplos:\n|n|\n" + "".join(f"|{n}|\n" for n in range(20_000)))
+expect("digits", 20_000, 1000, 19_000)
