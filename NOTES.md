@@ -3,6 +3,8 @@
 ## Open questions
 - Is a choice "inside brackets" if a `[` before it has no bar and is never closed, as in
   `a faixa [0, 10) é [aceita|recusada]`? For now it isn't, and that `[` is wording.
+- Should the blanks in a spelled-out malformed amount count? The phrase `R$  10.50`, with no choices,
+  still fits only a step with both spaces, though `forms` shows one. It's the one exception to rule 11.
 
 ## Rules that always hold
 1. A step that fits forms of two phrases is always reported as ambiguous, with every phrase that it
