@@ -1,10 +1,10 @@
 # Notes
 
 ## Open questions
-- Is a choice "inside brackets" if a `[` before it has no bar and is never closed, as in
-  `a faixa [0, 10) é [aceita|recusada]`? For now it isn't, and that `[` is wording.
-- Should the blanks in a spelled-out malformed amount count? The phrase `R$  10.50`, with no choices,
-  still fits only a step with both spaces, though `forms` shows one. It's the one exception to rule 11.
+- Should `check` pass over an ambiguous step in a draft? It's meant to skip drafts, but SPEC.md says
+  that such a step is always reported (rule 1). For now it's listed and fails the check, though like
+  any step of a draft it's left out of the summary, which may then say `0 ambiguous`.
+- Should a phrase that only drafts use be called unused? For now it isn't, by rule 6.
 
 ## Rules that always hold
 1. A step that fits forms of two phrases is always reported as ambiguous, with every phrase that it
@@ -20,6 +20,7 @@
    Other prose is accepted, but for the slips that are listed below.
 10. In a file that isn't refused, every step of every scenario is matched at least once.
 11. A step fits a phrase just if it would fit one of its forms, written as a phrase of its own.
+12. An unknown step in a draft never fails a check, and one outside a draft always does.
 
 ## Other rules
 Wording and values:
@@ -31,7 +32,8 @@ Wording and values:
 - An integer is lifted without leading zeros or points, unless it fills `{código}` in a matched step.
   Its kind is `inteiro` either way.
 - A value that a phrase spells out fits equal values of its kind, from a step or from a cell. So
-  `banco 001` fits `banco 1`.
+  `banco 001` fits `banco 1`. A malformed amount is compared as it's written in the step and in the
+  form, so the phrase `R$  10.50`, with two spaces, fits only a step that has one.
 - A quote that isn't closed is wording. In quotes, `\` escapes the closing quote and itself.
 - `<name>` is a placeholder only if the table has that column. Otherwise it stays as it's written.
   A name may have any character. If two fit, one with no `<`, `>` or escape wins, and then the first.
@@ -48,13 +50,16 @@ Wording and values:
 Choices:
 - To find a phrase's choices, its quotes are paired as it's written, so `[15"|17"]` is no choice. But
   a quote right after a choice opens nothing if it couldn't in any form, as in `[5|10]'`.
+- A `[` that has no bar and is never closed is wording, as in `a faixa [0, 10) é [aceita|recusada]`.
 - A form is put in NFC once its options are joined. One that begins with `#` isn't a comment.
 - The limit of 1,000 counts forms that repeat. A refusal for one bad form shows that form.
 
 Features:
 - `check` matches and counts a background's steps once. `expand` repeats them in each scenario.
-- Tags, and a step's own table or doc string, are passed over. Only a comment can share a line with
-  tags, and a doc string that's closed on its first line is refused.
+- Tags other than `@rascunho`, and a step's own table or doc string, are passed over. Only a comment
+  can share a line with tags, and a doc string that's closed on its first line is refused.
+- Only blanks end a tag, so `@pix@rascunho` and `@rascunho#12` mark no draft.
+- A background is a draft only if its feature or its rule is, even if all the scenarios that use it are.
 - As in Gherkin, free text between a heading and its first step is a description. But a first step
   such as `dado …` is refused, unless the line right above it is an unfinished sentence.
 - To see if a description line looks like a step, it's read with each of its scenario's tables in
