@@ -749,3 +749,13 @@ test "a form can't control the terminal" with scenarios {
     expect run_command("forms f.txt").stdout == "1: \u{fffd}c\n1: outro\n"
   })
 }
+
+test "a malformed amount's blanks are tidied, and a lone bracket is wording" with scenarios {
+  with_tool(() => {
+    known = "recuso R$  10.50\na faixa [0, 10) é [aceita|recusada]\n"
+    feature = "Funcionalidade: F\nCenário: c\nE recuso R$ 10.50\nE a faixa [0, 10) é aceita\n"
+    expect run_on("check", known, feature) == CommandResult {
+      stdout: "1 scenario in 1 file. Steps: 2 matched, 0 unknown, 0 ambiguous.\n",
+    }
+  })
+}

@@ -90,10 +90,11 @@ fn Phrases.add(edit self, text: Str, line: Int) {
   phrase = @list.size
   @list.push(Phrase { line, text })
 
-  // Without choices it's read as it's written, since the blanks in a malformed amount count.
+  // Without choices there's only one form, so a refusal needn't show it.
   if found.is_empty() {
-    var form = Form { phrase, options: [], text: choices.tidy(text) }
-    form.read(Source(text), line)
+    tidied = choices.tidy(text)
+    var form = Form { phrase, options: [], text: tidied }
+    form.read(Source(tidied), line)
     return @forms.push(form)
   }
 

@@ -44,8 +44,8 @@ test "a form is read once its options are joined" {
     == [[:exactly(:amount, "10.00")], [:exactly(:amount, "20.00")]]
 }
 
-test "a phrase without choices keeps the blanks of a malformed amount" {
-  expect parse("R$  10.50").forms[0].accepts(values_in("R$  10.50"))
+test "a phrase without choices is read from its form too" {
+  expect parse(each("R$  10.50", "R$\t10.50")).forms == parse("R$ 10.50").forms
 }
 
 test "quotes and R$ are told in a phrase as they are in a step" {
