@@ -1,6 +1,6 @@
 import random
 import unicode
-import ./drafts { Draft, one_of }
+import ./samples { Sample, one_of }
 
 // Shows each background's steps, and then each outline's name, rule, steps and rows' lines.
 fn structure(text: Str) -> List<Text> {
@@ -127,9 +127,9 @@ test "prose that begins like a heading is only refused right above a step" {
 }
 
 // A file with a slip may be refused, or read as it was meant. It may never be read in another way.
-fn expect_no_misreading(draft: Draft, number: Int, slip: fn(Str) -> Text) {
-  meant = structure(draft.text)
-  found = structure(draft.with_line(number, slip)) catch mistake {
+fn expect_no_misreading(sample: Sample, number: Int, slip: fn(Str) -> Text) {
+  meant = structure(sample.text)
+  found = structure(sample.with_line(number, slip)) catch mistake {
     expect mistake.line >= number or mistake.message == "this doc string is never closed"
     return
   }
@@ -138,8 +138,8 @@ fn expect_no_misreading(draft: Draft, number: Int, slip: fn(Str) -> Text) {
 }
 
 // The lines of the headings that have steps or a table below them.
-fn heading_lines(draft: Draft) -> List<Int> {
-  blocks = draft.backgrounds + draft.outlines
+fn heading_lines(sample: Sample) -> List<Int> {
+  blocks = sample.backgrounds + sample.outlines
   blocks.filter(block => not block.steps.is_empty()).map(block => block.line)
     + blocks.flat_map(block => block.examples)
 }
@@ -160,9 +160,9 @@ fn mistyped_heading(edit rng: random.Rng, heading: Str) -> Text {
 
 test "no slip in a heading loses or moves a step or a row" (seed: u32) {
   var rng = random.new(seed)
-  draft = Draft.random(edit rng)
-  for number in heading_lines(draft) {
-    expect_no_misreading(draft, number, heading => mistyped_heading(edit rng, heading))
+  sample = Sample.random(edit rng)
+  for number in heading_lines(sample) {
+    expect_no_misreading(sample, number, heading => mistyped_heading(edit rng, heading))
   }
 }
 
@@ -174,10 +174,10 @@ test "a tag doesn't hide the rest of its line" {
 
 test "no heading, step or row is lost to a tag before it" (seed: u32) {
   var rng = random.new(seed)
-  draft = Draft.random(edit rng)
-  for number in 1..=draft.line_count {
+  sample = Sample.random(edit rng)
+  for number in 1..=sample.line_count {
     tags = one_of(edit rng, ["@pix ", "@a @b\t", "@issue#12 ", "@ "])
-    expect_no_misreading(draft, number, line => tags + line)
+    expect_no_misreading(sample, number, line => tags + line)
   }
 }
 
@@ -193,11 +193,11 @@ test "a sentence may be wrapped before such a word, but not across a blank line"
 
 test "no step is lost to its keyword's case" (seed: u32) {
   var rng = random.new(seed)
-  draft = Draft.random(edit rng)
-  for (number, _) in (draft.backgrounds + draft.outlines).flat_map(block => block.steps) {
+  sample = Sample.random(edit rng)
+  for (number, _) in (sample.backgrounds + sample.outlines).flat_map(block => block.steps) {
     keyword = one_of(edit rng, ["dado", "dadas", "DADO", "quando", "QUando", "então", "ENTAO"])
     expect_no_misreading(
-      draft,
+      sample,
       number,
       step => "{keyword} {step.trim().cut_in(ascii_set(" \t")).1 else ""}",
     )
@@ -230,11 +230,11 @@ const needs_rows = "this scenario needs Exemplos: with at least one row below th
 
 test "a feature is refused just if an outline has no rows, and at its heading" (seed: u32) {
   var rng = random.new(seed)
-  draft = Draft.random(edit rng, may_lack_rows: true)
-  if draft.outlines.first_where(outline => outline.rows.is_empty()) is some(empty) {
-    expect structure(draft.text) fails Mistake { line: empty.line, message: needs_rows }
+  sample = Sample.random(edit rng, may_lack_rows: true)
+  if sample.outlines.first_where(outline => outline.rows.is_empty()) is some(empty) {
+    expect structure(sample.text) fails Mistake { line: empty.line, message: needs_rows }
   } else {
-    expect Feature.of(Document.of(draft.text)).outlines.size == draft.outlines.size
+    expect Feature.of(Document.of(sample.text)).outlines.size == sample.outlines.size
   }
 }
 

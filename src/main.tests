@@ -2,7 +2,7 @@
 import file_details
 import random
 import server/scenarios { CommandResult, main_host, run_command, write_file }
-import ./drafts { Draft, one_of }
+import ./samples { Sample, one_of }
 import ./plain
 
 fn with_tool(scene: fn()) {
@@ -347,10 +347,10 @@ fn plain_wording(step: Str, columns: [Text]) -> Text {
 }
 
 // Each heading's line, and the columns of each table that a step below it would be read with.
-fn headings_of(draft: Draft) -> List<(Int, List<List<Text>>)> {
+fn headings_of(sample: Sample) -> List<(Int, List<List<Text>>)> {
   no_table: List<List<Text>> = [[]]
-  var headings = draft.titles.map(line => (line, copy no_table))
-  for block in draft.backgrounds + draft.outlines {
+  var headings = sample.titles.map(line => (line, copy no_table))
+  for block in sample.backgrounds + sample.outlines {
     tables = if block.columns.is_empty() { no_table } else { block.columns }
     for line in block.examples + [block.line] { headings.push((line, tables)) }
   }
@@ -373,13 +373,13 @@ test "a description is refused just if it's worded like a phrase, wherever it is
     with scenarios {
   with_tool(() => {
     var rng = random.new(seed)
-    draft = Draft.random(edit rng)
+    sample = Sample.random(edit rng)
     known = worded_phrases.filter(_ => rng.below(2) == 0)
     write_file("frases", known.map(phrase => phrase.0).join("\n"))
     command = one_of(edit rng, ["check frases a", "expand frases a"])
-    for (number, tables) in headings_of(draft) {
+    for (number, tables) in headings_of(sample) {
       // Below any other heading, a keyword would make a real step.
-      is_title = draft.titles.has(number)
+      is_title = sample.titles.has(number)
       is_keyword = is_title and rng.below(3) > 0
       word = if is_keyword {
         one_of(edit rng, ["Dadas", "Quando", "Entao", "E", "*"])
@@ -387,15 +387,15 @@ test "a description is refused just if it's worded like a phrase, wherever it is
         one_of(edit rng, ["Quadno", "Given", "Dado:", "Como", "e", "-", "1.", "\""])
       }
 
-      step = drafts.random_step(edit rng)
+      step = samples.random_step(edit rng)
       line = word + one_of(edit rng, [" ", "\t", " \t "]) + step
-      write_file("a", draft.with_line(number, heading => "{heading}{draft.line_end}# {line}"))
+      write_file("a", sample.with_line(number, heading => "{heading}{sample.line_end}# {line}"))
       as_comment = run_command(command)
       expect as_comment.stderr == ""
 
       is_worded =
         tables.any(columns => known.any(phrase => phrase.1 == plain_wording(step, columns)))
-      write_file("a", draft.with_line(number, heading => "{heading}{draft.line_end}  {line}"))
+      write_file("a", sample.with_line(number, heading => "{heading}{sample.line_end}  {line}"))
       done = run_command(command)
       if is_worded and (is_keyword or not is_title) {
         expect done.exit_code == 2 and done.stderr == "stepmatch: a:{number + 1}: {like_a_step}\n"

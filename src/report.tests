@@ -7,7 +7,7 @@ import ./survey { Surveyor }
 import ./gherkin { Feature }
 import ./listing
 import ./document { Document }
-import ./drafts { Block, Draft }
+import ./samples { Block, Sample }
 import ./plain { Token }
 import ./shortcuts { Matcher, Shortcuts }
 
@@ -131,20 +131,20 @@ fn Suite.random(edit rng: random.Rng) -> Suite {
   }
 }
 
-fn Suite.draft(self) -> Draft {
-  var draft = Draft {}, outline = Block {}
-  _ = draft.add("Funcionalidade:")
-  _ = draft.add("Esquema do Cenário:")
-  for step in @steps { outline.steps.push((draft.add("Dado {step}"), step)) }
-  _ = draft.add("Exemplos:")
-  _ = draft.add("| a | b |")
+fn Suite.sample(self) -> Sample {
+  var sample = Sample {}, outline = Block {}
+  _ = sample.add("Funcionalidade:")
+  _ = sample.add("Esquema do Cenário:")
+  for step in @steps { outline.steps.push((sample.add("Dado {step}"), step)) }
+  _ = sample.add("Exemplos:")
+  _ = sample.add("| a | b |")
   for row in @rows {
-    outline.rows.push((draft.add("| {row[0].1} | {row[1].1} |"), row))
-    _ = draft.add("")
+    outline.rows.push((sample.add("| {row[0].1} | {row[1].1} |"), row))
+    _ = sample.add("")
   }
 
-  draft.outlines.push(outline)
-  draft
+  sample.outlines.push(outline)
+  sample
 }
 
 fn fitting_phrases(known: [Known], step: [Token]) -> List<Known> {
@@ -164,9 +164,9 @@ fn shown_rows(lines: [Int]) -> Text {
   ["", ", with the row on line", ", with the rows on lines"][min(lines.size, 2)] + shown
 }
 
-fn expected_report(known: [Known], draft: Draft) -> Text {
+fn expected_report(known: [Known], sample: Sample) -> Text {
   var problems = Map<Text, Map<Int, List<Int>>>(), unused = copy known, counts = [0; 3]
-  for block in draft.backgrounds + draft.outlines {
+  for block in sample.backgrounds + sample.outlines {
     for (line, step) in block.steps {
       for (row_line, row) in block.rows {
         tokens = plain.tokenize(step, row)
@@ -194,7 +194,7 @@ fn expected_report(known: [Known], draft: Draft) -> Text {
     report.add("Unused phrases:\n{unused.map(phrase => "  {phrase.shown()}").join("")}\n")
   }
 
-  scenarios = draft.outlines.sum(outline => outline.rows.size).with_noun("scenario", "scenarios")
+  scenarios = sample.outlines.sum(outline => outline.rows.size).with_noun("scenario", "scenarios")
   report
     + "{scenarios} in 1 file. "
     + "Steps: {counts[1]} matched, {counts[0]} unknown, {counts[2]} ambiguous.\n"
@@ -250,19 +250,19 @@ fn expect_plain_step(listed: json.Node, known: [Known], tokens: [Token]) {
   }
 }
 
-fn expect_plain_answers_for(known: [Known], draft: Draft) {
+fn expect_plain_answers_for(known: [Known], sample: Sample) {
   catalog = Catalog(phrases.parse(known.map(phrase => phrase.text).join("\n")))
-  document = Document.of(draft.text)
+  document = Document.of(sample.text)
   feature = Feature.of(document)
-  expect reported(catalog, document) == expected_report(known, draft)
+  expect reported(catalog, document) == expected_report(known, sample)
 
   shortcuts = Shortcuts(catalog)
   var matcher = Matcher(shortcuts), out = List<u8>()
   listing.add_lines(edit matcher, "f", document.bytes, feature, edit out, (edit _out) => {})
   listed = out.utf8_lossy()
   var lines = listed.lines().reversed()
-  expect lines.size == draft.outlines.sum(outline => outline.rows.size)
-  for outline in draft.outlines {
+  expect lines.size == sample.outlines.sum(outline => outline.rows.size)
+  for outline in sample.outlines {
     steps = outline.inherited + outline.steps
     for (row_line, row) in outline.rows {
       scenario = json.parse(lines.pop() else panic("the lines were counted"))
@@ -277,7 +277,7 @@ fn expect_plain_answers_for(known: [Known], draft: Draft) {
   }
 }
 
-fn expect_plain_answers(suite: Suite) { expect_plain_answers_for(suite.known, suite.draft()) }
+fn expect_plain_answers(suite: Suite) { expect_plain_answers_for(suite.known, suite.sample()) }
 
 test "both commands give the plain matcher's answers" (seed: u32) {
   expect_plain_answers(Suite.seeded(seed))
@@ -300,7 +300,7 @@ test "they do when each column has one kind, so that rows are judged together" (
 
 test "they do on a whole feature, with backgrounds, rules and several tables" (seed: u32) {
   var rng = random.new(seed)
-  expect_plain_answers_for(Suite.seeded(seed).known, Draft.random(edit rng))
+  expect_plain_answers_for(Suite.seeded(seed).known, Sample.random(edit rng))
 }
 
 test "they do whichever slots an integer fills, and however it's written" (seed: u32) {
@@ -309,8 +309,8 @@ test "they do whichever slots an integer fills, and however it's written" (seed:
   values = [`007`, `1.234`, `-0`, `<a>`, `<a>`, `0<a>`, `-<a>`, `"<a>"`]
   for _ in 0..20 {
     // A cell of another kind, or one with a quote, changes how the whole table is written out.
-    integers = ["007", "1.234", "-05", drafts.one_of(edit rng, ["0", "0042-7"])]
-    other = drafts.one_of(edit rng, ["é", `"é"`])
+    integers = ["007", "1.234", "-05", samples.one_of(edit rng, ["0", "0042-7"])]
+    other = samples.one_of(edit rng, ["é", `"é"`])
     expect_plain_answers(Suite {
       known: List.filled_by(6, at => Known.of(at + 1, pick(edit rng, slots, 2))),
       steps: List.filled_by(6, _ => pick(edit rng, values, 2)),
@@ -329,7 +329,7 @@ fn phrase_with_choices(edit rng: random.Rng, words: [Str]) -> Text {
         pick(edit rng, words, 1 + rng.below(2))
       }
 
-      option.replace(" ", drafts.one_of(edit rng, [" ", "  "])) + " ".repeat(rng.below(2))
+      option.replace(" ", samples.one_of(edit rng, [" ", "  "])) + " ".repeat(rng.below(2))
     })
 
     if options is [only] { copy only } else { "[{options.join("|")}]" }
@@ -347,7 +347,7 @@ test "they do when phrases have choices" (seed: u32) {
   var rng = random.new(seed)
   known = known_with_choices(edit rng, phrase_words + [`"pago"`], 8)
   expect_plain_answers(Suite { ..Suite.random(edit rng), known })
-  expect_plain_answers_for(known, Draft.random(edit rng))
+  expect_plain_answers_for(known, Sample.random(edit rng))
 }
 
 test "they do when an integer fits several forms, and the first differs between rows" (seed: u32) {
@@ -357,21 +357,21 @@ test "they do when an integer fits several forms, and the first differs between 
       known: known_with_choices(edit rng, [`{código}`, `{inteiro}`, `{número}`, `7`, `8`], 2),
       steps: List.filled_by(4, _ => pick(edit rng, [`007`, `<a>`, `<b>`], 2)),
       rows: List.filled_by(3, _ => [
-        ("a", drafts.one_of(edit rng, ["007", "08", "1.234"])),
-        ("b", drafts.one_of(edit rng, ["07", "0042-7", "2,5"])),
+        ("a", samples.one_of(edit rng, ["007", "08", "1.234"])),
+        ("b", samples.one_of(edit rng, ["07", "0042-7", "2,5"])),
       ]),
     })
   }
 }
 
 fn expect_plain_answers_with_column(name: Str, step: Str) {
-  var draft = Draft {}, outline = Block {}
-  for line in ["Funcionalidade:", "Cenário:"] { _ = draft.add(line) }
-  outline.steps.push((draft.add("E {step}"), step))
-  for line in ["Exemplos:", "| {drafts.escaped(name)} |"] { _ = draft.add(line) }
-  outline.rows.push((draft.add("| 2 |"), [(name, "2")]))
-  draft.outlines.push(outline)
-  expect_plain_answers_for(Suite.seeded(0).known, draft)
+  var sample = Sample {}, outline = Block {}
+  for line in ["Funcionalidade:", "Cenário:"] { _ = sample.add(line) }
+  outline.steps.push((sample.add("E {step}"), step))
+  for line in ["Exemplos:", "| {samples.escaped(name)} |"] { _ = sample.add(line) }
+  outline.rows.push((sample.add("| 2 |"), [(name, "2")]))
+  sample.outlines.push(outline)
+  expect_plain_answers_for(Suite.seeded(0).known, sample)
 }
 
 test "they do whatever a column is named" (seed: u32) {

@@ -11,7 +11,7 @@ pub data Block {
   rows: List<(Int, List<(Text, Text)>)> = [],
 }
 
-pub data Draft {
+pub data Sample {
   text: Text = "",
   line_count: Int = 0,
   line_end: Text = "\n",
@@ -21,14 +21,14 @@ pub data Draft {
 }
 
 // Returns the new line's number.
-pub fn Draft.add(edit self, line: Str) -> Int {
+pub fn Sample.add(edit self, line: Str) -> Int {
   @text.add(line + @line_end)
   @line_count += 1
   @line_count
 }
 
 // The text, with one line rewritten.
-pub fn Draft.with_line(self, number: Int, rewrite: fn(Str) -> Text) -> Text {
+pub fn Sample.with_line(self, number: Int, rewrite: fn(Str) -> Text) -> Text {
   var lines = @text.split_text(@line_end).map(line => copy line)
   lines[number - 1] = rewrite(lines[number - 1])
   lines.join(@line_end)
@@ -72,7 +72,7 @@ const families: [[Str; 3]] = [
   [`" é "`, `a|b\`, "um nome tão comprido que não cabe em uma janela de sessenta e quatro bytes"],
 ]
 
-fn Draft.add_filler(edit self, edit rng: random.Rng) {
+fn Sample.add_filler(edit self, edit rng: random.Rng) {
   if rng.below(5) == 0 {
     _ = @add(one_of(edit rng, ["", " \t", "  # | 1 | 2 |", "@lento", "@a\t@b # c d"]))
   }
@@ -87,7 +87,7 @@ const descriptions = [
 ]
 
 // Returns the heading's line.
-fn Draft.add_heading(edit self, edit rng: random.Rng, heading: Str) -> Int {
+fn Sample.add_heading(edit self, edit rng: random.Rng, heading: Str) -> Int {
   number = @add(heading)
   if rng.below(3) == 0 {
     for line in one_of(edit rng, descriptions).lines() { _ = @add(line) }
@@ -96,7 +96,7 @@ fn Draft.add_heading(edit self, edit rng: random.Rng, heading: Str) -> Int {
   number
 }
 
-fn Draft.add_block(edit self, edit rng: random.Rng, heading: Str) -> Block {
+fn Sample.add_block(edit self, edit rng: random.Rng, heading: Str) -> Block {
   var block = Block { line: @add_heading(edit rng, heading) }
   for _ in 0..rng.below(4) {
     step = random_step(edit rng)
@@ -114,7 +114,7 @@ fn Draft.add_block(edit self, edit rng: random.Rng, heading: Str) -> Block {
 
 pub fn escaped(cell: Str) -> Text { cell.replace(`\`, `\\`).replace("|", `\|`) }
 
-fn Draft.add_cells(edit self, edit rng: random.Rng, cells: [Text]) -> Int {
+fn Sample.add_cells(edit self, edit rng: random.Rng, cells: [Text]) -> Int {
   @add_filler(edit rng)
   bar = one_of(edit rng, ["|", " | ", "     |"])
   @add(
@@ -125,7 +125,7 @@ fn Draft.add_cells(edit self, edit rng: random.Rng, cells: [Text]) -> Int {
   )
 }
 
-fn Draft.add_table(edit self, edit rng: random.Rng, edit outline: Block) {
+fn Sample.add_table(edit self, edit rng: random.Rng, edit outline: Block) {
   var columns = List.filled_by([1, 1, 7, 20][rng.below(4)], spare => "c{spare}")
   for name in names {
     if rng.below(8) > 0 { columns.insert(rng.below(columns.size + 1), name) }
@@ -147,7 +147,7 @@ fn Draft.add_table(edit self, edit rng: random.Rng, edit outline: Block) {
 }
 
 // Returns the background's steps.
-fn Draft.add_background(edit self, edit rng: random.Rng) -> List<(Int, Text)> {
+fn Sample.add_background(edit self, edit rng: random.Rng) -> List<(Int, Text)> {
   if rng.below(2) == 0 { return [] }
 
   background = Block { ..@add_block(edit rng, "Contexto:"), rows: [(0, [])] }
@@ -156,25 +156,25 @@ fn Draft.add_background(edit self, edit rng: random.Rng) -> List<(Int, Text)> {
 }
 
 // It's well formed, unless an outline may lack rows.
-pub fn Draft.random(edit rng: random.Rng, may_lack_rows: Bool = false) -> Draft {
-  var draft = Draft { line_end: one_of(edit rng, ["\n", "\r\n", "\r"]) }
-  draft.titles.push(draft.add_heading(edit rng, "Funcionalidade:"))
-  common = draft.add_background(edit rng)
+pub fn Sample.random(edit rng: random.Rng, may_lack_rows: Bool = false) -> Sample {
+  var sample = Sample { line_end: one_of(edit rng, ["\n", "\r\n", "\r"]) }
+  sample.titles.push(sample.add_heading(edit rng, "Funcionalidade:"))
+  common = sample.add_background(edit rng)
   var inherited = copy common
   for _ in 0..rng.below(6) {
     if rng.below(4) == 0 {
-      draft.titles.push(draft.add_heading(edit rng, "Regra:"))
-      inherited = common + draft.add_background(edit rng)
+      sample.titles.push(sample.add_heading(edit rng, "Regra:"))
+      inherited = common + sample.add_background(edit rng)
     }
 
     heading = one_of(edit rng, ["Cenário:", "Esquema do Cenário:", "Delineação do Cenário:"])
-    var outline = Block { ..draft.add_block(edit rng, heading), inherited }
+    var outline = Block { ..sample.add_block(edit rng, heading), inherited }
     table_count = rng.below(4)
-    for _ in 0..table_count { draft.add_table(edit rng, edit outline) }
+    for _ in 0..table_count { sample.add_table(edit rng, edit outline) }
     if table_count == 0 and heading == "Cenário:" { outline.rows.push((outline.line, [])) }
-    while outline.rows.is_empty() and not may_lack_rows { draft.add_table(edit rng, edit outline) }
-    draft.outlines.push(outline)
+    while outline.rows.is_empty() and not may_lack_rows { sample.add_table(edit rng, edit outline) }
+    sample.outlines.push(outline)
   }
 
-  draft
+  sample
 }
