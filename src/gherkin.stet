@@ -22,7 +22,10 @@ pub spec fn Step.tokens(self, text: [u8], columns: Names) -> Tokens {
 
 // A scenario as it's written, before its examples are expanded. `rule` counts the Regra headings
 // above it.
-pub data Outline { line: Int, name: Span, rule: Size, steps: Span, tables: Span }
+pub data Outline { line: Int, name: Span, rule: Size, steps: Span, tables: Span, is_draft: Bool }
+
+// It's a draft if its feature or its rule is.
+pub data Background { steps: Span, is_draft: Bool }
 
 // A line of a description that could have been meant as a step, with its first word for a keyword.
 // `outline` is the scenario that it's in, if any.
@@ -32,7 +35,7 @@ pub data Description { step: Step, outline: Size? }
 // then each rule has one. Any may be empty.
 pub type Feature {
   pub readonly steps: List<Step> = [],
-  pub readonly backgrounds: List<Span> = [],
+  pub readonly backgrounds: List<Background> = [],
   pub readonly outlines: List<Outline> = [],
   pub readonly tables: Tables = Tables(),
   pub readonly descriptions: List<Description> = [],
@@ -63,7 +66,7 @@ spec fn Feature.has_rows_above(self, line: Int) -> Bool {
 // Each of the first `count` steps is in a background or an outline.
 spec fn Feature.has_placed(self, count: Int) -> Bool {
   every index in 0..count {
-    (any steps in @backgrounds { steps.start <= index < steps.end })
+    (any background in @backgrounds { background.steps.start <= index < background.steps.end })
       or any outline in @outlines { outline.steps.start <= index < outline.steps.end }
   }
 }
@@ -83,7 +86,7 @@ pub spec fn Feature.has_row_in_each_outline(self) -> Bool {
 spec fn Feature.is_open_for(self, section: Section) -> Bool {
   if section is :examples { return @has_placed(@steps.size) }
 
-  last = if section is :outline { @outlines.last()?.steps } else { @backgrounds.last() }
+  last = if section is :outline { @outlines.last()?.steps } else { @backgrounds.last()?.steps }
   last is some(open)
     and open.is_empty()
     and @has_placed(if section is :outline | :background { open.start } else { @steps.size })
@@ -161,6 +164,7 @@ type Parser {
   position: Position = :heading,
   line: Int = 0,
   needs_examples: Bool = false,  // The last scenario's heading calls for them.
+  is_tagged: Bool = false,       // Only tags and comments have come since a @rascunho.
 }
 
 // No row is below `line`, or below the heading of a scenario that's still open.
@@ -207,7 +211,7 @@ pub simd fn Feature.parse(edit self, document: Document) {
   @tables.clear()
   @descriptions.clear()
   @backgrounds.clear()
-  @backgrounds.push(Span.empty_at(0))
+  @backgrounds.push(Background { steps: Span.empty_at(0), is_draft: false })
 
   var parser = Parser {}
   for number in 1..document.line_count + 1 {
@@ -244,12 +248,12 @@ fn Feature.outline(self) -> edit Outline { @outlines[@outlines.size - 1] }
 fn Feature.end_section(edit self, section: Section, runs_once: Bool) {
   claim if (old self).is_open_for(section) { @has_placed(@steps.size) }
 
-  if section is :background { @backgrounds[@backgrounds.size - 1].end = @steps.size }
+  if section is :background { @backgrounds[@backgrounds.size - 1].steps.end = @steps.size }
   if section is not :outline { return }
 
   @outline().steps.end = @steps.size
   if runs_once {
-    @tables.add_single_row(@outline().line)
+    @tables.add_single_row(@outline().line, @outline().is_draft)
     @outlines[@outlines.size - 1].tables.end += 1
   }
 }
@@ -266,7 +270,8 @@ inline fn Parser.add_line(edit self, edit feature: Feature, text: [u8], line: Sp
 
   // Below a header, a line that begins with a bar becomes one row, and the table goes on.
   claim if succeeds and is_row {
-    feature.tables.rows == before + [Row { line: @line, text: line }] and self == old self
+    feature.tables.rows == before + [Row { line: @line, text: line }]
+      and self == Parser { ..old self, is_tagged: false }
   }
 
   // Any other row stands for a scenario that has ended with no examples.
@@ -276,6 +281,7 @@ inline fn Parser.add_line(edit self, edit feature: Feature, text: [u8], line: Sp
       and feature.tables.rows.size == before.size + 1
   }
 
+  is_tagged = replace(edit @is_tagged, false)
   if @position is :doc_string(fence, _) {
     if line.of(text).starts_with(fence.of(text)) {
       @refuse_second_fence(line.of(text))
@@ -304,13 +310,16 @@ inline fn Parser.add_line(edit self, edit feature: Feature, text: [u8], line: Sp
     }
   }
 
-  if first == '#' { return }
-  if first == '@' { return @pass_tags(line.of(text)) }
+  if first is '#' | '@' {
+    has_tag = first == '@' and @has_draft_tag(line.of(text))
+    @is_tagged = is_tagged or has_tag
+    return
+  }
 
   // Every heading's keyword is shorter than a window.
   colon = line.start + first_set_bit(mask_at(text, line.start, byte => byte == ':'))
   if colon < line.end and heading_named(text[line.start..colon]) is some(heading) {
-    @add_heading(edit feature, text, heading, Span { start: colon + 1, end: line.end })
+    @add_heading(edit feature, text, heading, Span { start: colon + 1, end: line.end }, is_tagged)
   } else {
     @add_description(text, line)
     if @possible_step(text, line) is some(step) {
@@ -356,11 +365,16 @@ fn Parser.refuse_second_fence(self, line: [u8]) {
   }
 }
 
-fn Parser.pass_tags(self, line: [u8]) {
-  if line.words().first_where(word => not word.starts_with("@")) is some(other)
-      and not other.starts_with("#") {
-    fail @mistake("only tags and a comment can follow a tag")
+// The whole line is read, since it's refused if anything else is among its tags.
+fn Parser.has_draft_tag(self, line: [u8]) -> Bool {
+  var has_tag = false
+  for word in line.words() {
+    if word.starts_with("#") { break }
+    if not word.starts_with("@") { fail @mistake("only tags and a comment can follow a tag") }
+    has_tag |= word == "@rascunho"
   }
+
+  has_tag
 }
 
 const feature_comes_first = "expected Funcionalidade:"
@@ -377,7 +391,14 @@ table misplacement(heading: Heading, section: Section) -> Str? {
   :examples             | _                     => "Exemplos: has to follow a scenario"
 }
 
-fn Parser.add_heading(edit self, edit feature: Feature, text: [u8], heading: Heading, rest: Span) {
+fn Parser.add_heading(
+  edit self,
+  edit feature: Feature,
+  text: [u8],
+  heading: Heading,
+  rest: Span,
+  is_tagged: Bool,
+) {
   proved require @has_read(feature, text, @line - 1)
   claim @line == old @line and if succeeds { @has_read(feature, text, @line) }
   claim if succeeds and (old feature).is_open_for(old @section) { feature.is_open_for(@section) }
@@ -396,10 +417,14 @@ fn Parser.add_heading(edit self, edit feature: Feature, text: [u8], heading: Hea
   steps = Span.empty_at(feature.steps.size)
   @position = :heading
   @section = match heading {
-    :feature => :feature_or_rule
+    :feature => {
+      feature.backgrounds[0].is_draft = is_tagged
+      :feature_or_rule
+    }
     :background => :background
     :rule => {
-      feature.backgrounds.push(steps)
+      is_draft = is_tagged or feature.backgrounds[0].is_draft
+      feature.backgrounds.push(Background { steps, is_draft })
       :feature_or_rule
     }
     :scenario | :outline => {
@@ -411,12 +436,13 @@ fn Parser.add_heading(edit self, edit feature: Feature, text: [u8], heading: Hea
         rule,
         steps,
         tables: Span.empty_at(feature.tables.list.size),
+        is_draft: is_tagged or feature.backgrounds[rule].is_draft,
       })
 
       :outline
     }
     :examples => {
-      feature.tables.begin()
+      feature.tables.begin(is_draft: is_tagged or feature.outline().is_draft)
       feature.outlines[feature.outlines.size - 1].tables.end += 1
       :examples
     }

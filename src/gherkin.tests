@@ -6,7 +6,8 @@ import ./samples { Sample, one_of }
 fn structure(text: Str) -> List<Text> {
   document = Document.of(text)
   feature = Feature.of(document)
-  var shown = feature.backgrounds.map(steps => joined(document, steps.of(feature.steps)))
+  var shown =
+    feature.backgrounds.map(background => joined(document, background.steps.of(feature.steps)))
   for outline in feature.outlines {
     rows = outline.tables.of(feature.tables.list)
       .map(table => { table.rows.of(feature.tables.rows).map(row => row.line) })
@@ -253,3 +254,47 @@ test "only a plain scenario may do without examples, however the headings are sp
   expect found
     == if examples == "" and not heading.has(' ') { "accepted" } else { "2: {needs_rows}" }
 }
+
+// The lines of the rows and the plain scenarios that are drafts.
+fn draft_lines(body: Str) -> List<Int> {
+  all = Feature.of(Document.of("Funcionalidade:\n{body}")).tables
+  all.list
+    .filter(table => table.is_draft)
+    .flat_map(table => table.rows.of(all.rows).map(row => row.line))
+}
+
+fn marks_draft(tags: Str) -> Bool { not draft_lines("{tags}\nCenário:").is_empty() }
+
+test marks_draft {
+  "@rascunho"                    => true
+  "  @pix\t@rascunho @a # b"     => true
+  "@rascunho\n\n# março\n@lento" => true
+  "@rascunhos @Rascunho"         => false
+  "@pix@rascunho @rascunho#12"   => false
+  "@pix #a @rascunho"            => false
+  "# @rascunho"                  => false
+}
+
+test "a draft ends with what its heading covers" {
+  expect draft_lines("@rascunho\nCenário:\nCenário:") == [3]
+  expect draft_lines("@rascunho\nCenário:\nExemplos:\n|a|\n|1|\nExemplos:\n|a|\n|2|") == [6, 9]
+  expect draft_lines("Cenário:\n@rascunho\nExemplos:\n|a|\n|1|\nExemplos:\n|a|\n|2|") == [6]
+  expect draft_lines("Cenário:\n@rascunho\nRegra:\nCenário:\nCenário:\nRegra:\nCenário:") == [5, 6]
+}
+
+test "the tag means nothing above any other line" {
+  above_next_heading = each(
+    "@rascunho\nContexto:",
+    "@rascunho\nUma descrição.",
+    "Cenário:\n@rascunho\nE a",
+    "Cenário:\nE a\n@rascunho\n| do passo |",
+    "Cenário:\nE a\n@rascunho\n```\n```",
+    "Cenário:\nE a\n```\n@rascunho\n```",
+    "Cenário:\nExemplos:\n|a|\n@rascunho\n|1|",
+    "Cenário:\nExemplos:\n|a|\n|1|\nExemplos:\n@rascunho\n|a|",
+  )
+  expect draft_lines("{above_next_heading}\nCenário:\n@rascunho") == []
+}
+
+expect refusal("@rascunho Cenário:") == "2: only tags and a comment can follow a tag"
+expect refusal("@rascunho\nEsquema do Cenário:\nE a") == "3: {needs_rows}"

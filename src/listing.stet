@@ -74,12 +74,12 @@ pub simd fn add_lines<E>(
   var backgrounds = List<List<u8>>(), opening = List<u8>()
   jsonl.begin_scenario(edit opening, file)
   matcher.begin_file()
-  for steps in feature.backgrounds {
+  for background in feature.backgrounds {
     invariant matcher.sketch.is_of(text, feature.steps)
 
     var listed = List<u8>()
     lister.begin_plan(once)
-    lister.plan_steps(edit matcher, steps)
+    lister.plan_steps(edit matcher, background.steps)
     lister.add_row(0, edit listed)
     backgrounds.push(listed)
   }
@@ -217,7 +217,9 @@ fn Lister.plan_scenario(
   if outline.rule > 0 { @fixed.extend(backgrounds[outline.rule]) }
   @plan_steps(edit matcher, outline.steps)
   if @fixed.ends_with(",") { @fixed.pop() }
-  @fixed.extend("]}\n")
+  @fixed.push(']')
+  if @table.is_draft { @fixed.extend(`,"draft":true`) }
+  @fixed.extend("}\n")
   @fragments.grow_by(window_size, 0)
 }
 

@@ -759,3 +759,40 @@ test "a malformed amount's blanks are tidied, and a lone bracket is wording" wit
     }
   })
 }
+
+fn as_draft(scenario: Str) -> Text { scenario.trim_suffix("}\n") + `,"draft":true}` + "\n" }
+
+test "expand marks each draft, and nothing else" with scenarios {
+  with_tool(() => {
+    feature = """
+      Funcionalidade: F
+      Esquema do Cenário: c
+      Quando pago <v>
+      @rascunho
+      Exemplos:
+      | v |
+      | R$ 1 |
+      Exemplos:
+      | v |
+      | R$ 2 |
+      @rascunho
+      Cenário: d
+      Quando devolvo
+      """
+
+    paid =
+      [1, 2].map(n => step_json(3, "Quando", `pago {valor}`, [1], [("valor", "R$ {n}", "{n}.00")]))
+    listed = as_draft(scenario_json("a.feature", 7, "c", [paid[0]]))
+      + scenario_json("a.feature", 10, "c", [paid[1]])
+      + as_draft(scenario_json("a.feature", 12, "d", [step_json(13, "Quando", "devolvo", [], [])]))
+    expect run_on("expand", `pago {valor}`, feature) == CommandResult { stdout: listed }
+  })
+}
+
+test "every row of a long draft is marked" with scenarios {
+  with_tool(() => {
+    feature = "@rascunho\nFuncionalidade:\nRegra:\nCenário:\nExemplos:\n|a|\n{"|1|\n".repeat(300)}"
+    listed = List.filled_by(300, row => as_draft(scenario_json("a.feature", 7 + row, "", [])))
+    expect run_on("expand", "saio", feature) == CommandResult { stdout: listed.join("") }
+  })
+}

@@ -95,7 +95,7 @@ spec fn Notes.has_outline(self, outline: Outline) -> Bool {
 
 // It has every background's steps, and every outline's in each of its rows.
 pub spec fn Notes.are_complete(self) -> Bool {
-  (every steps in @feature.backgrounds { @has_steps(steps, once) })
+  (every background in @feature.backgrounds { @has_steps(background.steps, once) })
     and every outline in @feature.outlines { @has_outline(outline) }
 }
 
@@ -117,10 +117,12 @@ pub simd fn Surveyor.survey(edit self, text: [u8], feature: Feature) -> Tally {
   var file = File { text, feature }
   @tally = Tally(scenarios: feature.tables.rows.size)
   @matcher.begin_file()
-  for index, steps in feature.backgrounds {
-    invariant every done in feature.backgrounds[..index] { @notes(file).has_steps(done, once) }
+  for index, background in feature.backgrounds {
+    invariant every done in feature.backgrounds[..index] {
+      @notes(file).has_steps(done.steps, once)
+    }
 
-    @match_steps(edit file, steps, once, feature.tables.header(text, once))
+    @match_steps(edit file, background.steps, once, feature.tables.header(text, once))
   }
 
   spec with_backgrounds = @notes(file)

@@ -217,14 +217,15 @@ pub inline fn Columns.first_placeholder(self, text: [u8]) -> (Size, Placeholder)
 
 pub data Row { line: Int, text: Span }
 
-// A table is a run of its file's columns, and a run of its rows.
-pub data Table { columns: Span, rows: Span, first_cell: Size }
+// A table is a run of its file's columns, and a run of its rows. It's a draft if its own heading is
+// tagged as one, or that of its scenario, its rule or its feature.
+pub data Table { columns: Span, rows: Span, first_cell: Size, is_draft: Bool = false }
 
 // At most `count` of the rows, from `first` on, as a table of their own.
 pub fn Table.page(self, first: Size, count: Size) -> Table {
   start = @rows.start + first
   rows = Span { start, end: min(start + count, @rows.end) }
-  Table { columns: @columns, rows, first_cell: @first_cell + first * @columns.size() }
+  Table { ..self, rows, first_cell: @first_cell + first * @columns.size() }
 }
 
 // Stands for a background's table, since its steps are the same in every scenario.
@@ -274,17 +275,18 @@ pub fn Tables.clear(edit self) {
 
 inline fn Tables.last(self) -> edit Table { @list[@list.size - 1] }
 
-pub fn Tables.begin(edit self) {
+pub fn Tables.begin(edit self, is_draft: Bool) {
   @list.push(Table {
     columns: Span.empty_at(@names.size),
     rows: Span.empty_at(@rows.size),
     first_cell: @cell_count,
+    is_draft,
   })
 }
 
 // A scenario without examples runs once, as if it had one row with no cells.
-pub fn Tables.add_single_row(edit self, number: Int) {
-  @begin()
+pub fn Tables.add_single_row(edit self, number: Int, is_draft: Bool) {
+  @begin(is_draft)
   @rows.push(Row { line: number, text: Span.empty_at(0) })
   @last().rows.end += 1
 }

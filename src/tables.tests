@@ -5,7 +5,7 @@ import ./plain
 
 fn table_in(document: Document) -> Tables {
   var read = Tables()
-  read.begin()
+  read.begin(is_draft: false)
   document.each_line((number, line) => if number == 1 {
     read.add_header(document.bytes, number, line)
   } else {
