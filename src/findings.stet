@@ -112,9 +112,11 @@ pub fn Problem.unpack(self, edit kinds: List<Kind>, edit fitting: List<Size>) ->
 // table.
 data Sighting { problem: Span, line: Int, rows: Span }
 
-// One file's findings. Each sighting's problem is a part of `problems`.
+// One file's findings. Each sighting's problem is a part of `problems`. Drafts aren't among
+// the scenarios, and their steps aren't counted.
 pub type Tally {
   pub readonly scenarios: Int,
+  pub readonly drafts: Int,
   steps_by_verdict: [Int; 3] = [0; 3],
   problems: List<u8> = [],
   sightings: List<Sighting> = [],
@@ -149,6 +151,7 @@ pub spec fn Tally.latest(self) -> ([u8], Int)? {
 // It has lost nothing that it had before.
 pub spec fn Tally.extends(self, before: Tally) -> Bool {
   @scenarios == before.scenarios
+    and @drafts == before.drafts
     and before.problems.is_prefix_of(@problems)
     and every index, was in before.sightings {
       @sightings.get(index) is some(now)
@@ -166,7 +169,7 @@ pub proof fn stays_listed(before: Tally, tally: Tally, packed: [u8], line: Int, 
   }
 }
 
-pub fn Tally.new(scenarios: Int) -> Tally { Tally { scenarios } }
+pub fn Tally.new(scenarios: Int, drafts: Int = 0) -> Tally { Tally { scenarios, drafts } }
 
 pub inline fn Tally.count(edit self, verdict: Verdict, steps: Int) {
   @steps_by_verdict[Int(verdict)] += steps
@@ -216,6 +219,7 @@ data Chain { first: Size, last: Size }
 pub type Findings {
   pub readonly files: Int = 0,
   pub readonly scenarios: Int = 0,
+  pub readonly drafts: Int = 0,
   steps_by_verdict: [Int; 3] = [0; 3],
   pub readonly is_used: List<Bool>,  // For each phrase.
   problems: Map<List<u8>, Chain> = Map(),
@@ -271,10 +275,11 @@ pub fn Findings.mark_used(edit self, is_used: [Bool]) {
 
 pub fn Findings.add(edit self, file: Size, tally: Tally) {
   claim @extends(old self) and @has_problems_of(tally)
-  claim @scenarios == old @scenarios + tally.scenarios
+  claim @scenarios == old @scenarios + tally.scenarios and @drafts == old @drafts + tally.drafts
 
   @files += 1
   @scenarios += tally.scenarios
+  @drafts += tally.drafts
   for verdict, count in tally.steps_by_verdict { @steps_by_verdict[verdict] += count }
   for index, sighting in tally.sightings {
     invariant @extends(old self)

@@ -3,7 +3,7 @@ import masks { first_set_bit }
 import text_search
 import ./document { Document }
 import ./source { Mistake, Span }
-import ./tables { Names, Row, Table, Tables }
+import ./tables { Names, Row, Table, Tables, once }
 import ./tokens { Plain, Tokens, is_within_line }
 import ./windows { is_blank, mask_at, trim }
 
@@ -26,6 +26,8 @@ pub data Outline { line: Int, name: Span, rule: Size, steps: Span, tables: Span,
 
 // It's a draft if its feature or its rule is.
 pub data Background { steps: Span, is_draft: Bool }
+
+pub inline fn Background.table(self) -> Table { Table { ..once, is_draft: @is_draft } }
 
 // A line of a description that could have been meant as a step, with its first word for a keyword.
 // `outline` is the scenario that it's in, if any.

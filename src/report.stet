@@ -109,7 +109,8 @@ fn summary(findings: Findings) -> Text {
   steps = [Verdict.matched, :unknown, :ambiguous].map(
     verdict => "{findings.steps(verdict).with_commas()} {verdict.name}"
   )
-  "{scenarios} in {files}. Steps: {steps.join(", ")}.\n"
+  drafts = if findings.drafts > 0 { " Drafts: {findings.drafts.with_commas()}." } else { "" }
+  "{scenarios} in {files}. Steps: {steps.join(", ")}.{drafts}\n"
 }
 
 pub simd fn list_forms(known: Phrases) -> List<u8> {

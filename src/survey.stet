@@ -8,7 +8,7 @@ import ./gherkin { Feature, Outline, Step }
 import ./shortcuts { Matcher, Shortcuts }
 import ./sketch { Sketch }
 import ./source { Source, Span }
-import ./tables { Examples, Header, Table, once }
+import ./tables { Examples, Header, Table }
 import ./templates { Template }
 import ./values { Values }
 
@@ -53,12 +53,21 @@ spec fn Surveyor.notes(self, file: File) -> Notes {
 }
 
 // Every phrase that the step fits is marked as used. Unless there's exactly one, the step is listed
-// with them all, at its line and its row's.
-spec fn Notes.has_verdict(self, wording: [u8], values: Values, line: Int, row: Int?) -> Bool {
+// with them all, at its line and its row's. Only a draft's step may fit none and not be listed.
+spec fn Notes.has_verdict(
+  self,
+  wording: [u8],
+  values: Values,
+  line: Int,
+  table: Table,
+  row: Int,
+) -> Bool {
   fitting = @catalog.all_fitting(wording, values)
   finding = Finding { wording, kinds: values.kind_list(), fitting }
   (every id in fitting { @is_used.get(id) == true })
-    and (fitting.size == 1 or @tally.lists(packing_of(finding), line, row))
+    and (fitting.size == 1
+      or (fitting.is_empty() and table.is_draft)
+      or @tally.lists(packing_of(finding), line, shown_line(@feature, table, row)))
 }
 
 spec fn shown_line(feature: Feature, table: Table, row: Int) -> Int? {
@@ -70,7 +79,7 @@ spec fn Notes.has_row(self, step: Step, table: Table, row: Int) -> Bool {
   tokens = step.tokens(@text, @feature.tables.names_of(@text, table))
   every values: Values {
     if tokens.has_values(@feature.tables.cells(@text, table, row), values) {
-      @has_verdict(tokens.wording, values, step.line, shown_line(@feature, table, row))
+      @has_verdict(tokens.wording, values, step.line, table, row)
     }
   }
 }
@@ -95,7 +104,7 @@ spec fn Notes.has_outline(self, outline: Outline) -> Bool {
 
 // It has every background's steps, and every outline's in each of its rows.
 pub spec fn Notes.are_complete(self) -> Bool {
-  (every background in @feature.backgrounds { @has_steps(background.steps, once) })
+  (every background in @feature.backgrounds { @has_steps(background.steps, background.table()) })
     and every outline in @feature.outlines { @has_outline(outline) }
 }
 
@@ -111,18 +120,20 @@ pub simd fn Surveyor.survey(edit self, text: [u8], feature: Feature) -> Tally {
 
   claim findings.has_marks(@is_used, old @is_used)
 
-  // It counts one scenario for each row of each outline.
-  claim result.scenarios == expansion.scenario_count(feature, feature.outlines.size)
+  // It counts one scenario or one draft for each row of each outline.
+  claim result.scenarios + result.drafts == expansion.scenario_count(feature, feature.outlines.size)
 
   var file = File { text, feature }
-  @tally = Tally(scenarios: feature.tables.rows.size)
+  drafts = feature.tables.list.sum(table => if table.is_draft { table.rows.size() } else { 0 })
+  @tally = Tally(scenarios: feature.tables.rows.size - drafts, drafts: drafts)
   @matcher.begin_file()
   for index, background in feature.backgrounds {
     invariant every done in feature.backgrounds[..index] {
-      @notes(file).has_steps(done.steps, once)
+      @notes(file).has_steps(done.steps, done.table())
     }
 
-    @match_steps(edit file, background.steps, once, feature.tables.header(text, once))
+    table = background.table()
+    @match_steps(edit file, background.steps, table, feature.tables.header(text, table))
   }
 
   spec with_backgrounds = @notes(file)
@@ -196,7 +207,7 @@ inline fn Surveyor.match_steps(
     )
     if @matcher.sole_fit(step) is some(form) {
       @is_used[@matcher.phrase_of(form)] = true
-      @tally.count(:matched, table.rows.size())
+      if not table.is_draft { @tally.count(:matched, table.rows.size()) }
       prove @notes(file).extend(earlier)
       proof one_verdict_settles_rows(@notes(file), @matcher.sketch, step, table)
     } else {
@@ -216,8 +227,8 @@ simd fn Surveyor.match_by_catalog(edit self, edit file: File, index: Size, table
   verdict = @matcher.judge_by_kinds(index, edit @values, edit @fitting)?.verdict
     else return @match_each_row(edit file, step, table)
 
-  @count(verdict, table.rows.size())
-  if verdict is not :matched {
+  @count(verdict, table, table.rows.size())
+  if is_problem(verdict, table.is_draft) {
     sketch = @matcher.sketch
     @tally.add_problem(step.line, sketch.wording(index).of(sketch.wordings), @values, @fitting)
     add_rows(edit @tally, file.feature, table, table.rows)
@@ -250,8 +261,8 @@ fn Surveyor.match_each_row(edit self, edit file: File, step: Step, table: Table)
     prove cells == file.feature.tables.cells(file.text, table, row)
     @template.fill(source, cells, edit @values)
     verdict = @matcher.shortcuts.catalog.judge(@template.wording, @values, edit @fitting).verdict
-    @count(verdict, 1)
-    if verdict is not :matched {
+    @count(verdict, table, 1)
+    if is_problem(verdict, table.is_draft) {
       @tally.add_problem(step.line, @template.wording, @values, @fitting)
       add_rows(edit @tally, file.feature, table, Span { start: row, end: row + 1 })
     }
@@ -261,11 +272,20 @@ fn Surveyor.match_each_row(edit self, edit file: File, step: Step, table: Table)
   }
 }
 
-fn Surveyor.count(edit self, verdict: Verdict, rows: Int) {
+// A draft's phrases may not have been written yet, but an ambiguous step is always reported.
+table is_problem(verdict: Verdict, is_draft: Bool) -> Bool {
+  :matched   | _     => false
+  :unknown   | true  => false
+  :unknown   | false => true
+  :ambiguous | _     => true
+}
+
+// A draft's steps aren't counted, but the phrases that they fit are in use.
+fn Surveyor.count(edit self, verdict: Verdict, table: Table, rows: Int) {
   claim findings.has_marks(@is_used, old @is_used) and @tally.extends(old @tally)
   claim every id in @fitting { @is_used.get(id) == true }
 
-  @tally.count(verdict, rows)
+  if not table.is_draft { @tally.count(verdict, rows) }
   for id in @fitting { @is_used[id] = true }
 }
 

@@ -86,7 +86,8 @@ proof fn one_verdict_settles_rows(notes: Notes, drawn: Sketch, index: Int, table
           drawn.wording_of(index),
           values,
           notes.feature.steps[index].line,
-          shown_line(notes.feature, table, row),
+          table,
+          row,
         )
       }
     }
@@ -100,7 +101,7 @@ proof fn own_values_settle_row(notes: Notes, step: Step, table: Table, row: Int,
   spec cells = notes.feature.tables.cells(notes.text, table, row)
 
   require tokens.has_values(cells, own)
-  require notes.has_verdict(tokens.wording, own, step.line, shown_line(notes.feature, table, row))
+  require notes.has_verdict(tokens.wording, own, step.line, table, row)
 
   claim notes.has_row(step, table, row)
 
