@@ -1012,3 +1012,14 @@ test "drafts are added up across cores, and a repeated file's count once" with s
     }
   })
 }
+
+test "with no phrases, a check fails just if a step is outside a draft" (seed: u32) with scenarios {
+  with_tool(() => {
+    var rng = random.new(seed)
+    sample = Sample.random(edit rng)
+    is_set_aside = (sample.backgrounds + sample.outlines).all(
+      block => block.steps.is_empty() or block.drafts.size == block.rows.size
+    )
+    expect run_on("check", "", sample.text).exit_code == if is_set_aside { 0 } else { 1 }
+  })
+}

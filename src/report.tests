@@ -171,9 +171,10 @@ fn expected_report(known: [Known], sample: Sample) -> Text {
       for (row_line, row) in block.rows {
         tokens = plain.tokenize(step, row)
         fitting = fitting_phrases(known, tokens)
-        counts[min(fitting.size, 2)] += 1
+        is_draft = block.drafts.has(row_line)
+        if not is_draft { counts[min(fitting.size, 2)] += 1 }
         unused.retain(phrase => not fitting.has(phrase))
-        if fitting.size == 1 { continue }
+        if fitting.size == 1 or (fitting.is_empty() and is_draft) { continue }
 
         edit places = problems.get_or_insert(problem_heading(tokens, known, fitting), Map())
         edit rows = places.get_or_insert(line, [])
@@ -194,10 +195,12 @@ fn expected_report(known: [Known], sample: Sample) -> Text {
     report.add("Unused phrases:\n{unused.map(phrase => "  {phrase.shown()}").join("")}\n")
   }
 
-  scenarios = sample.outlines.sum(outline => outline.rows.size).with_noun("scenario", "scenarios")
+  drafts = sample.outlines.sum(outline => outline.drafts.size)
+  scenarios = sample.outlines.sum(outline => outline.rows.size) - drafts
   report
-    + "{scenarios} in 1 file. "
-    + "Steps: {counts[1]} matched, {counts[0]} unknown, {counts[2]} ambiguous.\n"
+    + "{scenarios.with_noun("scenario", "scenarios")} in 1 file. "
+    + "Steps: {counts[1]} matched, {counts[0]} unknown, {counts[2]} ambiguous."
+    + if drafts == 0 { "\n" } else { " Drafts: {drafts}.\n" }
 }
 
 fn reported(catalog: Catalog, document: Document) -> Text {
@@ -267,6 +270,7 @@ fn expect_plain_answers_for(known: [Known], sample: Sample) {
     for (row_line, row) in outline.rows {
       scenario = json.parse(lines.pop() else panic("the lines were counted"))
       expect scenario.at("line").int() == row_line
+      expect scenario.at("draft").has_value() == outline.drafts.has(row_line)
       expect scenario.at("steps").items().count() == steps.size
       for index, step in scenario.at("steps").items() {
         expect step.at("line").int() == steps[index].0
@@ -298,7 +302,7 @@ test "they do when each column has one kind, so that rows are judged together" (
   expect_plain_answers(suite)
 }
 
-test "they do on a whole feature, with backgrounds, rules and several tables" (seed: u32) {
+test "they do on a whole feature, with backgrounds, rules, drafts and several tables" (seed: u32) {
   var rng = random.new(seed)
   expect_plain_answers_for(Suite.seeded(seed).known, Sample.random(edit rng))
 }

@@ -9,6 +9,7 @@ pub data Block {
   examples: List<Int> = [],        // The lines of its tables' headings.
   columns: List<List<Text>> = [],  // Of each table.
   rows: List<(Int, List<(Text, Text)>)> = [],
+  drafts: List<Int> = [],  // The lines of the rows that are drafts.
 }
 
 pub data Sample {
@@ -74,8 +75,24 @@ const families: [[Str; 3]] = [
 
 fn Sample.add_filler(edit self, edit rng: random.Rng) {
   if rng.below(5) == 0 {
-    _ = @add(one_of(edit rng, ["", " \t", "  # | 1 | 2 |", "@lento", "@a\t@b # c d"]))
+    _ = @add(one_of(edit rng, [
+      "",
+      " \t",
+      "  # | 1 | 2 |",
+      "@lento",
+      "@a\t@b # c d",
+      "@rascunhos #a @rascunho",
+    ]))
   }
+}
+
+// Returns whether it tagged what comes next as a draft. That only counts above some headings.
+fn Sample.maybe_tag(edit self, edit rng: random.Rng) -> Bool {
+  if rng.below(7) > 0 { return false }
+
+  _ = @add(one_of(edit rng, ["@rascunho", "  @a\t@rascunho @b # c"]))
+  @add_filler(edit rng)
+  true
 }
 
 // Each of these is a little like a heading or a step.
@@ -100,6 +117,7 @@ fn Sample.add_block(edit self, edit rng: random.Rng, heading: Str) -> Block {
   var block = Block { line: @add_heading(edit rng, heading) }
   for _ in 0..rng.below(4) {
     step = random_step(edit rng)
+    _ = @maybe_tag(edit rng)
     block.steps.push((@add(one_of(edit rng, ["  Dado ", "E  ", "\tEntão\t"]) + step), step))
     if rng.below(8) == 0 { _ = @add("  | do | passo |") }
     if rng.below(8) == 0 {
@@ -115,6 +133,7 @@ fn Sample.add_block(edit self, edit rng: random.Rng, heading: Str) -> Block {
 pub fn escaped(cell: Str) -> Text { cell.replace(`\`, `\\`).replace("|", `\|`) }
 
 fn Sample.add_cells(edit self, edit rng: random.Rng, cells: [Text]) -> Int {
+  _ = @maybe_tag(edit rng)
   @add_filler(edit rng)
   bar = one_of(edit rng, ["|", " | ", "     |"])
   @add(
@@ -125,12 +144,13 @@ fn Sample.add_cells(edit self, edit rng: random.Rng, cells: [Text]) -> Int {
   )
 }
 
-fn Sample.add_table(edit self, edit rng: random.Rng, edit outline: Block) {
+fn Sample.add_table(edit self, edit rng: random.Rng, edit outline: Block, is_in_draft: Bool) {
   var columns = List.filled_by([1, 1, 7, 20][rng.below(4)], spare => "c{spare}")
   for name in names {
     if rng.below(8) > 0 { columns.insert(rng.below(columns.size + 1), name) }
   }
 
+  is_draft = @maybe_tag(edit rng) or is_in_draft
   outline.examples.push(@add_heading(edit rng, "Exemplos:"))
   outline.columns.push(columns)
   _ = @add_cells(edit rng, columns)
@@ -142,15 +162,19 @@ fn Sample.add_table(edit self, edit rng: random.Rng, edit outline: Block) {
     })
 
     row = List.filled_by(cells.size, at => (copy columns[at], copy cells[at]))
-    outline.rows.push((@add_cells(edit rng, cells), row))
+    line = @add_cells(edit rng, cells)
+    outline.rows.push((line, row))
+    if is_draft { outline.drafts.push(line) }
   }
 }
 
 // Returns the background's steps.
-fn Sample.add_background(edit self, edit rng: random.Rng) -> List<(Int, Text)> {
+fn Sample.add_background(edit self, edit rng: random.Rng, is_in_draft: Bool) -> List<(Int, Text)> {
   if rng.below(2) == 0 { return [] }
 
-  background = Block { ..@add_block(edit rng, "Contexto:"), rows: [(0, [])] }
+  _ = @maybe_tag(edit rng)
+  var background = Block { ..@add_block(edit rng, "Contexto:"), rows: [(0, [])] }
+  if is_in_draft { background.drafts.push(0) }
   @backgrounds.push(background)
   background.steps
 }
@@ -158,21 +182,31 @@ fn Sample.add_background(edit self, edit rng: random.Rng) -> List<(Int, Text)> {
 // It's well formed, unless an outline may lack rows.
 pub fn Sample.random(edit rng: random.Rng, may_lack_rows: Bool = false) -> Sample {
   var sample = Sample { line_end: one_of(edit rng, ["\n", "\r\n", "\r"]) }
+  is_all_draft = sample.maybe_tag(edit rng)
   sample.titles.push(sample.add_heading(edit rng, "Funcionalidade:"))
-  common = sample.add_background(edit rng)
-  var inherited = copy common
+  common = sample.add_background(edit rng, is_all_draft)
+  var inherited = copy common, is_in_draft = is_all_draft
   for _ in 0..rng.below(6) {
     if rng.below(4) == 0 {
+      is_in_draft = sample.maybe_tag(edit rng) or is_all_draft
       sample.titles.push(sample.add_heading(edit rng, "Regra:"))
-      inherited = common + sample.add_background(edit rng)
+      inherited = common + sample.add_background(edit rng, is_in_draft)
     }
 
     heading = one_of(edit rng, ["Cenário:", "Esquema do Cenário:", "Delineação do Cenário:"])
+    is_draft = sample.maybe_tag(edit rng) or is_in_draft
     var outline = Block { ..sample.add_block(edit rng, heading), inherited }
     table_count = rng.below(4)
-    for _ in 0..table_count { sample.add_table(edit rng, edit outline) }
-    if table_count == 0 and heading == "Cenário:" { outline.rows.push((outline.line, [])) }
-    while outline.rows.is_empty() and not may_lack_rows { sample.add_table(edit rng, edit outline) }
+    for _ in 0..table_count { sample.add_table(edit rng, edit outline, is_draft) }
+    if table_count == 0 and heading == "Cenário:" {
+      outline.rows.push((outline.line, []))
+      if is_draft { outline.drafts.push(outline.line) }
+    }
+
+    while outline.rows.is_empty() and not may_lack_rows {
+      sample.add_table(edit rng, edit outline, is_draft)
+    }
+
     sample.outlines.push(outline)
   }
 
