@@ -276,6 +276,7 @@ pub inline fn Matcher.judge_by_kinds(
   }
 
   claim if result is not none { @sketch.is_sure(step) }
+  claim if result?.verdict is some(:ambiguous) { fitting.size > 1 }
   claim if result?.verdict is some(:unknown | :ambiguous) {
     every row: Values {
       if @sketch.may_hold(step, row) { row.kind_list() == values.kind_list() }

@@ -122,6 +122,7 @@ pub simd fn Surveyor.survey(edit self, text: [u8], feature: Feature) -> Tally {
 
   // It counts one scenario or one draft for each row of each outline.
   claim result.scenarios + result.drafts == expansion.scenario_count(feature, feature.outlines.size)
+  claim result.drafts == expansion.row_count(feature.tables.list.filter(table => table.is_draft))
 
   var file = File { text, feature }
   drafts = feature.tables.list.sum(table => if table.is_draft { table.rows.size() } else { 0 })
@@ -193,6 +194,10 @@ inline fn Surveyor.match_steps(
   proved require file.feature.tables.has_kinds(file.text, table)
     and file.feature.tables.has_header(file.text, table, header)
   claim @goes_on_from(first, file) and @notes(file).has_steps(steps, table)
+
+  // Nothing but an ambiguous step is listed for a draft, and none of its steps is counted.
+  claim before Tally.add_problem(_, _, _, _, fitting) { fitting.size > 1 or not table.is_draft }
+  claim if table.is_draft { Tally.count never called }
 
   if steps.is_empty() or table.rows.is_empty() { return }
 
