@@ -53,11 +53,12 @@ def run(command, features, exit_code):
     return count, last.decode()
 
 
-def expect(features, scenarios, matched, unknown):
+def expect(features, scenarios, matched, unknown, drafts=0):
     _, summary = run("check", features, 1 if unknown else 0)
     assert summary.startswith(f"{scenarios:,} scenario"), summary
-    assert summary.endswith(f" {matched:,} matched, {unknown:,} unknown, 0 ambiguous.\n"), summary
-    assert run("expand", features, 0)[0] == scenarios
+    ending = f" Drafts: {drafts:,}.\n" if drafts else "\n"
+    assert summary.endswith(f" {matched:,} matched, {unknown:,} unknown, 0 ambiguous.{ending}"), summary
+    assert run("expand", features, 0)[0] == scenarios + drafts
 
 
 write("frases", "\n".join(PHRASES))
@@ -78,6 +79,11 @@ expect("wide", 1, 1, 0)
 
 write("described", OUTLINE + "Exemplos:\n".join(["Um caso comum.\n|c0|c1|\n|1,50|Ana|\n"] * 100_000))
 expect("described", 100_000, 100_000, 0)
+
+# Every other table is a draft, whose row fits no phrase.
+TABLES = "|c0|c1|\n|1,50|Ana|\n@rascunho\nExemplos:\n|c0|c1|\n|1.5|Ana|\n"
+write("drafts", OUTLINE + "Exemplos:\n".join([TABLES] * 100_000))
+expect("drafts", 100_000, 100_000, 0, drafts=100_000)
 
 runs = ["“", " 'a", "<", "\\", "1 ", "R$ "]
 write("long", START + "".join(f"E {text * 20_000}\n" for text in runs))
