@@ -11,6 +11,10 @@ import ./shortcuts { Shortcuts }
 //
 // A phrase may have choices, as in: [que|] [o|a] cliente paga {inteiro} parcela[|s]
 // Taking one option from each gives a form, and a step fits the phrase if it fits any form.
+//
+// The tag @rascunho above a scenario, Exemplos:, Regra: or Funcionalidade: makes all of it a draft.
+// check passes over a draft's unknown steps, but not its ambiguous ones, and counts drafts apart.
+// expand ends a draft's line with "draft":true.
 type Command =
   | check(phrases: cli.File, features: Features)   // report unknown, ambiguous and unused wording
   | expand(phrases: cli.File, features: Features)  // print each scenario and its matches as JSON

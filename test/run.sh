@@ -17,6 +17,7 @@ cat testes/a.feature | "$PROGRAM" check frases /dev/stdin /dev/stdin | grep -q '
 
 "$PROGRAM" --help | grep -q usage
 "$PROGRAM" --help | grep -qF '[o|a]'
+"$PROGRAM" --help | grep -qF '@rascunho'
 
 test "$("$PROGRAM" forms frases)" = '1: pago {valor}'
 if test -e /dev/full; then
