@@ -91,3 +91,84 @@ Others:
 - Two loads are slow. A million rows against 1,000 phrases such as `o banco é 237` take 29 s, where one
   phrase with `{inteiro}` takes 0.06 s. And 5,000 unknown steps that are far from all of 36,000 forms
   take 13 s.
+
+## 2027-01-08, a second review, at e07b31e
+
+The code is the same, so the bugs above still stand. Tried on the built program:
+- About 3,500 small slips in a feature's keywords, tags, bars and fences, each compared with the
+  unharmed file. Also headings with nothing below them yet, and signs and cells as people paste them.
+  These found bugs.
+- 6,000 random steps, each used as its own phrase. All matched.
+- One, two and four cores, 32 open files, a terminal, a non-blocking pipe, a reader that stalls for
+  130 s, input that stalls for 70 s, and a pause by SIGSTOP. Nothing was lost.
+- A 4.4 GB file, folders 300 deep, 20,000 malformed files, 200,000 phrases, 3 million forms (2.2 GB of
+  memory), and a 1.3 MB unknown step against 3,000 phrases. None panicked, or took 10 s.
+
+### Bugs, worst first
+
+**5. Below a scenario that has no steps yet, a mistyped scenario silently becomes part of it.** If the
+first is a draft, the second's unknown steps pass. With the phrase `pago {valor}`:
+
+    Funcionalidade: x
+      @rascunho
+      Cenário: a escrever
+
+      Cenário Pix agendado
+        Dado pago R$ 5
+        Então algo novo
+
+- Right: refuse the file at line 5, which lacks its colon. A mistyped heading is refused if a step comes
+  before the next heading (NOTES.md), and this one is, when it's right below `Funcionalidade:`.
+- Got: `0 scenarios`, `0 unknown`, `Drafts: 1.` and exit code 0. `expand` has no Pix agendado, and gives
+  its steps to the draft. `Cenário CT01: …`, `Cenário A: …` and `Cenário de teste: …` pass too.
+- No draft is needed. Below an empty `Contexto:`, the scenario vanishes, and `expand` puts its payment
+  of R$ 5 in the next scenario as a background.
+- Tables go the same way. Below an empty `Exemplos:` that's tagged as a draft, the rows of
+  `Exemplos 2:`, `exemplos:` or `Examples:` become drafts, so the cell `10.50` in `pago R$ <v>` passes.
+
+**6. A malformed amount from a cell fits `{texto}`.** The phrases are `o saldo é {valor}` and
+`o saldo é {texto}`. The step is `o saldo é R$ <v>`, with the cells `10,,50`, `1 000,00`, `R$ 5,00` and
+an empty one.
+- Right: 4 unknown steps, as when they're written out. A malformed amount fits no slot (README.md).
+- Got: `4 matched`, exit code 0, and the first phrase is called unused. `expand` gives the second phrase
+  texts such as `R$ 10,,50` and `R$ R$ 5,00`.
+
+**7. A value right after `×` or `÷` is taken for wording, which can hide an ambiguous step.** The phrases
+are `a tela tem {inteiro}×{inteiro}` and `a tela tem 1920×1080`, and the step is `a tela tem 1920×1080`.
+- Right: ambiguous, as it is with `*` in place of `×`. A digit that follows a letter is wording
+  (NOTES.md), but these signs aren't letters.
+- Got: it matches only the second phrase, 1080 isn't lifted, and the exit code is 0.
+- Likewise, `pago 3×R$ 10,00` is unknown, though there's the phrase `pago {inteiro}×{valor}`.
+
+**8. Two ordinary sentences in a feature's description get the file refused.** Unlike in bug 3, there's
+no scenario or step here yet.
+
+    Funcionalidade: x
+      Cenários de erro ficam em outro arquivo.
+
+      Dados de teste vêm do cadastro.
+      Cenário: c
+        Dado pago R$ 5
+
+- Right: one scenario, as when the two sentences are swapped. Neither is worded like a phrase, and
+  other prose is accepted (NOTES.md, rule 9).
+- Got: `2: this has steps below it, but isn't a heading such as Cenário:`, and exit code 2.
+
+### More gaps, for the owner to decide
+
+In each of these, `check` exits with 0:
+- If a table's header lacks its first bar, as in `nome |`, the first row becomes the header and is lost.
+  A step with `"<nome>"` still matches in the other rows, with the text `<nome>`.
+- The prose `Regra: só vale em dias úteis.` below `Cenário:` begins a rule. The scenario's steps go
+  unchecked if they're all new, and later scenarios lose their own rule's background.
+- A step on the line of a closing fence, `""" Então algo novo`, is dropped.
+- `expand` leaves out a step's own table, so a column that's only used there is nowhere in its output.
+- A byte order mark inside the file of phrases, as `cat` can leave, becomes part of a phrase. That
+  phrase is called unused, and a step that seems to fit both it and another isn't ambiguous.
+- A cell keeps its curly or single quotes, so `“Ana”` is lifted with them, though `"Ana"` isn't.
+- The phrase `agência [0001|0002]` lifts `0001` as `1`, since only `{código}` keeps zeros.
+
+These fail the check, perhaps needlessly:
+- `moro em <cidade>/<uf>` is one value, so it doesn't fit `moro em {texto}/{texto}`.
+- A folder's hidden files are read, such as Emacs's lock `.#a.feature` and macOS's `._a.feature`.
+- A link from one named folder into another is refused, with advice to edit package.stet.
