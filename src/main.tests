@@ -1,7 +1,8 @@
 // These tests run the real main on a simulated machine.
 import file_details
 import random
-import server/scenarios { CommandResult, main_host, run_command, write_file }
+import sim
+import server/scenarios { CommandResult, main_host, read_file, run_command, write_file }
 import ./samples { Sample, one_of }
 import ./plain
 
@@ -1021,5 +1022,78 @@ test "with no phrases, a check fails just if a step is outside a draft" (seed: u
       block => block.steps.is_empty() or block.drafts.size == block.rows.size
     )
     expect run_on("check", "", sample.text).exit_code == if is_set_aside { 0 } else { 1 }
+  })
+}
+
+fn feature_with(step: Str) -> Text { "Funcionalidade:\nCenário:\nE {step}\n" }
+
+// An editor may put a new file in the old one's place, or empty the old one before it writes.
+type Change = replace(step: Text) | empty | link_to_b | hard_link_to_b
+
+fn change_file(name: Str, change: Change) {
+  path: Path = "s/{name}.feature"
+  main_host().edit_disk(disk => with Fs, Disk, FileInfo, FileControl = edit disk {
+    {
+      match change {
+        :replace(step) => {
+          Fs.write_file("s/new", feature_with(step))
+          expect Fs.rename(:path("s/new"), :path(path)) is :done
+        }
+        :empty => Fs.write_file("s/{name}.feature", "")
+        :link_to_b => file_details.make_symlink("b.feature", path)
+        :hard_link_to_b => file_details.make_hard_link("s/b.feature", path)
+      }
+    } catch _ {
+      panic("the test has made this folder")
+    }
+  })
+}
+
+const max_file_operations = 70
+
+// The test is repeated, with the changes made before each of the command's file operations in turn.
+fn run_while_changing(command: Str, changes: [(Str, Change)]) -> CommandResult {
+  operation = each(1..=max_file_operations)
+  (done, paused) = sim.pause_at_file_operation(
+    operation,
+    1m,
+    () => run_command(command),
+    _ => {
+      for (name, change) in changes { change_file(name, change) }
+    },
+  )
+
+  expect operation < max_file_operations or paused is none
+  done
+}
+
+test "saving identical copies at any point of a run changes no answer" with scenarios {
+  with_tool(() => {
+    for name in ["a", "b", "c"] { write_file("s/{name}.feature", feature_with("voo")) }
+    change_file("d", :link_to_b)
+
+    command = "{each("check", "expand")} frases {each("s", "s/c.feature s ./s/")}"
+    undisturbed = run_command(command)
+    saved = each(["a", "c"], ["b", "c"], ["c", "a"])
+    expect run_while_changing(command, saved.map(name => (name, Change.replace("voo"))))
+      == undisturbed
+  })
+}
+
+test "whenever a file is saved, each is read in its old or new text, or named" with scenarios {
+  with_tool(() => {
+    write_file("s/b.feature", feature_with("velho_b"))
+    write_file("s/c.feature", feature_with("velho_c"))
+    change_file("a", each(Change.link_to_b, Change.hard_link_to_b))
+
+    saved = each("a", "b", "c")
+    change = each(Change.replace("novo"), Change.empty)
+    done = run_while_changing("{each("check", "expand")} frases s", [(saved, change)])
+    for (name, old_step) in [("a", "velho_b"), ("b", "velho_b"), ("c", "velho_c")] {
+      is_new = read_file("s/{name}.feature") == feature_with("novo")
+      expect done.stdout.contains(old_step)
+        or (is_new and done.stdout.contains("novo"))
+        or (done.exit_code == 2 and done.stderr.contains("s/{name}.feature"))
+    }
   })
 }
