@@ -21,6 +21,7 @@
 10. In a file that isn't refused, every step of every scenario is matched at least once.
 11. A step fits a phrase just if it would fit one of its forms, written as a phrase of its own.
 12. An unknown step in a draft never fails a check, and one outside a draft always does.
+13. No file that was found is left out without a complaint, whatever is saved during the run.
 
 ## Other rules
 Wording and values:

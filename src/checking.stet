@@ -2,7 +2,7 @@
 import cli
 import cores
 import io
-import ./inputs { Files, Identity, Reader, Reading, Seen, Unusable }
+import ./inputs { Files, Reader, Unusable }
 import ./findings { Findings, Tally }
 import ./nearest { Finder }
 import ./report { Report }
@@ -12,68 +12,59 @@ import ./survey { Surveyor }
 
 const files_per_survey = 64
 
-data Surveyed { files: List<(Size, Reading, Tally)>, is_used: List<Bool> }
+data Surveyed { files: List<(Size, Unusable?, Tally)>, is_used: List<Bool> }
 
 // Every survey's tally has been kept, and so has every phrase that it marked.
-spec fn keeps_surveys(files: [(Size, Reading, Tally)], is_used: [Bool]) -> Bool {
+spec fn keeps_surveys(files: [(Size, Unusable?, Tally)], is_used: [Bool]) -> Bool {
   every Surveyor.survey(surveyor, _, _) returned tally {
     findings.has_marks(is_used, surveyor.is_used)
-      and any file in files { file.1.unusable is none and file.2 == tally }
+      and any file in files { file.1 is none and file.2 == tally }
   }
 }
 
 fn survey_files(shortcuts: Shortcuts, files: Files, batch: Span) -> Surveyed {
   claim keeps_surveys(result.files, result.is_used)
 
-  var reader = Reader(), surveyor = Surveyor(shortcuts), surveyed = List<(Size, Reading, Tally)>()
+  // It has an entry for each file of the batch.
+  claim result.files.map(file => Int(file.0)) == range_list(batch.start, batch.end)
+
+  var reader = Reader(), surveyor = Surveyor(shortcuts), surveyed = List<(Size, Unusable?, Tally)>()
   for index in batch.start..batch.end {
-    reading = reader.read(shortcuts.catalog, files, index)
-    tally = if reading.unusable is none {
+    unusable = reader.read(shortcuts.catalog, files, index)
+    tally = if unusable is none {
       surveyor.survey(reader.document.bytes, reader.feature)
     } else {
       Tally(0)
     }
 
-    surveyed.push((index, reading, tally))
+    surveyed.push((index, unusable, tally))
   }
 
   Surveyed { files: surveyed, is_used: surveyor.is_used }
 }
 
-data Total { found: Findings, unusable_files: List<Unusable> = [], seen: Seen }
+data Total { found: Findings, unusable_files: List<Unusable> = [] }
 
-spec fn was_seen(seen: Seen, batch: Surveyed, position: Int, file: Identity) -> Bool {
-  seen.has(file) or any earlier, (_, reading, _) in batch.files {
-    earlier < position and reading.identity == file
-  }
-}
-
-spec fn Total.has_file(self, seen: Seen, batch: Surveyed, position: Int) -> Bool {
-  (_, reading, tally) = batch.files.get(position) else return false
-  if reading.identity is some(file) and was_seen(seen, batch, position, file) { return true }
-  if reading.unusable is none {
-    @found.has_problems_of(tally)
+spec fn Total.has_file(self, file: (Size, Unusable?, Tally)) -> Bool {
+  if file.1 is some(unusable) {
+    @unusable_files.has(unusable)
   } else {
-    not @unusable_files.is_empty()
+    @found.has_problems_of(file.2)
   }
 }
 
 fn Total.add(edit self, take batch: Surveyed) {
   claim @found.extends(old @found) and @found.has_used(batch.is_used)
 
-  // A file's problems are kept, unless it's unusable or the same file has been counted.
-  claim every position in 0..batch.files.size { @has_file(old @seen, batch, position) }
+  // Every file's problems are kept, or else the complaint about it.
+  claim every file in batch.files { @has_file(file) }
 
   @found.mark_used(batch.is_used)
-  for position, (index, reading, tally) in batch.files {
+  for position, (index, complaint, tally) in batch.files {
     // Adding a file loses nothing of the ones before it.
-    invariant every done in 0..position { @has_file(old @seen, batch, done) }
-    invariant every file: Identity {
-      if @seen.has(file) { was_seen(old @seen, batch, position, file) }
-    }
+    invariant every done in batch.files[..position] { @has_file(done) }
 
-    if not @seen.is_new(reading.identity) { continue }
-    if reading.unusable is some(unusable) {
+    if complaint is some(unusable) {
       @unusable_files.push(unusable)
     } else {
       @found.add(index, tally)
@@ -115,7 +106,7 @@ fn prepare(phrases: cli.File, features: [cli.File]) -> (Shortcuts, Finder, Files
   })
 
   match take (both.remove(0), both.remove(0)) {
-    (:known(shortcuts, finder), :listed(files)) => (shortcuts, finder, files)
+    (:known(shortcuts, finder), :listed(files)) => (shortcuts, finder, files.without_repeats())
     (:unusable(unusable), _) => fail unusable
     (_, :unusable(unusable)) => fail unusable
     else => panic("each job returns its own case")
@@ -134,10 +125,10 @@ pub fn check(phrases: cli.File, features: [cli.File]) -> Outcome {
 
   (shortcuts, finder, files) = prepare(phrases, features)
   known = shortcuts.catalog.phrases
-  Total { found, unusable_files, .. } = cores.fold(
+  Total { found, unusable_files } = cores.fold(
     files.batches(files_per_survey),
     :in_order,
-    Total { found: Findings(known.list.size, files.names.size), seen: Seen(files.names.size) },
+    Total { found: Findings(known.list.size, files.names.size) },
     batch => survey_files(shortcuts, files, batch),
     Total.add,
   )

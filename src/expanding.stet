@@ -4,7 +4,7 @@
 import cores
 import io
 import tasks
-import ./inputs { Files, Identity, Reader, Reading, Seen }
+import ./inputs { Files, Reader, Unusable }
 import ./listing
 import ./shortcuts { Matcher, Shortcuts }
 import ./source { Span }
@@ -17,7 +17,6 @@ type Progress {
   advanced: tasks.Notify,
   dealt: Size = 0,
   printed: Size = 0,
-  seen: Seen,
   are_all_usable: Bool = true,
 }
 
@@ -29,11 +28,7 @@ fn Progress.deal(edit self, count: Size, total: Size) -> Span {
 
 fn Progress.is_turn_of(self, run: Span) -> Bool { @printed == run.start }
 
-fn Progress.is_new(edit self, identity: Identity?, is_usable: Bool) -> Bool {
-  is_new = @seen.is_new(identity)
-  if is_new and not is_usable { @are_all_usable = false }
-  is_new
-}
+fn Progress.note_unusable(edit self) { @are_all_usable = false }
 
 fn Progress.finish(edit self, run: Span) {
   @printed = run.end
@@ -42,11 +37,10 @@ fn Progress.finish(edit self, run: Span) {
 
 fn Progress.succeeded(self) -> Bool { @are_all_usable }
 
-locked port Turns = Progress { deal, is_turn_of, is_new, finish, succeeded }
+locked port Turns = Progress { deal, is_turn_of, note_unusable, finish, succeeded }
 
-// One core's unwritten output. `starts` says where each file's lines begin. Those before the first
-// are the rest of a file that's partly written, or a repeat if `is_wanted` is false.
-type Printer { advanced: tasks.Notify, starts: List<(Size, Reading)> = [], is_wanted: Bool = true }
+// Writes one core's output. Each of its `complaints` has a position among the unwritten lines.
+type Printer { advanced: tasks.Notify, complaints: List<(Size, Unusable)> = [] }
 
 // Waking a core takes nearly as long as a write, so it looks this many times before it sleeps.
 const polls = 20_000
@@ -65,17 +59,15 @@ fn Printer.wait_for_turn(self, run: Span) {
 fn Printer.flush(edit self, run: Span, edit out: List<u8>) {
   @wait_for_turn(run)
   var from: Size = 0
-  for (start, reading) in @starts {
-    is_new = Turns.is_new(reading.identity, reading.unusable is none)
-    if is_new and @is_wanted and reading.unusable is none { continue }
-
-    if @is_wanted { print(out[from..start]) }
-    if is_new and reading.unusable is some(unusable) { unusable.complain() }
-    (from, @is_wanted) = (start, is_new)
+  for (at, unusable) in @complaints {
+    print(out[from..at])
+    unusable.complain()
+    Turns.note_unusable()
+    from = at
   }
 
-  if @is_wanted { print(out[from..]) }
-  @starts.clear()
+  print(out[from..])
+  @complaints.clear()
   out.clear()
 }
 
@@ -94,9 +86,10 @@ fn list_runs(shortcuts: Shortcuts, files: Files, advanced: tasks.Notify) {
 
     var spilled = 0
     for index in run.start..run.end {
-      reading = reader.read(shortcuts.catalog, files, index)
-      printer.starts.push((out.size, reading))
-      if reading.unusable is not none { continue }
+      if reader.read(shortcuts.catalog, files, index) is some(unusable) {
+        printer.complaints.push((out.size, unusable))
+        continue
+      }
 
       listing.add_lines(
         edit matcher,
@@ -123,7 +116,7 @@ fn list_runs(shortcuts: Shortcuts, files: Files, advanced: tasks.Notify) {
 // Prints every file's scenarios, in order. Returns false if a file couldn't be used.
 pub fn print_scenarios(shortcuts: Shortcuts, files: Files) -> Bool {
   advanced = tasks.Notify.new()
-  with Turns = Progress { advanced, seen: Seen(files.names.size) } {
+  with Turns = Progress { advanced } {
     cores.each(min(cores.count(), files.names.size), _ => list_runs(shortcuts, files, advanced))
     Turns.succeeded()
   }

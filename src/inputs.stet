@@ -1,5 +1,6 @@
 // Finds and reads the files that the command line names.
 import cli
+import cores
 import io
 import system
 import unix { FileInfo }
@@ -8,6 +9,7 @@ import ./descriptions
 import ./document { Document }
 import ./gherkin { Feature }
 import ./phrases { Phrases }
+import ./repeats { Look }
 import ./source { Mistake, Span }
 
 // A file that can't be read or understood. The message names it.
@@ -28,31 +30,24 @@ pub fn read_phrases(file: cli.File) -> Phrases {
 
 pub fn read_catalog(file: cli.File) -> Catalog { Catalog(read_phrases(file)) }
 
-// A file's device and inode, which are the same by whatever name it's reached.
-pub type Identity = (Int, Int)
-
-fn identity_at(path: Path) -> Identity? {
-  // If the file can't be looked at, reading it will say why.
-  stat = try (io.stat(path) catch _ { none })
-  (stat.device, stat.inode)
-}
-
 // `operand` is a position on the command line.
-data Origin { operand: Size, is_regular: Bool }
+data Origin { operand: Size, is_regular: Bool, had_text: Bool = false }
 
 pub type Files {
   operands: List<cli.File>,
   prefix_sizes: List<Size?> = [],  // For a folder, where the path below it begins in a file's name.
   pub readonly names: List<Text> = [],
   origins: List<Origin> = [],
+  other_names: Map<Int, List<(Text, Origin)>> = Map(),  // For a file that was reached twice.
 }
 
-fn Files.path(self, index: Int) -> Path {
-  origin = @origins[index]
+fn Files.path_of(self, name: Str, origin: Origin) -> Path {
   named = @operands[origin.operand].path()
   below = @prefix_sizes[origin.operand] else return named
-  named.inside(@names[index][below..]) else panic("the name came from a listing")
+  named.inside(name[below..]) else panic("the name came from a listing")
 }
+
+fn Files.path(self, index: Int) -> Path { @path_of(@names[index], @origins[index]) }
 
 // Divides the files into runs of at most `most`, and shorter ones if there are few to go around.
 pub fn Files.batches(self, most: Size) -> List<Span> {
@@ -64,7 +59,7 @@ pub fn Files.batches(self, most: Size) -> List<Span> {
 
 // Lists the named files, and the .feature files below the named folders.
 pub fn find_features(operands: [cli.File]) -> Files {
-  var files = Files { operands }, irregular = Seen()
+  var files = Files { operands }
   for operand, file in operands {
     (found, below) = features_in(file) catch e { fail unreadable(e) }
     if found.is_empty() {
@@ -77,12 +72,6 @@ pub fn find_features(operands: [cli.File]) -> Files {
     for Found { name, is_regular } in take found {
       files.names.push(name)
       files.origins.push(Origin { operand, is_regular })
-
-      // A pipe can't be read twice, so its repeats have to go now.
-      if not is_regular and not irregular.is_new(identity_at(files.path(files.names.size - 1))) {
-        files.names.pop()
-        files.origins.pop()
-      }
     }
   }
 
@@ -146,71 +135,121 @@ fn list_quickly(top: Path, prefix: Str) -> List<Found>? {
   found
 }
 
+const files_per_look = 256
+
 // A file that's reached twice counts only once, or its rows would each yield two scenarios.
-pub type Seen { identities: Set<Identity> }
+pub fn Files.without_repeats(take self) -> Files {
+  batches = cores.map(@batches(files_per_look), batch => @look_at(batch))
+  var files = Files { operands: @operands, prefix_sizes: @prefix_sizes }
+  var seen = repeats.Seen(@names.size)
+  files.names.reserve(@names.size)
+  files.origins.reserve(@names.size)
+  for looks in take batches {
+    for (index, look) in take looks {
+      files.add(replace(edit @names[index], ""), @origins[index], look, edit seen)
+    }
+  }
 
-pub fn Seen.new(expected: Size = 0) -> Seen {
-  var identities = Set<Identity>()
-  identities.reserve(expected)
-  Seen { identities }
+  files
 }
 
-pub spec fn Seen.has(self, file: Identity) -> Bool { @identities.has(file) }
-
-pub fn Seen.is_new(edit self, file: Identity?) -> Bool {
-  if file is some(identity) { @identities.add(identity) } else { true }
+fn Files.add(edit self, take name: Text, origin: Origin, take look: Look, edit seen: repeats.Seen) {
+  stat = look.stat
+  first = seen.add(
+    look,
+    @names.size,
+    earlier => repeats.are_one_file(@path(earlier), @path_of(name, origin)),
+  )
+  if first == @names.size {
+    @names.push(name)
+    @origins.push(Origin { ..origin, had_text: stat is some(found) and found.size > 0 })
+  } else if stat?.kind is some(:file) | none {  // A pipe can't be read twice.
+    @other_names.get_or_insert(first, []).push((name, origin))
+  }
 }
 
-pub data Reading { identity: Identity?, unusable: Unusable? }
+// Asking an open folder takes one system call, where asking by a path takes several.
+fn Files.look_at(self, batch: Span) -> List<(Int, Look)> {
+  var parent: Parent? = none
+  List.filled_by(batch.size(), offset => {
+    index = batch.start + offset
+    look = @look_in_folder(index, edit parent) catch _ { none }
+    (index, look else Look.at(@path(index)))
+  })
+}
 
-// It's reused from file to file, to keep its memory. `folder` holds the last file that was found in
-// one, and has the part of its name before the slash.
+// `name` is the part of its files' names before the last slash.
+data Parent { name: Text, real_path: Text, folder: io.Folder }
+
+// `parent` stays open for the next file.
+fn Files.look_in_folder(self, index: Int, edit parent: Parent?) -> Look? {
+  origin = @origins[index]
+  below = try @prefix_sizes[origin.operand]
+  if not origin.is_regular { return none }
+
+  (above, some(name)) = @names[index].cut_last('/') else return none
+  if parent?.name != above {
+    path = if above.size < below {
+      @operands[origin.operand].path()
+    } else {
+      @path_of(above, origin)
+    }
+
+    parent = Parent {
+      name: above,
+      real_path: io.real_path(path),
+      folder: io.Folder.open_to_read(path),
+    }
+  }
+
+  open = try parent
+  Look { real_path: "{open.real_path}/{name}", stat: open.folder.stat(name) }
+}
+
+// It's reused from file to file, to keep its memory.
 pub type Reader {
   pub readonly document: Document = Document(),
   pub readonly feature: Feature = Feature(),
-  folder: (Text, io.Folder)? = none,
 }
 
 pub fn Reader.new() -> Reader { Reader {} }
 
 // Unless the file is unusable, this reader then has its document and its feature.
-pub fn Reader.read(edit self, catalog: Catalog, files: Files, index: Int) -> Reading {
-  claim if result.unusable is none { @feature.is_parsed_from(@document.bytes) }
-  claim if result.unusable is none {
+pub fn Reader.read(edit self, catalog: Catalog, files: Files, index: Int) -> Unusable? {
+  claim if result is none { @feature.is_parsed_from(@document.bytes) }
+  claim if result is none {
     @feature.has_row_in_each_outline()
       and not descriptions.has_stray_step(catalog, @document.bytes, @feature)
   }
 
-  path = files.path(index)
-  identity = (@identity_in_folder(files, index) catch _ { none }) else identity_at(path)
   {
-    @document.load(io.read(path))
+    @document.load(files.read(index))
     @feature.parse(@document)
     descriptions.refuse_stray_steps(catalog, @document.bytes, @feature)
   } catch e {
-    unusable = match e {
+    return match e {
+      Unusable(unusable) => unusable
       io.Error(reason) => unreadable(reason)
       Mistake(mistake) => malformed(files.names[index], mistake)
     }
-
-    return Reading { identity, unusable }
   }
 
-  Reading { identity, unusable: none }
+  none
 }
 
-// Asking an open folder takes one system call, where asking by a path takes three.
-fn Reader.identity_in_folder(edit self, files: Files, index: Int) -> Identity? {
-  origin = files.origins[index]
-  below = try files.prefix_sizes[origin.operand]
-  if not origin.is_regular { return none }
-
-  (above, some(name)) = files.names[index].cut_last('/') else return none
-  if not (@folder is some((known, _)) and known == above) {
-    top = io.Folder.open_to_read(files.operands[origin.operand].path())
-    @folder = (above, if above.size < below { top } else { top.subfolder(above[below..]) })
+// A save may have emptied the file to write it again, or have parted it from its other names.
+fn Files.read(self, index: Int) -> List<u8> {
+  bytes = io.read(@path(index))
+  if bytes.is_empty() and @origins[index].had_text {
+    fail Unusable { message: "{@names[index]}: it was emptied during the run" }
   }
 
-  stat = try (try @folder).1.stat(name)
-  (stat.device, stat.inode)
+  for (name, origin) in @other_names.get(index) else [] {
+    is_same = (io.read(@path_of(name, origin)) == bytes) catch _ { false }
+    if not is_same {
+      fail Unusable { message: "{@names[index]}: it's no longer the same as {name}" }
+    }
+  }
+
+  bytes
 }

@@ -44,7 +44,7 @@ fn check(phrases: cli.File, features: [cli.File]) -> u8 {
 
 fn expand(phrases: cli.File, features: [cli.File]) -> u8 {
   shortcuts = Shortcuts(inputs.read_catalog(phrases))
-  files = inputs.find_features(features)
+  files = inputs.find_features(features).without_repeats()
   if expanding.print_scenarios(shortcuts, files) { exit_passed } else { exit_unusable }
 }
 

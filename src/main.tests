@@ -2,7 +2,7 @@
 import file_details
 import random
 import sim
-import server/scenarios { CommandResult, main_host, read_file, run_command, write_file }
+import server/scenarios { CommandResult, main_host, run_command, write_file }
 import ./samples { Sample, one_of }
 import ./plain
 
@@ -1039,7 +1039,8 @@ fn change_file(name: Str, change: Change) {
           Fs.write_file("s/new", feature_with(step))
           expect Fs.rename(:path("s/new"), :path(path)) is :done
         }
-        :empty => Fs.write_file("s/{name}.feature", "")
+        :empty => expect Disk.open(:path(path), :write, :default) is :ok(file)
+          and Disk.resize(file, 0) is :done
         :link_to_b => file_details.make_symlink("b.feature", path)
         :hard_link_to_b => file_details.make_hard_link("s/b.feature", path)
       }
@@ -1051,9 +1052,8 @@ fn change_file(name: Str, change: Change) {
 
 const max_file_operations = 70
 
-// The test is repeated, with the changes made before each of the command's file operations in turn.
-fn run_while_changing(command: Str, changes: [(Str, Change)]) -> CommandResult {
-  operation = each(1..=max_file_operations)
+// The changes are made just before one of the command's file operations.
+fn run_while_changing(command: Str, operation: Int, changes: [(Str, Change)]) -> CommandResult {
   (done, paused) = sim.pause_at_file_operation(
     operation,
     1m,
@@ -1075,8 +1075,8 @@ test "saving identical copies at any point of a run changes no answer" with scen
     command = "{each("check", "expand")} frases {each("s", "s/c.feature s ./s/")}"
     undisturbed = run_command(command)
     saved = each(["a", "c"], ["b", "c"], ["c", "a"])
-    expect run_while_changing(command, saved.map(name => (name, Change.replace("voo"))))
-      == undisturbed
+    changes = saved.map(name => (name, Change.replace("voo")))
+    expect run_while_changing(command, each(1..=max_file_operations), changes) == undisturbed
   })
 }
 
@@ -1084,16 +1084,33 @@ test "whenever a file is saved, each is read in its old or new text, or named" w
   with_tool(() => {
     write_file("s/b.feature", feature_with("velho_b"))
     write_file("s/c.feature", feature_with("velho_c"))
-    change_file("a", each(Change.link_to_b, Change.hard_link_to_b))
+    link = each(Change.link_to_b, Change.hard_link_to_b)
+    change_file("a", link)
 
-    saved = each("a", "b", "c")
-    change = each(Change.replace("novo"), Change.empty)
-    done = run_while_changing("{each("check", "expand")} frases s", [(saved, change)])
+    (command, saved) = ("{each("check", "expand")} frases s", each("a", "b", "c"))
+    done = run_while_changing(command, each(1..=max_file_operations), [(saved, :replace("novo"))])
     for (name, old_step) in [("a", "velho_b"), ("b", "velho_b"), ("c", "velho_c")] {
-      is_new = read_file("s/{name}.feature") == feature_with("novo")
+      is_new = name == saved or (name, link, saved) is ("a", :link_to_b, "b")
       expect done.stdout.contains(old_step)
         or (is_new and done.stdout.contains("novo"))
         or (done.exit_code == 2 and done.stderr.contains("s/{name}.feature"))
     }
+  })
+}
+
+// Until it's looked up, nothing tells it from a file that has always been empty.
+test "a file that's emptied after it's looked up, and before it's read, is refused" with scenarios {
+  with_tool(() => {
+    command = "{each("check", "expand")} frases s"
+    var outcomes = List<(Bool, Bool, Text)>()
+    for operation in 1..=max_file_operations {
+      write_file("s/a.feature", feature_with("voo"))
+      done = run_while_changing(command, operation, [("a", :empty)])
+      outcomes.push((done.stdout.contains("voo"), done.exit_code == 2, done.stderr))
+    }
+
+    outcomes.dedup()
+    complaint = "stepmatch: s/a.feature: it was emptied during the run\n"
+    expect outcomes == [(false, false, ""), (false, true, complaint), (true, false, "")]
   })
 }
