@@ -1114,3 +1114,25 @@ test "a file that's emptied after it's looked up, and before it's read, is refus
     expect outcomes == [(false, false, ""), (false, true, complaint), (true, false, "")]
   })
 }
+
+const like_a_heading =
+  "this looks like a heading, but is in a description; if it's prose, make it a comment with #"
+
+test "a mistyped heading doesn't join an empty one above it" with scenarios {
+  with_tool(() => {
+    (body, line) = each(
+      (
+        "@rascunho\nCenário: a escrever\n\nCenário Pix agendado\nDado pago R$ 5\nEntão algo novo",
+        5,
+      ),
+      ("Contexto:\nCENARIO CT01: paga com Pix.\nDado pago R$ 5\nCenário: b\nDado pago R$ 6", 3),
+      (
+        "Esquema do Cenário: c\nDado pago R$ <v>\n@rascunho\nExemplos:\nExemplos 2:\n| v |\n| 10.50 |",
+        6,
+      ),
+      ("Cenário: a escrever\nScenario: outro", 3),
+    )
+
+    expect_refusal("Funcionalidade: F\n{body}\n", "{line}: {like_a_heading}")
+  })
+}
