@@ -298,3 +298,42 @@ test "the tag means nothing above any other line" {
 
 expect refusal("@rascunho Cenário:") == "2: only tags and a comment can follow a tag"
 expect refusal("@rascunho\nEsquema do Cenário:\nE a") == "3: {needs_rows}"
+
+const like_a_heading =
+  "this looks like a heading, but is in a description; if it's prose, make it a comment with #"
+
+// The lines of the headings of all scenarios, backgrounds and tables.
+fn inner_headings(sample: Sample) -> List<Int> {
+  (sample.backgrounds + sample.outlines).flat_map(block => block.examples + [block.line])
+}
+
+fn described(sample: Sample, heading: Int, lines: [Text]) -> Text {
+  sample.with_line(heading, own => own + sample.line_end + lines.join(sample.line_end))
+}
+
+fn in_any_case(edit rng: random.Rng, word: Str) -> Text {
+  word.char_list().map(char => one_of(edit rng, ["{char}", unicode.upper("{char}")])).join("")
+}
+
+const heading_words = [
+  "cenário", "cenario", "cénarío", "esquema", "esquema do cenário", "delineação", "delineacao",
+  "exemplo", "contexto", "fundo", "scenario", "example", "background",
+]
+
+// Lines that a description may have, whatever its heading is.
+const other_lines = ["", "# nota", "@rascunho", "Uma frase.", "Uma frase que segue no"]
+
+test "no line that begins like a heading is prose in a scenario, a background or a table" (
+  seed: u32,
+) {
+  var rng = random.new(seed)
+  sample = Sample.random(edit rng)
+  for heading in inner_headings(sample) {
+    word = one_of(edit rng, heading_words)
+    slip = in_any_case(edit rng, word)
+      + one_of(edit rng, ["", "s", "zinho", " Pix agendado", " CT01", "2", ". Pix", ", com saldo"])
+      + one_of(edit rng, ["", " :", " : paga.", ";", "…", " - Pix"])
+    text = described(sample, heading, [one_of(edit rng, other_lines), "  {slip}"])
+    expect structure(text) fails Mistake { line: heading + 2, message: like_a_heading }
+  }
+}
