@@ -461,6 +461,12 @@ fn Parser.add_description(edit self, text: [u8], line: Span) {
   }
 
   written = line.text_in(text)
+  if looks_like_heading(written, @section) {
+    fail @mistake(
+      "this looks like a heading, but is in a description; if it's prose, make it a comment with #"
+    )
+  }
+
   word = written.cut_in(ascii_set(" \t")).0
   is_step = step_keyword_end(text, line) is not none
   if @section is :examples and is_step { fail @mistake("a step can't follow Exemplos:") }
@@ -513,6 +519,23 @@ fn hides_steps(line: Int) -> Mistake {
 
 fn is_miscased_keyword(word: Str) -> Bool {
   text_search.fold(word) is "dado" | "dada" | "dados" | "dadas" | "quando" | "entao"
+}
+
+fn is_sentence(line: Str) -> Bool {
+  line.bytes.last() is some('.' | '!' | '?') and not line.has(':')
+}
+
+const heading_starts = [
+  "cenario", "esquema", "delineacao", "exemplo", "contexto", "fundo", "scenario", "example",
+  "background",
+]
+
+// Such a line is refused whatever follows it. A feature or a rule may list its scenarios in prose.
+fn looks_like_heading(line: Str, section: Section) -> Bool {
+  if section is :feature_or_rule or is_sentence(line) { return false }
+
+  folded = text_search.fold(line)
+  heading_starts.any(start => folded.starts_with(start))
 }
 
 fn begins_like_heading(line: Str) -> Bool {

@@ -111,7 +111,8 @@ test "a mistyped heading doesn't hide the steps below it" {
     )
   ).starts_with("2: this has steps below it")
 
-  expect refusal("Contexto:\nCenário 1: Pix\nDado a").starts_with("3: this has steps below it")
+  expect refusal("Contexto:\nCenário 1: Pix\nDado a") == "3: {like_a_heading}"
+  expect refusal("Contexto:\ndo Cenário: Pix\nDado a").starts_with("3: this has steps below it")
   expect refusal("Cenário:\nE <a>\nExemplos:\n|a|\n|1|\nCenários: Pix\nDado b")
     == "8: a step can't follow Exemplos:"
 }

@@ -305,7 +305,7 @@ test "a step doesn't pass for a description" with scenarios {
 
 test "nor does it below other lines of description" with scenarios {
   with_tool(() => {
-    above = each("Compra", "Uma compra à vista.", "Cenário 1:", "Vale para <n>")
+    above = each("Compra", "Uma compra à vista.", "do Cenário:", "Vale para <n>")
     feature = "Funcionalidade:\nCenário:\n{above}\nQuadno pago R$ 5 em <n>x\nExemplos:\n|n|\n|1|"
     expect_refusal(feature, "4: {like_a_step}")
   })

@@ -95,19 +95,20 @@ fn Sample.maybe_tag(edit self, edit rng: random.Rng) -> Bool {
   true
 }
 
-// Each of these is a little like a heading or a step.
+// Each of these is a little like a heading or a step. Only a feature or a rule may have the last.
 const descriptions = [
   "Cenário de sucesso, com saldo.",
-  "Exemplo de uso: um Pix.",
   "Vale para o que o cliente aplica no\nfundo.",
   "Vale para um Pix que é devolvido\nquando falta saldo.",
+  "Exemplo de uso: um Pix.",
 ]
 
 // Returns the heading's line.
 fn Sample.add_heading(edit self, edit rng: random.Rng, heading: Str) -> Int {
   number = @add(heading)
   if rng.below(3) == 0 {
-    for line in one_of(edit rng, descriptions).lines() { _ = @add(line) }
+    allowed = descriptions.size - Int(heading is not "Funcionalidade:" | "Regra:")
+    for line in one_of(edit rng, descriptions[..allowed]).lines() { _ = @add(line) }
   }
 
   number
