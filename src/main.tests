@@ -1136,3 +1136,16 @@ test "a mistyped heading doesn't join an empty one above it" with scenarios {
     expect_refusal("Funcionalidade: F\n{body}\n", "{line}: {like_a_heading}")
   })
 }
+
+test "a mistyped rule doesn't pass for prose" with scenarios {
+  with_tool(() => {
+    (above, slip) = each(
+      ("@rascunho\nRegra: futura\nCenário: a escrever\n", "Regra 2: atual"),
+      ("", "Regra 1.1: com taxa\nContexto:\nDado pago R$ 1"),
+      ("Regra: uma\n", "rule : outra."),
+    )
+
+    feature = "Funcionalidade: F\n{above}{slip}\nCenário: b\nDado algo novo\nRegra: sem taxa\n"
+    expect_refusal(feature, "{2 + above.count("\n")}: {like_a_heading}")
+  })
+}
