@@ -338,3 +338,29 @@ test "no line that begins like a heading is prose in a scenario, a background or
     expect structure(text) fails Mistake { line: heading + 2, message: like_a_heading }
   }
 }
+
+test "in any description, a rule's keyword is refused just if no letter comes before its colon" (
+  seed: u32,
+) {
+  var rng = random.new(seed)
+  sample = Sample.random(edit rng)
+  for heading in sample.titles + inner_headings(sample) {
+    is_listing = sample.titles.has(heading) and rng.below(3) == 0
+    above = if is_listing { "Cenário 1:" } else { one_of(edit rng, other_lines) }
+    word = one_of(edit rng, ["regra", "rule"])
+    letters = one_of(edit rng, ["", "", "", "s", " de negócio", " é"])
+    line = in_any_case(edit rng, word)
+      + one_of(edit rng, [" ", "\t", "2", " 1.1", " #3 –", " (4) ×"])
+      + letters
+      + one_of(edit rng, [":", ": atual", ": atual."])
+
+    // A step mustn't follow the listed scenario before the next heading.
+    below = if is_listing { "Regra:" } else { "" }
+    text = described(sample, heading, [above, line, below])
+    if letters == "" {
+      expect structure(text) fails Mistake { line: heading + 2, message: like_a_heading }
+    } else {
+      expect structure(text) == structure(described(sample, heading, ["", "", below]))
+    }
+  }
+}
