@@ -1,6 +1,7 @@
 // Reads the structure of a feature file, by Gherkin's Portuguese keywords.
 import masks { first_set_bit }
 import text_search
+import unicode
 import ./document { Document }
 import ./source { Mistake, Span }
 import ./tables { Names, Row, Table, Tables, once }
@@ -532,10 +533,18 @@ const heading_starts = [
 
 // Such a line is refused whatever follows it. A feature or a rule may list its scenarios in prose.
 fn looks_like_heading(line: Str, section: Section) -> Bool {
+  if looks_like_rule(line) { return true }
   if section is :feature_or_rule or is_sentence(line) { return false }
 
   folded = text_search.fold(line)
   heading_starts.any(start => folded.starts_with(start))
+}
+
+fn looks_like_rule(line: Str) -> Bool {
+  (label, some(_)) = line.cut(':') else return false
+  lower = label.lower_ascii()
+  rest = (lower.strip_prefix("regra") else lower.strip_prefix("rule")) else return false
+  not rest.chars.any(unicode.is_letter)
 }
 
 fn begins_like_heading(line: Str) -> Bool {
