@@ -1149,3 +1149,32 @@ test "a mistyped rule doesn't pass for prose" with scenarios {
     expect_refusal(feature, "{2 + above.count("\n")}: {like_a_heading}")
   })
 }
+
+test "ordinary prose isn't refused as a heading" with scenarios {
+  with_tool(() => {
+    feature = """
+      Funcionalidade: F
+      Cenários de erro ficam em outro arquivo.
+
+      Dados de teste vêm do cadastro.
+      Regras:
+      Cenários cobertos:
+      * Pix
+      Cenário: a
+      Fundo de 30 dias com resgate automático.
+      Regra de negócio: só em dias úteis
+      Dado pago R$ 5
+      Esquema do Cenário: b
+      Exemplo de 3 parcelas sem juros?
+      Dado pago R$ <v>
+      Exemplos:
+      Exemplos de 2027!
+      | v |
+      | 1 |
+      """
+
+    expect run_on("check", `pago {valor}`, feature) == CommandResult {
+      stdout: "2 scenarios in 1 file. Steps: 2 matched, 0 unknown, 0 ambiguous.\n",
+    }
+  })
+}
