@@ -364,3 +364,19 @@ test "in any description, a rule's keyword is refused just if no letter comes be
     }
   }
 }
+
+test "a sentence is never taken for a heading, however it begins" (seed: u32) {
+  var rng = random.new(seed)
+  sample = Sample.random(edit rng)
+  for heading in sample.titles + inner_headings(sample) {
+    word = one_of(edit rng, heading_words[..] + ["regra", "rule", "do cenário"])
+    sentence = in_any_case(edit rng, word)
+      + one_of(edit rng, ["", "s", " 1", " de 30 dias", "s (DI e ações)", " - Pix", " de erro"])
+      + one_of(edit rng, [".", "!", "?", "... \t"])
+
+    // Below a feature or a rule, this is prose too, though it begins with a step's keyword.
+    below = if sample.titles.has(heading) { "Dados de teste vêm do cadastro." } else { "" }
+    expect structure(described(sample, heading, [sentence, below]))
+      == structure(described(sample, heading, ["", ""]))
+  }
+}
