@@ -17,11 +17,13 @@
 7. No form of any phrase is nearer to an unknown step than the one that's suggested.
 8. In a matched step, a code is lifted exactly as it was written.
 9. A description line that looks like a step, by README.md's rule, always gets its file refused.
-   Other prose is accepted, but for the slips that are listed below.
+   Other prose is accepted, but for rule 14 and the slips that are listed below.
 10. In a file that isn't refused, every step of every scenario is matched at least once.
 11. A step fits a phrase just if it would fit one of its forms, written as a phrase of its own.
 12. An unknown step in a draft never fails a check, and one outside a draft always does.
 13. No file that was found is left out without a complaint, whatever is saved during the run.
+14. A description line that looks like a heading, by README.md's two guesses, always gets its file
+    refused, and a sentence is never taken for a heading.
 
 ## Other rules
 Wording and values:
@@ -65,8 +67,9 @@ Features:
   such as `dado …` is refused, unless the line right above it is an unfinished sentence.
 - To see if a description line looks like a step, it's read with each of its scenario's tables in
   turn, even one with no rows. The descriptions of `Exemplos:` count as the scenario's.
-- A mistyped heading, such as `Cenário 1:`, `Esquema de Cenário:` or `Scenario:`, is refused if a
-  step comes before the next heading.
+- In the description of a feature or a rule, a mistyped heading such as `Cenário 1:` or `Scenario:` is
+  refused if a step comes before the next heading. Any other line there that begins with `Cenário`, and
+  isn't a sentence, is refused if a step comes right after it.
 - The description of a scenario or a background can't have a table, and that of `Exemplos:` can't
   have a line that begins with a step's keyword.
 - A malformed file is reported at one of its mistakes and left out, and the others are still read.

@@ -548,6 +548,8 @@ fn looks_like_rule(line: Str) -> Bool {
 }
 
 fn begins_like_heading(line: Str) -> Bool {
+  if is_sentence(line) { return false }
+
   folded = text_search.fold(line)
   folded.starts_with("cenario") or folded.starts_with("esquema do cenario")
 }
@@ -555,6 +557,8 @@ fn begins_like_heading(line: Str) -> Bool {
 // Whether the line would be a heading above steps, but for its case, its accents, a number, its
 // colon, a plural, `de` and `do`, or being in English.
 fn is_mistyped_heading(line: Str) -> Bool {
+  if is_sentence(line) { return false }
+
   folded = text_search.fold(line)
   rest = folded.trim_start_chars(ascii_set("abcdefghijklmnopqrstuvwxyz \t"))
   if rest.get(0) is some('.' | ',') { return false }  // It's part of a sentence.
