@@ -1178,3 +1178,63 @@ test "ordinary prose isn't refused as a heading" with scenarios {
     }
   })
 }
+
+const balance_phrases = "o saldo é \{valor}\no saldo é \{texto}\n"
+
+test "a malformed amount from a cell doesn't pass as text" with scenarios {
+  with_tool(() => {
+    feature = """
+      Funcionalidade: F
+      Esquema do Cenário: c
+      Então o saldo é R$ <v>
+      Exemplos:
+      | v |
+      | 10,,50 |
+      | 1 000,00 |
+      | R$ 5,00 |
+      | |
+      | -1.000,00 |
+      | 10.50 |
+      """
+
+    report = """
+      Unknown step: o saldo é \{valor inválido}
+        nearest f.txt:1: o saldo é \{valor}
+        at a.feature:3, with the rows on lines 6-9, 11
+
+      Unused phrases:
+        f.txt:2: o saldo é \{texto}
+
+      6 scenarios in 1 file. Steps: 1 matched, 5 unknown, 0 ambiguous.
+
+      """
+
+    expect run_on("check", balance_phrases, feature)
+      == CommandResult { exit_code: 1, stdout: report }
+  })
+}
+
+test "it's lifted as it's filled in, and R$ in quotes or in a cell still gives text"
+    with scenarios {
+  with_tool(() => {
+    feature = """
+      Funcionalidade: F
+      Esquema do Cenário: c
+      Então o saldo é -R$ <v>,90
+      E o saldo é "R$ <v>"
+      E o saldo é <t>
+      Exemplos:
+      | v | t |
+      | dez | R$ 5 de taxa |
+      """
+
+    malformed = ("valor inválido", "-R$ dez,90", "-R$ dez,90")
+    listed = scenario_json("a.feature", 8, "c", [
+      step_json(3, "Então", `o saldo é {valor inválido}`, [], [malformed]),
+      step_json(4, "E", `o saldo é {texto}`, [2], [("texto", "R$ dez", "R$ dez")]),
+      step_json(5, "E", `o saldo é {texto}`, [2], [("texto", "R$ 5 de taxa", "R$ 5 de taxa")]),
+    ])
+
+    expect run_on("expand", balance_phrases, feature) == CommandResult { stdout: listed }
+  })
+}
