@@ -1,9 +1,11 @@
 // The team's phrases, as they're written in their file.
 import ./choices
 import ./document { Document }
+import ./figures { plain_kind }
 import ./source { Mistake, Source, Span }
-import ./tables { Columns }
+import ./tables { Cell, Columns }
 import ./templates { Template, hole_mark }
+import ./tokens { Tokens }
 import ./values { Kind, Value, Values }
 
 // What a form takes at one of its holes. A value that it spells out, as in `o status 200`, is
@@ -29,6 +31,17 @@ pub fn Slot.accepts(self, value: Value) -> Bool {
 
   if not @takes_kind(value.kind) { return false }
   if self is :exactly(_, lifted) { value.lifted() == lifted } else { true }
+}
+
+// Whatever the cells hold, a value that the step begins with R$ fills no slot but {valor}, and that
+// one just if it's well formed.
+pub proof fn money_only_fills_amounts(step: Tokens, row: [Cell], given: Values, hole: Size) {
+  require step.has_values(row, given), hole < step.blanks.size, step.blanks[hole].is_money()
+
+  spec written = tokens.filled(step.blanks[hole].parts, row)
+  claim every kind in slot_kinds {
+    Slot.of_kind(kind).takes(given.at(hole)) == (kind is :amount and plain_kind(written) is :amount)
+  }
 }
 
 pub data Phrase { line: Int, text: Text }

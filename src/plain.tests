@@ -112,7 +112,8 @@ fn is_code(text: Str) -> Bool {
   text.split_in(ascii_set(".,/:-")).all(group => is_digits(group))
 }
 
-fn typed(written: Str) -> Token {
+// `is_money` says that the step itself, and not a cell, begins it with R$ or -R$.
+fn typed(written: Str, is_money: Bool) -> Token {
   if written.split('"').list() is ["", text, ""] { return :value("texto", text) }
 
   money = written.strip_prefix("-R$").map(rest => rest.trim_start())
@@ -124,6 +125,7 @@ fn typed(written: Str) -> Token {
     none if is_whole(number) => "inteiro"
     none if is_decimal(number) => "número"
     none if is_code(number) => "código"
+    _ if is_money => "valor inválido"
     else => "texto"
   }
 
@@ -150,7 +152,7 @@ pub fn tokenize(step: Str, row: Row) -> List<Token> {
       tokens.push(:value("texto", text))
       at = end
     } else if reader.bare_value(at) is some((written, end)) {
-      tokens.push(typed(written))
+      tokens.push(typed(written, reader.has(at, "R$") or reader.has(at, "-R$")))
       at = end
     } else if reader.is_one_of(at, " \t") {
       tokens.push(:wording(' '))

@@ -168,6 +168,12 @@ pub spec fn Plain.is_escape(self, at: Int, quote: Quote) -> Bool {
 
 pub spec data Blank { is_quoted: Bool, parts: [Part] }
 
+// The step's own text begins it with `R$` or `-R$`, outside quotes.
+pub spec fn Blank.is_money(self) -> Bool {
+  at = Int(@parts.get(0) == Part.byte('-'))
+  not @is_quoted and @parts.get(at) == Part.byte('R') and @parts.get(at + 1) == Part.byte('$')
+}
+
 // The quoted value that begins at `at`, and its end.
 pub spec fn Plain.quoted_value(self, at: Int) -> (Blank, Int)? {
   claim if result is some((_, end)) { at < end <= @end }
