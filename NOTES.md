@@ -24,6 +24,7 @@
 13. No file that was found is left out without a complaint, whatever is saved during the run.
 14. A description line that looks like a heading, by README.md's two guesses, always gets its file
     refused, and a sentence is never taken for a heading.
+15. A value that the step begins with `R$` or `-R$`, outside quotes, never fills `{texto}`.
 
 ## Other rules
 Wording and values:
@@ -43,8 +44,8 @@ Wording and values:
   Quotes are paired before that, so one inside a name can close the text around it.
 - A cell is always a value, so `Então o pagamento é <status>` fits `o pagamento é {texto}`, and never
   `o pagamento é aprovado`.
-- A cell's own double quotes are dropped, unless its placeholder is in quotes too. Cells have the
-  escapes `\|`, `\\` and `\n`.
+- A cell's own double quotes are dropped, if its placeholder is the whole value and isn't in quotes.
+  Cells have the escapes `\|`, `\\` and `\n`.
 - A phrase is refused if it has an unknown slot, or a slot after `R$` or inside quotes. One that's
   listed twice makes its steps ambiguous.
 - A phrase can't have a pair of braces as wording, as `/pix/{id}` does. One that no step can fit, such

@@ -8,7 +8,7 @@ import ./blocks { is_separator }
 import ./source { Source, Span }
 import ./tables { Cell, Columns }
 import ./tokens { Blank, Part, Plain, Tokens, byte_at, closes, filled }
-import ./values { Kind, Values }
+import ./values { Kind, Opening, Values }
 
 // Stands for a value in a wording. No UTF-8 text has this byte.
 pub const hole_mark: u8 = 0xFF
@@ -16,7 +16,7 @@ pub const hole_mark: u8 = 0xFF
 // A value may be made of several pieces, as `R$ <reais>,00` is.
 type Piece = literal(Span) | cell(Size)
 
-data Hole { is_quoted: Bool, first_piece: Size, end_piece: Size }
+data Hole { opening: Opening, first_piece: Size, end_piece: Size }
 
 // It's reused from step to step, to keep its memory.
 pub type Template { pub readonly wording: List<u8>, holes: List<Hole>, pieces: List<Piece> }
@@ -86,7 +86,8 @@ fn Template.add_bare_value(edit self, source: Source, rest: Span, columns: Colum
     self == old self
   }
 
-  var at = skip_sign_and_currency(source, rest)
+  (after_prefix, opening) = skip_sign_and_currency(source, rest)
+  var at = after_prefix
   if not begins_figure(source, at, rest.end, columns) { return none }
 
   first_piece = @pieces.size
@@ -118,8 +119,9 @@ fn Template.add_bare_value(edit self, source: Source, rest: Span, columns: Colum
   }
 
   proof copies_literal(plain, literal_start, at, end, none)
+  proof bare_value_has_its_opening(plain, rest.start)
   @add_literal(literal_start, at)
-  @add_hole(first_piece, is_quoted: false)
+  @add_hole(first_piece, opening)
   at
 }
 
@@ -144,7 +146,7 @@ fn Template.add_quoted_value(
   (quote, inside) = try find_quoted(source, rest, edit may_close)
   first_piece = @pieces.size
   @add_quoted_text(source, inside, columns, quote)
-  @add_hole(first_piece, is_quoted: true)
+  @add_hole(first_piece, :quote)
   inside.end + quote.closer.size
 }
 
@@ -176,20 +178,21 @@ inline fn find_quoted(source: Source, rest: Span, edit may_close: [Bool; 3]) -> 
 }
 
 // Passes over `-`, `R$`, `-R$` or `R$ -`.
-fn skip_sign_and_currency(source: Source, rest: Span) -> Size {
+fn skip_sign_and_currency(source: Source, rest: Span) -> (Size, Opening) {
   claim every columns: Columns {
-    result == plain_of(source, rest, columns).skip_prefix(rest.start)
+    plain = plain_of(source, rest, columns)
+    result.0 == plain.skip_prefix(rest.start) and result.1 == opening_at(plain, rest.start)
   }
 
-  claim is_literal(source.text, rest.start, result)
+  claim is_literal(source.text, rest.start, result.0)
 
   text = source.text.bytes[..rest.end]
   is_signed = text[rest.start] == '-'
   currency = rest.start + Int(is_signed)
-  if not text[currency..].starts_with("R$") { return currency }
+  if not text[currency..].starts_with("R$") { return (currency, :other) }
 
   figure = source.skip_blanks(currency + 2, rest.end)
-  if not is_signed and text.get(figure) == '-' { figure + 1 } else { figure }
+  (if not is_signed and text.get(figure) == '-' { figure + 1 } else { figure }, :currency)
 }
 
 fn begins_figure(source: Source, at: Size, end: Size, columns: Columns) -> Bool {
@@ -267,9 +270,9 @@ fn Template.add_quoted_text(
   }
 }
 
-fn Template.add_hole(edit self, first_piece: Size, is_quoted: Bool) {
+fn Template.add_hole(edit self, first_piece: Size, opening: Opening) {
   @wording.push(hole_mark)
-  @holes.push(Hole { is_quoted, first_piece, end_piece: @pieces.size })
+  @holes.push(Hole { opening, first_piece, end_piece: @pieces.size })
 }
 
 fn Template.add_literal(edit self, start: Size, end: Size) {
@@ -299,10 +302,10 @@ pub fn Template.fill(self, source: Source, row: [Cell], edit values: Values) {
   for index, hole in @holes {
     invariant values.count() == index
     invariant every done in 0..index {
-      values.at(done).is_spelled(@holes[done].is_quoted, @spelling(@holes[done], source, row))
+      values.at(done).is_spelled(@holes[done].opening, @spelling(@holes[done], source, row))
     }
 
-    values.add(hole.is_quoted, (edit text) => @spell(hole, source, row, edit text))
+    values.add(hole.opening, (edit text) => @spell(hole, source, row, edit text))
   }
 }
 

@@ -34,6 +34,8 @@ test reduced {
   "pago <a>", "R$ 5"            => `pago {valor} [5.00]`
   "pago R$ <a>", "-5,5"         => `pago {valor} [-5.50]`
   "pago R$ <a>,90", "5"         => `pago {valor} [5.90]`
+  "pago R$ -<a>", "-5"          => `pago {valor inválido} [R$ --5]`
+  "pago -<a>", "R$ dez"         => `pago {texto} [-R$ dez]`
   "em <a>/<a>/2027", "01"       => `em {código} [01/01/2027]`
   `vejo "Olá, <a>!"`, "5"       => `vejo {texto} [Olá, 5!]`
   "está <a>", "pago em 3 vezes" => `está {texto} [pago em 3 vezes]`

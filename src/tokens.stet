@@ -3,7 +3,7 @@
 import ./figures { plain_kind }
 import ./tables { Cell, Names, unescaped }
 import ./templates { Quote, hole_mark }
-import ./values { Kind, Value, Values }
+import ./values { Kind, Opening, Value, Values, kind_after }
 
 // A text is read as if it had spaces on both sides.
 pub spec fn byte_at(text: [u8], at: Int) -> u8 { text.get(at) else ' ' }
@@ -174,6 +174,10 @@ pub spec fn Blank.is_money(self) -> Bool {
   not @is_quoted and @parts.get(at) == Part.byte('R') and @parts.get(at + 1) == Part.byte('$')
 }
 
+pub spec fn Blank.opening(self) -> Opening {
+  if @is_quoted { :quote } else if @is_money() { :currency } else { :other }
+}
+
 // The quoted value that begins at `at`, and its end.
 pub spec fn Plain.quoted_value(self, at: Int) -> (Blank, Int)? {
   claim if result is some((_, end)) { at < end <= @end }
@@ -234,12 +238,12 @@ pub spec fn filled(parts: [Part], row: [Cell]) -> [u8] {
 }
 
 pub spec fn Blank.kind_in(self, row: [Cell]) -> Kind {
-  if @is_quoted { :text } else { plain_kind(filled(@parts, row)) }
+  kind_after(@opening(), plain_kind(filled(@parts, row)))
 }
 
 // These are the step's values in this row: one for each blank, with the row's cells filled in.
 pub spec fn Tokens.has_values(self, row: [Cell], values: Values) -> Bool {
   values.count() == @blanks.size and every index, blank in @blanks {
-    values.at(index).is_spelled(blank.is_quoted, filled(blank.parts, row))
+    values.at(index).is_spelled(blank.opening(), filled(blank.parts, row))
   }
 }

@@ -257,25 +257,35 @@ pub fn Values.add_unspelled(edit self, kind: Kind) {
   @entries.push(Entry { kind, start: 0, end: 0 })
 }
 
-pub spec fn Value.is_spelled(self, is_quoted: Bool, text: [u8]) -> Bool {
-  if is_quoted { return @kind is :text and @written == text }
+// How the step itself begins a value, whatever its cells hold. `currency` is `R$` or `-R$`.
+pub type Opening = quote | currency | other
 
-  has_quotes = text.first() == '"' and text[1..].find('"') == text.size - 2
-  @kind == plain_kind(text) and @written == if has_quotes { text[1..text.size - 1] } else { text }
+// `bare` is the kind that the same text would have as a bare cell.
+pub table kind_after(opening: Opening, bare: Kind) -> Kind {
+  :quote    | _       => :text
+  :currency | :amount => :amount
+  :currency | _       => :bad_amount
+  :other    | _       => bare
+}
+
+pub spec fn Value.is_spelled(self, opening: Opening, text: [u8]) -> Bool {
+  has_quotes = opening is :other and text.first() == '"' and text[1..].find('"') == text.size - 2
+  @kind == kind_after(opening, plain_kind(text))
+    and @written == if has_quotes { text[1..text.size - 1] } else { text }
 }
 
 // Adds the value that `spell` appends to the text that it's given.
-pub inline fn Values.add(edit self, is_quoted: Bool, spell: fn(edit List<u8>)) {
+pub inline fn Values.add(edit self, opening: Opening, spell: fn(edit List<u8>)) {
   start = @spellings.size
   spell(edit @spellings)
   end = @spellings.size
   written = @spellings[start..]
-  entry = if is_quoted {
+  entry = if opening is :quote {
     Entry { kind: :text, start, end }
-  } else if has_own_quotes(written) {
+  } else if opening is :other and has_own_quotes(written) {
     Entry { kind: :text, start: start + 1, end: end - 1 }
   } else {
-    Entry { kind: kind_of(written), start, end }
+    Entry { kind: kind_after(opening, kind_of(written)), start, end }
   }
 
   @entries.push(entry)

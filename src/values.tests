@@ -1,6 +1,6 @@
-fn lift(written: Str, is_quoted: Bool = false) -> Text {
+fn lift(written: Str, opening: Opening = :other) -> Text {
   var values = Values()
-  values.add(is_quoted, (edit text) => text.extend(written))
+  values.add(opening, (edit text) => text.extend(written))
   "{values.at(0).kind.name} {values.at(0).lifted()}"
 }
 
@@ -35,7 +35,8 @@ test lift {
   `"a" e "b"`                            => `text "a" e "b"`
 }
 
-expect lift("R$ 5", is_quoted: true) == "text R$ 5"
+expect lift("R$ 5", :quote) == "text R$ 5"
+expect lift(`R$ "5"`, :currency) == `bad_amount R$ "5"`
 
 test "any amount is lifted to the centavo" (reais: u32, centavos: u8, is_grouped: Bool) {
   whole = if is_grouped { Int(reais).with_commas().replace(",", ".") } else { "{reais}" }

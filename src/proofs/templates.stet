@@ -27,7 +27,7 @@ spec fn Template.parts_from(self, source: Source, first_piece: Int) -> [Part] {
 pub spec fn Template.holds(self, text: [u8], tokens: Tokens) -> Bool {
   @wording == tokens.wording and @holes.size == tokens.blanks.size and every index, hole in @holes {
     hole.first_piece <= hole.end_piece <= @pieces.size
-      and hole.is_quoted == tokens.blanks[index].is_quoted
+      and hole.opening == tokens.blanks[index].opening()
       and parts_of(@pieces[hole.first_piece..hole.end_piece], text) == tokens.blanks[index].parts
   }
 }
@@ -49,11 +49,7 @@ spec fn Template.adds(self, before: Template, source: Source, blank: Blank) -> B
     and before.pieces.is_prefix_of(@pieces)
     and @holes
       == before.holes + [
-        Hole {
-          is_quoted: blank.is_quoted,
-          first_piece: before.pieces.size,
-          end_piece: @pieces.size,
-        },
+        Hole { opening: blank.opening(), first_piece: before.pieces.size, end_piece: @pieces.size },
       ]
     and @parts_from(source, before.pieces.size) == blank.parts
 }
@@ -104,6 +100,19 @@ pub proof fn copies_literal(plain: Plain, start: Int, stop: Int, end: Int, quote
     == literal(plain.text, start, stop) + plain.parts(stop, end, quote)
 
   if start < stop { copies_literal(plain, start + 1, stop, end, quote) }
+}
+
+spec fn opening_at(plain: Plain, at: Int) -> Opening {
+  if plain.has(at + Int(plain.has(at, "-")), "R$") { :currency } else { :other }
+}
+
+proof fn bare_value_has_its_opening(plain: Plain, start: Int) {
+  spec figure = plain.skip_prefix(start)
+
+  require 0 <= start, plain.begins_figure(figure)
+
+  spec parts = plain.parts(start, plain.figure_end(figure), none)
+  claim Blank { is_quoted: false, parts }.opening() == opening_at(plain, start)
 }
 
 spec fn Template.spelling(self, hole: Hole, source: Source, row: [Cell]) -> [u8] {
