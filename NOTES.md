@@ -1,10 +1,7 @@
 # Notes
 
 ## Open questions
-- Should `check` pass over an ambiguous step in a draft? It's meant to skip drafts, but SPEC.md says
-  that such a step is always reported (rule 1). For now it's listed and fails the check, though like
-  any step of a draft it's left out of the summary, which may then say `0 ambiguous`.
-- Should a phrase that only drafts use be called unused? For now it isn't, by rule 6.
+None.
 
 ## Rules that always hold
 1. A step that fits forms of two phrases is always reported as ambiguous, with every phrase that it
@@ -83,5 +80,6 @@ Reports:
   the form whose slots take more of the step's kinds, then to the first phrase, then to its first form.
 - Ambiguous steps with the same wording, kinds and phrases share an entry, whichever forms they fit.
 - `check` and `forms` replace the characters that could control a terminal.
+- The summary can give ambiguous steps in drafts without `Drafts:`, if a draft has only a background.
 - An unused phrase doesn't fail a check.
 - `expand` exits with 0 whatever the verdicts are.
