@@ -113,11 +113,12 @@ pub fn Problem.unpack(self, edit kinds: List<Kind>, edit fitting: List<Size>) ->
 data Sighting { problem: Span, line: Int, rows: Span }
 
 // One file's findings. Each sighting's problem is a part of `problems`. Drafts aren't among
-// the scenarios, and their steps aren't counted.
+// the scenarios, and only their ambiguous steps are counted, apart from the others.
 pub type Tally {
   pub readonly scenarios: Int,
   pub readonly drafts: Int,
   steps_by_verdict: [Int; 3] = [0; 3],
+  pub readonly ambiguous_in_drafts: Int = 0,
   problems: List<u8> = [],
   sightings: List<Sighting> = [],
 }
@@ -175,6 +176,8 @@ pub inline fn Tally.count(edit self, verdict: Verdict, steps: Int) {
   @steps_by_verdict[Int(verdict)] += steps
 }
 
+pub fn Tally.count_ambiguous_in_draft(edit self, steps: Int) { @ambiguous_in_drafts += steps }
+
 // Follow this with `add_row` for each row that has the problem.
 pub fn Tally.add_problem(edit self, line: Int, wording: [u8], values: Values, fitting: [Size]) {
   spec packed = packing_of(finding_of(wording, values, fitting))
@@ -221,6 +224,7 @@ pub type Findings {
   pub readonly scenarios: Int = 0,
   pub readonly drafts: Int = 0,
   steps_by_verdict: [Int; 3] = [0; 3],
+  pub readonly ambiguous_in_drafts: Int = 0,
   pub readonly is_used: List<Bool>,  // For each phrase.
   problems: Map<List<u8>, Chain> = Map(),
   links: List<Link> = [],
@@ -276,10 +280,12 @@ pub fn Findings.mark_used(edit self, is_used: [Bool]) {
 pub fn Findings.add(edit self, file: Size, tally: Tally) {
   claim @extends(old self) and @has_problems_of(tally)
   claim @scenarios == old @scenarios + tally.scenarios and @drafts == old @drafts + tally.drafts
+  claim @ambiguous_in_drafts == old @ambiguous_in_drafts + tally.ambiguous_in_drafts
 
   @files += 1
   @scenarios += tally.scenarios
   @drafts += tally.drafts
+  @ambiguous_in_drafts += tally.ambiguous_in_drafts
   for verdict, count in tally.steps_by_verdict { @steps_by_verdict[verdict] += count }
   for index, sighting in tally.sightings {
     invariant @extends(old self)

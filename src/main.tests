@@ -994,7 +994,7 @@ test "an ambiguous step is reported even in a draft, and its phrases are in use"
         fits f.txt:2: pago \{valor} em 1x
         at a.feature:4
 
-      0 scenarios in 1 file. Steps: 0 matched, 0 unknown, 0 ambiguous. Drafts: 1.
+      0 scenarios in 1 file. Steps: 0 matched, 0 unknown, 0 ambiguous. Drafts: 1. Ambiguous steps in drafts: 1.
 
       """
 
@@ -1011,6 +1011,52 @@ test "drafts are added up across cores, and a repeated file's count once" with s
     expect run_command("check f.txt muitos muitos") == CommandResult {
       stdout: "0 scenarios in 70 files. Steps: 0 matched, 0 unknown, 0 ambiguous. Drafts: 1,400.\n",
     }
+  })
+}
+
+test "a draft's ambiguous steps are counted in each row, and its background's once" with scenarios {
+  with_tool(() => {
+    feature = """
+      Funcionalidade: F
+      Cenário: a
+      Dado pago R$ 1
+      @rascunho
+      Regra: nova
+      Contexto:
+      Dado pago R$ 5
+      Esquema do Cenário: b
+      Quando pago R$ <v>
+      E algo novo
+      Exemplos:
+      | v |
+      | 5 |
+      | 5,00 |
+      """
+
+    report = """
+      Ambiguous step: pago \{valor}
+        fits f.txt:1: pago \{valor}
+        fits f.txt:2: pago R$ 5
+        at a.feature:7
+        at a.feature:9, with the rows on lines 13-14
+
+      1 scenario in 1 file. Steps: 1 matched, 0 unknown, 0 ambiguous. Drafts: 2. Ambiguous steps in drafts: 3.
+
+      """
+
+    expect run_on("check", "pago \{valor}\npago R$ 5\n", feature)
+      == CommandResult { exit_code: 1, stdout: report }
+  })
+}
+
+test "they're added up across files, and shown even if no scenario is a draft" with scenarios {
+  with_tool(() => {
+    write_file("f.txt", "voo\nvoo")
+    feature = "@rascunho\nFuncionalidade:\nContexto:\n{"E voo\n".repeat(20)}"
+    for number in 100..170 { write_file("muitos/{number}.feature", feature) }
+    done = run_command("check f.txt muitos muitos")
+    expect done.exit_code == 1
+    expect done.stdout.ends_with(" 0 ambiguous. Ambiguous steps in drafts: 1,400.\n")
   })
 }
 

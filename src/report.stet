@@ -109,8 +109,13 @@ fn summary(findings: Findings) -> Text {
   steps = [Verdict.matched, :unknown, :ambiguous].map(
     verdict => "{findings.steps(verdict).with_commas()} {verdict.name}"
   )
-  drafts = if findings.drafts > 0 { " Drafts: {findings.drafts.with_commas()}." } else { "" }
-  "{scenarios} in {files}. Steps: {steps.join(", ")}.{drafts}\n"
+  var line = "{scenarios} in {files}. Steps: {steps.join(", ")}."
+  if findings.drafts > 0 { line.add(" Drafts: {findings.drafts.with_commas()}.") }
+  if findings.ambiguous_in_drafts > 0 {
+    line.add(" Ambiguous steps in drafts: {findings.ambiguous_in_drafts.with_commas()}.")
+  }
+
+  line + "\n"
 }
 
 pub simd fn list_forms(known: Phrases) -> List<u8> {

@@ -166,6 +166,7 @@ fn shown_rows(lines: [Int]) -> Text {
 
 fn expected_report(known: [Known], sample: Sample) -> Text {
   var problems = Map<Text, Map<Int, List<Int>>>(), unused = copy known, counts = [0; 3]
+  var ambiguous_in_drafts = 0
   for block in sample.backgrounds + sample.outlines {
     for (line, step) in block.steps {
       for (row_line, row) in block.rows {
@@ -173,6 +174,7 @@ fn expected_report(known: [Known], sample: Sample) -> Text {
         fitting = fitting_phrases(known, tokens)
         is_draft = block.drafts.has(row_line)
         if not is_draft { counts[min(fitting.size, 2)] += 1 }
+        if is_draft and fitting.size > 1 { ambiguous_in_drafts += 1 }
         unused.retain(phrase => not fitting.has(phrase))
         if fitting.size == 1 or (fitting.is_empty() and is_draft) { continue }
 
@@ -200,7 +202,12 @@ fn expected_report(known: [Known], sample: Sample) -> Text {
   report
     + "{scenarios.with_noun("scenario", "scenarios")} in 1 file. "
     + "Steps: {counts[1]} matched, {counts[0]} unknown, {counts[2]} ambiguous."
-    + if drafts == 0 { "\n" } else { " Drafts: {drafts}.\n" }
+    + (if drafts == 0 { "" } else { " Drafts: {drafts}." })
+    + if ambiguous_in_drafts == 0 {
+      "\n"
+    } else {
+      " Ambiguous steps in drafts: {ambiguous_in_drafts}.\n"
+    }
 }
 
 fn reported(catalog: Catalog, document: Document) -> Text {

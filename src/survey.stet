@@ -195,7 +195,7 @@ inline fn Surveyor.match_steps(
     and file.feature.tables.has_header(file.text, table, header)
   claim @goes_on_from(first, file) and @notes(file).has_steps(steps, table)
 
-  // Nothing but an ambiguous step is listed for a draft, and none of its steps is counted.
+  // Nothing but an ambiguous step is listed for a draft, and its steps stay out of the main counts.
   claim before Tally.add_problem(_, _, _, _, fitting) { fitting.size > 1 or not table.is_draft }
   claim if table.is_draft { Tally.count never called }
 
@@ -285,12 +285,17 @@ table is_problem(verdict: Verdict, is_draft: Bool) -> Bool {
   :ambiguous | _     => true
 }
 
-// A draft's steps aren't counted, but the phrases that they fit are in use.
+// Only a draft's ambiguous steps are counted, but all the phrases that it fits are in use.
 fn Surveyor.count(edit self, verdict: Verdict, table: Table, rows: Int) {
   claim findings.has_marks(@is_used, old @is_used) and @tally.extends(old @tally)
   claim every id in @fitting { @is_used.get(id) == true }
 
-  if not table.is_draft { @tally.count(verdict, rows) }
+  if not table.is_draft {
+    @tally.count(verdict, rows)
+  } else if verdict is :ambiguous {
+    @tally.count_ambiguous_in_draft(rows)
+  }
+
   for id in @fitting { @is_used[id] = true }
 }
 
