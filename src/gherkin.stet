@@ -462,7 +462,8 @@ fn Parser.add_description(edit self, text: [u8], line: Span) {
   }
 
   written = line.text_in(text)
-  if looks_like_heading(written, @section) {
+  folded = text_search.fold(written)
+  if looks_like_heading(written, folded, @section) {
     fail @mistake(
       "this looks like a heading, but is in a description; if it's prose, make it a comment with #"
     )
@@ -491,7 +492,7 @@ fn Parser.add_description(edit self, text: [u8], line: Span) {
     fail hides_steps(above)
   }
 
-  @position = if is_mistyped_heading(written) {
+  @position = if is_mistyped_heading(written, folded) {
     :mistyped_heading(@line)
   } else {
     :description(line, @line)
@@ -532,11 +533,10 @@ const heading_starts = [
 ]
 
 // Such a line is refused whatever follows it. A feature or a rule may list its scenarios in prose.
-fn looks_like_heading(line: Str, section: Section) -> Bool {
+fn looks_like_heading(line: Str, folded: Str, section: Section) -> Bool {
   if looks_like_rule(line) { return true }
   if section is :feature_or_rule or is_sentence(line) { return false }
 
-  folded = text_search.fold(line)
   heading_starts.any(start => folded.starts_with(start))
 }
 
@@ -556,10 +556,9 @@ fn begins_like_heading(line: Str) -> Bool {
 
 // Whether the line would be a heading above steps, but for its case, its accents, a number, its
 // colon, a plural, `de` and `do`, or being in English.
-fn is_mistyped_heading(line: Str) -> Bool {
+fn is_mistyped_heading(line: Str, folded: Str) -> Bool {
   if is_sentence(line) { return false }
 
-  folded = text_search.fold(line)
   rest = folded.trim_start_chars(ascii_set("abcdefghijklmnopqrstuvwxyz \t"))
   if rest.get(0) is some('.' | ',') { return false }  // It's part of a sentence.
 

@@ -1,6 +1,7 @@
 // Finds and reads the files that the command line names.
 import cli
 import cores
+import file_details
 import io
 import system
 import unix { FileInfo }
@@ -81,9 +82,9 @@ pub fn find_features(operands: [cli.File]) -> Files {
 data Found { name: Text, is_regular: Bool }
 
 fn features_in(file: cli.File) -> (List<Found>, Size?) {
-  kind = io.stat(file.path())?.kind
-  if kind != :folder {
-    return ([Found { name: file.text(), is_regular: kind == :file }], none)
+  is_regular = (file_details.metadata(file.path(), follow: false)?.kind == :file) catch _ { false }
+  if is_regular or io.stat(file.path())?.kind != :folder {
+    return ([Found { name: file.text(), is_regular }], none)
   }
 
   prefix = "{file.text().trim_end_chars("/")}/"
@@ -139,7 +140,8 @@ const files_per_look = 256
 
 // A file that's reached twice counts only once, or its rows would each yield two scenarios.
 pub fn Files.without_repeats(take self) -> Files {
-  batches = cores.map(@batches(files_per_look), batch => @look_at(batch))
+  resolves = @may_share_real_path()
+  batches = cores.map(@batches(files_per_look), batch => @look_at(batch, resolves))
   var files = Files { operands: @operands, prefix_sizes: @prefix_sizes }
   var seen = repeats.Seen(@names.size)
   files.names.reserve(@names.size)
@@ -151,6 +153,14 @@ pub fn Files.without_repeats(take self) -> Files {
   }
 
   files
+}
+
+// Finding real paths is slow, and two can only be equal by a link, or if their last names are.
+fn Files.may_share_real_path(self) -> Bool {
+  var last_names = Set<Text>()
+  last_names.reserve(@names.size)
+  @origins.any(origin => not origin.is_regular)
+    or @names.any(name => not last_names.add(name.cut_last('/').1 else name))
 }
 
 fn Files.add(edit self, take name: Text, origin: Origin, take look: Look, edit seen: repeats.Seen) {
@@ -169,12 +179,12 @@ fn Files.add(edit self, take name: Text, origin: Origin, take look: Look, edit s
 }
 
 // Asking an open folder takes one system call, where asking by a path takes several.
-fn Files.look_at(self, batch: Span) -> List<(Int, Look)> {
+fn Files.look_at(self, batch: Span, resolves: Bool) -> List<(Int, Look)> {
   var parent: Parent? = none
   List.filled_by(batch.size(), offset => {
     index = batch.start + offset
-    look = @look_in_folder(index, edit parent) catch _ { none }
-    (index, look else Look.at(@path(index)))
+    look = @look_in_folder(index, resolves, edit parent) catch _ { none }
+    (index, look else Look.at(@path(index), resolves))
   })
 }
 
@@ -182,7 +192,7 @@ fn Files.look_at(self, batch: Span) -> List<(Int, Look)> {
 data Parent { name: Text, real_path: Text, folder: io.Folder }
 
 // `parent` stays open for the next file.
-fn Files.look_in_folder(self, index: Int, edit parent: Parent?) -> Look? {
+fn Files.look_in_folder(self, index: Int, resolves: Bool, edit parent: Parent?) -> Look? {
   origin = @origins[index]
   below = try @prefix_sizes[origin.operand]
   if not origin.is_regular { return none }
@@ -203,7 +213,8 @@ fn Files.look_in_folder(self, index: Int, edit parent: Parent?) -> Look? {
   }
 
   open = try parent
-  Look { real_path: "{open.real_path}/{name}", stat: open.folder.stat(name) }
+  real_path: Text? = if resolves { "{open.real_path}/{name}" } else { none }
+  Look { real_path, stat: open.folder.stat(name) }
 }
 
 // It's reused from file to file, to keep its memory.

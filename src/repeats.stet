@@ -6,8 +6,15 @@ import io
 // Where a name led at one moment. If that can't be found out, reading the file will say why.
 pub data Look { real_path: Text?, stat: io.Stat? }
 
-pub fn Look.at(path: Path) -> Look {
-  Look { real_path: io.real_path(path) catch _ { none }, stat: io.stat(path) catch _ { none } }
+// It only has a real path if `resolves` is true.
+pub fn Look.at(path: Path, resolves: Bool) -> Look {
+  real_path: Text? = if resolves {
+    io.real_path(path) catch _ { none }
+  } else {
+    none
+  }
+
+  Look { real_path, stat: io.stat(path) catch _ { none } }
 }
 
 pub fn are_one_file(first: Path, second: Path) -> Bool {
