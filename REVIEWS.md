@@ -1,5 +1,7 @@
 # Reviews
 
+Of the bugs below, only 4 and 7 are still open. The summary now counts ambiguous steps in drafts.
+
 ## 2027-01-08, at b27ba70
 
 Tried on the built program:
