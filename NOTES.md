@@ -1,7 +1,9 @@
 # Notes
 
 ## Open questions
-None.
+- Should an empty .feature file be refused? If an editor has emptied one to save it in place just as a
+  run begins, nothing tells it from one that was always empty, so rule 13 can't cover it. For now an
+  empty file is accepted, unless it had text when the run looked it up.
 
 ## Rules that always hold
 1. A step that fits forms of two phrases is always reported as ambiguous, with every phrase that it
@@ -72,8 +74,9 @@ Features:
   have a line that begins with a step's keyword.
 - A malformed file is reported at one of its mistakes and left out, and the others are still read.
   Unused phrases aren't listed then.
-- A file that's reached twice counts once. A folder must have a .feature file somewhere below it.
-  A .feature link that leads out of it is refused.
+- A file that's reached twice counts once, under its first name. If a save parts it from a link to it
+  before both are looked up, they're two files.
+- A folder must have a .feature file somewhere below it. A .feature link that leads out of it is refused.
 
 Reports:
 - The nearest form is the fewest character edits away, with any value as one character. Ties go to
