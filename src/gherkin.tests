@@ -1,5 +1,6 @@
 import random
 import unicode
+import ./refusals { like_a_heading, needs_rows }
 import ./samples { Sample, one_of }
 
 // Shows each background's steps, and then each outline's name, rule, steps and rows' lines.
@@ -228,8 +229,6 @@ test "no scenario is lost between two doc strings, wherever their lines are brok
   expect found.size == 3 and found[1].starts_with("a 0: a ") and found[2].starts_with("b 0: b ")
 }
 
-const needs_rows = "this scenario needs Exemplos: with at least one row below the header"
-
 test "a feature is refused just if an outline has no rows, and at its heading" (seed: u32) {
   var rng = random.new(seed)
   sample = Sample.random(edit rng, may_lack_rows: true)
@@ -299,9 +298,6 @@ test "the tag means nothing above any other line" {
 
 expect refusal("@rascunho Cenário:") == "2: only tags and a comment can follow a tag"
 expect refusal("@rascunho\nEsquema do Cenário:\nE a") == "3: {needs_rows}"
-
-const like_a_heading =
-  "this looks like a heading, but is in a description; if it's prose, make it a comment with #"
 
 // The lines of the headings of all scenarios, backgrounds and tables.
 fn inner_headings(sample: Sample) -> List<Int> {

@@ -5,16 +5,10 @@ import sim
 import server/scenarios { CommandResult, main_host, run_command, write_file }
 import ./samples { Sample, one_of }
 import ./plain
-
-fn with_tool(scene: fn()) {
-  files: [(Str, [u8])] = [
-    ("frases", "pago \{valor}\nsaio\n"),
-    ("testes/pix/a.feature", "Funcionalidade: Pix\nCenário: um\nQuando pago R$ 1.000\n"),
-    ("testes/leia-me.md", "Não é um teste."),
-    ("outros/leia-me.md", ""),
-  ]
-
-  scenarios.run(main, autostart: false, files: files, scene)
+import ./refusals { like_a_heading, like_a_step, needs_rows }
+import ./end_to_end/helpers {
+  as_draft, expect_refusal, good_feature, one_match, payment_phrases, run_on, scenario_json,
+  step_json, with_choices, with_tool,
 }
 
 const expanded: Text = `{"file":"testes/pix/a.feature","line":2,"name":"um","steps":[{"line":3,`
@@ -84,8 +78,6 @@ test "check reports on the demo" with scenarios {
     expect run_command("check frases demo") == CommandResult { exit_code: 1, stdout: demo_report }
   })
 }
-
-const one_match = "1 scenario in 1 file. Steps: 1 matched, 0 unknown, 0 ambiguous.\n"
 
 test "an unused phrase doesn't fail a check" with scenarios {
   with_tool(() => {
@@ -175,29 +167,6 @@ test "every ambiguous step is reported, whichever core found it or wrote it" wit
   })
 }
 
-// A step in `expand`'s output. Each value is its kind, how it's written and how it's lifted.
-fn step_json(
-  line: Int,
-  keyword: Str,
-  wording: Str,
-  phrases: [Int],
-  values: [(Str, Str, Str)],
-) -> Text {
-  verdict = ["unknown", "matched", "ambiguous"][min(phrases.size, 2)]
-  listed = values.map(((kind, written, value)) => {
-    `{"kind":"` + kind + `","written":"` + written + `","value":"` + value + `"}`
-  })
-
-  """
-    \{"line":{line},"keyword":"{keyword}","wording":"{wording}","verdict":"{verdict}",
-    "phrases":[{phrases.map(phrase => "{phrase}").join(",")}],"values":[{listed.join(",")}]}
-    """.replace("\n", "")
-}
-
-fn scenario_json(file: Str, line: Int, name: Str, steps: [Text]) -> Text {
-  "\{\"file\":\"{file}\",\"line\":{line},\"name\":\"{name}\",\"steps\":[{steps.join(",")}]}\n"
-}
-
 const code_phrases = """
   o CPF é \{código}
   a agência \{código} paga em \{inteiro} parcelas
@@ -256,28 +225,6 @@ test "a code keeps its zeros in a matched step, and no other integer does" with 
     expect run_command("expand f.txt a.feature") == CommandResult { stdout: listed }
   })
 }
-
-// Both commands refuse a.feature, and still read b.feature.
-fn expect_refusal(feature: Str, complaint: Str) {
-  write_file("f.txt", payment_phrases)
-  write_file("a.feature", feature)
-  write_file("b.feature", good_feature)
-
-  stderr = "stepmatch: a.feature:{complaint}\n"
-  report = "1 file couldn't be checked, so unused phrases aren't listed.\n{one_match}"
-  expect run_command("check f.txt a.feature b.feature")
-    == CommandResult { exit_code: 2, stdout: report, stderr }
-
-  step = step_json(3, "Então", `o cliente é {texto}`, [3], [("texto", "Ana", "Ana")])
-  expect run_command("expand f.txt a.feature b.feature")
-    == CommandResult { exit_code: 2, stdout: scenario_json("b.feature", 2, "bom", [step]), stderr }
-}
-
-const payment_phrases = "pago \{valor} em \{inteiro}x\npago \{valor} em 1x\no cliente é \{texto}\n"
-const good_feature = "Funcionalidade: B\n  Cenário: bom\n    Então o cliente é \"Ana\"\n"
-
-const like_a_step =
-  "this looks like a step, but is in a description; if it's prose, make it a comment with #"
 
 test "a step doesn't pass for a description" with scenarios {
   with_tool(() => {
@@ -429,10 +376,7 @@ test "an outline with no rows is refused" with scenarios {
           Então o cliente é "Bia"
       """
 
-    expect_refusal(
-      each(without_examples, with_empty_table),
-      "2: this scenario needs Exemplos: with at least one row below the header",
-    )
+    expect_refusal(each(without_examples, with_empty_table), "2: {needs_rows}")
   })
 }
 
@@ -456,12 +400,6 @@ test "a folder's A.FEATURE is checked" with scenarios {
 
     expect run_command("check f.txt s") == CommandResult { exit_code: 1, stdout: report }
   })
-}
-
-fn run_on(command: Str, known: Str, feature: Str) -> CommandResult {
-  write_file("f.txt", known)
-  write_file("a.feature", feature)
-  run_command("{command} f.txt a.feature")
 }
 
 test "a step fits a phrase if it fits any of its forms" with scenarios {
@@ -640,10 +578,6 @@ test "a description is refused if it's worded like any form" with scenarios {
   })
 }
 
-fn with_choices(step: Str, options: Str) -> Text {
-  step.trim_suffix("}") + `,"choices":` + options + "}"
-}
-
 test "expand gives the options of the first form that a matched step fits" with scenarios {
   with_tool(() => {
     known = """
@@ -760,8 +694,6 @@ test "a malformed amount's blanks are tidied, and a lone bracket is wording" wit
     }
   })
 }
-
-fn as_draft(scenario: Str) -> Text { scenario.trim_suffix("}\n") + `,"draft":true}` + "\n" }
 
 test "expand marks each draft, and nothing else" with scenarios {
   with_tool(() => {
@@ -1160,9 +1092,6 @@ test "a file that's emptied after it's looked up, and before it's read, is refus
     expect outcomes == [(false, false, ""), (false, true, complaint), (true, false, "")]
   })
 }
-
-const like_a_heading =
-  "this looks like a heading, but is in a description; if it's prose, make it a comment with #"
 
 test "a mistyped heading doesn't join an empty one above it" with scenarios {
   with_tool(() => {
