@@ -1,49 +1,13 @@
-// These tests run the real main on a simulated machine.
-import file_details
+// The main job of each command, on a simulated machine. end_to_end/ has a file for each other
+// topic.
 import random
-import sim
-import server/scenarios { CommandResult, main_host, run_command, write_file }
-import ./samples { Sample, one_of }
+import server/scenarios { CommandResult, run_command, write_file }
 import ./plain
 import ./refusals { like_a_heading, like_a_step, needs_rows }
+import ./samples { Sample, one_of }
 import ./end_to_end/helpers {
-  as_draft, expect_refusal, good_feature, one_match, payment_phrases, run_on, scenario_json,
-  step_json, with_choices, with_tool,
-}
-
-const expanded: Text = `{"file":"testes/pix/a.feature","line":2,"name":"um","steps":[{"line":3,`
-  + `"keyword":"Quando","wording":"pago {valor}","verdict":"matched","phrases":[1],`
-  + `"values":[{"kind":"valor","written":"R$ 1.000","value":"1000.00"}]}]}`
-  + "\n"
-
-test "expand finds a folder's features, and reads each only once" with scenarios {
-  with_tool(() => {
-    expect run_command("expand frases testes/ ./testes/pix/a.feature")
-      == CommandResult { stdout: expanded }
-  })
-}
-
-test "a file that can't be used is reported, and the others are still expanded" with scenarios {
-  with_tool(() => {
-    write_file("ruim", "\nFeature: Pix")
-    expect run_command("expand frases ruim nada testes") == CommandResult {
-      exit_code: 2,
-      stdout: expanded,
-      stderr: "stepmatch: ruim:2: expected Funcionalidade:\nstepmatch: nada: no such file or folder\n",
-    }
-  })
-}
-
-test "nothing is matched without good phrases and some features" with scenarios {
-  with_tool(() => {
-    expect run_command("expand frases outros")
-      == CommandResult { exit_code: 2, stderr: "stepmatch: outros: it has no .feature files\n" }
-    expect run_command("expand frases").exit_code == 2
-
-    write_file("frases", concat(["saio\nn", [u8(0xE3)], "o"]))
-    expect run_command("expand frases testes")
-      == CommandResult { exit_code: 2, stderr: "stepmatch: frases:2: this isn't UTF-8\n" }
-  })
+  as_draft, expect_refusal, one_match, payment_phrases, run_on, scenario_json, step_json,
+  with_choices, with_tool,
 }
 
 const demo_phrases: [u8] = embed "../demo/frases.txt"
@@ -86,68 +50,10 @@ test "an unused phrase doesn't fail a check" with scenarios {
   })
 }
 
-test "no phrase is called unused while a file goes unchecked" with scenarios {
-  with_tool(() => {
-    write_file("testes/b.feature", "Funcionalidade:\nCenário:\nE saio\nops")
-    expect run_command("check frases testes") == CommandResult {
-      exit_code: 2,
-      stdout: "1 file couldn't be checked, so unused phrases aren't listed.\n{one_match}",
-      stderr: "stepmatch: testes/b.feature:4: expected a step, or a heading such as Cenário:\n",
-    }
-  })
-}
-
 test "a step can't control the terminal" with scenarios {
   with_tool(() => {
     write_file("b", "Funcionalidade:\nCenário:\nE limpo \u{1b}c")
     expect run_command("check frases b").stdout.starts_with("Unknown step: limpo \u{fffd}c\n")
-  })
-}
-
-test "files that cores handle at once come out in order, and each only once" with scenarios {
-  with_tool(() => {
-    var places = "", listed = ""
-    for number in 100..170 {
-      name = "muitos/{number}.feature"
-      write_file(name, "Funcionalidade:\nFundo:\nRegra:\nFundo:\nE voo\nRegra:\nCenário:")
-      places.add("  at {name}:5\n")
-      listed.add(`{"file":"` + name + `","line":7,"name":"","steps":[]}` + "\n")
-    }
-
-    expect run_command("expand frases muitos muitos") == CommandResult { stdout: listed }
-    expect run_command("check frases muitos muitos").stdout.contains("saio\n{places}\n")
-  })
-}
-
-fn restrict(path: Path, mode: Int) {
-  main_host().edit_disk(disk => with Fs, Disk, FileInfo, FileControl = edit disk {
-    file_details.chmod(path, mode) catch _ { panic("the test has made this path") }
-  })
-}
-
-test "a folder that can't be searched stops either command, and isn't passed over" with scenarios {
-  with_tool(() => {
-    write_file("testes/b.feature", "Funcionalidade:\nCenário:\nE saio")
-    restrict("testes/pix", each(0o000, 0o300, 0o600))
-    done = run_command("{each("check", "expand")} frases testes")
-    expect done
-      == CommandResult { exit_code: 2, stderr: "stepmatch: testes/pix: access is denied\n" }
-  })
-}
-
-test "a file that may not be read is reported, and the others are still checked" with scenarios {
-  with_tool(() => {
-    write_file("testes/b.feature", "Funcionalidade:\nCenário:\nE saio")
-    restrict("testes/b.feature", 0o200)
-    expect run_command("check frases testes testes") == CommandResult {
-      exit_code: 2,
-      stdout: "1 file couldn't be checked, so unused phrases aren't listed.\n{one_match}",
-      stderr: "stepmatch: testes/b.feature: access is denied\n",
-    }
-
-    restrict("frases", 0o200)
-    expect run_command("check frases testes")
-      == CommandResult { exit_code: 2, stderr: "stepmatch: frases: access is denied\n" }
   })
 }
 
@@ -377,28 +283,6 @@ test "an outline with no rows is refused" with scenarios {
       """
 
     expect_refusal(each(without_examples, with_empty_table), "2: {needs_rows}")
-  })
-}
-
-test "a folder's A.FEATURE is checked" with scenarios {
-  with_tool(() => {
-    write_file("f.txt", payment_phrases)
-    write_file("s/A.FEATURE", "Funcionalidade: A\n  Cenário: à vista\n    Quando pago R$ 5 em 1x\n")
-    write_file("s/b.feature", good_feature)
-    write_file("s/pix/c.Feature", "Funcionalidade: C\nCenário: à vista\nQuando pago R$ 7 em 1x\n")
-    write_file("s/d.feature.bak", "rascunho\n")
-    report = """
-      Ambiguous step: pago \{valor} em \{inteiro}x
-        fits f.txt:1: pago \{valor} em \{inteiro}x
-        fits f.txt:2: pago \{valor} em 1x
-        at s/A.FEATURE:3
-        at s/pix/c.Feature:3
-
-      3 scenarios in 3 files. Steps: 1 matched, 0 unknown, 2 ambiguous.
-
-      """
-
-    expect run_command("check f.txt s") == CommandResult { exit_code: 1, stdout: report }
   })
 }
 
@@ -1000,96 +884,6 @@ test "with no phrases, a check fails just if a step is outside a draft" (seed: u
       block => block.steps.is_empty() or block.drafts.size == block.rows.size
     )
     expect run_on("check", "", sample.text).exit_code == if is_set_aside { 0 } else { 1 }
-  })
-}
-
-fn feature_with(step: Str) -> Text { "Funcionalidade:\nCenário:\nE {step}\n" }
-
-// An editor may put a new file in the old one's place, or empty the old one before it writes.
-type Change = replace(step: Text) | empty | link_to_b | hard_link_to_b
-
-fn change_file(name: Str, change: Change) {
-  path: Path = "s/{name}.feature"
-  main_host().edit_disk(disk => with Fs, Disk, FileInfo, FileControl = edit disk {
-    {
-      match change {
-        :replace(step) => {
-          Fs.write_file("s/new", feature_with(step))
-          expect Fs.rename(:path("s/new"), :path(path)) is :done
-        }
-        :empty => expect Disk.open(:path(path), :write, :default) is :ok(file)
-          and Disk.resize(file, 0) is :done
-        :link_to_b => file_details.make_symlink("b.feature", path)
-        :hard_link_to_b => file_details.make_hard_link("s/b.feature", path)
-      }
-    } catch _ {
-      panic("the test has made this folder")
-    }
-  })
-}
-
-const max_file_operations = 70
-
-// The changes are made just before one of the command's file operations.
-fn run_while_changing(command: Str, operation: Int, changes: [(Str, Change)]) -> CommandResult {
-  (done, paused) = sim.pause_at_file_operation(
-    operation,
-    1m,
-    () => run_command(command),
-    _ => {
-      for (name, change) in changes { change_file(name, change) }
-    },
-  )
-
-  expect operation < max_file_operations or paused is none
-  done
-}
-
-test "saving identical copies at any point of a run changes no answer" with scenarios {
-  with_tool(() => {
-    for name in ["a", "b", "c"] { write_file("s/{name}.feature", feature_with("voo")) }
-    change_file("d", :link_to_b)
-
-    command = "{each("check", "expand")} frases {each("s", "s/c.feature s ./s/")}"
-    undisturbed = run_command(command)
-    saved = each(["a", "c"], ["b", "c"], ["c", "a"])
-    changes = saved.map(name => (name, Change.replace("voo")))
-    expect run_while_changing(command, each(1..=max_file_operations), changes) == undisturbed
-  })
-}
-
-test "whenever a file is saved, each is read in its old or new text, or named" with scenarios {
-  with_tool(() => {
-    write_file("s/b.feature", feature_with("velho_b"))
-    write_file("s/c.feature", feature_with("velho_c"))
-    link = each(Change.link_to_b, Change.hard_link_to_b)
-    change_file("a", link)
-
-    (command, saved) = ("{each("check", "expand")} frases s", each("a", "b", "c"))
-    done = run_while_changing(command, each(1..=max_file_operations), [(saved, :replace("novo"))])
-    for (name, old_step) in [("a", "velho_b"), ("b", "velho_b"), ("c", "velho_c")] {
-      is_new = name == saved or (name, link, saved) is ("a", :link_to_b, "b")
-      expect done.stdout.contains(old_step)
-        or (is_new and done.stdout.contains("novo"))
-        or (done.exit_code == 2 and done.stderr.contains("s/{name}.feature"))
-    }
-  })
-}
-
-// Until it's looked up, nothing tells it from a file that has always been empty.
-test "a file that's emptied after it's looked up, and before it's read, is refused" with scenarios {
-  with_tool(() => {
-    command = "{each("check", "expand")} frases s"
-    var outcomes = List<(Bool, Bool, Text)>()
-    for operation in 1..=max_file_operations {
-      write_file("s/a.feature", feature_with("voo"))
-      done = run_while_changing(command, operation, [("a", :empty)])
-      outcomes.push((done.stdout.contains("voo"), done.exit_code == 2, done.stderr))
-    }
-
-    outcomes.dedup()
-    complaint = "stepmatch: s/a.feature: it was emptied during the run\n"
-    expect outcomes == [(false, false, ""), (false, true, complaint), (true, false, "")]
   })
 }
 
