@@ -1,6 +1,4 @@
-import ./source { Source, Span }
-import ./tables { Columns }
-import ./templates { Template }
+import ./templates { reduce_step }
 
 const known = [
   `pago {valor}`,
@@ -14,11 +12,9 @@ const known = [
 
 fn judged(step: Str) -> (Verdict, List<Size>) {
   catalog = Catalog(phrases.parse(known.join("\n")))
-  source = Source(step)
-  var template = Template(), values = Values(), fitting: List<Size> = [9]
-  template.reduce(source, Span { start: 0, end: step.size }, Columns.empty())
-  template.fill(source, [], edit values)
-  verdict = catalog.judge(template.wording, values, edit fitting).verdict
+  (wording, values) = reduce_step(step)
+  var fitting: List<Size> = [9]
+  verdict = catalog.judge(wording, values, edit fitting).verdict
   (verdict, fitting)
 }
 

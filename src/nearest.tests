@@ -1,9 +1,6 @@
 import random
 import ./plain
-import ./source { Source, Span }
-import ./tables { Columns }
-import ./templates { Template }
-import ./values { Values }
+import ./templates { reduce_step }
 
 const known = [
   `pago {texto}`,
@@ -22,11 +19,8 @@ fn nearest_of(listed: [Form], wording: [u8], kinds: [Kind]) -> Size? {
 
 fn suggestion(step: Str) -> Text {
   listed = phrases.parse(known.join("\n")).forms
-  source = Source(step)
-  var template = Template(), values = Values()
-  template.reduce(source, Span { start: 0, end: step.size }, Columns.empty())
-  template.fill(source, [], edit values)
-  known[nearest_of(listed, template.wording, values.kinds()) else panic("there are phrases")]
+  (wording, values) = reduce_step(step)
+  known[nearest_of(listed, wording, values.kinds()) else panic("there are phrases")]
 }
 
 test suggestion {

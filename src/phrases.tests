@@ -91,10 +91,9 @@ test "a phrase fits its step if each slot is one of the step's values, and is re
   expect (refusal(phrase) == "accepted") == (lifted == slot_count)
   if lifted != slot_count { return }
 
-  (source, parsed) = (Source(step), parse(phrase).forms[0])
-  var template = Template()
-  template.reduce(source, source.whole(), Columns.empty())
-  expect parsed.wording == template.wording and parsed.accepts(values_in(step))
+  parsed = parse(phrase).forms[0]
+  (wording, values) = templates.reduce_step(step)
+  expect parsed.wording == wording and parsed.accepts(values)
 }
 
 fn kinds_taken_by(slot: Kind) -> List<Kind> {

@@ -1,16 +1,28 @@
 import random
 import ./plain { Token }
 
+// The wording and the values of the step in one part of a text, in a row of a table.
+fn reduce_part(text: Str, step: Span, columns: Columns, row: [Cell]) -> (List<u8>, Values) {
+  source = Source(text)
+  var template = Template(), values = Values()
+  template.reduce(source, step, columns)
+  template.fill(source, row, edit values)
+  (template.wording, values)
+}
+
+// The wording and the values of a step that has no table, for the tests of other modules.
+pub fn reduce_step(step: Str) -> (List<u8>, Values) {
+  reduce_part(step, Span { start: 0, end: step.size }, Columns.empty(), [])
+}
+
 // Reduces a step whose table has the column a, and shows its shape and then its values.
 fn reduced(step: Str, cell: Str) -> Text {
-  source = Source(step)
-  var template = Template(), values = Values()
-  template.reduce(source, source.whole(), Columns.of(["a"]))
-  template.fill(source, [Cell { raw: cell }], edit values)
+  whole = Span { start: 0, end: step.size }
+  (wording, values) = reduce_part(step, whole, Columns.of(["a"]), [Cell { raw: cell }])
   var shape = List<u8>()
   add_shape(
     edit shape,
-    template.wording,
+    wording,
     hole => values.at(hole).kind,
     (edit out, words) => out.extend(words),
   )
@@ -49,14 +61,16 @@ test reduced {
 fn tokenize_by_masks(before: Str, step: Str, cells: [Text]) -> List<Token> {
   start = before.size + 1
   text = "{before}\n{step}\n1\"'”>"
-  source = Source(text)
   escaped = cells.map(cell => cell.replace(`\`, `\\`))
-  var template = Template(), values = Values()
-  template.reduce(source, Span { start, end: start + step.size }, Columns.of(["a", "nº b"]))
-  template.fill(source, [Cell { raw: escaped[0] }, Cell { raw: escaped[1] }], edit values)
+  (wording, values) = reduce_part(
+    text,
+    Span { start, end: start + step.size },
+    Columns.of(["a", "nº b"]),
+    [Cell { raw: escaped[0] }, Cell { raw: escaped[1] }],
+  )
 
   var tokens = List<Token>()
-  parts = template.wording.split(hole_mark).list()
+  parts = wording.split(hole_mark).list()
   expect parts.size == values.count() + 1
   for index, words in parts {
     if index > 0 {
