@@ -80,7 +80,7 @@ test "a suggestion doesn't depend on which of a group's steps comes first" {
   expect_plain_answers(Suite.seeded(18))
 }
 
-test "they do when each column has one kind, so that rows are judged together" (seed: u32) {
+test "the plain matcher agrees when columns of one kind let rows be judged together" (seed: u32) {
   var suite = Suite.seeded(seed), rng = random.new(seed)
   alike = [["2", "3"], ["2,5", "-0,5"], ["R$ 2", "R$ 3"], ["1.5", "1/2"], ["pago", `" é "`]]
   for column in 0..2 {
@@ -91,12 +91,12 @@ test "they do when each column has one kind, so that rows are judged together" (
   expect_plain_answers(suite)
 }
 
-test "they do on a whole feature, with backgrounds, rules, drafts and several tables" (seed: u32) {
+test "the plain matcher agrees on backgrounds, rules, drafts and several tables" (seed: u32) {
   var rng = random.new(seed)
   expect_plain_answers_for(Suite.seeded(seed).known, Sample.random(edit rng))
 }
 
-test "they do whichever slots an integer fills, and however it's written" (seed: u32) {
+test "the plain matcher agrees on an integer in any slot, however it's written" (seed: u32) {
   var rng = random.new(seed)
   slots = [`{código}`, `{código}`, `{inteiro}`, `{número}`, `{texto}`, `7`]
   values = [`007`, `1.234`, `-0`, `<a>`, `<a>`, `0<a>`, `-<a>`, `"<a>"`]
@@ -136,14 +136,14 @@ fn known_with_choices(edit rng: random.Rng, words: [Str], most: Int) -> List<Kno
   List.filled_by(1 + rng.below(most), at => Known.of(at + 1, phrase_with_choices(edit rng, words)))
 }
 
-test "they do when phrases have choices" (seed: u32) {
+test "the plain matcher agrees when phrases have choices" (seed: u32) {
   var rng = random.new(seed)
   known = known_with_choices(edit rng, phrase_words + [`"pago"`], 8)
   expect_plain_answers(Suite { ..Suite.random(edit rng), known })
   expect_plain_answers_for(known, Sample.random(edit rng))
 }
 
-test "they do when an integer fits several forms, and the first differs between rows" (seed: u32) {
+test "the plain matcher agrees when the first form that fits differs between rows" (seed: u32) {
   var rng = random.new(seed)
   for _ in 0..5 {
     expect_plain_answers(Suite {
@@ -167,7 +167,7 @@ fn expect_plain_answers_with_column(name: Str, step: Str) {
   expect_plain_answers_for(Suite.seeded(0).known, sample)
 }
 
-test "they do whatever a column is named" (seed: u32) {
+test "the plain matcher agrees whatever a column is named" (seed: u32) {
   var rng = random.new(seed)
   for _ in 0..20 {
     name = plain.random_text(edit rng, 3)
@@ -177,7 +177,7 @@ test "they do whatever a column is named" (seed: u32) {
   }
 }
 
-test "a name may have an angle bracket, an escape or a quote" {
+test "a column's name may have an angle bracket, an escape or a quote" {
   name = each("saldo > 0", ">a", "<a>", "a|b", `a\b`, `tela 15"`)
   expect_plain_answers_with_column(name, each("pago <{name}>", "pago \"<{name}>\""))
 }

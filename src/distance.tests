@@ -21,7 +21,11 @@ fn bound(text: [Symbol], other: [Symbol]) -> Int {
   Censuses.of([Census.of(other)]).lower_bounds(Census.of(text))[0]
 }
 
-test "the bound is never above the distance" (first: List<u8>, second: List<u8>, run: u8) {
+test "the lower bound is never above the edit distance" (
+  first: List<u8>,
+  second: List<u8>,
+  run: u8,
+) {
   text = first.map(byte => u32(byte)) + List.filled(200 + Int(run), u32(0))
   other = second.map(byte => u32(byte)) + List.filled(250, u32(0))
   var pattern = Pattern(text, 256)

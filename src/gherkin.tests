@@ -189,7 +189,7 @@ test "a description doesn't hide a first step whose keyword is miscased" {
     == "4: a step's keyword is written as in Dado, Quando or Então"
 }
 
-test "a sentence may be wrapped before such a word, but not across a blank line" {
+test "a sentence may be wrapped before a word such as quando, but not across a blank line" {
   expect refusal("Cenário:\nO Pix volta\nquando falta saldo\nDado a") == "accepted"
   expect refusal("Cenário:\nO Pix volta\n\nquando falta saldo").starts_with("5: a step's keyword")
 }
@@ -282,7 +282,7 @@ test "a draft ends with what its heading covers" {
   expect draft_lines("Cenário:\n@rascunho\nRegra:\nCenário:\nCenário:\nRegra:\nCenário:") == [5, 6]
 }
 
-test "the tag means nothing above any other line" {
+test "@rascunho means nothing above a background, or a line that isn't a heading" {
   above_next_heading = each(
     "@rascunho\nContexto:",
     "@rascunho\nUma descrição.",

@@ -42,7 +42,7 @@ fn random_chars(edit rng: random.Rng, max_size: Int) -> List<Char> {
   List.filled_by(1 + rng.below(max_size), _ => letters[rng.below(letters.size)])
 }
 
-test "no phrase is nearer, on any shelf and at any length" (seed: u32) {
+test "no phrase is nearer than the suggested one, on any shelf and at any length" (seed: u32) {
   var rng = random.new(seed)
   for (count, max_size) in [(150, 12), (4, 300)] {
     spellings = List.filled_by(count, _ => random_chars(edit rng, max_size))

@@ -44,7 +44,7 @@ test "a form is read once its options are joined" {
     == [[:exactly(:amount, "10.00")], [:exactly(:amount, "20.00")]]
 }
 
-test "a phrase without choices is read from its form too" {
+test "a phrase without choices has its blanks tidied before it's read" {
   expect parse(each("R$  10.50", "R$\t10.50")).forms == parse("R$ 10.50").forms
 }
 

@@ -39,7 +39,7 @@ fn sketched(before: Str, step: Str, cells: [Text]) -> List<Token>? {
   tokens
 }
 
-test "it's sure of an ordinary step, of any length" {
+test "the sketch is sure of an ordinary step, of any length" {
   step = "a ".repeat(each(0, 20, 100)) + each(
     `pago R$ 1.234,5 a "Zé 2" em 12x (-3)`,
     `“<a>” e 'd'água' d'água às 10:30.`,
@@ -49,7 +49,7 @@ test "it's sure of an ordinary step, of any length" {
   expect sketched("", step, ["2,5", "1.5"]) == plain.tokenize(step, [("a", "2,5"), ("nº b", "1.5")])
 }
 
-test "when it's sure of a step, it gives the plain tokenizer's tokens" (seed: u32) {
+test "when the sketch is sure of a step, it gives the plain tokenizer's tokens" (seed: u32) {
   var rng = random.new(seed)
   choices: List<Text> = ["1", "-2,5", "1.5", "R$ 3", "Ana", ""]
   for _ in 0..200 {
@@ -64,7 +64,7 @@ test "when it's sure of a step, it gives the plain tokenizer's tokens" (seed: u3
   }
 }
 
-test "it does on every short step, across the edge of a window" {
+test "the sketch agrees with the plain tokenizer on every short step, across a window's edge" {
   for index, step in plain.short_steps() {
     if sketched("x".repeat(55 + index % 7), step, ["-2", ""]) is some(tokens) {
       expect (step, tokens) == (step, plain.tokenize(step, [("a", "-2")]))

@@ -95,7 +95,7 @@ test "the masks give the plain tokenizer's tokens" (seed: u32) {
   }
 }
 
-test "a run may be longer than a block" {
+test "a step may repeat one character for longer than a block" {
   run = each(`\`, " ", "1", "1.", "é", "'", "“").repeat(each(63, 64, 65, 129))
   step = each(`a "`, "R$", "a") + run + `" 5"`
   expect tokenize_by_masks("", step, ["", ""]) == plain.tokenize(step, [])

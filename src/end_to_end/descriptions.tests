@@ -59,7 +59,7 @@ test "a step doesn't pass for a description" with scenarios {
   })
 }
 
-test "nor does it below other lines of description" with scenarios {
+test "a step doesn't pass for a description below other lines of description" with scenarios {
   with_tool(() => {
     above = each("Compra", "Uma compra à vista.", "do Cenário:", "Vale para <n>")
     feature = "Funcionalidade:\nCenário:\n{above}\nQuadno pago R$ 5 em <n>x\nExemplos:\n|n|\n|1|"
@@ -118,7 +118,8 @@ test "a description is refused just if it's worded like a phrase, wherever it is
   })
 }
 
-test "other prose is accepted, and so is an empty table beside one with rows" with scenarios {
+test "prose that's only a little like a step is accepted, as is a spare empty table"
+    with scenarios {
   with_tool(() => {
     write_file("f.txt", "um lojista\no cliente é \{texto}\n")
     write_file(

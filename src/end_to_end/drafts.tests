@@ -304,7 +304,7 @@ test "a draft's ambiguous steps are counted in each row, and its background's on
   })
 }
 
-test "they're added up across files, and shown even if no scenario is a draft" with scenarios {
+test "ambiguous steps in drafts add up across files, even with no draft scenario" with scenarios {
   with_tool(() => {
     write_file("f.txt", "voo\nvoo")
     feature = "@rascunho\nFuncionalidade:\nContexto:\n{"E voo\n".repeat(20)}"

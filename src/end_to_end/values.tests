@@ -96,7 +96,7 @@ test "a malformed amount from a cell doesn't pass as text" with scenarios {
   })
 }
 
-test "it's lifted as it's filled in, and R$ in quotes or in a cell still gives text"
+test "a malformed amount is lifted as it's filled in, and R$ in quotes or in a cell gives text"
     with scenarios {
   with_tool(() => {
     feature = """
