@@ -1,6 +1,6 @@
 import random
 import unicode
-import ./refusals { like_a_heading, needs_rows }
+import ./refusals { hides_steps_below, like_a_heading, miscased_keyword, needs_rows }
 import ./samples { Sample, one_of }
 
 // Shows each background's steps, and then each outline's name, rule, steps and rows' lines.
@@ -86,11 +86,10 @@ test "a line that's out of place is refused" {
 
 test "a typo doesn't hide a step" {
   expect refusal("Cenário:\nE a\nQuadno b") == "4: expected a step, or a heading such as Cenário:"
-  expect refusal("Cenário:\nENTÃO a")
-    == "3: a step's keyword is written as in Dado, Quando or Então"
+  expect refusal("Cenário:\nENTÃO a") == "3: {miscased_keyword}"
   expect refusal(
     "{each("Cenário 1:", "cenário:", "Esquema do cenário:", "Contexto", "fundo :")}\nDado a"
-  ) == "2: this has steps below it, but isn't a heading such as Cenário:"
+  ) == "2: {hides_steps_below}"
 }
 
 test "each keyword begins a step, and nothing like one does" {
@@ -186,7 +185,7 @@ test "no heading, step or row is lost to a tag before it" (seed: u32) {
 
 test "a description doesn't hide a first step whose keyword is miscased" {
   expect refusal(each("Cenário:\nUm Pix comum.\ndado a\nQuando b", "Contexto:\nUm Pix\nDADO a"))
-    == "4: a step's keyword is written as in Dado, Quando or Então"
+    == "4: {miscased_keyword}"
 }
 
 test "a sentence may be wrapped before a word such as quando, but not across a blank line" {

@@ -261,3 +261,27 @@ test "forms prints each of a phrase's forms once" with scenarios {
     expect run_command("forms f.txt") == CommandResult { stdout: "1: a\n1: b\n2: b\n2: a\n" }
   })
 }
+
+test "an apostrophe after a number's slot or a choice of numbers is wording" with scenarios {
+  with_tool(() => {
+    known = """
+      dura \{inteiro}' com \{número}' de pausa
+      espero \{inteiro}' [antes|depois] de 3'
+      paro [5|10]' [ou|e] 3'
+      chamo \{texto}'x'
+      """
+
+    feature = """
+      Funcionalidade: F
+      Cenário: c
+      E dura 5' com 2,5' de pausa
+      E espero 1' depois de 03'
+      E paro 10' ou 3'
+      E chamo "Ana"'x'
+      """
+
+    expect run_on("check", known, feature) == CommandResult {
+      stdout: "1 scenario in 1 file. Steps: 4 matched, 0 unknown, 0 ambiguous.\n",
+    }
+  })
+}

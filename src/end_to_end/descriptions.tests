@@ -2,7 +2,7 @@
 import random
 import server/scenarios { CommandResult, run_command, write_file }
 import ../plain
-import ../refusals { like_a_heading, like_a_step, needs_rows }
+import ../refusals { like_a_heading, like_a_step, needs_rows, hides_steps_below, miscased_keyword }
 import ../samples { Sample, one_of }
 import ./helpers { expect_refusal, one_match, run_on, with_tool }
 
@@ -233,5 +233,49 @@ test "an outline with no rows is refused" with scenarios {
       """
 
     expect_refusal(each(without_examples, with_empty_table), "2: {needs_rows}")
+  })
+}
+
+test "a heading that could be prose is only refused for the steps below it" with scenarios {
+  with_tool(() => {
+    write_file("f.txt", `pago {valor}`)
+    write_file("a.feature", "Funcionalidade: F\nCenário 1: Pix\nUma descrição.\nDado algo novo\n")
+    write_file("b.feature", "Funcionalidade: F\nCenário de teste: Pix\nDado algo novo\n")
+    write_file("c.feature", "Funcionalidade: F\nContexto:\ndo Cenário: Pix\nDado pago R$ 5\n")
+    prose = """
+      Funcionalidade: F
+      Cenário de teste: Pix
+      Uma descrição.
+      Dados de teste vêm do cadastro
+      Cenário 1: Pix
+      Cenário 2: boleto
+      Cenário: bom
+      Dado pago R$ 5
+      """
+
+    write_file("d.feature", prose)
+    places = ["a.feature:2", "b.feature:2", "c.feature:3"]
+    expect run_command("check f.txt a.feature b.feature c.feature d.feature") == CommandResult {
+      exit_code: 2,
+      stdout: "3 files couldn't be checked, so unused phrases aren't listed.\n{one_match}",
+      stderr: places.map(place => "stepmatch: {place}: {hides_steps_below}\n").join(""),
+    }
+  })
+}
+
+test "a line that begins with quando is only prose below an unfinished sentence" with scenarios {
+  with_tool(() => {
+    write_file("f.txt", `pago {valor}`)
+    for (name, above) in [("a", "O Pix volta"), ("b", "O Pix volta\n"), ("c", "O Pix volta.")] {
+      feature = "Funcionalidade: F\nCenário: {name}\n{above}\nquando falta saldo\nDado pago R$ 5\n"
+      write_file("{name}.feature", feature)
+    }
+
+    places = ["b.feature:5", "c.feature:4"]
+    expect run_command("check f.txt a.feature b.feature c.feature") == CommandResult {
+      exit_code: 2,
+      stdout: "2 files couldn't be checked, so unused phrases aren't listed.\n{one_match}",
+      stderr: places.map(place => "stepmatch: {place}: {miscased_keyword}\n").join(""),
+    }
   })
 }

@@ -117,3 +117,24 @@ test "a file that may not be read is reported, and the others are still checked"
       == CommandResult { exit_code: 2, stderr: "stepmatch: frases: access is denied\n" }
   })
 }
+
+test "a repeated file keeps its first name, and an empty one is accepted" with scenarios {
+  with_tool(() => {
+    write_file("f.txt", "saio\n")
+    write_file("s/a.feature", "Funcionalidade: F\nCenário: a\nE saiu\nE saio\n")
+    write_file("s/b.feature", "Funcionalidade: F\nCenário: b\nE saiu\n")
+    write_file("s/vazio.feature", "")
+    report = """
+      Unknown step: saiu
+        nearest f.txt:1: saio
+        at ./s/b.feature:3
+        at s/a.feature:3
+
+      2 scenarios in 3 files. Steps: 1 matched, 2 unknown, 0 ambiguous.
+
+      """
+
+    expect run_command("check f.txt ./s/b.feature s s/")
+      == CommandResult { exit_code: 1, stdout: report }
+  })
+}

@@ -1,6 +1,6 @@
 // The kinds that values get, and how they're lifted.
 import server/scenarios { CommandResult, run_command, write_file }
-import ./helpers { run_on, scenario_json, step_json, with_tool }
+import ./helpers { run_on, scenario_json, step_json, with_choices, with_tool }
 
 const code_phrases = """
   o CPF é \{código}
@@ -118,5 +118,98 @@ test "a malformed amount is lifted as it's filled in, and R$ in quotes or in a c
     ])
 
     expect run_on("expand", balance_phrases, feature) == CommandResult { stdout: listed }
+  })
+}
+
+test "one column can be a code, an integer, an amount and a text at once" with scenarios {
+  with_tool(() => {
+    known = """
+      a agência \{código} tem \{inteiro} contas
+      [pago|devolvo] \{valor} e \{valor} a \{texto}
+      """
+
+    feature = """
+      Funcionalidade: F
+      Esquema do Cenário: caso <v>
+      Dado a agência <v> tem <v> contas
+      Quando pago R$<v> e R$ <v> a "<v>"
+      Exemplos:
+      | v |
+      | 007 |
+      | 1.500 |
+      """
+
+    var listed = ""
+    for row, (cell, worth) in [("007", "7"), ("1.500", "1500")] {
+      branch = step_json(
+        3,
+        "Dado",
+        `a agência {inteiro} tem {inteiro} contas`,
+        [1],
+        [("inteiro", cell, cell), ("inteiro", cell, worth)],
+      )
+
+      payment = step_json(
+        4,
+        "Quando",
+        `pago {valor} e {valor} a {texto}`,
+        [2],
+        [
+          ("valor", "R${cell}", "{worth}.00"),
+          ("valor", "R$ {cell}", "{worth}.00"),
+          ("texto", cell, cell),
+        ],
+      )
+
+      steps = [branch, with_choices(payment, `["pago"]`)]
+      listed.add(scenario_json("a.feature", 7 + row, "caso {cell}", steps))
+    }
+
+    expect run_on("expand", known, feature) == CommandResult { stdout: listed }
+  })
+}
+
+test "an amount may follow a no-break space, and drops zeros past two decimals" with scenarios {
+  with_tool(() => {
+    wording = `o cartão paga {valor}`
+    feature = """
+      Funcionalidade: F
+      Cenário: c
+      E o carta\u{303}o paga R$\u{a0}5,4320
+      E o cartão paga R$ 5,000
+      """
+
+    listed = scenario_json("a.feature", 2, "c", [
+      step_json(3, "E", wording, [1], [("valor", "R$ 5,4320", "5.432")]),
+      step_json(4, "E", wording, [1], [("valor", "R$ 5,000", "5.00")]),
+    ])
+
+    expect run_on("expand", wording, feature) == CommandResult { stdout: listed }
+  })
+}
+
+test "a cell loses its escapes, and its quotes only if it's a whole bare value" with scenarios {
+  with_tool(() => {
+    wording = `a nota é {texto}`
+    feature = """
+      Funcionalidade: F
+      Cenário: <n>
+      E a nota é <n>
+      E a nota é '<n>'
+      Exemplos:
+      | n |
+      | "Ana" |
+      | a\\|b\\\\c\\nd |
+      """
+
+    var listed = ""
+    for row, (whole, bare) in [(`\"Ana\"`, `Ana`), (`a|b\\c\nd`, `a|b\\c\nd`)] {
+      listed.add(scenario_json("a.feature", 7 + row, whole, [
+        step_json(3, "E", wording, [1], [("texto", bare, bare)]),
+        step_json(4, "E", wording, [1], [("texto", whole, whole)]),
+      ]))
+    }
+
+    expect run_on("expand", wording, feature) == CommandResult { stdout: listed }
   })
 }
