@@ -6,7 +6,7 @@ import io
 import system
 import unix { FileInfo }
 import ./catalog { Catalog }
-import ./descriptions
+import ./stray_steps
 import ./document { Document }
 import ./gherkin { Feature }
 import ./phrases { Phrases }
@@ -230,13 +230,13 @@ pub fn Reader.read(edit self, catalog: Catalog, files: Files, index: Int) -> Unu
   claim if result is none { @feature.is_parsed_from(@document.bytes) }
   claim if result is none {
     @feature.has_row_in_each_outline()
-      and not descriptions.has_stray_step(catalog, @document.bytes, @feature)
+      and not stray_steps.has_stray_step(catalog, @document.bytes, @feature)
   }
 
   {
     @document.load(files.read(index))
     @feature.parse(@document)
-    descriptions.refuse_stray_steps(catalog, @document.bytes, @feature)
+    stray_steps.refuse_stray_steps(catalog, @document.bytes, @feature)
   } catch e {
     return match e {
       Unusable(unusable) => unusable
