@@ -1,8 +1,8 @@
 // Reads the structure of a feature file, by Gherkin's Portuguese keywords.
 import masks { first_set_bit }
 import text_search
-import unicode
 import ./document { Document }
+import ./mistyped_headings
 import ./source { Mistake, Span }
 import ./tables { Names, Row, Table, Tables, once }
 import ./tokens { Plain, Tokens, is_within_line }
@@ -154,11 +154,12 @@ inline fn step_keyword_end(text: [u8], line: Span) -> Size? {
 // What the last heading was.
 type Section = none_yet | feature_or_rule | background | outline | examples
 
-// What the last line of the section was. A mistyped heading lasts through its own description.
+// What the last line of the section was.
 type Position =
   | heading
   | description(Span, line: Int)
-  | mistyped_heading(line: Int)
+  | mistyped_heading(line: Int)  // No step may follow it, so it lasts through its own description.
+  | possible_heading(line: Int)  // It's prose, unless a step is next.
   | body
   | doc_string(fence: Span, line: Int)
 
@@ -455,47 +456,48 @@ fn Parser.add_heading(
 // Free text may follow a heading. A typo could make steps or rows pass for that and never be
 // checked, so the usual ones are refused.
 fn Parser.add_description(edit self, text: [u8], line: Span) {
+  written = line.text_in(text)
+  word = written.cut_in(ascii_set(" \t")).0
+  is_step = step_keyword_end(text, line) is not none
+  @refuse_misplaced_line(text, word, is_step)
+  @refuse_heading_above(word, is_step)
+
+  refusal = mistyped_headings.refusal_of(written, is_inner: @section is not :feature_or_rule)
+  @position = match refusal {
+    some(:at_once) => fail @mistake(
+      "this looks like a heading, but is in a description; if it's prose, make it a comment with #"
+    )
+    _ if @position is :mistyped_heading(_) => @position
+    some(:if_step_follows) => :mistyped_heading(@line)
+    some(:if_step_is_next) => :possible_heading(@line)
+    none => :description(line, @line)
+  }
+}
+
+// Here and below, `word` is the line's first, and `is_step` says that it's a step's keyword.
+fn Parser.refuse_misplaced_line(self, text: [u8], word: Str, is_step: Bool) {
   if @section is :none_yet { fail @mistake(feature_comes_first) }
   if @position is :body {
     expected = if @section is :examples { "a row" } else { "a step" }
     fail @mistake("expected {expected}, or a heading such as Cenário:")
   }
 
-  written = line.text_in(text)
-  folded = text_search.fold(written)
-  if looks_like_heading(written, folded, @section) {
-    fail @mistake(
-      "this looks like a heading, but is in a description; if it's prose, make it a comment with #"
-    )
-  }
-
-  word = written.cut_in(ascii_set(" \t")).0
-  is_step = step_keyword_end(text, line) is not none
   if @section is :examples and is_step { fail @mistake("a step can't follow Exemplos:") }
   if @section is :background | :outline {
-    if written.starts_with("|") { fail @mistake("a table has to follow a step, or Exemplos:") }
+    if word.starts_with("|") { fail @mistake("a table has to follow a step, or Exemplos:") }
     if is_miscased_keyword(word) and not @continues_sentence(text, word) {
       fail @mistake("a step's keyword is written as in Dado, Quando or Então")
     }
   }
+}
 
-  if @position is :mistyped_heading(above) {
-    if is_step or is_miscased_keyword(word) { fail hides_steps(above) }
-    return
-  }
-
-  // A line such as `Cenário de teste:` may only be prose, unless a step comes right after it.
-  if @position is :description(last, above)
-      and is_step
-      and word != "*"
-      and begins_like_heading(last.text_in(text)) {
-    fail hides_steps(above)
-  }
-
-  @position = if is_mistyped_heading(written, folded) {
-    :mistyped_heading(@line)
-  } else {
-    :description(line, @line)
+// Below a feature or a rule, the steps of a mistyped heading are read as more description.
+// Elsewhere `add_step` sees them.
+fn Parser.refuse_heading_above(self, word: Str, is_step: Bool) {
+  match @position {
+    :mistyped_heading(above) if is_step or is_miscased_keyword(word) => fail hides_steps(above)
+    :possible_heading(above) if is_step and word != "*" => fail hides_steps(above)
+    else => {}
   }
 }
 
@@ -521,49 +523,4 @@ fn hides_steps(line: Int) -> Mistake {
 
 fn is_miscased_keyword(word: Str) -> Bool {
   text_search.fold(word) is "dado" | "dada" | "dados" | "dadas" | "quando" | "entao"
-}
-
-fn is_sentence(line: Str) -> Bool {
-  line.bytes.last() is some('.' | '!' | '?') and not line.has(':')
-}
-
-const heading_starts = [
-  "cenario", "esquema", "delineacao", "exemplo", "contexto", "fundo", "scenario", "example",
-  "background",
-]
-
-// Such a line is refused whatever follows it. A feature or a rule may list its scenarios in prose.
-fn looks_like_heading(line: Str, folded: Str, section: Section) -> Bool {
-  if looks_like_rule(line) { return true }
-  if section is :feature_or_rule or is_sentence(line) { return false }
-
-  heading_starts.any(start => folded.starts_with(start))
-}
-
-fn looks_like_rule(line: Str) -> Bool {
-  (label, some(_)) = line.cut(':') else return false
-  lower = label.lower_ascii()
-  rest = (lower.strip_prefix("regra") else lower.strip_prefix("rule")) else return false
-  not rest.chars.any(unicode.is_letter)
-}
-
-fn begins_like_heading(line: Str) -> Bool {
-  if is_sentence(line) { return false }
-
-  folded = text_search.fold(line)
-  folded.starts_with("cenario") or folded.starts_with("esquema do cenario")
-}
-
-// Whether the line would be a heading above steps, but for its case, its accents, a number, its
-// colon, a plural, `de` and `do`, or being in English.
-fn is_mistyped_heading(line: Str, folded: Str) -> Bool {
-  if is_sentence(line) { return false }
-
-  rest = folded.trim_start_chars(ascii_set("abcdefghijklmnopqrstuvwxyz \t"))
-  if rest.get(0) is some('.' | ',') { return false }  // It's part of a sentence.
-
-  label = folded.trim_suffix(rest).words().filter(word => word is not "de" | "do").join(" ")
-  label.trim_suffix("s") is "cenario" | "exemplo" | "esquema cenario" | "delineacao cenario"
-    | "contexto" | "fundo" | "cenario fundo" | "scenario" | "example" | "scenario outline"
-    | "background"
 }
