@@ -2,8 +2,11 @@
 import cli
 import cores
 import io
-import ./inputs { Files, Reader, Unusable }
+import ./complaints { Unusable }
+import ./feature_files { Files }
+import ./file_names { FileNames }
 import ./findings { Findings, Tally }
+import ./inputs { Reader }
 import ./nearest { Finder }
 import ./report { Report }
 import ./shortcuts { Shortcuts }
@@ -90,12 +93,12 @@ fn print_report(report: Report, unusable_files: Int) {
 }
 
 // Reading the phrases takes about as long as listing the features, so they're done side by side.
-type Prepared = known(Shortcuts, Finder) | listed(Files) | unusable(Unusable)
+type Prepared = known(Shortcuts, Finder) | listed(FileNames) | unusable(Unusable)
 
 fn prepare(phrases: cli.File, features: [cli.File]) -> (Shortcuts, Finder, Files) {
   var both = cores.map([false, true], is_listing => {
     {
-      if is_listing { return Prepared.listed(inputs.find_features(features)) }
+      if is_listing { return Prepared.listed(file_names.find(features)) }
 
       catalog = inputs.read_catalog(phrases)
       finder = Finder(catalog.phrases.forms)
@@ -106,7 +109,7 @@ fn prepare(phrases: cli.File, features: [cli.File]) -> (Shortcuts, Finder, Files
   })
 
   match take (both.remove(0), both.remove(0)) {
-    (:known(shortcuts, finder), :listed(files)) => (shortcuts, finder, files.without_repeats())
+    (:known(shortcuts, finder), :listed(names)) => (shortcuts, finder, Files(names))
     (:unusable(unusable), _) => fail unusable
     (_, :unusable(unusable)) => fail unusable
     else => panic("each job returns its own case")
@@ -126,17 +129,17 @@ pub fn check(phrases: cli.File, features: [cli.File]) -> Outcome {
   (shortcuts, finder, files) = prepare(phrases, features)
   known = shortcuts.catalog.phrases
   Total { found, unusable_files } = cores.fold(
-    files.batches(files_per_survey),
+    file_names.batches(files.count(), files_per_survey),
     :in_order,
-    Total { found: Findings(known.list.size, files.names.size) },
+    Total { found: Findings(known.list.size, files.count()) },
     batch => survey_files(shortcuts, files, batch),
     Total.add,
   )
 
   for unusable in unusable_files { unusable.complain() }
-  phrase_file = phrases.text()
+  (phrase_file, names) = (phrases.text(), files.names())
   print_report(
-    Report { phrases: known, phrase_file, files: files.names, findings: found, finder },
+    Report { phrases: known, phrase_file, files: names, findings: found, finder },
     unusable_files.size,
   )
 

@@ -4,7 +4,9 @@
 import cores
 import io
 import tasks
-import ./inputs { Files, Reader, Unusable }
+import ./complaints { Unusable }
+import ./feature_files { Files }
+import ./inputs { Reader }
 import ./listing
 import ./shortcuts { Matcher, Shortcuts }
 import ./source { Span }
@@ -81,7 +83,7 @@ fn list_runs(shortcuts: Shortcuts, files: Files, advanced: tasks.Notify) {
   var run_size: Size = 1
   out.reserve_exact(buffer_size + buffer_size / 16)
   loop {
-    run = Turns.deal(run_size, files.names.size)
+    run = Turns.deal(run_size, files.count())
     if run.is_empty() { return }
 
     var spilled = 0
@@ -93,7 +95,7 @@ fn list_runs(shortcuts: Shortcuts, files: Files, advanced: tasks.Notify) {
 
       listing.add_lines(
         edit matcher,
-        files.names[index],
+        files.name(index),
         reader.document.bytes,
         reader.feature,
         edit out,
@@ -117,7 +119,7 @@ fn list_runs(shortcuts: Shortcuts, files: Files, advanced: tasks.Notify) {
 pub fn print_scenarios(shortcuts: Shortcuts, files: Files) -> Bool {
   advanced = tasks.Notify.new()
   with Turns = Progress { advanced } {
-    cores.each(min(cores.count(), files.names.size), _ => list_runs(shortcuts, files, advanced))
+    cores.each(min(cores.count(), files.count()), _ => list_runs(shortcuts, files, advanced))
     Turns.succeeded()
   }
 }

@@ -2,8 +2,11 @@
 import cli
 import io
 import ./checking
+import ./complaints { Unusable }
 import ./expanding
-import ./inputs { Unusable }
+import ./feature_files { Files }
+import ./file_names
+import ./inputs
 import ./report
 import ./shortcuts { Shortcuts }
 
@@ -44,7 +47,7 @@ fn check(phrases: cli.File, features: [cli.File]) -> u8 {
 
 fn expand(phrases: cli.File, features: [cli.File]) -> u8 {
   shortcuts = Shortcuts(inputs.read_catalog(phrases))
-  files = inputs.find_features(features).without_repeats()
+  files = Files(file_names.find(features))
   if expanding.print_scenarios(shortcuts, files) { exit_passed } else { exit_unusable }
 }
 

@@ -13,7 +13,7 @@ import ./values { Kind }
 pub data Report {
   phrases: read Phrases,
   phrase_file: Str,
-  files: [Text],
+  files: [Str],
   findings: read Findings,
   finder: read Finder,
 }

@@ -11,7 +11,7 @@ pub fn reported(catalog: Catalog, document: Document) -> Text {
   found.add(0, surveyor.survey(document.bytes, Feature.of(document)))
   found.mark_used(surveyor.is_used)
 
-  files: List<Text> = ["f"]
+  files: [Str] = ["f"]
   report = Report { phrases: catalog.phrases, phrase_file: "p", files, findings: found, finder }
   (report.part(report.order()) + report.ending(0)).utf8_lossy()
 }
