@@ -15,13 +15,17 @@ import ./survey { Surveyor }
 
 const files_per_survey = 64
 
-data Surveyed { files: List<(Size, Unusable?, Tally)>, is_used: List<Bool> }
+type FileResult = checked(Tally) | refused(Unusable)
+
+data SurveyedFile { index: Size, result: FileResult }
+
+data Surveyed { files: List<SurveyedFile>, is_used: List<Bool> }
 
 // Every survey's tally has been kept, and so has every phrase that it marked.
-spec fn keeps_surveys(files: [(Size, Unusable?, Tally)], is_used: [Bool]) -> Bool {
+spec fn keeps_surveys(files: [SurveyedFile], is_used: [Bool]) -> Bool {
   every Surveyor.survey(surveyor, _, _) returned tally {
     findings.has_marks(is_used, surveyor.is_used)
-      and any file in files { file.1 is none and file.2 == tally }
+      and any file in files { file.result == :checked(tally) }
   }
 }
 
@@ -29,18 +33,16 @@ fn survey_files(shortcuts: Shortcuts, files: Files, batch: Span) -> Surveyed {
   claim keeps_surveys(result.files, result.is_used)
 
   // It has an entry for each file of the batch.
-  claim result.files.map(file => Int(file.0)) == range_list(batch.start, batch.end)
+  claim result.files.map(file => Int(file.index)) == range_list(batch.start, batch.end)
 
-  var reader = Reader(), surveyor = Surveyor(shortcuts), surveyed = List<(Size, Unusable?, Tally)>()
+  var reader = Reader(), surveyor = Surveyor(shortcuts), surveyed = List<SurveyedFile>()
   for index in batch.start..batch.end {
-    unusable = reader.read(shortcuts.catalog, files, index)
-    tally = if unusable is none {
-      surveyor.survey(reader.document.bytes, reader.feature)
-    } else {
-      Tally(0)
+    file_result: FileResult = match reader.read(shortcuts.catalog, files, index) {
+      some(unusable) => :refused(unusable)
+      none => :checked(surveyor.survey(reader.document.bytes, reader.feature))
     }
 
-    surveyed.push((index, unusable, tally))
+    surveyed.push(SurveyedFile { index, result: file_result })
   }
 
   Surveyed { files: surveyed, is_used: surveyor.is_used }
@@ -48,11 +50,10 @@ fn survey_files(shortcuts: Shortcuts, files: Files, batch: Span) -> Surveyed {
 
 data Total { found: Findings, unusable_files: List<Unusable> = [] }
 
-spec fn Total.has_file(self, file: (Size, Unusable?, Tally)) -> Bool {
-  if file.1 is some(unusable) {
-    @unusable_files.has(unusable)
-  } else {
-    @found.has_problems_of(file.2)
+spec fn Total.has_file(self, file: SurveyedFile) -> Bool {
+  match file.result {
+    :checked(tally) => @found.has_problems_of(tally)
+    :refused(unusable) => @unusable_files.has(unusable)
   }
 }
 
@@ -63,14 +64,13 @@ fn Total.add(edit self, take batch: Surveyed) {
   claim every file in batch.files { @has_file(file) }
 
   @found.mark_used(batch.is_used)
-  for position, (index, complaint, tally) in batch.files {
+  for position, file in batch.files {
     // Adding a file loses nothing of the ones before it.
     invariant every done in batch.files[..position] { @has_file(done) }
 
-    if complaint is some(unusable) {
-      @unusable_files.push(unusable)
-    } else {
-      @found.add(index, tally)
+    match file.result {
+      :checked(tally) => @found.add(file.index, tally)
+      :refused(unusable) => @unusable_files.push(unusable)
     }
   }
 }
