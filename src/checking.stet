@@ -1,13 +1,13 @@
 // Runs `check` on all cores. They survey runs of files, and then write parts of the report.
 import cli
 import cores
-import io
 import ./complaints { Unusable }
 import ./feature_files { Files }
 import ./file_names { FileNames }
 import ./findings { Findings, Tally }
 import ./inputs { Reader }
 import ./nearest { Finder }
+import ./output { print }
 import ./report { Report }
 import ./shortcuts { Shortcuts }
 import ./source { Span }
@@ -76,8 +76,6 @@ fn Total.add(edit self, take batch: Surveyed) {
 }
 
 const problems_per_part = 128
-
-fn print(bytes: [u8]) { io.with_stdout(add => add(bytes)) }
 
 fn print_report(report: Report, unusable_files: Int) {
   order = report.order()

@@ -8,6 +8,7 @@ import ./complaints { Unusable }
 import ./feature_files { Files }
 import ./inputs { Reader }
 import ./listing
+import ./output { print }
 import ./shortcuts { Matcher, Shortcuts }
 import ./source { Span }
 
@@ -72,8 +73,6 @@ fn Printer.flush(edit self, run: Span, edit out: List<u8>) {
   @complaints.clear()
   out.clear()
 }
-
-fn print(bytes: [u8]) { io.with_stdout(add => add(bytes)) }
 
 fn list_runs(shortcuts: Shortcuts, files: Files, advanced: tasks.Notify) {
   var reader = Reader()

@@ -3,10 +3,10 @@
 // The scenarios of one table are nearly the same, so their line is planned once, as fixed text with
 // gaps. What fills the gaps is written once for each cell, and a row then only copies.
 import ./catalog { Catalog }
-import ./expansion
 import ./gherkin { Feature, Outline, Step, tables_before }
 import ./jsonl
 import ./kind_sets { first_kind }
+import ./outlines
 import ./shortcuts { Matcher }
 import ./source { Source, Span }
 import ./tables { Cell, Examples, Table, once, rows_before }
@@ -91,8 +91,8 @@ pub simd fn add_lines<E>(
     invariant Lister.add_scenario.calls.size == done
 
     own_tables = outline.tables.of(feature.tables.list)
-    scenarios = expansion.scenarios_of(own_tables)
-    proof expansion.rows_add_up(feature.tables, outline.tables.start, outline.tables.end)
+    scenarios = outlines.scenarios_of(own_tables)
+    proof outlines.rows_add_up(feature.tables, outline.tables.start, outline.tables.end)
     for position, scenario in scenarios {
       invariant matcher.sketch.is_of(text, feature.steps)
       invariant Lister.add_scenario.calls.size == done + position
@@ -100,7 +100,7 @@ pub simd fn add_lines<E>(
         is_page_with(lister.table, own_tables[last.examples], last.row)
       }
 
-      proof expansion.rows_add_up(
+      proof outlines.rows_add_up(
         feature.tables,
         outline.tables.start,
         outline.tables.start + scenario.examples,

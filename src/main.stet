@@ -7,6 +7,7 @@ import ./expanding
 import ./feature_files { Files }
 import ./file_names
 import ./inputs
+import ./output { print }
 import ./report
 import ./shortcuts { Shortcuts }
 
@@ -52,8 +53,7 @@ fn expand(phrases: cli.File, features: [cli.File]) -> u8 {
 }
 
 fn forms(phrases: cli.File) -> u8 {
-  listed = report.list_forms(inputs.read_phrases(phrases))
-  io.with_stdout(add => add(listed))
+  print(report.list_forms(inputs.read_phrases(phrases)))
   exit_passed
 }
 

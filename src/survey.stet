@@ -2,9 +2,9 @@
 part proofs/survey
 
 import ./catalog { Catalog, Verdict }
-import ./expansion
 import ./findings { Finding, Tally, packing_of }
 import ./gherkin { Feature, Outline, Step }
+import ./outlines
 import ./shortcuts { Matcher, Shortcuts }
 import ./sketch { Sketch }
 import ./source { Source, Span }
@@ -121,8 +121,8 @@ pub simd fn Surveyor.survey(edit self, text: [u8], feature: Feature) -> Tally {
   claim findings.has_marks(@is_used, old @is_used)
 
   // It counts one scenario or one draft for each row of each outline.
-  claim result.scenarios + result.drafts == expansion.scenario_count(feature, feature.outlines.size)
-  claim result.drafts == expansion.row_count(feature.tables.list.filter(table => table.is_draft))
+  claim result.scenarios + result.drafts == outlines.scenario_count(feature, feature.outlines.size)
+  claim result.drafts == outlines.row_count(feature.tables.list.filter(table => table.is_draft))
 
   var file = File { text, feature }
   drafts = feature.tables.list.sum(table => if table.is_draft { table.rows.size() } else { 0 })
@@ -145,7 +145,7 @@ pub simd fn Surveyor.survey(edit self, text: [u8], feature: Feature) -> Tally {
     @match_outline(edit file, outline)
   }
 
-  proof expansion.counts_each_row(feature, feature.outlines.size)
+  proof outlines.counts_each_row(feature, feature.outlines.size)
   replace(edit @tally, Tally(0))
 }
 
