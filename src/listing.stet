@@ -22,11 +22,24 @@ data Gap { at: Size, filler: Filler }
 
 data VaryingStep { step: Step, source: Source, template: Template }
 
-// A cell may be shown as a value after "", "R$" or "R$ ", as part of a text, or as a code. Its
-// forms are numbered by the size of that prefix, which leaves 1 and 4 for the others.
-const as_text = 1
-const as_code = 4
-const forms = 5
+// The ways to show a cell: as part of a string, or else as a whole value.
+table CellStyle | prefix: Str {
+  in_string     | ""
+  value         | ""
+  code          | ""
+  amount        | "R$"
+  spaced_amount | "R$ "
+}
+
+table value_style(currency: [u8], is_code: Bool) -> CellStyle {
+  ""    | false => :value
+  ""    | true  => :code
+  "R$"  | _     => :amount
+  "R$ " | _     => :spaced_amount
+  _     | _     => panic("a sketch has no other currency")
+}
+
+const style_count = CellStyle.all.size
 
 // A longer table is planned again, so that its fragments stay few.
 const rows_per_plan = 128
@@ -42,8 +55,8 @@ type Lister {
   gaps: List<Gap> = [],
   varying: List<VaryingStep> = [],
   fragments: List<u8> = [],
-  bounds: List<Size> = [],            // Of the fragments.
-  series: List<[Size?; forms]> = [],  // For each column, those that have been written.
+  bounds: List<Size> = [],                  // Of the fragments.
+  series: List<[Size?; style_count]> = [],  // For each column, those that have been written.
   written: List<u8> = [],
   values: Values = Values(),
   fitting: List<Size> = [],
@@ -187,7 +200,7 @@ simd fn Lister.begin_plan(edit self, table: Table) {
   @bounds.clear()
   @bounds.push(0)
   @series.clear()
-  @series.grow_to(table.columns.size(), [none; forms])
+  @series.grow_to(table.columns.size(), [none; style_count])
 }
 
 inline fn Lister.add_gap(edit self, filler: Filler) { @gaps.push(Gap { at: @fixed.size, filler }) }
@@ -271,7 +284,7 @@ inline fn Lister.plan_uniform_step(edit self, matcher: Matcher, index: Size) -> 
     match sketch.filling(hole) {
       :figure(written) => jsonl.add_plain_value(edit @fixed, kind, "", written, is_code)
       :quoted(written) => @plan_quoted_value(written)
-      :cell(currency, column) => @plan_cells(column, currency, kind, is_code)
+      :cell(currency, column) => @plan_cells(column, value_style(currency, is_code), kind)
     }
   }
 
@@ -296,43 +309,44 @@ simd fn Lister.plan_text(edit self, text: [u8]) {
   var rest = text
   while @examples.columns.first_placeholder(rest) is some((start, placeholder)) {
     jsonl.add_escaped(edit @fixed, rest[..start])
-    @plan_cells(placeholder.column, "", none, is_code: false)
+    @plan_cells(placeholder.column, :in_string, :text)
     rest = rest[placeholder.end..]
   }
 
   jsonl.add_escaped(edit @fixed, rest)
 }
 
-// Leaves a gap for a column's cells, as whole values if they have a kind, and otherwise as text.
-simd fn Lister.plan_cells(edit self, column: Size, currency: [u8], kind: Kind?, is_code: Bool) {
+// Leaves a gap for a column's cells. `kind` is the one that they all have in this style.
+simd fn Lister.plan_cells(edit self, column: Size, style: CellStyle, kind: Kind) {
   from constants
 
-  form = if kind is none { as_text } else if is_code { as_code } else { currency.size }
-  if @series[column][form] is some(first) { return @add_gap(:fragments(first)) }
+  if @series[column][Int(style)] is some(first) { return @add_gap(:fragments(first)) }
 
-  @series[column][form] = @bounds.size - 1
+  @series[column][Int(style)] = @bounds.size - 1
   @add_gap(:fragments(@bounds.size - 1))
+  prefix = style.prefix
   for row in 0..@table.rows.size() {
     cell = @examples.row(row)[column]
     if not @are_cells_plain {
-      @add_any_cell(cell, currency, kind, is_code)
-    } else if kind is some(known) {
-      jsonl.add_plain_value(edit @fragments, known, currency, cell.raw, is_code)
-    } else {
+      @add_any_cell(cell, style, kind)
+    } else if style is :in_string {
       @fragments.extend(cell.raw)
+    } else {
+      jsonl.add_plain_value(edit @fragments, kind, prefix, cell.raw, is_code: style is :code)
     }
 
     @bounds.push(@fragments.size)
   }
 }
 
-fn Lister.add_any_cell(edit self, cell: Cell, currency: [u8], kind: Kind?, is_code: Bool) {
+fn Lister.add_any_cell(edit self, cell: Cell, style: CellStyle, kind: Kind) {
   from constants
 
   @written.clear()
-  @written.extend(currency)
+  @written.extend(style.prefix)
   cell.add_to(edit @written)
-  known = kind else return jsonl.add_escaped(edit @fragments, @written)
-  value = Value { kind: known, written: without_own_quotes(@written) }
-  jsonl.add_value(edit @fragments, value, is_code)
+  if style is :in_string { return jsonl.add_escaped(edit @fragments, @written) }
+
+  value = Value { kind, written: without_own_quotes(@written) }
+  jsonl.add_value(edit @fragments, value, is_code: style is :code)
 }
