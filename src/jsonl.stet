@@ -1,8 +1,9 @@
-// Writes the parts of `expand`'s lines of JSON straight into a buffer.
+// Writes the parts of `expand`'s lines of JSON straight into a buffer. All of a line's punctuation
+// is written here.
 import json
 import ./catalog { Catalog, Verdict }
 import ./choices
-import ./phrases { Phrases }
+import ./phrases { Form, Phrases }
 import ./source { Span }
 import ./templates { hole_mark }
 import ./values { Kind, Value }
@@ -46,6 +47,26 @@ pub fn begin_scenario(edit out: List<u8>, file: Str) {
   out.extend(`","line":`)
 }
 
+pub inline fn begin_name(edit out: List<u8>) { out.extend(`,"name":"`) }
+
+pub inline fn begin_steps(edit out: List<u8>) { out.extend(`","steps":[`) }
+
+// Every step is followed by a comma, so that runs of them can be joined.
+pub inline fn after_step(edit out: List<u8>) { out.push(',') }
+
+// Drops the comma after the last step, and appends the rest of the line.
+pub inline fn end_scenario(edit out: List<u8>, is_draft: Bool) {
+  if out.ends_with(",") { out.pop() }
+  out.push(']')
+  if is_draft { out.extend(`,"draft":true`) }
+  out.extend("}\n")
+}
+
+// Comes before each item of a step's lists.
+pub inline fn begin_item(edit out: List<u8>, index: Int) {
+  if index > 0 { out.push(',') }
+}
+
 // Appends a step as far as its wording.
 pub inline fn begin_step(edit out: List<u8>, line: Int, keyword: [u8]) {
   out.extend(`{"line":`)
@@ -83,22 +104,33 @@ const verdicts =
 pub inline fn add_verdict(edit out: List<u8>, catalog: Catalog, verdict: Verdict, fitting: [Size]) {
   verdicts[Int(verdict)].add_to(edit out)
   for index, id in fitting {
-    if index > 0 { out.push(',') }
+    begin_item(edit out, index)
     out.extend_number(catalog.phrases.list[id].line, 10)
   }
 
   out.extend(`],"values":[`)
 }
 
-// If a step's deciding form has options, this closes its list of values, and lists the options.
-// Either way, one list is left open.
-pub inline fn add_choices(edit out: List<u8>, known: Phrases, deciding: Size?) {
-  form = known.forms[deciding else return]
+// Appends all that follows a step's values.
+pub inline fn end_step(edit out: List<u8>, known: Phrases, deciding: Size?) {
+  out.push(']')
+  if deciding is some(id) and not known.forms[id].options.is_empty() {
+    add_choices(edit out, known, known.forms[id])
+  }
+
+  out.push('}')
+}
+
+inline fn add_choices(edit out: List<u8>, known: Phrases, form: Form) {
+  out.extend(`,"choices":[`)
   for index, option in form.options {
-    out.extend(if index == 0 { `],"choices":["` } else { `,"` })
+    begin_item(edit out, index)
+    out.push('"')
     add_escaped(edit out, option.of(known.list[form.phrase].text.bytes).trim_chars(choices.blanks))
     out.push('"')
   }
+
+  out.push(']')
 }
 
 // Appends a value as far as its written form.
@@ -108,22 +140,23 @@ pub inline fn begin_value(edit out: List<u8>, kind: Kind) {
 
 const value_openings = Kind.all.map(kind => Snippet.of(`{"kind":"` + kind.label + `","written":"`))
 
-pub const before_lifted = `","value":"`
-pub const after_lifted = `"}`
+pub inline fn begin_lifted(edit out: List<u8>) { out.extend(`","value":"`) }
+
+pub inline fn end_value(edit out: List<u8>) { out.extend(`"}`) }
 
 // A number is in a string, so that its reader doesn't round it. One that stands for a code stays as
 // it's written.
 pub fn add_value(edit out: List<u8>, value: Value, is_code: Bool) {
   begin_value(edit out, value.kind)
   add_escaped(edit out, value.written)
-  out.extend(before_lifted)
+  begin_lifted(edit out)
   if value.kind.is_number() and not is_code {
     value.lift_into(edit out)
   } else {
     add_escaped(edit out, value.written)
   }
 
-  out.extend(after_lifted)
+  end_value(edit out)
 }
 
 // The same, for a value that has nothing to escape, and whose `R$` may be apart from the rest.
@@ -137,8 +170,8 @@ pub inline fn add_plain_value(
   begin_value(edit out, kind)
   out.extend(currency)
   out.extend(rest)
-  out.extend(before_lifted)
+  begin_lifted(edit out)
   if not kind.is_number() { out.extend(currency) }
   if is_code { out.extend(rest) } else { Value { kind, written: rest }.lift_into(edit out) }
-  out.extend(after_lifted)
+  end_value(edit out)
 }

@@ -171,12 +171,12 @@ fn VaryingStep.add_to(
   templates.add_shape(edit out, @template.wording, hole => values.at(hole).kind, jsonl.add_escaped)
   jsonl.add_verdict(edit out, catalog, judgment.verdict, fitting)
   for hole in 0..values.count() {
-    if hole > 0 { out.push(',') }
+    jsonl.begin_item(edit out, hole)
     value = values.at(hole)
     jsonl.add_value(edit out, value, stands_for_code(value.kind, catalog, judgment.form, hole))
   }
 
-  jsonl.add_choices(edit out, catalog.phrases, judgment.form)
+  jsonl.end_step(edit out, catalog.phrases, judgment.form)
 }
 
 // Whether a value is an integer that fills a {código} slot, in its step's deciding form.
@@ -223,20 +223,16 @@ fn Lister.plan_scenario(
     @bounds.push(@fragments.size)
   }
 
-  @fixed.extend(`,"name":"`)
+  jsonl.begin_name(edit @fixed)
   @plan_text(outline.name.of(@text))
-  @fixed.extend(`","steps":[`)
+  jsonl.begin_steps(edit @fixed)
   @fixed.extend(backgrounds[0])
   if outline.rule > 0 { @fixed.extend(backgrounds[outline.rule]) }
   @plan_steps(edit matcher, outline.steps)
-  if @fixed.ends_with(",") { @fixed.pop() }
-  @fixed.push(']')
-  if @table.is_draft { @fixed.extend(`,"draft":true`) }
-  @fixed.extend("}\n")
+  jsonl.end_scenario(edit @fixed, @table.is_draft)
   @fragments.grow_by(window_size, 0)
 }
 
-// Each step is followed by a comma.
 simd fn Lister.plan_steps(edit self, edit matcher: Matcher, steps: Span) {
   from constants
   proved require matcher.sketch.is_of(@text, @feature.steps)
@@ -247,7 +243,7 @@ simd fn Lister.plan_steps(edit self, edit matcher: Matcher, steps: Span) {
   matcher.prepare(@text, @feature.steps, steps, @feature.tables.header(@text, @table))
   for index in steps.start..steps.end {
     if not @plan_uniform_step(matcher, index) { @plan_varying_step(@feature.steps[index]) }
-    @fixed.extend("]},")
+    jsonl.after_step(edit @fixed)
   }
 }
 
@@ -278,7 +274,7 @@ inline fn Lister.plan_uniform_step(edit self, matcher: Matcher, index: Size) -> 
   )
   jsonl.add_verdict(edit @fixed, @catalog, judgment.verdict, @fitting)
   for hole in holes.start..holes.end {
-    if hole > holes.start { @fixed.push(',') }
+    jsonl.begin_item(edit @fixed, hole - holes.start)
     kind = first_kind(sketch.kinds[hole])
     is_code = stands_for_code(kind, @catalog, judgment.form, hole - holes.start)
     match sketch.filling(hole) {
@@ -288,7 +284,7 @@ inline fn Lister.plan_uniform_step(edit self, matcher: Matcher, index: Size) -> 
     }
   }
 
-  jsonl.add_choices(edit @fixed, @catalog.phrases, judgment.form)
+  jsonl.end_step(edit @fixed, @catalog.phrases, judgment.form)
   true
 }
 
@@ -297,9 +293,9 @@ inline fn Lister.plan_quoted_value(edit self, written: [u8]) {
 
   jsonl.begin_value(edit @fixed, :text)
   @plan_text(written)
-  @fixed.extend(jsonl.before_lifted)
+  jsonl.begin_lifted(edit @fixed)
   @plan_text(written)
-  @fixed.extend(jsonl.after_lifted)
+  jsonl.end_value(edit @fixed)
 }
 
 // Plans the inside of a string, with its placeholders filled.
