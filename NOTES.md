@@ -46,6 +46,8 @@ Phrases:
   form, so the phrase `R$  10.50`, with two spaces, fits only a step that has one.
 - A phrase is refused if it has a slot after `R$` or inside quotes, or a pair of braces that isn't a
   slot, as `/pix/{id}` does. One that no step can fit, such as `{inteiro}/{inteiro}`, is accepted.
+- An apostrophe right after any slot but `{texto}` opens no quote, as in `{inteiro}'`. One right after
+  any `}` never gets a slot refused for being in quotes, so `{texto}'de {inteiro}'` is accepted.
 - To find a phrase's choices, its quotes are paired as it's written, so `[15"|17"]` is no choice. But
   a quote right after a choice opens nothing if it couldn't in any form, as in `[5|10]'`.
 - A `[` that has no bar and is never closed is wording, as in `a faixa [0, 10) é [aceita|recusada]`.

@@ -1,4 +1,5 @@
 // Finds the choices in a phrase, such as [o|a], and spells out its forms.
+import ./phrase_syntax { Scanner }
 import ./source { Source, Span, composed }
 import ./templates
 
@@ -21,7 +22,8 @@ pub fn find(phrase: Str) -> List<Choice> {
   var choices = List<Choice>()
   if not phrase.has('|') { return choices }
 
-  var scanner = Scanner { source: Source(phrase) }, open = List<Bracket>()
+  source = Source(phrase)
+  var scanner = Scanner(source), open = List<Bracket>()
   var at: Size = 0, last_opened: Size = 0
   while at < phrase.size {
     match phrase[at] {
@@ -108,7 +110,8 @@ pub fn tidy(form: Str) -> Text {
   text = form.trim_chars(blanks)
   if not text.has('\t') and not text.contains("  ") { return text }
 
-  var scanner = Scanner { source: Source(text) }, tidied = "", from: Size = 0, at: Size = 0
+  source = Source(text)
+  var scanner = Scanner(source), tidied = "", from: Size = 0, at: Size = 0
   while at < text.size {
     if blanks.has(text[at]) {
       tidied.add("{text[from..at]} ")
@@ -120,17 +123,4 @@ pub fn tidy(form: Str) -> Text {
   }
 
   tidied + text[from..]
-}
-
-// Goes through a phrase or a form from left to right, passing over what's in quotes.
-type Scanner { source: Source, may_close: [Bool; 3] = [true; 3] }
-
-// In a step these end with a digit, so an apostrophe after one opens no quote.
-const figure_slots = [`{inteiro}`, `{número}`, `{valor}`, `{código}`]
-
-// Returns the end of the quoted text that begins at `at`, or else of that one byte.
-fn Scanner.skip(edit self, at: Size) -> Size {
-  text = @source.text.bytes
-  if text[at] == '\'' and figure_slots.any(slot => text[..at].ends_with(slot)) { return at + 1 }
-  templates.quoted_end(@source, at, edit @may_close) else (at + 1)
 }

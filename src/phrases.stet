@@ -2,6 +2,7 @@
 import ./choices
 import ./document { Document }
 import ./figures { plain_kind }
+import ./phrase_syntax { find_slot, slot_kinds, slot_names }
 import ./source { Mistake, Source, Span }
 import ./tables { Cell, Columns }
 import ./templates { Template, hole_mark }
@@ -11,8 +12,6 @@ import ./values { Kind, Value, Values }
 // What a form takes at one of its holes. A value that it spells out, as in `o status 200`, is
 // exact.
 pub type Slot = of_kind(Kind) | exactly(kind: Kind, lifted: Text)
-
-const slot_kinds: [Kind] = [:text, :integer, :decimal, :amount, :code]
 
 pub fn Slot.takes_kind(self, given: Kind) -> Bool {
   match self {
@@ -131,7 +130,7 @@ fn Phrases.add(edit self, text: Str, line: Int) {
 }
 
 fn Form.read(edit self, source: Source, number: Int) {
-  if has_slot_in_quotes(source.text) {
+  if phrase_syntax.has_slot_in_quotes(source) {
     message = `a slot can't be inside quotes; write {texto}, which includes them`
     fail Mistake { line: number, message }
   }
@@ -146,9 +145,7 @@ fn Form.read(edit self, source: Source, number: Int) {
 
     @add_fixed_text(source, before)
     @add_slot(source.slice(slot), number)
-
-    // In a step, the apostrophe of {inteiro}' follows a digit, and so opens no quote.
-    if source.slice(slot) != `{texto}` and source.slice(rest).starts_with("'") {
+    if phrase_syntax.is_apostrophe_after_number(source.text, rest.start) {
       @wording.push('\'')
       rest.start += 1
     }
@@ -157,19 +154,9 @@ fn Form.read(edit self, source: Source, number: Int) {
   @add_fixed_text(source, rest)
 }
 
-// Finds the first pair of braces that has no other brace between them.
-fn find_slot(source: Source, rest: Span) -> Span? {
-  claim if result is some(slot) { source.text.get(slot.start) == '{' }
-
-  var start: Size? = none
-  for at in rest.start..rest.end {
-    invariant if start is some(open) { source.text.get(open) == '{' }
-
-    if source.text[at] == '{' { start = at }
-    if source.text[at] == '}' and start is some(open) { return Span { start: open, end: at + 1 } }
-  }
-
-  none
+// It asks the tokenizer, so that they agree on what's a currency.
+fn ends_with_currency(text: Str) -> Bool {
+  text.trim_end().ends_with("R$") and values_in("{text}1").kinds().last() == :amount
 }
 
 fn values_in(step: Str) -> Values {
@@ -178,17 +165,6 @@ fn values_in(step: Str) -> Values {
   template.reduce(source, source.whole(), Columns.empty())
   template.fill(source, [], edit values)
   values
-}
-
-// This and the next find two likely ways to write a slot that would never be filled as its author
-// meant. They ask the tokenizer, so that they agree with it on what's a quote or a currency.
-fn has_slot_in_quotes(phrase: Str) -> Bool {
-  values = values_in(phrase.replace("}'", "}0'"))  // As above, that apostrophe opens no quote.
-  values.list().any(value => value.written.cut('{').1 is some(rest) and rest.has('}'))
-}
-
-fn ends_with_currency(text: Str) -> Bool {
-  text.trim_end().ends_with("R$") and values_in("{text}1").kinds().last() == :amount
 }
 
 // The text between slots is reduced just as a step is.
@@ -203,10 +179,8 @@ fn Form.add_fixed_text(edit self, source: Source, text: Span) {
 }
 
 fn Form.add_slot(edit self, written: Str, line: Int) {
-  kind = slot_kinds.first_where(kind => written == "\{{kind.label}}") else {
-    known = slot_kinds.map(other => "\{{other.label}}").join(" ")
-    fail Mistake { line, message: "{written} isn't one of the slots {known}" }
-  }
+  kind = phrase_syntax.last_slot(written)
+    else fail Mistake { line, message: "{written} isn't one of the slots {slot_names.join(" ")}" }
 
   @wording.push(hole_mark)
   @slots.push(:of_kind(kind))

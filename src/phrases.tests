@@ -59,6 +59,13 @@ test "an apostrophe after a number's slot opens no quote" {
     == concat(["dura ", [hole_mark], "' com ", [hole_mark], "' de pausa"])
 }
 
+test "a slot isn't refused for quotes that an apostrophe opens right after a brace" {
+  expect parse(`{texto}'de {inteiro}'`).forms[0].wording
+    == concat([[hole_mark], "'de ", [hole_mark], "'"])
+  expect refusal(`a}'{inteiro}'`) == "accepted"
+  expect refusal(`{int}' {inteiro}'`) == refusal(`{int}`)
+}
+
 // Each is a piece of a phrase, and the same piece of a step that it's meant for.
 const pieces = [
   (`{texto}`, `"Ana"`),
