@@ -102,14 +102,6 @@ fn Phrases.add(edit self, text: Str, line: Int) {
   phrase = @list.size
   @list.push(Phrase { line, text })
 
-  // Without choices there's only one form, so a refusal needn't show it.
-  if found.is_empty() {
-    tidied = choices.tidy(text)
-    var form = Form { phrase, options: [], text: tidied }
-    form.read(Source(tidied), line)
-    return @forms.push(form)
-  }
-
   // A form that repeats an earlier one is never listed or suggested, and decides no match.
   var seen = Set<Text>()
   for options in choices.combinations(found) {
@@ -122,6 +114,8 @@ fn Phrases.add(edit self, text: Str, line: Int) {
 
     var form = Form { phrase, options, text: spelled }
     form.read(Source(spelled), line) catch mistake {
+      // Without choices there's only one form, so a refusal needn't show it.
+      if found.is_empty() { fail mistake }
       fail Mistake { line, message: "{mistake.message} (in the form: {spelled})" }
     }
 
