@@ -1,5 +1,5 @@
 // What `check` has found in all the files, with the steps that share a problem grouped together.
-import ./catalog { Verdict }
+import ./counting { Counts }
 import ./gherkin { Step }
 import ./source { Span }
 import ./tables { Names }
@@ -112,16 +112,8 @@ pub fn Problem.unpack(self, edit kinds: List<Kind>, edit fitting: List<Size>) ->
 // table.
 data Sighting { problem: Span, line: Int, rows: Span }
 
-// One file's findings. Each sighting's problem is a part of `problems`. Drafts aren't among
-// the scenarios, and only their ambiguous steps are counted, apart from the others.
-pub type Tally {
-  pub readonly scenarios: Int,
-  pub readonly drafts: Int,
-  steps_by_verdict: [Int; 3] = [0; 3],
-  pub readonly ambiguous_in_drafts: Int = 0,
-  problems: List<u8> = [],
-  sightings: List<Sighting> = [],
-}
+// One file's findings. Each sighting's problem is a part of `problems`.
+pub type Tally { pub counts: Counts, problems: List<u8> = [], sightings: List<Sighting> = [] }
   claim every sighting in @sightings {
     sighting.problem.start <= sighting.problem.end <= @problems.size
   }
@@ -151,8 +143,8 @@ pub spec fn Tally.latest(self) -> ([u8], Int)? {
 
 // It has lost nothing that it had before.
 pub spec fn Tally.extends(self, before: Tally) -> Bool {
-  @scenarios == before.scenarios
-    and @drafts == before.drafts
+  @counts.scenarios == before.counts.scenarios
+    and @counts.drafts == before.counts.drafts
     and before.problems.is_prefix_of(@problems)
     and every index, was in before.sightings {
       @sightings.get(index) is some(now)
@@ -170,13 +162,7 @@ pub proof fn stays_listed(before: Tally, tally: Tally, packed: [u8], line: Int, 
   }
 }
 
-pub fn Tally.new(scenarios: Int, drafts: Int = 0) -> Tally { Tally { scenarios, drafts } }
-
-pub inline fn Tally.count(edit self, verdict: Verdict, steps: Int) {
-  @steps_by_verdict[Int(verdict)] += steps
-}
-
-pub fn Tally.count_ambiguous_in_draft(edit self, steps: Int) { @ambiguous_in_drafts += steps }
+pub fn Tally.new(counts: Counts = Counts()) -> Tally { Tally { counts } }
 
 // Follow this with `add_row` for each row that has the problem.
 pub fn Tally.add_problem(edit self, line: Int, wording: [u8], values: Values, fitting: [Size]) {
@@ -221,10 +207,7 @@ data Chain { first: Size, last: Size }
 
 pub type Findings {
   pub readonly files: Int = 0,
-  pub readonly scenarios: Int = 0,
-  pub readonly drafts: Int = 0,
-  steps_by_verdict: [Int; 3] = [0; 3],
-  pub readonly ambiguous_in_drafts: Int = 0,
+  pub readonly counts: Counts = Counts(),
   pub readonly is_used: List<Bool>,  // For each phrase.
   problems: Map<List<u8>, Chain> = Map(),
   links: List<Link> = [],
@@ -238,8 +221,6 @@ pub fn Findings.new(phrase_count: Size, file_count: Size = 0) -> Findings {
   found.links.reserve(4 * file_count)
   found
 }
-
-pub fn Findings.steps(self, verdict: Verdict) -> Int { @steps_by_verdict[Int(verdict)] }
 
 pub fn Findings.problem_count(self) -> Size { @problems.size }
 
@@ -279,14 +260,13 @@ pub fn Findings.mark_used(edit self, is_used: [Bool]) {
 
 pub fn Findings.add(edit self, file: Size, tally: Tally) {
   claim @extends(old self) and @has_problems_of(tally)
-  claim @scenarios == old @scenarios + tally.scenarios and @drafts == old @drafts + tally.drafts
-  claim @ambiguous_in_drafts == old @ambiguous_in_drafts + tally.ambiguous_in_drafts
+  claim @counts.scenarios == old @counts.scenarios + tally.counts.scenarios
+  claim @counts.drafts == old @counts.drafts + tally.counts.drafts
+  claim @counts.ambiguous_in_drafts
+    == old @counts.ambiguous_in_drafts + tally.counts.ambiguous_in_drafts
 
   @files += 1
-  @scenarios += tally.scenarios
-  @drafts += tally.drafts
-  @ambiguous_in_drafts += tally.ambiguous_in_drafts
-  for verdict, count in tally.steps_by_verdict { @steps_by_verdict[verdict] += count }
+  @counts.add(tally.counts)
   for index, sighting in tally.sightings {
     invariant @extends(old self)
     invariant every done in tally.sightings[..index] {

@@ -104,15 +104,16 @@ pub fn Report.ending(self, unusable_files: Int) -> List<u8> {
 }
 
 fn summary(findings: Findings) -> Text {
+  counts = findings.counts
   files = findings.files.with_noun("file", "files")
-  scenarios = findings.scenarios.with_noun("scenario", "scenarios")
+  scenarios = counts.scenarios.with_noun("scenario", "scenarios")
   steps = [Verdict.matched, :unknown, :ambiguous].map(
-    verdict => "{findings.steps(verdict).with_commas()} {verdict.name}"
+    verdict => "{counts.steps(verdict).with_commas()} {verdict.name}"
   )
   var line = "{scenarios} in {files}. Steps: {steps.join(", ")}."
-  if findings.drafts > 0 { line.add(" Drafts: {findings.drafts.with_commas()}.") }
-  if findings.ambiguous_in_drafts > 0 {
-    line.add(" Ambiguous steps in drafts: {findings.ambiguous_in_drafts.with_commas()}.")
+  if counts.drafts > 0 { line.add(" Drafts: {counts.drafts.with_commas()}.") }
+  if counts.ambiguous_in_drafts > 0 {
+    line.add(" Ambiguous steps in drafts: {counts.ambiguous_in_drafts.with_commas()}.")
   }
 
   line + "\n"

@@ -2,6 +2,7 @@
 part proofs/survey
 
 import ./catalog { Catalog, Verdict }
+import ./counting { Counts }
 import ./findings { Finding, Tally, packing_of }
 import ./gherkin { Feature, Outline, Step }
 import ./outlines
@@ -16,7 +17,7 @@ import ./values { Values }
 pub type Surveyor {
   matcher: Matcher,
   pub readonly is_used: List<Bool>,  // For each phrase, in all the files so far.
-  tally: Tally = Tally(0),
+  tally: Tally = Tally(),
   template: Template = Template(),
   values: Values = Values(),
   fitting: List<Size> = [],
@@ -121,12 +122,14 @@ pub simd fn Surveyor.survey(edit self, text: [u8], feature: Feature) -> Tally {
   claim findings.has_marks(@is_used, old @is_used)
 
   // It counts one scenario or one draft for each row of each outline.
-  claim result.scenarios + result.drafts == outlines.scenario_count(feature, feature.outlines.size)
-  claim result.drafts == outlines.row_count(feature.tables.list.filter(table => table.is_draft))
+  claim result.counts.scenarios + result.counts.drafts
+    == outlines.scenario_count(feature, feature.outlines.size)
+  claim result.counts.drafts
+    == outlines.row_count(feature.tables.list.filter(table => table.is_draft))
 
   var file = File { text, feature }
   drafts = feature.tables.list.sum(table => if table.is_draft { table.rows.size() } else { 0 })
-  @tally = Tally(scenarios: feature.tables.rows.size - drafts, drafts: drafts)
+  @tally = Tally(Counts(scenarios: feature.tables.rows.size - drafts, drafts: drafts))
   @matcher.begin_file()
   for index, background in feature.backgrounds {
     invariant every done in feature.backgrounds[..index] {
@@ -146,7 +149,7 @@ pub simd fn Surveyor.survey(edit self, text: [u8], feature: Feature) -> Tally {
   }
 
   proof outlines.counts_each_row(feature, feature.outlines.size)
-  replace(edit @tally, Tally(0))
+  replace(edit @tally, Tally())
 }
 
 inline fn Surveyor.match_outline(edit self, edit file: File, outline: Outline) {
@@ -197,7 +200,9 @@ inline fn Surveyor.match_steps(
 
   // Nothing but an ambiguous step is listed for a draft, and its steps stay out of the main counts.
   claim before Tally.add_problem(_, _, _, _, fitting) { fitting.size > 1 or not table.is_draft }
-  claim if table.is_draft { Tally.count never called }
+  claim if table.is_draft {
+    @tally.counts.steps_by_verdict == old @tally.counts.steps_by_verdict
+  }
 
   if steps.is_empty() or table.rows.is_empty() { return }
 
@@ -212,7 +217,7 @@ inline fn Surveyor.match_steps(
     )
     if @matcher.sole_fit(step) is some(form) {
       @is_used[@matcher.phrase_of(form)] = true
-      if not table.is_draft { @tally.count(:matched, table.rows.size()) }
+      @tally.counts.add_steps(:matched, table.is_draft, table.rows.size())
       prove @notes(file).extend(earlier)
       proof one_verdict_settles_rows(@notes(file), @matcher.sketch, step, table)
     } else {
@@ -285,17 +290,12 @@ table is_problem(verdict: Verdict, is_draft: Bool) -> Bool {
   :ambiguous | _     => true
 }
 
-// Only a draft's ambiguous steps are counted, but all the phrases that it fits are in use.
+// The phrases that a step fits are in use, even if it's a draft's.
 fn Surveyor.count(edit self, verdict: Verdict, table: Table, rows: Int) {
   claim findings.has_marks(@is_used, old @is_used) and @tally.extends(old @tally)
   claim every id in @fitting { @is_used.get(id) == true }
 
-  if not table.is_draft {
-    @tally.count(verdict, rows)
-  } else if verdict is :ambiguous {
-    @tally.count_ambiguous_in_draft(rows)
-  }
-
+  @tally.counts.add_steps(verdict, table.is_draft, rows)
   for id in @fitting { @is_used[id] = true }
 }
 

@@ -41,7 +41,8 @@ fn shown(found: Findings) -> List<Text> {
 test "one step may have a different verdict in each row" {
   found = surveyed(["Cenário:\nE em <n>\nExemplos:\n|n|\n|1|\n|1,5|\n|x|\nExemplos:\n|n|\n|2|"])
   expect shown(found) == [`em {inteiro} [0, 1] a:3 [6, 11]`, `em {texto} [] a:3 [8]`]
-  expect found.scenarios == 4 and Verdict.all.map(verdict => found.steps(verdict)) == [1, 1, 2]
+  expect found.counts.scenarios == 4
+    and Verdict.all.map(verdict => found.counts.steps(verdict)) == [1, 1, 2]
   expect found.is_used == [true, true, false, false]
 }
 
@@ -49,6 +50,6 @@ test "surveys of several files add up" {
   found = surveyed(["Contexto:\nE entro\nE pulo 1", "Cenário:\nE pulo 2\nE saio\nE caio"])
 
   expect shown(found) == [`pulo {inteiro} [] a:4 [] b:3 []`, "caio [] b:5 []"]
-  expect found.files == 2 and found.scenarios == 1 and found.steps(:matched) == 2
+  expect found.files == 2 and found.counts.scenarios == 1 and found.counts.steps(:matched) == 2
   expect found.is_used == [false, false, true, true]
 }
