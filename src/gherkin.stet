@@ -522,5 +522,8 @@ fn hides_steps(line: Int) -> Mistake {
 }
 
 fn is_miscased_keyword(word: Str) -> Bool {
+  // Folding is slow, and most words can be told by their first letter.
+  if word[0].is_letter() and word[0].lower_ascii() is not 'd' | 'q' | 'e' { return false }
+
   text_search.fold(word) is "dado" | "dada" | "dados" | "dadas" | "quando" | "entao"
 }

@@ -49,7 +49,14 @@ const first_words = keywords.map(keyword => copy keyword.cut(' ').0)
 const short_keywords = keywords.map(keyword => without_prepositions(keyword))
 
 fn without_prepositions(words: Str) -> Text {
-  words.words().filter(word => word is not "de" | "do").join(" ")
+  var kept = ""
+  for word in words.words() {
+    if word is "de" | "do" { continue }
+    if not kept.is_empty() { kept.push(' ') }
+    kept.add(word)
+  }
+
+  kept
 }
 
 fn is_sentence(line: Str) -> Bool {
@@ -58,9 +65,10 @@ fn is_sentence(line: Str) -> Bool {
 
 fn is_rule_with_slips(line: Str) -> Bool {
   (label, some(_)) = line.cut(':') else return false
-  lower = label.lower_ascii()
-  rest = (lower.strip_prefix("regra") else lower.strip_prefix("rule")) else return false
-  not rest.chars.any(unicode.is_letter)
+  ["regra", "rule"].any(word => {
+    label.bytes.first_items(word.size).equals_no_case_ascii(word)
+      and not label[word.size..].chars.any(unicode.is_letter)
+  })
 }
 
 // Whether the line would be a heading above steps, but for its case, its accents, a number, its
@@ -69,5 +77,7 @@ fn is_keyword_with_slips(folded: Str) -> Bool {
   rest = folded.trim_start_chars(ascii_set("abcdefghijklmnopqrstuvwxyz \t"))
   if rest.get(0) is some('.' | ',') { return false }  // It's part of a sentence.
 
-  short_keywords.has(without_prepositions(folded.trim_suffix(rest)).trim_suffix("s"))
+  label = without_prepositions(folded[..folded.size - rest.size])
+  singular = label.trim_suffix("s")
+  short_keywords.any(keyword => keyword == singular)
 }
