@@ -1,6 +1,8 @@
-"""Writes the load that TICKET.md describes: python3 bench/make_suite.py FOLDER [FILES] [SEED]
+"""Writes a company's whole suite, to time: python3 bench/make_suite.py FOLDER [FILES] [SEED]
 
-FOLDER gets frases.txt and suite/.
+FOLDER gets frases.txt, with 3,000 phrases, and suite/, with 10,000 features by default. Each has a
+background, ten plain scenarios and ten outlines of nine rows, which makes a million scenarios of
+about six steps. About one step in 50 has a typo, and one in 300 is ambiguous.
 """
 import random
 import sys
