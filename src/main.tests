@@ -5,23 +5,25 @@ import ./end_to_end/helpers { one_match, run_on, with_tool }
 const demo_phrases: [u8] = embed "../demo/frases.txt"
 const demo_feature: [u8] = embed "../demo/pagamentos.feature"
 
+const demo_command = "check demo/frases.txt demo"
+
 const demo_report = """
   Ambiguous step: ela parcela \{valor} em \{inteiro}x
-    fits frases:4: ela parcela \{valor} em \{inteiro}x
-    fits frases:5: ela parcela \{valor} em 1x
-    at demo:12, with the row on line 18
+    fits demo/frases.txt:4: ela parcela \{valor} em \{inteiro}x
+    fits demo/frases.txt:5: ela parcela \{valor} em 1x
+    at demo/pagamentos.feature:12, with the row on line 18
 
   Unknown step: o saldo e \{valor}
-    nearest frases:7: o saldo é \{valor}
-    at demo:9
+    nearest demo/frases.txt:7: o saldo é \{valor}
+    at demo/pagamentos.feature:9
 
   Unknown step: ela parcela \{valor inválido} em \{inteiro}x
-    nearest frases:4: ela parcela \{valor} em \{inteiro}x
-    at demo:12, with the row on line 20
+    nearest demo/frases.txt:4: ela parcela \{valor} em \{inteiro}x
+    at demo/pagamentos.feature:12, with the row on line 20
 
   Unused phrases:
-    frases:7: o saldo é \{valor}
-    frases:8: o boleto vence em \{código}
+    demo/frases.txt:7: o saldo é \{valor}
+    demo/frases.txt:8: o boleto vence em \{código}
 
   5 scenarios in 1 file. Steps: 8 matched, 2 unknown, 1 ambiguous.
 
@@ -29,10 +31,18 @@ const demo_report = """
 
 test "check reports on the demo" with scenarios {
   with_tool(() => {
-    write_file("frases", demo_phrases)
-    write_file("demo", demo_feature)
-    expect run_command("check frases demo") == CommandResult { exit_code: 1, stdout: demo_report }
+    write_file("demo/frases.txt", demo_phrases)
+    write_file("demo/pagamentos.feature", demo_feature)
+    expect run_command(demo_command) == CommandResult { exit_code: 1, stdout: demo_report }
   })
+}
+
+const readme: [u8] = embed "../README.md"
+
+test "the README shows the demo's phrases, feature, command and whole report" {
+  unindented = readme.replace("\n    ", "\n")
+  expect unindented.contains(demo_phrases) and unindented.contains(demo_feature)
+  expect unindented.contains(demo_command) and unindented.contains(demo_report)
 }
 
 test "an unused phrase doesn't fail a check" with scenarios {
