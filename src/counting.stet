@@ -15,6 +15,8 @@ pub fn Counts.steps(self, verdict: Verdict) -> Int { @steps_by_verdict[Int(verdi
 
 // Of a draft's steps, only the ambiguous ones are counted.
 pub inline fn Counts.add_steps(edit self, verdict: Verdict, is_draft: Bool, steps: Int) {
+  claim if is_draft { @steps_by_verdict == old @steps_by_verdict }
+
   if not is_draft {
     @steps_by_verdict[Int(verdict)] += steps
   } else if verdict is :ambiguous {

@@ -200,9 +200,7 @@ inline fn Surveyor.match_steps(
 
   // Nothing but an ambiguous step is listed for a draft, and its steps stay out of the main counts.
   claim before Tally.add_problem(_, _, _, _, fitting) { fitting.size > 1 or not table.is_draft }
-  claim if table.is_draft {
-    @tally.counts.steps_by_verdict == old @tally.counts.steps_by_verdict
-  }
+  claim before Counts.add_steps(_, _, is_draft, _) { is_draft == table.is_draft }
 
   if steps.is_empty() or table.rows.is_empty() { return }
 
